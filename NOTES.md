@@ -1,0 +1,34 @@
+# Notes
+
+## Open questions about the spec
+Each has the answer that the app gives today.
+
+- **What is a place that nobody has seen?** None of the four marks fits, so it's marked "No witness".
+- **What if the teller isn't on the board?** A worker can post hearsay with no source. It has no witness, and a coordinator can link it to one later. Without this, rumors would be posted as sightings.
+- **When does a sighting go stale?** Coordinators choose for each place, from 1 to 48 hours. It starts at 6.
+- **Does a newer sighting, or a majority, settle a dispute?** No. A place is disputed for as long as current witnesses disagree, and the board says what the latest one saw.
+- **Who may join?** Only people who are invited, since one person with two accounts would be two witnesses. The app can't tell if a coordinator invites the same person twice.
+
+## Rules that always hold
+Who may see and do what:
+- A visitor sees nothing but the forms for signing in.
+- A field worker sees every place and report, posts reports, and takes back their own.
+- A coordinator also keeps the list of places, links and unlinks reports, and invites and disables field workers.
+- An admin also gives out roles.
+- How to reach an outside teller is seen only by coordinators and by the worker who wrote it down.
+
+Counting:
+- A witness counts once, however many people relay their report and however often they post.
+- Only a sighting makes a witness, and only while it's neither retracted nor linked to another report.
+- A place is confirmed only if two different people have recently seen the same thing there, and no current witness disagrees.
+- Relaying a sighting never makes it newer. Its age goes by when it was seen.
+
+Reports:
+- Nobody posts in someone else's name, and nobody reports seeing something in the future.
+- What was posted is never edited or removed, and nor is a place ever removed.
+- A report rests only on another about the same place that says the same thing, and never on itself, however indirectly.
+- Only the witness can retract a sighting. Not even an admin can, and it can't be undone.
+- A retraction marks every report that rests on the sighting, including one that's posted or linked at the same moment or later.
+- Every link and unlink is recorded under its coordinator's name, and that record never changes.
+
+## Other rules
