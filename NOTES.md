@@ -32,3 +32,5 @@ Reports:
 - Every link and unlink is recorded under its coordinator's name, and that record never changes.
 
 ## Other rules
+- No two places have the same name, whatever its case and spacing, even if one is archived.
+- An archived place leaves the board and takes no new reports. Its reports can still be read, retracted and linked.

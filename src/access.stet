@@ -14,3 +14,12 @@ pub fn check_coordinator(user: User) {
 
 // Everyone on the team sees every place.
 pub fn places(db: State, _user: User) -> List<(Text, Place)> { db.places.all().to_list() }
+
+pub fn place(db: State, _user: User, id: Str) -> Place {
+  db.places.get(id) else fail calls.not_found("There's no such place.")
+}
+
+pub fn place_to_manage(db: State, user: User, id: Str) -> Place {
+  check_coordinator(user)
+  place(db, user, id)
+}

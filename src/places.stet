@@ -1,5 +1,5 @@
 // The list of places, which coordinators keep.
-import calls
+import calls { Edit, Seen }
 import fields
 import unicode
 import server/backend { Tx, User }
@@ -26,6 +26,32 @@ export mutation add(user: User, edit db: State, edit tx: Tx, details: PlaceDetai
   check_name_is_free(db, user, id, details.name)
   db.places.insert(id, Place { details })
   id
+}
+
+export mutation update(
+  user: User,
+  edit db: State,
+  id: Text,
+  change: Edit<PlaceDetails>,
+) -> PlaceDetails {
+  place = access.place_to_manage(db, user, id)
+  details = change.over(place.details)
+  check_name_is_free(db, user, id, details.name)
+  db.places.put(id, Place { ..place, details })
+  details
+}
+
+// An archived place leaves the board and takes no new reports, but keeps the ones that it has.
+export mutation set_archived(
+  user: User,
+  edit db: State,
+  seen: Seen<ListedPlace>,
+  is_archived: Bool,
+) {
+  id = seen.value.id
+  place = access.place_to_manage(db, user, id)
+  seen.check_unchanged(listed(id, place))
+  db.places.put(id, Place { ..place, is_archived })
 }
 
 // If one bridge were listed twice, its witnesses would be split, and a dispute could go unseen.

@@ -1,9 +1,14 @@
 import test_tabs { css }
-import server/scenarios { anonymous }
+import server/scenarios { anonymous, wait }
 import ./account { joined, signed_in }
 import ./main { play }
 
 with scenarios
+
+// Lists a place whose sightings count for six hours, and returns its id.
+pub fn add_place(name: Str) -> Text {
+  signed_in("admin").send(Server.places.add(PlaceDetails { name }))
+}
 
 test "a coordinator lists a place, and is told of a mistake" with test_tabs {
   play(() => {
@@ -31,10 +36,45 @@ test "a place isn't listed twice, however its name is typed" {
   })
 }
 
-test "neither a field worker nor a visitor can list a place" {
+test "a coordinator edits, archives and restores a place" with test_tabs {
   play(() => {
-    adding = Server.places.add(PlaceDetails { name: "Mill Bridge" })
-    expect joined("ann").send(adding) fails e and e.message == "Only a coordinator can do that."
-    expect anonymous().send(adding) fails e and e.kind is :signed_out
+    _ = add_place("Mill Brige")
+    tab = signed_in("admin").open_tab("/")
+    tab.click("Edit Mill Brige")
+    tab.type("Name", "Mill Bridge")
+    tab.click("Save")
+    tab.click("Archive Mill Bridge")
+    expect tab.texts(css("td"))[0] == "Mill Bridge Archived"
+    wait(1s)
+    tab.click("Restore Mill Bridge")
+    expect tab.texts(css("td"))[0] == "Mill Bridge"
+  })
+}
+
+test "a screen that's out of date can't overwrite or archive a place" {
+  play(() => {
+    (admin, id) = (signed_in("admin"), add_place("Mill Bridge"))
+    seen = copy admin.send(Server.places.list())[0]
+    shortened = Edit.of(seen.details, PlaceDetails { ..seen.details, fresh_hours: 1 })
+    renamed = Edit.of(seen.details, PlaceDetails { name: "Old Bridge" })
+    _ = admin.send(Server.places.update(id, shortened))
+    expect admin.send(Server.places.update(id, renamed)) fails e and e.code == "changed_elsewhere"
+    expect admin.send(Server.places.set_archived(Seen.of(seen), true)) fails e
+      and e.code == "changed_elsewhere"
+  })
+}
+
+test "neither a field worker nor a visitor can change the list" {
+  play(() => {
+    id = add_place("Mill Bridge")
+    seen = copy signed_in("admin").send(Server.places.list())[0]
+    ford = PlaceDetails { name: "Ash Ford" }
+    for (client, kind) in [(joined("ann"), "forbidden"), (anonymous(), "signed_out")] {
+      expect client.send(Server.places.add(ford)) fails e and e.kind.name == kind
+      expect client.send(Server.places.update(id, Edit.of(seen.details, ford))) fails e
+        and e.kind.name == kind
+      expect client.send(Server.places.set_archived(Seen.of(seen), true)) fails e
+        and e.kind.name == kind
+    }
   })
 }

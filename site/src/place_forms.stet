@@ -2,7 +2,7 @@
 import editing { Draft }
 import widgets/dialog { Dialog }
 import ../../share/terms { PlaceKind }
-import ../../src/places
+import ../../src/places { ListedPlace }
 import ../../src/rows { PlaceDetails }
 import ./layout { Field, FormButtons }
 
@@ -21,6 +21,25 @@ pub view NewPlaceDialog(on.close) {
       <h2>"New place"</h2>
       <PlaceFields details={edit @draft}/>
       <FormButtons accept="Add" on.cancel={on.close()}/>
+    </form>
+  </Dialog>
+}
+
+pub view EditPlaceDialog(place: ListedPlace, on.close) {
+  var draft = Draft.of(place.details)
+
+  <Dialog aria-label="Edit a place" on.close={on.close()}>
+    <form
+      edits={edit @draft}
+      key={place.id}
+      on.submit={
+        await Server.places.update(place.id, form)
+        on.close()
+      }
+    >
+      <h2>"Edit a place"</h2>
+      <PlaceFields details={edit @draft}/>
+      <FormButtons accept="Save" on.cancel={on.close()}/>
     </form>
   </Dialog>
 }

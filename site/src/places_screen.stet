@@ -1,9 +1,10 @@
 // The coordinators' list of places.
+import calls
 import icons { Icon }
 import extra/data_table { column }
-import ../../src/places
+import ../../src/places { ListedPlace }
 import ./layout { Shell }
-import ./place_forms { NewPlaceDialog }
+import ./place_forms { EditPlaceDialog, NewPlaceDialog }
 
 view PlacesScreen() at "/" in Shell {
   live listed = await Server.places.list()
@@ -12,9 +13,11 @@ view PlacesScreen() at "/" in Shell {
     column("details.area", "Where", cell_class: "wrap"),
     column("details.kind", "Type"),
     column("details.fresh_hours", "Stale after"),
+    data_table.actions_column("Changes", width: 180),
   ]
   live table = data_table.table(@listed, place => place.id, @columns, default_sort: "details.name")
   var is_adding = false
+  var edited_id: Text? = none
 
   <title>"Places"</title>
   <header>
@@ -29,6 +32,11 @@ view PlacesScreen() at "/" in Shell {
   <data_table.Table table={@table} label="Listed places" empty="No places are listed yet.">
     view cell(place, field) {
       match field {
+        "details.name" => {
+          <strong>{place.details.name}</strong>
+          if place.is_archived { " " <span class="badge">"Archived"</span> }
+        }
+        "actions" => <PlaceButtons place={place} on.edit={@edited_id = place.id}/>
         "details.kind" => "{place.details.kind.label}"
         "details.fresh_hours" => "{place.details.fresh_hours.with_noun("hour", "hours")}"
         else => "{@table.cell_text(place, field)}"
@@ -36,5 +44,24 @@ view PlacesScreen() at "/" in Shell {
     }
   </data_table.Table>
   <data_table.Footer table={@table}/>
+  if @listed.first_where(it => it.id == @edited_id) is some(place) {
+    <EditPlaceDialog place={place} on.close={@edited_id = none}/>
+  }
   if @is_adding { <NewPlaceDialog on.close={@is_adding = false}/> }
+}
+
+view PlaceButtons(place: ListedPlace, on.edit) {
+  live decision = calls.deciding_on(place)
+  live verb = if place.is_archived { "Restore" } else { "Archive" }
+
+  <button class="ghost small" aria-label="Edit {place.details.name}" on.click={on.edit()}>
+    "Edit"
+  </button>
+  <button
+    class="ghost small"
+    aria-label="{@verb} {place.details.name}"
+    on.click={await Server.places.set_archived(@decision.seen, not place.is_archived)}
+  >
+    {@verb}
+  </button>
 }
