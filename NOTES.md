@@ -34,3 +34,5 @@ Reports:
 ## Other rules
 - No two places have the same name, whatever its case and spacing, even if one is archived.
 - An archived place leaves the board and takes no new reports. Its reports can still be read, retracted and linked.
+- A sighting that's dated up to 5 minutes ahead, as by a fast clock, is saved as seen now. One that's further ahead, or over 30 days old, is refused.
+- Nobody retells their own report.

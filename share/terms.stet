@@ -14,3 +14,8 @@ pub table PlaceKind | label: Str {
   path              | "Footpath"
   other             | "Other"
 }
+
+pub table Condition | label: Str {
+  blocked           | "Not passable"
+  passable          | "Passable"
+}

@@ -3,7 +3,7 @@
 import calls
 import server/backend { User }
 import ./roles
-import ./rows { Place }
+import ./rows { Place, Report }
 import ./state { State }
 
 pub fn is_coordinator(user: User) -> Bool { user.role >= roles.rank(:coordinator) }
@@ -22,4 +22,20 @@ pub fn place(db: State, _user: User, id: Str) -> Place {
 pub fn place_to_manage(db: State, user: User, id: Str) -> Place {
   check_coordinator(user)
   place(db, user, id)
+}
+
+pub fn check_takes_reports(db: State, user: User, place_id: Str) {
+  if place(db, user, place_id).is_archived {
+    fail calls.invalid("A coordinator has archived this place, so it takes no new reports.")
+  }
+}
+
+fn report(db: State, place_id: Str, number: Int) -> Report {
+  db.reports.get((place_id, number)) else fail calls.not_found("There's no such report.")
+}
+
+pub fn report_to_retell(db: State, user: User, place_id: Str, number: Int) -> Report {
+  found = report(db, place_id, number)
+  if found.author_id == user.id { fail calls.invalid("That's your own report.") }
+  found
 }

@@ -1,5 +1,5 @@
 // The rows that the server saves. A form shows the message that follows each `where`.
-import ../share/terms { PlaceKind }
+import ../share/terms { Condition, PlaceKind }
 
 pub type PlaceName = Text
   where not it.is_blank() and it.char_count() <= 60, "Enter a name of up to 60 characters."
@@ -15,3 +15,24 @@ pub data PlaceDetails {
 }
 
 pub data Place { details: PlaceDetails, is_archived: Bool = false }
+
+pub type Note = Text where it.char_count() <= 300, "Keep this to 300 characters."
+
+// How a report's author came to know. Only a sighting has a time, so no other report can renew one.
+pub type Basis =
+  | saw(at: Moment)
+  | retold(source: Int)  // The number of the report that they were told.
+  | heard                // Their teller has no report on the board.
+
+pub data Report {
+  author_id: Text,
+  posted_at: Moment,
+  basis: Basis,
+  condition: Condition,
+  note: Note = "",
+}
+
+// Returns the number of the report that this one rests on directly.
+pub fn Report.source(self) -> Int? {
+  if @basis is :retold(source) { source } else { none }
+}

@@ -4,7 +4,7 @@ import server/members
 import server/saved_state
 import server/store
 import ./roles
-import ./rows { Place }
+import ./rows { Place, Report }
 
 // A form shows the message that follows each `where`.
 pub type UserName = Text
@@ -14,6 +14,9 @@ pub type State {
   // By user id. Show these to others, and not email addresses.
   pub names: store.Table<Text, UserName> = store.Table(),
   pub places: store.Table<Text, Place> = store.Table(),  // by id
+
+  // By place id and number. Each place numbers its reports from 1.
+  pub reports: store.Table<(Text, Int), Report> = store.Table(),
 }
 
 pub State is store.Tables
@@ -40,7 +43,7 @@ pub State is saved_state.Stored {
   // nothing is saved. To add a rule, copy one of these, and test it in state.tests.
   fn rules(before: State, after: State, edit tx: saved_state.Tx) {
     // A new table won't compile until it's listed here. Give it a rule, or write `name: _`.
-    State { names, places } = after
+    State { names, places, reports } = after
 
     is_coordinator = tx.role >= roles.rank(:coordinator)
 
@@ -50,5 +53,36 @@ pub State is saved_state.Stored {
     places_are_kept =
       places.all_changes(before.places, (_, _, place) => is_coordinator and place is not none)
     tx.guard_rule("only a coordinator changes a place, and none is removed", places_are_kept)
+
+    is_honest = reports.all_changes(before.reports, (key, old_report, new_report) => {
+      old_report is not none
+        or (new_report is some(report)
+          and report.author_id == tx.user_id
+          and report.posted_at == tx.now
+          and places.get(key.0)?.is_archived == false)
+    })
+
+    tx.guard_rule("a report is posted now, by its author, about a listed place", is_honest)
+
+    is_seen_already = reports.all_new_values(
+      before.reports,
+      report => report.basis,
+      basis => {
+        if basis is :saw(at) { at <= tx.now } else { true }
+      },
+    )
+    tx.guard_rule("nothing is seen in the future", is_seen_already)
+
+    posts_are_fixed = reports.all_old_rows(before.reports, _ => false)
+    tx.guard_rule("what was posted is never edited or removed", posts_are_fixed)
+
+    sources_agree = reports.all_changes(before.reports, (key, old_report, new_report) => {
+      report = new_report else return true
+      source = report.source() else return true
+      old_report?.source() == source
+        or before.reports.get((key.0, source))?.condition == report.condition
+    })
+
+    tx.guard_rule("a report rests on one that's there and says the same", sources_agree)
   }
 }

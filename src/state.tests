@@ -1,13 +1,20 @@
 // These tests break each rule in `State.rules` on purpose. The mutations never do, so nothing else
 // would notice if a rule were weakened or removed.
 
+const now = Moment.epoch() + 24h
 const coordinator = roles.rank(:coordinator)
 
-// Returns whether the rules let `user_id` make this edit, starting from a State that has one place.
+fn report_by(author_id: Str, basis: rows.Basis) -> Report {
+  Report { author_id, posted_at: now, basis, condition: :blocked }
+}
+
+// Returns whether the rules let `user_id` make this edit, starting from a State in which Ann has
+// seen that the bridge is blocked.
 fn is_allowed(user_id: Str, role: Int = 0, make_edit: fn(edit State)) -> Bool {
   var before = State {}
   before.places.insert("bridge", Place { details: rows.PlaceDetails { name: "Bridge" } })
-  var after = copy before, tx = saved_state.fake_tx(user_id, Moment.epoch(), role)
+  before.reports.insert(("bridge", 1), report_by("ann", :saw(now - 1h)))
+  var after = copy before, tx = saved_state.fake_tx(user_id, now, role)
   make_edit(edit after)
   saved_state.run_rules(before, after, edit tx)
   tx.broken_rule is none  // It's an Error, whose text() is the rule's message, or else its name.
@@ -24,4 +31,33 @@ test "only a coordinator changes a place, and none is removed" {
   expect is_allowed("cora", coordinator, current => current.places.put(id, ford))
   expect not is_allowed("ann", current => current.places.put(id, ford))
   expect not is_allowed("cora", coordinator, current => current.places.remove("bridge"))
+}
+
+fn may_post(user_id: Str, report: Report, place_id: Str = "bridge") -> Bool {
+  is_allowed(user_id, coordinator, current => current.reports.put((place_id, 9), report))
+}
+
+test "a report is posted now, by its author, about a listed place" {
+  rumor = report_by("bo", :heard)
+  expect may_post("bo", rumor)
+  expect not may_post("cy", rumor)
+  expect not may_post("bo", rumor, place_id: "nowhere")
+  expect not may_post("bo", Report { ..rumor, posted_at: now - 1s })
+}
+
+test "nothing is seen in the future" {
+  expect may_post("bo", report_by("bo", :saw(now)))
+  expect not may_post("bo", report_by("bo", :saw(now + 1s)))
+}
+
+test "what was posted is never edited or removed" {
+  renewed = report_by("ann", :saw(now))
+  expect not is_allowed("ann", coordinator, current => current.reports.put(("bridge", 1), renewed))
+  expect not is_allowed("ann", coordinator, current => current.reports.remove(("bridge", 1)))
+}
+
+test "a report rests on one that's there and says the same" {
+  expect may_post("bo", report_by("bo", :retold(1)))
+  expect not may_post("bo", report_by("bo", :retold(each(8, 9))))
+  expect not may_post("bo", Report { ..report_by("bo", :retold(1)), condition: :passable })
 }

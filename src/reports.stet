@@ -1,0 +1,78 @@
+// Posting reports. Each mutation returns the new report's number at its place.
+import calls
+import server/backend { Tx, User }
+import ../share/terms { Condition }
+import ./access
+import ./rows { Basis, Note, Report }
+import ./state { State }
+
+// A phone's clock may run a little fast, and "just now" shouldn't be refused for that.
+const clock_slack = 5m
+
+// Anything older is far likelier to be a mistyped date than news.
+const max_age_days = 30
+
+export mutation post_sighting(
+  user: User,
+  edit db: State,
+  edit tx: Tx,
+  place_id: Text,
+  condition: Condition,
+  seen_at: Moment,
+  note: Note,
+) -> Int {
+  access.check_takes_reports(db, user, place_id)
+  if seen_at > tx.now + clock_slack {
+    fail calls.invalid(
+      "That time hasn't come yet. Check it, and your device's clock.",
+      field: "seen_at",
+    )
+  }
+
+  if seen_at < tx.now - 24h * max_age_days {
+    fail calls.invalid("That's over {max_age_days} days ago. Check the date.", field: "seen_at")
+  }
+
+  post(edit db, tx, place_id, :saw(min(seen_at, tx.now)), condition, note)
+}
+
+// A retelling takes no time and no condition, so it can't be newer than its source, or garble it.
+export mutation retell(
+  user: User,
+  edit db: State,
+  edit tx: Tx,
+  place_id: Text,
+  source: Int,
+  note: Note,
+) -> Int {
+  access.check_takes_reports(db, user, place_id)
+  told = access.report_to_retell(db, user, place_id, source)
+  post(edit db, tx, place_id, :retold(source), told.condition, note)
+}
+
+// For what was heard from someone whose report isn't on the board.
+export mutation post_hearsay(
+  user: User,
+  edit db: State,
+  edit tx: Tx,
+  place_id: Text,
+  condition: Condition,
+  note: Note,
+) -> Int {
+  access.check_takes_reports(db, user, place_id)
+  post(edit db, tx, place_id, :heard, condition, note)
+}
+
+fn post(
+  edit db: State,
+  tx: Tx,
+  place_id: Text,
+  basis: Basis,
+  condition: Condition,
+  note: Note,
+) -> Int {
+  number = db.reports.count_under(place_id) + 1
+  report = Report { author_id: tx.user_id, posted_at: tx.now, basis, condition, note }
+  db.reports.insert((place_id, number), report)
+  number
+}
