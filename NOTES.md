@@ -36,3 +36,6 @@ Reports:
 - An archived place leaves the board and takes no new reports. Its reports can still be read, retracted and linked.
 - A sighting that's dated up to 5 minutes ahead, as by a fast clock, is saved as seen now. One that's further ahead, or over 30 days old, is refused.
 - Nobody retells their own report.
+- A witness's word is the sighting that they saw last, or in a tie posted last. If that's retracted or linked, their one before counts again.
+- A stale sighting neither confirms nor disputes a current one.
+- If two witnesses saw different things at the same time, "Not passable" is shown as the latest.

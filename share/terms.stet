@@ -19,3 +19,12 @@ pub table Condition | label: Str {
   blocked           | "Not passable"
   passable          | "Passable"
 }
+
+// These are in the board's order, which begins with what most needs another look.
+pub table Status | label: Str      | meaning: Str {
+  disputed       | "Disputed"      | "Witnesses disagree"
+  single_source  | "Single-source" | "Just one person saw it"
+  confirmed      | "Confirmed"     | "Two or more saw it"
+  stale          | "Stale"         | "Not seen lately"
+  unwitnessed    | "No witness"    | "Nobody has seen it"
+}

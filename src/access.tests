@@ -4,6 +4,8 @@ import server/two_worlds
 import ./account { joined, signed_in }
 import ./main { play }
 import ./people { invited }
+import ./places { add_place }
+import ./reports { heard, saw }
 
 // This fails if a user can see or change what's another's, or use what's only for staff. It finds
 // each export by itself. If the app is meant to share
@@ -13,7 +15,8 @@ test "each route keeps users apart" with scenarios {
   access_test.run(play, set_up_users, [
     :shared("/_calls/account/join"),
     :shared("/_calls/reset/*"),
-    :shared("/_calls/reports/retell"),
+    // The whole team reports on the same places.
+    :shared_input("POST /_calls/reports/*", "place_id"),
   ])
 }
 
@@ -46,6 +49,9 @@ fn set_up_users(name: Str) -> Customer {
   expect signed_out.post("/_calls/sign_out", "").status() == 204
   ((clerk, _), (leaver, leaver_id)) =
     (invited("clerk-{name}", :coordinator), invited("left-{name}", :coordinator))
+  place_id = add_place("Place {name.size}-{name[0]}")
+  _ = saw(user, place_id, :blocked)
+  _ = heard(user, place_id, :blocked)
   Customer {
     people: [user],
     staff: [copy admin, copy clerk],  // They may see every user's data.

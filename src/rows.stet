@@ -36,3 +36,11 @@ pub data Report {
 pub fn Report.source(self) -> Int? {
   if @basis is :retold(source) { source } else { none }
 }
+
+// Returns when its author saw the place, if this report makes them a witness.
+pub fn Report.witnessed_at(self) -> Moment? {
+  if @basis is :saw(at) { at } else { none }
+}
+
+// One place's reports, by number.
+pub type Reports = Map<Int, Report>
