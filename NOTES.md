@@ -39,3 +39,4 @@ Reports:
 - A witness's word is the sighting that they saw last, or in a tie posted last. If that's retracted or linked, their one before counts again.
 - A stale sighting neither confirms nor disputes a current one.
 - If two witnesses saw different things at the same time, "Not passable" is shown as the latest.
+- Untraced hearsay is called a rumor, and is flagged for as long as a sighting at its place would count.

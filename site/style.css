@@ -14,3 +14,27 @@ fieldset[name=code] { display: contents }
 .me { display: flex; align-items: center; gap: .5rem; color: inherit; text-decoration: none }
 .field { display: grid; gap: .25rem }
 .short-form { max-width: 30rem }
+
+/* Green and red are kept for whether a place is passable, so that "Confirmed" never reads as "safe". */
+:root {
+  --font-size: 15px;
+  --passable: light-dark(#15713c, #62d391);
+  --blocked: light-dark(#b4231c, #ff9088);
+  --caution: light-dark(#8f5200, #f3ba58);
+}
+.passable { --ink: var(--passable) }
+.blocked { --ink: var(--blocked) }
+.trust-confirmed { --ink: var(--primary-text) }
+.trust-single_source { --ink: var(--caution) }
+.trust-disputed, .unclear { --ink: light-dark(#8333ab, #d9a3f7) }
+.trust-stale, .trust-unwitnessed, .unknown, .echo { --ink: var(--muted-foreground) }
+
+.trust { color: var(--ink); background: color-mix(in srgb, var(--ink) 11%, transparent) }
+.condition { display: inline-flex; align-items: center; gap: .35em; color: var(--ink); font-weight: 600; white-space: nowrap }
+.condition svg { width: 1.1em; height: 1.1em }
+.condition.unknown { font-weight: 500 }
+.evidence { display: grid; gap: .25rem }
+.dots { display: flex; flex-wrap: wrap; align-items: center; gap: 3px; max-width: 16rem }
+.dots:empty { display: none }
+.dot { display: inline-block; width: 11px; height: 11px; border: 1.5px solid var(--ink); border-radius: 50%; background: var(--ink) }
+.dot.echo { background: none; opacity: .7 }

@@ -3,7 +3,7 @@
 import calls
 import server/backend { User }
 import ./roles
-import ./rows { Place, Report }
+import ./rows { Place, Report, Reports }
 import ./state { State }
 
 pub fn is_coordinator(user: User) -> Bool { user.role >= roles.rank(:coordinator) }
@@ -28,6 +28,13 @@ pub fn check_takes_reports(db: State, user: User, place_id: Str) {
   if place(db, user, place_id).is_archived {
     fail calls.invalid("A coordinator has archived this place, so it takes no new reports.")
   }
+}
+
+// Everyone on the team sees every report.
+pub fn reports(db: State, _user: User, place_id: Str) -> Reports {
+  var by_number = Map<Int, Report>()
+  for row in db.reports.all().under(place_id) { by_number[row.key().1] = row.value() }
+  by_number
 }
 
 fn report(db: State, place_id: Str, number: Int) -> Report {

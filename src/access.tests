@@ -5,7 +5,7 @@ import ./account { joined, signed_in }
 import ./main { play }
 import ./people { invited }
 import ./places { add_place }
-import ./reports { heard, saw }
+import ./reports { heard, retold, saw }
 
 // This fails if a user can see or change what's another's, or use what's only for staff. It finds
 // each export by itself. If the app is meant to share
@@ -16,6 +16,7 @@ test "each route keeps users apart" with scenarios {
     :shared("/_calls/account/join"),
     :shared("/_calls/reset/*"),
     // The whole team reports on the same places.
+    :shared("/_calls/board/list"),
     :shared_input("POST /_calls/reports/*", "place_id"),
   ])
 }
@@ -52,6 +53,7 @@ fn set_up_users(name: Str) -> Customer {
   place_id = add_place("Place {name.size}-{name[0]}")
   _ = saw(user, place_id, :blocked)
   _ = heard(user, place_id, :blocked)
+  _ = retold(user, place_id, saw(admin, place_id, :blocked))
   Customer {
     people: [user],
     staff: [copy admin, copy clerk],  // They may see every user's data.

@@ -12,7 +12,7 @@ pub fn add_place(name: Str) -> Text {
 
 test "a coordinator lists a place, and is told of a mistake" with test_tabs {
   play(() => {
-    tab = signed_in("admin").open_tab("/")
+    tab = signed_in("admin").open_tab("/places")
     expect tab.is_visible("No places are listed yet.")
     tab.click("Add a place")
     tab.type("Name", "Ash Ford")
@@ -39,7 +39,7 @@ test "a place isn't listed twice, however its name is typed" {
 test "a coordinator edits, archives and restores a place" with test_tabs {
   play(() => {
     _ = add_place("Mill Brige")
-    tab = signed_in("admin").open_tab("/")
+    tab = signed_in("admin").open_tab("/places")
     tab.click("Edit Mill Brige")
     tab.type("Name", "Mill Bridge")
     tab.click("Save")

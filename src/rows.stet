@@ -16,6 +16,9 @@ pub data PlaceDetails {
 
 pub data Place { details: PlaceDetails, is_archived: Bool = false }
 
+// Anything that was seen before this is stale.
+pub fn Place.stale_before(self, now: Moment) -> Moment { now - 1h * @details.fresh_hours }
+
 pub type Note = Text where it.char_count() <= 300, "Keep this to 300 characters."
 
 // How a report's author came to know. Only a sighting has a time, so no other report can renew one.
@@ -40,6 +43,11 @@ pub fn Report.source(self) -> Int? {
 // Returns when its author saw the place, if this report makes them a witness.
 pub fn Report.witnessed_at(self) -> Moment? {
   if @basis is :saw(at) { at } else { none }
+}
+
+// A rumor is recent hearsay that nobody has traced.
+pub fn Report.is_rumor_since(self, since: Moment) -> Bool {
+  @basis is :heard and @posted_at >= since
 }
 
 // One place's reports, by number.

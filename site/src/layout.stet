@@ -30,8 +30,11 @@ pub view Shell(children: view()) in Layout {
     <header>
       <a class="brand" href="/"><Icon name={icons.eye}/>"Firsthand"</a>
       <nav>
+        <a href="/" aria-current={current("board")}><Icon name={icons.signpost}/>"Board"</a>
         if @is_coordinator {
-          <a href="/" aria-current={current("")}><Icon name={icons.map_pin}/>"Places"</a>
+          <a href="/places" aria-current={current("places")}>
+            <Icon name={icons.map_pin}/>"Places"
+          </a>
           <a href="/people" aria-current={current("people")}><Icon name={icons.users}/>"People"</a>
         }
       </nav>
@@ -50,7 +53,7 @@ pub view Shell(children: view()) in Layout {
 }
 
 fn current(section: Str) -> Literal? {
-  if (router.segments().first() else "") == section { "page" } else { none }
+  if (router.segments().first() else "board") == section { "page" } else { none }
 }
 
 // An input and its label. If what's typed is refused, Stet puts the reason after the label, inside

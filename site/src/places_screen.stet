@@ -6,7 +6,7 @@ import ../../src/places { ListedPlace }
 import ./layout { Shell }
 import ./place_forms { EditPlaceDialog, NewPlaceDialog }
 
-view PlacesScreen() at "/" in Shell {
+view PlacesScreen() at "/places" in Shell {
   live listed = await Server.places.list()
   live columns = [
     column("details.name", "Place", cell_class: "wrap"),

@@ -1,0 +1,105 @@
+// The first screen has every place, with how far its reports can be trusted.
+import icons { Icon }
+import extra/data_table { column }
+import widgets/relative_time { RelativeTime }
+import ../../share/terms { Status }
+import ../../src/account
+import ../../src/board { BoardRow }
+import ./layout { Shell }
+import ./marks { Answer, Evidence, StatusBadge }
+
+view BoardScreen(edit only: Status? = none) at "/" in Shell {
+  live rows = await Server.board.list()
+  live is_coordinator = await Server.account.is_coordinator()
+
+  <title>"Board · Who Saw It Firsthand"</title>
+  <hgroup>
+    <h1>"Can we get through?"</h1>
+    <p>"Each witness counts once, however many people repeat what they said."</p>
+  </hgroup>
+  if @rows.is_empty() {
+    <div class="empty">
+      <p>"No places are listed yet. Coordinators keep the list."</p>
+      if @is_coordinator {
+        <a class="button primary" href="/places">"List the first place"</a>
+      }
+    </div>
+  } else {
+    <div class="tiles" role="group" aria-label="Show one status">
+      for status in Status.all {
+        <button
+          class="plain tile trust-{status.name}"
+          aria-pressed={@only == status}
+          on.click={@only = if @only == status { none } else { status }}
+        >
+          <b>"{@rows.count(row => row.summary.status == status)}"</b>
+          <span><Icon name={marks.status_icon(status)}/>{status.label}</span>
+          <small>{status.meaning}</small>
+        </button>
+      }
+    </div>
+    <BoardTable rows={@rows.filter(row => @only is none or @only == row.summary.status)}/>
+  }
+}
+
+view BoardTable(rows: List<BoardRow>) {
+  live columns = [
+    column("place.details.name", "Place", cell_class: "wrap", also_shows: ["place.details.area"]),
+    column("answer", "Condition", has_data: false),
+    column("summary.status", "Status", cell_class: "card-top"),
+    column("evidence", "Evidence", has_data: false),
+    column("summary.last_seen_at", "Last seen"),
+  ]
+  live table = data_table.table(
+    rows,
+    row => row.place.id,
+    @columns,
+    default_sort: "summary.status,place.details.name",
+  )
+
+  <data_table.Search table={@table} label="Find a place"/>
+  <data_table.Table
+    table={@table}
+    label="Conditions"
+    class="board"
+    empty="No place has that status right now."
+  >
+    view cell(row, field) { <BoardCell row={row} field={field}/> }
+  </data_table.Table>
+  <data_table.Footer table={@table}/>
+}
+
+view BoardCell(row: BoardRow, field: Str) {
+  (details, summary) = (row.place.details, row.summary)
+
+  match field {
+    "place.details.name" => {
+      <div class="place-name">
+        <Icon name={marks.kind_icon(details.kind)}/>
+        <div>
+          <strong>{details.name}</strong>
+          <small class="muted">{details.area}</small>
+        </div>
+      </div>
+    }
+    "answer" => {
+      <div class="answer">
+        <Answer summary={summary}/>
+        if summary.rumor_count > 0 {
+          <small class="muted">
+            {summary.rumor_count.with_noun("untraced rumor", "untraced rumors")}
+          </small>
+        }
+      </div>
+    }
+    "summary.status" => <StatusBadge status={summary.status}/>
+    "evidence" => <Evidence summary={summary}/>
+    else => {
+      if summary.last_seen_at is some(at) {
+        <RelativeTime at={at} is_past={true}/>
+      } else {
+        <span class="muted">"Never"</span>
+      }
+    }
+  }
+}

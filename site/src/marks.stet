@@ -1,0 +1,74 @@
+// The small marks that say the same thing on every screen. None of them relies on color alone.
+import icons { Drawing, Icon }
+import ../../share/terms { Condition, PlaceKind, Status }
+import ../../src/board { Summary }
+
+pub table status_icon(status: Status) -> Drawing {
+  :disputed      => icons.split
+  :single_source => icons.user
+  :confirmed     => icons.check_check
+  :stale         => icons.history
+  :unwitnessed   => icons.eye_off
+}
+
+pub table kind_icon(kind: PlaceKind) -> Drawing {
+  :bridge    => icons.fence
+  :road      => icons.route
+  :ford      => icons.waves
+  :underpass => icons.train_front_tunnel
+  :path      => icons.footprints
+  :other     => icons.map_pin
+}
+
+pub view StatusBadge(status: Status) {
+  <span class="badge trust trust-{status.name}">
+    <Icon name={status_icon(status)}/>{status.label}
+  </span>
+}
+
+pub view ConditionMark(condition: Condition) {
+  <span class="condition {condition.name}">
+    <Icon name={if condition is :passable { icons.circle_check } else { icons.octagon_x }}/>
+    {condition.label}
+  </span>
+}
+
+// Answers "Can I get through?" It only says "Passable" if every current witness does.
+pub view Answer(summary: Summary) {
+  match (summary.status, summary.last_seen_as) {
+    (_, none) => <span class="condition unknown"><Icon name={icons.circle_dashed}/>"Unknown"</span>
+    (:disputed, _) => <span class="condition unclear">
+      <Icon name={icons.triangle_alert}/>"Unclear"
+    </span>
+    (:stale, some(condition)) => {
+      <span class="condition unknown">
+        <Icon name={icons.circle_dashed}/>"Was {condition.label.lower_ascii()}"
+      </span>
+    }
+    (_, some(condition)) => <ConditionMark condition={condition}/>
+  }
+}
+
+const max_dots = 12
+
+// A solid dot for each current witness, and a hollow one for each other report.
+pub view Evidence(summary: Summary) {
+  live witnesses = summary.saw_blocked + summary.saw_passable
+
+  <div class="evidence">
+    <div class="dots" aria-hidden="true">
+      <Dots count={summary.saw_blocked} tone="blocked"/>
+      <Dots count={summary.saw_passable} tone="passable"/>
+      <Dots count={summary.report_count - @witnesses} tone="echo"/>
+    </div>
+    <small class="muted">
+      "{@witnesses.with_noun("current witness", "current witnesses")}, "
+      "{summary.report_count.with_noun("report", "reports")}"
+    </small>
+  </div>
+}
+
+view Dots(count: Int, tone: Literal) {
+  for i in 0..min(count, max_dots) key i { <i class="dot {tone}"></i> }
+  if count > max_dots { <small>"+{count - max_dots}"</small> }
+}

@@ -1,0 +1,101 @@
+import calls { Seen }
+import test_tabs { BrowserTab, css }
+import server/scenarios { anonymous, becomes_true, kill, start, wait }
+import ./account { joined, signed_in }
+import ./main { play }
+import ./places { add_place }
+import ./reports { heard, retold, saw }
+
+with scenarios
+
+pub fn summary_of(worker: scenarios.TestClient, place_id: Str) -> Summary {
+  board = worker.send(Server.board.list())
+  copy (board.first_where(row => row.place.id == place_id) else panic("not on the board")).summary
+}
+
+fn statuses(tab: BrowserTab) -> List<Text> { tab.texts(css("td .trust")) }
+
+test "the board shows each place's condition, status and evidence" with test_tabs {
+  play(() => {
+    (ann, bo, cy) = (joined("ann"), joined("bo"), joined("cy"))
+    [ash, birch, cedar, dell, elm, _] =
+      ["Ash", "Birch", "Cedar", "Dell", "Elm", "Fir"].map(name => add_place(name)) else never
+    _ = retold(cy, ash, retold(bo, ash, saw(ann, ash, :blocked, ago: 2h)))
+    _ = (
+      saw(ann, birch, :passable, ago: 3h),
+      saw(bo, birch, :passable, ago: 1h),
+      saw(cy, birch, :blocked, ago: 8h),
+    )
+    _ = (saw(ann, cedar, :passable, ago: 10m), saw(bo, cedar, :blocked, ago: 4h))
+    _ = retold(bo, dell, saw(ann, dell, :passable, ago: 7h))
+    _ = (heard(bo, elm, :blocked), heard(cy, elm, :blocked))
+
+    tab = ann.open_tab("/")
+    expect tab.texts(css("td strong")) == ["Cedar", "Ash", "Birch", "Dell", "Elm", "Fir"]
+    expect statuses(tab)
+      == ["Disputed", "Single-source", "Confirmed", "Stale", "No witness", "No witness"]
+    expect tab.texts(css("td .condition"))
+      == ["Unclear", "Not passable", "Passable", "Was passable", "Unknown", "Unknown"]
+    expect tab.texts(css(".evidence .muted")) == [
+      "2 current witnesses, 2 reports",
+      "1 current witness, 3 reports",
+      "2 current witnesses, 3 reports",
+      "0 current witnesses, 2 reports",
+      "0 current witnesses, 2 reports",
+      "0 current witnesses, 0 reports",
+    ]
+    expect (
+      tab.count(css(".dot.blocked")),
+      tab.count(css(".dot.passable")),
+      tab.count(css(".dot.echo")),
+    ) == (2, 3, 7)
+    expect tab.texts(css("td time"))
+      == ["10 minutes ago", "2 hours ago", "1 hour ago", "7 hours ago"]
+    expect tab.texts(css(".answer small")) == ["2 untraced rumors"]
+    expect tab.texts(css(".tile b")) == ["1", "1", "1", "1", "2"]
+
+    tab.click(css(".tile.trust-unwitnessed"))
+    expect tab.texts(css("td strong")) == ["Elm", "Fir"]
+    tab.type("Find a place", "fir")
+    expect becomes_true(2s, () => tab.texts(css("td strong")) == ["Fir"])
+  })
+}
+
+test "an open board follows new reports, and goes stale while people are still retelling"
+    with test_tabs {
+  play(() => {
+    (bridge, ann, bo) = (add_place("Mill Bridge"), joined("ann"), joined("bo"))
+    tab = ann.open_tab("/")
+    _ = (saw(ann, bridge, :blocked, ago: 6h - 1m), saw(bo, bridge, :blocked, ago: 6h - 2m))
+    expect becomes_true(5s, () => statuses(tab) == ["Confirmed"])
+    wait(65s)
+    expect statuses(tab) == ["Single-source"]
+    _ = retold(ann, bridge, 2)
+    wait(1m)
+    expect statuses(tab) == ["Stale"]
+  })
+}
+
+test "a place goes stale by its own hours, and leaves the board when it's archived" {
+  play(() => {
+    admin = signed_in("admin")
+    ford = admin.send(Server.places.add(rows.PlaceDetails { name: "Ash Ford", fresh_hours: 1 }))
+    _ = (saw(admin, ford, :passable), heard(admin, ford, :blocked))
+    wait(61m)
+    expect summary_of(admin, ford).status is :stale and summary_of(admin, ford).rumor_count == 0
+    admin.send(Server.places.set_archived(Seen.of(admin.send(Server.places.list())[0]), true))
+    expect admin.send(Server.board.list()).is_empty()
+  })
+}
+
+test "the board lasts through a restart, and a visitor can't read it" {
+  play(() => {
+    (bridge, ann) = (add_place("Mill Bridge"), joined("ann"))
+    _ = saw(ann, bridge, :blocked)
+    before = summary_of(ann, bridge)
+    kill()
+    start([])
+    expect summary_of(ann, bridge) == before
+    expect anonymous().send(Server.board.list()) fails e and e.kind is :signed_out
+  })
+}
