@@ -28,3 +28,11 @@ pub table Status | label: Str      | meaning: Str {
   stale          | "Stale"         | "Not seen lately"
   unwitnessed    | "No witness"    | "Nobody has seen it"
 }
+
+// What a story adds to its place's status.
+pub table Standing | label: Str {
+  current          | "Counts as one witness"
+  untraced         | "No known witness"
+  stale            | "Too old to count"
+  superseded       | "Replaced by a later sighting"
+}

@@ -41,8 +41,10 @@ fn report(db: State, place_id: Str, number: Int) -> Report {
   db.reports.get((place_id, number)) else fail calls.not_found("There's no such report.")
 }
 
+pub fn is_author(user: User, posted: Report) -> Bool { posted.author_id == user.id }
+
 pub fn report_to_retell(db: State, user: User, place_id: Str, number: Int) -> Report {
   found = report(db, place_id, number)
-  if found.author_id == user.id { fail calls.invalid("That's your own report.") }
+  if is_author(user, found) { fail calls.invalid("That's your own report.") }
   found
 }

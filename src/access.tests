@@ -17,6 +17,7 @@ test "each route keeps users apart" with scenarios {
     :shared("/_calls/reset/*"),
     // The whole team reports on the same places.
     :shared("/_calls/board/list"),
+    :shared("/_calls/trail/of_place"),
     :shared_input("POST /_calls/reports/*", "place_id"),
   ])
 }

@@ -1,0 +1,86 @@
+// A place's trail of reports, which shows who told whom.
+import server/backend { Now, User }
+import ../share/terms { Condition, Standing }
+import ./access
+import ./account
+import ./board { Summary }
+import ./places { ListedPlace }
+import ./rows { Basis, Reports }
+import ./state { State }
+import ./tracing { Grapevine, Telling }
+import ./verdict { Verdict }
+
+pub data Entry {
+  key number: Int,
+  depth: Int,
+  author: Text,
+  is_mine: Bool,
+  posted_at: Moment,
+  basis: Basis,
+  condition: Condition,
+  note: Text,
+  teller: Text?,  // The author of the report that this one rests on.
+}
+
+// A report that rests on no other, and all those that rest on it. It has one witness at most.
+pub data Story { standing: Standing, origin: Entry, relays: List<Entry> }
+
+pub data Trail { place: ListedPlace, summary: Summary, stories: List<Story> }
+
+export query of_place(user: User, db: State, now: Now, place_id: Text) -> Trail {
+  place = access.place(db, user, place_id)
+  reports = access.reports(db, user, place_id)
+  assessed = verdict.assess(reports, place.stale_before(now))
+  Trail {
+    place: places.listed(place_id, place),
+    summary: board.summarize(reports, assessed),
+    stories: stories(db, user, reports, assessed),
+  }
+}
+
+// The stories that count come first, and the newest comes first among equals.
+fn stories(db: State, user: User, reports: Reports, assessed: Verdict) -> List<Story> {
+  grapevine = Grapevine(reports)
+  found = tracing.origins(reports).map(origin => {
+    entries = grapevine.spread_from(origin).map(telling => entry(db, user, reports, telling))
+    Story {
+      standing: standing(reports, origin, assessed),
+      origin: entries[0],
+      relays: entries[1..],
+    }
+  })
+
+  found.sorted_by(story => (Int(story.standing), -began_at(story.origin).ms()))
+}
+
+fn began_at(origin: Entry) -> Moment {
+  if origin.basis is :saw(at) { at } else { origin.posted_at }
+}
+
+fn standing(reports: Reports, origin: Int, assessed: Verdict) -> Standing {
+  report = reports[origin]
+  if report.basis is :heard { return :untraced }
+  match assessed.sightings.get(report.author_id) {
+    some(latest) if latest.number == origin => if assessed.is_current(latest) {
+      :current
+    } else {
+      :stale
+    }
+    else => :superseded
+  }
+}
+
+fn entry(db: State, user: User, reports: Reports, telling: Telling) -> Entry {
+  report = reports[telling.number]
+  Entry {
+    number: telling.number,
+    depth: telling.depth,
+    author: account.name_of(db, report.author_id),
+    is_mine: access.is_author(user, report),
+    posted_at: report.posted_at,
+    basis: report.basis,
+    condition: report.condition,
+    note: report.note,
+    teller: report.source().map(source => account.name_of(db, reports[source].author_id)),
+  }
+}
