@@ -1,4 +1,5 @@
-import server/scenarios { anonymous }
+import test_tabs { BrowserTab, css }
+import server/scenarios { anonymous, becomes_true }
 import ./account { joined }
 import ./main { play }
 import ./places { add_place }
@@ -22,5 +23,50 @@ test "a trail groups reports into stories, and begins with those that count" {
       == ["Ann told Bo", "Bo told Cy"]
     expect found[0].relays.map(it => it.is_mine) == [false, true]
     expect anonymous().send(Server.trail.of_place(bridge)) fails e and e.kind is :signed_out
+  })
+}
+
+pub fn explains(tab: BrowserTab, reasoning: Str) -> Bool {
+  becomes_true(5s, () => tab.has_text(css(".reasoning"), reasoning))
+}
+
+test "a place's screen shows who told whom, and dates a story by its sighting" with test_tabs {
+  play(() => {
+    (bridge, ann, bo, cy) = (add_place("Mill Bridge"), joined("Ann"), joined("Bo"), joined("Cy"))
+    _ = retold(bo, bridge, saw(ann, bridge, :blocked, ago: 2h))
+    _ = (retold(cy, bridge, 1), retold(cy, bridge, 2), heard(bo, bridge, :passable))
+
+    tab = ann.open_tab("/")
+    tab.click("Mill Bridge")
+    expect tab.texts(css(".who")) == [
+      "Ann saw it at 7:00 AM",
+      "Bo heard it from Ann",
+      "Cy heard it from Bo",
+      "Cy heard it from Ann",
+      "Bo heard it secondhand",
+    ]
+    expect tab.texts(css(".seen")) == ["seen 2 hours ago"]
+    expect tab.texts(css(".story .condition")) == ["Not passable", "Passable"]
+    expect tab.texts(css(".standing")) == ["Counts as one witness", "No known witness"]
+  })
+}
+
+test "a place's screen gives the reason for each status" with test_tabs {
+  play(() => {
+    (bridge, ann, bo, cy) = (add_place("Mill Bridge"), joined("Ann"), joined("Bo"), joined("Cy"))
+    tab = ann.open_tab("/board/{bridge}")
+    expect explains(tab, "No firsthand account stands.")
+      and tab.is_visible("Nobody has reported on this place yet.")
+    _ = saw(cy, bridge, :blocked, ago: 7h)
+    expect explains(tab, "Nobody has seen it lately.")
+    _ = saw(bo, bridge, :blocked, ago: 2h)
+    expect explains(tab, "This rests on Bo alone.")
+    _ = saw(ann, bridge, :blocked, ago: 1h)
+    expect explains(tab, "Ann and Bo each saw this for themselves.")
+    _ = saw(cy, bridge, :passable, ago: 3h)
+    expect explains(
+      tab,
+      "Cy found it passable, but Ann and Bo didn't. It was last seen not passable.",
+    )
   })
 }

@@ -77,7 +77,7 @@ view BoardCell(row: BoardRow, field: Str) {
       <div class="place-name">
         <Icon name={marks.kind_icon(details.kind)}/>
         <div>
-          <strong>{details.name}</strong>
+          <a class="row-link" href="/board/{row.place.id}"><strong>{details.name}</strong></a>
           <small class="muted">{details.area}</small>
         </div>
       </div>

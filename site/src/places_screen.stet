@@ -33,7 +33,7 @@ view PlacesScreen() at "/places" in Shell {
     view cell(place, field) {
       match field {
         "details.name" => {
-          <strong>{place.details.name}</strong>
+          <a href="/board/{place.id}">{place.details.name}</a>
           if place.is_archived { " " <span class="badge">"Archived"</span> }
         }
         "actions" => <PlaceButtons place={place} on.edit={@edited_id = place.id}/>

@@ -1,0 +1,57 @@
+// One story: the report that it began with, and each telling of it.
+import avatar { Avatar }
+import locale
+import widgets/relative_time { RelativeTime }
+import ../../src/trail { Entry, Story }
+import ./marks { ConditionMark }
+import ./rails { Rail }
+
+pub view StoryCard(story: Story) {
+  live entries: List<Entry> = [story.origin] + story.relays
+  live lines = rails.for_outline(@entries.map(entry => entry.depth))
+
+  <article class="story {story.standing.name} {story.origin.condition.name}">
+    <header>
+      <ConditionMark condition={story.origin.condition}/>
+      if story.origin.basis is :saw(at) {
+        <span class="seen">"seen " <RelativeTime at={at} is_past={true}/></span>
+      }
+      <span class="badge standing" class.primary={story.standing is :current}>
+        {story.standing.label}
+      </span>
+    </header>
+    <ol>
+      for i, entry in @entries {
+        <li class.has-listeners={(@lines.get(i + 1)?.size else 0) > @lines[i].size}>
+          <Rails line={@lines[i]}/>
+          <div class="face"><Avatar name={entry.author}/></div>
+          <Telling entry={entry}/>
+        </li>
+      }
+    </ol>
+  </article>
+}
+
+view Rails(line: [Rail]) {
+  for level, rail in line key level { <span class="rail {rail.name}"></span> }
+}
+
+view Telling(entry: Entry) {
+  <div class="telling">
+    <div class="words">
+      <p class="who"><strong>{entry.author}</strong> " {how_they_know(entry)}"</p>
+      if not entry.note.is_blank() { <p class="note">"“{entry.note}”"</p> }
+      <small class="muted posted">
+        "#{entry.number} · posted " <RelativeTime at={entry.posted_at} is_past={true}/>
+      </small>
+    </div>
+  </div>
+}
+
+fn how_they_know(entry: Entry) -> Text {
+  match entry.basis {
+    :saw(at) => "saw it at {locale.moment_time(at)}"
+    :retold(_) => "heard it from {entry.teller else panic("a retelling has a teller")}"
+    :heard => "heard it secondhand"
+  }
+}

@@ -1,0 +1,9 @@
+.back { display: flex; align-items: center; gap: .35rem; width: fit-content; text-decoration: none }
+h1 { overflow-wrap: anywhere }
+.trail { display: grid; grid-template-columns: 23rem minmax(0, 1fr); gap: 2rem; align-items: start }
+.verdict { display: grid; gap: .75rem; justify-items: start; background: color-mix(in srgb, var(--ink) 4%, var(--card)) }
+.headline { font-size: 1.85rem; line-height: 1.1 }
+
+@media (max-width: 60rem) {
+  .trail { grid-template-columns: minmax(0, 1fr); gap: 1.25rem }
+}

@@ -1,0 +1,72 @@
+// One place: what's known about it, and who told whom.
+import icons { Icon }
+import locale
+import ../../share/terms { Condition }
+import ../../src/trail { Trail }
+import ./layout { Shell }
+import ./marks { Answer, Evidence, StatusBadge }
+import ./story_card { StoryCard }
+
+view TrailScreen(id: Text) at "/board/{id}" in Shell {
+  live shown = await Server.trail.of_place(id)
+  live details = @shown.place.details
+
+  <title>{@details.name}</title>
+  <a class="back" href="/"><Icon name={icons.arrow_left}/>"All places"</a>
+  <header>
+    <hgroup>
+      <h1>{@details.name}</h1>
+      <p>
+        {@details.kind.label}
+        if not @details.area.is_blank() { " · {@details.area}" }
+      </p>
+    </hgroup>
+  </header>
+  if @shown.place.is_archived {
+    <p class="alert warning">"This place is archived, so it takes no new reports."</p>
+  }
+  <div class="trail">
+    <aside class="stack"><VerdictCard shown={@shown}/></aside>
+    <div class="stack">
+      <h2>"Who told whom"</h2>
+      if @shown.stories.is_empty() {
+        <p class="empty">"Nobody has reported on this place yet."</p>
+      }
+      for story in @shown.stories key story.origin.number { <StoryCard story={story}/> }
+    </div>
+  </div>
+}
+
+view VerdictCard(shown: Trail) {
+  <section class="card verdict trust-{shown.summary.status.name}" aria-label="What's known">
+    <StatusBadge status={shown.summary.status}/>
+    <p class="headline"><Answer summary={shown.summary}/></p>
+    <p class="reasoning">{reasoning(shown)}</p>
+    <Evidence summary={shown.summary}/>
+    <small class="muted">
+      "A sighting here counts for {shown.place.details.fresh_hours.with_noun("hour", "hours")} from when it was seen."
+    </small>
+  </section>
+}
+
+fn reasoning(shown: Trail) -> Text {
+  (blocked, passable) = (witnesses(shown, :blocked), witnesses(shown, :passable))
+  everyone = locale.list(blocked + passable)
+  match shown.summary.status {
+    :confirmed => "{everyone} each saw this for themselves."
+    :single_source => "This rests on {everyone} alone. It takes a second witness to confirm it."
+    :disputed => {
+      latest =
+        (shown.summary.last_seen_as else panic("a dispute has witnesses")).label.lower_ascii()
+      "{locale.list(passable)} found it passable, but {locale.list(blocked)} didn't. It was last seen {latest}."
+    }
+    :stale => "Nobody has seen it lately. Someone needs to go and look."
+    :unwitnessed => "No firsthand account stands. Someone needs to go and look."
+  }
+}
+
+fn witnesses(shown: Trail, condition: Condition) -> List<Text> {
+  shown.stories
+    .filter(story => story.standing is :current and story.origin.condition == condition)
+    .map(story => story.origin.author)
+}
