@@ -13,6 +13,8 @@ fieldset[name=code] { display: contents }
 
 .me { display: flex; align-items: center; gap: .5rem; color: inherit; text-decoration: none }
 .field { display: grid; gap: .25rem }
+.choice { display: flex; align-items: center; gap: .6rem; padding: .75rem; border: 1px solid var(--border); border-radius: var(--radius); cursor: pointer }
+.choice:has(:checked) { border-color: var(--ink, var(--primary)); background: color-mix(in srgb, var(--ink, var(--primary)) 8%, transparent) }
 .short-form { max-width: 30rem }
 
 /* Green and red are kept for whether a place is passable, so that "Confirmed" never reads as "safe". */

@@ -1,6 +1,8 @@
 import tasks
-import server/scenarios { TestClient, anonymous, kill, start }
-import ./account { joined, signed_in }
+import test_tabs { css, open_blank_tab }
+import server/scenarios { TestClient, anonymous, kill, start, wait }
+import ./account { joined, sign_in_by_form, signed_in }
+import ./board { summary_of }
 import ./main { play }
 import ./places { add_place }
 
@@ -72,5 +74,67 @@ test "a report is saved once, even if it's sent again after a restart" {
     start([])
     expect heard(same_call, bridge, :blocked) == 1
     expect heard(ann, bridge, :blocked) == 2
+  })
+}
+
+// ## Through the page
+
+test "a worker posts a sighting in their own time zone, and is told of mistakes" with test_tabs {
+  play(() => {
+    (bridge, _, tab) = (add_place("Mill Bridge"), joined("Ann"), open_blank_tab())
+    tab.set_time_zone("Asia/Dhaka")  // It's 3 PM there.
+    tab.visit("/board/{bridge}")
+    sign_in_by_form(tab, "ann", "a-password")
+    tab.click("I saw it")
+    expect tab.value("When you saw it") == "2027-03-01T15:00"
+    tab.click("Post")
+    expect tab.count(css(".field-error")) == 1 and tab.count(css(".who")) == 0
+
+    tab.click("Not passable")
+    tab.type("Details (optional)", "The east span is down.")
+    tab.type("When you saw it", "2027-03-01T16:00")
+    tab.click("Post")
+    expect tab.is_visible("That time hasn't come yet. Check it, and your device's clock.")
+    tab.click("30 min ago")
+    tab.click("Post")
+    expect tab.texts(css(".who")) == ["Ann saw it at 2:30 PM"]
+    expect tab.texts(css(".seen")) == ["seen 30 minutes ago"]
+    expect tab.texts(css(".note")) == ["“The east span is down.”"]
+    expect tab.texts(css(".headline")) == ["Not passable"]
+    expect not tab.is_visible("They told me: #1")
+  })
+}
+
+test "a worker says who told them, or that it was someone off the board" with test_tabs {
+  play(() => {
+    bridge = add_place("Mill Bridge")
+    _ = retold(joined("Bo"), bridge, saw(joined("Ann"), bridge, :blocked))
+    tab = joined("Cy").open_tab("/board/{bridge}")
+    tab.click("They told me: #2")
+    tab.click("Post")
+    tab.click("I heard about it")
+    tab.type("Who told you?", "Ann: Not passable (#1)")
+    tab.click("Post")
+    tab.click("I heard about it")
+    tab.click("Passable")
+    tab.click("Post")
+    expect tab.texts(css(".who"))[2..]
+      == ["Cy heard it from Bo", "Cy heard it from Ann", "Cy heard it secondhand"]
+    expect tab.is_visible("1 current witness, 5 reports")
+  })
+}
+
+test "a sighting is posted once, and no newer, whatever the network does" with test_tabs {
+  play(() => {
+    (bridge, ann) = (add_place("Mill Bridge"), joined("Ann"))
+    (tab, opened_at) = (ann.open_tab("/board/{bridge}"), Clock.now())
+    tab.click("I saw it")
+    tab.click("Passable")
+    wait(2m)
+    tab.set_network(each(:lost_request(1), :lost_reply(1), :repeat(5s)))
+    tab.click("Post")
+    wait(45s)
+    expect summary_of(ann, bridge).report_count == 1
+    expect summary_of(ann, bridge).last_seen_at == opened_at.round_down(1m)
   })
 }

@@ -2,11 +2,12 @@
 import avatar { Avatar }
 import locale
 import widgets/relative_time { RelativeTime }
-import ../../src/trail { Entry, Story }
+import ../../src/trail { Entry, Story, Trail }
 import ./marks { ConditionMark }
 import ./rails { Rail }
+import ./trail_dialogs { Intent }
 
-pub view StoryCard(story: Story) {
+pub view StoryCard(shown: Trail, story: Story, on.intend: Intent) {
   live entries: List<Entry> = [story.origin] + story.relays
   live lines = rails.for_outline(@entries.map(entry => entry.depth))
 
@@ -25,7 +26,10 @@ pub view StoryCard(story: Story) {
         <li class.has-listeners={(@lines.get(i + 1)?.size else 0) > @lines[i].size}>
           <Rails line={@lines[i]}/>
           <div class="face"><Avatar name={entry.author}/></div>
-          <Telling entry={entry}/>
+          <div class="telling">
+            <Words entry={entry}/>
+            <EntryButtons shown={shown} entry={entry} on.intend={on.intend(value)}/>
+          </div>
         </li>
       }
     </ol>
@@ -36,15 +40,27 @@ view Rails(line: [Rail]) {
   for level, rail in line key level { <span class="rail {rail.name}"></span> }
 }
 
-view Telling(entry: Entry) {
-  <div class="telling">
-    <div class="words">
-      <p class="who"><strong>{entry.author}</strong> " {how_they_know(entry)}"</p>
-      if not entry.note.is_blank() { <p class="note">"“{entry.note}”"</p> }
-      <small class="muted posted">
-        "#{entry.number} · posted " <RelativeTime at={entry.posted_at} is_past={true}/>
-      </small>
-    </div>
+view Words(entry: Entry) {
+  <div class="words">
+    <p class="who"><strong>{entry.author}</strong> " {how_they_know(entry)}"</p>
+    if not entry.note.is_blank() { <p class="note">"“{entry.note}”"</p> }
+    <small class="muted posted">
+      "#{entry.number} · posted " <RelativeTime at={entry.posted_at} is_past={true}/>
+    </small>
+  </div>
+}
+
+view EntryButtons(shown: Trail, entry: Entry, on.intend: Intent) {
+  <div class="buttons">
+    if not entry.is_mine and not shown.place.is_archived {
+      <button
+        class="small"
+        aria-label="They told me: #{entry.number}"
+        on.click={on.intend(:post_heard(entry.number))}
+      >
+        "They told me"
+      </button>
+    }
   </div>
 }
 

@@ -7,3 +7,9 @@ h1 { overflow-wrap: anywhere }
 @media (max-width: 60rem) {
   .trail { grid-template-columns: minmax(0, 1fr); gap: 1.25rem }
 }
+
+/* These are pressed outdoors, with wet hands. */
+@media (max-width: 40rem) {
+  .posting { width: 100% }
+  .posting button { flex: 1; min-height: 3rem }
+}

@@ -6,10 +6,12 @@ import ../../src/trail { Trail }
 import ./layout { Shell }
 import ./marks { Answer, Evidence, StatusBadge }
 import ./story_card { StoryCard }
+import ./trail_dialogs { Intent, TrailDialog }
 
 view TrailScreen(id: Text) at "/board/{id}" in Shell {
   live shown = await Server.trail.of_place(id)
   live details = @shown.place.details
+  var intent: Intent? = none
 
   <title>{@details.name}</title>
   <a class="back" href="/"><Icon name={icons.arrow_left}/>"All places"</a>
@@ -21,6 +23,16 @@ view TrailScreen(id: Text) at "/board/{id}" in Shell {
         if not @details.area.is_blank() { " · {@details.area}" }
       </p>
     </hgroup>
+    if not @shown.place.is_archived {
+      <div class="row posting">
+        <button class="primary" on.click={@intent = :post_sighting}>
+          <Icon name={icons.eye}/>"I saw it"
+        </button>
+        <button on.click={@intent = :post_heard(none)}>
+          <Icon name={icons.ear}/>"I heard about it"
+        </button>
+      </div>
+    }
   </header>
   if @shown.place.is_archived {
     <p class="alert warning">"This place is archived, so it takes no new reports."</p>
@@ -32,9 +44,14 @@ view TrailScreen(id: Text) at "/board/{id}" in Shell {
       if @shown.stories.is_empty() {
         <p class="empty">"Nobody has reported on this place yet."</p>
       }
-      for story in @shown.stories key story.origin.number { <StoryCard story={story}/> }
+      for story in @shown.stories key story.origin.number {
+        <StoryCard shown={@shown} story={story} on.intend={@intent = value}/>
+      }
     </div>
   </div>
+  if @intent is some(intent) {
+    <TrailDialog shown={@shown} intent={intent} on.close={@intent = none}/>
+  }
 }
 
 view VerdictCard(shown: Trail) {

@@ -1,0 +1,147 @@
+// The forms for posting what you saw, and what you were told.
+import form_state
+import locale
+import widgets/dialog { Dialog }
+import widgets/toasts
+import ../../share/terms { Condition }
+import ../../src/places { ListedPlace }
+import ../../src/reports
+import ../../src/trail { Entry }
+import ./layout { Field, FormButtons }
+import ./marks { ConditionMark }
+
+table Shortcut | label: Str   | ago: Duration {
+  now          | "Just now"   | 0s
+  quarter_hour | "15 min ago" | 15m
+  half_hour    | "30 min ago" | 30m
+  hour         | "1 hour ago" | 1h
+}
+
+// This sends a time and not "now", so that a report which is held up on its way gets no newer.
+pub view SightingDialog(place: ListedPlace, on.close) {
+  var opened_at = Clock.now()
+
+  <Dialog aria-label="Post a sighting" on.close={on.close()}>
+    <form
+      id="sighting"
+      on.submit={
+        number = await Server.reports.post_sighting(place.id, form)
+        toasts.show("Your sighting is posted as #{number}.", kind: :success)
+        on.close()
+      }
+    >
+      <hgroup>
+        <h2>"What did you see at {place.details.name}?"</h2>
+        <p>"This is only for what you saw with your own eyes."</p>
+      </hgroup>
+      <ConditionChoice legend="It was"/>
+      <Field
+        label="When you saw it"
+        name="seen_at"
+        type="datetime-local"
+        value={field_text(@opened_at)}
+        required
+      />
+      <div class="row shortcuts">
+        for shortcut in Shortcut.all {
+          <button
+            type="button"
+            class="small"
+            on.click={
+              await form_state.enter("sighting", "seen_at", field_text(Clock.now() - shortcut.ago))
+            }
+          >
+            {shortcut.label}
+          </button>
+        }
+      </div>
+      <NoteField placeholder="How deep, how fast, and what could get through"/>
+      <FormButtons accept="Post" on.cancel={on.close()}/>
+    </form>
+  </Dialog>
+}
+
+// Writes a time as a datetime-local field holds it, which is in the device's zone.
+fn field_text(at: Moment) -> Text {
+  offset = locale.utc_offset(at) else return ""
+  "{at + offset}".first_bytes("2027-03-01T09:00".size)
+}
+
+// `tellers` are the reports that this person could have been told, and `source` is the one to start
+// with.
+pub view HeardDialog(place: ListedPlace, tellers: List<Entry>, source: Int?, on.close) {
+  var chosen: Int? = source
+
+  <Dialog aria-label="Post what you heard" on.close={on.close()}>
+    <div class="stack">
+      <hgroup>
+        <h2>"What did you hear about {place.details.name}?"</h2>
+        <p>"This shows how the news has spread. It doesn't add a witness."</p>
+      </hgroup>
+      <label>
+        "Who told you?"
+        <select value={edit @chosen}>
+          <option value="">"Someone who hasn't posted here"</option>
+          for teller in tellers {
+            <option value="{teller.number}">
+              "{teller.author}: {teller.condition.label} (#{teller.number})"
+            </option>
+          }
+        </select>
+      </label>
+      if @chosen is some(number) {
+        <RetellingForm place_id={place.id} source={number} on.close={on.close()}/>
+      } else {
+        <HearsayForm place_id={place.id} on.close={on.close()}/>
+      }
+    </div>
+  </Dialog>
+}
+
+view RetellingForm(place_id: Text, source: Int, on.close) {
+  <form
+    on.submit={
+      number = await Server.reports.retell(place_id, source, form)
+      toasts.show("Your retelling is posted as #{number}.", kind: :success)
+      on.close()
+    }
+  >
+    <NoteField placeholder="Where or how they told you"/>
+    <FormButtons accept="Post" on.cancel={on.close()}/>
+  </form>
+}
+
+view HearsayForm(place_id: Text, on.close) {
+  <form
+    on.submit={
+      number = await Server.reports.post_hearsay(place_id, form)
+      toasts.show("That's posted as #{number}, for a coordinator to trace.", kind: :success)
+      on.close()
+    }
+  >
+    <ConditionChoice legend="They said it was"/>
+    <NoteField placeholder="What they said"/>
+    <FormButtons accept="Post" on.cancel={on.close()}/>
+  </form>
+}
+
+// Neither is chosen at first, so that nobody posts one by accident.
+view ConditionChoice(legend: Str) {
+  <fieldset name="condition" class="choices">
+    <legend>{legend}</legend>
+    for condition in Condition.all {
+      <label class="choice {condition.name}">
+        <input type="radio" name="condition" value={condition.name} required/>
+        <ConditionMark condition={condition}/>
+      </label>
+    }
+  </fieldset>
+}
+
+view NoteField(placeholder: Str) {
+  <div>
+    <label>
+      "Details (optional)" <textarea name="note" rows="2" placeholder={placeholder}></textarea>
+    </label>
+  </div>
+}
