@@ -40,3 +40,4 @@ Reports:
 - A stale sighting neither confirms nor disputes a current one.
 - If two witnesses saw different things at the same time, "Not passable" is shown as the latest.
 - Untraced hearsay is called a rumor, and is flagged for as long as a sighting at its place would count.
+- Someone who posted a retelling or hearsay can withdraw it. That marks the reports that rest on it, and never changes the count of witnesses.

@@ -35,4 +35,5 @@ pub table Standing | label: Str {
   untraced         | "No known witness"
   stale            | "Too old to count"
   superseded       | "Replaced by a later sighting"
+  retracted        | "Taken back"
 }

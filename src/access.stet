@@ -48,3 +48,13 @@ pub fn report_to_retell(db: State, user: User, place_id: Str, number: Int) -> Re
   if is_author(user, found) { fail calls.invalid("That's your own report.") }
   found
 }
+
+// A role makes no difference here. Nobody can take back another's words.
+pub fn report_to_retract(db: State, user: User, place_id: Str, number: Int) -> Report {
+  found = report(db, place_id, number)
+  if not is_author(user, found) {
+    fail calls.forbidden("Only the person who posted a report can take it back.")
+  }
+
+  found
+}

@@ -5,6 +5,7 @@ import ../share/terms { Condition }
 import ./access
 import ./rows { Basis, Note, Report }
 import ./state { State }
+import ./tracing
 
 // A phone's clock may run a little fast, and "just now" shouldn't be refused for that.
 const clock_slack = 5m
@@ -36,7 +37,10 @@ export mutation post_sighting(
   post(edit db, tx, place_id, :saw(min(seen_at, tx.now)), condition, note)
 }
 
+pub data Retelling { number: Int, rests_on_retraction: Bool }
+
 // A retelling takes no time and no condition, so it can't be newer than its source, or garble it.
+// It's saved even if its source has just been taken back, since it shows who needs correcting.
 export mutation retell(
   user: User,
   edit db: State,
@@ -44,10 +48,12 @@ export mutation retell(
   place_id: Text,
   source: Int,
   note: Note,
-) -> Int {
+) -> Retelling {
   access.check_takes_reports(db, user, place_id)
   told = access.report_to_retell(db, user, place_id, source)
-  post(edit db, tx, place_id, :retold(source), told.condition, note)
+  number = post(edit db, tx, place_id, :retold(source), told.condition, note)
+  marks = tracing.retraction_marks(access.reports(db, user, place_id))
+  Retelling { number, rests_on_retraction: marks.has(number) }
 }
 
 // For what was heard from someone whose report isn't on the board.

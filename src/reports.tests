@@ -14,7 +14,7 @@ pub fn saw(witness: TestClient, place_id: Str, condition: Condition, ago: Durati
 }
 
 pub fn retold(worker: TestClient, place_id: Str, source: Int) -> Int {
-  worker.send(Server.reports.retell(place_id, source, ""))
+  worker.send(Server.reports.retell(place_id, source, "")).number
 }
 
 pub fn heard(worker: TestClient, place_id: Str, condition: Condition) -> Int {

@@ -8,6 +8,7 @@ import ./people
 import ./places
 import ./reports
 import ./reset
+import ./retractions
 import ./state { database }
 import ./trail
 
@@ -26,6 +27,7 @@ pub fn add(edit router: backend.Router) {
   places.add_routes(edit router)
   reports.add_routes(edit router)
   reset.add_routes(edit router)
+  retractions.add_routes(edit router)
   trail.add_routes(edit router)
   backend.add_sign_out(edit router, database)
   router.background(() => account_mail.send_codes(database))

@@ -27,12 +27,15 @@ pub type Basis =
   | retold(source: Int)  // The number of the report that they were told.
   | heard                // Their teller has no report on the board.
 
+pub data Retraction { at: Moment, reason: Note }
+
 pub data Report {
   author_id: Text,
   posted_at: Moment,
   basis: Basis,
   condition: Condition,
   note: Note = "",
+  retraction: Retraction? = none,
 }
 
 // Returns the number of the report that this one rests on directly.
@@ -42,12 +45,12 @@ pub fn Report.source(self) -> Int? {
 
 // Returns when its author saw the place, if this report makes them a witness.
 pub fn Report.witnessed_at(self) -> Moment? {
-  if @basis is :saw(at) { at } else { none }
+  if @basis is :saw(at) and @retraction is none { at } else { none }
 }
 
 // A rumor is recent hearsay that nobody has traced.
 pub fn Report.is_rumor_since(self, since: Moment) -> Bool {
-  @basis is :heard and @posted_at >= since
+  @basis is :heard and @retraction is none and @posted_at >= since
 }
 
 // One place's reports, by number.

@@ -73,8 +73,19 @@ pub State is saved_state.Stored {
     )
     tx.guard_rule("nothing is seen in the future", is_seen_already)
 
-    posts_are_fixed = reports.all_old_rows(before.reports, _ => false)
+    posts_are_fixed = reports.all_changes(before.reports, (_, old_report, new_report) => {
+      posted = old_report else return true
+      new_report is some(report) and report == Report { ..posted, retraction: report.retraction }
+    })
+
     tx.guard_rule("what was posted is never edited or removed", posts_are_fixed)
+
+    only_own_retractions = reports.all_changes(before.reports, (_, old_report, new_report) => {
+      old_report?.retraction == new_report?.retraction
+        or (old_report?.retraction is none and old_report?.author_id == tx.user_id)
+    })
+
+    tx.guard_rule("only its author retracts a report, and that's for good", only_own_retractions)
 
     sources_agree = reports.all_changes(before.reports, (key, old_report, new_report) => {
       report = new_report else return true

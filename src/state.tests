@@ -9,11 +9,12 @@ fn report_by(author_id: Str, basis: rows.Basis) -> Report {
 }
 
 // Returns whether the rules let `user_id` make this edit, starting from a State in which Ann has
-// seen that the bridge is blocked.
+// seen that the bridge is blocked, and Bo has taken back a rumor.
 fn is_allowed(user_id: Str, role: Int = 0, make_edit: fn(edit State)) -> Bool {
   var before = State {}
   before.places.insert("bridge", Place { details: rows.PlaceDetails { name: "Bridge" } })
   before.reports.insert(("bridge", 1), report_by("ann", :saw(now - 1h)))
+  before.reports.insert(("bridge", 2), retracted(report_by("bo", :heard)))
   var after = copy before, tx = saved_state.fake_tx(user_id, now, role)
   make_edit(edit after)
   saved_state.run_rules(before, after, edit tx)
@@ -60,4 +61,22 @@ test "a report rests on one that's there and says the same" {
   expect may_post("bo", report_by("bo", :retold(1)))
   expect not may_post("bo", report_by("bo", :retold(each(8, 9))))
   expect not may_post("bo", Report { ..report_by("bo", :retold(1)), condition: :passable })
+}
+
+pub fn retracted(report: Report) -> Report {
+  Report { ..report, retraction: rows.Retraction { at: now, reason: "" } }
+}
+
+test "only its author retracts a report, and that's for good" {
+  taken_back = retracted(report_by("ann", :saw(now - 1h)))
+  expect is_allowed("ann", current => current.reports.put(("bridge", 1), taken_back))
+  expect not is_allowed(
+    "al",
+    roles.rank(:admin),
+    current => current.reports.put(("bridge", 1), taken_back),
+  )
+  expect not is_allowed(
+    "bo",
+    current => current.reports.put(("bridge", 2), report_by("bo", :heard)),
+  )
 }

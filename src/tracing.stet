@@ -36,3 +36,34 @@ pub fn Grapevine.spread_from(self, number: Int) -> List<Telling> {
 
   found
 }
+
+// Finds each report that was taken back, or that rests on one that was. The map gives the number of
+// the nearest such report.
+pub fn retraction_marks(reports: Reports) -> Map<Int, Int> {
+  claim every number, report in reports {
+    result.has(number)
+      == (report.retraction is not none or (report.source() is some(source) and result.has(source)))
+  }
+
+  claim every _, cause in result {
+    reports.get(cause) is some(report) and report.retraction is not none
+  }
+
+  var marks = Map<Int, Int>()
+  loop {
+    var has_grown = false
+    for number, report in reports {
+      if marks.has(number) { continue }
+      cause = if report.retraction is not none {
+        number
+      } else {
+        marks.get(report.source() else continue) else continue
+      }
+
+      marks[number] = cause
+      has_grown = true
+    }
+
+    if not has_grown { return marks }
+  }
+}

@@ -10,6 +10,9 @@ import ./state { State }
 import ./tracing { Grapevine, Telling }
 import ./verdict { Verdict }
 
+// The retraction that a report is marked with. `number` is that of the report that was taken back.
+pub data Mark { number: Int, author: Text, reason: Text }
+
 pub data Entry {
   key number: Int,
   depth: Int,
@@ -20,6 +23,7 @@ pub data Entry {
   condition: Condition,
   note: Text,
   teller: Text?,  // The author of the report that this one rests on.
+  mark: Mark?,
 }
 
 // A report that rests on no other, and all those that rest on it. It has one witness at most.
@@ -40,9 +44,9 @@ export query of_place(user: User, db: State, now: Now, place_id: Text) -> Trail 
 
 // The stories that count come first, and the newest comes first among equals.
 fn stories(db: State, user: User, reports: Reports, assessed: Verdict) -> List<Story> {
-  grapevine = Grapevine(reports)
+  (grapevine, marks) = (Grapevine(reports), tracing.retraction_marks(reports))
   found = tracing.origins(reports).map(origin => {
-    entries = grapevine.spread_from(origin).map(telling => entry(db, user, reports, telling))
+    entries = grapevine.spread_from(origin).map(telling => entry(db, user, reports, marks, telling))
     Story {
       standing: standing(reports, origin, assessed),
       origin: entries[0],
@@ -59,6 +63,7 @@ fn began_at(origin: Entry) -> Moment {
 
 fn standing(reports: Reports, origin: Int, assessed: Verdict) -> Standing {
   report = reports[origin]
+  if report.retraction is not none { return :retracted }
   if report.basis is :heard { return :untraced }
   match assessed.sightings.get(report.author_id) {
     some(latest) if latest.number == origin => if assessed.is_current(latest) {
@@ -70,7 +75,7 @@ fn standing(reports: Reports, origin: Int, assessed: Verdict) -> Standing {
   }
 }
 
-fn entry(db: State, user: User, reports: Reports, telling: Telling) -> Entry {
+fn entry(db: State, user: User, reports: Reports, marks: Map<Int, Int>, telling: Telling) -> Entry {
   report = reports[telling.number]
   Entry {
     number: telling.number,
@@ -82,5 +87,12 @@ fn entry(db: State, user: User, reports: Reports, telling: Telling) -> Entry {
     condition: report.condition,
     note: report.note,
     teller: report.source().map(source => account.name_of(db, reports[source].author_id)),
+    mark: marks.get(telling.number).map(cause => mark(db, reports, cause)),
   }
+}
+
+pub fn mark(db: State, reports: Reports, number: Int) -> Mark {
+  report = reports[number]
+  retraction = report.retraction else panic("only a retraction causes a mark")
+  Mark { number, author: account.name_of(db, report.author_id), reason: retraction.reason }
 }

@@ -22,6 +22,7 @@ pub view SightingDialog(place: ListedPlace, on.close) {
   var opened_at = Clock.now()
 
   <Dialog aria-label="Post a sighting" on.close={on.close()}>
+    // allow(unchecked-edit): It only suggests the time, and replaces nothing.
     <form
       id="sighting"
       on.submit={
@@ -101,8 +102,17 @@ pub view HeardDialog(place: ListedPlace, tellers: List<Entry>, source: Int?, on.
 view RetellingForm(place_id: Text, source: Int, on.close) {
   <form
     on.submit={
-      number = await Server.reports.retell(place_id, source, form)
-      toasts.show("Your retelling is posted as #{number}.", kind: :success)
+      posted = await Server.reports.retell(place_id, source, form)
+      if posted.rests_on_retraction {
+        toasts.show(
+          "What you were told has just been taken back. Don't pass it on.",
+          kind: :warning,
+          duration: 0s,
+        )
+      } else {
+        toasts.show("Your retelling is posted as #{posted.number}.", kind: :success)
+      }
+
       on.close()
     }
   >

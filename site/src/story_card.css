@@ -10,6 +10,9 @@ ol { margin: 0; padding: .5rem 1rem; list-style: none }
 li { display: flex; margin: 0 }
 .telling { flex: 1; min-width: 0; display: flex; flex-wrap: wrap; align-items: start; gap: .35rem 1rem; padding: var(--pad) 0 var(--pad) .6rem }
 .words { flex: 1 1 15rem; display: grid; gap: .15rem; padding-top: .15rem; overflow-wrap: anywhere }
+.marked .who, .marked .note { color: var(--muted-foreground); text-decoration: line-through }
+.mark { display: flex; gap: .35rem; color: var(--caution); font-weight: 500 }
+.words p > :global(svg) { flex: none; margin-top: .2em }
 .buttons { display: flex; flex-wrap: wrap; gap: .25rem }
 
 /* Each line runs down from the middle of a teller's face, and turns into their listener's. */

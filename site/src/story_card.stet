@@ -1,10 +1,12 @@
 // One story: the report that it began with, and each telling of it.
 import avatar { Avatar }
+import icons { Icon }
 import locale
 import widgets/relative_time { RelativeTime }
-import ../../src/trail { Entry, Story, Trail }
+import ../../src/trail { Entry, Mark, Story, Trail }
 import ./marks { ConditionMark }
 import ./rails { Rail }
+import ./retract_dialog
 import ./trail_dialogs { Intent }
 
 pub view StoryCard(shown: Trail, story: Story, on.intend: Intent) {
@@ -41,9 +43,12 @@ view Rails(line: [Rail]) {
 }
 
 view Words(entry: Entry) {
-  <div class="words">
+  <div class="words" class.marked={entry.mark is not none}>
     <p class="who"><strong>{entry.author}</strong> " {how_they_know(entry)}"</p>
     if not entry.note.is_blank() { <p class="note">"“{entry.note}”"</p> }
+    if entry.mark is some(mark) {
+      <p class="mark"><Icon name={icons.undo_2}/>{mark_text(entry, mark)}</p>
+    }
     <small class="muted posted">
       "#{entry.number} · posted " <RelativeTime at={entry.posted_at} is_past={true}/>
     </small>
@@ -52,13 +57,23 @@ view Words(entry: Entry) {
 
 view EntryButtons(shown: Trail, entry: Entry, on.intend: Intent) {
   <div class="buttons">
-    if not entry.is_mine and not shown.place.is_archived {
+    if trail_dialogs.can_be_retold(entry) and not shown.place.is_archived {
       <button
         class="small"
         aria-label="They told me: #{entry.number}"
         on.click={on.intend(:post_heard(entry.number))}
       >
         "They told me"
+      </button>
+    }
+    if entry.is_mine and entry.mark?.number != entry.number {
+      verb = retract_dialog.verb_for(entry)
+      <button
+        class="small"
+        aria-label="{verb} #{entry.number}"
+        on.click={on.intend(:retract(entry))}
+      >
+        <Icon name={icons.undo_2}/>{verb}
       </button>
     }
   </div>
@@ -70,4 +85,16 @@ fn how_they_know(entry: Entry) -> Text {
     :retold(_) => "heard it from {entry.teller else panic("a retelling has a teller")}"
     :heard => "heard it secondhand"
   }
+}
+
+fn mark_text(entry: Entry, mark: Mark) -> Text {
+  if mark.number != entry.number {
+    return "Rests on #{mark.number}, which {mark.author} took back"
+  }
+
+  with_reason("{mark.author} took this back", mark.reason)
+}
+
+pub fn with_reason(deed: Str, reason: Str) -> Text {
+  if reason.is_blank() { deed } else { "{deed}: “{reason}”" }
 }

@@ -2,9 +2,10 @@
 // one stays open when someone else's change moves that row.
 import ../../src/trail { Entry, Trail }
 import ./report_forms { HeardDialog, SightingDialog }
+import ./retract_dialog { RetractDialog }
 
 // What the person has asked to do.
-pub type Intent = post_sighting | post_heard(source: Int?)
+pub type Intent = post_sighting | post_heard(source: Int?) | retract(Entry)
 
 pub view TrailDialog(shown: Trail, intent: Intent, on.close) {
   match intent {
@@ -12,13 +13,20 @@ pub view TrailDialog(shown: Trail, intent: Intent, on.close) {
     :post_heard(source) => {
       <HeardDialog
         place={shown.place}
-        tellers={entries(shown).filter(entry => not entry.is_mine)}
+        tellers={entries(shown).filter(entry => can_be_retold(entry) or entry.number == source)}
         source={source}
         on.close={on.close()}
       />
     }
+    :retract(entry) => <RetractDialog
+      place_id={shown.place.id}
+      entry={entry}
+      on.close={on.close()}
+    />
   }
 }
+
+pub fn can_be_retold(entry: Entry) -> Bool { not entry.is_mine and entry.mark is none }
 
 fn entries(shown: Trail) -> List<Entry> {
   shown.stories.flat_map(story => [story.origin] + story.relays)
