@@ -41,3 +41,6 @@ Reports:
 - If two witnesses saw different things at the same time, "Not passable" is shown as the latest.
 - Untraced hearsay is called a rumor, and is flagged for as long as a sighting at its place would count.
 - Someone who posted a retelling or hearsay can withdraw it. That marks the reports that rest on it, and never changes the count of witnesses.
+- A sighting or hearsay can be linked to one source, and takes its retellings with it. A retelling keeps the source that its author named.
+- A report can't be linked to anything that was seen after it, or after a report that rests on it. Otherwise a link could make an old sighting newer.
+- A linked sighting's author can still retract it. That doesn't affect its source.

@@ -3,7 +3,7 @@
 import calls
 import server/backend { User }
 import ./roles
-import ./rows { Place, Report, Reports }
+import ./rows { LinkChange, Place, Report, Reports }
 import ./state { State }
 
 pub fn is_coordinator(user: User) -> Bool { user.role >= roles.rank(:coordinator) }
@@ -57,4 +57,16 @@ pub fn report_to_retract(db: State, user: User, place_id: Str, number: Int) -> R
   }
 
   found
+}
+
+// Returns all of a place's reports, once it's sure that those with these numbers are among them.
+pub fn reports_to_link(db: State, user: User, place_id: Str, numbers: [Int]) -> Reports {
+  check_coordinator(user)
+  for number in numbers { _ = report(db, place_id, number) }
+  reports(db, user, place_id)
+}
+
+// A link can discount a witness, so everyone on the team sees who made it.
+pub fn link_changes(db: State, _user: User, place_id: Str) -> List<LinkChange> {
+  db.link_changes.all().under(place_id).values()
 }

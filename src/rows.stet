@@ -35,22 +35,31 @@ pub data Report {
   basis: Basis,
   condition: Condition,
   note: Note = "",
+  linked_to: Int? = none,  // The report that a coordinator has found this one to have come from.
   retraction: Retraction? = none,
 }
 
+// A coordinator's link from a report to its source, or with no source, their unlink.
+pub data LinkChange { number: Int, source: Int?, coordinator_id: Text, at: Moment, reason: Note }
+
 // Returns the number of the report that this one rests on directly.
 pub fn Report.source(self) -> Int? {
-  if @basis is :retold(source) { source } else { none }
+  if @basis is :retold(source) { source } else { @linked_to }
+}
+
+// Returns a time by which its author knew what this report says.
+pub fn Report.known_at(self) -> Moment {
+  if @basis is :saw(at) { at } else { @posted_at }
 }
 
 // Returns when its author saw the place, if this report makes them a witness.
 pub fn Report.witnessed_at(self) -> Moment? {
-  if @basis is :saw(at) and @retraction is none { at } else { none }
+  if @basis is :saw(at) and @linked_to is none and @retraction is none { at } else { none }
 }
 
 // A rumor is recent hearsay that nobody has traced.
 pub fn Report.is_rumor_since(self, since: Moment) -> Bool {
-  @basis is :heard and @retraction is none and @posted_at >= since
+  @basis is :heard and @linked_to is none and @retraction is none and @posted_at >= since
 }
 
 // One place's reports, by number.

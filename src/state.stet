@@ -4,7 +4,7 @@ import server/members
 import server/saved_state
 import server/store
 import ./roles
-import ./rows { Place, Report }
+import ./rows { LinkChange, Place, Report }
 
 // A form shows the message that follows each `where`.
 pub type UserName = Text
@@ -17,6 +17,9 @@ pub type State {
 
   // By place id and number. Each place numbers its reports from 1.
   pub reports: store.Table<(Text, Int), Report> = store.Table(),
+
+  // By place id, and then in the order that they were made.
+  pub link_changes: store.Table<(Text, Int), LinkChange> = store.Table(),
 }
 
 pub State is store.Tables
@@ -43,7 +46,7 @@ pub State is saved_state.Stored {
   // nothing is saved. To add a rule, copy one of these, and test it in state.tests.
   fn rules(before: State, after: State, edit tx: saved_state.Tx) {
     // A new table won't compile until it's listed here. Give it a rule, or write `name: _`.
-    State { names, places, reports } = after
+    State { names, places, reports, link_changes } = after
 
     is_coordinator = tx.role >= roles.rank(:coordinator)
 
@@ -75,7 +78,9 @@ pub State is saved_state.Stored {
 
     posts_are_fixed = reports.all_changes(before.reports, (_, old_report, new_report) => {
       posted = old_report else return true
-      new_report is some(report) and report == Report { ..posted, retraction: report.retraction }
+      new_report is some(report)
+        and report
+          == Report { ..posted, linked_to: report.linked_to, retraction: report.retraction }
     })
 
     tx.guard_rule("what was posted is never edited or removed", posts_are_fixed)
@@ -95,5 +100,37 @@ pub State is saved_state.Stored {
     })
 
     tx.guard_rule("a report rests on one that's there and says the same", sources_agree)
+
+    has_no_circle = reports.all_changes(before.reports, (key, old_report, new_report) => {
+      old_report?.linked_to == new_report?.linked_to or after.has_origin(key.0, key.1)
+    })
+
+    tx.guard_rule("no report rests on itself", has_no_circle)
+
+    links_are_recorded = reports.all_changes(before.reports, (key, old_report, new_report) => {
+      source = new_report?.linked_to
+      if source == old_report?.linked_to { return true }
+      change =
+        link_changes.get((key.0, before.link_changes.count_under(key.0) + 1)) else return false
+      is_coordinator
+        and change.coordinator_id == tx.user_id
+        and change.number == key.1
+        and change.source == source
+    })
+
+    tx.guard_rule("only a coordinator links or unlinks, and that's recorded", links_are_recorded)
+
+    record_is_fixed = link_changes.all_old_rows(before.link_changes, _ => false)
+    tx.guard_rule("the record of links never changes", record_is_fixed)
   }
+}
+
+// A walk back through a report's sources that takes more steps than there are reports is a circle.
+fn State.has_origin(self, place_id: Str, number: Int) -> Bool {
+  var teller = number
+  for _ in 0..@reports.count_under(place_id) {
+    teller = @reports.get((place_id, teller))?.source() else return true
+  }
+
+  false
 }

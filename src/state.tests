@@ -8,6 +8,10 @@ fn report_by(author_id: Str, basis: rows.Basis) -> Report {
   Report { author_id, posted_at: now, basis, condition: :blocked }
 }
 
+fn change_by(coordinator_id: Str, source: Int?) -> LinkChange {
+  LinkChange { number: 1, source, coordinator_id, at: now, reason: "" }
+}
+
 // Returns whether the rules let `user_id` make this edit, starting from a State in which Ann has
 // seen that the bridge is blocked, and Bo has taken back a rumor.
 fn is_allowed(user_id: Str, role: Int = 0, make_edit: fn(edit State)) -> Bool {
@@ -15,6 +19,7 @@ fn is_allowed(user_id: Str, role: Int = 0, make_edit: fn(edit State)) -> Bool {
   before.places.insert("bridge", Place { details: rows.PlaceDetails { name: "Bridge" } })
   before.reports.insert(("bridge", 1), report_by("ann", :saw(now - 1h)))
   before.reports.insert(("bridge", 2), retracted(report_by("bo", :heard)))
+  before.link_changes.insert(("bridge", 1), change_by("cora", none))
   var after = copy before, tx = saved_state.fake_tx(user_id, now, role)
   make_edit(edit after)
   saved_state.run_rules(before, after, edit tx)
@@ -63,7 +68,7 @@ test "a report rests on one that's there and says the same" {
   expect not may_post("bo", Report { ..report_by("bo", :retold(1)), condition: :passable })
 }
 
-pub fn retracted(report: Report) -> Report {
+fn retracted(report: Report) -> Report {
   Report { ..report, retraction: rows.Retraction { at: now, reason: "" } }
 }
 
@@ -79,4 +84,33 @@ test "only its author retracts a report, and that's for good" {
     "bo",
     current => current.reports.put(("bridge", 2), report_by("bo", :heard)),
   )
+}
+
+// Links Ann's sighting, with none of the mutation's checks.
+fn force_link(edit current: State, source: Int, recorded: LinkChange?) {
+  _ = current.reports.update(("bridge", 1), report => { report.linked_to = source })
+  if recorded is some(change) { current.link_changes.put(("bridge", 2), change) }
+}
+
+test "no report rests on itself" {
+  expect not is_allowed(
+    "cora",
+    coordinator,
+    current => force_link(edit current, 1, change_by("cora", 1)),
+  )
+}
+
+test "only a coordinator links or unlinks, and that's recorded" {
+  expect is_allowed(
+    "cora",
+    coordinator,
+    current => force_link(edit current, 2, change_by("cora", 2)),
+  )
+  expect not is_allowed("ann", current => force_link(edit current, 2, change_by("ann", 2)))
+  wrong: LinkChange? = each(none, change_by("al", 2), change_by("cora", none))
+  expect not is_allowed("cora", coordinator, current => force_link(edit current, 2, wrong))
+}
+
+test "the record of links never changes" {
+  expect not is_allowed("cora", coordinator, current => current.link_changes.remove(("bridge", 1)))
 }

@@ -1,4 +1,5 @@
-// Traces each of a place's reports back to the one that it began with.
+// Traces each of a place's reports back to the one that it began with. These walks end because
+// `State.rules` lets no report rest on itself.
 import ./rows { Reports }
 
 // `depth` is how many tellings separate a report from its story's first.
@@ -7,6 +8,13 @@ pub data Telling { number: Int, depth: Int }
 // Returns the numbers of the reports that rest on no other. Each begins a story.
 pub fn origins(reports: Reports) -> List<Int> {
   reports.keys().filter(number => reports[number].source() is none)
+}
+
+// Returns a report's number, then its source's, and so on back to its story's first.
+pub fn lineage(reports: Reports, number: Int) -> List<Int> {
+  var found: List<Int> = [number]
+  while reports[found[found.size - 1]].source() is some(source) { found.push(source) }
+  found
 }
 
 // Who was told by whom, which is the other way round from how reports are saved.
@@ -21,8 +29,7 @@ pub fn Grapevine.new(reports: Reports) -> Grapevine {
   Grapevine { listeners }
 }
 
-// Returns a report and all that rest on it, as an outline would list them. It ends because
-// `State.rules` lets no report rest on itself.
+// Returns a report and all that rest on it, as an outline would list them.
 pub fn Grapevine.spread_from(self, number: Int) -> List<Telling> {
   var found = List<Telling>()
   var waiting: List<Telling> = [Telling { number, depth: 0 }]
@@ -49,6 +56,7 @@ pub fn retraction_marks(reports: Reports) -> Map<Int, Int> {
     reports.get(cause) is some(report) and report.retraction is not none
   }
 
+  // A link can point at a later report, so one pass may not be enough.
   var marks = Map<Int, Int>()
   loop {
     var has_grown = false

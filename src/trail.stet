@@ -4,6 +4,7 @@ import ../share/terms { Condition, Standing }
 import ./access
 import ./account
 import ./board { Summary }
+import ./links { LinkRecord }
 import ./places { ListedPlace }
 import ./rows { Basis, Reports }
 import ./state { State }
@@ -29,7 +30,12 @@ pub data Entry {
 // A report that rests on no other, and all those that rest on it. It has one witness at most.
 pub data Story { standing: Standing, origin: Entry, relays: List<Entry> }
 
-pub data Trail { place: ListedPlace, summary: Summary, stories: List<Story> }
+pub data Trail {
+  place: ListedPlace,
+  summary: Summary,
+  stories: List<Story>,
+  links: List<LinkRecord>,
+}
 
 export query of_place(user: User, db: State, now: Now, place_id: Text) -> Trail {
   place = access.place(db, user, place_id)
@@ -39,6 +45,7 @@ export query of_place(user: User, db: State, now: Now, place_id: Text) -> Trail 
     place: places.listed(place_id, place),
     summary: board.summarize(reports, assessed),
     stories: stories(db, user, reports, assessed),
+    links: links.history(db, user, place_id),
   }
 }
 
@@ -54,11 +61,7 @@ fn stories(db: State, user: User, reports: Reports, assessed: Verdict) -> List<S
     }
   })
 
-  found.sorted_by(story => (Int(story.standing), -began_at(story.origin).ms()))
-}
-
-fn began_at(origin: Entry) -> Moment {
-  if origin.basis is :saw(at) { at } else { origin.posted_at }
+  found.sorted_by(story => (Int(story.standing), -reports[story.origin.number].known_at().ms()))
 }
 
 fn standing(reports: Reports, origin: Int, assessed: Verdict) -> Standing {

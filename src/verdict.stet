@@ -33,7 +33,7 @@ pub fn assess(reports: Reports, stale_before: Moment) -> Verdict {
 }
 
 spec fn firsthand_at(report: Report) -> Moment? {
-  if report.retraction is not none { return none }
+  if report.retraction is not none or report.linked_to is not none { return none }
   if report.basis is :saw(at) { at } else { none }
 }
 

@@ -1,0 +1,92 @@
+// Linking a report to the one that it turns out to have come from. It then counts as a retelling.
+import calls { Seen }
+import server/backend { Tx, User }
+import ./access
+import ./account
+import ./rows { LinkChange, Note, Reports }
+import ./state { State }
+import ./tracing { Grapevine }
+
+// One line of a place's record of links. `source` is none for an unlink.
+pub data LinkRecord { number: Int, source: Int?, coordinator: Text, at: Moment, reason: Text }
+
+// Returns the numbers of the reports that this one could be linked to.
+export query possible_sources(user: User, db: State, place_id: Text, number: Int) -> List<Int> {
+  reports = access.reports_to_link(db, user, place_id, [number])
+  known_by = first_known(reports, number)
+  reports.keys().filter(source => objection(reports, number, source, known_by) is none)
+}
+
+export mutation link(
+  user: User,
+  edit db: State,
+  edit tx: Tx,
+  place_id: Text,
+  number: Int,
+  source: Int,
+  reason: Note,
+) {
+  reports = access.reports_to_link(db, user, place_id, [number, source])
+  if objection(reports, number, source, first_known(reports, number)) is some(why) {
+    fail calls.invalid(why)
+  }
+
+  set_link(edit db, tx, place_id, number, source, reason)
+}
+
+export mutation unlink(
+  user: User,
+  edit db: State,
+  edit tx: Tx,
+  place_id: Text,
+  seen: Seen<LinkRecord>,
+) {
+  number = seen.value.number
+  reports = access.reports_to_link(db, user, place_id, [number])
+  if reports[number].linked_to is none { fail calls.invalid("That report isn't linked any more.") }
+  latest = history(db, user, place_id).last_where(it => it.number == number)
+    else panic("every link is recorded")
+  seen.check_unchanged(latest)
+  set_link(edit db, tx, place_id, number, none, "")
+}
+
+// Gives the oldest first.
+pub fn history(db: State, user: User, place_id: Str) -> List<LinkRecord> {
+  access.link_changes(db, user, place_id).map(change => LinkRecord {
+    number: change.number,
+    source: change.source,
+    coordinator: account.name_of(db, change.coordinator_id),
+    at: change.at,
+    reason: change.reason,
+  })
+}
+
+// Returns the earliest time of this report and of those that rest on it, which would move with it.
+fn first_known(reports: Reports, number: Int) -> Moment {
+  spread = Grapevine(reports).spread_from(number)
+  spread.map(telling => reports[telling.number].known_at()).min()
+    else panic("it has the report itself")
+}
+
+// Returns why `number` can't have come from `source`, or none if it can.
+fn objection(reports: Reports, number: Int, source: Int, known_by: Moment) -> Literal? {
+  report = reports[number]
+  if report.source() is not none { return "That report has already been traced to a source." }
+  if reports[source].condition != report.condition {
+    return "Those reports say different things, so one isn't a retelling of the other."
+  }
+
+  lineage = tracing.lineage(reports, source)
+  if lineage.has(number) { return "That would make a report its own source." }
+  if lineage.any(teller => reports[teller].basis is :saw(at) and at > known_by) {
+    return "A report can't have come from something that was seen after it."
+  }
+
+  none
+}
+
+fn set_link(edit db: State, tx: Tx, place_id: Text, number: Int, source: Int?, reason: Note) {
+  _ = db.reports.update((place_id, number), report => { report.linked_to = source })
+  change = LinkChange { number, source, coordinator_id: tx.user_id, at: tx.now, reason }
+  db.link_changes.insert((place_id, db.link_changes.count_under(place_id) + 1), change)
+}

@@ -1,0 +1,112 @@
+import tasks
+import server/scenarios { TestClient, wait }
+import ./account { joined, signed_in }
+import ./board { summary_of }
+import ./main { play }
+import ./people { invited }
+import ./places { add_place }
+import ./reports { heard, retold, saw }
+import ./retractions { marked, take_back }
+import ./trail
+
+with scenarios
+
+pub fn linked(coordinator: TestClient, place_id: Str, number: Int, source: Int) {
+  coordinator.send(Server.links.link(place_id, number, source, ""))
+}
+
+fn last_link(coordinator: TestClient, place_id: Str) -> Seen<LinkRecord> {
+  Seen.of(coordinator.send(Server.trail.of_place(place_id)).links.last() else panic("no links"))
+}
+
+test "linked sightings count as one witness, with the older time, until they're unlinked" {
+  play(() => {
+    (bridge, admin) = (add_place("Mill Bridge"), signed_in("admin"))
+    _ = saw(joined("ann"), bridge, :blocked, ago: 2h)
+    first_seen_at = summary_of(admin, bridge).last_seen_at
+    _ = saw(joined("bo"), bridge, :blocked)
+    linked(admin, bridge, 2, 1)
+    expect summary_of(admin, bridge).status is :single_source
+    expect summary_of(admin, bridge).last_seen_at == first_seen_at
+    admin.send(Server.links.unlink(bridge, last_link(admin, bridge)))
+    expect summary_of(admin, bridge).status is :confirmed
+  })
+}
+
+test "a retraction reaches down through a link, whichever comes first, and never up" {
+  play(() => {
+    (bridge, admin, ann, bo) =
+      (add_place("Mill Bridge"), signed_in("admin"), joined("ann"), joined("bo"))
+    _ = retold(admin, bridge, saw(bo, bridge, :blocked))
+    _ = saw(ann, bridge, :blocked, ago: 1h)
+    (author, number, expected) = each((copy ann, 3, 3), (copy bo, 1, 2))
+    is_linked_first = each(true, false)
+    if is_linked_first { linked(admin, bridge, 1, 3) }
+    take_back(author, bridge, number)
+    if not is_linked_first { linked(admin, bridge, 1, 3) }
+    expect marked(admin, bridge) == [1, 2, 3][..expected]
+  })
+}
+
+test "a link that can't be true is neither offered nor accepted" {
+  play(() => {
+    (bridge, admin, ann) = (add_place("Mill Bridge"), signed_in("admin"), joined("ann"))
+    _ = retold(admin, bridge, heard(ann, bridge, :blocked))
+    wait(10m)
+    _ = saw(ann, bridge, :passable, ago: 1h)
+    _ = retold(admin, bridge, saw(ann, bridge, :blocked))
+    _ = (saw(ann, bridge, :blocked, ago: 30m), heard(ann, bridge, :blocked))
+    expect admin.send(Server.links.possible_sources(bridge, 1)) == [6, 7]
+    for (source, why) in [
+      (1, "own source"), (2, "own source"), (3, "different things"), (4, "seen after"),
+      (5, "seen after"), (8, "no such report"),
+    ] {
+      expect linked(admin, bridge, 1, source) fails e and e.message.contains(why)
+    }
+
+    expect linked(admin, bridge, 2, 6) fails e and e.message.contains("already been traced")
+
+    // Report 7 is later than sighting 4, but would now take the earlier report 1 with it.
+    linked(admin, bridge, 1, 7)
+    expect admin.send(Server.links.possible_sources(bridge, 7)) == [6]
+  })
+}
+
+test "of two coordinators who link two reports to each other at once, one succeeds" {
+  play(() => {
+    (bridge, team) =
+      (add_place("Mill Bridge"), [signed_in("admin"), invited("cora", :coordinator).0])
+    _ = (heard(team[0], bridge, :blocked), heard(team[1], bridge, :blocked))
+    simulate(only: [], () => {
+      refusals = tasks.map_index(
+        2,
+        i => linked(team[i], bridge, 1 + i, 2 - i) fails e and e.kind is :invalid,
+      )
+      expect refusals.sorted() == [false, true]
+    })
+  })
+}
+
+test "a screen that's out of date can't undo a newer link" {
+  play(() => {
+    (bridge, admin) = (add_place("Mill Bridge"), signed_in("admin"))
+    for _ in 0..3 { _ = heard(admin, bridge, :blocked) }
+    linked(admin, bridge, 1, 2)
+    unlinking = Server.links.unlink(bridge, last_link(admin, bridge))
+    admin.send(unlinking)
+    expect admin.send(unlinking) fails e and e.message == "That report isn't linked any more."
+    linked(admin, bridge, 1, 3)
+    expect admin.send(unlinking) fails e and e.code == "changed_elsewhere"
+  })
+}
+
+test "a field worker can't link or unlink, even their own reports" {
+  play(() => {
+    (bridge, ann) = (add_place("Mill Bridge"), joined("ann"))
+    _ = (heard(ann, bridge, :blocked), heard(ann, bridge, :blocked))
+    expect linked(ann, bridge, 1, 2) fails e and e.kind is :forbidden
+    linked(signed_in("admin"), bridge, 1, 2)
+    expect ann.send(Server.links.unlink(bridge, last_link(ann, bridge))) fails e
+      and e.kind is :forbidden
+  })
+}
