@@ -1,4 +1,5 @@
 import tasks
+import test_tabs { css }
 import server/scenarios { TestClient, wait }
 import ./account { joined, signed_in }
 import ./board { summary_of }
@@ -108,5 +109,32 @@ test "a field worker can't link or unlink, even their own reports" {
     linked(signed_in("admin"), bridge, 1, 2)
     expect ann.send(Server.links.unlink(bridge, last_link(ann, bridge))) fails e
       and e.kind is :forbidden
+  })
+}
+
+test "a coordinator links two sightings, the team sees who did, and it's undone" with test_tabs {
+  play(() => {
+    (bridge, ann, bo) = (add_place("Mill Bridge"), joined("Ann"), joined("Bo"))
+    _ = (saw(ann, bridge, :blocked, ago: 2h), saw(bo, bridge, :blocked, ago: 1h))
+    desk = invited("Cora", :coordinator).0.open_tab("/board/{bridge}")
+    desk.click("Link to source: #1")
+    expect desk.has_text(css("dialog"), "No other report could be its source.")
+    desk.click("Close")
+    desk.click("Link to source: #2")
+    expect desk.texts(css(".source")) == ["#1 Ann saw it at 7:00 AM"]
+    desk.click("#1 Ann saw it at 7:00 AM")
+    desk.type("How do you know? (optional)", "Bo had it by radio.")
+    desk.click("Link them")
+
+    field = bo.open_tab("/board/{bridge}")
+    expect field.texts(css(".trust")) == ["Single-source"] and not field.is_visible("Unlink #2")
+    expect field.texts(css(".who")) == ["Ann saw it at 7:00 AM", "Bo posted it as seen at 8:00 AM"]
+    expect field.texts(css(".traced")) == ["Cora traced #2 to #1: “Bo had it by radio.”"]
+
+    desk.click("Unlink #2")
+    desk.click("Unlink it")
+    expect desk.texts(css(".trust")) == ["Confirmed"] and desk.count(css(".traced")) == 0
+    expect desk.texts(css(".link-history span"))
+      == ["Cora traced #2 to #1: “Bo had it by radio.”", "Cora unlinked #2"]
   })
 }

@@ -35,6 +35,7 @@ pub data Trail {
   summary: Summary,
   stories: List<Story>,
   links: List<LinkRecord>,
+  may_link: Bool,
 }
 
 export query of_place(user: User, db: State, now: Now, place_id: Text) -> Trail {
@@ -46,6 +47,7 @@ export query of_place(user: User, db: State, now: Now, place_id: Text) -> Trail 
     summary: board.summarize(reports, assessed),
     stories: stories(db, user, reports, assessed),
     links: links.history(db, user, place_id),
+    may_link: access.is_coordinator(user),
   }
 }
 

@@ -12,6 +12,7 @@ li { display: flex; margin: 0 }
 .words { flex: 1 1 15rem; display: grid; gap: .15rem; padding-top: .15rem; overflow-wrap: anywhere }
 .marked .who, .marked .note { color: var(--muted-foreground); text-decoration: line-through }
 .mark { display: flex; gap: .35rem; color: var(--caution); font-weight: 500 }
+.traced { display: flex; gap: .35rem; color: var(--primary-text) }
 .words p > :global(svg) { flex: none; margin-top: .2em }
 .buttons { display: flex; flex-wrap: wrap; gap: .25rem }
 

@@ -1,13 +1,15 @@
 // One story: the report that it began with, and each telling of it.
 import avatar { Avatar }
 import icons { Icon }
-import locale
 import widgets/relative_time { RelativeTime }
+import ../../src/links { LinkRecord }
 import ../../src/trail { Entry, Mark, Story, Trail }
+import ./linking { UnlinkButton }
 import ./marks { ConditionMark }
 import ./rails { Rail }
 import ./retract_dialog
 import ./trail_dialogs { Intent }
+import ./wording { how_they_know, with_reason }
 
 pub view StoryCard(shown: Trail, story: Story, on.intend: Intent) {
   live entries: List<Entry> = [story.origin] + story.relays
@@ -28,10 +30,7 @@ pub view StoryCard(shown: Trail, story: Story, on.intend: Intent) {
         <li class.has-listeners={(@lines.get(i + 1)?.size else 0) > @lines[i].size}>
           <Rails line={@lines[i]}/>
           <div class="face"><Avatar name={entry.author}/></div>
-          <div class="telling">
-            <Words entry={entry}/>
-            <EntryButtons shown={shown} entry={entry} on.intend={on.intend(value)}/>
-          </div>
+          <Telling shown={shown} entry={entry} on.intend={on.intend(value)}/>
         </li>
       }
     </ol>
@@ -42,10 +41,40 @@ view Rails(line: [Rail]) {
   for level, rail in line key level { <span class="rail {rail.name}"></span> }
 }
 
-view Words(entry: Entry) {
+view Telling(shown: Trail, entry: Entry, on.intend: Intent) {
+  live link = current_link(shown, entry)
+
+  <div class="telling">
+    <Words entry={entry} link={@link}/>
+    <div class="buttons">
+      if shown.may_link and @link is some(link) {
+        <UnlinkButton place_id={shown.place.id} link={link}/>
+      } else if shown.may_link and entry.teller is none {
+        <button
+          class="ghost small"
+          aria-label="Link to source: #{entry.number}"
+          on.click={on.intend(:link(entry))}
+        >
+          <Icon name={icons.link}/>"Link to source"
+        </button>
+      }
+      <WorkerButtons shown={shown} entry={entry} on.intend={on.intend(value)}/>
+    </div>
+  </div>
+}
+
+fn current_link(shown: Trail, entry: Entry) -> LinkRecord? {
+  latest = try shown.links.last_where(record => record.number == entry.number)
+  if latest.source is none { none } else { latest }
+}
+
+view Words(entry: Entry, link: LinkRecord?) {
   <div class="words" class.marked={entry.mark is not none}>
     <p class="who"><strong>{entry.author}</strong> " {how_they_know(entry)}"</p>
     if not entry.note.is_blank() { <p class="note">"“{entry.note}”"</p> }
+    if link is some(record) {
+      <p class="traced"><Icon name={icons.link}/>{linking.describe(record)}</p>
+    }
     if entry.mark is some(mark) {
       <p class="mark"><Icon name={icons.undo_2}/>{mark_text(entry, mark)}</p>
     }
@@ -55,35 +84,21 @@ view Words(entry: Entry) {
   </div>
 }
 
-view EntryButtons(shown: Trail, entry: Entry, on.intend: Intent) {
-  <div class="buttons">
-    if trail_dialogs.can_be_retold(entry) and not shown.place.is_archived {
-      <button
-        class="small"
-        aria-label="They told me: #{entry.number}"
-        on.click={on.intend(:post_heard(entry.number))}
-      >
-        "They told me"
-      </button>
-    }
-    if entry.is_mine and entry.mark?.number != entry.number {
-      verb = retract_dialog.verb_for(entry)
-      <button
-        class="small"
-        aria-label="{verb} #{entry.number}"
-        on.click={on.intend(:retract(entry))}
-      >
-        <Icon name={icons.undo_2}/>{verb}
-      </button>
-    }
-  </div>
-}
-
-fn how_they_know(entry: Entry) -> Text {
-  match entry.basis {
-    :saw(at) => "saw it at {locale.moment_time(at)}"
-    :retold(_) => "heard it from {entry.teller else panic("a retelling has a teller")}"
-    :heard => "heard it secondhand"
+view WorkerButtons(shown: Trail, entry: Entry, on.intend: Intent) {
+  if trail_dialogs.can_be_retold(entry) and not shown.place.is_archived {
+    <button
+      class="small"
+      aria-label="They told me: #{entry.number}"
+      on.click={on.intend(:post_heard(entry.number))}
+    >
+      "They told me"
+    </button>
+  }
+  if entry.is_mine and entry.mark?.number != entry.number {
+    verb = retract_dialog.verb_for(entry)
+    <button class="small" aria-label="{verb} #{entry.number}" on.click={on.intend(:retract(entry))}>
+      <Icon name={icons.undo_2}/>{verb}
+    </button>
   }
 }
 
@@ -93,8 +108,4 @@ fn mark_text(entry: Entry, mark: Mark) -> Text {
   }
 
   with_reason("{mark.author} took this back", mark.reason)
-}
-
-pub fn with_reason(deed: Str, reason: Str) -> Text {
-  if reason.is_blank() { deed } else { "{deed}: “{reason}”" }
 }

@@ -1,11 +1,12 @@
 // The dialogs of a place's screen. They're drawn by the screen and not by a report's row, so that
 // one stays open when someone else's change moves that row.
 import ../../src/trail { Entry, Trail }
+import ./linking { LinkDialog }
 import ./report_forms { HeardDialog, SightingDialog }
 import ./retract_dialog { RetractDialog }
 
 // What the person has asked to do.
-pub type Intent = post_sighting | post_heard(source: Int?) | retract(Entry)
+pub type Intent = post_sighting | post_heard(source: Int?) | retract(Entry) | link(Entry)
 
 pub view TrailDialog(shown: Trail, intent: Intent, on.close) {
   match intent {
@@ -18,6 +19,12 @@ pub view TrailDialog(shown: Trail, intent: Intent, on.close) {
         on.close={on.close()}
       />
     }
+    :link(entry) => <LinkDialog
+      place_id={shown.place.id}
+      entry={entry}
+      others={entries(shown)}
+      on.close={on.close()}
+    />
     :retract(entry) => <RetractDialog
       place_id={shown.place.id}
       entry={entry}

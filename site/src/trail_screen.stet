@@ -4,6 +4,7 @@ import locale
 import ../../share/terms { Condition }
 import ../../src/trail { Trail }
 import ./layout { Shell }
+import ./linking { LinkHistory }
 import ./marks { Answer, Evidence, StatusBadge }
 import ./story_card { StoryCard }
 import ./trail_dialogs { Intent, TrailDialog }
@@ -47,6 +48,7 @@ view TrailScreen(id: Text) at "/board/{id}" in Shell {
       for story in @shown.stories key story.origin.number {
         <StoryCard shown={@shown} story={story} on.intend={@intent = value}/>
       }
+      if not @shown.links.is_empty() { <LinkHistory records={@shown.links}/> }
     </div>
   </div>
   if @intent is some(intent) {

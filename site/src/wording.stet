@@ -1,0 +1,17 @@
+// Phrases that several screens use.
+import locale
+import ../../src/trail { Entry }
+
+// This follows the author's name. A linked sighting is only what its author said.
+pub fn how_they_know(entry: Entry) -> Text {
+  match (entry.basis, entry.teller) {
+    (:saw(at), none) => "saw it at {locale.moment_time(at)}"
+    (:saw(at), some(_)) => "posted it as seen at {locale.moment_time(at)}"
+    (:retold(_), some(teller)) => "heard it from {teller}"
+    else => "heard it secondhand"
+  }
+}
+
+pub fn with_reason(deed: Str, reason: Str) -> Text {
+  if reason.is_blank() { deed } else { "{deed}: “{reason}”" }
+}
