@@ -36,6 +36,7 @@ pub data Trail {
   stories: List<Story>,
   links: List<LinkRecord>,
   may_link: Bool,
+  as_of: Moment,  // This is rounded, so that an open screen isn't sent a new trail every second.
 }
 
 export query of_place(user: User, db: State, now: Now, place_id: Text) -> Trail {
@@ -48,6 +49,7 @@ export query of_place(user: User, db: State, now: Now, place_id: Text) -> Trail 
     stories: stories(db, user, reports, assessed),
     links: links.history(db, user, place_id),
     may_link: access.is_coordinator(user),
+    as_of: now.round_down(1m),
   }
 }
 

@@ -1,5 +1,5 @@
 import test_tabs { BrowserTab, css }
-import server/scenarios { anonymous, becomes_true }
+import server/scenarios { anonymous, becomes_true, wait }
 import ./account { joined }
 import ./main { play }
 import ./places { add_place }
@@ -68,5 +68,26 @@ test "a place's screen gives the reason for each status" with test_tabs {
       tab,
       "Cy found it passable, but Ann and Bo didn't. It was last seen not passable.",
     )
+  })
+}
+
+test "the timeline puts a sighting when it was seen, and a retelling when it was posted"
+    with test_tabs {
+  play(() => {
+    (bridge, ann, bo) = (add_place("Mill Bridge"), joined("Ann"), joined("Bo"))
+    _ = retold(bo, bridge, saw(ann, bridge, :blocked, ago: 217m))
+    _ = saw(bo, bridge, :passable, ago: 20h)
+    wait(25m)
+
+    // Six hours take up 75% of the line, so four take 50%, and 25 minutes take 5%.
+    tab = ann.open_tab("/board/{bridge}")
+    expect tab.texts(css(".timeline .name")) == ["#1 Ann", "#3 Bo"]
+    for (dot, left) in [
+      (".lane.blocked .dot:not(.echo)", 50),
+      (".lane .echo", 95),
+      (".lane.unknown .dot", 0),
+    ] {
+      expect tab.attribute(css(dot), "style")?.contains(" {left}%") == true
+    }
   })
 }

@@ -1,5 +1,6 @@
 .story { --face: 1.75rem; --step: 2rem; --pad: .5rem; --line: 2px solid color-mix(in srgb, var(--muted-foreground) 40%, var(--card)) }
 .story { border: 1px solid var(--border); border-radius: var(--radius); background: var(--card); overflow: clip }
+.story > header, .words > * { margin: 0 }
 .story > header { display: flex; flex-wrap: wrap; align-items: center; gap: .25rem .6rem; padding: .65rem 1rem; background: var(--muted) }
 .story.current > header { background: color-mix(in srgb, var(--ink) 8%, var(--card)) }
 .story:not(.current) > header :global(.condition) { --ink: var(--muted-foreground) }

@@ -7,6 +7,7 @@ import ./layout { Shell }
 import ./linking { LinkHistory }
 import ./marks { Answer, Evidence, StatusBadge }
 import ./story_card { StoryCard }
+import ./timeline { Timeline }
 import ./trail_dialogs { Intent, TrailDialog }
 
 view TrailScreen(id: Text) at "/board/{id}" in Shell {
@@ -39,7 +40,10 @@ view TrailScreen(id: Text) at "/board/{id}" in Shell {
     <p class="alert warning">"This place is archived, so it takes no new reports."</p>
   }
   <div class="trail">
-    <aside class="stack"><VerdictCard shown={@shown}/></aside>
+    <aside class="stack">
+      <VerdictCard shown={@shown}/>
+      if not @shown.stories.is_empty() { <Timeline shown={@shown}/> }
+    </aside>
     <div class="stack">
       <h2>"Who told whom"</h2>
       if @shown.stories.is_empty() {
