@@ -15,6 +15,9 @@ fieldset[name=code] { display: contents }
 .field { display: grid; gap: .25rem }
 .choice { display: flex; align-items: center; gap: .6rem; padding: .75rem; border: 1px solid var(--border); border-radius: var(--radius); cursor: pointer }
 .choice:has(:checked) { border-color: var(--ink, var(--primary)); background: color-mix(in srgb, var(--ink, var(--primary)) 8%, transparent) }
+.prose-rows > li > div { display: grid; gap: .15rem; overflow-wrap: anywhere }
+.lead { display: flex; gap: .35rem }
+.lead svg { flex: none; margin-top: .2em }
 .short-form { max-width: 30rem }
 
 /* Green and red are kept for whether a place is passable, so that "Confirmed" never reads as "safe". */

@@ -2,8 +2,9 @@
 // test the user themselves. Each takes a User, which only someone who is signed in has.
 import calls
 import server/backend { User }
+import server/private_rows
 import ./roles
-import ./rows { LinkChange, Place, Report, Reports }
+import ./rows { Lead, LinkChange, Place, Report, Reports }
 import ./state { State }
 
 pub fn is_coordinator(user: User) -> Bool { user.role >= roles.rank(:coordinator) }
@@ -69,4 +70,15 @@ pub fn reports_to_link(db: State, user: User, place_id: Str, numbers: [Int]) -> 
 // A link can discount a witness, so everyone on the team sees who made it.
 pub fn link_changes(db: State, _user: User, place_id: Str) -> List<LinkChange> {
   db.link_changes.all().under(place_id).values()
+}
+
+// Returns none if the report has no lead, and also if this user may not see it.
+pub fn lead(db: State, user: User, place_id: Text, number: Int) -> Text? {
+  claim if result is not none {
+    user.role >= roles.rank(:coordinator) or db.leads.row((place_id, number))?.owner == user.id
+  }
+
+  stored = try db.leads.get((place_id, number))
+  if stored.owner != user.id and not is_coordinator(user) { return none }
+  stored.read(private_rows.read_as(stored.owner))?.contact
 }

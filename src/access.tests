@@ -23,8 +23,7 @@ test "each route keeps users apart" with scenarios {
 }
 
 // The test above lets a `:shared` route send anything. This one plays a scene twice, changing only
-// a secret, and fails if any route then sends an outsider something different. Copy it for each
-// thing that your app hides, such as a private title or a bid.
+// a secret, and fails if any route then sends an outsider something different.
 test "only staff can tell what a member's email address is" with scenarios {
   set_time_limit(5m)
   two_worlds.run(play, worlds => {
@@ -34,6 +33,19 @@ test "only staff can tell what a member's email address is" with scenarios {
       outsiders: [bo, anonymous()],
       () => admin.post_call(Server.people.invite("Ann", "ann@example.com", :worker)),
       () => admin.post_call(Server.people.invite("Ann", "amy@example.com", :worker)),
+    )
+  })
+}
+
+test "another worker can't tell whether a rumor has a lead" with scenarios {
+  set_time_limit(5m)
+  two_worlds.run(play, worlds => {
+    (bridge, ann, bo) = (add_place("Mill Bridge"), joined("ann"), joined("bo"))
+    _ = worlds.secretly_either(
+      owner: ann,
+      outsiders: [bo, anonymous()],
+      () => ann.post_call(Server.reports.post_hearsay(bridge, :blocked, "", "Mrs Okafor")),
+      () => ann.post_call(Server.reports.post_hearsay(bridge, :blocked, "", "")),
     )
   })
 }
@@ -58,7 +70,7 @@ fn set_up_users(name: Str) -> Customer {
   Customer {
     people: [user],
     staff: [copy admin, copy clerk],  // They may see every user's data.
-    staff_only: ["/_calls/links/*", "/_calls/people/*", "/_calls/places/*"],
+    staff_only: ["/_calls/rumors/*", "/_calls/links/*", "/_calls/people/*", "/_calls/places/*"],
     refused: [(signed_out, "/_calls/account/my_name"), (clerk, only_for_admins)],
     leavers: [(leaver, admin.new_call(Server.people.set_disabled(leaver_id, true)))],
   }

@@ -1,9 +1,10 @@
 // Posting reports. Each mutation returns the new report's number at its place.
 import calls
 import server/backend { Tx, User }
+import server/private_rows { Private }
 import ../share/terms { Condition }
 import ./access
-import ./rows { Basis, Note, Report }
+import ./rows { Basis, Lead, Note, Report }
 import ./state { State }
 import ./tracing
 
@@ -64,9 +65,15 @@ export mutation post_hearsay(
   place_id: Text,
   condition: Condition,
   note: Note,
+  lead: Note,
 ) -> Int {
   access.check_takes_reports(db, user, place_id)
-  post(edit db, tx, place_id, :heard, condition, note)
+  number = post(edit db, tx, place_id, :heard, condition, note)
+  if not lead.is_blank() {
+    db.leads.insert((place_id, number), Private(user.id, Lead { contact: lead }))
+  }
+
+  number
 }
 
 fn post(

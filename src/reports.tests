@@ -18,7 +18,7 @@ pub fn retold(worker: TestClient, place_id: Str, source: Int) -> Int {
 }
 
 pub fn heard(worker: TestClient, place_id: Str, condition: Condition) -> Int {
-  worker.send(Server.reports.post_hearsay(place_id, condition, ""))
+  worker.send(Server.reports.post_hearsay(place_id, condition, "", ""))
 }
 
 test "each place numbers its own reports, even those that are posted at once" {

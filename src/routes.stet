@@ -10,6 +10,7 @@ import ./places
 import ./reports
 import ./reset
 import ./retractions
+import ./rumors
 import ./state { database }
 import ./trail
 
@@ -30,6 +31,7 @@ pub fn add(edit router: backend.Router) {
   reports.add_routes(edit router)
   reset.add_routes(edit router)
   retractions.add_routes(edit router)
+  rumors.add_routes(edit router)
   trail.add_routes(edit router)
   backend.add_sign_out(edit router, database)
   router.background(() => account_mail.send_codes(database))

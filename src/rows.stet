@@ -39,6 +39,10 @@ pub data Report {
   retraction: Retraction? = none,
 }
 
+// How to reach someone outside the team who told a worker something. They haven't agreed to be on
+// the board, so this is kept apart from the report.
+pub data Lead { contact: Note }
+
 // A coordinator's link from a report to its source, or with no source, their unlink.
 pub data LinkChange { number: Int, source: Int?, coordinator_id: Text, at: Moment, reason: Note }
 

@@ -1,10 +1,11 @@
 // What the server saves, and the rules that it follows. Rows are held in memory, and each change is
 // synced to a log on disk before the reply is sent.
 import server/members
+import server/private_rows { Private }
 import server/saved_state
 import server/store
 import ./roles
-import ./rows { LinkChange, Place, Report }
+import ./rows { Lead, LinkChange, Place, Report }
 
 // A form shows the message that follows each `where`.
 pub type UserName = Text
@@ -20,6 +21,7 @@ pub type State {
 
   // By place id, and then in the order that they were made.
   pub link_changes: store.Table<(Text, Int), LinkChange> = store.Table(),
+  pub leads: store.Table<(Text, Int), Private<Lead>> = store.Table(),  // by report
 }
 
 pub State is store.Tables
@@ -46,7 +48,7 @@ pub State is saved_state.Stored {
   // nothing is saved. To add a rule, copy one of these, and test it in state.tests.
   fn rules(before: State, after: State, edit tx: saved_state.Tx) {
     // A new table won't compile until it's listed here. Give it a rule, or write `name: _`.
-    State { names, places, reports, link_changes } = after
+    State { names, places, reports, link_changes, leads } = after
 
     is_coordinator = tx.role >= roles.rank(:coordinator)
 
@@ -122,6 +124,12 @@ pub State is saved_state.Stored {
 
     record_is_fixed = link_changes.all_old_rows(before.link_changes, _ => false)
     tx.guard_rule("the record of links never changes", record_is_fixed)
+
+    only_own_leads = leads.all_changes(before.leads, (_, old_lead, new_lead) => {
+      old_lead is none and new_lead?.owner == tx.user_id
+    })
+
+    tx.guard_rule("a lead stays with the worker who wrote it", only_own_leads)
   }
 }
 

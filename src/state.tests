@@ -114,3 +114,9 @@ test "only a coordinator links or unlinks, and that's recorded" {
 test "the record of links never changes" {
   expect not is_allowed("cora", coordinator, current => current.link_changes.remove(("bridge", 1)))
 }
+
+test "a lead stays with the worker who wrote it" {
+  lead = Private("bo", Lead { contact: "The ferryman" })
+  expect is_allowed("bo", current => current.leads.put(("bridge", 2), lead))
+  expect not is_allowed("ann", current => current.leads.put(("bridge", 2), lead))
+}

@@ -25,6 +25,7 @@ pub data Entry {
   note: Text,
   teller: Text?,  // The author of the report that this one rests on.
   mark: Mark?,
+  lead: Text?,
 }
 
 // A report that rests on no other, and all those that rest on it. It has one witness at most.
@@ -46,7 +47,7 @@ export query of_place(user: User, db: State, now: Now, place_id: Text) -> Trail 
   Trail {
     place: places.listed(place_id, place),
     summary: board.summarize(reports, assessed),
-    stories: stories(db, user, reports, assessed),
+    stories: stories(db, user, place_id, reports, assessed),
     links: links.history(db, user, place_id),
     may_link: access.is_coordinator(user),
     as_of: now.round_down(1m),
@@ -54,10 +55,17 @@ export query of_place(user: User, db: State, now: Now, place_id: Text) -> Trail 
 }
 
 // The stories that count come first, and the newest comes first among equals.
-fn stories(db: State, user: User, reports: Reports, assessed: Verdict) -> List<Story> {
+fn stories(
+  db: State,
+  user: User,
+  place_id: Text,
+  reports: Reports,
+  assessed: Verdict,
+) -> List<Story> {
   (grapevine, marks) = (Grapevine(reports), tracing.retraction_marks(reports))
   found = tracing.origins(reports).map(origin => {
-    entries = grapevine.spread_from(origin).map(telling => entry(db, user, reports, marks, telling))
+    entries = grapevine.spread_from(origin)
+      .map(telling => entry(db, user, place_id, reports, marks, telling))
     Story {
       standing: standing(reports, origin, assessed),
       origin: entries[0],
@@ -82,7 +90,14 @@ fn standing(reports: Reports, origin: Int, assessed: Verdict) -> Standing {
   }
 }
 
-fn entry(db: State, user: User, reports: Reports, marks: Map<Int, Int>, telling: Telling) -> Entry {
+fn entry(
+  db: State,
+  user: User,
+  place_id: Text,
+  reports: Reports,
+  marks: Map<Int, Int>,
+  telling: Telling,
+) -> Entry {
   report = reports[telling.number]
   Entry {
     number: telling.number,
@@ -95,6 +110,7 @@ fn entry(db: State, user: User, reports: Reports, marks: Map<Int, Int>, telling:
     note: report.note,
     teller: report.source().map(source => account.name_of(db, reports[source].author_id)),
     mark: marks.get(telling.number).map(cause => mark(db, reports, cause)),
+    lead: access.lead(db, user, place_id, telling.number),
   }
 }
 

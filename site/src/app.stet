@@ -8,6 +8,7 @@ import ./board_screen
 import ./people_screen
 import ./places_screen
 import ./reset_screens
+import ./rumors_screen
 import ./sign_in { SignInForm }
 import ./trail_screen
 

@@ -32,6 +32,7 @@ pub view Shell(children: view()) in Layout {
       <nav>
         <a href="/" aria-current={current("board")}><Icon name={icons.signpost}/>"Board"</a>
         if @is_coordinator {
+          <a href="/rumors" aria-current={current("rumors")}><Icon name={icons.ear}/>"Rumors"</a>
           <a href="/places" aria-current={current("places")}>
             <Icon name={icons.map_pin}/>"Places"
           </a>

@@ -49,6 +49,10 @@ pub view Answer(summary: Summary) {
   }
 }
 
+pub view LeadLine(lead: Str) {
+  <span class="lead muted"><Icon name={icons.lock}/>"Private lead: {lead}"</span>
+}
+
 const max_dots = 12
 
 // A solid dot for each current witness, and a hollow one for each other report.

@@ -131,6 +131,13 @@ view HearsayForm(place_id: Text, on.close) {
   >
     <ConditionChoice legend="They said it was"/>
     <NoteField placeholder="What they said"/>
+    <Field
+      label="How can we reach them? (optional)"
+      hint="Only you and the coordinators will see this."
+      name="lead"
+      autocomplete="off"
+      data-never-store=""
+    />
     <FormButtons accept="Post" on.cancel={on.close()}/>
   </form>
 }

@@ -8,7 +8,7 @@
 .standing { margin-inline-start: auto }
 
 ol { margin: 0; padding: .5rem 1rem; list-style: none }
-li { display: flex; margin: 0 }
+li { display: flex; margin: 0; scroll-margin-top: 8rem }
 .telling { flex: 1; min-width: 0; display: flex; flex-wrap: wrap; align-items: start; gap: .35rem 1rem; padding: var(--pad) 0 var(--pad) .6rem }
 .words { flex: 1 1 15rem; display: grid; gap: .15rem; padding-top: .15rem; overflow-wrap: anywhere }
 .marked .who, .marked .note { color: var(--muted-foreground); text-decoration: line-through }

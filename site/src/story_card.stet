@@ -5,7 +5,7 @@ import widgets/relative_time { RelativeTime }
 import ../../src/links { LinkRecord }
 import ../../src/trail { Entry, Mark, Story, Trail }
 import ./linking { UnlinkButton }
-import ./marks { ConditionMark }
+import ./marks { ConditionMark, LeadLine }
 import ./rails { Rail }
 import ./retract_dialog
 import ./trail_dialogs { Intent }
@@ -27,7 +27,10 @@ pub view StoryCard(shown: Trail, story: Story, on.intend: Intent) {
     </header>
     <ol>
       for i, entry in @entries {
-        <li class.has-listeners={(@lines.get(i + 1)?.size else 0) > @lines[i].size}>
+        <li
+          id="report-{entry.number}"
+          class.has-listeners={(@lines.get(i + 1)?.size else 0) > @lines[i].size}
+        >
           <Rails line={@lines[i]}/>
           <div class="face"><Avatar name={entry.author}/></div>
           <Telling shown={shown} entry={entry} on.intend={on.intend(value)}/>
@@ -72,6 +75,7 @@ view Words(entry: Entry, link: LinkRecord?) {
   <div class="words" class.marked={entry.mark is not none}>
     <p class="who"><strong>{entry.author}</strong> " {how_they_know(entry)}"</p>
     if not entry.note.is_blank() { <p class="note">"“{entry.note}”"</p> }
+    if entry.lead is some(lead) { <LeadLine lead={lead}/> }
     if link is some(record) {
       <p class="traced"><Icon name={icons.link}/>{linking.describe(record)}</p>
     }
