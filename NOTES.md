@@ -44,3 +44,4 @@ Reports:
 - A sighting or hearsay can be linked to one source, and takes its retellings with it. A retelling keeps the source that its author named.
 - A report can't be linked to anything that was seen after it, or after a report that rests on it. Otherwise a link could make an old sighting newer.
 - A linked sighting's author can still retract it. That doesn't affect its source.
+- When a report is taken back, everyone whose report rests on it is asked, on every screen, to tell the people they told. That stays until they say that they have.

@@ -44,6 +44,12 @@ fn report(db: State, place_id: Str, number: Int) -> Report {
 
 pub fn is_author(user: User, posted: Report) -> Bool { posted.author_id == user.id }
 
+pub fn check_own_report(db: State, user: User, place_id: Str, number: Int) {
+  if not is_author(user, report(db, place_id, number)) {
+    fail calls.forbidden("That isn't your report.")
+  }
+}
+
 pub fn report_to_retell(db: State, user: User, place_id: Str, number: Int) -> Report {
   found = report(db, place_id, number)
   if is_author(user, found) { fail calls.invalid("That's your own report.") }
@@ -81,4 +87,13 @@ pub fn lead(db: State, user: User, place_id: Text, number: Int) -> Text? {
   stored = try db.leads.get((place_id, number))
   if stored.owner != user.id and not is_coordinator(user) { return none }
   stored.read(private_rows.read_as(stored.owner))?.contact
+}
+
+pub fn places_reported_on(db: State, user: User) -> List<Text> {
+  keys = db.reports.all_with_key(it => it.author, user.id).keys()
+  Set.of(keys.map(key => key.0)).into_list()
+}
+
+pub fn has_corrected(db: State, user: User, place_id: Str, number: Int) -> Bool {
+  db.corrected.has((user.id, place_id, number))
 }

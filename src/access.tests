@@ -1,3 +1,4 @@
+import calls { Edit }
 import server/access_test { Customer }
 import server/scenarios { anonymous }
 import server/two_worlds
@@ -6,6 +7,7 @@ import ./main { play }
 import ./people { invited }
 import ./places { add_place }
 import ./reports { heard, retold, saw }
+import ./rows { PlaceDetails }
 
 // This fails if a user can see or change what's another's, or use what's only for staff. It finds
 // each export by itself. If the app is meant to share
@@ -47,6 +49,12 @@ test "another worker can't tell whether a rumor has a lead" with scenarios {
       () => ann.post_call(Server.reports.post_hearsay(bridge, :blocked, "", "Mrs Okafor")),
       () => ann.post_call(Server.reports.post_hearsay(bridge, :blocked, "", "")),
     )
+
+    // The test can't make up this call by itself.
+    details = PlaceDetails { name: "Mill Bridge" }
+    for outsider in [bo, anonymous()] {
+      _ = outsider.post_call(Server.places.update(bridge, Edit.of(details, details)))
+    }
   })
 }
 

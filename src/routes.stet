@@ -5,6 +5,7 @@ import ./account
 import ./account_mail
 import ./board
 import ./links
+import ./own_reports
 import ./people
 import ./places
 import ./reports
@@ -26,6 +27,7 @@ pub fn add(edit router: backend.Router) {
   account.add_routes(edit router)
   board.add_routes(edit router)
   links.add_routes(edit router)
+  own_reports.add_routes(edit router)
   people.add_routes(edit router)
   places.add_routes(edit router)
   reports.add_routes(edit router)

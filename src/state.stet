@@ -17,14 +17,23 @@ pub type State {
   pub places: store.Table<Text, Place> = store.Table(),  // by id
 
   // By place id and number. Each place numbers its reports from 1.
-  pub reports: store.Table<(Text, Int), Report> = store.Table(),
+  pub reports: store.Table<(Text, Int), Report, store.InMemory, ReportIndexes> = store.Table(),
 
   // By place id, and then in the order that they were made.
   pub link_changes: store.Table<(Text, Int), LinkChange> = store.Table(),
   pub leads: store.Table<(Text, Int), Private<Lead>> = store.Table(),  // by report
+
+  // When a worker said that they'd passed on a retraction, by their id and then their report.
+  pub corrected: store.Table<(Text, Text, Int), Moment> = store.Table(),
 }
 
 pub State is store.Tables
+
+pub data ReportIndexes { author: store.Index<Text> }
+
+pub ReportIndexes is store.Indexes<(Text, Int), Report> {
+  fn add_keys(edit self, _key: (Text, Int), report: Report) { @author.add(report.author_id) }
+}
 
 pub const database = saved_state.Database<State>.new()
 
@@ -48,7 +57,7 @@ pub State is saved_state.Stored {
   // nothing is saved. To add a rule, copy one of these, and test it in state.tests.
   fn rules(before: State, after: State, edit tx: saved_state.Tx) {
     // A new table won't compile until it's listed here. Give it a rule, or write `name: _`.
-    State { names, places, reports, link_changes, leads } = after
+    State { names, places, reports, link_changes, leads, corrected } = after
 
     is_coordinator = tx.role >= roles.rank(:coordinator)
 
@@ -130,6 +139,10 @@ pub State is saved_state.Stored {
     })
 
     tx.guard_rule("a lead stays with the worker who wrote it", only_own_leads)
+
+    only_own_corrections =
+      corrected.all_changes(before.corrected, (key, _, _) => key.0 == tx.user_id)
+    tx.guard_rule("nobody dismisses another's correction", only_own_corrections)
   }
 }
 

@@ -120,3 +120,8 @@ test "a lead stays with the worker who wrote it" {
   expect is_allowed("bo", current => current.leads.put(("bridge", 2), lead))
   expect not is_allowed("ann", current => current.leads.put(("bridge", 2), lead))
 }
+
+test "nobody dismisses another's correction" {
+  expect is_allowed("bo", current => current.corrected.put(("bo", "bridge", 2), now))
+  expect not is_allowed("ann", current => current.corrected.put(("bo", "bridge", 2), now))
+}

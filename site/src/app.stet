@@ -5,6 +5,7 @@ import site
 import ./layout { Layout }
 import ./account_screen
 import ./board_screen
+import ./own_reports_screen
 import ./people_screen
 import ./places_screen
 import ./reset_screens

@@ -5,6 +5,8 @@ import router
 import widgets/dialog
 import widgets/toasts
 import ../../src/account
+import ../../src/own_reports
+import ./corrections { CorrectionAlert }
 import ./sign_in { SignInAgain }
 
 // Goes around every screen, including the sign-in form.
@@ -23,6 +25,7 @@ pub view Layout(children: view()) {
 pub view Shell(children: view()) in Layout {
   live name = await Server.account.my_name()
   live is_coordinator = await Server.account.is_coordinator()
+  live owed = await Server.own_reports.corrections()
 
   task live { await Server.follow_changes() }
 
@@ -31,6 +34,9 @@ pub view Shell(children: view()) in Layout {
       <a class="brand" href="/"><Icon name={icons.eye}/>"Firsthand"</a>
       <nav>
         <a href="/" aria-current={current("board")}><Icon name={icons.signpost}/>"Board"</a>
+        <a href="/mine" aria-current={current("mine")}>
+          <Icon name={icons.notebook_pen}/>"My reports"
+        </a>
         if @is_coordinator {
           <a href="/rumors" aria-current={current("rumors")}><Icon name={icons.ear}/>"Rumors"</a>
           <a href="/places" aria-current={current("places")}>
@@ -47,7 +53,10 @@ pub view Shell(children: view()) in Layout {
         <button class="ghost" on.click={Server.sign_out("/")}>"Sign out"</button>
       </div>
     </header>
-    <main class="flow">children()</main>
+    <main class="flow">
+      for own in @owed key (own.place_id, own.number) { <CorrectionAlert own={own}/> }
+      children()
+    </main>
   </div>
   <dialog.ConfirmDialog/>
   <toasts.ToastList/>

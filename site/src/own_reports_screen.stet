@@ -1,0 +1,51 @@
+// What a worker has posted, and what has become of it.
+import widgets/relative_time { RelativeTime }
+import ../../src/own_reports { OwnReport }
+import ../../src/rows { Basis }
+import ./layout { Shell }
+import ./marks { ConditionMark }
+
+view OwnReportsScreen() at "/mine" in Shell {
+  live posted = await Server.own_reports.list()
+
+  <title>"My reports"</title>
+  <hgroup>
+    <h1>"My reports"</h1>
+    <p>"Open one to see how far it has spread, or to take it back."</p>
+  </hgroup>
+  if @posted.is_empty() {
+    <p class="empty">"You haven't posted yet. To begin, choose a place on the board."</p>
+  }
+  <ul class="list prose-rows">
+    for own in @posted key (own.place_id, own.number) { <OwnRow own={own}/> }
+  </ul>
+}
+
+view OwnRow(own: OwnReport) {
+  <li>
+    <div>
+      <a href="/board/{own.place_id}#report-{own.number}"><strong>{own.place_name}</strong></a>
+      <small>
+        "{basis_label(own.basis)} #{own.number} · posted "
+        <RelativeTime at={own.posted_at} is_past={true}/>
+      </small>
+    </div>
+    if own.linked_to is some(source) { <span class="badge primary">"Traced to #{source}"</span> }
+    if own.mark is some(mark) {
+      <span class="badge warning">
+        if mark.number == own.number {
+          "You took this back"
+        } else {
+          "{mark.author} took back its source"
+        }
+      </span>
+    }
+    <ConditionMark condition={own.condition}/>
+  </li>
+}
+
+table basis_label(basis: Basis) -> Str {
+  :saw(_)    => "Sighting"
+  :retold(_) => "Retelling"
+  :heard     => "Hearsay"
+}
