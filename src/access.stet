@@ -33,9 +33,12 @@ pub fn check_takes_reports(db: State, user: User, place_id: Str) {
 
 // Everyone on the team sees every report.
 pub fn reports(db: State, _user: User, place_id: Str) -> Reports {
-  var by_number = Map<Int, Report>()
-  for row in db.reports.all().under(place_id) { by_number[row.key().1] = row.value() }
-  by_number
+  claim every number, found in result { db.reports.row((place_id, number)) == found }
+  claim every number: Int {
+    if db.reports.row((place_id, number)) is not none { result.has(number) }
+  }
+
+  Map.of(db.reports.all().under(place_id).to_list(), ((key, found)) => (key.1, found))
 }
 
 fn report(db: State, place_id: Str, number: Int) -> Report {

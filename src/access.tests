@@ -1,13 +1,15 @@
 import calls { Edit }
 import server/access_test { Customer }
-import server/scenarios { anonymous }
+import server/scenarios { TestClient, anonymous }
 import server/two_worlds
 import ./account { joined, signed_in }
 import ./main { play }
 import ./people { invited }
 import ./places { add_place }
 import ./reports { heard, retold, saw }
+import ./retractions { take_back }
 import ./rows { PlaceDetails }
+import ./own_reports
 
 // This fails if a user can see or change what's another's, or use what's only for staff. It finds
 // each export by itself. If the app is meant to share
@@ -71,10 +73,7 @@ fn set_up_users(name: Str) -> Customer {
   expect signed_out.post("/_calls/sign_out", "").status() == 204
   ((clerk, _), (leaver, leaver_id)) =
     (invited("clerk-{name}", :coordinator), invited("left-{name}", :coordinator))
-  place_id = add_place("Place {name.size}-{name[0]}")
-  _ = saw(user, place_id, :blocked)
-  _ = heard(user, place_id, :blocked)
-  _ = retold(user, place_id, saw(admin, place_id, :blocked))
+  post_one_of_each(user, copy admin, add_place("{name}'s bridge"))
   Customer {
     people: [user],
     staff: [copy admin, copy clerk],  // They may see every user's data.
@@ -82,4 +81,13 @@ fn set_up_users(name: Str) -> Customer {
     refused: [(signed_out, "/_calls/account/my_name"), (clerk, only_for_admins)],
     leavers: [(leaver, admin.new_call(Server.people.set_disabled(leaver_id, true)))],
   }
+}
+
+// The worker ends up with a sighting, a rumor, and a retelling that they have to correct.
+fn post_one_of_each(worker: TestClient, teller: TestClient, place_id: Str) {
+  _ = (saw(worker, place_id, :blocked), heard(worker, place_id, :blocked))
+  told = saw(teller, place_id, :blocked)
+  for _ in 0..2 { _ = retold(worker, place_id, told) }
+  take_back(teller, place_id, told)
+  worker.send(Server.own_reports.confirm_correction(place_id, told + 1))
 }

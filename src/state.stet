@@ -4,6 +4,7 @@ import server/members
 import server/private_rows { Private }
 import server/saved_state
 import server/store
+import ./report_rules
 import ./roles
 import ./rows { Lead, LinkChange, Place, Report }
 
@@ -54,10 +55,10 @@ pub State is saved_state.Stored {
   staff_role = roles.rank(:coordinator)  // The lowest rank for an export that takes `Staff`.
 
   // This runs after every change, whichever mutation, job or sign-up made it. If a rule is broken,
-  // nothing is saved. To add a rule, copy one of these, and test it in state.tests.
+  // nothing is saved. Each `proved require` also shows that no mutation can break its rule.
   fn rules(before: State, after: State, edit tx: saved_state.Tx) {
     // A new table won't compile until it's listed here. Give it a rule, or write `name: _`.
-    State { names, places, reports, link_changes, leads, corrected } = after
+    State { names, places, reports: _, link_changes, leads, corrected } = after
 
     is_coordinator = tx.role >= roles.rank(:coordinator)
 
@@ -66,92 +67,54 @@ pub State is saved_state.Stored {
 
     places_are_kept =
       places.all_changes(before.places, (_, _, place) => is_coordinator and place is not none)
-    tx.guard_rule("only a coordinator changes a place, and none is removed", places_are_kept)
+    kept_places =
+      tx.keeps_rule("only a coordinator changes a place, and none is removed", places_are_kept)
+    proved require kept_places
 
-    is_honest = reports.all_changes(before.reports, (key, old_report, new_report) => {
-      old_report is not none
-        or (new_report is some(report)
-          and report.author_id == tx.user_id
-          and report.posted_at == tx.now
-          and places.get(key.0)?.is_archived == false)
-    })
+    is_honest = report_rules.are_posted_honestly(before, after, tx)
+    kept_honest =
+      tx.keeps_rule("a report is posted now, by its author, about a listed place", is_honest)
+    proved require kept_honest
 
-    tx.guard_rule("a report is posted now, by its author, about a listed place", is_honest)
+    is_past = report_rules.are_seen_already(before, after, tx)
+    kept_past = tx.keeps_rule("nothing is seen in the future", is_past)
+    proved require kept_past
 
-    is_seen_already = reports.all_new_values(
-      before.reports,
-      report => report.basis,
-      basis => {
-        if basis is :saw(at) { at <= tx.now } else { true }
-      },
-    )
-    tx.guard_rule("nothing is seen in the future", is_seen_already)
+    is_fixed = report_rules.stay_as_posted(before, after)
+    kept_fixed = tx.keeps_rule("what was posted is never edited or removed", is_fixed)
+    proved require kept_fixed
 
-    posts_are_fixed = reports.all_changes(before.reports, (_, old_report, new_report) => {
-      posted = old_report else return true
-      new_report is some(report)
-        and report
-          == Report { ..posted, linked_to: report.linked_to, retraction: report.retraction }
-    })
+    is_by_author = report_rules.are_retracted_by_author(before, after, tx)
+    kept_by_author =
+      tx.keeps_rule("only its author retracts a report, and that's for good", is_by_author)
+    proved require kept_by_author
 
-    tx.guard_rule("what was posted is never edited or removed", posts_are_fixed)
+    is_faithful = report_rules.agree_with_sources(before, after)
+    kept_faithful =
+      tx.keeps_rule("a report rests on one that's there and says the same", is_faithful)
+    proved require kept_faithful
 
-    only_own_retractions = reports.all_changes(before.reports, (_, old_report, new_report) => {
-      old_report?.retraction == new_report?.retraction
-        or (old_report?.retraction is none and old_report?.author_id == tx.user_id)
-    })
+    is_on_record = report_rules.are_linked_on_record(before, after, tx)
+    kept_on_record =
+      tx.keeps_rule("only a coordinator links or unlinks, and that's recorded", is_on_record)
+    proved require kept_on_record
 
-    tx.guard_rule("only its author retracts a report, and that's for good", only_own_retractions)
-
-    sources_agree = reports.all_changes(before.reports, (key, old_report, new_report) => {
-      report = new_report else return true
-      source = report.source() else return true
-      old_report?.source() == source
-        or before.reports.get((key.0, source))?.condition == report.condition
-    })
-
-    tx.guard_rule("a report rests on one that's there and says the same", sources_agree)
-
-    has_no_circle = reports.all_changes(before.reports, (key, old_report, new_report) => {
-      old_report?.linked_to == new_report?.linked_to or after.has_origin(key.0, key.1)
-    })
-
-    tx.guard_rule("no report rests on itself", has_no_circle)
-
-    links_are_recorded = reports.all_changes(before.reports, (key, old_report, new_report) => {
-      source = new_report?.linked_to
-      if source == old_report?.linked_to { return true }
-      change =
-        link_changes.get((key.0, before.link_changes.count_under(key.0) + 1)) else return false
-      is_coordinator
-        and change.coordinator_id == tx.user_id
-        and change.number == key.1
-        and change.source == source
-    })
-
-    tx.guard_rule("only a coordinator links or unlinks, and that's recorded", links_are_recorded)
+    tx.guard_rule("no report rests on itself", report_rules.form_no_circle(before, after))
 
     record_is_fixed = link_changes.all_old_rows(before.link_changes, _ => false)
-    tx.guard_rule("the record of links never changes", record_is_fixed)
+    kept_record = tx.keeps_rule("the record of links never changes", record_is_fixed)
+    proved require kept_record
 
     only_own_leads = leads.all_changes(before.leads, (_, old_lead, new_lead) => {
       old_lead is none and new_lead?.owner == tx.user_id
     })
 
-    tx.guard_rule("a lead stays with the worker who wrote it", only_own_leads)
+    kept_leads = tx.keeps_rule("a lead stays with the worker who wrote it", only_own_leads)
+    proved require kept_leads
 
     only_own_corrections =
       corrected.all_changes(before.corrected, (key, _, _) => key.0 == tx.user_id)
-    tx.guard_rule("nobody dismisses another's correction", only_own_corrections)
+    kept_corrections = tx.keeps_rule("nobody dismisses another's correction", only_own_corrections)
+    proved require kept_corrections
   }
-}
-
-// A walk back through a report's sources that takes more steps than there are reports is a circle.
-fn State.has_origin(self, place_id: Str, number: Int) -> Bool {
-  var teller = number
-  for _ in 0..@reports.count_under(place_id) {
-    teller = @reports.get((place_id, teller))?.source() else return true
-  }
-
-  false
 }

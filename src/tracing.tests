@@ -33,3 +33,23 @@ test "every report is in exactly one story" (choices: List<u8?>) {
   traced = origins(reports).flat_map(origin => Grapevine(reports).spread_from(origin))
   expect traced.map(it => it.number).sorted() == reports.keys()
 }
+
+// Listing them backwards puts each source after its listener, as links can.
+test "a report is marked if anyone in its lineage has retracted" (
+  choices: List<u8?>,
+  taken_back: List<u8>,
+) {
+  forwards = gossip(choices)
+  var reports = Map.of(forwards.keys().reversed(), number => (number, forwards[number]))
+  for choice in taken_back {
+    if edit reports.get(Int(choice) % 16) is some(found) {
+      found.retraction = rows.Retraction { at: hour(12), reason: "" }
+    }
+  }
+
+  marks = retraction_marks(reports)
+  for number, _ in reports {
+    expect marks.get(number)
+      == lineage(reports, number).first_where(it => reports[it].retraction is not none)
+  }
+}

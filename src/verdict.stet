@@ -28,6 +28,10 @@ pub fn assess(reports: Reports, stale_before: Moment) -> Verdict {
   claim (result.status is :confirmed | :single_source | :disputed)
     == any _, report in reports { is_firsthand_since(report, stale_before) }
 
+  // The rest is claimed by these two functions.
+  claim identical(result.sightings, latest_sightings(reports))
+  claim result.status == status_of(result.sightings, stale_before)
+
   sightings = latest_sightings(reports)
   Verdict { status: status_of(sightings, stale_before), sightings, stale_before }
 }

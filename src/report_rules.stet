@@ -1,0 +1,77 @@
+// How reports may change. `State.rules` tests each of these, whichever mutation made the change.
+import server/saved_state { Tx }
+import ./roles
+import ./rows { Report }
+import ./state { State }
+
+pub fn are_posted_honestly(before: State, after: State, tx: Tx) -> Bool {
+  after.reports.all_changes(before.reports, (key, old_report, new_report) => {
+    if old_report is not none { return true }
+    report = new_report else return true
+    report.author_id == tx.user_id
+      and report.posted_at == tx.now
+      and after.places.get(key.0)?.is_archived == false
+  })
+}
+
+pub fn are_seen_already(before: State, after: State, tx: Tx) -> Bool {
+  after.reports.all_new_values(
+    before.reports,
+    report => report.basis,
+    basis => not (basis is :saw(at) and at > tx.now),
+  )
+}
+
+pub fn stay_as_posted(before: State, after: State) -> Bool {
+  after.reports.all_changes(before.reports, (_, old_report, new_report) => {
+    posted = old_report else return true
+    report = new_report else return false
+    report == Report { ..posted, linked_to: report.linked_to, retraction: report.retraction }
+  })
+}
+
+pub fn are_retracted_by_author(before: State, after: State, tx: Tx) -> Bool {
+  after.reports.all_changes(before.reports, (_, old_report, new_report) => {
+    old_report?.retraction == new_report?.retraction
+      or (old_report?.retraction is none and old_report?.author_id == tx.user_id)
+  })
+}
+
+pub fn agree_with_sources(before: State, after: State) -> Bool {
+  after.reports.all_changes(before.reports, (key, old_report, new_report) => {
+    report = new_report else return true
+    source = report.source() else return true
+    old_report?.source() == source
+      or before.reports.get((key.0, source))?.condition == report.condition
+  })
+}
+
+pub fn are_linked_on_record(before: State, after: State, tx: Tx) -> Bool {
+  after.reports.all_changes(before.reports, (key, old_report, new_report) => {
+    source = new_report?.linked_to
+    if source == old_report?.linked_to { return true }
+    next = before.link_changes.count_under(key.0) + 1
+    change = after.link_changes.get((key.0, next)) else return false
+    tx.role >= roles.rank(:coordinator)
+      and change.coordinator_id == tx.user_id
+      and change.number == key.1
+      and change.source == source
+  })
+}
+
+// A retelling's source is older than it is, so only a link could close a circle.
+pub fn form_no_circle(before: State, after: State) -> Bool {
+  after.reports.all_changes(before.reports, (key, old_report, new_report) => {
+    old_report?.linked_to == new_report?.linked_to or has_origin(after, key.0, key.1)
+  })
+}
+
+// A walk back through a report's sources that takes more steps than there are reports is a circle.
+fn has_origin(db: State, place_id: Str, number: Int) -> Bool {
+  var teller = number
+  for _ in 0..db.reports.count_under(place_id) {
+    teller = db.reports.get((place_id, teller))?.source() else return true
+  }
+
+  false
+}
