@@ -15,7 +15,7 @@ view BoardScreen(edit only: Status? = none) at "/" in Shell {
   <title>"Board · Who Saw It Firsthand"</title>
   <hgroup>
     <h1>"Can we get through?"</h1>
-    <p>"Each witness counts once, however many people repeat what they said."</p>
+    <p class="wide-only">"Each witness counts once, however many people repeat what they said."</p>
   </hgroup>
   if @rows.is_empty() {
     <div class="empty">
@@ -46,7 +46,7 @@ view BoardTable(rows: List<BoardRow>) {
   live columns = [
     column("place.details.name", "Place", cell_class: "wrap", also_shows: ["place.details.area"]),
     column("answer", "Condition", has_data: false),
-    column("summary.status", "Status", cell_class: "card-top"),
+    column("summary.status", "Status"),
     column("evidence", "Evidence", has_data: false),
     column("summary.last_seen_at", "Last seen"),
   ]

@@ -29,7 +29,14 @@ view OwnRow(own: OwnReport) {
         "{basis_label(own.basis)} #{own.number} · posted "
         <RelativeTime at={own.posted_at} is_past={true}/>
       </small>
+      if own.linked_to is not none or own.mark is not none { <Outcome own={own}/> }
     </div>
+    <ConditionMark condition={own.condition}/>
+  </li>
+}
+
+view Outcome(own: OwnReport) {
+  <div class="row">
     if own.linked_to is some(source) { <span class="badge primary">"Traced to #{source}"</span> }
     if own.mark is some(mark) {
       <span class="badge warning">
@@ -40,8 +47,7 @@ view OwnRow(own: OwnReport) {
         }
       </span>
     }
-    <ConditionMark condition={own.condition}/>
-  </li>
+  </div>
 }
 
 table basis_label(basis: Basis) -> Str {
