@@ -41,7 +41,7 @@ export mutation post_sighting(
 pub data Retelling { number: Int, rests_on_retraction: Bool }
 
 // A retelling takes no time and no condition, so it can't be newer than its source, or garble it.
-// It's saved even if its source has just been taken back, since it shows who needs correcting.
+// It's saved even if its source has been taken back, since it shows who needs correcting.
 export mutation retell(
   user: User,
   edit db: State,

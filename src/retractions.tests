@@ -92,8 +92,20 @@ test "someone whose retelling is overtaken by a retraction is told at once" with
     tab.set_network(:late_request(1s))
     tab.click("Post")
     take_back(ann, bridge, 1)
-    expect becomes_true(4s, () => tab.has_text(css(".toasts"), "has just been taken back"))
+    expect becomes_true(4s, () => tab.has_text(css(".toasts"), "has been taken back"))
     expect tab.texts(css(".mark")) == ["Ann took this back", "Rests on #1, which Ann took back"]
+  })
+}
+
+test "a story that's still going round can be traced to its retraction" with test_tabs {
+  play(() => {
+    (bridge, ann) = (add_place("Mill Bridge"), joined("Ann"))
+    take_back(ann, bridge, saw(ann, bridge, :blocked))
+    tab = joined("Bo").open_tab("/board/{bridge}")
+    tab.click("I heard about it")
+    tab.type("Who told you?", "Ann: Not passable (#1), taken back")
+    tab.click("Post")
+    expect marked(ann, bridge) == [1, 2] and tab.texts(css(".trust")) == ["No witness"]
   })
 }
 

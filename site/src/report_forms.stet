@@ -86,6 +86,7 @@ pub view HeardDialog(place: ListedPlace, tellers: List<Entry>, source: Int?, on.
           for teller in tellers {
             <option value="{teller.number}">
               "{teller.author}: {teller.condition.label} (#{teller.number})"
+              if teller.mark is not none { ", taken back" }
             </option>
           }
         </select>
@@ -105,7 +106,7 @@ view RetellingForm(place_id: Text, source: Int, on.close) {
       posted = await Server.reports.retell(place_id, source, form)
       if posted.rests_on_retraction {
         toasts.show(
-          "What you were told has just been taken back. Don't pass it on.",
+          "What you were told has been taken back. Don't pass it on.",
           kind: :warning,
           duration: 0s,
         )

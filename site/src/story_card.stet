@@ -89,7 +89,7 @@ view Words(entry: Entry, link: LinkRecord?) {
 }
 
 view WorkerButtons(shown: Trail, entry: Entry, on.intend: Intent) {
-  if trail_dialogs.can_be_retold(entry) and not shown.place.is_archived {
+  if not entry.is_mine and entry.mark is none and not shown.place.is_archived {
     <button
       class="small"
       aria-label="They told me: #{entry.number}"

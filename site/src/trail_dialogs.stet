@@ -14,7 +14,7 @@ pub view TrailDialog(shown: Trail, intent: Intent, on.close) {
     :post_heard(source) => {
       <HeardDialog
         place={shown.place}
-        tellers={entries(shown).filter(entry => can_be_retold(entry) or entry.number == source)}
+        tellers={entries(shown).filter(entry => not entry.is_mine)}
         source={source}
         on.close={on.close()}
       />
@@ -32,8 +32,6 @@ pub view TrailDialog(shown: Trail, intent: Intent, on.close) {
     />
   }
 }
-
-pub fn can_be_retold(entry: Entry) -> Bool { not entry.is_mine and entry.mark is none }
 
 fn entries(shown: Trail) -> List<Entry> {
   shown.stories.flat_map(story => [story.origin] + story.relays)
