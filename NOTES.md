@@ -6,7 +6,7 @@ Each has the answer that the app gives today.
 - **What is a place that nobody has seen?** None of the four marks fits, so it's marked "No witness".
 - **What if the teller isn't on the board?** A worker can post hearsay with no source. It has no witness, and a coordinator can link it to one later. Without this, rumors would be posted as sightings.
 - **When does a sighting go stale?** Coordinators choose for each place, from 1 to 48 hours. It starts at 6.
-- **Does a newer sighting, or a majority, settle a dispute?** No. A place is disputed for as long as current witnesses disagree, and the board says what the latest one saw.
+- **Does a newer sighting, or a majority, settle a dispute?** No. A place is disputed for as long as current witnesses disagree, and its screen says what the latest one saw.
 - **Who may join?** Only people who are invited, since one person with two accounts would be two witnesses. The app can't tell if a coordinator invites the same person twice.
 
 ## Rules that always hold
@@ -45,3 +45,5 @@ Reports:
 - A report can't be linked to anything that was seen after it, or after a report that rests on it. Otherwise a link could make an old sighting newer.
 - A linked sighting's author can still retract it. That doesn't affect its source.
 - When a report is taken back, everyone whose report rests on it is asked, on every screen, to tell the people they told. That stays until they say that they have.
+- Changing a place's hours applies at once to the sightings that it already has.
+- A disabled person's reports stay, and count until they go stale.
