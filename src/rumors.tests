@@ -7,7 +7,7 @@ import ./reports { heard, saw }
 
 with scenarios, test_tabs
 
-test "a rumor is listed until it's traced, or until it's old" {
+test "a rumor is listed until it's traced, old or archived" {
   play(() => {
     (bridge, ford, ann) = (add_place("Mill Bridge"), add_place("Ash Ford"), joined("Ann"))
     _ = heard(ann, ford, :blocked)
@@ -28,6 +28,11 @@ test "a rumor is listed until it's traced, or until it's old" {
     tab.click("Rumors")
     expect tab.texts(css("li strong")) == ["Ash Ford is said to be passable"]
     expect ann.send(Server.rumors.untraced()) fails e and e.kind is :forbidden
+
+    tab.click("Places")
+    tab.click("Archive Ash Ford")
+    tab.click("Rumors")
+    expect tab.is_visible("There are no recent rumors to trace.")
   })
 }
 

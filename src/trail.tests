@@ -45,6 +45,7 @@ test "a place's screen shows who told whom, and dates a story by its sighting" w
       "Cy heard it from Ann",
       "Bo heard it secondhand",
     ]
+    expect [1, 2, 4, 3].map(number => tab.count(css("#report-{number} .rail"))) == [0, 1, 2, 1]
     expect tab.texts(css(".seen")) == ["seen 2 hours ago"]
     expect tab.texts(css(".story .condition")) == ["Not passable", "Passable"]
     expect tab.texts(css(".standing")) == ["Counts as one witness", "No known witness"]
