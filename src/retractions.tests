@@ -39,6 +39,7 @@ test "a witness retracts a sighting, and each report that rests on it says so" w
       "Rests on #1, which Ann took back",
       "Rests on #1, which Ann took back",
     ]
+    expect tab.texts(css(".timeline .void")) == ["#1 Ann"]
     expect not tab.is_visible("They told me: #2")
   })
 }

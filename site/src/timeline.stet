@@ -48,7 +48,9 @@ view Lane(story: Story, scale: Scale) {
   live start = scale.percent(@began_at)
   live repeats = story.relays.map(relay => scale.percent(relay.posted_at))
 
-  <small class="name">"#{@origin.number} {@origin.author}"</small>
+  <small class="name" class.void={story.standing is :retracted | :superseded}>
+    "#{@origin.number} {@origin.author}"
+  </small>
   <div
     class="lane {if story.standing is :current { @origin.condition.name } else { "unknown" }}"
     role="img"
