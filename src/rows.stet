@@ -48,6 +48,12 @@ pub data LinkChange { number: Int, source: Int?, coordinator_id: Text, at: Momen
 
 // Returns the number of the report that this one rests on directly.
 pub fn Report.source(self) -> Int? {
+  // The rules and the marks both call this, so only this claim would notice a mistake in it.
+  claim match @basis {
+    :retold(told) => result == told
+    :saw(_) | :heard => result == @linked_to
+  }
+
   if @basis is :retold(source) { source } else { @linked_to }
 }
 
