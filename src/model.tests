@@ -1,0 +1,237 @@
+// A slow, plain version of the app, for histories.tests to compare the server with. It's written
+// from NOTES.md, and uses the server's types but none of its functions.
+import ../share/terms { Condition, Standing, Status }
+import ./board { Summary }
+import ./links { LinkRecord }
+import ./own_reports { OwnReport }
+import ./rows { Basis }
+import ./rumors { Rumor }
+import ./trail { Entry, Mark, Story }
+
+pub table Person | is_coordinator: Bool {
+  ann            | false
+  bo             | false
+  cora           | true
+  al             | true
+}
+
+pub type Action =
+  | see(condition: Condition, at: Moment)
+  | hear(condition: Condition, lead: Text?)
+  | retell(source: Int)
+  | retract(number: Int)
+  | link(number: Int, source: Int)
+  | unlink(number: Int)
+  | set_hours(hours: Int)
+  | set_archived(is_archived: Bool)
+
+pub data Post {
+  number: Int,
+  author: Person,
+  posted_at: Moment,
+  basis: Basis,
+  condition: Condition,
+  note: Text,
+  lead: Text? = none,
+  source: Int? = none,
+  taken_back_for: Text? = none,
+}
+
+pub data ModelPlace {
+  id: Text,
+  name: Text,
+  hours: Int = 6,
+  is_archived: Bool = false,
+  posts: List<Post> = [],
+  links: List<LinkRecord> = [],
+}
+
+// ## What people may do
+
+pub fn ModelPlace.allows(self, who: Person, action: Action) -> Bool {
+  match action {
+    :see(_, _) | :hear(_, _) => not @is_archived
+    :retell(source) => not @is_archived and @post(source).author != who
+    :retract(number) => @post(number).author == who and @post(number).taken_back_for is none
+    :link(number, source) => who.is_coordinator and @could_come_from(number, source)
+    :unlink(number) => {
+      who.is_coordinator
+        and @post(number).source is not none
+        and @post(number).basis is not :retold(_)
+    }
+    :set_hours(_) | :set_archived(_) => who.is_coordinator
+  }
+}
+
+pub fn ModelPlace.could_come_from(self, number: Int, source: Int) -> Bool {
+  moved = @posts.filter(post => @chain(post.number).any(it => it.number == number))
+  @post(number).source is none
+    and @post(number).condition == @post(source).condition
+    and not moved.any(post => post.number == source)
+    and not @chain(source).any(it => it.basis is :saw(at) and moved.any(post => post.time() < at))
+}
+
+// `words` is the note or the reason that goes with the action.
+pub fn ModelPlace.apply(edit self, who: Person, action: Action, words: Text, now: Moment) {
+  next = Post {
+    number: @posts.size + 1,
+    author: who,
+    posted_at: now,
+    basis: :heard,
+    condition: :blocked,
+    note: words,
+  }
+
+  match action {
+    :see(condition, at) => @posts.push(Post { ..next, basis: :saw(at), condition })
+    :hear(condition, lead) => @posts.push(Post { ..next, condition, lead })
+    :retell(source) => {
+      @posts.push(Post {
+        ..next,
+        basis: :retold(source),
+        condition: @post(source).condition,
+        source,
+      })
+    }
+    :retract(number) => @posts[number - 1].taken_back_for = words
+    :link(number, source) =>
+      @record(LinkRecord { number, source, coordinator: who.name, at: now, reason: words })
+    :unlink(number) =>
+      @record(LinkRecord { number, source: none, coordinator: who.name, at: now, reason: "" })
+    :set_hours(hours) => @hours = hours
+    :set_archived(is_archived) => @is_archived = is_archived
+  }
+}
+
+fn ModelPlace.record(edit self, link: LinkRecord) {
+  @posts[link.number - 1].source = link.source
+  @links.push(link)
+}
+
+fn ModelPlace.post(self, number: Int) -> read Post { @posts[number - 1] }
+
+// Returns a report, its source, that one's source, and so on.
+fn ModelPlace.chain(self, number: Int) -> List<Post> {
+  post = @post(number)
+  if post.source is some(source) { [post] + @chain(source) } else { [post] }
+}
+
+fn Post.time(self) -> Moment {
+  if @basis is :saw(at) { at } else { @posted_at }
+}
+
+// ## What they're shown
+
+// Returns the reports that rest on no other, and haven't been taken back.
+fn ModelPlace.independent(self) -> List<Post> {
+  @posts.filter(post => post.source is none and post.taken_back_for is none)
+}
+
+// Returns each witness's last word.
+fn ModelPlace.words(self) -> List<Post> {
+  Person.all.filter_map(who => {
+    seen = @independent().filter(post => post.author == who and post.basis is :saw(_))
+    seen.max_by(post => (post.time(), post.number))
+  })
+}
+
+fn ModelPlace.is_fresh(self, post: Post, now: Moment) -> Bool { now - post.time() < 1h * @hours }
+
+table status_for(passable: Int, blocked: Int, was_ever_seen: Bool) -> Status {
+  0 | 0 | false => :unwitnessed
+  0 | 0 | true  => :stale
+  0 | 1 | _     => :single_source
+  1 | 0 | _     => :single_source
+  0 | _ | _     => :confirmed
+  _ | 0 | _     => :confirmed
+  _ | _ | _     => :disputed
+}
+
+pub fn ModelPlace.summary(self, now: Moment) -> Summary {
+  words = @words()
+  saw_passable = words.count(post => @is_fresh(post, now) and post.condition is :passable)
+  saw_blocked = words.count(post => @is_fresh(post, now) and post.condition is :blocked)
+  last = words.max_by(post => (post.time(), post.condition is :blocked))
+  Summary {
+    status: status_for(saw_passable, saw_blocked, last is not none),
+    last_seen_as: last?.condition,
+    last_seen_at: last?.time(),
+    saw_passable,
+    saw_blocked,
+    report_count: @posts.size,
+    rumor_count: @rumors(now).size,
+  }
+}
+
+pub fn ModelPlace.rumors(self, now: Moment) -> List<Rumor> {
+  @independent().filter(post => post.basis is :heard and @is_fresh(post, now)).map(post => Rumor {
+    place_id: @id,
+    place_name: @name,
+    number: post.number,
+    author: post.author.name,
+    posted_at: post.posted_at,
+    condition: post.condition,
+    note: post.note,
+    lead: post.lead,
+  })
+}
+
+pub fn ModelPlace.stories(self, reader: Person, now: Moment) -> List<Story> {
+  origins = @posts.filter(post => post.source is none).sorted_by(post => now - post.time())
+  [Standing.current, :untraced, :stale, :superseded, :retracted].flat_map(standing => {
+    origins.filter(post => @standing(post, now) == standing).map(post => {
+      entries = @outline(post, 0, reader)
+      Story { standing, origin: entries[0], relays: entries[1..] }
+    })
+  })
+}
+
+fn ModelPlace.standing(self, origin: Post, now: Moment) -> Standing {
+  if origin.taken_back_for is not none { return :retracted }
+  if origin.basis is :heard { return :untraced }
+  if not @words().has(origin) { return :superseded }
+  if @is_fresh(origin, now) { :current } else { :stale }
+}
+
+fn ModelPlace.outline(self, post: Post, depth: Int, reader: Person) -> List<Entry> {
+  entry = Entry {
+    number: post.number,
+    depth,
+    author: post.author.name,
+    is_mine: post.author == reader,
+    posted_at: post.posted_at,
+    basis: post.basis,
+    condition: post.condition,
+    note: post.note,
+    teller: post.source.map(source => Text(@post(source).author.name)),
+    mark: @marks(post.number).first(),
+    lead: if reader.is_coordinator or reader == post.author { post.lead } else { none },
+  }
+
+  listeners = @posts.filter(it => it.source == post.number)
+  [entry] + listeners.flat_map(listener => @outline(listener, depth + 1, reader))
+}
+
+// Returns every retraction in a report's chain, nearest first.
+fn ModelPlace.marks(self, number: Int) -> List<Mark> {
+  @chain(number).filter_map(post => {
+    post.taken_back_for.map(reason => Mark {
+      number: post.number,
+      author: post.author.name,
+      reason,
+    })
+  })
+}
+
+pub fn ModelPlace.reports_by(self, reader: Person) -> List<OwnReport> {
+  @posts.filter(post => post.author == reader).map(post => OwnReport {
+    place_id: @id,
+    place_name: @name,
+    number: post.number,
+    posted_at: post.posted_at,
+    basis: post.basis,
+    condition: post.condition,
+    linked_to: if post.basis is :retold(_) { none } else { post.source },
+    mark: @marks(post.number).first(),
+  })
+}
