@@ -4,7 +4,7 @@ import calls
 import server/backend { User }
 import server/private_rows
 import ./roles
-import ./rows { Lead, LinkChange, Place, Report, Reports }
+import ./rows { Correction, Lead, LinkChange, Place, Report, Reports }
 import ./state { State }
 
 pub fn is_coordinator(user: User) -> Bool { user.role >= roles.rank(:coordinator) }
@@ -97,6 +97,6 @@ pub fn places_reported_on(db: State, user: User) -> List<Text> {
   Set.of(keys.map(key => key.0)).into_list()
 }
 
-pub fn has_corrected(db: State, user: User, place_id: Str, number: Int) -> Bool {
-  db.corrected.has((user.id, place_id, number))
+pub fn correction(db: State, user: User, place_id: Str, number: Int) -> Correction? {
+  db.corrected.get((user.id, place_id, number))
 }

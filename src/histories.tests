@@ -60,6 +60,7 @@ table Kind     | weight: F64 {
   retract      | 3.0
   link         | 4.0
   unlink       | 2.0
+  tell         | 3.0
   set_hours    | 1.0
   set_archived | 1.0
 }
@@ -92,6 +93,7 @@ fn draw_action(edit rng: Rng, kind: Kind, place: ModelPlace) -> Action {
     :retract => :retract(number)
     :link => :link(number, other)
     :unlink => :unlink(number)
+    :tell => :tell(number)
     :set_hours => :set_hours(rng.choice([1, 2, 6, 48]) else never)
     :set_archived => :set_archived(not place.is_archived and rng.chance(0.3))
   }
@@ -125,6 +127,7 @@ fn send(place: ModelPlace, client: TestClient, action: Action, words: Text) {
       saved = client.send(Server.trail.of_place(id)).links.last_where(it => it.number == number)
       client.send(Server.links.unlink(id, Seen.of(saved else made_up)))
     }
+    :tell(number) => client.send(Server.own_reports.confirm_correction(id, number))
     :set_hours(fresh_hours) => {
       change = Edit.of(shown.details, PlaceDetails { ..shown.details, fresh_hours })
       _ = client.send(Server.places.update(id, change))
@@ -163,6 +166,8 @@ fn check_lists(world: [ModelPlace], client: TestClient, reader: Person) {
     == open.map(place => (listed(place), place.summary(now)))
 
   check_own(client.send(Server.own_reports.list()), world.flat_map(it => it.reports_by(reader)))
+  owed = client.send(Server.own_reports.corrections())
+  check_own(owed, world.flat_map(it => it.corrections(reader)))
 
   if reader.is_coordinator {
     untraced = client.send(Server.rumors.untraced())

@@ -20,6 +20,10 @@ fn last_link(coordinator: TestClient, place_id: Str) -> Seen<LinkRecord> {
   Seen.of(coordinator.send(Server.trail.of_place(place_id)).links.last() else panic("no links"))
 }
 
+pub fn undo_last_link(coordinator: TestClient, place_id: Str) {
+  coordinator.send(Server.links.unlink(place_id, last_link(coordinator, place_id)))
+}
+
 test "linked sightings count as one witness, with the older time, until they're unlinked" {
   play(() => {
     (bridge, admin) = (add_place("Mill Bridge"), signed_in("admin"))

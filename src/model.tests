@@ -22,6 +22,7 @@ pub type Action =
   | retract(number: Int)
   | link(number: Int, source: Int)
   | unlink(number: Int)
+  | tell(number: Int)  // "I've told them"
   | set_hours(hours: Int)
   | set_archived(is_archived: Bool)
 
@@ -35,6 +36,7 @@ pub data Post {
   lead: Text? = none,
   source: Int? = none,
   taken_back_for: Text? = none,
+  passed_on: List<Mark> = [],
 }
 
 pub data ModelPlace {
@@ -59,6 +61,7 @@ pub fn ModelPlace.allows(self, who: Person, action: Action) -> Bool {
         and @post(number).source is not none
         and @post(number).basis is not :retold(_)
     }
+    :tell(number) => @post(number).author == who and not @retractions_behind(number).is_empty()
     :set_hours(_) | :set_archived(_) => who.is_coordinator
   }
 }
@@ -98,6 +101,10 @@ pub fn ModelPlace.apply(edit self, who: Person, action: Action, words: Text, now
       @record(LinkRecord { number, source, coordinator: who.name, at: now, reason: words })
     :unlink(number) =>
       @record(LinkRecord { number, source: none, coordinator: who.name, at: now, reason: "" })
+    :tell(number) => {
+      retractions = @retractions_behind(number)
+      @posts[number - 1].passed_on += retractions
+    }
     :set_hours(hours) => @hours = hours
     :set_archived(is_archived) => @is_archived = is_archived
   }
@@ -233,5 +240,19 @@ pub fn ModelPlace.reports_by(self, reader: Person) -> List<OwnReport> {
     condition: post.condition,
     linked_to: if post.basis is :retold(_) { none } else { post.source },
     mark: @marks(post.number).first(),
+  })
+}
+
+fn ModelPlace.retractions_behind(self, number: Int) -> List<Mark> {
+  @marks(number).filter(mark => mark.number != number)
+}
+
+pub fn ModelPlace.corrections(self, reader: Person) -> List<OwnReport> {
+  @reports_by(reader).filter_map(own => {
+    passed_on = @post(own.number).passed_on
+    OwnReport {
+      ..own,
+      mark: try @retractions_behind(own.number).first_where(it => not passed_on.has(it)),
+    }
   })
 }

@@ -3,7 +3,7 @@ import calls
 import server/backend { Tx, User }
 import ../share/terms { Condition }
 import ./access
-import ./rows { Basis }
+import ./rows { Basis, Correction, Reports }
 import ./state { State }
 import ./tracing
 import ./trail { Mark }
@@ -19,18 +19,16 @@ pub data OwnReport {
   mark: Mark?,
 }
 
-export query list(user: User, db: State) -> List<OwnReport> { newest_first(db, user) }
+export query list(user: User, db: State) -> List<OwnReport> { newest_first(db, user, :everything) }
 
-// Gives those that rest on something that someone has taken back, until the worker has said that
-// they've passed that on.
+// Gives those that rest on something that has been taken back, until the worker has said that
+// they've passed that on. Each is marked with the nearest retraction that they haven't.
 export query corrections(user: User, db: State) -> List<OwnReport> {
-  newest_first(db, user).filter(own => {
-    own.mark is some(mark)
-      and mark.number != own.number
-      and not access.has_corrected(db, user, own.place_id, own.number)
-  })
+  newest_first(db, user, :to_correct)
 }
 
+// This covers only the retractions that the report rests on now, so they're asked again after
+// another.
 export mutation confirm_correction(
   user: User,
   edit db: State,
@@ -39,26 +37,38 @@ export mutation confirm_correction(
   number: Int,
 ) {
   access.check_own_report(db, user, place_id, number)
-
-  // Otherwise a late press, after an unlink, would hide a correction that's still to come.
-  if not tracing.retraction_marks(access.reports(db, user, place_id)).has(number) {
+  reports = access.reports(db, user, place_id)
+  behind = tracing.retractions_behind(reports, tracing.retraction_marks(reports), number)
+  if behind.is_empty() {
     fail calls.invalid("That report doesn't need correcting now.")
   }
 
-  db.corrected.put((user.id, place_id, number), tx.now)
+  var causes = access.correction(db, user, place_id, number)?.causes else Set<Int>()
+  for cause in behind { causes.add(cause) }
+  db.corrected.put((user.id, place_id, number), Correction { at: tx.now, causes })
 }
 
-fn newest_first(db: State, user: User) -> List<OwnReport> {
-  found = access.places_reported_on(db, user).flat_map(place_id => at_place(db, user, place_id))
+type Listing = everything | to_correct
+
+fn newest_first(db: State, user: User, listing: Listing) -> List<OwnReport> {
+  found = access.places_reported_on(db, user).flat_map(id => at_place(db, user, id, listing))
   found.sorted_by(own => own.posted_at).reversed()
 }
 
-fn at_place(db: State, user: User, place_id: Str) -> List<OwnReport> {
+fn at_place(db: State, user: User, place_id: Str, listing: Listing) -> List<OwnReport> {
   (place, reports) = (access.place(db, user, place_id), access.reports(db, user, place_id))
   marks = tracing.retraction_marks(reports)
   var found = List<OwnReport>()
   for number, report in reports {
     if not access.is_author(user, report) { continue }
+    cause: Int? = match listing {
+      :everything => marks.get(number)
+      :to_correct => {
+        correction = access.correction(db, user, place_id, number)
+        next_to_pass_on(reports, marks, number, correction) else continue
+      }
+    }
+
     found.push(OwnReport {
       place_id,
       place_name: place.details.name,
@@ -67,9 +77,21 @@ fn at_place(db: State, user: User, place_id: Str) -> List<OwnReport> {
       basis: report.basis,
       condition: report.condition,
       linked_to: report.linked_to,
-      mark: marks.get(number).map(cause => trail.mark(db, reports, cause)),
+      mark: cause.map(it => trail.mark(db, reports, it)),
     })
   }
 
   found
+}
+
+fn next_to_pass_on(
+  reports: Reports,
+  marks: Map<Int, Int>,
+  number: Int,
+  correction: Correction?,
+) -> Int? {
+  made = correction else return marks.get(try reports[number].source())
+  tracing.retractions_behind(reports, marks, number).first_where(cause => {
+    reports[cause].retraction is some(retraction) and not made.covers(cause, retraction)
+  })
 }

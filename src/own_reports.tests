@@ -1,7 +1,7 @@
 import test_tabs { css }
-import server/scenarios { becomes_true, wait }
+import server/scenarios { TestClient, becomes_true, wait }
 import ./account { joined, signed_in }
-import ./links { linked }
+import ./links { linked, undo_last_link }
 import ./main { play }
 import ./places { add_place }
 import ./reports { heard, retold, saw }
@@ -61,4 +61,58 @@ test "a correction can't be dismissed in advance, or by someone else" {
     expect ann.send(dismissing) fails e and e.kind is :forbidden
     expect bo.send(Server.own_reports.corrections()).size == 1
   })
+}
+
+// Gives each report that a worker is asked to correct, with the one that was taken back.
+fn owed(worker: TestClient) -> List<(Int, Int)> {
+  worker.send(Server.own_reports.corrections())
+    .map(own => (own.number, own.mark?.number else never))
+}
+
+test "having passed on one retraction doesn't hide that of a report's true source" {
+  play(() => {
+    (bridge, admin, ann, bo) =
+      (add_place("Mill Bridge"), signed_in("admin"), joined("Ann"), joined("Bo"))
+    _ = (saw(ann, bridge, :passable), saw(admin, bridge, :passable), heard(bo, bridge, :passable))
+    is_retracted_early = each(true, false)
+    if is_retracted_early { take_back(admin, bridge, 2) }
+    linked(admin, bridge, 3, 1)
+    take_back(ann, bridge, 1)
+    bo.send(Server.own_reports.confirm_correction(bridge, 3))
+
+    undo_last_link(admin, bridge)
+    linked(admin, bridge, 3, 2)
+    if not is_retracted_early { take_back(admin, bridge, 2) }
+    expect owed(bo) == [(3, 2)]
+    bo.send(Server.own_reports.confirm_correction(bridge, 3))
+    expect owed(bo).is_empty()
+  })
+}
+
+test "a witness's retraction gets past a retelling that was withdrawn" {
+  play(() => {
+    (bridge, ann, bo, cy) = (add_place("Mill Bridge"), joined("Ann"), joined("Bo"), joined("Cy"))
+    _ = retold(cy, bridge, retold(bo, bridge, saw(ann, bridge, :passable)))
+    take_back(bo, bridge, 2)
+    cy.send(Server.own_reports.confirm_correction(bridge, 3))
+    take_back(ann, bridge, 1)
+    expect owed(cy) == [(3, 1)] and owed(bo) == [(2, 1)]
+  })
+}
+
+test "withdrawing a retelling doesn't dismiss its correction" {
+  play(() => {
+    (bridge, ann, bo) = (add_place("Mill Bridge"), joined("Ann"), joined("Bo"))
+    _ = retold(bo, bridge, saw(ann, bridge, :passable))
+    take_back(ann, bridge, 1)
+    take_back(bo, bridge, 2)
+    expect owed(bo) == [(2, 1)]
+  })
+}
+
+test "a correction from the first release covers what had been taken back by then" {
+  at = Moment.epoch()
+  saved = Correction { at, causes: none }
+  expect saved.covers(1, rows.Retraction { at, reason: "" })
+  expect not saved.covers(1, rows.Retraction { at: at + 1ms, reason: "" })
 }

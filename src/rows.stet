@@ -1,4 +1,5 @@
 // The rows that the server saves. A form shows the message that follows each `where`.
+import server/store
 import ../share/terms { Condition, PlaceKind }
 
 pub type PlaceName = Text
@@ -45,6 +46,19 @@ pub data Lead { contact: Note }
 
 // A coordinator's link from a report to its source, or with no source, their unlink.
 pub data LinkChange { number: Int, source: Int?, coordinator_id: Text, at: Moment, reason: Note }
+
+// A worker's word that they've passed on some retractions, which are known by the numbers of the
+// reports that were taken back. The first release saved only the time.
+pub data Correction { at: Moment, causes: Set<Int>? }
+
+pub Correction is store.Row {
+  version = 2
+  fn upgrade(take at: Moment) -> Correction { Correction { at, causes: none } }
+}
+
+pub fn Correction.covers(self, cause: Int, retraction: Retraction) -> Bool {
+  @causes?.has(cause) else (retraction.at <= @at)
+}
 
 // Returns the number of the report that this one rests on directly.
 pub fn Report.source(self) -> Int? {

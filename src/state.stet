@@ -6,7 +6,7 @@ import server/saved_state
 import server/store
 import ./report_rules
 import ./roles
-import ./rows { Lead, LinkChange, Place, Report }
+import ./rows { Correction, Lead, LinkChange, Place, Report }
 
 // A form shows the message that follows each `where`.
 pub type UserName = Text
@@ -24,8 +24,8 @@ pub type State {
   pub link_changes: store.Table<(Text, Int), LinkChange> = store.Table(),
   pub leads: store.Table<(Text, Int), Private<Lead>> = store.Table(),  // by report
 
-  // When a worker said that they'd passed on a retraction, by their id and then their report.
-  pub corrected: store.Table<(Text, Text, Int), Moment> = store.Table(),
+  // By the worker's id, and then their report.
+  pub corrected: store.Table<(Text, Text, Int), Correction> = store.Table(),
 }
 
 pub State is store.Tables

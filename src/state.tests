@@ -122,6 +122,7 @@ test "a lead stays with the worker who wrote it" {
 }
 
 test "nobody dismisses another's correction" {
-  expect is_allowed("bo", current => current.corrected.put(("bo", "bridge", 2), now))
-  expect not is_allowed("ann", current => current.corrected.put(("bo", "bridge", 2), now))
+  told = Correction { at: now, causes: Set.of([1]) }
+  expect is_allowed("bo", current => current.corrected.put(("bo", "bridge", 2), told))
+  expect not is_allowed("ann", current => current.corrected.put(("bo", "bridge", 2), told))
 }

@@ -75,3 +75,14 @@ pub fn retraction_marks(reports: Reports) -> Map<Int, Int> {
     if not has_grown { return marks }
   }
 }
+
+// Returns the number of each retracted report that this one rests on, nearest first.
+pub fn retractions_behind(reports: Reports, marks: Map<Int, Int>, number: Int) -> List<Int> {
+  var found = List<Int>(), teller = number
+  while reports[teller].source() is some(source) and marks.get(source) is some(cause) {
+    found.push(cause)
+    teller = cause
+  }
+
+  found
+}
