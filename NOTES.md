@@ -29,7 +29,7 @@ Reports:
 - A report rests only on another about the same place that says the same thing, and never on itself, however indirectly.
 - Only the witness can retract a sighting. Not even an admin can, and it can't be undone.
 - A retraction marks every report that rests on the sighting, including one that's posted or linked at the same moment or later.
-- Every link and unlink is recorded under its coordinator's name, and that record never changes.
+- Every link and unlink is recorded under its coordinator's name, and that record never changes. It has no other lines.
 
 ## Other rules
 - No two places have the same name, whatever its case and spacing, even if one is archived.

@@ -46,6 +46,15 @@ pub fn agree_with_sources(before: State, after: State) -> Bool {
   })
 }
 
+pub fn retell_someone_else(before: State, after: State) -> Bool {
+  after.reports.all_changes(before.reports, (key, old_report, new_report) => {
+    report = new_report else return true
+    :retold(source) = report.basis else return true
+    if report.linked_to is some(link) and old_report?.linked_to != link { return false }
+    old_report is not none or before.reports.get((key.0, source))?.author_id != report.author_id
+  })
+}
+
 pub fn are_linked_on_record(before: State, after: State, tx: Tx) -> Bool {
   after.reports.all_changes(before.reports, (key, old_report, new_report) => {
     source = new_report?.linked_to
@@ -56,6 +65,19 @@ pub fn are_linked_on_record(before: State, after: State, tx: Tx) -> Bool {
       and change.coordinator_id == tx.user_id
       and change.number == key.1
       and change.source == source
+  })
+}
+
+// Each new line of the record is the next one at its place, and says what this change did.
+pub fn are_linked_as_recorded(before: State, after: State, tx: Tx) -> Bool {
+  after.link_changes.all_changes(before.link_changes, (key, old_line, new_line) => {
+    if old_line is not none { return true }
+    line = new_line else return true
+    key.1 == before.link_changes.count_under(key.0) + 1
+      and line.coordinator_id == tx.user_id
+      and line.at == tx.now
+      and before.reports.get((key.0, line.number))?.linked_to != line.source
+      and after.reports.get((key.0, line.number))?.linked_to == line.source
   })
 }
 

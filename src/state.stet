@@ -94,10 +94,19 @@ pub State is saved_state.Stored {
       tx.keeps_rule("a report rests on one that's there and says the same", is_faithful)
     proved require kept_faithful
 
+    is_secondhand = report_rules.retell_someone_else(before, after)
+    kept_secondhand =
+      tx.keeps_rule("a retelling is of someone else's report, and is never linked", is_secondhand)
+    proved require kept_secondhand
+
     is_on_record = report_rules.are_linked_on_record(before, after, tx)
     kept_on_record =
       tx.keeps_rule("only a coordinator links or unlinks, and that's recorded", is_on_record)
     proved require kept_on_record
+
+    is_as_recorded = report_rules.are_linked_as_recorded(before, after, tx)
+    kept_as_recorded = tx.keeps_rule("the record has only links that were made", is_as_recorded)
+    proved require kept_as_recorded
 
     tx.guard_rule("no report rests on itself", report_rules.form_no_circle(before, after))
 
