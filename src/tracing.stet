@@ -1,6 +1,6 @@
 // Traces each of a place's reports back to the one that it began with. These walks end because
 // `State.rules` lets no report rest on itself.
-import ./rows { Reports }
+import ./rows { Report, Reports }
 
 // `depth` is how many tellings separate a report from its story's first.
 pub data Telling { number: Int, depth: Int }
@@ -56,11 +56,22 @@ pub fn retraction_marks(reports: Reports) -> Map<Int, Int> {
     reports.get(cause) is some(report) and report.retraction is not none
   }
 
+  claim are_handed_down(reports, result)
+  claim terminates
+
   // A link can point at a later report, so one pass may not be enough.
   var marks = Map<Int, Int>()
   loop {
+    invariant are_handed_down(reports, marks)
+    decreases max(reports.size + 1 - marks.size, 0)
+
+    proof pigeonhole(marks.keys(), number => number, reports.keys())
+    spec marked_before = marks.size
     var has_grown = false
     for number, report in reports {
+      invariant are_handed_down(reports, marks)
+      invariant marks.size >= marked_before + Int(has_grown)
+
       if marks.has(number) { continue }
       cause = if report.retraction is not none {
         number
@@ -85,4 +96,16 @@ pub fn retractions_behind(reports: Reports, marks: Map<Int, Int>, number: Int) -
   }
 
   found
+}
+
+// A mark begins at a retraction, and otherwise is the same as that of the report's source.
+spec fn are_handed_down(reports: Reports, marks: Map<Int, Int>) -> Bool {
+  every number, cause in marks {
+    reports.get(number) is some(report)
+      and if report.retraction is not none {
+        cause == number
+      } else {
+        report.source() is some(source) and marks.get(source) == cause
+      }
+  }
 }
