@@ -38,6 +38,8 @@ pub fn reports(db: State, _user: User, place_id: Str) -> Reports {
     if db.reports.row((place_id, number)) is not none { result.has(number) }
   }
 
+  claim result.size <= db.reports.count_in(:under(place_id))
+
   Map.of(db.reports.all().under(place_id).to_list(), ((key, found)) => (key.1, found))
 }
 

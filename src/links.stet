@@ -3,6 +3,7 @@ import calls { Seen }
 import server/backend { Tx, User }
 import ./access
 import ./account
+import ./descent
 import ./rows { LinkChange, Note, Reports }
 import ./state { State }
 import ./tracing { Grapevine }
@@ -26,12 +27,31 @@ export mutation link(
   source: Int,
   reason: Note,
 ) {
+  claim if succeeds {
+    descent.teller_at(db, place_id, number, db.reports.count_in(:under(place_id)) + 1) is none
+      and descent.has_origin(db, place_id, number)
+  }
+
   reports = access.reports_to_link(db, user, place_id, [number, source])
   if objection(reports, number, source, first_known(reports, number)) is some(why) {
     fail calls.invalid(why)
   }
 
   set_link(edit db, tx, place_id, number, source, reason)
+
+  // The link leaves its source's lineage as it was, so that's now the rest of this report's.
+  spec tellers = tracing.lineage(reports, source)
+  prove descent.is_lineage(db, place_id, tellers)
+  proof descent.lineage_has_each_teller(
+    db,
+    place_id,
+    tellers,
+    0,
+    db.reports.count_in(:under(place_id)),
+  )
+  proof descent.origin_is_at(db, place_id, number, descent.Steps {
+    count: db.reports.count_in(:under(place_id)) + 1,
+  })
 }
 
 export mutation unlink(

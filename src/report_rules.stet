@@ -1,5 +1,6 @@
 // How reports may change. `State.rules` tests each of these, whichever mutation made the change.
 import server/saved_state { Tx }
+import ./descent
 import ./roles
 import ./rows { Report }
 import ./state { State }
@@ -84,14 +85,21 @@ pub fn are_linked_as_recorded(before: State, after: State, tx: Tx) -> Bool {
 // A retelling's source is older than it is, so only a link could close a circle.
 pub fn form_no_circle(before: State, after: State) -> Bool {
   after.reports.all_changes(before.reports, (key, old_report, new_report) => {
-    old_report?.linked_to == new_report?.linked_to or has_origin(after, key.0, key.1)
+    source = new_report?.linked_to else return true
+    old_report?.linked_to == source or has_origin(after, key.0, key.1)
   })
 }
 
 // A walk back through a report's sources that takes more steps than there are reports is a circle.
-fn has_origin(db: State, place_id: Str, number: Int) -> Bool {
+fn has_origin(db: State, place_id: Text, number: Int) -> Bool {
+  spec limit = db.reports.count_in(:under(place_id)) + 1
+  claim result == (descent.teller_at(db, place_id, number, limit) is none)
+
   var teller = number
-  for _ in 0..db.reports.count_under(place_id) {
+  for steps in 0..db.reports.count_under(place_id) + 1 {
+    invariant descent.teller_at(db, place_id, teller, limit - steps)
+      == descent.teller_at(db, place_id, number, limit)
+
     teller = db.reports.get((place_id, teller))?.source() else return true
   }
 

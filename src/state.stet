@@ -4,6 +4,7 @@ import server/members
 import server/private_rows { Private }
 import server/saved_state
 import server/store
+import ./descent
 import ./report_rules
 import ./roles
 import ./rows { Correction, Lead, LinkChange, Place, Report }
@@ -108,7 +109,15 @@ pub State is saved_state.Stored {
     kept_as_recorded = tx.keeps_rule("the record has only links that were made", is_as_recorded)
     proved require kept_as_recorded
 
-    tx.guard_rule("no report rests on itself", report_rules.form_no_circle(before, after))
+    has_no_circle = report_rules.form_no_circle(before, after)
+    kept_no_circle = tx.keeps_rule("no report rests on itself", has_no_circle)
+    proved require kept_no_circle
+
+    // That rule only walks back from a new link. descent.stet shows that after any number of
+    // changes like this, every report still leads back to the start of its story.
+    if not tx.skips_proof {
+      proved require descent.is_safe_change(before, after)
+    }
 
     record_is_fixed = link_changes.all_old_rows(before.link_changes, _ => false)
     kept_record = tx.keeps_rule("the record of links never changes", record_is_fixed)

@@ -1,5 +1,5 @@
-// Traces each of a place's reports back to the one that it began with. These walks end because
-// `State.rules` lets no report rest on itself.
+// Traces each of a place's reports back to the one that it began with. `State.rules` lets no report
+// rest on itself, but these walks would end even if one did.
 import ./rows { Report, Reports }
 
 // `depth` is how many tellings separate a report from its story's first.
@@ -12,13 +12,24 @@ pub fn origins(reports: Reports) -> List<Int> {
 
 // Returns a report's number, then its source's, and so on back to its story's first.
 pub fn lineage(reports: Reports, number: Int) -> List<Int> {
-  var found: List<Int> = [number]
-  while reports[found[found.size - 1]].source() is some(source) { found.push(source) }
-  found
+  claim result.first() == number and result.size <= reports.size
+  claim every i in 0..result.size {
+    reports.get(result[i]) is some(report) and report.source() == result.get(i + 1)
+  }
+
+  claim terminates
+
+  var found = List<Int>(), teller = number
+  for _ in 0..reports.size {
+    found.push(teller)
+    teller = reports[teller].source() else return found
+  }
+
+  panic("a report rests on itself")
 }
 
 // Who was told by whom, which is the other way round from how reports are saved.
-pub type Grapevine { listeners: Map<Int, List<Int>> }
+pub type Grapevine { listeners: Map<Int, List<Int>>, report_count: Size }
 
 pub fn Grapevine.new(reports: Reports) -> Grapevine {
   var listeners = Map<Int, List<Int>>()
@@ -26,14 +37,20 @@ pub fn Grapevine.new(reports: Reports) -> Grapevine {
     if report.source() is some(source) { listeners.get_or_insert(source, []).push(number) }
   }
 
-  Grapevine { listeners }
+  Grapevine { listeners, report_count: reports.size }
 }
 
 // Returns a report and all that rest on it, as an outline would list them.
 pub fn Grapevine.spread_from(self, number: Int) -> List<Telling> {
+  claim terminates
+
   var found = List<Telling>()
   var waiting: List<Telling> = [Telling { number, depth: 0 }]
   while waiting.pop() is some(telling) {
+    invariant found.size <= @report_count
+    decreases @report_count - found.size
+
+    if found.size == @report_count { panic("a report rests on itself") }
     found.push(telling)
     told = @listeners.get(telling.number) else continue
     for listener in reverse told {

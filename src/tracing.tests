@@ -13,6 +13,10 @@ test "each report is listed under the one that it was told from" {
   expect outline == [(1, 0), (2, 1), (5, 2), (4, 1)]
 }
 
+test "a lineage can have every report at its place" {
+  expect lineage(numbered([report("ann", :retold(2)), report("bo", :heard)]), 1) == [1, 2]
+}
+
 // Each choice adds a sighting, or a retelling of an earlier report.
 fn gossip(choices: [u8?]) -> Reports {
   var reports = List<rows.Report>()

@@ -1,0 +1,98 @@
+// What it means for one saved report to rest on another, however indirectly. Only proofs use this,
+// so the claims that are written with it share no walk with the code.
+part proofs/descent
+
+import ./rows { Report, Reports }
+import ./state { State }
+
+pub spec fn report_at(db: State, place_id: Text, number: Int) -> Report? {
+  // A proof's numbers have no limit, but a key's do.
+  if Int.min_value() <= number <= Int.max_value() {
+    db.reports.row((place_id, number))
+  } else {
+    none
+  }
+}
+
+pub spec fn are_saved_at(db: State, place_id: Text, reports: Reports) -> Bool {
+  every number: Int { reports.get(number) == report_at(db, place_id, number) }
+}
+
+pub spec fn source_of(db: State, place_id: Text, number: Int) -> Int? {
+  report_at(db, place_id, number)?.source()
+}
+
+// Returns the report that's this many tellings back, or none if the story isn't that long.
+pub spec fn teller_at(db: State, place_id: Text, number: Int, steps: Int) -> Int? {
+  if steps <= 0 { return number }
+  teller_at(db, place_id, try source_of(db, place_id, number), steps - 1)
+}
+
+pub spec data Steps { count: Int }
+
+pub spec fn rests_on(db: State, place_id: Text, number: Int, teller: Int) -> Bool {
+  any steps: Steps {
+    steps.count > 0 and teller_at(db, place_id, number, steps.count) == teller
+  }
+}
+
+pub spec fn has_origin(db: State, place_id: Text, number: Int) -> Bool {
+  any steps: Steps { teller_at(db, place_id, number, steps.count) is none }
+}
+
+pub spec fn is_report_traceable(db: State, place_id: Text, number: Int) -> Bool {
+  source = source_of(db, place_id, number) else return true
+  report_at(db, place_id, source) is not none and has_origin(db, place_id, number)
+}
+
+// Every report leads back to one that began its story, by way of reports that are there.
+pub spec fn is_traceable(db: State) -> Bool {
+  every place_id: Text {
+    every number: Int { is_report_traceable(db, place_id, number) }
+  }
+}
+
+pub proof fn new_state_is_traceable() { claim is_traceable(State {}) }
+
+// A report isn't removed, and only gains a source that was already there. If the report was too,
+// it still has an origin.
+pub spec fn changes_safely(before: State, after: State, place_id: Text, number: Int) -> Bool {
+  is_old = report_at(before, place_id, number) is not none
+  if is_old and report_at(after, place_id, number) is none { return false }
+  source = source_of(after, place_id, number) else return true
+  if source_of(before, place_id, number) == source { return true }
+  report_at(before, place_id, source) is not none
+    and (not is_old or has_origin(after, place_id, number))
+}
+
+pub spec fn is_safe_change(before: State, after: State) -> Bool {
+  every place_id: Text {
+    every number: Int { changes_safely(before, after, place_id, number) }
+  }
+}
+
+pub proof fn safe_change_stays_traceable(before: State, after: State) {
+  claim if is_traceable(before) and is_safe_change(before, after) { is_traceable(after) }
+
+  if not is_traceable(before) or not is_safe_change(before, after) { return }
+  prove every place_id: Text {
+    every number: Int { is_report_traceable(after, place_id, number) }
+  } by {
+    report_stays_traceable(before, after, place_id, number)
+  }
+}
+
+pub proof fn nothing_rests_on_itself(db: State, place_id: Text, number: Int) {
+  require is_traceable(db)
+  claim not rests_on(db, place_id, number, number)
+
+  prove every lap: Steps {
+    if lap.count > 0 and teller_at(db, place_id, number, lap.count) == number {
+      every walk: Steps { teller_at(db, place_id, number, walk.count) is not none }
+    }
+  } by {
+    prove every walk: Steps { teller_at(db, place_id, number, walk.count) is not none } by {
+      circle_never_ends(db, place_id, number, lap.count, walk.count)
+    }
+  }
+}

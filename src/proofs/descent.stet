@@ -1,0 +1,117 @@
+// The lemmas that the claims about who rests on whom are proved with.
+part of descent
+
+proof fn circle_never_ends(db: State, place_id: Text, number: Int, lap: Int, steps: Int) {
+  require lap > 0 and teller_at(db, place_id, number, lap) == number
+  claim teller_at(db, place_id, number, steps) is not none
+  decreases max(steps, 0)
+
+  if steps >= lap {
+    steps_add_up(db, place_id, number, lap, steps - lap)
+    circle_never_ends(db, place_id, number, lap, steps - lap)
+  } else if steps > 0 {
+    steps_add_up(db, place_id, number, steps, lap - steps)
+  }
+}
+
+proof fn steps_add_up(db: State, place_id: Text, number: Int, first: Int, more: Int) {
+  require first >= 0 and more >= 0
+  claim match teller_at(db, place_id, number, first) {
+    some(teller) =>
+      teller_at(db, place_id, number, first + more) == teller_at(db, place_id, teller, more)
+    none => teller_at(db, place_id, number, first + more) is none
+  }
+
+  decreases first
+
+  if first > 0 and source_of(db, place_id, number) is some(source) {
+    steps_add_up(db, place_id, source, first - 1, more)
+  }
+}
+
+pub proof fn origin_is_at(db: State, place_id: Text, number: Int, steps: Steps) {
+  require teller_at(db, place_id, number, steps.count) is none
+  claim has_origin(db, place_id, number)
+}
+
+proof fn origin_is_inherited(db: State, place_id: Text, number: Int) {
+  require if source_of(db, place_id, number) is some(source) { has_origin(db, place_id, source) }
+  claim has_origin(db, place_id, number)
+
+  if source_of(db, place_id, number) is some(source) {
+    prove every steps: Steps {
+      if teller_at(db, place_id, source, steps.count) is none { has_origin(db, place_id, number) }
+    } by {
+      origin_is_at(db, place_id, number, Steps { count: steps.count + 1 })
+    }
+  } else {
+    origin_is_at(db, place_id, number, Steps { count: 1 })
+  }
+}
+
+proof fn old_report_keeps_origin(
+  before: State,
+  after: State,
+  place_id: Text,
+  number: Int,
+  steps: Int,
+) {
+  require is_traceable(before)
+    and every other: Int { changes_safely(before, after, place_id, other) }
+  require report_at(before, place_id, number) is not none
+  require teller_at(before, place_id, number, steps) is none
+  claim has_origin(after, place_id, number)
+  decreases max(steps, 0)
+
+  prove changes_safely(before, after, place_id, number)
+
+  if source_of(after, place_id, number) is some(source) {
+    if source_of(before, place_id, number) != source { return }
+    old_report_keeps_origin(before, after, place_id, source, steps - 1)
+  }
+
+  origin_is_inherited(after, place_id, number)
+}
+
+proof fn report_stays_traceable(before: State, after: State, place_id: Text, number: Int) {
+  require is_traceable(before)
+    and every other: Int { changes_safely(before, after, place_id, other) }
+  claim is_report_traceable(after, place_id, number)
+
+  source = source_of(after, place_id, number) else return
+  prove changes_safely(before, after, place_id, number)
+    and changes_safely(before, after, place_id, source)
+  prove report_at(before, place_id, source) is not none
+  if source_of(before, place_id, source) is none { origin_is_inherited(before, place_id, source) }
+  prove has_origin(before, place_id, source)
+  prove every steps: Steps {
+    if teller_at(before, place_id, source, steps.count) is none {
+      has_origin(after, place_id, source)
+    }
+  } by {
+    old_report_keeps_origin(before, after, place_id, source, steps.count)
+  }
+
+  origin_is_inherited(after, place_id, number)
+}
+
+// A list in which each report's source comes next, and the last has none.
+pub spec fn is_lineage(db: State, place_id: Text, lineage: [Int]) -> Bool {
+  every i in 0..lineage.size { source_of(db, place_id, lineage[i]) == lineage.get(i + 1) }
+}
+
+pub proof fn lineage_has_each_teller(
+  db: State,
+  place_id: Text,
+  lineage: [Int],
+  from: Int,
+  steps: Int,
+) {
+  require is_lineage(db, place_id, lineage) and 0 <= from < lineage.size and steps >= 0
+  claim teller_at(db, place_id, lineage[from], steps) == lineage.get(from + steps)
+  decreases steps
+
+  if steps > 0 and from + 1 < lineage.size {
+    lineage_has_each_teller(db, place_id, lineage, from + 1, steps - 1)
+  }
+}
