@@ -4,6 +4,7 @@ part proofs/descent
 
 import ./rows { Report, Reports }
 import ./state { State }
+import ./tracing { Telling }
 
 pub spec fn report_at(db: State, place_id: Text, number: Int) -> Report? {
   // A proof's numbers have no limit, but a key's do.
@@ -34,6 +35,11 @@ pub spec fn rests_on(db: State, place_id: Text, number: Int, teller: Int) -> Boo
   any steps: Steps {
     steps.count > 0 and teller_at(db, place_id, number, steps.count) == teller
   }
+}
+
+// This is also true of the report itself.
+pub spec fn comes_from(db: State, place_id: Text, number: Int, teller: Int) -> Bool {
+  number == teller or rests_on(db, place_id, number, teller)
 }
 
 pub spec fn has_origin(db: State, place_id: Text, number: Int) -> Bool {

@@ -29,36 +29,91 @@ pub fn lineage(reports: Reports, number: Int) -> List<Int> {
 }
 
 // Who was told by whom, which is the other way round from how reports are saved.
-pub type Grapevine { listeners: Map<Int, List<Int>>, report_count: Size }
+pub type Grapevine {
+  listeners: Map<Int, List<Int>>,
+  report_count: Size,
+  pub readonly reports: ProofOnly<Reports>,
+}
+  claim every source, told in @listeners {
+    every number in told { @reports.get(number)?.source() == source }
+  }
+  claim every number, report in @reports {
+    if report.source() is some(source) { @listeners.get(source) is some(told) and told.has(number) }
+  }
 
 pub fn Grapevine.new(reports: Reports) -> Grapevine {
+  claim identical(result.reports, proof_only(reports))
+
   var listeners = Map<Int, List<Int>>()
   for number, report in reports {
     if report.source() is some(source) { listeners.get_or_insert(source, []).push(number) }
   }
 
-  Grapevine { listeners, report_count: reports.size }
+  Grapevine { listeners, report_count: reports.size, reports: proof_only(reports) }
 }
 
 // Returns a report and all that rest on it, as an outline would list them.
 pub fn Grapevine.spread_from(self, number: Int) -> List<Telling> {
+  claim is_spread(@reports, number, result)
   claim terminates
 
   var found = List<Telling>()
   var waiting: List<Telling> = [Telling { number, depth: 0 }]
   while waiting.pop() is some(telling) {
     invariant found.size <= @report_count
+    invariant if found.is_empty() {
+      waiting == [Telling { number, depth: 0 }]
+    } else {
+      found[0] == Telling { number, depth: 0 }
+        and every next in waiting { has_teller(@reports, found, found.size, next) }
+    }
+
+    invariant every i in 1..found.size { has_teller(@reports, found, i, found[i]) }
+    invariant every listener, report in @reports {
+      if report.source() is some(source) and lists(found, source) {
+        lists(found, listener) or lists(waiting, listener)
+      }
+    }
+
     decreases @report_count - found.size
 
     if found.size == @report_count { panic("a report rests on itself") }
     found.push(telling)
     told = @listeners.get(telling.number) else continue
-    for listener in reverse told {
+    spec earlier = waiting
+    for at, listener in reverse told {
+      invariant every next in waiting { has_teller(@reports, found, found.size, next) }
+      invariant every next in earlier { lists(waiting, next.number) }
+      invariant every i in at..told.size { lists(waiting, told[i]) }
+
       waiting.push(Telling { number: listener, depth: telling.depth + 1 })
     }
   }
 
   found
+}
+
+// It begins with the report, has each of the rest after its teller, and leaves out no listener.
+pub spec fn is_spread(reports: Reports, number: Int, spread: [Telling]) -> Bool {
+  spread.size > 0
+    and spread[0].number == number
+    and spread[0].depth == 0
+    and (every i in 1..spread.size { has_teller(reports, spread, i, spread[i]) })
+    and every listener, report in reports {
+      if report.source() is some(source) and lists(spread, source) { lists(spread, listener) }
+    }
+}
+
+pub spec fn lists(spread: [Telling], number: Int) -> Bool {
+  any telling in spread { telling.number == number }
+}
+
+pub spec fn has_teller(reports: Reports, spread: [Telling], end: Int, telling: Telling) -> Bool {
+  any i, teller in spread {
+    i < end
+      and reports.get(telling.number)?.source() == teller.number
+      and telling.depth == teller.depth + 1
+  }
 }
 
 // Finds each report that was taken back, or that rests on one that was. The map gives the number of

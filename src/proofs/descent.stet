@@ -115,3 +115,107 @@ pub proof fn lineage_has_each_teller(
     lineage_has_each_teller(db, place_id, lineage, from + 1, steps - 1)
   }
 }
+
+proof fn teller_is_at(db: State, place_id: Text, number: Int, steps: Steps) {
+  claim if teller_at(db, place_id, number, steps.count) is some(teller) {
+    if steps.count > 0 { rests_on(db, place_id, number, teller) } else { teller == number }
+  }
+}
+
+pub proof fn rests_on_by_source(db: State, place_id: Text, number: Int, teller: Int) {
+  claim rests_on(db, place_id, number, teller)
+    == (source_of(db, place_id, number) is some(source)
+      and comes_from(db, place_id, source, teller))
+
+  source = source_of(db, place_id, number) else return
+  teller_is_at(db, place_id, number, Steps { count: 1 })
+  prove every steps: Steps {
+    if steps.count > 0 and teller_at(db, place_id, number, steps.count) == teller {
+      comes_from(db, place_id, source, teller)
+    }
+  } by {
+    teller_is_at(db, place_id, source, Steps { count: steps.count - 1 })
+  }
+
+  prove every steps: Steps {
+    if steps.count > 0 and teller_at(db, place_id, source, steps.count) == teller {
+      rests_on(db, place_id, number, teller)
+    }
+  } by {
+    teller_is_at(db, place_id, number, Steps { count: steps.count + 1 })
+  }
+}
+
+pub proof fn lineage_is_exact(db: State, place_id: Text, lineage: [Int]) {
+  require is_lineage(db, place_id, lineage) and lineage.size > 0
+  claim every teller in lineage { comes_from(db, place_id, lineage[0], teller) }
+  claim every teller: Int {
+    if comes_from(db, place_id, lineage[0], teller) { lineage.has(teller) }
+  }
+
+  prove every i in 0..lineage.size { comes_from(db, place_id, lineage[0], lineage[i]) } by {
+    lineage_has_each_teller(db, place_id, lineage, 0, i)
+    teller_is_at(db, place_id, lineage[0], Steps { count: i })
+  }
+
+  prove every steps: Steps {
+    if steps.count > 0 {
+      teller_at(db, place_id, lineage[0], steps.count) == lineage.get(steps.count)
+    }
+  } by {
+    lineage_has_each_teller(db, place_id, lineage, 0, steps.count)
+  }
+}
+
+// Whoever was told by a report in the list is in it too.
+pub spec fn has_each_listener(db: State, place_id: Text, spread: [Telling]) -> Bool {
+  every number: Int {
+    if source_of(db, place_id, number) is some(source) and tracing.lists(spread, source) {
+      tracing.lists(spread, number)
+    }
+  }
+}
+
+proof fn spread_reaches(db: State, place_id: Text, spread: [Telling], number: Int, steps: Int) {
+  require has_each_listener(db, place_id, spread)
+  claim if teller_at(db, place_id, number, steps) is some(teller)
+      and tracing.lists(spread, teller) {
+    tracing.lists(spread, number)
+  }
+
+  decreases max(steps, 0)
+
+  if steps > 0 and source_of(db, place_id, number) is some(source) {
+    spread_reaches(db, place_id, spread, source, steps - 1)
+  }
+}
+
+pub proof fn spread_misses_none(db: State, place_id: Text, first: Int, spread: [Telling]) {
+  require has_each_listener(db, place_id, spread) and tracing.lists(spread, first)
+  claim every number: Int {
+    if comes_from(db, place_id, number, first) { tracing.lists(spread, number) }
+  }
+
+  prove every number: Int {
+    every steps: Steps {
+      if teller_at(db, place_id, number, steps.count) == first { tracing.lists(spread, number) }
+    }
+  } by {
+    spread_reaches(db, place_id, spread, number, steps.count)
+  }
+}
+
+pub proof fn spread_adds_none(
+  db: State,
+  place_id: Text,
+  reports: Reports,
+  first: Int,
+  spread: [Telling],
+) {
+  require are_saved_at(db, place_id, reports) and tracing.is_spread(reports, first, spread)
+  claim every telling in spread { comes_from(db, place_id, telling.number, first) }
+
+  prove every i in 0..spread.size { comes_from(db, place_id, spread[i].number, first) } by {
+    rests_on_by_source(db, place_id, spread[i].number, first)
+  }
+}
