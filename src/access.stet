@@ -3,6 +3,7 @@
 import calls
 import server/backend { User }
 import server/private_rows
+import ./descent
 import ./roles
 import ./rows { Correction, Lead, LinkChange, Place, Report, Reports }
 import ./state { State }
@@ -33,14 +34,10 @@ pub fn check_takes_reports(db: State, user: User, place_id: Str) {
 
 // Everyone on the team sees every report.
 pub fn reports(db: State, _user: User, place_id: Str) -> Reports {
-  claim every number, found in result { db.reports.row((place_id, number)) == found }
-  claim every number: Int {
-    if db.reports.row((place_id, number)) is not none { result.has(number) }
-  }
-
+  claim descent.are_saved_at(db, place_id, result)
   claim result.size <= db.reports.count_in(:under(place_id))
 
-  Map.of(db.reports.all().under(place_id).to_list(), ((key, found)) => (key.1, found))
+  db.reports_at(place_id)
 }
 
 fn report(db: State, place_id: Str, number: Int) -> Report {

@@ -42,8 +42,29 @@ pub spec fn comes_from(db: State, place_id: Text, number: Int, teller: Int) -> B
   number == teller or rests_on(db, place_id, number, teller)
 }
 
+// Nothing that `source` comes from was seen after a report that comes from `number`.
+pub spec fn is_in_order(db: State, place_id: Text, number: Int, source: Int) -> Bool {
+  every teller: Int {
+    every listener: Int {
+      if comes_from(db, place_id, source, teller)
+          and comes_from(db, place_id, listener, number)
+          and report_at(db, place_id, teller)?.basis is some(:saw(at))
+          and report_at(db, place_id, listener) is some(report) {
+        at <= report.known_at()
+      }
+    }
+  }
+}
+
 pub spec fn has_origin(db: State, place_id: Text, number: Int) -> Bool {
   any steps: Steps { teller_at(db, place_id, number, steps.count) is none }
+}
+
+// The report's story begins within as many steps as there are reports, and is in order.
+pub spec fn is_sound_link(db: State, place_id: Text, number: Int, source: Int) -> Bool {
+  has_origin(db, place_id, number)
+    and teller_at(db, place_id, number, db.reports.count_in(:under(place_id)) + 1) is none
+    and is_in_order(db, place_id, number, source)
 }
 
 pub spec fn is_report_traceable(db: State, place_id: Text, number: Int) -> Bool {

@@ -27,31 +27,18 @@ export mutation link(
   source: Int,
   reason: Note,
 ) {
-  claim if succeeds {
-    descent.teller_at(db, place_id, number, db.reports.count_in(:under(place_id)) + 1) is none
-      and descent.has_origin(db, place_id, number)
-  }
+  claim if succeeds { descent.is_sound_link(db, place_id, number, source) }
 
   reports = access.reports_to_link(db, user, place_id, [number, source])
-  if objection(reports, number, source, first_known(reports, number)) is some(why) {
-    fail calls.invalid(why)
-  }
-
+  known_by = first_known(reports, number)
+  if objection(reports, number, source, known_by) is some(why) { fail calls.invalid(why) }
   set_link(edit db, tx, place_id, number, source, reason)
 
-  // The link leaves its source's lineage as it was, so that's now the rest of this report's.
+  // The link changes neither its source's tellers nor its report's listeners.
   spec tellers = tracing.lineage(reports, source)
-  prove descent.is_lineage(db, place_id, tellers)
-  proof descent.lineage_has_each_teller(
-    db,
-    place_id,
-    tellers,
-    0,
-    db.reports.count_in(:under(place_id)),
-  )
-  proof descent.origin_is_at(db, place_id, number, descent.Steps {
-    count: db.reports.count_in(:under(place_id)) + 1,
-  })
+  spec spread = Grapevine(reports).spread_from(number)
+  prove db.reports.count_in(:under(place_id)) == (old db).reports.count_in(:under(place_id))
+  proof descent.link_is_sound(db, place_id, number, tellers, spread, known_by)
 }
 
 export mutation unlink(
@@ -83,6 +70,10 @@ pub fn history(db: State, user: User, place_id: Str) -> List<LinkRecord> {
 
 // Returns the earliest time of this report and of those that rest on it, which would move with it.
 fn first_known(reports: Reports, number: Int) -> Moment {
+  claim every telling in Grapevine(reports).spread_from(number) {
+    reports.get(telling.number) is some(report) and result <= report.known_at()
+  }
+
   spread = Grapevine(reports).spread_from(number)
   spread.map(telling => reports[telling.number].known_at()).min()
     else panic("it has the report itself")

@@ -4,6 +4,7 @@ import ./descent
 import ./roles
 import ./rows { Report }
 import ./state { State }
+import ./tracing { Grapevine }
 
 pub fn are_posted_honestly(before: State, after: State, tx: Tx) -> Bool {
   after.reports.all_changes(before.reports, (key, old_report, new_report) => {
@@ -104,4 +105,28 @@ fn has_origin(db: State, place_id: Text, number: Int) -> Bool {
   }
 
   false
+}
+
+pub fn renew_no_sighting(before: State, after: State) -> Bool {
+  after.reports.all_changes(before.reports, (key, old_report, new_report) => {
+    source = new_report?.linked_to else return true
+    old_report?.linked_to == source or is_in_order(after, key.0, key.1, source)
+  })
+}
+
+fn is_in_order(db: State, place_id: Text, number: Int, source: Int) -> Bool {
+  claim result == descent.is_in_order(db, place_id, number, source)
+
+  reports = db.reports_at(place_id)
+  (tellers, spread) = (tracing.lineage(reports, source), Grapevine(reports).spread_from(number))
+  proof descent.lineage_is_exact(db, place_id, tellers)
+  proof descent.spread_misses_none(db, place_id, number, spread)
+  proof descent.spread_adds_none(db, place_id, reports, number, spread)
+
+  known_by = spread.map(telling => reports[telling.number].known_at()).min() else never
+  prove every telling in spread {
+    reports.get(telling.number) is some(report) and known_by <= report.known_at()
+  }
+
+  not tellers.any(teller => reports[teller].basis is :saw(at) and at > known_by)
 }

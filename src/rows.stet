@@ -73,6 +73,12 @@ pub fn Report.source(self) -> Int? {
 
 // Returns a time by which its author knew what this report says.
 pub fn Report.known_at(self) -> Moment {
+  // The rule about links and the code that makes them both call this too.
+  claim match @basis {
+    :saw(at) => result == at
+    :retold(_) | :heard => result == @posted_at
+  }
+
   if @basis is :saw(at) { at } else { @posted_at }
 }
 

@@ -7,7 +7,7 @@ import server/store
 import ./descent
 import ./report_rules
 import ./roles
-import ./rows { Correction, Lead, LinkChange, Place, Report }
+import ./rows { Correction, Lead, LinkChange, Place, Report, Reports }
 
 // A form shows the message that follows each `where`.
 pub type UserName = Text
@@ -30,6 +30,17 @@ pub type State {
 }
 
 pub State is store.Tables
+
+pub fn State.reports_at(self, place_id: Str) -> Reports {
+  claim every number, found in result { @reports.row((place_id, number)) == found }
+  claim every number: Int {
+    if @reports.row((place_id, number)) is not none { result.has(number) }
+  }
+
+  claim result.size <= @reports.count_in(:under(place_id))
+
+  Map.of(@reports.all().under(place_id).to_list(), ((key, found)) => (key.1, found))
+}
 
 pub data ReportIndexes { author: store.Index<Text> }
 
@@ -118,6 +129,11 @@ pub State is saved_state.Stored {
     if not tx.skips_proof {
       proved require descent.is_safe_change(before, after)
     }
+
+    // A circle has no order in time, and has been refused above.
+    is_in_order = not has_no_circle or report_rules.renew_no_sighting(before, after)
+    kept_in_order = tx.keeps_rule("a link never makes a report newer", is_in_order)
+    proved require kept_in_order
 
     record_is_fixed = link_changes.all_old_rows(before.link_changes, _ => false)
     kept_record = tx.keeps_rule("the record of links never changes", record_is_fixed)

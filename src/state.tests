@@ -26,6 +26,16 @@ fn sample() -> State {
   state.reports.insert(("bridge", 1), report_by("ann", :saw(now - 1h)))
   state.reports.insert(("bridge", 2), retracted(report_by("bo", :heard)))
   state.reports.insert(("bridge", 3), report_by("cy", :retold(1)))
+
+  // Di's old rumor has been traced to Bo's, and Ed has just had a look, which Fay has retold.
+  state.reports.insert(("bridge", 4), Report {
+    ..report_by("di", :heard),
+    posted_at: now - 1h,
+    linked_to: 2,
+  })
+
+  state.reports.insert(("bridge", 5), report_by("ed", :saw(now)))
+  state.reports.insert(("bridge", 6), report_by("fay", :retold(5)))
   state.link_changes.insert(("bridge", 1), change_by("cora", none))
   state
 }
@@ -119,6 +129,12 @@ fn broken_by_link(number: Int, source: Int) -> Text? {
 
 test "no report rests on itself" {
   expect broken_by_link(1, each(1, 3)) == "no report rests on itself"
+}
+
+test "a link never makes a report newer" {
+  // Bo's rumor isn't older than Ed's sighting, but would take Di's with it.
+  expect broken_by_link(each(1, 2), each(5, 6)) == "a link never makes a report newer"
+  expect broken_by_link(each(2, 5), each(1, 3)) is none
 }
 
 test "only a coordinator links or unlinks, and that's recorded" {

@@ -29,7 +29,7 @@ proof fn steps_add_up(db: State, place_id: Text, number: Int, first: Int, more: 
   }
 }
 
-pub proof fn origin_is_at(db: State, place_id: Text, number: Int, steps: Steps) {
+proof fn origin_is_at(db: State, place_id: Text, number: Int, steps: Steps) {
   require teller_at(db, place_id, number, steps.count) is none
   claim has_origin(db, place_id, number)
 }
@@ -100,13 +100,7 @@ pub spec fn is_lineage(db: State, place_id: Text, lineage: [Int]) -> Bool {
   every i in 0..lineage.size { source_of(db, place_id, lineage[i]) == lineage.get(i + 1) }
 }
 
-pub proof fn lineage_has_each_teller(
-  db: State,
-  place_id: Text,
-  lineage: [Int],
-  from: Int,
-  steps: Int,
-) {
+proof fn lineage_has_each_teller(db: State, place_id: Text, lineage: [Int], from: Int, steps: Int) {
   require is_lineage(db, place_id, lineage) and 0 <= from < lineage.size and steps >= 0
   claim teller_at(db, place_id, lineage[from], steps) == lineage.get(from + steps)
   decreases steps
@@ -218,4 +212,32 @@ pub proof fn spread_adds_none(
   prove every i in 0..spread.size { comes_from(db, place_id, spread[i].number, first) } by {
     rests_on_by_source(db, place_id, spread[i].number, first)
   }
+}
+
+pub proof fn link_is_sound(
+  db: State,
+  place_id: Text,
+  number: Int,
+  tellers: [Int],
+  spread: [Telling],
+  known_by: Moment,
+) {
+  require 0 < tellers.size <= db.reports.count_in(:under(place_id))
+  require source_of(db, place_id, number) == tellers[0] and is_lineage(db, place_id, tellers)
+  require tracing.lists(spread, number) and has_each_listener(db, place_id, spread)
+  require every teller in tellers {
+    if report_at(db, place_id, teller)?.basis is some(:saw(at)) { at <= known_by }
+  }
+
+  require every telling in spread {
+    report_at(db, place_id, telling.number) is some(report) and known_by <= report.known_at()
+  }
+
+  claim is_sound_link(db, place_id, number, tellers[0])
+
+  report_count = db.reports.count_in(:under(place_id))
+  lineage_has_each_teller(db, place_id, tellers, 0, report_count)
+  origin_is_at(db, place_id, number, Steps { count: report_count + 1 })
+  lineage_is_exact(db, place_id, tellers)
+  spread_misses_none(db, place_id, number, spread)
 }
