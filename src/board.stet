@@ -3,6 +3,8 @@ import fields
 import server/backend { Now, User }
 import ../share/terms { Condition, Status }
 import ./access
+import ./descent
+import ./evidence
 import ./places { ListedPlace }
 import ./rows { Reports }
 import ./state { State }
@@ -23,6 +25,16 @@ pub data BoardRow { place: ListedPlace, summary: Summary }
 pub BoardRow is fields.Fields
 
 export query list(user: User, db: State, now: Now) -> List<BoardRow> {
+  claim succeeds and every row in result {
+    is_true_row(db, now, row.place, row.summary) and not row.place.is_archived
+  }
+
+  claim succeeds and every id: Text {
+    if db.places.row(id)?.is_archived == false {
+      any row in result { row.place.id == id }
+    }
+  }
+
   var board = List<BoardRow>()
   for (id, place) in access.places(db, user) {
     if place.is_archived { continue }
@@ -34,15 +46,32 @@ export query list(user: User, db: State, now: Now) -> List<BoardRow> {
   board
 }
 
+// The summary is of this place's own reports, and goes by its own hours.
+pub spec fn is_true_row(db: State, now: Moment, listed: ListedPlace, summary: Summary) -> Bool {
+  place = db.places.row(listed.id) else return false
+  listed.details == place.details
+    and listed.is_archived == place.is_archived
+    and any reports: Reports {
+      descent.are_saved_at(db, listed.id, reports)
+        and evidence.sums_up(summary, reports, evidence.cutoff(place, now))
+    }
+}
+
 pub fn summarize(reports: Reports, assessed: Verdict) -> Summary {
+  proved require assessed.is_on(reports)
+  claim evidence.sums_up(result, reports, assessed.stale_before)
+
   sightings = assessed.newest_first()
-  current = sightings.filter(it => assessed.is_current(it))
+  proof verdict.newest_is_last_seen(assessed, reports, sightings.first())
+  proof verdict.counts_each_witness_once(assessed, reports, :passable)
+  proof verdict.counts_each_witness_once(assessed, reports, :blocked)
+
   Summary {
     status: assessed.status,
     last_seen_as: sightings.first()?.condition,
     last_seen_at: sightings.first()?.seen_at,
-    saw_passable: current.count(it => it.condition is :passable),
-    saw_blocked: current.count(it => it.condition is :blocked),
+    saw_passable: assessed.witness_count(:passable),
+    saw_blocked: assessed.witness_count(:blocked),
     report_count: reports.size,
     rumor_count: reports.count((_, report) => report.is_rumor_since(assessed.stale_before)),
   }

@@ -4,6 +4,8 @@ import ../share/terms { Condition, Standing }
 import ./access
 import ./account
 import ./board { Summary }
+import ./descent
+import ./evidence
 import ./links { LinkRecord }
 import ./places { ListedPlace }
 import ./rows { Basis, Reports }
@@ -41,6 +43,19 @@ pub data Trail {
 }
 
 export query of_place(user: User, db: State, now: Now, place_id: Text) -> Trail {
+  claim succeeds == (db.places.row(place_id) is not none)
+  claim if succeeds {
+    result.place.id == place_id and board.is_true_row(db, now, result.place, result.summary)
+  }
+
+  claim if succeeds and db.places.row(place_id) is some(saved) {
+    any reports: Reports {
+      descent.are_saved_at(db, place_id, reports) and every story in result.stories {
+        has_standing(story, reports, evidence.cutoff(saved, now))
+      }
+    }
+  }
+
   place = access.place(db, user, place_id)
   reports = access.reports(db, user, place_id)
   assessed = verdict.assess(reports, place.stale_before(now))
@@ -54,6 +69,12 @@ export query of_place(user: User, db: State, now: Now, place_id: Text) -> Trail 
   }
 }
 
+spec fn has_standing(story: Story, reports: Reports, since: Moment) -> Bool {
+  origin = reports.get(story.origin.number) else return false
+  origin.source() is none
+    and story.standing == evidence.standing(reports, story.origin.number, origin, since)
+}
+
 // The stories that count come first, and the newest comes first among equals.
 fn stories(
   db: State,
@@ -62,6 +83,9 @@ fn stories(
   reports: Reports,
   assessed: Verdict,
 ) -> List<Story> {
+  proved require assessed.is_on(reports)
+  claim every story in result { has_standing(story, reports, assessed.stale_before) }
+
   (grapevine, marks) = (Grapevine(reports), tracing.retraction_marks(reports))
   found = tracing.origins(reports).map(origin => {
     entries = grapevine.spread_from(origin)
@@ -77,6 +101,12 @@ fn stories(
 }
 
 fn standing(reports: Reports, origin: Int, assessed: Verdict) -> Standing {
+  proved require assessed.is_on(reports)
+  claim if reports.get(origin) is some(first) and first.source() is none {
+    result == evidence.standing(reports, origin, first, assessed.stale_before)
+  }
+
+  proof verdict.lists_each_word(assessed, reports)
   report = reports[origin]
   if report.retraction is not none { return :retracted }
   if report.basis is :heard { return :untraced }

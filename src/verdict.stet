@@ -1,5 +1,8 @@
 // Counts a place's independent witnesses, and says how far it can be trusted.
+part proofs/verdict
+
 import ../share/terms { Condition, Status }
+import ./evidence { firsthand_at }
 import ./rows { Report, Reports }
 
 // One person's latest word on a place. `number` is that of their report.
@@ -31,14 +34,53 @@ pub fn assess(reports: Reports, stale_before: Moment) -> Verdict {
   // The rest is claimed by these two functions.
   claim identical(result.sightings, latest_sightings(reports))
   claim result.status == status_of(result.sightings, stale_before)
+  claim result.is_on(reports) and result.stale_before == stale_before
 
   sightings = latest_sightings(reports)
   Verdict { status: status_of(sightings, stale_before), sightings, stale_before }
 }
 
-spec fn firsthand_at(report: Report) -> Moment? {
-  if report.retraction is not none or report.linked_to is not none { return none }
-  if report.basis is :saw(at) { at } else { none }
+pub spec fn Verdict.is_on(self, reports: Reports) -> Bool {
+  (passable, blocked) = (@count_of(:passable), @count_of(:blocked))
+  are_real(@sightings, reports)
+    and (every number, report in reports { is_covered(@sightings, number, report) })
+    and fits_counts(@status, passable, blocked, @sightings.size)
+}
+
+pub spec fn Verdict.count_of(self, condition: Condition) -> Int {
+  count_since(@sightings, @stale_before, condition)
+}
+
+spec fn count_since(sightings: Map<Text, Sighting>, since: Moment, condition: Condition) -> Int {
+  sightings.values().count(it => it.seen_at >= since and it.condition == condition)
+}
+
+spec fn fits_counts(status: Status, passable: Int, blocked: Int, ever: Int) -> Bool {
+  match status {
+    :disputed => passable > 0 and blocked > 0
+    :confirmed => passable + blocked > 1 and (passable == 0 or blocked == 0)
+    :single_source => passable + blocked == 1
+    :stale => passable + blocked == 0 and ever > 0
+    :unwitnessed => ever == 0
+  }
+}
+
+// Each witness is listed with something that they saw, at the time that they saw it.
+spec fn are_real(sightings: Map<Text, Sighting>, reports: Reports) -> Bool {
+  every witness_id, sighting in sightings {
+    reports.get(sighting.number) is some(report)
+      and report.author_id == witness_id
+      and sighting.witness_id == witness_id
+      and report.condition == sighting.condition
+      and firsthand_at(report) == sighting.seen_at
+  }
+}
+
+// If this report is firsthand, its witness is listed, with it or with a later one.
+spec fn is_covered(sightings: Map<Text, Sighting>, number: Int, report: Report) -> Bool {
+  at = firsthand_at(report) else return true
+  kept = sightings.get(report.author_id) else return false
+  kept.seen_at > at or (kept.seen_at == at and kept.number >= number)
 }
 
 spec fn is_firsthand_since(report: Report, since: Moment) -> Bool {
@@ -47,26 +89,22 @@ spec fn is_firsthand_since(report: Report, since: Moment) -> Bool {
 
 // Of two sightings by one person at the same time, the one that was posted later is a correction.
 fn latest_sightings(reports: Reports) -> Map<Text, Sighting> {
-  // Each witness is listed with something that they saw, at the time that they saw it.
-  claim every witness_id, sighting in result {
-    reports.get(sighting.number) is some(report)
-      and report.author_id == witness_id
-      and sighting.witness_id == witness_id
-      and report.condition == sighting.condition
-      and firsthand_at(report) == sighting.seen_at
-  }
-
-  // No witness is left out, and none has seen anything since.
-  claim every _, report in reports {
-    if firsthand_at(report) is some(at) {
-      result.get(report.author_id) is some(kept) and kept.seen_at >= at
-    }
-  }
+  claim are_real(result, reports)
+  claim every number, report in reports { is_covered(result, number, report) }
 
   var latest = Map<Text, Sighting>()
   for number, report in reports {
+    invariant are_real(latest, reports)
+    invariant every done, earlier in reports {
+      _rest.has(done) or is_covered(latest, done, earlier)
+    }
+
     seen_at = report.witnessed_at() else continue
-    if latest.get(report.author_id) is some(kept) and kept.seen_at > seen_at { continue }
+    if latest.get(report.author_id) is some(kept)
+        and (kept.seen_at, kept.number) > (seen_at, number) {
+      continue
+    }
+
     latest[report.author_id] = Sighting {
       number,
       witness_id: report.author_id,
@@ -97,6 +135,10 @@ fn status_of(sightings: Map<Text, Sighting>, stale_before: Moment) -> Status {
   claim (result is :single_source) == (has_one and not has_two)
   claim (result is :stale) == (not has_one and not sightings.is_empty())
 
+  spec passable = count_since(sightings, stale_before, :passable)
+  spec blocked = count_since(sightings, stale_before, :blocked)
+  claim fits_counts(result, passable, blocked, sightings.size)
+
   if sightings.is_empty() { return :unwitnessed }
   current = sightings.values().filter(it => it.seen_at >= stale_before)
   first = current.first() else return :stale
@@ -106,7 +148,25 @@ fn status_of(sightings: Map<Text, Sighting>, stale_before: Moment) -> Status {
 
 // If two people saw different things at the same time, the warning comes first.
 pub fn Verdict.newest_first(self) -> List<Sighting> {
+  claim is_permutation(result, @sightings.values())
+  claim @is_newest(result.first())
+
   @sightings.values().sorted_by(it => (it.seen_at, it.condition is :blocked)).reversed()
 }
 
+pub spec fn Verdict.is_newest(self, found: Sighting?) -> Bool {
+  newest = found else return @sightings.is_empty()
+  (any _, it in @sightings { it == newest }) and every _, other in @sightings {
+    other.seen_at < newest.seen_at
+      or (other.seen_at == newest.seen_at
+        and (newest.condition is :blocked or other.condition is :passable))
+  }
+}
+
 pub fn Verdict.is_current(self, sighting: Sighting) -> Bool { sighting.seen_at >= @stale_before }
+
+pub fn Verdict.witness_count(self, condition: Condition) -> Int {
+  claim result == @count_of(condition)
+
+  @sightings.count((_, it) => @is_current(it) and it.condition == condition)
+}

@@ -1,0 +1,86 @@
+// What the board and a place's screen have to say about a place, straight from its reports. Only
+// proofs use this, and it calls none of the code that it judges.
+import ../share/terms { Condition, Standing, Status }
+import ./board { Summary }
+import ./rows { Place, Report, Reports }
+
+pub spec fn cutoff(place: Place, now: Moment) -> Moment { now - 1h * place.details.fresh_hours }
+
+pub spec fn firsthand_at(report: Report) -> Moment? {
+  if report.retraction is not none or report.linked_to is not none { return none }
+  if report.basis is :saw(at) { at } else { none }
+}
+
+// A witness's word is the sighting that they saw last, or in a tie posted last.
+pub spec fn is_word(reports: Reports, number: Int, report: Report) -> Bool {
+  at = firsthand_at(report) else return false
+  every other_number, other in reports {
+    if other.author_id == report.author_id and firsthand_at(other) is some(other_at) {
+      other_at < at or (other_at == at and other_number <= number)
+    }
+  }
+}
+
+pub spec fn standing(reports: Reports, number: Int, report: Report, since: Moment) -> Standing {
+  if report.retraction is not none { return :retracted }
+  :saw(at) = report.basis else return :untraced
+  if not is_word(reports, number, report) { return :superseded }
+  if at >= since { :current } else { :stale }
+}
+
+pub spec fn counts_for(reports: Reports, number: Int, since: Moment, condition: Condition) -> Bool {
+  reports.get(number) is some(report)
+    and report.condition == condition
+    and standing(reports, number, report, since) is :current
+}
+
+pub spec fn witness_count(reports: Reports, since: Moment, condition: Condition) -> Int {
+  reports.keys().count(number => counts_for(reports, number, since, condition))
+}
+
+pub spec fn status(summary: Summary) -> Status {
+  witnesses = summary.saw_passable + summary.saw_blocked
+  if summary.saw_passable > 0 and summary.saw_blocked > 0 { return :disputed }
+  if witnesses > 1 { return :confirmed }
+  if witnesses == 1 { return :single_source }
+  if summary.last_seen_at is none { :unwitnessed } else { :stale }
+}
+
+// "Last seen" is some witness's word, and no other is later. In a tie, it's the warning.
+pub spec fn is_last_seen(reports: Reports, seen_at: Moment?, seen_as: Condition?) -> Bool {
+  last_at = seen_at
+    else return seen_as is none and every _, report in reports { firsthand_at(report) is none }
+
+  is_a_word = any number, report in reports {
+    is_word(reports, number, report)
+      and firsthand_at(report) == last_at
+      and seen_as == report.condition
+  }
+
+  is_latest = every _, report in reports {
+    if firsthand_at(report) is some(at) { at <= last_at }
+  }
+
+  hides_warning = seen_as is some(:passable) and any number, report in reports {
+    is_word(reports, number, report)
+      and firsthand_at(report) == last_at
+      and report.condition is :blocked
+  }
+
+  is_a_word and is_latest and not hides_warning
+}
+
+pub spec fn is_rumor(report: Report, since: Moment) -> Bool {
+  if report.retraction is not none or report.linked_to is not none { return false }
+  report.basis is :heard and report.posted_at >= since
+}
+
+pub spec fn sums_up(summary: Summary, reports: Reports, since: Moment) -> Bool {
+  opaque
+  summary.saw_passable == witness_count(reports, since, :passable)
+    and summary.saw_blocked == witness_count(reports, since, :blocked)
+    and summary.status == status(summary)
+    and is_last_seen(reports, summary.last_seen_at, summary.last_seen_as)
+    and summary.report_count == reports.size
+    and summary.rumor_count == reports.values().count(report => is_rumor(report, since))
+}
