@@ -42,6 +42,21 @@ pub spec fn comes_from(db: State, place_id: Text, number: Int, teller: Int) -> B
   number == teller or rests_on(db, place_id, number, teller)
 }
 
+pub spec fn is_retracted(db: State, place_id: Text, number: Int) -> Bool {
+  report_at(db, place_id, number)?.retraction is not none
+}
+
+// A mark names a retraction that the report comes from, and an unmarked report comes from none.
+pub spec fn is_true_mark(db: State, place_id: Text, number: Int, mark: Int?) -> Bool {
+  if mark is some(cause) {
+    return comes_from(db, place_id, number, cause) and is_retracted(db, place_id, cause)
+  }
+
+  every teller: Int {
+    not (comes_from(db, place_id, number, teller) and is_retracted(db, place_id, teller))
+  }
+}
+
 // Nothing that `source` comes from was seen after a report that comes from `number`.
 pub spec fn is_in_order(db: State, place_id: Text, number: Int, source: Int) -> Bool {
   every teller: Int {

@@ -7,6 +7,10 @@ pub data Telling { number: Int, depth: Int }
 
 // Returns the numbers of the reports that rest on no other. Each begins a story.
 pub fn origins(reports: Reports) -> List<Int> {
+  claim every number: Int {
+    result.has(number) == (reports.get(number) is some(report) and report.source() is none)
+  }
+
   reports.keys().filter(number => reports[number].source() is none)
 }
 
@@ -119,11 +123,7 @@ pub spec fn has_teller(reports: Reports, spread: [Telling], end: Int, telling: T
 // Finds each report that was taken back, or that rests on one that was. The map gives the number of
 // the nearest such report.
 pub fn retraction_marks(reports: Reports) -> Map<Int, Int> {
-  claim every number, report in reports {
-    result.has(number)
-      == (report.retraction is not none or (report.source() is some(source) and result.has(source)))
-  }
-
+  claim miss_nothing(reports, result)
   claim every _, cause in result {
     reports.get(cause) is some(report) and report.retraction is not none
   }
@@ -159,19 +159,15 @@ pub fn retraction_marks(reports: Reports) -> Map<Int, Int> {
   }
 }
 
-// Returns the number of each retracted report that this one rests on, nearest first.
-pub fn retractions_behind(reports: Reports, marks: Map<Int, Int>, number: Int) -> List<Int> {
-  var found = List<Int>(), teller = number
-  while reports[teller].source() is some(source) and marks.get(source) is some(cause) {
-    found.push(cause)
-    teller = cause
+pub spec fn miss_nothing(reports: Reports, marks: Map<Int, Int>) -> Bool {
+  every number, report in reports {
+    marks.has(number)
+      == (report.retraction is not none or (report.source() is some(source) and marks.has(source)))
   }
-
-  found
 }
 
 // A mark begins at a retraction, and otherwise is the same as that of the report's source.
-spec fn are_handed_down(reports: Reports, marks: Map<Int, Int>) -> Bool {
+pub spec fn are_handed_down(reports: Reports, marks: Map<Int, Int>) -> Bool {
   every number, cause in marks {
     reports.get(number) is some(report)
       and if report.retraction is not none {
@@ -180,4 +176,18 @@ spec fn are_handed_down(reports: Reports, marks: Map<Int, Int>) -> Bool {
         report.source() is some(source) and marks.get(source) == cause
       }
   }
+}
+
+// Returns the number of each retracted report that this one rests on, nearest first.
+pub fn retractions_behind(reports: Reports, marks: Map<Int, Int>, number: Int) -> List<Int> {
+  claim terminates
+
+  var found = List<Int>(), teller = number
+  for _ in 0..reports.size {
+    source = reports[teller].source() else return found
+    teller = marks.get(source) else return found
+    found.push(teller)
+  }
+
+  panic("a report rests on itself")
 }

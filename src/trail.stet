@@ -56,6 +56,8 @@ export query of_place(user: User, db: State, now: Now, place_id: Text) -> Trail 
     }
   }
 
+  claim if succeeds { are_all_told(db, place_id, result.stories) }
+
   place = access.place(db, user, place_id)
   reports = access.reports(db, user, place_id)
   assessed = verdict.assess(reports, place.stale_before(now))
@@ -69,12 +71,6 @@ export query of_place(user: User, db: State, now: Now, place_id: Text) -> Trail 
   }
 }
 
-spec fn has_standing(story: Story, reports: Reports, since: Moment) -> Bool {
-  origin = reports.get(story.origin.number) else return false
-  origin.source() is none
-    and story.standing == evidence.standing(reports, story.origin.number, origin, since)
-}
-
 // The stories that count come first, and the newest comes first among equals.
 fn stories(
   db: State,
@@ -83,21 +79,49 @@ fn stories(
   reports: Reports,
   assessed: Verdict,
 ) -> List<Story> {
-  proved require assessed.is_on(reports)
+  proved require assessed.is_on(reports) and descent.are_saved_at(db, place_id, reports)
+  claim are_all_told(db, place_id, result)
   claim every story in result { has_standing(story, reports, assessed.stale_before) }
 
   (grapevine, marks) = (Grapevine(reports), tracing.retraction_marks(reports))
-  found = tracing.origins(reports).map(origin => {
-    entries = grapevine.spread_from(origin)
-      .map(telling => entry(db, user, place_id, reports, marks, telling))
-    Story {
-      standing: standing(reports, origin, assessed),
-      origin: entries[0],
-      relays: entries[1..],
-    }
+  origins = tracing.origins(reports)
+  found = origins.map(origin => {
+    spread = grapevine.spread_from(origin)
+    story_from(db, user, place_id, reports, marks, spread, standing(reports, origin, assessed))
   })
 
+  prove every i, origin in origins { found[i].origin.number == origin }
+  prove every story in found { is_whole(db, place_id, story) }
+  prove every story in found { has_standing(story, reports, assessed.stale_before) }
+  prove are_all_told(db, place_id, found)
   found.sorted_by(story => (Int(story.standing), -reports[story.origin.number].known_at().ms()))
+}
+
+fn story_from(
+  db: State,
+  user: User,
+  place_id: Text,
+  reports: Reports,
+  marks: Map<Int, Int>,
+  spread: [Telling],
+  standing: Standing,
+) -> Story {
+  proved require descent.are_saved_at(db, place_id, reports)
+  proved require tracing.miss_nothing(reports, marks) and tracing.are_handed_down(reports, marks)
+  proved require spread.first() is some(first)
+    and tracing.is_spread(reports, first.number, spread)
+    and descent.source_of(db, place_id, first.number) is none
+  claim is_whole(db, place_id, result)
+  claim result.origin.number == spread[0].number and result.standing == standing
+
+  spec origin = spread[0].number
+  proof descent.spread_adds_none(db, place_id, reports, origin, spread)
+  proof descent.spread_misses_none(db, place_id, origin, spread)
+  proof descent.story_has_true_marks(db, place_id, reports, marks, origin, spread)
+
+  entries = spread.map(telling => entry(db, user, place_id, reports, marks, telling))
+  prove [entries[0]] + entries[1..] == entries
+  Story { standing, origin: entries[0], relays: entries[1..] }
 }
 
 fn standing(reports: Reports, origin: Int, assessed: Verdict) -> Standing {
@@ -128,6 +152,8 @@ fn entry(
   marks: Map<Int, Int>,
   telling: Telling,
 ) -> Entry {
+  claim result.number == telling.number and result.mark?.number == marks.get(telling.number)
+
   report = reports[telling.number]
   Entry {
     number: telling.number,
@@ -148,4 +174,37 @@ pub fn mark(db: State, reports: Reports, number: Int) -> Mark {
   report = reports[number]
   retraction = report.retraction else panic("only a retraction causes a mark")
   Mark { number, author: account.name_of(db, report.author_id), reason: retraction.reason }
+}
+
+// ## The terms of the claims above
+
+spec fn has_standing(story: Story, reports: Reports, since: Moment) -> Bool {
+  origin = reports.get(story.origin.number) else return false
+  origin.source() is none
+    and story.standing == evidence.standing(reports, story.origin.number, origin, since)
+}
+
+// Each report that rests on no other begins a story.
+spec fn are_all_told(db: State, place_id: Text, told: [Story]) -> Bool {
+  (every story in told { is_whole(db, place_id, story) }) and every number: Int {
+    if descent.report_at(db, place_id, number) is some(report) and report.source() is none {
+      any story in told { story.origin.number == number }
+    }
+  }
+}
+
+// A story has just the reports that come from its first, and each has the right mark.
+spec fn is_whole(db: State, place_id: Text, story: Story) -> Bool {
+  opaque
+  (origin, entries) = (story.origin.number, [story.origin] + story.relays)
+  are_true = every it in entries {
+    descent.comes_from(db, place_id, it.number, origin)
+      and descent.is_true_mark(db, place_id, it.number, it.mark?.number)
+  }
+
+  are_true and every number: Int {
+    if descent.comes_from(db, place_id, number, origin) {
+      any it in entries { it.number == number }
+    }
+  }
 }

@@ -241,3 +241,45 @@ pub proof fn link_is_sound(
   lineage_is_exact(db, place_id, tellers)
   spread_misses_none(db, place_id, number, spread)
 }
+
+proof fn mark_is_inherited(db: State, place_id: Text, number: Int, mark: Int?) {
+  require if is_retracted(db, place_id, number) {
+    mark == number
+  } else if source_of(db, place_id, number) is some(source) {
+    is_true_mark(db, place_id, source, mark)
+  } else {
+    mark is none
+  }
+
+  claim is_true_mark(db, place_id, number, mark)
+
+  if mark is some(cause) {
+    rests_on_by_source(db, place_id, number, cause)
+  } else {
+    prove every teller: Int {
+      not (comes_from(db, place_id, number, teller) and is_retracted(db, place_id, teller))
+    } by {
+      rests_on_by_source(db, place_id, number, teller)
+    }
+  }
+}
+
+pub proof fn story_has_true_marks(
+  db: State,
+  place_id: Text,
+  reports: Reports,
+  marks: Map<Int, Int>,
+  origin: Int,
+  spread: [Telling],
+) {
+  require are_saved_at(db, place_id, reports) and tracing.is_spread(reports, origin, spread)
+  require tracing.miss_nothing(reports, marks) and tracing.are_handed_down(reports, marks)
+  require source_of(db, place_id, origin) is none
+  claim every it in spread { is_true_mark(db, place_id, it.number, marks.get(it.number)) }
+
+  prove every i in 0..spread.size {
+    is_true_mark(db, place_id, spread[i].number, marks.get(spread[i].number))
+  } by {
+    mark_is_inherited(db, place_id, spread[i].number, marks.get(spread[i].number))
+  }
+}
