@@ -91,6 +91,17 @@ pub fn lead(db: State, user: User, place_id: Text, number: Int) -> Text? {
   stored.read(private_rows.read_as(stored.owner))?.contact
 }
 
+// Returns those of these reports' leads that this user may see, by number.
+pub fn leads(db: State, user: User, place_id: Text, numbers: [Int]) -> Map<Int, Text> {
+  by_number(numbers.map(number => (number, lead(db, user, place_id, number))))
+}
+
+fn by_number(found: [(Int, Text?)]) -> Map<Int, Text> {
+  var contacts = Map<Int, Text>()
+  for (number, contact) in found { contacts[number] = contact else continue }
+  contacts
+}
+
 pub fn places_reported_on(db: State, user: User) -> List<Text> {
   keys = db.reports.all_with_key(it => it.author, user.id).keys()
   Set.of(keys.map(key => key.0)).into_list()

@@ -128,5 +128,11 @@ fn is_in_order(db: State, place_id: Text, number: Int, source: Int) -> Bool {
     reports.get(telling.number) is some(report) and known_by <= report.known_at()
   }
 
+  prove every listener: Int {
+    if descent.comes_from(db, place_id, listener, number) {
+      descent.report_at(db, place_id, listener) is some(report) and known_by <= report.known_at()
+    }
+  }
+
   not tellers.any(teller => reports[teller].basis is :saw(at) and at > known_by)
 }

@@ -142,6 +142,10 @@ pub fn retraction_marks(reports: Reports) -> Map<Int, Int> {
     var has_grown = false
     for number, report in reports {
       invariant are_handed_down(reports, marks)
+      invariant has_grown or every done, earlier in reports {
+        _rest.has(done) or marks.has(done) or not is_due_a_mark(marks, earlier)
+      }
+
       invariant marks.size >= marked_before + Int(has_grown)
 
       if marks.has(number) { continue }
@@ -160,10 +164,11 @@ pub fn retraction_marks(reports: Reports) -> Map<Int, Int> {
 }
 
 pub spec fn miss_nothing(reports: Reports, marks: Map<Int, Int>) -> Bool {
-  every number, report in reports {
-    marks.has(number)
-      == (report.retraction is not none or (report.source() is some(source) and marks.has(source)))
-  }
+  every number, report in reports { marks.has(number) == is_due_a_mark(marks, report) }
+}
+
+spec fn is_due_a_mark(marks: Map<Int, Int>, report: Report) -> Bool {
+  report.retraction is not none or (report.source() is some(source) and marks.has(source))
 }
 
 // A mark begins at a retraction, and otherwise is the same as that of the report's source.

@@ -61,10 +61,11 @@ export query of_place(user: User, db: State, now: Now, place_id: Text) -> Trail 
   place = access.place(db, user, place_id)
   reports = access.reports(db, user, place_id)
   assessed = verdict.assess(reports, place.stale_before(now))
+  leads = access.leads(db, user, place_id, reports.keys())
   Trail {
     place: places.listed(place_id, place),
     summary: board.summarize(reports, assessed),
-    stories: stories(db, user, place_id, reports, assessed),
+    stories: stories(db, user, place_id, reports, leads, assessed),
     links: links.history(db, user, place_id),
     may_link: access.is_coordinator(user),
     as_of: now.round_down(1m),
@@ -77,6 +78,7 @@ fn stories(
   user: User,
   place_id: Text,
   reports: Reports,
+  leads: Map<Int, Text>,
   assessed: Verdict,
 ) -> List<Story> {
   proved require assessed.is_on(reports) and descent.are_saved_at(db, place_id, reports)
@@ -87,7 +89,16 @@ fn stories(
   origins = tracing.origins(reports)
   found = origins.map(origin => {
     spread = grapevine.spread_from(origin)
-    story_from(db, user, place_id, reports, marks, spread, standing(reports, origin, assessed))
+    story_from(
+      db,
+      user,
+      place_id,
+      reports,
+      leads,
+      marks,
+      spread,
+      standing(reports, origin, assessed),
+    )
   })
 
   prove every i, origin in origins { found[i].origin.number == origin }
@@ -102,6 +113,7 @@ fn story_from(
   user: User,
   place_id: Text,
   reports: Reports,
+  leads: Map<Int, Text>,
   marks: Map<Int, Int>,
   spread: [Telling],
   standing: Standing,
@@ -119,7 +131,7 @@ fn story_from(
   proof descent.spread_misses_none(db, place_id, origin, spread)
   proof descent.story_has_true_marks(db, place_id, reports, marks, origin, spread)
 
-  entries = spread.map(telling => entry(db, user, place_id, reports, marks, telling))
+  entries = spread.map(telling => entry(db, user, reports, leads, marks, telling))
   prove [entries[0]] + entries[1..] == entries
   Story { standing, origin: entries[0], relays: entries[1..] }
 }
@@ -147,8 +159,8 @@ fn standing(reports: Reports, origin: Int, assessed: Verdict) -> Standing {
 fn entry(
   db: State,
   user: User,
-  place_id: Text,
   reports: Reports,
+  leads: Map<Int, Text>,
   marks: Map<Int, Int>,
   telling: Telling,
 ) -> Entry {
@@ -166,7 +178,7 @@ fn entry(
     note: report.note,
     teller: report.source().map(source => account.name_of(db, reports[source].author_id)),
     mark: marks.get(telling.number).map(cause => mark(db, reports, cause)),
-    lead: access.lead(db, user, place_id, telling.number),
+    lead: leads.get(telling.number),
   }
 }
 
