@@ -3,8 +3,10 @@ import test_tabs { BrowserTab, css }
 import server/scenarios { anonymous, becomes_true, kill, start, wait }
 import ./account { joined, signed_in }
 import ./main { play }
+import ./people { invited }
 import ./places { add_place }
 import ./reports { heard, retold, saw }
+import ./trail
 
 with scenarios
 
@@ -85,6 +87,19 @@ test "a place goes stale by its own hours, and leaves the board when it's archiv
     expect summary_of(admin, ford).status is :stale and summary_of(admin, ford).rumor_count == 0
     admin.send(Server.places.set_archived(Seen.of(admin.send(Server.places.list())[0]), true))
     expect admin.send(Server.board.list()).is_empty()
+  })
+}
+
+test "a disabled person's sighting keeps their name, and counts until it goes stale" {
+  play(() => {
+    (bridge, admin, (ann, ann_id)) = (add_place("Mill Bridge"), signed_in("admin"), invited("Ann"))
+    _ = saw(ann, bridge, :blocked, ago: 6h - 1m)
+    admin.send(Server.people.set_disabled(ann_id, true))
+    expect admin.send(Server.people.withdraw(ann_id)) fails _
+    expect admin.send(Server.trail.of_place(bridge)).stories[0].origin.author == "Ann"
+    expect summary_of(admin, bridge).status is :single_source
+    wait(1m)
+    expect summary_of(admin, bridge).status is :stale
   })
 }
 

@@ -1,3 +1,4 @@
+import tasks
 import test_tabs { css }
 import server/scenarios { TestClient, becomes_true, wait }
 import ./account { joined, signed_in }
@@ -115,4 +116,21 @@ test "a correction from the first release covers what had been taken back by the
   saved = Correction { at, causes: none }
   expect saved.covers(1, rows.Retraction { at, reason: "" })
   expect not saved.covers(1, rows.Retraction { at: at + 1ms, reason: "" })
+}
+
+test "a link and a retelling that race a retraction are both asked to pass it on" {
+  play(() => {
+    (bridge, admin) = (add_place("Mill Bridge"), signed_in("admin"))
+    (ann, bo, cy) = (joined("Ann"), joined("Bo"), joined("Cy"))
+    _ = (saw(ann, bridge, :passable), heard(bo, bridge, :passable))
+    simulate(only: [], () => {
+      _ = tasks.map_index(3, i => match i {
+        0 => linked(admin, bridge, 2, 1)
+        1 => take_back(ann, bridge, 1)
+        else => _ = retold(cy, bridge, 2)
+      })
+
+      expect owed(bo) == [(2, 1)] and owed(cy) == [(3, 1)]
+    })
+  })
 }

@@ -53,6 +53,14 @@ test "coordinators can't give a role, or change their equals or an admin" with s
   })
 }
 
+test "inviting a member again can't put their reports under another name" with scenarios {
+  play(() => {
+    ((ann, _), (cora, _)) = (invited("Ann"), invited("Cora", :coordinator))
+    expect cora.send(Server.people.invite("Bo", "ann@example.com", :worker)) fails _
+    expect ann.send(Server.account.my_name()) == "Ann"
+  })
+}
+
 test "an admin can disable another, even the first, but not themselves" with scenarios {
   play(() => {
     ((ann, ann_id), first) = (invited("ann", :admin), signed_in("admin"))

@@ -36,6 +36,17 @@ test "a place isn't listed twice, however its name is typed" {
   })
 }
 
+test "a name stays taken while its place is archived, even for a renaming" {
+  play(() => {
+    (admin, _, ford) = (signed_in("admin"), add_place("Mill Bridge"), add_place("Ash Ford"))
+    admin.send(Server.places.set_archived(Seen.of(admin.send(Server.places.list())[0]), true))
+    renaming = Edit.of(PlaceDetails { name: "Ash Ford" }, PlaceDetails { name: "mill bridge" })
+    taken = "There's already a place with that name."
+    expect add_place("Mill Bridge") fails e and e.message == taken
+    expect admin.send(Server.places.update(ford, renaming)) fails e and e.message == taken
+  })
+}
+
 test "a coordinator edits, archives and restores a place" with test_tabs {
   play(() => {
     _ = add_place("Mill Brige")

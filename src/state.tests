@@ -36,6 +36,7 @@ fn sample() -> State {
 
   state.reports.insert(("bridge", 5), report_by("ed", :saw(now)))
   state.reports.insert(("bridge", 6), report_by("fay", :retold(5)))
+  state.leads.insert(("bridge", 4), Private("di", Lead { contact: "The miller" }))
   state.link_changes.insert(("bridge", 1), change_by("cora", none))
   state
 }
@@ -169,10 +170,12 @@ test "the record of links never changes" {
 }
 
 test "a lead stays with the worker who wrote it" {
+  rule = "a lead stays with the worker who wrote it"
   lead = Private("bo", Lead { contact: "The ferryman" })
   expect broken_by("bo", db => db.leads.put(("bridge", 2), lead)) is none
-  expect broken_by("ann", db => db.leads.put(("bridge", 2), lead))
-    == "a lead stays with the worker who wrote it"
+  expect broken_by("ann", db => db.leads.put(("bridge", 2), lead)) == rule
+  expect broken_by("bo", db => db.leads.put(("bridge", 4), lead)) == rule
+  expect broken_by("bo", db => db.leads.remove(("bridge", 4))) == rule
 }
 
 test "nobody dismisses another's correction" {
