@@ -75,7 +75,11 @@ pub State is saved_state.Stored {
     is_coordinator = tx.role >= roles.rank(:coordinator)
 
     only_own_name = names.all_changes(before.names, (member_id, _, _) => member_id == tx.user_id)
-    tx.guard_rule("only a coordinator can set someone else's name", only_own_name or is_coordinator)
+    kept_names = tx.keeps_rule(
+      "only a coordinator can set someone else's name",
+      only_own_name or is_coordinator,
+    )
+    proved require kept_names
 
     places_are_kept =
       places.all_changes(before.places, (_, _, place) => is_coordinator and place is not none)
