@@ -7,6 +7,7 @@ Each has the answer that the app gives today.
 - **What if the teller isn't on the board?** A worker can post hearsay with no source. It has no witness, and a coordinator can link it to one later. Without this, rumors would be posted as sightings.
 - **When does a sighting go stale?** Coordinators choose for each place, from 1 to 48 hours. It starts at 6.
 - **Does a newer sighting, or a majority, settle a dispute?** No. A place is disputed for as long as current witnesses disagree, and its screen says what the latest one saw.
+- **Is a worker asked again after a second retraction in the same chain?** Yes, even if they've withdrawn their own report. A needless notice seemed safer than a missed one.
 - **Who may join?** Only people who are invited, since one person with two accounts would be two witnesses. The app can't tell if a coordinator invites the same person twice.
 
 ## Rules that always hold

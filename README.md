@@ -14,28 +14,45 @@ To check a change, run `stet prove --thorough` and then `stet test --thorough --
 
 ## What's proved
 
-Of every change that the server can make:
+The proofs are about calls that don't panic, and take Stet's store at its word.
+
+**Of every change that the server can make.** Each of these is also checked as a change is saved.
 - Only a report's author can retract it, and a retraction is never undone.
 - A report is posted in its author's own name, about a listed place, and isn't seen in the future. What was posted is never edited or removed.
-- A report only comes to rest on one that's about the same place and says the same.
-- Only coordinators and admins change places and links. Each link and unlink is recorded under their name, and no line of that record is changed or removed.
+- A report only comes to rest on one that's about the same place and says the same. A retelling is of someone else's report, and is never linked.
+- No report rests on itself. Starting from an empty board, every report always leads back to the one that began its story.
+- A link never puts a report, or any that rests on it, under a sighting that was made after it.
+- Only coordinators and admins change places, links and other people's names.
+- Each link and unlink is recorded under its maker's name, with its time. The record gains no other lines, and none is changed or removed.
+- A lead is saved under its writer and never changes, and nobody says "I've told them" for someone else.
 
-Of the functions that read a place's reports and judge them:
-- Each witness counts once, by their latest sighting that's neither retracted nor linked, and with the time that they saw it. No retelling or rumor adds a witness or makes one newer.
-- Given the time before which sightings are stale, a place is disputed exactly when current witnesses disagree, confirmed when two or more all agree, single-source when there's one, and stale when it has only older ones.
-- A report is marked exactly when it's retracted or its source is marked, in whatever order they were posted.
+These don't say that a fair request is accepted, and rows that another build saved aren't checked again.
 
-Only one function can read a private lead, and it gives it only to its writer, coordinators and admins.
+**Of what the server replies** for the board and for a place's screen, whatever reports are saved:
+- The board has every place that isn't archived, and any place's screen is given to anyone who's signed in.
+- Each witness counts once, by their latest sighting that's neither retracted nor linked, and only if they saw it within that place's hours. No retelling or rumor adds a witness or makes one newer.
+- A place is disputed exactly when current witnesses disagree, confirmed when two or more all agree, single-source when there's one, and stale when it has only older ones.
+- "Last seen" is the latest witness's sighting, and in a tie the warning. The counts of reports and rumors are right, and so is each story's standing.
+- Each report that rests on no other begins a story, which has just the reports that rest on it.
+- A report on a place's screen is marked exactly when it, or one that it rests on, is retracted, in whatever order they were posted. The mark names such a report.
 
-That no link makes a report rest on itself is checked on every change, but isn't proved.
+These stop at the reply. Sending it and drawing it are only tested.
+
+**Of tracing.** Every walk ends, even on rows that have a circle, where it may fail that request. The marks that it works out name the nearest retraction.
+
+**Of leads.** Only one function can read a private lead, and it gives it only to its writer, coordinators and admins. For any other worker, the replies and refusals for the board, a place's screen, their own reports, their corrections and the list of rumors are the same with a lead as without it. That says nothing of timing, and the other calls are only tested.
 
 ## What's only tested
 
-Everything else. That includes working out when a place goes stale, getting the results above onto the screens, the board's counts, the tree and the timeline, refusing a link to a later sighting, who is asked to pass on a correction, and that visitors see nothing. The tests cover people acting at once, screens that are out of date, lost replies, crashes and restarts. test/large_flood.py runs the built server with 7,000 reports.
+Everything else. That includes which requests are accepted, who is asked to pass on a correction, what "My reports" and the list of rumors hold, the order of stories, each report's words, names and indent on the screen, that places' names differ, accounts and roles, that visitors see nothing, and all of the page.
+
+src/histories.tests draws histories in which four people post, link, unlink, retract and pass on corrections, while hours pass, places change and the server restarts. After each step, it compares what each of them is sent with a plain version of the app, in src/model.tests. Other tests cover people acting at once, screens that are out of date, lost replies and crashes. test/large_flood.py runs the built server with 7,000 reports.
 
 ## Reading the code
 
 Start with src/rows.stet, which is what's saved. src/verdict.stet counts witnesses, and src/tracing.stet follows who told whom. src/state.stet and src/report_rules.stet hold the rules, and src/access.stet says who may do what. The page is in site/, and share/ has the terms that both sides use.
+
+The claims are written in the terms of src/evidence.stet and src/descent.stet, and their lemmas are in src/proofs/. src/privacy.stet has the proofs about leads. None of those runs.
 
 The page uses Stet's look, data tables, dialogs, menus, toasts and icons. It leaves two parts that might have fit:
 - extra/tree_view folds branches, and shows a row's buttons only under the pointer or the keys. Who told whom has to show every mark and button at once on a phone, so it's a plain list.
@@ -47,6 +64,6 @@ Stet's pages are experimental, and `stet doc KNOWN.pages` lists their known bugs
 For a hosting service, run `stet release --verify --target x86_64-linux-gnu` and then `stet deploy docker`, which adds a Dockerfile and out/backup. Ship everything in out/, and give it these settings. `stet doc DEPLOY BACKUPS` has the rest.
 - HOST=0.0.0.0 serves other machines, and PORT is 8080 by default. HOSTS lists the names that people call it by, separated by commas, such as notes.example.com or a router's nas.lan or nas.fritz.box. The server refuses any other, apart from an address or a local name such as localhost.
 - STET_BEHIND_PROXY=https says that a proxy in front of it handles TLS. With no proxy, as on a local network, set it to `none`. Passwords and cookies then travel unencrypted.
-- DATA is the folder that it saves in, which has to be on a disk that lasts. After the first start, set DATA_THERE=1, so that it won't start empty if that disk is missing. Back it up with `out/backup --from FOLDER --to NEW_FOLDER`, and never with cp.
+- DATA is the folder that it saves in, which has to be on a disk that lasts. After the first start, set DATA_THERE=1, so that it won't start empty if that disk is missing. Back it up with `out/backup --from FOLDER --to NEW_FOLDER`, and never with cp. Do that before upgrading from the first release, which can't read corrections as they're saved now.
 - ADMIN_EMAIL and ADMIN_PASSWORD add an admin, whose reports go under ADMIN_NAME. Use an address that's yours, since its mail can reset the password. If no admin can sign in, a new address adds another.
 - SMTP is the mail relay's HOST:PORT, and SMTP_LOGIN is user:password@HOST if it needs a login. MAIL_FROM is the sender's address, and SITE_URL is where a mail's links lead.
