@@ -7,6 +7,7 @@ import ./main { play }
 import ./places { add_place }
 import ./reports { heard, retold, saw }
 import ./retractions { take_back }
+import ./verdict { hour, numbered, report }
 
 with scenarios
 
@@ -101,6 +102,27 @@ test "a witness's retraction gets past a retelling that was withdrawn" {
   })
 }
 
+test "a worker isn't taken to have passed on a retraction that they weren't shown" with test_tabs {
+  play(() => {
+    (bridge, ann, bo, cy) = (add_place("Mill Bridge"), joined("Ann"), joined("Bo"), joined("Cy"))
+    _ = retold(cy, bridge, retold(bo, bridge, saw(ann, bridge, :passable)))
+    take_back(bo, bridge, 2)
+
+    // Ann retracts before Cy opens the page, or while Cy's press is on its way.
+    is_retracted_early = each(true, false)
+    if is_retracted_early { take_back(ann, bridge, 1) }
+    tab = cy.open_tab("/")
+    expect tab.is_visible("Bo has taken that back")
+    tab.set_network(:late_request(5s))
+    tab.click("I've told them about Mill Bridge #3")
+    if not is_retracted_early { take_back(ann, bridge, 1) }
+    wait(10s)
+    expect tab.is_visible("Ann has taken that back")
+    tab.click("I've told them about Mill Bridge #3")
+    expect becomes_true(10s, () => tab.count(css(".correction")) == 0)
+  })
+}
+
 test "withdrawing a retelling doesn't dismiss its correction" {
   play(() => {
     (bridge, ann, bo) = (add_place("Mill Bridge"), joined("Ann"), joined("Bo"))
@@ -116,6 +138,17 @@ test "a correction from the first release covers what had been taken back by the
   saved = Correction { at, causes: none }
   expect saved.covers(1, rows.Retraction { at, reason: "" })
   expect not saved.covers(1, rows.Retraction { at: at + 1ms, reason: "" })
+}
+
+test "a correction from the first release doesn't hide a retraction that a later link brings" {
+  retraction = rows.Retraction { at: hour(12), reason: "" }
+  reports = numbered([
+    rows.Report { ..report("ann", :saw(hour(9))), retraction },
+    rows.Report { ..report("bo", :heard), linked_to: 1 },
+  ])
+
+  saved = Correction { at: hour(13), causes: none }
+  expect next_to_pass_on(reports, tracing.retraction_marks(reports), 2, saved) == 1
 }
 
 test "a link and a retelling that race a retraction are both asked to pass it on" {
