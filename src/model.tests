@@ -102,8 +102,9 @@ pub fn ModelPlace.apply(edit self, who: Person, action: Action, words: Text, now
     :unlink(number) =>
       @record(LinkRecord { number, source: none, coordinator: who.name, at: now, reason: "" })
     :tell(number) => {
-      retractions = @retractions_behind(number)
-      @posts[number - 1].passed_on += retractions
+      // Nobody can pass on what they haven't been shown.
+      shown = @corrections(who).first_where(own => own.number == number)?.mark else return
+      @posts[number - 1].passed_on.push(shown)
     }
     :set_hours(hours) => @hours = hours
     :set_archived(is_archived) => @is_archived = is_archived
