@@ -46,6 +46,6 @@ Reports:
 - A report can't be linked to anything that was seen after it, or after a report that rests on it. Otherwise a link could make an old sighting newer.
 - A linked sighting's author can still retract it. That doesn't affect its source.
 - When a report is taken back, everyone whose report rests on it is asked, on every screen, to tell the people they told. That stays until they say that they have, even if they withdraw their own report.
-- "I've told them" covers the retractions that the report rests on at that moment. A later one, or one that a new link brings, asks again.
+- A worker is shown a report's retractions one at a time, nearest first, and "I've told them" covers only the one that's shown.
 - Changing a place's hours applies at once to the sightings that it already has.
 - A disabled person's reports stay, and count until they go stale.

@@ -89,5 +89,5 @@ fn post_one_of_each(worker: TestClient, teller: TestClient, place_id: Str) {
   told = saw(teller, place_id, :blocked)
   for _ in 0..2 { _ = retold(worker, place_id, told) }
   take_back(teller, place_id, told)
-  worker.send(Server.own_reports.confirm_correction(place_id, told + 1))
+  worker.send(Server.own_reports.confirm_correction(place_id, told + 1, told))
 }

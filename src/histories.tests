@@ -68,7 +68,7 @@ table Kind     | weight: F64 {
 // Most steps that are drawn blindly would be refused, so this usually tries for one that won't be.
 fn draw_step(edit rng: Rng, place: ModelPlace) -> (Person, Action) {
   kind = Kind.all[rng.weighted(Kind.all.map(it => it.weight)) else never]
-  var tries = if rng.chance(0.8) { 50 } else { 1 }
+  var tries = if rng.chance(0.8) { 300 } else { 1 }
   loop {
     (who, action) = (rng.choice(Person.all) else never, draw_action(edit rng, kind, place))
     tries -= 1
@@ -93,7 +93,7 @@ fn draw_action(edit rng: Rng, kind: Kind, place: ModelPlace) -> Action {
     :retract => :retract(number)
     :link => :link(number, other)
     :unlink => :unlink(number)
-    :tell => :tell(number)
+    :tell => :tell(number, other)
     :set_hours => :set_hours(rng.choice([1, 2, 6, 48]) else never)
     :set_archived => :set_archived(not place.is_archived and rng.chance(0.3))
   }
@@ -127,7 +127,7 @@ fn send(place: ModelPlace, client: TestClient, action: Action, words: Text) {
       saved = client.send(Server.trail.of_place(id)).links.last_where(it => it.number == number)
       client.send(Server.links.unlink(id, Seen.of(saved else made_up)))
     }
-    :tell(number) => client.send(Server.own_reports.confirm_correction(id, number))
+    :tell(number, cause) => client.send(Server.own_reports.confirm_correction(id, number, cause))
     :set_hours(fresh_hours) => {
       change = Edit.of(shown.details, PlaceDetails { ..shown.details, fresh_hours })
       _ = client.send(Server.places.update(id, change))

@@ -22,7 +22,7 @@ pub type Action =
   | retract(number: Int)
   | link(number: Int, source: Int)
   | unlink(number: Int)
-  | tell(number: Int)  // "I've told them"
+  | tell(number: Int, cause: Int)  // "I've told them"
   | set_hours(hours: Int)
   | set_archived(is_archived: Bool)
 
@@ -36,7 +36,7 @@ pub data Post {
   lead: Text? = none,
   source: Int? = none,
   taken_back_for: Text? = none,
-  passed_on: List<Mark> = [],
+  passed_on: List<Int> = [],
 }
 
 pub data ModelPlace {
@@ -61,7 +61,9 @@ pub fn ModelPlace.allows(self, who: Person, action: Action) -> Bool {
         and @post(number).source is not none
         and @post(number).basis is not :retold(_)
     }
-    :tell(number) => @post(number).author == who and not @retractions_behind(number).is_empty()
+    :tell(number, cause) => {
+      @post(number).author == who and @retractions_behind(number).any(it => it.number == cause)
+    }
     :set_hours(_) | :set_archived(_) => who.is_coordinator
   }
 }
@@ -101,11 +103,7 @@ pub fn ModelPlace.apply(edit self, who: Person, action: Action, words: Text, now
       @record(LinkRecord { number, source, coordinator: who.name, at: now, reason: words })
     :unlink(number) =>
       @record(LinkRecord { number, source: none, coordinator: who.name, at: now, reason: "" })
-    :tell(number) => {
-      // Nobody can pass on what they haven't been shown.
-      shown = @corrections(who).first_where(own => own.number == number)?.mark else return
-      @posts[number - 1].passed_on.push(shown)
-    }
+    :tell(number, cause) => @posts[number - 1].passed_on.push(cause)
     :set_hours(hours) => @hours = hours
     :set_archived(is_archived) => @is_archived = is_archived
   }
@@ -253,7 +251,7 @@ pub fn ModelPlace.corrections(self, reader: Person) -> List<OwnReport> {
     passed_on = @post(own.number).passed_on
     OwnReport {
       ..own,
-      mark: try @retractions_behind(own.number).first_where(it => not passed_on.has(it)),
+      mark: try @retractions_behind(own.number).first_where(it => not passed_on.has(it.number)),
     }
   })
 }

@@ -3,7 +3,7 @@ import calls
 import server/backend { Tx, User }
 import ../share/terms { Condition }
 import ./access
-import ./rows { Basis, Correction, Reports }
+import ./rows { Basis, Correction }
 import ./state { State }
 import ./tracing
 import ./trail { Mark }
@@ -27,26 +27,28 @@ export query corrections(user: User, db: State) -> List<OwnReport> {
   newest_first(db, user, :to_correct)
 }
 
-// This covers only the retractions that the report rests on now, so they're asked again after
-// another.
+// `cause` is the retracted report that the worker was shown. They're still asked about any other.
 export mutation confirm_correction(
   user: User,
   edit db: State,
   edit tx: Tx,
   place_id: Text,
   number: Int,
+  cause: Int,
 ) {
   access.check_own_report(db, user, place_id, number)
   reports = access.reports(db, user, place_id)
-  behind = tracing.retractions_behind(reports, tracing.retraction_marks(reports), number)
-  if behind.is_empty() {
-    fail calls.invalid("That report doesn't need correcting now.")
+  tellers = tracing.lineage(reports, number)
+  if not tellers[1..].has(cause) or reports[cause].retraction is none {
+    fail calls.invalid("That report doesn't need that correction now.")
   }
 
-  var causes = access.correction(db, user, place_id, number)?.causes else Set<Int>()
-  for cause in behind { causes.add(cause) }
+  var causes = passed_on(access.correction(db, user, place_id, number))
+  causes.add(cause)
   db.corrected.put((user.id, place_id, number), Correction { at: tx.now, causes })
 }
+
+fn passed_on(correction: Correction?) -> Set<Int> { correction?.causes else Set<Int>() }
 
 type Listing = everything | to_correct
 
@@ -64,8 +66,8 @@ fn at_place(db: State, user: User, place_id: Str, listing: Listing) -> List<OwnR
     cause: Int? = match listing {
       :everything => marks.get(number)
       :to_correct => {
-        correction = access.correction(db, user, place_id, number)
-        next_to_pass_on(reports, marks, number, correction) else continue
+        done = passed_on(access.correction(db, user, place_id, number))
+        tracing.retraction_behind(reports, marks, number, done) else continue
       }
     }
 
@@ -82,16 +84,4 @@ fn at_place(db: State, user: User, place_id: Str, listing: Listing) -> List<OwnR
   }
 
   found
-}
-
-fn next_to_pass_on(
-  reports: Reports,
-  marks: Map<Int, Int>,
-  number: Int,
-  correction: Correction?,
-) -> Int? {
-  made = correction else return marks.get(try reports[number].source())
-  tracing.retractions_behind(reports, marks, number).first_where(cause => {
-    reports[cause].retraction is some(retraction) and not made.covers(cause, retraction)
-  })
 }

@@ -56,8 +56,11 @@ test "everyone who passed on a retracted sighting is asked to correct it" with t
 test "a correction can't be dismissed in advance, or by someone else" {
   play(() => {
     (bridge, ann, bo) = (add_place("Mill Bridge"), joined("Ann"), joined("Bo"))
-    dismissing =
-      Server.own_reports.confirm_correction(bridge, retold(bo, bridge, saw(ann, bridge, :passable)))
+    dismissing = Server.own_reports.confirm_correction(
+      bridge,
+      retold(bo, bridge, saw(ann, bridge, :passable)),
+      1,
+    )
     expect bo.send(dismissing) fails e and e.kind is :invalid
     take_back(ann, bridge, 1)
     expect ann.send(dismissing) fails e and e.kind is :forbidden
@@ -80,13 +83,13 @@ test "having passed on one retraction doesn't hide that of a report's true sourc
     if is_retracted_early { take_back(admin, bridge, 2) }
     linked(admin, bridge, 3, 1)
     take_back(ann, bridge, 1)
-    bo.send(Server.own_reports.confirm_correction(bridge, 3))
+    bo.send(Server.own_reports.confirm_correction(bridge, 3, 1))
 
     undo_last_link(admin, bridge)
     linked(admin, bridge, 3, 2)
     if not is_retracted_early { take_back(admin, bridge, 2) }
     expect owed(bo) == [(3, 2)]
-    bo.send(Server.own_reports.confirm_correction(bridge, 3))
+    bo.send(Server.own_reports.confirm_correction(bridge, 3, 2))
     expect owed(bo).is_empty()
   })
 }
@@ -96,7 +99,7 @@ test "a witness's retraction gets past a retelling that was withdrawn" {
     (bridge, ann, bo, cy) = (add_place("Mill Bridge"), joined("Ann"), joined("Bo"), joined("Cy"))
     _ = retold(cy, bridge, retold(bo, bridge, saw(ann, bridge, :passable)))
     take_back(bo, bridge, 2)
-    cy.send(Server.own_reports.confirm_correction(bridge, 3))
+    cy.send(Server.own_reports.confirm_correction(bridge, 3, 2))
     take_back(ann, bridge, 1)
     expect owed(cy) == [(3, 1)] and owed(bo) == [(2, 1)]
   })
@@ -133,13 +136,6 @@ test "withdrawing a retelling doesn't dismiss its correction" {
   })
 }
 
-test "a correction from the first release covers what had been taken back by then" {
-  at = Moment.epoch()
-  saved = Correction { at, causes: none }
-  expect saved.covers(1, rows.Retraction { at, reason: "" })
-  expect not saved.covers(1, rows.Retraction { at: at + 1ms, reason: "" })
-}
-
 test "a correction from the first release doesn't hide a retraction that a later link brings" {
   retraction = rows.Retraction { at: hour(12), reason: "" }
   reports = numbered([
@@ -147,8 +143,8 @@ test "a correction from the first release doesn't hide a retraction that a later
     rows.Report { ..report("bo", :heard), linked_to: 1 },
   ])
 
-  saved = Correction { at: hour(13), causes: none }
-  expect next_to_pass_on(reports, tracing.retraction_marks(reports), 2, saved) == 1
+  done = passed_on(Correction { at: hour(13), causes: none })
+  expect tracing.retraction_behind(reports, tracing.retraction_marks(reports), 2, done) == 1
 }
 
 test "a link and a retelling that race a retraction are both asked to pass it on" {

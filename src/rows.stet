@@ -48,16 +48,12 @@ pub data Lead { contact: Note }
 pub data LinkChange { number: Int, source: Int?, coordinator_id: Text, at: Moment, reason: Note }
 
 // A worker's word that they've passed on some retractions, which are known by the numbers of the
-// reports that were taken back. The first release saved only the time.
+// reports that were taken back. The first release saved only the time, so its word covers none.
 pub data Correction { at: Moment, causes: Set<Int>? }
 
 pub Correction is store.Row {
   version = 2
   fn upgrade(take at: Moment) -> Correction { Correction { at, causes: none } }
-}
-
-pub fn Correction.covers(self, cause: Int, retraction: Retraction) -> Bool {
-  @causes?.has(cause) else (retraction.at <= @at)
 }
 
 // Returns the number of the report that this one rests on directly.

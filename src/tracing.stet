@@ -183,15 +183,19 @@ pub spec fn are_handed_down(reports: Reports, marks: Map<Int, Int>) -> Bool {
   }
 }
 
-// Returns the number of each retracted report that this one rests on, nearest first.
-pub fn retractions_behind(reports: Reports, marks: Map<Int, Int>, number: Int) -> List<Int> {
+// Returns the number of the nearest retracted report that this one rests on, apart from `skipped`.
+pub fn retraction_behind(
+  reports: Reports,
+  marks: Map<Int, Int>,
+  number: Int,
+  skipped: Set<Int>,
+) -> Int? {
   claim terminates
 
-  var found = List<Int>(), teller = number
+  var teller = number
   for _ in 0..reports.size {
-    source = reports[teller].source() else return found
-    teller = marks.get(source) else return found
-    found.push(teller)
+    teller = try marks.get(try reports[teller].source())
+    if not skipped.has(teller) { return teller }
   }
 
   panic("a report rests on itself")

@@ -18,7 +18,7 @@ pub view CorrectionAlert(own: OwnReport) {
     </div>
     <button
       aria-label="I've told them about {own.place_name} #{own.number}"
-      on.click={await Server.own_reports.confirm_correction(own.place_id, own.number)}
+      on.click={await Server.own_reports.confirm_correction(own.place_id, own.number, mark.number)}
     >
       "I've told them"
     </button>

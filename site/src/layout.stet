@@ -54,7 +54,9 @@ pub view Shell(children: view()) in Layout {
       </div>
     </header>
     <main class="flow">
-      for own in @owed key (own.place_id, own.number) { <CorrectionAlert own={own}/> }
+      for own in @owed key (own.place_id, own.number, own.mark?.number) {
+        <CorrectionAlert own={own}/>
+      }
       children()
     </main>
   </div>
