@@ -116,6 +116,22 @@ test "a field worker can't link or unlink, even their own reports" {
   })
 }
 
+test "yesterday's sighting doesn't read as today's" with test_tabs {
+  play(() => {
+    (bridge, ann, bo) = (add_place("Mill Bridge"), joined("Ann"), joined("Bo"))
+    _ = (saw(ann, bridge, :passable, ago: 25h), saw(ann, bridge, :passable, ago: 1h))
+    linked(signed_in("admin"), bridge, saw(bo, bridge, :passable, ago: 24h), 1)
+    _ = heard(bo, bridge, :passable)
+    desk = signed_in("admin").open_tab("/board/{bridge}")
+    desk.click("Link to source: #4")
+    expect desk.texts(css(".source")) == [
+      "#2 Ann saw it on Mar 1, 2027, 8:00 AM",
+      "#1 Ann saw it on Feb 28, 2027, 8:00 AM",
+      "#3 Bo posted it as seen on Feb 28, 2027, 9:00 AM",
+    ]
+  })
+}
+
 test "a coordinator links two sightings, the team sees who did, and it's undone" with test_tabs {
   play(() => {
     (bridge, ann, bo) = (add_place("Mill Bridge"), joined("Ann"), joined("Bo"))
