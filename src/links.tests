@@ -141,14 +141,15 @@ test "a coordinator links two sightings, the team sees who did, and it's undone"
     expect desk.has_text(css("dialog"), "No other report could be its source.")
     desk.click("Close")
     desk.click("Link to source: #2")
-    expect desk.texts(css(".source")) == ["#1 Ann saw it at 7:00 AM"]
-    desk.click("#1 Ann saw it at 7:00 AM")
+    expect desk.texts(css(".source")) == ["#1 Ann saw it on Mar 1, 2027, 7:00 AM"]
+    desk.click("#1 Ann saw it on Mar 1, 2027, 7:00 AM")
     desk.type("How do you know? (optional)", "Bo had it by radio.")
     desk.click("Link them")
 
     field = bo.open_tab("/board/{bridge}")
     expect field.texts(css(".trust")) == ["Single-source"] and not field.is_visible("Unlink #2")
-    expect field.texts(css(".who")) == ["Ann saw it at 7:00 AM", "Bo posted it as seen at 8:00 AM"]
+    expect field.texts(css(".who"))
+      == ["Ann saw it on Mar 1, 2027, 7:00 AM", "Bo posted it as seen on Mar 1, 2027, 8:00 AM"]
     expect field.texts(css(".traced")) == ["Cora traced #2 to #1: “Bo had it by radio.”"]
 
     desk.click("Unlink #2")

@@ -97,7 +97,7 @@ test "a worker posts a sighting in their own time zone, and is told of mistakes"
     expect tab.is_visible("That time hasn't come yet. Check it, and your device's clock.")
     tab.click("30 min ago")
     tab.click("Post")
-    expect tab.texts(css(".who")) == ["Ann saw it at 2:30 PM"]
+    expect tab.texts(css(".who")) == ["Ann saw it on Mar 1, 2027, 2:30 PM"]
     expect tab.texts(css(".seen")) == ["seen 30 minutes ago"]
     expect tab.texts(css(".note")) == ["“The east span is down.”"]
     expect tab.texts(css(".headline")) == ["Not passable"]

@@ -39,7 +39,7 @@ test "a place's screen shows who told whom, and dates a story by its sighting" w
     tab = ann.open_tab("/")
     tab.click("Mill Bridge")
     expect tab.texts(css(".who")) == [
-      "Ann saw it at 7:00 AM",
+      "Ann saw it on Mar 1, 2027, 7:00 AM",
       "Bo heard it from Ann",
       "Cy heard it from Bo",
       "Cy heard it from Ann",

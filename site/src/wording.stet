@@ -5,8 +5,8 @@ import ../../src/trail { Entry }
 // This follows the author's name. A linked sighting is only what its author said.
 pub fn how_they_know(entry: Entry) -> Text {
   match (entry.basis, entry.teller) {
-    (:saw(at), none) => "saw it at {locale.moment_time(at)}"
-    (:saw(at), some(_)) => "posted it as seen at {locale.moment_time(at)}"
+    (:saw(at), none) => "saw it on {locale.date_time(at)}"
+    (:saw(at), some(_)) => "posted it as seen on {locale.date_time(at)}"
     (:retold(_), some(teller)) => "heard it from {teller}"
     else => "heard it secondhand"
   }
