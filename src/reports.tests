@@ -1,5 +1,6 @@
 import tasks
-import test_tabs { css, open_blank_tab }
+import test_tabs { BrowserTab, css, open_blank_tab }
+import time
 import server/scenarios { TestClient, anonymous, kill, start, wait }
 import ./account { joined, sign_in_by_form, signed_in }
 import ./board { summary_of }
@@ -102,6 +103,32 @@ test "a worker posts a sighting in their own time zone, and is told of mistakes"
     expect tab.texts(css(".note")) == ["“The east span is down.”"]
     expect tab.texts(css(".headline")) == ["Not passable"]
     expect not tab.is_visible("They told me: #1")
+  })
+}
+
+// Sydney's clocks go back from 3 to 2 AM at this moment.
+const clocks_go_back = "2027-04-03T16:00:00Z"
+
+// Lets time pass until `now`, and then opens Ann's page for a place in that zone.
+fn opened_in(zone: Str, now: Moment, place_id: Str) -> BrowserTab {
+  (_, tab) = (joined("Ann"), open_blank_tab())
+  wait(now - Clock.now(), jumps: 1)
+  tab.set_time_zone(zone)
+  tab.visit("/board/{place_id}")
+  sign_in_by_form(tab, "ann", "a-password")
+  tab
+}
+
+test "a warning replaces its witness's all-clear on the night that the clocks go back"
+    with test_tabs {
+  play(() => {
+    (bridge, change) = (add_place("Mill Bridge"), time.parse(clocks_go_back) else never)
+    tab = opened_in("Australia/Sydney", change + 10m, bridge)
+    _ = saw(signed_in("ann"), bridge, :passable, ago: 20m)
+    tab.click("I saw it")
+    tab.click("Not passable")
+    tab.click("Post")
+    expect tab.texts(css(".headline")) == ["Not passable"]
   })
 }
 
