@@ -6,6 +6,7 @@ import ./account { joined, sign_in_by_form, signed_in }
 import ./board { summary_of }
 import ./main { play }
 import ./places { add_place }
+import ./trail
 
 with scenarios
 
@@ -129,6 +130,41 @@ test "a warning replaces its witness's all-clear on the night that the clocks go
     tab.click("Not passable")
     tab.click("Post")
     expect tab.texts(css(".headline")) == ["Not passable"]
+  })
+}
+
+table Zone  | id: Str               | changes_at: Str {
+  back      | "Australia/Sydney"    | clocks_go_back
+  half_back | "Australia/Lord_Howe" | "2027-04-03T15:00:00Z"
+  forward   | "America/St_Johns"    | "2027-03-14T05:30:00Z"
+}
+
+table Suggestion | button: Str? | ago: Duration {
+  first          | none         | 0s
+  now            | "Just now"   | 0s
+  quarter_hour   | "15 min ago" | 15m
+  half_hour      | "30 min ago" | 30m
+  hour           | "1 hour ago" | 1h
+}
+
+test "a time that the form suggests is saved as that moment, whatever the clocks are doing"
+    with test_tabs {
+  set_time_limit(2m)
+  play(() => {
+    zone = Zone.all[each(0..Zone.all.size)]
+    now = (time.parse(zone.changes_at) else never) + each(-1m, 0m, 20m, 59m, 70m, 119m)
+    bridge = add_place("Mill Bridge")
+    (tab, ann) = (opened_in(zone.id, now, bridge), signed_in("ann"))
+    for i, suggestion in Suggestion.all {
+      wait(1s)
+      tab.click("I saw it")
+      tab.click("Passable")
+      if suggestion.button is some(button) { tab.click(button) }
+      tab.click("Post")
+      stories = ann.send(Server.trail.of_place(bridge)).stories
+      posted = stories.first_where(it => it.origin.number == i + 1) else panic("it isn't posted")
+      expect posted.origin.basis == :saw(now - suggestion.ago)
+    }
   })
 }
 
