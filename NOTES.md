@@ -36,6 +36,7 @@ Reports:
 - No two places have the same name, whatever its case and spacing, even if one is archived.
 - An archived place leaves the board and takes no new reports. Its reports can still be read, retracted and linked.
 - A sighting that's dated up to 5 minutes ahead, as by a fast clock, is saved as seen now. One that's further ahead, or over 30 days old, is refused.
+- When the clocks go back, a time that's typed by hand and that they showed twice is taken as the earlier.
 - Nobody retells their own report.
 - A witness's word is the sighting that they saw last, or in a tie posted last. If that's retracted or linked, their one before counts again.
 - A stale sighting neither confirms nor disputes a current one.

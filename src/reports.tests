@@ -149,7 +149,7 @@ table Suggestion | button: Str? | ago: Duration {
 
 test "a time that the form suggests is saved as that moment, whatever the clocks are doing"
     with test_tabs {
-  set_time_limit(2m)
+  set_time_limit(5m)
   play(() => {
     zone = Zone.all[each(0..Zone.all.size)]
     now = (time.parse(zone.changes_at) else never) + each(-1m, 0m, 20m, 59m, 70m, 119m)

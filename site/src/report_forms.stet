@@ -6,6 +6,7 @@ import widgets/toasts
 import ../../share/terms { Condition }
 import ../../src/places { ListedPlace }
 import ../../src/reports
+import ../../src/rows { Note }
 import ../../src/trail { Entry }
 import ./layout { Field, FormButtons }
 import ./marks { ConditionMark }
@@ -19,18 +20,20 @@ table Shortcut | label: Str   | ago: Duration {
 
 // This sends a time and not "now", so that a report which is held up on its way gets no newer.
 pub view SightingDialog(place: ListedPlace, on.close) {
-  var opened_at = Clock.now()
+  var suggested = Clock.now().round_down(1m)
+
+  // When the clocks go back, the field's text fits two moments, and is read as the earlier. So if it
+  // still shows what was suggested, that's what is sent.
+  fn post(condition: Condition, seen_at: Moment, note: Note) {
+    meant = if field_text(seen_at) == field_text(@suggested) { @suggested } else { seen_at }
+    number = await Server.reports.post_sighting(place.id, condition, meant, note)
+    toasts.show("Your sighting is posted as #{number}.", kind: :success)
+    await on.close()
+  }
 
   <Dialog aria-label="Post a sighting" on.close={on.close()}>
     // allow(unchecked-edit): It only suggests the time, and replaces nothing.
-    <form
-      id="sighting"
-      on.submit={
-        number = await Server.reports.post_sighting(place.id, form)
-        toasts.show("Your sighting is posted as #{number}.", kind: :success)
-        on.close()
-      }
-    >
+    <form id="sighting" on.submit={await post(form)}>
       <hgroup>
         <h2>"What did you see at {place.details.name}?"</h2>
         <p>"This is only for what you saw with your own eyes."</p>
@@ -40,7 +43,7 @@ pub view SightingDialog(place: ListedPlace, on.close) {
         label="When you saw it"
         name="seen_at"
         type="datetime-local"
-        value={field_text(@opened_at)}
+        value={field_text(@suggested)}
         required
       />
       <div class="row shortcuts">
@@ -49,7 +52,8 @@ pub view SightingDialog(place: ListedPlace, on.close) {
             type="button"
             class="small"
             on.click={
-              await form_state.enter("sighting", "seen_at", field_text(Clock.now() - shortcut.ago))
+              @suggested = Clock.now().round_down(1m) - shortcut.ago
+              await form_state.enter("sighting", "seen_at", field_text(@suggested))
             }
           >
             {shortcut.label}
