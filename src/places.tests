@@ -36,6 +36,14 @@ test "a place isn't listed twice, however its name is typed" {
   })
 }
 
+test "a name that's pasted from a message, or run together, is still taken" {
+  play(() => {
+    _ = add_place("B 27 Bridge")
+    expect add_place(each("B 27 Bridge\u{200E}", "B27 Bridge")) fails e
+      and e.message == "There's already a place with that name."
+  })
+}
+
 test "a name stays taken while its place is archived, even for a renaming" {
   play(() => {
     (admin, _, ford) = (signed_in("admin"), add_place("Mill Bridge"), add_place("Ash Ford"))
