@@ -33,7 +33,7 @@ Reports:
 - Every link and unlink is recorded under its coordinator's name, and that record never changes. It has no other lines.
 
 ## Other rules
-- No two places have the same name, whatever its case and spacing, even if one is archived.
+- No two places have the same name, whatever its case, spacing and invisible marks, even if one is archived. A pair that an earlier release let in stays until one is renamed.
 - An archived place leaves the board and takes no new reports. Its reports can still be read, retracted and linked.
 - A sighting that's dated up to 5 minutes ahead, as by a fast clock, is saved as seen now. One that's further ahead, or over 30 days old, is refused.
 - When the clocks go back, a time that's typed by hand and that they showed twice is taken as the earlier.

@@ -36,7 +36,9 @@ export mutation update(
 ) -> PlaceDetails {
   place = access.place_to_manage(db, user, id)
   details = change.over(place.details)
-  check_name_is_free(db, user, id, details.name)
+
+  // An earlier release may have let this name in, and that mustn't stop a change of hours.
+  if details.name != place.details.name { check_name_is_free(db, user, id, details.name) }
   db.places.put(id, Place { ..place, details })
   details
 }
@@ -64,4 +66,8 @@ fn check_name_is_free(db: State, user: User, id: Str, name: Str) {
   }
 }
 
-fn name_key(name: Str) -> Text { unicode.name_key(unicode.words(name).list().join(" ")) }
+fn name_key(name: Str) -> Text {
+  unicode.name_key(
+    unicode.split_where(name, c => c.is_space() or unicode.is_default_ignorable(c)).join("")
+  )
+}
