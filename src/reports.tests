@@ -187,6 +187,40 @@ test "a worker says who told them, or that it was someone off the board" with te
   })
 }
 
+test "what a worker has typed stays while they choose who told them" with test_tabs {
+  play(() => {
+    bridge = add_place("Mill Bridge")
+    _ = saw(joined("Ann"), bridge, :blocked)
+    tab = joined("Bo").open_tab("/board/{bridge}")
+    tab.click("I heard about it")
+    tab.click("Not passable")
+    tab.type("Details (optional)", "By radio.")
+    tab.type("How can we reach them? (optional)", "Mrs Okafor")
+    tab.type("Who told you?", "Ann: Not passable (#1)")
+    expect tab.value("Details (optional)") == "By radio."
+    tab.type("Who told you?", "Someone who hasn't posted here")
+    tab.click("Post")
+    expect tab.texts(css(".note, .lead")) == ["“By radio.”", "Private lead: Mrs Okafor"]
+  })
+}
+
+pub fn tap_beside_dialog(tab: BrowserTab) {
+  tab.point_at(css("dialog"), -20.0, -20.0)
+  tab.pointer_down()
+  tab.pointer_up()
+}
+
+test "a stray tap doesn't throw away a sighting" with test_tabs {
+  play(() => {
+    tab = joined("Ann").open_tab("/board/{add_place("Mill Bridge")}")
+    tab.click("I saw it")
+    tab.type("Details (optional)", "The east span is down.")
+    tap_beside_dialog(tab)
+    expect tab.count(css("dialog")) == 1
+    expect tab.value("Details (optional)") == "The east span is down."
+  })
+}
+
 test "a sighting is posted once, and no newer, whatever the network does" with test_tabs {
   play(() => {
     (bridge, ann) = (add_place("Mill Bridge"), joined("Ann"))
