@@ -2,6 +2,7 @@
 // import that file here.
 import calls { CallError }
 import site
+import widgets/dialog
 import ./layout { Layout }
 import ./account_screen
 import ./board_screen
@@ -12,6 +13,9 @@ import ./reset_screens
 import ./rumors_screen
 import ./trail_screen
 import ./welcome { Welcome }
+
+// A tap beside a plain Dialog closes it, and loses what was typed there.
+claim never uses dialog.Dialog
 
 // The page's settings, which an ordinary app leaves as they are.
 const config = site.Config {}
