@@ -179,6 +179,8 @@ test "a worker says who told them, or that it was someone off the board" with te
     tab.type("Who told you?", "Ann: Not passable (#1)")
     tab.click("Post")
     tab.click("I heard about it")
+    tab.click("Post")
+    expect tab.count(css(".field-error")) == 1
     tab.click("Passable")
     tab.click("Post")
     expect tab.texts(css(".who"))[2..]
@@ -197,17 +199,11 @@ test "what a worker has typed stays while they choose who told them" with test_t
     tab.type("Details (optional)", "By radio.")
     tab.type("How can we reach them? (optional)", "Mrs Okafor")
     tab.type("Who told you?", "Ann: Not passable (#1)")
-    expect tab.value("Details (optional)") == "By radio."
+    expect tab.value("Details (optional)") == "By radio." and not tab.is_visible("They said it was")
     tab.type("Who told you?", "Someone who hasn't posted here")
     tab.click("Post")
     expect tab.texts(css(".note, .lead")) == ["“By radio.”", "Private lead: Mrs Okafor"]
   })
-}
-
-pub fn tap_beside_dialog(tab: BrowserTab) {
-  tab.point_at(css("dialog"), -20.0, -20.0)
-  tab.pointer_down()
-  tab.pointer_up()
 }
 
 test "a stray tap doesn't throw away a sighting" with test_tabs {
@@ -215,7 +211,9 @@ test "a stray tap doesn't throw away a sighting" with test_tabs {
     tab = joined("Ann").open_tab("/board/{add_place("Mill Bridge")}")
     tab.click("I saw it")
     tab.type("Details (optional)", "The east span is down.")
-    tap_beside_dialog(tab)
+    tab.point_at(css("dialog"), -20.0, -20.0)
+    tab.pointer_down()
+    tab.pointer_up()
     expect tab.count(css("dialog")) == 1
     expect tab.value("Details (optional)") == "The east span is down."
   })

@@ -1,7 +1,7 @@
 // Making, undoing and showing the links between reports.
 import calls
 import icons { Icon }
-import widgets/dialog { Dialog }
+import widgets/dialog { AlertDialog }
 import widgets/relative_time { RelativeTime }
 import ../../src/links { LinkRecord }
 import ../../src/trail { Entry }
@@ -11,7 +11,7 @@ import ./wording { how_they_know, with_reason }
 pub view LinkDialog(place_id: Text, entry: Entry, others: List<Entry>, on.close) {
   live possible = Server.links.possible_sources(place_id, entry.number)
 
-  <Dialog aria-label="Link a report to its source" on.close={on.close()}>
+  <AlertDialog aria-label="Link a report to its source" on.close={on.close()}>
     <div class="stack">
       <hgroup>
         <h2>"Where did {entry.author}'s report #{entry.number} come from?"</h2>
@@ -37,7 +37,7 @@ pub view LinkDialog(place_id: Text, entry: Entry, others: List<Entry>, on.close)
         <button on.click={on.close()}>"Close"</button>
       }
     </div>
-  </Dialog>
+  </AlertDialog>
 }
 
 view LinkForm(place_id: Text, number: Int, sources: List<Entry>, on.close) {

@@ -1,6 +1,6 @@
 // The forms for a place's details.
 import editing { Draft }
-import widgets/dialog { Dialog }
+import widgets/dialog { AlertDialog }
 import ../../share/terms { PlaceKind }
 import ../../src/places { ListedPlace }
 import ../../src/rows { PlaceDetails }
@@ -9,7 +9,7 @@ import ./layout { Field, FormButtons }
 pub view NewPlaceDialog(on.close) {
   var draft = Draft<PlaceDetails>.blank()
 
-  <Dialog aria-label="New place" on.close={on.close()}>
+  <AlertDialog aria-label="New place" on.close={on.close()}>
     <form
       edits={edit @draft}
       key={1}
@@ -22,13 +22,13 @@ pub view NewPlaceDialog(on.close) {
       <PlaceFields details={edit @draft}/>
       <FormButtons accept="Add" on.cancel={on.close()}/>
     </form>
-  </Dialog>
+  </AlertDialog>
 }
 
 pub view EditPlaceDialog(place: ListedPlace, on.close) {
   var draft = Draft.of(place.details)
 
-  <Dialog aria-label="Edit a place" on.close={on.close()}>
+  <AlertDialog aria-label="Edit a place" on.close={on.close()}>
     <form
       edits={edit @draft}
       key={place.id}
@@ -41,7 +41,7 @@ pub view EditPlaceDialog(place: ListedPlace, on.close) {
       <PlaceFields details={edit @draft}/>
       <FormButtons accept="Save" on.cancel={on.close()}/>
     </form>
-  </Dialog>
+  </AlertDialog>
 }
 
 view PlaceFields(edit details: Draft<PlaceDetails>) {

@@ -1,7 +1,7 @@
 // The forms for posting what you saw, and what you were told.
 import form_state
 import locale
-import widgets/dialog { Dialog }
+import widgets/dialog { AlertDialog }
 import widgets/toasts
 import ../../share/terms { Condition }
 import ../../src/places { ListedPlace }
@@ -22,8 +22,8 @@ table Shortcut | label: Str   | ago: Duration {
 pub view SightingDialog(place: ListedPlace, on.close) {
   var suggested = Clock.now().round_down(1m)
 
-  // When the clocks go back, the field's text fits two moments, and is read as the earlier. So if it
-  // still shows what was suggested, that's what is sent.
+  // When the clocks go back, the field's text fits two moments, and is read as the earlier. So if
+  // it still shows what was suggested, that's what is sent.
   fn post(condition: Condition, seen_at: Moment, note: Note) {
     meant = if field_text(seen_at) == field_text(@suggested) { @suggested } else { seen_at }
     number = await Server.reports.post_sighting(place.id, condition, meant, note)
@@ -31,7 +31,7 @@ pub view SightingDialog(place: ListedPlace, on.close) {
     await on.close()
   }
 
-  <Dialog aria-label="Post a sighting" on.close={on.close()}>
+  <AlertDialog aria-label="Post a sighting" on.close={on.close()}>
     // allow(unchecked-edit): It only suggests the time, and replaces nothing.
     <form id="sighting" on.submit={await post(form)}>
       <hgroup>
@@ -63,7 +63,7 @@ pub view SightingDialog(place: ListedPlace, on.close) {
       <NoteField placeholder="How deep, how fast, and what could get through"/>
       <FormButtons accept="Post" on.cancel={on.close()}/>
     </form>
-  </Dialog>
+  </AlertDialog>
 }
 
 // Writes a time as a datetime-local field holds it, which is in the device's zone.
@@ -77,8 +77,21 @@ fn field_text(at: Moment) -> Text {
 pub view HeardDialog(place: ListedPlace, tellers: List<Entry>, source: Int?, on.close) {
   var chosen: Int? = source
 
-  <Dialog aria-label="Post what you heard" on.close={on.close()}>
-    <div class="stack">
+  fn post(condition: Condition?, note: Note, lead: Note?) {
+    if @chosen is some(number) {
+      await retell(place.id, number, note)
+    } else {
+      said = condition else panic("the form requires it")
+      number = await Server.reports.post_hearsay(place.id, said, note, lead else "")
+      toasts.show("That's posted as #{number}, for a coordinator to trace.", kind: :success)
+    }
+
+    await on.close()
+  }
+
+  // The fields that only hearsay needs are hidden and not removed, so that they keep their entries.
+  <AlertDialog aria-label="Post what you heard" on.close={on.close()}>
+    <form on.submit={await post(form)}>
       <hgroup>
         <h2>"What did you hear about {place.details.name}?"</h2>
         <p>"This shows how the news has spread. It doesn't add a witness."</p>
@@ -95,61 +108,43 @@ pub view HeardDialog(place: ListedPlace, tellers: List<Entry>, source: Int?, on.
           }
         </select>
       </label>
-      if @chosen is some(number) {
-        <RetellingForm place_id={place.id} source={number} on.close={on.close()}/>
-      } else {
-        <HearsayForm place_id={place.id} on.close={on.close()}/>
-      }
-    </div>
-  </Dialog>
+      <div hidden={@chosen is not none}>
+        <ConditionChoice legend="They said it was" disabled={@chosen is not none}/>
+      </div>
+      <NoteField
+        placeholder={if @chosen is none { "What they said" } else { "Where or how they told you" }}
+      />
+      <div hidden={@chosen is not none}>
+        <Field
+          label="How can we reach them? (optional)"
+          hint="Only you and the coordinators will see this."
+          name="lead"
+          disabled={@chosen is not none}
+          autocomplete="off"
+          data-never-store=""
+        />
+      </div>
+      <FormButtons accept="Post" on.cancel={on.close()}/>
+    </form>
+  </AlertDialog>
 }
 
-view RetellingForm(place_id: Text, source: Int, on.close) {
-  <form
-    on.submit={
-      posted = await Server.reports.retell(place_id, source, form)
-      if posted.rests_on_retraction {
-        toasts.show(
-          "What you were told has been taken back. Don't pass it on.",
-          kind: :warning,
-          duration: 0s,
-        )
-      } else {
-        toasts.show("Your retelling is posted as #{posted.number}.", kind: :success)
-      }
-
-      on.close()
-    }
-  >
-    <NoteField placeholder="Where or how they told you"/>
-    <FormButtons accept="Post" on.cancel={on.close()}/>
-  </form>
-}
-
-view HearsayForm(place_id: Text, on.close) {
-  <form
-    on.submit={
-      number = await Server.reports.post_hearsay(place_id, form)
-      toasts.show("That's posted as #{number}, for a coordinator to trace.", kind: :success)
-      on.close()
-    }
-  >
-    <ConditionChoice legend="They said it was"/>
-    <NoteField placeholder="What they said"/>
-    <Field
-      label="How can we reach them? (optional)"
-      hint="Only you and the coordinators will see this."
-      name="lead"
-      autocomplete="off"
-      data-never-store=""
-    />
-    <FormButtons accept="Post" on.cancel={on.close()}/>
-  </form>
+fn retell(place_id: Text, source: Int, note: Note) {
+  posted = await Server.reports.retell(place_id, source, note)
+  if posted.rests_on_retraction {
+    toasts.show(
+      "What you were told has been taken back. Don't pass it on.",
+      kind: :warning,
+      duration: 0s,
+    )
+  } else {
+    toasts.show("Your retelling is posted as #{posted.number}.", kind: :success)
+  }
 }
 
 // Neither is chosen at first, so that nobody posts one by accident.
-view ConditionChoice(legend: Str) {
-  <fieldset name="condition" class="choices">
+view ConditionChoice(legend: Str, ...fieldset) {
+  <fieldset name="condition" class="choices" ...>
     <legend>{legend}</legend>
     for condition in Condition.all {
       <label class="choice {condition.name}">

@@ -1,5 +1,5 @@
 // Asks before someone takes back their report, since that can't be undone.
-import widgets/dialog { Dialog }
+import widgets/dialog { AlertDialog }
 import ../../src/retractions
 import ../../src/trail { Entry }
 import ./layout { Field, FormButtons }
@@ -10,7 +10,7 @@ pub fn verb_for(entry: Entry) -> Str {
 }
 
 pub view RetractDialog(place_id: Text, entry: Entry, on.close) {
-  <Dialog aria-label="Take back a report" on.close={on.close()}>
+  <AlertDialog aria-label="Take back a report" on.close={on.close()}>
     <form
       on.submit={
         await Server.retractions.retract(place_id, entry.number, form)
@@ -31,5 +31,5 @@ pub view RetractDialog(place_id: Text, entry: Entry, on.close) {
       <Field label="What was wrong? (optional)" name="reason" autocomplete="off"/>
       <FormButtons accept="{verb_for(entry)} it" is_destructive={true} on.cancel={on.close()}/>
     </form>
-  </Dialog>
+  </AlertDialog>
 }
