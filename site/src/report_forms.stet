@@ -91,6 +91,7 @@ pub view HeardDialog(place: ListedPlace, tellers: List<Entry>, source: Int?, on.
 
   // The fields that only hearsay needs are hidden and not removed, so that they keep their entries.
   <AlertDialog aria-label="Post what you heard" on.close={on.close()}>
+    // allow(unchecked-edit): It only suggests the teller, and replaces nothing.
     <form on.submit={await post(form)}>
       <hgroup>
         <h2>"What did you hear about {place.details.name}?"</h2>
