@@ -28,6 +28,11 @@ The proofs are about calls that don't panic, and take Stet's store at its word.
 
 These don't say that a fair request is accepted, and rows that another build saved aren't checked again.
 
+**Of what a request saves,** if it's accepted:
+- A sighting, a retelling or hearsay adds one report of that kind at its place, and changes no other there. A retelling has the source that was named, and the others say what was sent.
+- A sighting is never saved as newer than the time that was sent.
+- A retraction, a link or an unlink takes effect. An author's first retraction of their report is never refused.
+
 **Of what the server replies** for the board and for a place's screen, whatever reports are saved:
 - The board has every place that isn't archived, and any place's screen is given to anyone who's signed in.
 - Each witness counts once, by their latest sighting that's neither retracted nor linked, and only if they saw it within that place's hours. No retelling or rumor adds a witness or makes one newer.

@@ -27,6 +27,7 @@ export mutation link(
   source: Int,
   reason: Note,
 ) {
+  claim if succeeds { descent.source_of(db, place_id, number) == source }
   claim if succeeds { descent.is_sound_link(db, place_id, number, source) }
 
   reports = access.reports_to_link(db, user, place_id, [number, source])
@@ -48,6 +49,10 @@ export mutation unlink(
   place_id: Text,
   seen: Seen<LinkRecord>,
 ) {
+  claim if succeeds {
+    descent.report_at(db, place_id, seen.value.number) is some(report) and report.linked_to is none
+  }
+
   number = seen.value.number
   reports = access.reports_to_link(db, user, place_id, [number])
   if reports[number].linked_to is none { fail calls.invalid("That report isn't linked any more.") }

@@ -4,6 +4,7 @@ import server/backend { Tx, User }
 import server/private_rows { Private }
 import ../share/terms { Condition }
 import ./access
+import ./descent { report_at }
 import ./rows { Basis, Lead, Note, Report }
 import ./state { State }
 import ./tracing
@@ -23,6 +24,15 @@ export mutation post_sighting(
   seen_at: Moment,
   note: Note,
 ) -> Int {
+  // It's never saved as newer than it was said to be, and is older only if that's in the future.
+  claim if succeeds {
+    added(old db, db, place_id, result) is some(report)
+      and report.condition == condition
+      and report.basis is :saw(at)
+      and at <= seen_at
+      and (at == seen_at or at == tx.now)
+  }
+
   access.check_takes_reports(db, user, place_id)
   if seen_at > tx.now + clock_slack {
     fail calls.invalid(
@@ -50,6 +60,10 @@ export mutation retell(
   source: Int,
   note: Note,
 ) -> Retelling {
+  claim if succeeds {
+    added(old db, db, place_id, result.number)?.basis == Basis.retold(source)
+  }
+
   access.check_takes_reports(db, user, place_id)
   told = access.report_to_retell(db, user, place_id, source)
   number = post(edit db, tx, place_id, :retold(source), told.condition, note)
@@ -67,6 +81,12 @@ export mutation post_hearsay(
   note: Note,
   lead: Note,
 ) -> Int {
+  claim if succeeds {
+    added(old db, db, place_id, result) is some(report)
+      and report.condition == condition
+      and report.basis is :heard
+  }
+
   access.check_takes_reports(db, user, place_id)
   number = post(edit db, tx, place_id, :heard, condition, note)
   if not lead.is_blank() {
@@ -88,4 +108,14 @@ fn post(
   report = Report { author_id: tx.user_id, posted_at: tx.now, basis, condition, note }
   db.reports.insert((place_id, number), report)
   number
+}
+
+// Returns the report with this number, if it's new and no other at its place has changed.
+spec fn added(before: State, after: State, place_id: Text, number: Int) -> Report? {
+  keeps_others = every other: Int {
+    other == number or report_at(after, place_id, other) == report_at(before, place_id, other)
+  }
+
+  if not keeps_others or report_at(before, place_id, number) is not none { return none }
+  report_at(after, place_id, number)
 }

@@ -3,6 +3,7 @@
 import calls
 import server/backend { Tx, User }
 import ./access
+import ./descent
 import ./rows { Note, Retraction }
 import ./state { State }
 
@@ -14,6 +15,13 @@ export mutation retract(
   number: Int,
   reason: Note,
 ) {
+  // Nothing stops an author from retracting, not even a link or an archived place.
+  claim succeeds
+    == (descent.report_at(old db, place_id, number) is some(posted)
+      and posted.author_id == user.id
+      and posted.retraction is none)
+  claim if succeeds { descent.is_retracted(db, place_id, number) }
+
   var report = access.report_to_retract(db, user, place_id, number)
   if report.retraction is not none { fail calls.invalid("You've already taken that back.") }
   report.retraction = Retraction { at: tx.now, reason }
