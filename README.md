@@ -38,7 +38,7 @@ These don't say that a fair request is accepted, and rows that another build sav
 - Each witness counts once, by their latest sighting that's neither retracted nor linked, and only if they saw it within that place's hours. No retelling or rumor adds a witness or makes one newer.
 - A place is disputed exactly when current witnesses disagree, confirmed when two or more all agree, single-source when there's one, and stale when it has only older ones.
 - "Last seen" is the latest witness's sighting, and in a tie the warning. The counts of reports and rumors are right, and so is each story's standing.
-- Each report that rests on no other begins a story, which has just the reports that rest on it.
+- Each report that rests on no other begins a story, which has just the reports that rest on it. Each has the kind, times, condition and note that were saved.
 - A report on a place's screen is marked exactly when it, or one that it rests on, is retracted, in whatever order they were posted. The mark names such a report.
 
 These stop at the reply. Sending it and drawing it are only tested.
@@ -49,7 +49,7 @@ These stop at the reply. Sending it and drawing it are only tested.
 
 ## What's only tested
 
-Everything else. That includes which requests are accepted, who is asked to pass on a correction, what "My reports" and the list of rumors hold, the order of stories, each report's words, names and indent on the screen, that places' names differ, accounts and roles, that visitors see nothing, and all of the page.
+Everything else. That includes which other requests are accepted, who is asked to pass on a correction, what "My reports" and the list of rumors hold, the order of stories, that no place, story or report is listed twice, the names and indents on a place's screen, that places' names differ, accounts and roles, that visitors see nothing, and all of the page.
 
 src/histories.tests draws histories in which four people post, link, unlink, retract and pass on corrections, while hours pass, places change and the server restarts. After each step, it compares what each of them is sent with a plain version of the app, in src/model.tests. Other tests cover people acting at once, screens that are out of date, lost replies and crashes. test/large_flood.py runs the built server with 7,000 reports.
 

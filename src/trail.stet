@@ -8,7 +8,7 @@ import ./descent
 import ./evidence
 import ./links { LinkRecord }
 import ./places { ListedPlace }
-import ./rows { Basis, Reports }
+import ./rows { Basis, Report, Reports }
 import ./state { State }
 import ./tracing { Grapevine, Telling }
 import ./verdict { Verdict }
@@ -165,6 +165,7 @@ fn entry(
   telling: Telling,
 ) -> Entry {
   claim result.number == telling.number and result.mark?.number == marks.get(telling.number)
+  claim is_as_posted(result, reports.get(telling.number))
 
   report = reports[telling.number]
   Entry {
@@ -205,13 +206,22 @@ spec fn are_all_told(db: State, place_id: Text, told: [Story]) -> Bool {
   }
 }
 
-// A story has just the reports that come from its first, and each has the right mark.
+spec fn is_as_posted(shown: Entry, saved: Report?) -> Bool {
+  report = saved else return false
+  shown.basis == report.basis
+    and shown.condition == report.condition
+    and shown.posted_at == report.posted_at
+    and shown.note == report.note
+}
+
+// A story has just the reports that come from its first, each as it was posted and rightly marked.
 spec fn is_whole(db: State, place_id: Text, story: Story) -> Bool {
   opaque
   (origin, entries) = (story.origin.number, [story.origin] + story.relays)
   are_true = every it in entries {
     descent.comes_from(db, place_id, it.number, origin)
       and descent.is_true_mark(db, place_id, it.number, it.mark?.number)
+      and is_as_posted(it, descent.report_at(db, place_id, it.number))
   }
 
   are_true and every number: Int {
