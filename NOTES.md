@@ -3,12 +3,22 @@
 ## Open questions about the spec
 Each has the answer that the app gives today.
 
+These five can do harm as they stand, so they need the owner's answer before a release:
+- **Can a repeated story be linked if it's dated before its witness's sighting?** No, since a link mustn't make a report newer. So if Ann sees a bridge at 9:00, and Bo posts what she told him as seen at 8:50, the place stays confirmed and her retraction doesn't mark his report. Bo has to retract, or a coordinator can post hearsay and link his report to that. The alternative is to go by when he posted it.
+- **Should a withdrawn retelling ask for corrections while the witness stands by it?** It does, in the same words as a retraction, so people may call off a warning that's true. The alternative is a notice that says that the sighting still stands.
+- **Can a coordinator link a sighting to a report that's been taken back?** Yes, even their own withdrawn hearsay, which has the effect of retracting someone else's sighting. It's recorded and can be undone. The alternative is to ask the witness first.
+- **What does an open screen show when the signal goes?** What it last had, even "Confirmed" hours later, with a notice that can be dismissed. "Last seen" keeps aging. The alternative is to gray out every status.
+- **How much may one person post?** There's no limit, and nothing is removed. A script that posted 70,000 long rumors in two minutes broke that place's screen for good, and the list of rumors until they aged. The alternatives are a quota, or a screen that shows a page of stories at a time.
+
+The rest:
+- **Should linking a worker's latest sighting bring back their one before?** It does, even if that said the opposite, so a link can turn "Disputed" into "Confirmed".
+- **Can a place that has reports be renamed?** Yes, to anything. Its reports follow it, and the change isn't recorded.
 - **What is a place that nobody has seen?** None of the four marks fits, so it's marked "No witness".
 - **What if the teller isn't on the board?** A worker can post hearsay with no source. It has no witness, and a coordinator can link it to one later. Without this, rumors would be posted as sightings.
 - **When does a sighting go stale?** Coordinators choose for each place, from 1 to 48 hours. It starts at 6.
 - **Does a newer sighting, or a majority, settle a dispute?** No. A place is disputed for as long as current witnesses disagree, and its screen says what the latest one saw.
 - **Is a worker asked again after a second retraction in the same chain?** Yes, even if they've withdrawn their own report. A needless notice seemed safer than a missed one.
-- **Who may join?** Only people who are invited, since one person with two accounts would be two witnesses. The app can't tell if a coordinator invites the same person twice.
+- **Who may join?** Only people who are invited, since one person with two accounts would be two witnesses. The app can't tell if a coordinator invites the same person twice, and two people with the same name look alike on the board.
 
 ## Rules that always hold
 Who may see and do what:
@@ -37,6 +47,7 @@ Reports:
 - An archived place leaves the board and takes no new reports. Its reports can still be read, retracted and linked.
 - A sighting that's dated up to 5 minutes ahead, as by a fast clock, is saved as seen now. One that's further ahead, or over 30 days old, is refused.
 - When the clocks go back, a time that's typed by hand and that they showed twice is taken as the earlier.
+- A dialog closes only by its own buttons or Escape, and not by a tap beside it.
 - Nobody retells their own report.
 - A witness's word is the sighting that they saw last, or in a tie posted last. If that's retracted or linked, their one before counts again.
 - A stale sighting neither confirms nor disputes a current one.

@@ -77,6 +77,17 @@ test "a link that can't be true is neither offered nor accepted" {
   })
 }
 
+test "a repeat that's dated before its witness's sighting can only be discounted as hearsay" {
+  play(() => {
+    (bridge, admin) = (add_place("Mill Bridge"), signed_in("admin"))
+    _ = (saw(joined("ann"), bridge, :passable), saw(joined("bo"), bridge, :passable, ago: 10m))
+    expect linked(admin, bridge, 2, 1) fails e and e.message.contains("seen after")
+    expect summary_of(admin, bridge).status is :confirmed
+    linked(admin, bridge, 2, heard(admin, bridge, :passable))
+    expect summary_of(admin, bridge).status is :single_source
+  })
+}
+
 test "of two coordinators who link two reports to each other at once, one succeeds" {
   play(() => {
     (bridge, team) =
