@@ -10,16 +10,6 @@ These five can do harm as they stand, so they need the owner's answer before a r
 - **What does an open screen show when the signal goes?** What it last had, even "Confirmed" hours later, with a notice that can be dismissed. "Last seen" keeps aging. The alternative is to gray out every status.
 - **How much may one person post?** There's no limit, and nothing is removed. A script that posted 70,000 long rumors in two minutes broke that place's screen for good, and the list of rumors until they aged. The alternatives are a quota, or a screen that shows a page of stories at a time.
 
-The rest:
-- **Should linking a worker's latest sighting bring back their one before?** It does, even if that said the opposite, so a link can turn "Disputed" into "Confirmed".
-- **Can a place that has reports be renamed?** Yes, to anything. Its reports follow it, and the change isn't recorded.
-- **What is a place that nobody has seen?** None of the four marks fits, so it's marked "No witness".
-- **What if the teller isn't on the board?** A worker can post hearsay with no source. It has no witness, and a coordinator can link it to one later. Without this, rumors would be posted as sightings.
-- **When does a sighting go stale?** Coordinators choose for each place, from 1 to 48 hours. It starts at 6.
-- **Does a newer sighting, or a majority, settle a dispute?** No. A place is disputed for as long as current witnesses disagree, and its screen says what the latest one saw.
-- **Is a worker asked again after a second retraction in the same chain?** Yes, even if they've withdrawn their own report. A needless notice seemed safer than a missed one.
-- **Who may join?** Only people who are invited, since one person with two accounts would be two witnesses. The app can't tell if a coordinator invites the same person twice, and two people with the same name look alike on the board.
-
 ## Rules that always hold
 Who may see and do what:
 - A visitor sees nothing but the forms for signing in.
@@ -43,13 +33,19 @@ Reports:
 - Every link and unlink is recorded under its coordinator's name, and that record never changes. It has no other lines.
 
 ## Other rules
+- Only people who are invited may join, since one person with two accounts would be two witnesses. The app can't tell if a coordinator invites the same person twice.
+- A place that has reports can be renamed to any name that's free. Its reports follow it, and the change isn't recorded.
 - No two places have the same name, whatever its case, spacing and invisible marks, even if one is archived. A pair that an earlier release let in stays until one is renamed.
 - An archived place leaves the board and takes no new reports. Its reports can still be read, retracted and linked.
 - A sighting that's dated up to 5 minutes ahead, as by a fast clock, is saved as seen now. One that's further ahead, or over 30 days old, is refused.
 - When the clocks go back, a time that's typed by hand and that they showed twice is taken as the earlier.
 - A dialog closes only by its own buttons or Escape, and not by a tap beside it.
 - Nobody retells their own report.
-- A witness's word is the sighting that they saw last, or in a tie posted last. If that's retracted or linked, their one before counts again.
+- If the teller isn't on the board, a worker posts hearsay with no source. It has no witness, and a coordinator can link it to one later.
+- A place that nobody has seen is marked "No witness".
+- Coordinators choose how long a sighting counts at each place, from 1 to 48 hours. It starts at 6.
+- A place is disputed for as long as current witnesses disagree. Neither a newer sighting nor a majority settles that, and its screen says what the latest one saw.
+- A witness's word is the sighting that they saw last, or in a tie posted last. If that's retracted or linked, their one before counts again, even if it said the opposite. So a link can turn "Disputed" into "Confirmed".
 - A stale sighting neither confirms nor disputes a current one.
 - If two witnesses saw different things at the same time, "Not passable" is shown as the latest.
 - Untraced hearsay is called a rumor, and is flagged for as long as a sighting at its place would count.
@@ -58,6 +54,6 @@ Reports:
 - A report can't be linked to anything that was seen after it, or after a report that rests on it. Otherwise a link could make an old sighting newer.
 - A linked sighting's author can still retract it. That doesn't affect its source.
 - When a report is taken back, everyone whose report rests on it is asked, on every screen, to tell the people they told. That stays until they say that they have, even if they withdraw their own report.
-- A worker is shown a report's retractions one at a time, nearest first, and "I've told them" covers only the one that's shown.
+- A worker is shown a report's retractions one at a time, nearest first, and "I've told them" covers only the one that's shown. They're asked again after another in the same chain, even if they've withdrawn their own report.
 - Changing a place's hours applies at once to the sightings that it already has.
 - A disabled person's reports stay, and count until they go stale.
