@@ -3,10 +3,11 @@ import test_tabs { css }
 import server/scenarios { TestClient, wait }
 import ./account { joined, signed_in }
 import ./board { summary_of }
-import ./main { play }
+import ./main { on_tuesday, play, wait_until }
+import ./own_reports
 import ./people { invited }
 import ./places { add_place }
-import ./reports { heard, retold, saw }
+import ./reports { heard, retold, saw, saw_at }
 import ./retractions { marked, take_back }
 import ./trail
 
@@ -77,14 +78,47 @@ test "a link that can't be true is neither offered nor accepted" {
   })
 }
 
-test "a repeat that's dated before its witness's sighting can only be discounted as hearsay" {
+test "a repeat that's dated before its witness's sighting is linked, and hears of her retraction"
+    with test_tabs {
   play(() => {
-    (bridge, admin) = (add_place("Mill Bridge"), signed_in("admin"))
-    _ = (saw(joined("ann"), bridge, :passable), saw(joined("bo"), bridge, :passable, ago: 10m))
-    expect linked(admin, bridge, 2, 1) fails e and e.message.contains("seen after")
-    expect summary_of(admin, bridge).status is :confirmed
-    linked(admin, bridge, 2, heard(admin, bridge, :passable))
-    expect summary_of(admin, bridge).status is :single_source
+    (bridge, ann, bo) = (add_place("Mill Bridge"), joined("Ann"), joined("Bo"))
+    (cora, _) = invited("Cora", :coordinator)
+    wait_until(on_tuesday("09:05"))
+    _ = saw_at(ann, bridge, :blocked, on_tuesday("09:00"))
+    wait_until(on_tuesday("09:20"))
+    _ = saw_at(bo, bridge, :blocked, on_tuesday("08:50"))
+    expect summary_of(cora, bridge).status is :confirmed
+
+    desk = cora.open_tab("/board/{bridge}")
+    desk.click("Link to source: #2")
+    desk.click("#1 Ann saw it on Mar 2, 2027, 9:00 AM")
+    desk.click("Link them")
+    expect summary_of(cora, bridge).status is :single_source
+    expect summary_of(cora, bridge).last_seen_at == on_tuesday("09:00")
+
+    take_back(ann, bridge, 1)
+    expect marked(cora, bridge) == [1, 2] and summary_of(cora, bridge).status is :unwitnessed
+    expect bo.open_tab("/").is_visible("I've told them about Mill Bridge #2")
+  })
+}
+
+test "a report can come from what was seen as it was posted, but not from anything later" {
+  play(() => {
+    (bridge, ann, bo) = (add_place("Mill Bridge"), joined("Ann"), joined("Bo"))
+    (cora, _) = invited("Cora", :coordinator)
+    wait_until(on_tuesday("08:55"))
+    _ = saw_at(bo, bridge, :blocked, on_tuesday("08:50"))
+    posted_at = bo.send(Server.own_reports.list())[0].posted_at
+    wait_until(on_tuesday("09:05"))
+    for too_late in [on_tuesday("09:00"), posted_at + 1ms] {
+      source = saw_at(ann, bridge, :blocked, too_late)
+      expect cora.send(Server.links.possible_sources(bridge, 1)).is_empty()
+      expect linked(cora, bridge, 1, source) fails e and e.message.contains("seen after")
+    }
+
+    source = saw_at(ann, bridge, :blocked, posted_at)
+    expect cora.send(Server.links.possible_sources(bridge, 1)) == [source]
+    linked(cora, bridge, 1, source)
   })
 }
 

@@ -12,7 +12,11 @@ with scenarios
 
 // These post a report as the page would, and return its number.
 pub fn saw(witness: TestClient, place_id: Str, condition: Condition, ago: Duration = 0s) -> Int {
-  witness.send(Server.reports.post_sighting(place_id, condition, Clock.now() - ago, ""))
+  saw_at(witness, place_id, condition, Clock.now() - ago)
+}
+
+pub fn saw_at(witness: TestClient, place_id: Str, condition: Condition, seen_at: Moment) -> Int {
+  witness.send(Server.reports.post_sighting(place_id, condition, seen_at, ""))
 }
 
 pub fn retold(worker: TestClient, place_id: Str, source: Int) -> Int {
