@@ -57,7 +57,7 @@ pub spec fn is_true_mark(db: State, place_id: Text, number: Int, mark: Int?) -> 
   }
 }
 
-// Nothing that `source` comes from was seen after a report that comes from `number`.
+// Nothing that `source` comes from was seen after a report that comes from `number` was posted.
 pub spec fn is_in_order(db: State, place_id: Text, number: Int, source: Int) -> Bool {
   every teller: Int {
     every listener: Int {
@@ -65,10 +65,19 @@ pub spec fn is_in_order(db: State, place_id: Text, number: Int, source: Int) -> 
           and comes_from(db, place_id, listener, number)
           and report_at(db, place_id, teller)?.basis is some(:saw(at))
           and report_at(db, place_id, listener) is some(report) {
-        at <= report.known_at()
+        at <= report.posted_at
       }
     }
   }
+}
+
+// The report has no source yet, says what `source` does, and could have come from it.
+pub spec fn is_possible_link(db: State, place_id: Text, number: Int, source: Int) -> Bool {
+  report = report_at(db, place_id, number) else return false
+  report.source() is none
+    and report_at(db, place_id, source)?.condition == report.condition
+    and not comes_from(db, place_id, source, number)
+    and is_in_order(db, place_id, number, source)
 }
 
 pub spec fn has_origin(db: State, place_id: Text, number: Int) -> Bool {

@@ -27,6 +27,12 @@ export mutation link(
   source: Int,
   reason: Note,
 ) {
+  // A repeat that couldn't be linked would go on counting as a witness.
+  claim if access.is_coordinator(user)
+      and descent.is_possible_link(old db, place_id, number, source) {
+    succeeds
+  }
+
   claim if succeeds { descent.source_of(db, place_id, number) == source }
   claim if succeeds { descent.is_sound_link(db, place_id, number, source) }
 

@@ -73,7 +73,8 @@ pub fn ModelPlace.could_come_from(self, number: Int, source: Int) -> Bool {
   @post(number).source is none
     and @post(number).condition == @post(source).condition
     and not moved.any(post => post.number == source)
-    and not @chain(source).any(it => it.basis is :saw(at) and moved.any(post => post.time() < at))
+    and not @chain(source)
+      .any(it => it.basis is :saw(at) and moved.any(post => post.posted_at < at))
 }
 
 // `words` is the note or the reason that goes with the action.
