@@ -3,8 +3,7 @@
 ## Open questions about the spec
 Each has the answer that the app gives today.
 
-These five can do harm as they stand, so they need the owner's answer before a release:
-- **Can a repeated story be linked if it's dated before its witness's sighting?** No, since a link mustn't make a report newer. So if Ann sees a bridge at 9:00, and Bo posts what she told him as seen at 8:50, the place stays confirmed and her retraction doesn't mark his report. Bo has to retract, or a coordinator can post hearsay and link his report to that. The alternative is to go by when he posted it.
+These can do harm as they stand, so they need the owner's answer before a release:
 - **Should a withdrawn retelling ask for corrections while the witness stands by it?** It does, in the same words as a retraction, so people may call off a warning that's true. The alternative is a notice that says that the sighting still stands.
 - **Can a coordinator link a sighting to a report that's been taken back?** Yes, even their own withdrawn hearsay, which has the effect of retracting someone else's sighting. It's recorded and can be undone. The alternative is to ask the witness first.
 - **What does an open screen show when the signal goes?** What it last had, even "Confirmed" hours later, with a notice that can be dismissed. "Last seen" keeps aging. The alternative is to gray out every status.
@@ -51,7 +50,7 @@ Reports:
 - Untraced hearsay is called a rumor, and is flagged for as long as a sighting at its place would count.
 - Someone who posted a retelling or hearsay can withdraw it. That marks the reports that rest on it, and never changes the count of witnesses.
 - A sighting or hearsay can be linked to one source, and takes its retellings with it. A retelling keeps the source that its author named.
-- A report can't be linked to anything that was seen after it, or after a report that rests on it. Otherwise a link could make an old sighting newer.
+- On grounds of time, a link is refused only if its source, or a report that the source rests on, was seen after the linked report, or one resting on it, was posted. The time that the linked report gives doesn't matter.
 - A linked sighting's author can still retract it. That doesn't affect its source.
 - When a report is taken back, everyone whose report rests on it is asked, on every screen, to tell the people they told. That stays until they say that they have, even if they withdraw their own report.
 - A worker is shown a report's retractions one at a time, nearest first, and "I've told them" covers only the one that's shown. They're asked again after another in the same chain, even if they've withdrawn their own report.

@@ -21,7 +21,7 @@ The proofs are about calls that don't panic, and take Stet's store at its word.
 - A report is posted in its author's own name, about a listed place, and isn't seen in the future. What was posted is never edited or removed.
 - A report only comes to rest on one that's about the same place and says the same. A retelling is of someone else's report, and is never linked.
 - No report rests on itself. Starting from an empty board, every report always leads back to the one that began its story.
-- A link never puts a report, or any that rests on it, under a sighting that was made after it.
+- A link never puts a report, or any that rests on it, under a sighting that was made after it was posted.
 - Only coordinators and admins change places, links and other people's names.
 - Each link and unlink is recorded under its maker's name, with its time. The record gains no other lines, and none is changed or removed.
 - A lead is saved under its writer and never changes, and nobody says "I've told them" for someone else.
@@ -32,6 +32,7 @@ These don't say that a fair request is accepted, and rows that another build sav
 - A sighting, a retelling or hearsay adds one report of that kind at its place, and changes no other there. A retelling has the source that was named, and the others say what was sent.
 - A sighting is never saved as newer than the time that was sent.
 - A retraction, a link or an unlink takes effect. An author's first retraction of their report is never refused.
+- A coordinator's link is never refused if the report has no source yet, the two say the same, and it breaks neither rule above about circles and times.
 
 **Of what the server replies** for the board and for a place's screen, whatever reports are saved:
 - The board has every place that isn't archived, and any place's screen is given to anyone who's signed in.

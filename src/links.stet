@@ -14,8 +14,8 @@ pub data LinkRecord { number: Int, source: Int?, coordinator: Text, at: Moment, 
 // Returns the numbers of the reports that this one could be linked to.
 export query possible_sources(user: User, db: State, place_id: Text, number: Int) -> List<Int> {
   reports = access.reports_to_link(db, user, place_id, [number])
-  known_by = first_known(reports, number)
-  reports.keys().filter(source => objection(reports, number, source, known_by) is none)
+  posted_by = first_posted(reports, number)
+  reports.keys().filter(source => objection(reports, number, source, posted_by) is none)
 }
 
 export mutation link(
@@ -37,15 +37,21 @@ export mutation link(
   claim if succeeds { descent.is_sound_link(db, place_id, number, source) }
 
   reports = access.reports_to_link(db, user, place_id, [number, source])
-  known_by = first_known(reports, number)
-  if objection(reports, number, source, known_by) is some(why) { fail calls.invalid(why) }
+  posted_by = first_posted(reports, number)
+  spec tellers = tracing.lineage(reports, source)
+  spec spread = Grapevine(reports).spread_from(number)
+  if objection(reports, number, source, posted_by) is some(why) {
+    proof descent.lineage_is_exact(db, place_id, tellers)
+    proof descent.spread_adds_none(db, place_id, reports, number, spread)
+    prove not descent.is_possible_link(db, place_id, number, source)
+    fail calls.invalid(why)
+  }
+
   set_link(edit db, tx, place_id, number, source, reason)
 
   // The link changes neither its source's tellers nor its report's listeners.
-  spec tellers = tracing.lineage(reports, source)
-  spec spread = Grapevine(reports).spread_from(number)
   prove db.reports.count_in(:under(place_id)) == (old db).reports.count_in(:under(place_id))
-  proof descent.link_is_sound(db, place_id, number, tellers, spread, known_by)
+  proof descent.link_is_sound(db, place_id, number, tellers, spread, posted_by)
 }
 
 export mutation unlink(
@@ -79,19 +85,24 @@ pub fn history(db: State, user: User, place_id: Str) -> List<LinkRecord> {
   })
 }
 
-// Returns the earliest time of this report and of those that rest on it, which would move with it.
-fn first_known(reports: Reports, number: Int) -> Moment {
+// Returns when the first was posted, of this report and those that would move with it. The time
+// that a repeat gives for its sighting is only a guess, so that's no help.
+fn first_posted(reports: Reports, number: Int) -> Moment {
   claim every telling in Grapevine(reports).spread_from(number) {
-    reports.get(telling.number) is some(report) and result <= report.known_at()
+    reports.get(telling.number) is some(report) and result <= report.posted_at
+  }
+
+  claim any telling in Grapevine(reports).spread_from(number) {
+    reports.get(telling.number)?.posted_at == result
   }
 
   spread = Grapevine(reports).spread_from(number)
-  spread.map(telling => reports[telling.number].known_at()).min()
+  spread.map(telling => reports[telling.number].posted_at).min()
     else panic("it has the report itself")
 }
 
 // Returns why `number` can't have come from `source`, or none if it can.
-fn objection(reports: Reports, number: Int, source: Int, known_by: Moment) -> Literal? {
+fn objection(reports: Reports, number: Int, source: Int, posted_by: Moment) -> Literal? {
   report = reports[number]
   if report.source() is not none { return "That report has already been traced to a source." }
   if reports[source].condition != report.condition {
@@ -100,8 +111,8 @@ fn objection(reports: Reports, number: Int, source: Int, known_by: Moment) -> Li
 
   lineage = tracing.lineage(reports, source)
   if lineage.has(number) { return "That would make a report its own source." }
-  if lineage.any(teller => reports[teller].basis is :saw(at) and at > known_by) {
-    return "A report can't have come from something that was seen after it."
+  if lineage.any(teller => reports[teller].basis is :saw(at) and at > posted_by) {
+    return "A report can't have come from something that was seen after it was posted."
   }
 
   none

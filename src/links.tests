@@ -180,7 +180,9 @@ test "yesterday's sighting doesn't read as today's" with test_tabs {
 test "a coordinator links two sightings, the team sees who did, and it's undone" with test_tabs {
   play(() => {
     (bridge, ann, bo) = (add_place("Mill Bridge"), joined("Ann"), joined("Bo"))
-    _ = (saw(ann, bridge, :blocked, ago: 2h), saw(bo, bridge, :blocked, ago: 1h))
+    _ = saw(ann, bridge, :blocked, ago: 2h)
+    wait(2h)
+    _ = saw(bo, bridge, :blocked, ago: 1h)
     desk = invited("Cora", :coordinator).0.open_tab("/board/{bridge}")
     desk.click("Link to source: #1")
     expect desk.has_text(css("dialog"), "No other report could be its source.")
@@ -194,7 +196,7 @@ test "a coordinator links two sightings, the team sees who did, and it's undone"
     field = bo.open_tab("/board/{bridge}")
     expect field.texts(css(".trust")) == ["Single-source"] and not field.is_visible("Unlink #2")
     expect field.texts(css(".who"))
-      == ["Ann saw it on Mar 1, 2027, 7:00 AM", "Bo posted it as seen on Mar 1, 2027, 8:00 AM"]
+      == ["Ann saw it on Mar 1, 2027, 7:00 AM", "Bo posted it as seen on Mar 1, 2027, 10:00 AM"]
     expect field.texts(css(".traced")) == ["Cora traced #2 to #1: “Bo had it by radio.”"]
 
     desk.click("Unlink #2")

@@ -107,7 +107,7 @@ fn has_origin(db: State, place_id: Text, number: Int) -> Bool {
   false
 }
 
-pub fn renew_no_sighting(before: State, after: State) -> Bool {
+pub fn follow_their_sightings(before: State, after: State) -> Bool {
   after.reports.all_changes(before.reports, (key, old_report, new_report) => {
     source = new_report?.linked_to else return true
     old_report?.linked_to == source or is_in_order(after, key.0, key.1, source)
@@ -123,16 +123,16 @@ fn is_in_order(db: State, place_id: Text, number: Int, source: Int) -> Bool {
   proof descent.spread_misses_none(db, place_id, number, spread)
   proof descent.spread_adds_none(db, place_id, reports, number, spread)
 
-  known_by = spread.map(telling => reports[telling.number].known_at()).min() else never
+  posted_by = spread.map(telling => reports[telling.number].posted_at).min() else never
   prove every telling in spread {
-    reports.get(telling.number) is some(report) and known_by <= report.known_at()
+    reports.get(telling.number) is some(report) and posted_by <= report.posted_at
   }
 
   prove every listener: Int {
     if descent.comes_from(db, place_id, listener, number) {
-      descent.report_at(db, place_id, listener) is some(report) and known_by <= report.known_at()
+      descent.report_at(db, place_id, listener) is some(report) and posted_by <= report.posted_at
     }
   }
 
-  not tellers.any(teller => reports[teller].basis is :saw(at) and at > known_by)
+  not tellers.any(teller => reports[teller].basis is :saw(at) and at > posted_by)
 }

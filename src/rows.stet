@@ -67,9 +67,8 @@ pub fn Report.source(self) -> Int? {
   if @basis is :retold(source) { source } else { @linked_to }
 }
 
-// Returns a time by which its author knew what this report says.
+// Returns the time by which its author says that they knew this. Stories are listed by it.
 pub fn Report.known_at(self) -> Moment {
-  // The rule about links and the code that makes them both call this too.
   claim match @basis {
     :saw(at) => result == at
     :retold(_) | :heard => result == @posted_at

@@ -135,8 +135,9 @@ pub State is saved_state.Stored {
     }
 
     // A circle has no order in time, and has been refused above.
-    is_in_order = not has_no_circle or report_rules.renew_no_sighting(before, after)
-    kept_in_order = tx.keeps_rule("a link never makes a report newer", is_in_order)
+    is_in_order = not has_no_circle or report_rules.follow_their_sightings(before, after)
+    kept_in_order =
+      tx.keeps_rule("no report is linked to what was seen after it was posted", is_in_order)
     proved require kept_in_order
 
     record_is_fixed = link_changes.all_old_rows(before.link_changes, _ => false)

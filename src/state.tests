@@ -36,6 +36,13 @@ fn sample() -> State {
 
   state.reports.insert(("bridge", 5), report_by("ed", :saw(now)))
   state.reports.insert(("bridge", 6), report_by("fay", :retold(5)))
+
+  // Gus posted a sighting an hour ago.
+  state.reports.insert(("bridge", 7), Report {
+    ..report_by("gus", :saw(now - 2h)),
+    posted_at: now - 1h,
+  })
+
   state.leads.insert(("bridge", 4), Private("di", Lead { contact: "The miller" }))
   state.link_changes.insert(("bridge", 1), change_by("cora", none))
   state
@@ -132,10 +139,14 @@ test "no report rests on itself" {
   expect broken_by_link(1, each(1, 3)) == "no report rests on itself"
 }
 
-test "a link never makes a report newer" {
-  // Bo's rumor isn't older than Ed's sighting, but would take Di's with it.
-  expect broken_by_link(each(1, 2), each(5, 6)) == "a link never makes a report newer"
-  expect broken_by_link(each(2, 5), each(1, 3)) is none
+test "no report is linked to what was seen after it was posted" {
+  // Bo's rumor isn't older than Ed's sighting, but would take Di's with it. Gus posted before it.
+  expect broken_by_link(each(2, 7), each(5, 6))
+    == "no report is linked to what was seen after it was posted"
+  expect broken_by_link(each(2, 5, 7), each(1, 3)) is none
+
+  // Ann dated her sighting before Ed's, but posted it no earlier.
+  expect broken_by_link(1, each(5, 6)) is none
 }
 
 test "only a coordinator links or unlinks, and that's recorded" {

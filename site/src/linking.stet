@@ -31,7 +31,7 @@ pub view LinkDialog(place_id: Text, entry: Entry, others: List<Entry>, on.close)
           if @possible is none {
             "Looking for possible sources…"
           } else {
-            "No other report could be its source. That has to say the same, and can't have been seen later."
+            "No other report could be its source. That has to say the same, and can't have been seen after this one was posted."
           }
         </p>
         <button on.click={on.close()}>"Close"</button>

@@ -220,17 +220,17 @@ pub proof fn link_is_sound(
   number: Int,
   tellers: [Int],
   spread: [Telling],
-  known_by: Moment,
+  posted_by: Moment,
 ) {
   require 0 < tellers.size <= db.reports.count_in(:under(place_id))
   require source_of(db, place_id, number) == tellers[0] and is_lineage(db, place_id, tellers)
   require tracing.lists(spread, number) and has_each_listener(db, place_id, spread)
   require every teller in tellers {
-    if report_at(db, place_id, teller)?.basis is some(:saw(at)) { at <= known_by }
+    if report_at(db, place_id, teller)?.basis is some(:saw(at)) { at <= posted_by }
   }
 
   require every telling in spread {
-    report_at(db, place_id, telling.number) is some(report) and known_by <= report.known_at()
+    report_at(db, place_id, telling.number) is some(report) and posted_by <= report.posted_at
   }
 
   claim is_sound_link(db, place_id, number, tellers[0])
