@@ -22,6 +22,7 @@ Counting:
 - Only a sighting makes a witness, and only while it's neither retracted nor linked to another report.
 - A place is confirmed only if two different people have recently seen the same thing there, and no current witness disagrees.
 - Relaying a sighting never makes it newer. Its age goes by when it was seen.
+- Linking a report never raises the number of witnesses, and never makes a place's "Last seen" newer.
 
 Reports:
 - Nobody posts in someone else's name, and nobody reports seeing something in the future.

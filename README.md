@@ -32,6 +32,7 @@ These don't say that a fair request is accepted, and rows that another build sav
 - A sighting, a retelling or hearsay adds one report of that kind at its place, and changes no other there. A retelling has the source that was named, and the others say what was sent.
 - A sighting is never saved as newer than the time that was sent.
 - A retraction, a link or an unlink takes effect. An author's first retraction of their report is never refused.
+- A link never raises a place's total of current witnesses, and never makes its "Last seen" newer.
 - A coordinator's link is never refused if the report has no source yet, the two say the same, and it breaks neither rule above about circles and times.
 
 **Of what the server replies** for the board and for a place's screen, whatever reports are saved:

@@ -84,3 +84,20 @@ pub spec fn sums_up(summary: Summary, reports: Reports, since: Moment) -> Bool {
     and summary.report_count == reports.size
     and summary.rumor_count == reports.values().count(report => is_rumor(report, since))
 }
+
+// Whatever the cutoff, `later` has no more witnesses than `earlier`, and wasn't last seen any
+// later.
+pub spec fn is_no_surer(later: Reports, earlier: Reports) -> Bool {
+  every since: Moment {
+    every was: Summary {
+      every now: Summary {
+        if sums_up(was, earlier, since) and sums_up(now, later, since) { gains_nothing(was, now) }
+      }
+    }
+  }
+}
+
+pub spec fn gains_nothing(was: Summary, now: Summary) -> Bool {
+  now.saw_passable + now.saw_blocked <= was.saw_passable + was.saw_blocked
+    and if now.last_seen_at is some(at) { was.last_seen_at is some(was_at) and at <= was_at }
+}

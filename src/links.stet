@@ -4,9 +4,11 @@ import server/backend { Tx, User }
 import ./access
 import ./account
 import ./descent
+import ./evidence
 import ./rows { LinkChange, Note, Reports }
 import ./state { State }
 import ./tracing { Grapevine }
+import ./verdict
 
 // One line of a place's record of links. `source` is none for an unlink.
 pub data LinkRecord { number: Int, source: Int?, coordinator: Text, at: Moment, reason: Text }
@@ -36,6 +38,11 @@ export mutation link(
   claim if succeeds { descent.source_of(db, place_id, number) == source }
   claim if succeeds { descent.is_sound_link(db, place_id, number, source) }
 
+  // It never adds to the witnesses, or makes "Last seen" newer.
+  claim if succeeds {
+    evidence.is_no_surer(db.reports_at(place_id), (old db).reports_at(place_id))
+  }
+
   reports = access.reports_to_link(db, user, place_id, [number, source])
   posted_by = first_posted(reports, number)
   spec tellers = tracing.lineage(reports, source)
@@ -52,6 +59,7 @@ export mutation link(
   // The link changes neither its source's tellers nor its report's listeners.
   prove db.reports.count_in(:under(place_id)) == (old db).reports.count_in(:under(place_id))
   proof descent.link_is_sound(db, place_id, number, tellers, spread, posted_by)
+  proof verdict.fewer_sightings_are_no_surer(db.reports_at(place_id), (old db).reports_at(place_id))
 }
 
 export mutation unlink(

@@ -2,6 +2,7 @@
 part proofs/verdict
 
 import ../share/terms { Condition, Status }
+import ./board { Summary }
 import ./evidence { firsthand_at }
 import ./rows { Report, Reports }
 

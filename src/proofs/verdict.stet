@@ -52,3 +52,75 @@ pub proof fn newest_is_last_seen(assessed: Verdict, reports: Reports, newest: Si
 
   lists_each_word(assessed, reports)
 }
+
+// Each firsthand report in `later` is in `earlier` too, just as it was.
+pub spec fn adds_no_sighting(later: Reports, earlier: Reports) -> Bool {
+  every number, report in later {
+    if firsthand_at(report) is not none { earlier.get(number) == report }
+  }
+}
+
+pub proof fn fewer_sightings_are_no_surer(later: Reports, earlier: Reports) {
+  require adds_no_sighting(later, earlier)
+  claim evidence.is_no_surer(later, earlier)
+
+  prove every since: Moment {
+    every was: Summary {
+      every now: Summary {
+        if evidence.sums_up(was, earlier, since) and evidence.sums_up(now, later, since) {
+          evidence.gains_nothing(was, now)
+        }
+      }
+    }
+  } by {
+    has_no_more_witnesses(later, earlier, since)
+  }
+}
+
+proof fn has_no_more_witnesses(later: Reports, earlier: Reports, since: Moment) {
+  require adds_no_sighting(later, earlier)
+  claim evidence.witness_count(later, since, :passable)
+      + evidence.witness_count(later, since, :blocked)
+    <= evidence.witness_count(earlier, since, :passable)
+      + evidence.witness_count(earlier, since, :blocked)
+
+  (now, was) = (assess(later, since), assess(earlier, since))
+  counts_each_witness_once(now, later, :passable)
+  counts_each_witness_once(now, later, :blocked)
+  counts_each_witness_once(was, earlier, :passable)
+  counts_each_witness_once(was, earlier, :blocked)
+  prove every witness_id, it in now.sightings {
+    was.sightings.get(witness_id) is some(kept) and kept.seen_at >= it.seen_at
+  } by {
+    prove earlier.get(it.number) is some(report) and is_covered(was.sightings, it.number, report)
+  }
+
+  older_words_count_less(now.sightings, was.sightings, since)
+}
+
+proof fn older_words_count_less(now: Map<Text, Sighting>, was: Map<Text, Sighting>, since: Moment) {
+  require every witness_id, it in now {
+    was.get(witness_id) is some(kept) and kept.seen_at >= it.seen_at
+  }
+
+  claim count_since(now, since, :passable) + count_since(now, since, :blocked)
+    <= count_since(was, since, :passable) + count_since(was, since, :blocked)
+
+  left = now.keys().filter(id => now.get(id) is some(it) and it.seen_at >= since)
+  counted = was.keys().filter(id => was.get(id) is some(it) and it.seen_at >= since)
+  prove left.size == now.values().count(it => it.seen_at >= since)
+  prove counted.size == was.values().count(it => it.seen_at >= since)
+  counts_add_up(now.values(), since)
+  counts_add_up(was.values(), since)
+  prove left.all_distinct(id => id) by { prove now.keys().all_distinct(id => id) }
+  prove every id in left { counted.has(id) }
+  pigeonhole(left, id => id, counted)
+}
+
+proof fn counts_add_up(sightings: [Sighting], since: Moment) {
+  claim sightings.count(it => it.seen_at >= since)
+    == sightings.count(it => it.seen_at >= since and it.condition == :passable)
+      + sightings.count(it => it.seen_at >= since and it.condition == :blocked)
+
+  if sightings.size > 0 { counts_add_up(sightings[1..], since) }
+}
