@@ -1,0 +1,1 @@
+// Lets an open screen tell whether it's still in touch with the server.
