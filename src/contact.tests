@@ -1,9 +1,9 @@
 import test_tabs { BrowserTab, css }
-import server/scenarios { becomes_true, wait }
-import ./account { joined }
+import server/scenarios { becomes_true, kill, start, wait }
+import ./account { joined, signed_in }
 import ./main { on_tuesday, play, wait_until }
 import ./places { add_place }
-import ./reports { saw_at }
+import ./reports { heard, retold, saw, saw_at }
 
 with scenarios, test_tabs
 
@@ -33,5 +33,68 @@ test "a board with no signal says since when, and that it only has what was last
     cut_off.set_network(:ok)
     expect becomes_true(10s, () => warnings(cut_off).is_empty())
     expect cut_off.texts(css("td .trust")) == ["Stale"] and not cut_off.is_visible("Last known")
+  })
+}
+
+table Screen | link: Str      | mark_count: Int {
+  board      | "Board"        | 7
+  place      | "Mill Bridge"  | 4
+  mine       | "My reports"   | 0
+  rumors     | "Rumors"       | 0
+  places     | "Places"       | 0
+  people     | "People"       | 0
+  account    | "Your account" | 0
+}
+
+type Trouble = no_signal | no_signal_in_pocket | server_down
+
+fn begin(trouble: Trouble, tab: BrowserTab) {
+  if trouble is :no_signal_in_pocket { tab.hide() }
+  if trouble is :server_down { kill() } else { tab.set_network(:offline) }
+}
+
+fn end(trouble: Trouble, tab: BrowserTab) {
+  if trouble is :server_down { start([]) } else { tab.set_network(:ok) }
+  if trouble is :no_signal_in_pocket { tab.show() }
+}
+
+// Either there's a warning, and each status and condition is gray and has a label, or there's none.
+fn check_warning(tab: BrowserTab, screen: Screen, is_due: Bool) {
+  expect warnings(tab).size == Int(is_due)
+  expected = if is_due { screen.mark_count } else { 0 }
+  expect tab.count(css(".out-of-touch :is(.tile, .trust, .condition)")) == expected
+  expect tab.count(css(".last-known")) == expected
+  if screen.mark_count > 0 {
+    expect tab.count(css(".tile, .trust, .condition")) == screen.mark_count
+  }
+}
+
+test "any screen has the warning after two minutes of any trouble, and not in good times" (
+  outages: [(Trouble, u8); 3],
+) {
+  set_time_limit(5m)
+  play(() => {
+    (bridge, admin) = (add_place("Mill Bridge"), signed_in("admin"))
+    _ = (
+      retold(joined("Bo"), bridge, saw(admin, bridge, :passable)),
+      heard(admin, bridge, :blocked),
+    )
+    tab = admin.open_tab("/")
+    for screen in Screen.all {
+      tab.click(screen.link)
+      for (trouble, seconds) in outages {
+        wait(1s * Int(seconds))
+        check_warning(tab, screen, false)
+        begin(trouble, tab)
+        wait(100s)
+        check_warning(tab, screen, false)
+        wait(20s)
+        check_warning(tab, screen, true)
+        wait(1s * Int(seconds))
+        check_warning(tab, screen, true)
+        end(trouble, tab)
+        expect becomes_true(15s, () => warnings(tab).is_empty())
+      }
+    }
   })
 }
