@@ -6,7 +6,6 @@ Each has the answer that the app gives today.
 These can do harm as they stand, so they need the owner's answer before a release:
 - **Should a withdrawn retelling ask for corrections while the witness stands by it?** It does, in the same words as a retraction, so people may call off a warning that's true. The alternative is a notice that says that the sighting still stands.
 - **Can a coordinator link a sighting to a report that's been taken back?** Yes, even their own withdrawn hearsay, which has the effect of retracting someone else's sighting. It's recorded and can be undone. The alternative is to ask the witness first.
-- **What does an open screen show when the signal goes?** What it last had, even "Confirmed" hours later, with a notice that can be dismissed. "Last seen" keeps aging. The alternative is to gray out every status.
 - **How much may one person post?** There's no limit, and nothing is removed. A script that posted 70,000 long rumors in two minutes broke that place's screen for good, and the list of rumors until they aged. The alternatives are a quota, or a screen that shows a page of stories at a time.
 
 ## Rules that always hold
@@ -39,6 +38,8 @@ Reports:
 - An archived place leaves the board and takes no new reports. Its reports can still be read, retracted and linked.
 - A sighting that's dated up to 5 minutes ahead, as by a fast clock, is saved as seen now. One that's further ahead, or over 30 days old, is refused.
 - When the clocks go back, a time that's typed by hand and that they showed twice is taken as the earlier.
+- A screen that has had no answer from the server for two minutes, time asleep included, says so, with the date and time of the last one. That can't be dismissed. On the board and a place's screen, every status and condition is then grayed and labeled "Last known". It all clears when fresh answers arrive, and what's being typed is kept.
+- An open screen hears from the server every 15 seconds, or 30 if it's hidden, even if nobody posts. The two minutes count from then, and the time that's shown is by the device's clock.
 - A dialog closes only by its own buttons or Escape, and not by a tap beside it.
 - Nobody retells their own report.
 - If the teller isn't on the board, a worker posts hearsay with no source. It has no witness, and a coordinator can link it to one later.

@@ -33,6 +33,7 @@ fieldset[name=code] { display: contents }
 .trust-single_source { --ink: var(--caution) }
 .trust-disputed, .unclear { --ink: light-dark(#8333ab, #d9a3f7) }
 .trust-stale, .trust-unwitnessed, .unknown, .echo { --ink: var(--muted-foreground) }
+.out-of-touch * { --ink: var(--muted-foreground) }
 
 .trust { color: var(--ink); background: color-mix(in srgb, var(--ink) 11%, transparent) }
 .condition { display: inline-flex; align-items: center; gap: .35em; color: var(--ink); font-weight: 600; white-space: nowrap }

@@ -3,6 +3,7 @@ import fields
 import server/backend { Now, User }
 import ../share/terms { Condition, Status }
 import ./access
+import ./contact
 import ./descent
 import ./evidence
 import ./places { ListedPlace }
@@ -24,6 +25,15 @@ pub data BoardRow { place: ListedPlace, summary: Summary }
 
 pub BoardRow is fields.Fields
 
+pub data Board { rows: List<BoardRow>, as_of: Moment }
+
+export query dated(user: User, db: State, now: Now) -> Board {
+  claim succeeds and identical(result.rows, list(user, db, now))
+
+  Board { rows: list(user, db, now), as_of: contact.as_of(now) }
+}
+
+// This is exported for tabs that were opened before the board had its time.
 export query list(user: User, db: State, now: Now) -> List<BoardRow> {
   claim succeeds and every row in result {
     is_true_row(db, now, row.place, row.summary) and not row.place.is_archived

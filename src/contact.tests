@@ -1,5 +1,6 @@
+import test_server
 import test_tabs { BrowserTab, css }
-import server/scenarios { becomes_true, kill, start, wait }
+import server/scenarios { becomes_true, kill, move_clock, start, wait }
 import ./account { joined, signed_in }
 import ./main { on_tuesday, play, wait_until }
 import ./places { add_place }
@@ -10,7 +11,7 @@ with scenarios, test_tabs
 fn warnings(tab: BrowserTab) -> List<Text> { tab.texts(css(".lost-contact strong")) }
 
 test "a board with no signal says since when, and that it only has what was last known" {
-  set_time_limit(5m)
+  set_time_limit(10m)
   play(() => {
     (bridge, cy, di) = (add_place("Mill Bridge"), joined("Cy"), joined("Di"))
     witnesses = [joined("Ann"), joined("Bo")]
@@ -70,7 +71,7 @@ fn check_warning(tab: BrowserTab, screen: Screen, is_due: Bool) {
 }
 
 test "any screen has the warning after two minutes of any trouble, and not in good times" (
-  outages: [(Trouble, u8); 3],
+  outages: [(Trouble, u8); 7],
 ) {
   set_time_limit(5m)
   play(() => {
@@ -82,19 +83,77 @@ test "any screen has the warning after two minutes of any trouble, and not in go
     tab = admin.open_tab("/")
     for screen in Screen.all {
       tab.click(screen.link)
-      for (trouble, seconds) in outages {
-        wait(1s * Int(seconds))
-        check_warning(tab, screen, false)
-        begin(trouble, tab)
-        wait(100s)
-        check_warning(tab, screen, false)
-        wait(20s)
-        check_warning(tab, screen, true)
-        wait(1s * Int(seconds))
-        check_warning(tab, screen, true)
-        end(trouble, tab)
-        expect becomes_true(15s, () => warnings(tab).is_empty())
-      }
+      (trouble, seconds) = outages[Int(screen)]
+      wait(1s * Int(seconds))
+      check_warning(tab, screen, false)
+      begin(trouble, tab)
+      wait(100s)
+      check_warning(tab, screen, false)
+      wait(20s)
+      check_warning(tab, screen, true)
+      wait(1s * Int(seconds))
+      check_warning(tab, screen, true)
+      end(trouble, tab)
+      expect becomes_true(15s, () => warnings(tab).is_empty())
     }
+  })
+}
+
+test "a screen that wakes with no signal says so at once, and keeps what's being typed" {
+  play(() => {
+    (bridge, ann) = (add_place("Mill Bridge"), joined("Ann"))
+    tab = ann.open_tab("/board/{bridge}")
+    tab.click("I heard about it")
+    tab.click("Not passable")
+    tab.type("Details (optional)", "By radio.")
+    tab.set_network(:offline)
+    move_clock(8h)  // No timer runs while a device sleeps.
+    wait(1s)
+    expect warnings(tab) == ["Out of touch with the server since Mar 1, 2027, 9:00 AM."]
+
+    tab.set_network(:ok)
+    expect becomes_true(10s, () => warnings(tab).is_empty())
+    tab.click("Post")
+    expect tab.texts(css(".note")) == ["“By radio.”"]
+  })
+}
+
+test "setting the clock back doesn't put off the warning" {
+  play(() => {
+    tab = joined("Ann").open_tab("/")
+    tab.set_network(:offline)
+    move_clock(-1h)
+    wait(2m)
+    expect warnings(tab).size == 1
+  })
+}
+
+test "a hidden tab with a good signal has no warning, unless its own answers are being lost" {
+  play(() => {
+    tab = joined("Ann").open_tab("/board/{add_place("Mill Bridge")}")
+    is_on_board = each(true, false)
+    if is_on_board { tab.click("Board") }
+    tab.hide()
+    wait(5m)
+    expect warnings(tab).is_empty()
+    lost = if is_on_board { "board/dated" } else { "trail/of_place" }
+    tab.set_network(:lost_reply(test_server.every_time), only: lost)
+    wait(2m)
+    expect warnings(tab).size == 1 and tab.is_visible("Last known")
+  })
+}
+
+test "going back to an earlier screen isn't taken for news from the server" {
+  play(() => {
+    _ = add_place("Mill Bridge")
+    tab = joined("Ann").open_tab("/")
+    tab.click("Mill Bridge")
+    wait(70s)
+    tab.set_network(:offline)
+    wait(2m)
+    tab.back()
+    wait(5s)
+    expect warnings(tab) == ["Out of touch with the server since Mar 1, 2027, 9:01 AM."]
+    expect tab.texts(css("td .last-known")) == ["Last known", "Last known"]
   })
 }

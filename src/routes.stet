@@ -4,6 +4,7 @@ import server/http
 import ./account
 import ./account_mail
 import ./board
+import ./contact
 import ./links
 import ./own_reports
 import ./people
@@ -26,6 +27,7 @@ pub fn config() -> http.Config {
 pub fn add(edit router: backend.Router) {
   account.add_routes(edit router)
   board.add_routes(edit router)
+  contact.add_routes(edit router)
   links.add_routes(edit router)
   own_reports.add_routes(edit router)
   people.add_routes(edit router)

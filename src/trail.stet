@@ -4,6 +4,7 @@ import ../share/terms { Condition, Standing }
 import ./access
 import ./account
 import ./board { Summary }
+import ./contact
 import ./descent
 import ./evidence
 import ./links { LinkRecord }
@@ -39,7 +40,7 @@ pub data Trail {
   stories: List<Story>,
   links: List<LinkRecord>,
   may_link: Bool,
-  as_of: Moment,  // This is rounded, so that an open screen isn't sent a new trail every second.
+  as_of: Moment,
 }
 
 export query of_place(user: User, db: State, now: Now, place_id: Text) -> Trail {
@@ -68,7 +69,7 @@ export query of_place(user: User, db: State, now: Now, place_id: Text) -> Trail 
     stories: stories(db, user, place_id, reports, leads, assessed),
     links: links.history(db, user, place_id),
     may_link: access.is_coordinator(user),
-    as_of: now.round_down(1m),
+    as_of: contact.as_of(now),
   }
 }
 

@@ -5,14 +5,17 @@ import widgets/relative_time { RelativeTime }
 import ../../share/terms { Status }
 import ../../src/account
 import ../../src/board { BoardRow }
+import ./last_known { LastKnown, Watch }
 import ./layout { Shell }
 import ./marks { Answer, Evidence, StatusBadge }
 
 view BoardScreen(edit only: Status? = none) at "/" in Shell {
-  live rows = await Server.board.list()
+  live shown = await Server.board.dated()
+  live rows = @shown.rows
   live is_coordinator = await Server.account.is_coordinator()
 
   <title>"Board · Who Saw It Firsthand"</title>
+  <Watch watched={:board} as_of={@shown.as_of}/>
   <hgroup>
     <h1>"Can we get through?"</h1>
     <p class="wide-only">"Each witness counts once, however many people repeat what they said."</p>
@@ -25,7 +28,7 @@ view BoardScreen(edit only: Status? = none) at "/" in Shell {
       }
     </div>
   } else {
-    <div class="tiles" role="group" aria-label="Show one status">
+    <div class="tiles" class.out-of-touch={last_known.is_out_of_touch} role="group" aria-label="Show one status">
       for status in Status.all {
         <button
           class="plain tile trust-{status.name}"
@@ -34,7 +37,8 @@ view BoardScreen(edit only: Status? = none) at "/" in Shell {
         >
           <b>"{@rows.count(row => row.summary.status == status)}"</b>
           <span><Icon name={marks.status_icon(status)}/>{status.label}</span>
-          <small>{status.meaning}</small>
+          <small class="meaning">{status.meaning}</small>
+          <LastKnown/>
         </button>
       }
     </div>
@@ -61,7 +65,7 @@ view BoardTable(rows: List<BoardRow>) {
   <data_table.Table
     table={@table}
     label="Conditions"
-    class="board"
+    class={if last_known.is_out_of_touch { "board out-of-touch" } else { "board" }}
     empty="No place has that status right now."
   >
     view cell(row, field) { <BoardCell row={row} field={field}/> }
@@ -85,6 +89,7 @@ view BoardCell(row: BoardRow, field: Str) {
     "answer" => {
       <div class="answer">
         <Answer summary={summary}/>
+        <LastKnown/>
         if summary.rumor_count > 0 {
           <small class="muted">
             {summary.rumor_count.with_noun("untraced rumor", "untraced rumors")}
@@ -92,7 +97,7 @@ view BoardCell(row: BoardRow, field: Str) {
         }
       </div>
     }
-    "summary.status" => <StatusBadge status={summary.status}/>
+    "summary.status" => <div class="standing"><StatusBadge status={summary.status}/><LastKnown/></div>
     "evidence" => <Evidence summary={summary}/>
     else => {
       if summary.last_seen_at is some(at) {

@@ -5,8 +5,10 @@ import router
 import widgets/dialog
 import widgets/toasts
 import ../../src/account
+import ../../src/contact
 import ../../src/own_reports
 import ./corrections { CorrectionAlert }
+import ./last_known { KeepInTouch, OutOfTouchAlert, Watch }
 import ./sign_in { SignInAgain }
 
 // Goes around every screen, including the sign-in form.
@@ -26,9 +28,12 @@ pub view Shell(children: view()) in Layout {
   live name = await Server.account.my_name()
   live is_coordinator = await Server.account.is_coordinator()
   live owed = await Server.own_reports.corrections()
+  live server_time = await Server.contact.server_time()
 
   task live { await Server.follow_changes() }
 
+  <KeepInTouch/>
+  <Watch watched={:shell} as_of={@server_time}/>
   <div class="shell">
     <header>
       <a class="brand" href="/"><Icon name={icons.eye}/>"Firsthand"</a>
@@ -54,6 +59,7 @@ pub view Shell(children: view()) in Layout {
       </div>
     </header>
     <main class="flow">
+      <OutOfTouchAlert/>
       for own in @owed key (own.place_id, own.number, own.mark?.number) {
         <CorrectionAlert own={own}/>
       }

@@ -4,6 +4,7 @@ import icons { Icon }
 import widgets/relative_time { RelativeTime }
 import ../../src/links { LinkRecord }
 import ../../src/trail { Entry, Mark, Story, Trail }
+import ./last_known { LastKnown }
 import ./linking { UnlinkButton }
 import ./marks { ConditionMark, LeadLine }
 import ./rails { Rail }
@@ -18,10 +19,11 @@ pub view StoryCard(shown: Trail, story: Story, on.intend: Intent) {
   <article class="story {story.standing.name} {story.origin.condition.name}">
     <header>
       <ConditionMark condition={story.origin.condition}/>
+      <LastKnown/>
       if story.origin.basis is :saw(at) {
         <span class="seen">"seen " <RelativeTime at={at} is_past={true}/></span>
       }
-      <span class="badge standing" class.primary={story.standing is :current}>
+      <span class="badge standing" class.primary={story.standing is :current and not last_known.is_out_of_touch}>
         {story.standing.label}
       </span>
     </header>

@@ -2,6 +2,7 @@
 // sighting is in the shaded band.
 import locale
 import ../../src/trail { Story, Trail }
+import ./last_known
 
 const max_lanes = 8
 
@@ -26,7 +27,11 @@ pub view Timeline(shown: Trail) {
         <Lane story={story} scale={@scale}/>
       }
       <small class="axis muted" style.margin-left="{band_start}%">
-        <span>"{@hours}h ago"</span><span>"Now"</span>
+        if last_known.is_out_of_touch {
+          <span>"{@hours}h before"</span><span>"Last known"</span>
+        } else {
+          <span>"{@hours}h ago"</span><span>"Now"</span>
+        }
       </small>
     </div>
     <small class="legend muted">

@@ -3,6 +3,7 @@ import icons { Icon }
 import locale
 import ../../share/terms { Condition }
 import ../../src/trail { Trail }
+import ./last_known { LastKnown, Watch }
 import ./layout { Shell }
 import ./linking { LinkHistory }
 import ./marks { Answer, Evidence, StatusBadge }
@@ -16,6 +17,7 @@ view TrailScreen(id: Text) at "/board/{id}" in Shell {
   var intent: Intent? = none
 
   <title>{@details.name}</title>
+  <Watch watched={:place} as_of={@shown.as_of}/>
   <a class="back" href="/"><Icon name={icons.arrow_left}/>"All places"</a>
   <header>
     <hgroup>
@@ -39,7 +41,7 @@ view TrailScreen(id: Text) at "/board/{id}" in Shell {
   if @shown.place.is_archived {
     <p class="alert warning">"This place is archived, so it takes no new reports."</p>
   }
-  <div class="trail">
+  <div class="trail" class.out-of-touch={last_known.is_out_of_touch}>
     <aside class="stack">
       <VerdictCard shown={@shown}/>
       if not @shown.stories.is_empty() { <Timeline shown={@shown}/> }
@@ -62,8 +64,8 @@ view TrailScreen(id: Text) at "/board/{id}" in Shell {
 
 view VerdictCard(shown: Trail) {
   <section class="card verdict trust-{shown.summary.status.name}" aria-label="What's known">
-    <StatusBadge status={shown.summary.status}/>
-    <p class="headline"><Answer summary={shown.summary}/></p>
+    <div class="row"><StatusBadge status={shown.summary.status}/><LastKnown/></div>
+    <div class="row"><p class="headline"><Answer summary={shown.summary}/></p><LastKnown/></div>
     <p class="reasoning">{reasoning(shown)}</p>
     <Evidence summary={shown.summary}/>
     <small class="muted">
