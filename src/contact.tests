@@ -157,3 +157,22 @@ test "going back to an earlier screen isn't taken for news from the server" {
     expect tab.texts(css("td .last-known")) == ["Last known", "Last known"]
   })
 }
+
+test "what's typed on a screen that Back brought up with no signal is kept when it returns" {
+  play(() => {
+    tab = joined("Ann").open_tab("/board/{add_place("Mill Bridge")}")
+    tab.set_network(:offline)
+    tab.click("Board")
+    wait(1m)
+    tab.back()
+    wait(1m)
+    tab.click("I saw it")
+    tab.click("Not passable")
+    tab.type("Details (optional)", "The east span is down.")
+    tab.set_network(:ok)
+    expect becomes_true(10s, () => warnings(tab).is_empty())
+    wait(5s)
+    tab.click("Post")
+    expect tab.texts(css(".note")) == ["“The east span is down.”"]
+  })
+}

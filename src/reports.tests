@@ -237,3 +237,18 @@ test "a sighting is posted once, and no newer, whatever the network does" with t
     expect summary_of(ann, bridge).last_seen_at == opened_at.round_down(1m)
   })
 }
+
+test "an open dialog follows new reports, and closes when its screen is left" with test_tabs {
+  play(() => {
+    bridge = add_place("Mill Bridge")
+    tab = joined("Bo").open_tab("/")
+    tab.click("Mill Bridge")
+    tab.click("I heard about it")
+    _ = saw(joined("Ann"), bridge, :blocked)
+    wait(3s)
+    tab.type("Who told you?", "Ann: Not passable (#1)")
+    tab.back()
+    tab.click("Mill Bridge")
+    expect tab.is_visible("I saw it") and tab.count(css("dialog")) == 0
+  })
+}

@@ -1,6 +1,8 @@
-// The dialogs of a place's screen. They're drawn by the screen and not by a report's row, so that
-// one stays open when someone else's change moves that row.
+// The dialogs of a place's screen. They're drawn by a layout around it, so that one stays open when
+// someone else's change moves a report's row. It also stays when a screen that Back brought up with
+// no signal starts over, as that does once its fresh answer comes.
 import ../../src/trail { Entry, Trail }
+import ./layout { Shell }
 import ./linking { LinkDialog }
 import ./report_forms { HeardDialog, SightingDialog }
 import ./retract_dialog { RetractDialog }
@@ -8,7 +10,28 @@ import ./retract_dialog { RetractDialog }
 // What the person has asked to do.
 pub type Intent = post_sighting | post_heard(source: Int?) | retract(Entry) | link(Entry)
 
-pub view TrailDialog(shown: Trail, intent: Intent, on.close) {
+var open: (Trail, Intent)? = none
+
+pub fn begin(shown: Trail, intent: Intent) { @open = (shown, intent) }
+
+// Gives an open dialog the screen's latest answer.
+pub fn follow(shown: Trail) {
+  if @open is some((_, intent)) { begin(shown, intent) }
+}
+
+pub view WithDialogs(id: Text, children: view()) at "/board/{id}" in Shell {
+  task close_on_leaving {
+    on_exit(() => { @open = none })
+    await until false
+  }
+
+  children()
+  if @open is some((shown, intent)) and shown.place.id == id {
+    <TrailDialog shown={shown} intent={intent} on.close={@open = none}/>
+  }
+}
+
+view TrailDialog(shown: Trail, intent: Intent, on.close) {
   match intent {
     :post_sighting => <SightingDialog place={shown.place} on.close={on.close()}/>
     :post_heard(source) => {

@@ -4,17 +4,21 @@ import locale
 import ../../share/terms { Condition }
 import ../../src/trail { Trail }
 import ./last_known { LastKnown, Watch }
-import ./layout { Shell }
 import ./linking { LinkHistory }
 import ./marks { Answer, Evidence, StatusBadge }
 import ./story_card { StoryCard }
 import ./timeline { Timeline }
-import ./trail_dialogs { Intent, TrailDialog }
+import ./trail_dialogs { WithDialogs }
 
-view TrailScreen(id: Text) at "/board/{id}" in Shell {
+view TrailScreen(id: Text) at "/board/{id}" in WithDialogs {
   live shown = await Server.trail.of_place(id)
   live details = @shown.place.details
-  var intent: Intent? = none
+
+  task update_dialog {
+    restart on @shown
+
+    trail_dialogs.follow(@shown)
+  }
 
   <title>{@details.name}</title>
   <Watch watched={:place} as_of={@shown.as_of}/>
@@ -29,10 +33,10 @@ view TrailScreen(id: Text) at "/board/{id}" in Shell {
     </hgroup>
     if not @shown.place.is_archived {
       <div class="row posting">
-        <button class="primary" on.click={@intent = :post_sighting}>
+        <button class="primary" on.click={trail_dialogs.begin(@shown, :post_sighting)}>
           <Icon name={icons.eye}/>"I saw it"
         </button>
-        <button on.click={@intent = :post_heard(none)}>
+        <button on.click={trail_dialogs.begin(@shown, :post_heard(none))}>
           <Icon name={icons.ear}/>"I heard about it"
         </button>
       </div>
@@ -52,14 +56,11 @@ view TrailScreen(id: Text) at "/board/{id}" in Shell {
         <p class="empty">"Nobody has reported on this place yet."</p>
       }
       for story in @shown.stories key story.origin.number {
-        <StoryCard shown={@shown} story={story} on.intend={@intent = value}/>
+        <StoryCard shown={@shown} story={story} on.intend={trail_dialogs.begin(@shown, value)}/>
       }
       if not @shown.links.is_empty() { <LinkHistory records={@shown.links}/> }
     </div>
   </div>
-  if @intent is some(intent) {
-    <TrailDialog shown={@shown} intent={intent} on.close={@intent = none}/>
-  }
 }
 
 view VerdictCard(shown: Trail) {
