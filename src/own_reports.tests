@@ -3,9 +3,9 @@ import test_tabs { css }
 import server/scenarios { TestClient, becomes_true, wait }
 import ./account { joined, signed_in }
 import ./links { linked, undo_last_link }
-import ./main { play }
+import ./main { on_tuesday, play, wait_until }
 import ./places { add_place }
-import ./reports { heard, retold, saw }
+import ./reports { heard, retold, saw, saw_at }
 import ./retractions { take_back }
 import ./verdict { hour, numbered, report }
 
@@ -123,6 +123,50 @@ test "a worker isn't taken to have passed on a retraction that they weren't show
     expect tab.is_visible("Ann has taken that back")
     tab.click("I've told them about Mill Bridge #3")
     expect becomes_true(10s, () => tab.count(css(".correction")) == 0)
+  })
+}
+
+test "a withdrawn retelling doesn't call off a warning that its witness stands by" with test_tabs {
+  play(() => {
+    (bridge, ann, bo, cy) = (add_place("Mill Bridge"), joined("Ann"), joined("Bo"), joined("Cy"))
+    wait_until(on_tuesday("09:05"))
+    _ = retold(cy, bridge, retold(bo, bridge, saw_at(ann, bridge, :blocked, on_tuesday("09:00"))))
+    bo.send(Server.retractions.retract(bridge, 2, "I misheard."))
+    tab = cy.open_tab("/")
+    expect tab.texts(css(".correction :is(strong, span, button)")) == [
+      "You passed on that Mill Bridge was not passable.",
+      "Only Bo's report was withdrawn: “I misheard.”",
+      "Ann saw it on Mar 2, 2027, 9:00 AM, and hasn't taken it back. See what's known now",
+      "Got it",
+    ]
+
+    // Ann retracts after Cy's press, or while it's on its way.
+    is_press_late = each(false, true)
+    if is_press_late { tab.set_network(:late_request(5s)) }
+    tab.click("Got it about Mill Bridge #3")
+    expect tab.count(css(".correction")) == Int(is_press_late)
+    take_back(ann, bridge, 1)
+    wait(10s)
+    for asked in [tab, bo.open_tab("/")] {
+      expect asked.texts(css(".correction :is(span, button)")) == [
+        "Ann has taken that back",
+        "Please tell anyone who heard it from you. See what's known now",
+        "I've told them",
+      ]
+    }
+  })
+}
+
+test "retelling a withdrawn report doesn't call off its witness's warning either" with test_tabs {
+  play(() => {
+    (bridge, bo) = (add_place("Mill Bridge"), joined("Bo"))
+    take_back(bo, bridge, retold(bo, bridge, saw(joined("Ann"), bridge, :blocked)))
+    tab = joined("Cy").open_tab("/board/{bridge}")
+    tab.click("I heard about it")
+    tab.type("Who told you?", "Bo: Not passable (#2), taken back")
+    tab.click("Post")
+    expect tab.has_text(css(".toasts"), "Your retelling is posted as #3.")
+    expect tab.is_visible("Only Bo's report was withdrawn")
   })
 }
 
