@@ -3,7 +3,7 @@
 import ../share/terms { Condition, Standing, Status }
 import ./board { Summary }
 import ./links { LinkRecord }
-import ./own_reports { OwnReport }
+import ./own_reports { OwnReport, Witness }
 import ./rows { Basis }
 import ./rumors { Rumor }
 import ./trail { Entry, Mark, Story }
@@ -253,6 +253,15 @@ pub fn ModelPlace.corrections(self, reader: Person) -> List<OwnReport> {
     OwnReport {
       ..own,
       mark: try @retractions_behind(own.number).first_where(it => not passed_on.has(it.number)),
+      witness: @witness(own.number),
     }
   })
+}
+
+fn ModelPlace.origin(self, number: Int) -> Post { @chain(number).reversed()[0] }
+
+pub fn ModelPlace.witness(self, number: Int) -> Witness? {
+  origin = @origin(number)
+  if origin.basis is not :saw(_) or origin.taken_back_for is not none { return none }
+  Witness { name: origin.author.name, seen_at: origin.time() }
 }

@@ -8,6 +8,9 @@ import ./state { State }
 import ./tracing
 import ./trail { Mark }
 
+// Someone whose sighting begins a story, and who hasn't retracted it.
+pub data Witness { name: Text, seen_at: Moment }
+
 pub data OwnReport {
   place_id: Text,
   place_name: Text,
@@ -17,6 +20,7 @@ pub data OwnReport {
   condition: Condition,
   linked_to: Int?,
   mark: Mark?,
+  witness: Witness? = none,  // Only a notice has this, and it then asks for no correction.
 }
 
 export query list(user: User, db: State) -> List<OwnReport> { newest_first(db, user, :everything) }
