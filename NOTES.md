@@ -4,7 +4,6 @@
 Each has the answer that the app gives today.
 
 These can do harm as they stand, so they need the owner's answer before a release:
-- **Should a withdrawn retelling ask for corrections while the witness stands by it?** It does, in the same words as a retraction, so people may call off a warning that's true. The alternative is a notice that says that the sighting still stands.
 - **Can a coordinator link a sighting to a report that's been taken back?** Yes, even their own withdrawn hearsay, which has the effect of retracting someone else's sighting. It's recorded and can be undone. The alternative is to ask the witness first.
 - **How much may one person post?** There's no limit, and nothing is removed. A script that posted 70,000 long rumors in two minutes broke that place's screen for good, and the list of rumors until they aged. The alternatives are a quota, or a screen that shows a page of stories at a time.
 
@@ -29,6 +28,7 @@ Reports:
 - A report rests only on another about the same place that says the same thing, and never on itself, however indirectly.
 - Only the witness can retract a sighting. Not even an admin can, and it can't be undone.
 - A retraction marks every report that rests on the sighting, including one that's posted or linked at the same moment or later.
+- No notice says that a witness stands by a sighting that they've retracted, and "Got it" never dismisses their retraction.
 - Every link and unlink is recorded under its coordinator's name, and that record never changes. It has no other lines.
 
 ## Other rules
@@ -55,6 +55,8 @@ Reports:
 - On grounds of time, a link is refused only if its source, or a report that the source rests on, was seen after the linked report, or one resting on it, was posted. The time that the linked report gives doesn't matter.
 - A linked sighting's author can still retract it. That doesn't affect its source.
 - When a report is taken back, everyone whose report rests on it is asked, on every screen, to tell the people they told. That stays until they say that they have, even if they withdraw their own report.
-- A worker is shown a report's retractions one at a time, nearest first, and "I've told them" covers only the one that's shown. They're asked again after another in the same chain, even if they've withdrawn their own report.
+- But while the story begins with a sighting that isn't retracted, they're asked for no correction. The notice says whose report was withdrawn, names the witness and when they saw it, says that they haven't taken it back, and has the button "Got it". A screen that's out of touch says only that they hadn't.
+- "Got it" doesn't count as having told anyone. If a link or an unlink leaves the story beginning with hearsay, or with the report that was taken back, the worker is asked to correct it.
+- A worker is shown a report's retractions one at a time, nearest first, and either button covers only the one that's shown. They're asked again after another in the same chain, even if they've withdrawn their own report.
 - Changing a place's hours applies at once to the sightings that it already has.
 - A disabled person's reports stay, and count until they go stale.

@@ -21,6 +21,7 @@ test "each route keeps users apart" with scenarios {
     :shared("/_calls/reset/*"),
     // The whole team reports on the same places.
     :shared("/_calls/board/list"),
+    :shared("/_calls/board/dated"),
     :shared("/_calls/trail/of_place"),
     :shared_input("POST /_calls/reports/*", "place_id"),
   ])
@@ -90,4 +91,5 @@ fn post_one_of_each(worker: TestClient, teller: TestClient, place_id: Str) {
   for _ in 0..2 { _ = retold(worker, place_id, told) }
   take_back(teller, place_id, told)
   worker.send(Server.own_reports.confirm_correction(place_id, told + 1, told))
+  worker.send(Server.own_reports.note_withdrawal(place_id, told + 2, told))
 }

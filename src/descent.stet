@@ -42,6 +42,10 @@ pub spec fn comes_from(db: State, place_id: Text, number: Int, teller: Int) -> B
   number == teller or rests_on(db, place_id, number, teller)
 }
 
+pub spec fn begins_with(db: State, place_id: Text, number: Int, origin: Int) -> Bool {
+  comes_from(db, place_id, number, origin) and source_of(db, place_id, origin) is none
+}
+
 pub spec fn is_retracted(db: State, place_id: Text, number: Int) -> Bool {
   report_at(db, place_id, number)?.retraction is not none
 }

@@ -61,6 +61,7 @@ table Kind     | weight: F64 {
   link         | 4.0
   unlink       | 2.0
   tell         | 3.0
+  note         | 2.0
   set_hours    | 1.0
   set_archived | 1.0
 }
@@ -94,6 +95,7 @@ fn draw_action(edit rng: Rng, kind: Kind, place: ModelPlace) -> Action {
     :link => :link(number, other)
     :unlink => :unlink(number)
     :tell => :tell(number, other)
+    :note => :note(number, other)
     :set_hours => :set_hours(rng.choice([1, 2, 6, 48]) else never)
     :set_archived => :set_archived(not place.is_archived and rng.chance(0.3))
   }
@@ -128,6 +130,7 @@ fn send(place: ModelPlace, client: TestClient, action: Action, words: Text) {
       client.send(Server.links.unlink(id, Seen.of(saved else made_up)))
     }
     :tell(number, cause) => client.send(Server.own_reports.confirm_correction(id, number, cause))
+    :note(number, cause) => client.send(Server.own_reports.note_withdrawal(id, number, cause))
     :set_hours(fresh_hours) => {
       change = Edit.of(shown.details, PlaceDetails { ..shown.details, fresh_hours })
       _ = client.send(Server.places.update(id, change))

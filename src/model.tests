@@ -23,6 +23,7 @@ pub type Action =
   | link(number: Int, source: Int)
   | unlink(number: Int)
   | tell(number: Int, cause: Int)  // "I've told them"
+  | note(number: Int, cause: Int)  // "Got it"
   | set_hours(hours: Int)
   | set_archived(is_archived: Bool)
 
@@ -37,6 +38,7 @@ pub data Post {
   source: Int? = none,
   taken_back_for: Text? = none,
   passed_on: List<Int> = [],
+  noted: List<Int> = [],
 }
 
 pub data ModelPlace {
@@ -61,7 +63,7 @@ pub fn ModelPlace.allows(self, who: Person, action: Action) -> Bool {
         and @post(number).source is not none
         and @post(number).basis is not :retold(_)
     }
-    :tell(number, cause) => {
+    :tell(number, cause) | :note(number, cause) => {
       @post(number).author == who and @retractions_behind(number).any(it => it.number == cause)
     }
     :set_hours(_) | :set_archived(_) => who.is_coordinator
@@ -105,6 +107,7 @@ pub fn ModelPlace.apply(edit self, who: Person, action: Action, words: Text, now
     :unlink(number) =>
       @record(LinkRecord { number, source: none, coordinator: who.name, at: now, reason: "" })
     :tell(number, cause) => @posts[number - 1].passed_on.push(cause)
+    :note(number, cause) => @posts[number - 1].noted.push(cause)
     :set_hours(hours) => @hours = hours
     :set_archived(is_archived) => @is_archived = is_archived
   }
@@ -249,18 +252,23 @@ fn ModelPlace.retractions_behind(self, number: Int) -> List<Mark> {
 
 pub fn ModelPlace.corrections(self, reader: Person) -> List<OwnReport> {
   @reports_by(reader).filter_map(own => {
-    passed_on = @post(own.number).passed_on
     OwnReport {
       ..own,
-      mark: try @retractions_behind(own.number).first_where(it => not passed_on.has(it.number)),
+      mark: try @retractions_behind(own.number).first_where(it => not @has_answered(own.number, it.number)),
       witness: @witness(own.number),
     }
   })
 }
 
+fn ModelPlace.has_answered(self, number: Int, cause: Int) -> Bool {
+  (post, origin) = (@post(number), @origin(number))
+  is_only_a_teller = origin.basis is :saw(_) and cause != origin.number
+  post.passed_on.has(cause) or (is_only_a_teller and post.noted.has(cause))
+}
+
 fn ModelPlace.origin(self, number: Int) -> Post { @chain(number).reversed()[0] }
 
-pub fn ModelPlace.witness(self, number: Int) -> Witness? {
+fn ModelPlace.witness(self, number: Int) -> Witness? {
   origin = @origin(number)
   if origin.basis is not :saw(_) or origin.taken_back_for is not none { return none }
   Witness { name: origin.author.name, seen_at: origin.time() }

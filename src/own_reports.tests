@@ -115,9 +115,15 @@ test "a worker isn't taken to have passed on a retraction that they weren't show
     is_retracted_early = each(true, false)
     if is_retracted_early { take_back(ann, bridge, 1) }
     tab = cy.open_tab("/")
-    expect tab.is_visible("Bo has taken that back")
+    (notice, button) = if is_retracted_early {
+      ("Bo has taken that back", "I've told them")
+    } else {
+      ("Only Bo's report was withdrawn", "Got it")
+    }
+
+    expect tab.is_visible(notice)
     tab.set_network(:late_request(5s))
-    tab.click("I've told them about Mill Bridge #3")
+    tab.click("{button} about Mill Bridge #3")
     if not is_retracted_early { take_back(ann, bridge, 1) }
     wait(10s)
     expect tab.is_visible("Ann has taken that back")
@@ -170,6 +176,40 @@ test "retelling a withdrawn report doesn't call off its witness's warning either
   })
 }
 
+test "\"Got it\" doesn't stand for a correction that an unlink shows to be owed" {
+  play(() => {
+    (bridge, admin) = (add_place("Mill Bridge"), signed_in("admin"))
+    (ann, bo, cy) = (joined("Ann"), joined("Bo"), joined("Cy"))
+    _ = saw(ann, bridge, :blocked)
+    repeat = if each(true, false) { saw(bo, bridge, :blocked) } else { heard(bo, bridge, :blocked) }
+    _ = retold(cy, bridge, repeat)
+    linked(admin, bridge, repeat, 1)
+    take_back(bo, bridge, repeat)
+    cy.send(Server.own_reports.note_withdrawal(bridge, 3, repeat))
+    expect owed(cy).is_empty()
+
+    undo_last_link(admin, bridge)
+    cy.send(Server.own_reports.note_withdrawal(bridge, 3, repeat))
+    expect owed(cy) == [(3, repeat)]
+    expect cy.send(Server.own_reports.corrections())[0].witness is none
+  })
+}
+
+test "a screen that's out of touch doesn't vouch for a witness" with test_tabs {
+  play(() => {
+    (bridge, ann, bo, cy) = (add_place("Mill Bridge"), joined("Ann"), joined("Bo"), joined("Cy"))
+    _ = retold(cy, bridge, retold(bo, bridge, saw(ann, bridge, :blocked)))
+    take_back(bo, bridge, 2)
+    tab = cy.open_tab("/")
+    tab.set_network(:offline)
+    wait(2m)
+    expect tab.has_text(
+      css(".correction"),
+      "hadn't taken it back when this screen was last in touch",
+    )
+  })
+}
+
 test "withdrawing a retelling doesn't dismiss its correction" {
   play(() => {
     (bridge, ann, bo) = (add_place("Mill Bridge"), joined("Ann"), joined("Bo"))
@@ -187,7 +227,7 @@ test "a correction from the first release doesn't hide a retraction that a later
     rows.Report { ..report("bo", :heard), linked_to: 1 },
   ])
 
-  done = passed_on(Correction { at: hour(13), causes: none })
+  done = answered(Correction { at: hour(13), causes: none }, 1, reports[1].basis)
   expect tracing.retraction_behind(reports, tracing.retraction_marks(reports), 2, done) == 1
 }
 

@@ -48,7 +48,8 @@ export mutation post_sighting(
   post(edit db, tx, place_id, :saw(min(seen_at, tx.now)), condition, note)
 }
 
-pub data Retelling { number: Int, rests_on_retraction: Bool }
+// `has_witness` says that its story begins with a sighting that isn't retracted.
+pub data Retelling { number: Int, rests_on_retraction: Bool, has_witness: Bool }
 
 // A retelling takes no time and no condition, so it can't be newer than its source, or garble it.
 // It's saved even if its source has been taken back, since it shows who needs correcting.
@@ -67,8 +68,13 @@ export mutation retell(
   access.check_takes_reports(db, user, place_id)
   told = access.report_to_retell(db, user, place_id, source)
   number = post(edit db, tx, place_id, :retold(source), told.condition, note)
-  marks = tracing.retraction_marks(access.reports(db, user, place_id))
-  Retelling { number, rests_on_retraction: marks.has(number) }
+  reports = access.reports(db, user, place_id)
+  tellers = tracing.lineage(reports, number)
+  Retelling {
+    number,
+    rests_on_retraction: tellers.any(it => reports[it].retraction is not none),
+    has_witness: tellers.any(it => reports[it].witnessed_at() is not none),
+  }
 }
 
 // For what was heard from someone whose report isn't on the board.

@@ -49,7 +49,11 @@ pub data LinkChange { number: Int, source: Int?, coordinator_id: Text, at: Momen
 
 // A worker's word that they've passed on some retractions, which are known by the numbers of the
 // reports that were taken back. The first release saved only the time, so its word covers none.
-pub data Correction { at: Moment, causes: Set<Int>? }
+pub data Correction {
+  at: Moment,
+  causes: Set<Int>?,
+  noted: Set<Int>? = none,  // The withdrawals that they only answered with "Got it".
+}
 
 pub Correction is store.Row {
   version = 2

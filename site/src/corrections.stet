@@ -1,15 +1,24 @@
 // Tells a worker, on every screen, that something they've passed on has been taken back.
-import ../../src/own_reports { OwnReport }
+import locale
+import ../../src/own_reports { OwnReport, Witness }
+import ../../src/trail { Mark }
+import ./last_known
 import ./wording { with_reason }
 
 pub view CorrectionAlert(own: OwnReport) {
   mark = own.mark else return
 
+  if own.witness is some(witness) {
+    <WithdrawalNotice own={own} mark={mark} witness={witness}/>
+  } else {
+    <CorrectionRequest own={own} mark={mark}/>
+  }
+}
+
+view CorrectionRequest(own: OwnReport, mark: Mark) {
   <div class="alert warning correction" role="alert">
     <div>
-      <strong>
-        "You passed on that {own.place_name} was {own.condition.label.lower_ascii()}."
-      </strong>
+      <strong>{what_was_passed_on(own)}</strong>
       <span>{with_reason("{mark.author} has taken that back", mark.reason)}</span>
       <span>
         "Please tell anyone who heard it from you. "
@@ -23,4 +32,32 @@ pub view CorrectionAlert(own: OwnReport) {
       "I've told them"
     </button>
   </div>
+}
+
+view WithdrawalNotice(own: OwnReport, mark: Mark, witness: Witness) {
+  <div class="alert correction" role="alert">
+    <div>
+      <strong>{what_was_passed_on(own)}</strong>
+      <span>{with_reason("Only {mark.author}'s report was withdrawn", mark.reason)}</span>
+      <span>
+        "{witness.name} saw it on {locale.date_time(witness.seen_at)}, and "
+        if last_known.is_out_of_touch {
+          "hadn't taken it back when this screen was last in touch. "
+        } else {
+          "hasn't taken it back. "
+        }
+        <a href="/board/{own.place_id}">"See what's known now"</a>
+      </span>
+    </div>
+    <button
+      aria-label="Got it about {own.place_name} #{own.number}"
+      on.click={await Server.own_reports.note_withdrawal(own.place_id, own.number, mark.number)}
+    >
+      "Got it"
+    </button>
+  </div>
+}
+
+fn what_was_passed_on(own: OwnReport) -> Text {
+  "You passed on that {own.place_name} was {own.condition.label.lower_ascii()}."
 }

@@ -132,7 +132,7 @@ pub view HeardDialog(place: ListedPlace, tellers: List<Entry>, source: Int?, on.
 
 fn retell(place_id: Text, source: Int, note: Note) {
   posted = await Server.reports.retell(place_id, source, note)
-  if posted.rests_on_retraction {
+  if posted.rests_on_retraction and not posted.has_witness {
     toasts.show(
       "What you were told has been taken back. Don't pass it on.",
       kind: :warning,
