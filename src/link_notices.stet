@@ -1,0 +1,1 @@
+// Tells a witness when someone else's link has stopped their sighting from counting.

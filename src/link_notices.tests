@@ -1,0 +1,75 @@
+import test_tabs { BrowserTab, css }
+import server/scenarios { TestClient, kill, start, wait }
+import ./account { joined }
+import ./board { summary_of }
+import ./links { undo_last_link }
+import ./main { on_tuesday, play, wait_until }
+import ./people { invited }
+import ./places { add_place }
+import ./reports { heard, saw_at }
+import ./retractions { marked, take_back }
+
+with scenarios, test_tabs
+
+data Team { bridge: Text, ann: TestClient, others: List<TestClient>, cora: TestClient }
+
+// Ann's warning is #3, and Cora links it to hearsay of her own, which is #4.
+fn silence_ann() -> Team {
+  (bridge, ann, others) = (add_place("Mill Bridge"), joined("Ann"), [joined("Bo"), joined("Cy")])
+  (cora, _) = invited("Cora", :coordinator)
+  wait_until(on_tuesday("09:00"))
+  for other in others { _ = saw_at(other, bridge, :passable, on_tuesday("08:45")) }
+  _ = saw_at(ann, bridge, :blocked, on_tuesday("09:00"))
+  expect summary_of(ann, bridge).status is :disputed
+  wait_until(on_tuesday("09:10"))
+  cora.send(Server.links.link(bridge, 3, heard(cora, bridge, :blocked), "Same shopkeeper"))
+  Team { bridge, ann, others, cora }
+}
+
+const dismiss = "Dismiss the link of Mill Bridge #3"
+
+// Returns how many notices of links there are, and how many corrections.
+fn counts(tab: BrowserTab) -> (Int, Int) {
+  wait(3s)
+  (tab.count(css(".link-notice")), tab.count(css(".correction")))
+}
+
+test "a witness is told of each link of their sighting, until it's dismissed or undone" {
+  play(() => {
+    Team { bridge, ann, others, cora } = silence_ann()
+    tab = ann.open_tab(each("/", "/mine", "/account"))
+    expect tab.texts(css(".link-notice :is(strong, span)")) == [
+      "Your sighting at Mill Bridge no longer counts.",
+      "Cora linked your report #3 to a report by Cora: “Same shopkeeper”",
+      "If you did see it yourself, post it again. Go to Mill Bridge",
+    ]
+    for other in others + [copy cora] { expect counts(other.open_tab("/")) == (0, 0) }
+
+    tab.click(dismiss)
+    kill()
+    start([])
+    tab.reload()
+    expect counts(tab) == (0, 0)
+
+    undo_last_link(cora, bridge)
+    cora.send(Server.links.link(bridge, 3, 4, "Same shopkeeper"))
+    expect counts(tab) == (1, 0)
+    undo_last_link(cora, bridge)
+    expect counts(tab) == (0, 0)
+  })
+}
+
+test "a link's notice and a correction are dismissed separately, and the witness can post again" {
+  play(() => {
+    Team { bridge, ann, cora, .. } = silence_ann()
+    take_back(cora, bridge, 4)
+    tab = ann.open_tab("/")
+    expect counts(tab) == (1, 1)
+    (button, left) = each((dismiss, (0, 1)), ("I've told them about Mill Bridge #3", (1, 0)))
+    tab.click(button)
+    expect counts(tab) == left
+
+    _ = saw_at(ann, bridge, :blocked, on_tuesday("09:00"))
+    expect summary_of(ann, bridge).status is :disputed and marked(ann, bridge) == [3, 4]
+  })
+}
