@@ -5,6 +5,7 @@ import random { Rng }
 import server/scenarios { TestClient, kill, start, wait }
 import ../share/terms { Condition }
 import ./board
+import ./link_notices
 import ./links { LinkRecord }
 import ./main { play }
 import ./model { Action, ModelPlace, Person }
@@ -171,6 +172,7 @@ fn check_lists(world: [ModelPlace], client: TestClient, reader: Person) {
   check_own(client.send(Server.own_reports.list()), world.flat_map(it => it.reports_by(reader)))
   owed = client.send(Server.own_reports.corrections())
   check_own(owed, world.flat_map(it => it.corrections(reader)))
+  expect client.send(Server.link_notices.list()) == world.flat_map(it => it.link_notices(reader))
 
   if reader.is_coordinator {
     untraced = client.send(Server.rumors.untraced())

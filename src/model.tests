@@ -2,6 +2,7 @@
 // from NOTES.md, and uses the server's types but none of its functions.
 import ../share/terms { Condition, Standing, Status }
 import ./board { Summary }
+import ./link_notices { LinkNotice }
 import ./links { LinkRecord }
 import ./own_reports { OwnReport, Witness }
 import ./rows { Basis }
@@ -39,6 +40,7 @@ pub data Post {
   taken_back_for: Text? = none,
   passed_on: List<Int> = [],
   noted: List<Int> = [],
+  notice: LinkNotice? = none,
 }
 
 pub data ModelPlace {
@@ -116,6 +118,22 @@ pub fn ModelPlace.apply(edit self, who: Person, action: Action, words: Text, now
 fn ModelPlace.record(edit self, link: LinkRecord) {
   @posts[link.number - 1].source = link.source
   @links.push(link)
+  @posts[link.number - 1].notice = @notice_of(link)
+}
+
+fn ModelPlace.notice_of(self, link: LinkRecord) -> LinkNotice? {
+  (post, source) = (@post(link.number), @post(try link.source))
+  if post.basis is not :saw(_) or post.taken_back_for is not none { return none }
+  if post.author.name == link.coordinator { return none }
+  LinkNotice {
+    place_id: @id,
+    place_name: @name,
+    line: @links.size,
+    number: post.number,
+    coordinator: link.coordinator,
+    reason: link.reason,
+    source_author: source.author.name,
+  }
 }
 
 fn ModelPlace.post(self, number: Int) -> read Post { @posts[number - 1] }
@@ -272,4 +290,8 @@ fn ModelPlace.witness(self, number: Int) -> Witness? {
   origin = @origin(number)
   if origin.basis is not :saw(_) or origin.taken_back_for is not none { return none }
   Witness { name: origin.author.name, seen_at: origin.time() }
+}
+
+pub fn ModelPlace.link_notices(self, reader: Person) -> List<LinkNotice> {
+  @posts.filter(post => post.author == reader).filter_map(post => post.notice).sorted_by(it => it.line)
 }

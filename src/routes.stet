@@ -5,6 +5,7 @@ import ./account
 import ./account_mail
 import ./board
 import ./contact
+import ./link_notices
 import ./links
 import ./own_reports
 import ./people
@@ -28,6 +29,7 @@ pub fn add(edit router: backend.Router) {
   account.add_routes(edit router)
   board.add_routes(edit router)
   contact.add_routes(edit router)
+  link_notices.add_routes(edit router)
   links.add_routes(edit router)
   own_reports.add_routes(edit router)
   people.add_routes(edit router)
