@@ -4,7 +4,6 @@
 Each has the answer that the app gives today.
 
 These can do harm as they stand, so they need the owner's answer before a release:
-- **Can a coordinator link a sighting to a report that's been taken back?** Yes, even their own withdrawn hearsay, which has the effect of retracting someone else's sighting. It's recorded and can be undone. The alternative is to ask the witness first.
 - **How much may one person post?** There's no limit, and nothing is removed. A script that posted 70,000 long rumors in two minutes broke that place's screen for good, and the list of rumors until they aged. The alternatives are a quota, or a screen that shows a page of stories at a time.
 
 ## Rules that always hold
@@ -53,6 +52,9 @@ Reports:
 - Someone who posted a retelling or hearsay can withdraw it. That marks the reports that rest on it, and never changes the count of witnesses.
 - A sighting or hearsay can be linked to one source, and takes its retellings with it. A retelling keeps the source that its author named.
 - On grounds of time, a link is refused only if its source, or a report that the source rests on, was seen after the linked report, or one resting on it, was posted. The time that the linked report gives doesn't matter.
+- A coordinator can link a sighting to hearsay, even their own, and even if it's been withdrawn.
+- When someone else links a sighting that isn't retracted, its author gets a notice on every screen, even for a link that an earlier release made. It names the place, the coordinator, their reason and the source's author, and says that the sighting no longer counts and to post it again if they did see it.
+- That notice stays until it's dismissed or the link is undone, even if the sighting is then retracted. Dismissing it covers only the link that was shown, and no correction.
 - A linked sighting's author can still retract it. That doesn't affect its source.
 - When a report is taken back, everyone whose report rests on it is asked, on every screen, to tell the people they told. That stays until they say that they have, even if they withdraw their own report.
 - But while the story begins with a sighting that isn't retracted, they're asked for no correction. The notice says whose report was withdrawn, names the witness and when they saw it, says that they haven't taken it back, and has the button "Got it". A screen that's out of touch says only that they hadn't.

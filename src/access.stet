@@ -40,27 +40,27 @@ pub fn reports(db: State, _user: User, place_id: Str) -> Reports {
   db.reports_at(place_id)
 }
 
-fn report(db: State, place_id: Str, number: Int) -> Report {
+pub fn report(db: State, _user: User, place_id: Str, number: Int) -> Report {
   db.reports.get((place_id, number)) else fail calls.not_found("There's no such report.")
 }
 
 pub fn is_author(user: User, posted: Report) -> Bool { posted.author_id == user.id }
 
 pub fn check_own_report(db: State, user: User, place_id: Str, number: Int) {
-  if not is_author(user, report(db, place_id, number)) {
+  if not is_author(user, report(db, user, place_id, number)) {
     fail calls.forbidden("That isn't your report.")
   }
 }
 
 pub fn report_to_retell(db: State, user: User, place_id: Str, number: Int) -> Report {
-  found = report(db, place_id, number)
+  found = report(db, user, place_id, number)
   if is_author(user, found) { fail calls.invalid("That's your own report.") }
   found
 }
 
 // A role makes no difference here. Nobody can take back another's words.
 pub fn report_to_retract(db: State, user: User, place_id: Str, number: Int) -> Report {
-  found = report(db, place_id, number)
+  found = report(db, user, place_id, number)
   if not is_author(user, found) {
     fail calls.forbidden("Only the person who posted a report can take it back.")
   }
@@ -71,13 +71,22 @@ pub fn report_to_retract(db: State, user: User, place_id: Str, number: Int) -> R
 // Returns all of a place's reports, once it's sure that those with these numbers are among them.
 pub fn reports_to_link(db: State, user: User, place_id: Str, numbers: [Int]) -> Reports {
   check_coordinator(user)
-  for number in numbers { _ = report(db, place_id, number) }
+  for number in numbers { _ = report(db, user, place_id, number) }
   reports(db, user, place_id)
 }
 
 // A link can discount a witness, so everyone on the team sees who made it.
 pub fn link_changes(db: State, _user: User, place_id: Str) -> List<LinkChange> {
   db.link_changes.all().under(place_id).values()
+}
+
+pub fn check_own_link(db: State, user: User, place_id: Str, line: Int) {
+  change = db.link_changes.get((place_id, line)) else fail calls.not_found("There's no such link.")
+  check_own_report(db, user, place_id, change.number)
+}
+
+pub fn has_dismissed_link(db: State, user: User, place_id: Str, line: Int) -> Bool {
+  db.dismissed_links.has((user.id, place_id, line))
 }
 
 // Returns none if the report has no lead, and also if this user may not see it.

@@ -3,6 +3,8 @@ import server/access_test { Customer }
 import server/scenarios { TestClient, anonymous }
 import server/two_worlds
 import ./account { joined, signed_in }
+import ./link_notices
+import ./links { linked }
 import ./main { play }
 import ./people { invited }
 import ./places { add_place }
@@ -84,7 +86,8 @@ fn set_up_users(name: Str) -> Customer {
   }
 }
 
-// The worker ends up with a sighting, a rumor, and a retelling that they have to correct.
+// The worker ends up with a sighting, a rumor, a retelling that they have to correct, and the
+// notice of a link.
 fn post_one_of_each(worker: TestClient, teller: TestClient, place_id: Str) {
   _ = (saw(worker, place_id, :blocked), heard(worker, place_id, :blocked))
   told = saw(teller, place_id, :blocked)
@@ -92,4 +95,6 @@ fn post_one_of_each(worker: TestClient, teller: TestClient, place_id: Str) {
   take_back(teller, place_id, told)
   worker.send(Server.own_reports.confirm_correction(place_id, told + 1, told))
   worker.send(Server.own_reports.note_withdrawal(place_id, told + 2, told))
+  for _ in 0..2 { linked(teller, place_id, saw(worker, place_id, :blocked), 2) }
+  worker.send(Server.link_notices.dismiss(place_id, 1))
 }

@@ -63,6 +63,7 @@ table Kind     | weight: F64 {
   unlink       | 2.0
   tell         | 3.0
   note         | 2.0
+  dismiss      | 1.0
   set_hours    | 1.0
   set_archived | 1.0
 }
@@ -97,6 +98,11 @@ fn draw_action(edit rng: Rng, kind: Kind, place: ModelPlace) -> Action {
     :unlink => :unlink(number)
     :tell => :tell(number, other)
     :note => :note(number, other)
+    :dismiss => if place.links.is_empty() {
+      sighting
+    } else {
+      :dismiss(1 + rng.below(place.links.size))
+    }
     :set_hours => :set_hours(rng.choice([1, 2, 6, 48]) else never)
     :set_archived => :set_archived(not place.is_archived and rng.chance(0.3))
   }
@@ -132,6 +138,7 @@ fn send(place: ModelPlace, client: TestClient, action: Action, words: Text) {
     }
     :tell(number, cause) => client.send(Server.own_reports.confirm_correction(id, number, cause))
     :note(number, cause) => client.send(Server.own_reports.note_withdrawal(id, number, cause))
+    :dismiss(line) => client.send(Server.link_notices.dismiss(id, line))
     :set_hours(fresh_hours) => {
       change = Edit.of(shown.details, PlaceDetails { ..shown.details, fresh_hours })
       _ = client.send(Server.places.update(id, change))

@@ -1,12 +1,13 @@
+import tasks
 import test_tabs { BrowserTab, css }
 import server/scenarios { TestClient, kill, start, wait }
 import ./account { joined }
 import ./board { summary_of }
-import ./links { undo_last_link }
+import ./links { linked, undo_last_link }
 import ./main { on_tuesday, play, wait_until }
 import ./people { invited }
 import ./places { add_place }
-import ./reports { heard, saw_at }
+import ./reports { heard, saw, saw_at }
 import ./retractions { marked, take_back }
 
 with scenarios, test_tabs
@@ -26,7 +27,7 @@ fn silence_ann() -> Team {
   Team { bridge, ann, others, cora }
 }
 
-const dismiss = "Dismiss the link of Mill Bridge #3"
+const dismiss_button = "Dismiss the link of Mill Bridge #3"
 
 // Returns how many notices of links there are, and how many corrections.
 fn counts(tab: BrowserTab) -> (Int, Int) {
@@ -45,7 +46,7 @@ test "a witness is told of each link of their sighting, until it's dismissed or 
     ]
     for other in others + [copy cora] { expect counts(other.open_tab("/")) == (0, 0) }
 
-    tab.click(dismiss)
+    tab.click(dismiss_button)
     kill()
     start([])
     tab.reload()
@@ -65,11 +66,48 @@ test "a link's notice and a correction are dismissed separately, and the witness
     take_back(cora, bridge, 4)
     tab = ann.open_tab("/")
     expect counts(tab) == (1, 1)
-    (button, left) = each((dismiss, (0, 1)), ("I've told them about Mill Bridge #3", (1, 0)))
+    (button, left) = each((dismiss_button, (0, 1)), ("I've told them about Mill Bridge #3", (1, 0)))
     tab.click(button)
     expect counts(tab) == left
 
     _ = saw_at(ann, bridge, :blocked, on_tuesday("09:00"))
     expect summary_of(ann, bridge).status is :disputed and marked(ann, bridge) == [3, 4]
+  })
+}
+
+fn lines(witness: TestClient) -> List<Int> {
+  witness.send(Server.link_notices.list()).map(notice => notice.line)
+}
+
+test "a dismissal covers only the link that was shown, even if it races a new one" {
+  play(() => {
+    Team { bridge, ann, cora, .. } = silence_ann()
+    expect cora.send(Server.link_notices.dismiss(bridge, 1)) fails e and e.kind is :forbidden
+    expect ann.send(Server.link_notices.dismiss(bridge, 3)) fails e and e.kind is :not_found
+    simulate(only: [], () => {
+      _ = tasks.map_index(2, i => {
+        if i == 0 { return ann.send(Server.link_notices.dismiss(bridge, 1)) }
+        undo_last_link(cora, bridge)
+        linked(cora, bridge, 3, 4)
+      })
+
+      expect lines(ann) == [3]
+    })
+  })
+}
+
+test "there's no notice for hearsay, one's own link, or a sighting that was already retracted" {
+  play(() => {
+    (bridge, ann, (cora, _)) =
+      (add_place("Mill Bridge"), joined("Ann"), invited("Cora", :coordinator))
+    (early, late) = (saw(ann, bridge, :blocked), saw(ann, bridge, :blocked))
+    source = heard(cora, bridge, :blocked)
+    take_back(ann, bridge, early)
+    for number in [early, late, heard(ann, bridge, :blocked), saw(cora, bridge, :blocked)] {
+      linked(cora, bridge, number, source)
+    }
+
+    take_back(ann, bridge, late)
+    expect lines(ann) == [2] and lines(cora).is_empty()
   })
 }

@@ -25,6 +25,7 @@ pub type Action =
   | unlink(number: Int)
   | tell(number: Int, cause: Int)  // "I've told them"
   | note(number: Int, cause: Int)  // "Got it"
+  | dismiss(line: Int)  // a link's notice
   | set_hours(hours: Int)
   | set_archived(is_archived: Bool)
 
@@ -68,6 +69,7 @@ pub fn ModelPlace.allows(self, who: Person, action: Action) -> Bool {
     :tell(number, cause) | :note(number, cause) => {
       @post(number).author == who and @retractions_behind(number).any(it => it.number == cause)
     }
+    :dismiss(line) => @links.get(line - 1) is some(link) and @post(link.number).author == who
     :set_hours(_) | :set_archived(_) => who.is_coordinator
   }
 }
@@ -110,6 +112,11 @@ pub fn ModelPlace.apply(edit self, who: Person, action: Action, words: Text, now
       @record(LinkRecord { number, source: none, coordinator: who.name, at: now, reason: "" })
     :tell(number, cause) => @posts[number - 1].passed_on.push(cause)
     :note(number, cause) => @posts[number - 1].noted.push(cause)
+    :dismiss(line) => {
+      for edit post in @posts {
+        if post.notice?.line == line { post.notice = none }
+      }
+    }
     :set_hours(hours) => @hours = hours
     :set_archived(is_archived) => @is_archived = is_archived
   }

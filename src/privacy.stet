@@ -3,6 +3,7 @@
 import server/backend { Now, User }
 import ./access
 import ./board
+import ./link_notices
 import ./own_reports
 import ./roles
 import ./rumors
@@ -73,6 +74,13 @@ pub fn corrections_hide_lead(edit db: State, user: User, key: (Text, Int)) -> Pr
   claim result
 
   is_hidden(edit db, user, key, it => own_reports.corrections(user, it))
+}
+
+pub fn link_notices_hide_lead(edit db: State, user: User, key: (Text, Int)) -> ProofOnly<Bool>
+    fails nothing {
+  claim result
+
+  is_hidden(edit db, user, key, it => link_notices.list(user, it))
 }
 
 pub fn rumors_hide_lead(edit db: State, user: User, now: Now, key: (Text, Int)) -> ProofOnly<Bool>

@@ -27,6 +27,9 @@ pub type State {
 
   // By the worker's id, and then their report.
   pub corrected: store.Table<(Text, Text, Int), Correction> = store.Table(),
+
+  // When a witness dismissed a link's notice. It's by their id, and then the key in `link_changes`.
+  pub dismissed_links: store.Table<(Text, Text, Int), Moment> = store.Table(),
 }
 
 pub State is store.Tables
@@ -70,7 +73,7 @@ pub State is saved_state.Stored {
   // nothing is saved. Each `proved require` also shows that no mutation can break its rule.
   fn rules(before: State, after: State, edit tx: saved_state.Tx) {
     // A new table won't compile until it's listed here. Give it a rule, or write `name: _`.
-    State { names, places, reports: _, link_changes, leads, corrected } = after
+    State { names, places, reports: _, link_changes, leads, corrected, dismissed_links } = after
 
     is_coordinator = tx.role >= roles.rank(:coordinator)
 
@@ -155,5 +158,10 @@ pub State is saved_state.Stored {
       corrected.all_changes(before.corrected, (key, _, _) => key.0 == tx.user_id)
     kept_corrections = tx.keeps_rule("nobody dismisses another's correction", only_own_corrections)
     proved require kept_corrections
+
+    only_own_notices =
+      dismissed_links.all_changes(before.dismissed_links, (key, _, _) => key.0 == tx.user_id)
+    kept_notices = tx.keeps_rule("nobody dismisses another's notice of a link", only_own_notices)
+    proved require kept_notices
   }
 }

@@ -195,3 +195,9 @@ test "nobody dismisses another's correction" {
   expect broken_by("ann", db => db.corrected.put(("bo", "bridge", 2), told))
     == "nobody dismisses another's correction"
 }
+
+test "nobody dismisses another's notice of a link" {
+  expect broken_by("ann", db => db.dismissed_links.put(("ann", "bridge", 1), now)) is none
+  expect broken_by("cora", coordinator, db => db.dismissed_links.put(("ann", "bridge", 1), now))
+    == "nobody dismisses another's notice of a link"
+}

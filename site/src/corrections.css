@@ -1,2 +1,2 @@
-.correction { display: flex; flex-wrap: wrap; align-items: center; gap: .5rem 1rem }
-.correction > div { flex: 1 1 18rem; display: grid; overflow-wrap: anywhere }
+.correction, .link-notice { display: flex; flex-wrap: wrap; align-items: center; gap: .5rem 1rem }
+:is(.correction, .link-notice) > div { flex: 1 1 18rem; display: grid; overflow-wrap: anywhere }

@@ -1,5 +1,7 @@
-// Tells a worker, on every screen, that something they've passed on has been taken back.
+// Tells a worker, on every screen, that something they've passed on has been taken back, or that
+// their sighting has been linked.
 import locale
+import ../../src/link_notices { LinkNotice }
 import ../../src/own_reports { OwnReport, Witness }
 import ../../src/trail { Mark }
 import ./last_known
@@ -60,4 +62,25 @@ view WithdrawalNotice(own: OwnReport, mark: Mark, witness: Witness) {
 
 fn what_was_passed_on(own: OwnReport) -> Text {
   "You passed on that {own.place_name} was {own.condition.label.lower_ascii()}."
+}
+
+pub view LinkAlert(notice: LinkNotice) {
+  deed = "{notice.coordinator} linked your report #{notice.number} to a report by {notice.source_author}"
+
+  <div class="alert warning link-notice" role="alert">
+    <div>
+      <strong>"Your sighting at {notice.place_name} no longer counts."</strong>
+      <span>{with_reason(deed, notice.reason)}</span>
+      <span>
+        "If you did see it yourself, post it again. "
+        <a href="/board/{notice.place_id}">"Go to {notice.place_name}"</a>
+      </span>
+    </div>
+    <button
+      aria-label="Dismiss the link of {notice.place_name} #{notice.number}"
+      on.click={await Server.link_notices.dismiss(notice.place_id, notice.line)}
+    >
+      "Dismiss"
+    </button>
+  </div>
 }

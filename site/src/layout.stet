@@ -6,8 +6,9 @@ import widgets/dialog
 import widgets/toasts
 import ../../src/account
 import ../../src/contact
+import ../../src/link_notices
 import ../../src/own_reports
-import ./corrections { CorrectionAlert }
+import ./corrections { CorrectionAlert, LinkAlert }
 import ./last_known { KeepInTouch, OutOfTouchAlert, Watch }
 import ./sign_in { SignInAgain }
 
@@ -28,6 +29,7 @@ pub view Shell(children: view()) in Layout {
   live name = await Server.account.my_name()
   live is_coordinator = await Server.account.is_coordinator()
   live owed = await Server.own_reports.corrections()
+  live links = await Server.link_notices.list()
   live server_time = await Server.contact.server_time()
 
   task live { await Server.follow_changes() }
@@ -60,6 +62,7 @@ pub view Shell(children: view()) in Layout {
     </header>
     <main class="flow">
       <OutOfTouchAlert/>
+      for notice in @links key (notice.place_id, notice.line) { <LinkAlert notice={notice}/> }
       for own in @owed key (own.place_id, own.number, own.mark?.number) {
         <CorrectionAlert own={own}/>
       }
