@@ -1,0 +1,1 @@
+// The limit on how much one person may post.

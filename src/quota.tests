@@ -1,0 +1,71 @@
+import tasks
+import test_tabs { css }
+import server/scenarios { TestClient, kill, start }
+import ./account { joined }
+import ./main { on_tuesday, play, wait_until }
+import ./own_reports
+import ./places { add_place }
+import ./reports { heard, retold, saw }
+import ./retractions { take_back }
+
+const limit_reached = "You've reached the limit of 1,000 reports in 24 hours."
+
+// Each place's first report has to be someone else's.
+fn post_many(worker: TestClient, place_ids: [Text], count: Int) {
+  for i in 0..count {
+    place_id = place_ids[i % place_ids.size]
+    _ = match i % 50 {
+      0 => retold(worker, place_id, 1)
+      1..=25 => saw(worker, place_id, :blocked)
+      else => heard(worker, place_id, :blocked)
+    }
+  }
+}
+
+// Tries each kind of report through the page, and checks that what was typed is still there.
+fn check_refused(worker: TestClient, place_id: Str, until: Str) {
+  for button in ["I saw it", "I heard about it", "They told me: #1"] {
+    tab = worker.open_tab("/board/{place_id}")
+    tab.click(button)
+    if button != "They told me: #1" { tab.click("Not passable") }
+    tab.type("Details (optional)", "The east span is down.")
+    tab.click("Post")
+    expect tab.texts(css(".form-error")) == ["{limit_reached} You can post again on {until}."]
+    expect tab.value("Details (optional)") == "The east span is down."
+    tab.click("Cancel")
+    tab.close()
+  }
+}
+
+test "nobody posts more than 1,000 reports in 24 hours, and nothing else is limited"
+    with scenarios, test_tabs {
+  set_time_limit(5m)
+  play(() => {
+    (di, bo) = (joined("Di"), joined("Bo"))
+    (bridge, others) = (add_place("Mill Bridge"), [add_place("Ash Ford"), add_place("Low Road")])
+    for place_id in others[..] + [copy bridge] { _ = saw(bo, place_id, :blocked) }
+    wait_until(on_tuesday("08:00"))
+    first = retold(di, bridge, saw(bo, bridge, :blocked))
+    first_at = di.send(Server.own_reports.list())[0].posted_at
+    wait_until(on_tuesday("10:00"))
+    post_many(di, others, 998)
+
+    refusals = tasks.map_index(2, _ => heard(di, bridge, :blocked) fails e and e.kind is :invalid)
+    expect refusals.sorted() == [false, true]
+    kill()
+    start([])
+    take_back(di, bridge, first)
+    take_back(bo, bridge, first - 1)
+    di.send(Server.own_reports.confirm_correction(bridge, first, first - 1))
+    _ = saw(bo, bridge, :blocked)
+    check_refused(di, bridge, "Mar 3, 2027, 8:00 AM")
+
+    wait_until(on_tuesday("07:59") + 24h)
+    expect heard(di, bridge, :blocked) fails e and e.message.starts_with(limit_reached)
+    wait_until(first_at + 24h)
+    _ = heard(di, bridge, :blocked)
+    check_refused(di, bridge, "Mar 3, 2027, 10:00 AM")
+    wait_until(on_tuesday("10:00") + 24h + 1s)
+    _ = heard(di, bridge, :blocked)
+  })
+}
