@@ -1,6 +1,7 @@
 // How reports may change. `State.rules` tests each of these, whichever mutation made the change.
 import server/saved_state { Tx }
 import ./descent
+import ./quota
 import ./roles
 import ./rows { Report }
 import ./state { State }
@@ -13,6 +14,15 @@ pub fn are_posted_honestly(before: State, after: State, tx: Tx) -> Bool {
     report.author_id == tx.user_id
       and report.posted_at == tx.now
       and after.places.get(key.0)?.is_archived == false
+  })
+}
+
+// Someone whom an earlier release let post more can still retract, and be linked.
+pub fn are_within_quota(before: State, after: State, tx: Tx) -> Bool {
+  after.reports.all_changes(before.reports, (_, old_report, new_report) => {
+    if old_report is not none { return true }
+    report = new_report else return true
+    quota.posted_after(after.reports, report.author_id, tx.now - 24h).size <= 1000
   })
 }
 

@@ -19,7 +19,7 @@ pub type State {
   pub places: store.Table<Text, Place> = store.Table(),  // by id
 
   // By place id and number. Each place numbers its reports from 1.
-  pub reports: store.Table<(Text, Int), Report, store.InMemory, ReportIndexes> = store.Table(),
+  pub reports: ReportTable = store.Table(),
 
   // By place id, and then in the order that they were made.
   pub link_changes: store.Table<(Text, Int), LinkChange> = store.Table(),
@@ -45,10 +45,15 @@ pub fn State.reports_at(self, place_id: Str) -> Reports {
   Map.of(@reports.all().under(place_id).to_list(), ((key, found)) => (key.1, found))
 }
 
-pub data ReportIndexes { author: store.Index<Text> }
+pub type ReportTable = store.Table<(Text, Int), Report, store.InMemory, ReportIndexes>
+
+pub data ReportIndexes { author: store.Index<Text>, posted: store.Index<(Text, Moment)> }
 
 pub ReportIndexes is store.Indexes<(Text, Int), Report> {
-  fn add_keys(edit self, _key: (Text, Int), report: Report) { @author.add(report.author_id) }
+  fn add_keys(edit self, _key: (Text, Int), report: Report) {
+    @author.add(report.author_id)
+    @posted.add((report.author_id, report.posted_at))
+  }
 }
 
 pub const database = saved_state.Database<State>.new()
@@ -94,6 +99,10 @@ pub State is saved_state.Stored {
     kept_honest =
       tx.keeps_rule("a report is posted now, by its author, about a listed place", is_honest)
     proved require kept_honest
+
+    is_within_quota = report_rules.are_within_quota(before, after, tx)
+    kept_quota = tx.keeps_rule("nobody posts over 1,000 reports in 24 hours", is_within_quota)
+    proved require kept_quota
 
     is_past = report_rules.are_seen_already(before, after, tx)
     kept_past = tx.keeps_rule("nothing is seen in the future", is_past)

@@ -85,6 +85,19 @@ test "a report is posted now, by its author, about a listed place" {
   expect broken_by_post("bo", Report { ..rumor, posted_at: now - 1s }) == rule
 }
 
+test "nobody posts over 1,000 reports in 24 hours" {
+  // Bo has posted one already, and taken it back.
+  expect broken_by("bo", db => add_rumors(edit db, 999)) is none
+  expect broken_by("bo", db => add_rumors(edit db, 1000))
+    == "nobody posts over 1,000 reports in 24 hours"
+}
+
+fn add_rumors(edit db: State, count: Int) {
+  for i in 0..count {
+    db.reports.insert(("bridge", 10 + i), report_by("bo", :heard))
+  }
+}
+
 test "nothing is seen in the future" {
   expect broken_by_post("bo", report_by("bo", :saw(now))) is none
   expect broken_by_post("bo", report_by("bo", :saw(now + 1s))) == "nothing is seen in the future"
