@@ -25,7 +25,7 @@ pub type Action =
   | unlink(number: Int)
   | tell(number: Int, cause: Int)  // "I've told them"
   | note(number: Int, cause: Int)  // "Got it"
-  | dismiss(line: Int)  // a link's notice
+  | dismiss(line: Int)             // a link's notice
   | set_hours(hours: Int)
   | set_archived(is_archived: Bool)
 
@@ -279,7 +279,8 @@ pub fn ModelPlace.corrections(self, reader: Person) -> List<OwnReport> {
   @reports_by(reader).filter_map(own => {
     OwnReport {
       ..own,
-      mark: try @retractions_behind(own.number).first_where(it => not @has_answered(own.number, it.number)),
+      mark: try @retractions_behind(own.number)
+        .first_where(it => not @has_answered(own.number, it.number)),
       witness: @witness(own.number),
     }
   })
@@ -300,5 +301,8 @@ fn ModelPlace.witness(self, number: Int) -> Witness? {
 }
 
 pub fn ModelPlace.link_notices(self, reader: Person) -> List<LinkNotice> {
-  @posts.filter(post => post.author == reader).filter_map(post => post.notice).sorted_by(it => it.line)
+  @posts
+    .filter(post => post.author == reader)
+    .filter_map(post => post.notice)
+    .sorted_by(it => it.line)
 }

@@ -28,7 +28,12 @@ view BoardScreen(edit only: Status? = none) at "/" in Shell {
       }
     </div>
   } else {
-    <div class="tiles" class.out-of-touch={last_known.is_out_of_touch} role="group" aria-label="Show one status">
+    <div
+      class="tiles"
+      class.out-of-touch={last_known.is_out_of_touch}
+      role="group"
+      aria-label="Show one status"
+    >
       for status in Status.all {
         <button
           class="plain tile trust-{status.name}"
@@ -97,7 +102,9 @@ view BoardCell(row: BoardRow, field: Str) {
         }
       </div>
     }
-    "summary.status" => <div class="standing"><StatusBadge status={summary.status}/><LastKnown/></div>
+    "summary.status" => <div class="standing">
+      <StatusBadge status={summary.status}/><LastKnown/>
+    </div>
     "evidence" => <Evidence summary={summary}/>
     else => {
       if summary.last_seen_at is some(at) {

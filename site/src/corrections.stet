@@ -65,7 +65,8 @@ fn what_was_passed_on(own: OwnReport) -> Text {
 }
 
 pub view LinkAlert(notice: LinkNotice) {
-  deed = "{notice.coordinator} linked your report #{notice.number} to a report by {notice.source_author}"
+  deed =
+    "{notice.coordinator} linked your report #{notice.number} to a report by {notice.source_author}"
 
   <div class="alert warning link-notice" role="alert">
     <div>

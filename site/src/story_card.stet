@@ -23,7 +23,10 @@ pub view StoryCard(shown: Trail, story: Story, on.intend: Intent) {
       if story.origin.basis is :saw(at) {
         <span class="seen">"seen " <RelativeTime at={at} is_past={true}/></span>
       }
-      <span class="badge standing" class.primary={story.standing is :current and not last_known.is_out_of_touch}>
+      <span
+        class="badge standing"
+        class.primary={story.standing is :current and not last_known.is_out_of_touch}
+      >
         {story.standing.label}
       </span>
     </header>
