@@ -1,11 +1,5 @@
 # Notes
 
-## Open questions about the spec
-Each has the answer that the app gives today.
-
-These can do harm as they stand, so they need the owner's answer before a release:
-- **How much may one person post?** There's no limit, and nothing is removed. A script that posted 70,000 long rumors in two minutes broke that place's screen for good, and the list of rumors until they aged. The alternatives are a quota, or a screen that shows a page of stories at a time.
-
 ## Rules that always hold
 Who may see and do what:
 - A visitor sees nothing but the forms for signing in.
@@ -23,6 +17,7 @@ Counting:
 
 Reports:
 - Nobody posts in someone else's name, and nobody reports seeing something in the future.
+- Nobody posts more than 1,000 reports in any 24 hours, over all kinds and places, retracted ones included, even by posting many at once or across a restart.
 - What was posted is never edited or removed, and nor is a place ever removed.
 - A report rests only on another about the same place that says the same thing, and never on itself, however indirectly.
 - Only the witness can retract a sighting. Not even an admin can, and it can't be undone.
@@ -40,6 +35,7 @@ Reports:
 - A screen that has had no answer from the server for two minutes, time asleep included, says so, with the date and time of the last one. That can't be dismissed. On the board and a place's screen, every status and condition is then grayed and labeled "Last known". It all clears when fresh answers arrive, and what's being typed is kept.
 - An open screen hears from the server every 15 seconds, or 30 if it's hidden, even if nobody posts. The two minutes count from then, and the time that's shown is by the device's clock.
 - A dialog closes only by its own buttons or Escape, and not by a tap beside it.
+- A report that's over the limit is refused, and what was typed stays. The refusal says when there will be room, in the device's time zone and rounded up to the minute. Reports from before there was a limit count too. Nothing but posting is limited.
 - Nobody retells their own report.
 - If the teller isn't on the board, a worker posts hearsay with no source. It has no witness, and a coordinator can link it to one later.
 - A place that nobody has seen is marked "No witness".

@@ -4,6 +4,8 @@ A flood relief board that traces relayed reports back to their witnesses, so tha
 
 Field workers post whether a place is passable, as something they saw or something they were told. The board counts independent witnesses, marks each place as confirmed, single-source, disputed or stale, and shows who told whom. Coordinators keep the list of places, chase rumors, and link reports that share a source. When a witness retracts, everyone who passed their report on is asked to correct it. NOTES.md has the rules.
 
+Each person can post at most 1,000 reports in any 24 hours, over all kinds and places, retracted ones included. Nothing but posting is limited.
+
 ## Starting it
 
     ADMIN_NAME=Cora ADMIN_EMAIL=cora@example.com ADMIN_PASSWORD=… stet run --watch

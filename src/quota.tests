@@ -1,12 +1,13 @@
 import tasks
 import test_tabs { css }
 import server/scenarios { TestClient, kill, start }
-import ./account { joined }
+import ./account { joined, signed_in }
 import ./main { on_tuesday, play, wait_until }
 import ./own_reports
 import ./places { add_place }
 import ./reports { heard, retold, saw }
 import ./retractions { take_back }
+import ./rows
 
 const limit_reached = "You've reached the limit of 1,000 reports in 24 hours."
 
@@ -68,4 +69,40 @@ test "nobody posts more than 1,000 reports in 24 hours, and nothing else is limi
     wait_until(on_tuesday("10:00") + 24h + 1s)
     _ = heard(di, bridge, :blocked)
   })
+}
+
+test "the time to come back is never too soon" with scenarios, test_tabs {
+  set_time_limit(5m)
+  play(() => {
+    (bridge, di) = (add_place("Mill Bridge"), joined("Di"))
+    _ = saw(joined("Bo"), bridge, :blocked)
+    ford = add_place("Ash Ford")
+    _ = saw(signed_in("admin"), ford, :blocked)
+    wait_until(on_tuesday("08:00") + 30s)
+    post_many(di, [ford], 1000)
+    check_refused(di, bridge, "Mar 3, 2027, 8:01 AM")
+  })
+}
+
+// Each burst has its author, the hours since the last, and a fifth of its number of reports. They
+// needn't keep to the limit, as an earlier release's didn't.
+test "a refusal names the first moment at which there's room" (bursts: List<(Bool, u8, u8)>) {
+  var db = state.State {}, now = Moment.epoch(), own_times = List<Moment>()
+  for (is_own, hours, fifth) in bursts[..min(bursts.size, 6)] {
+    now += 1h * (Int(hours) % 13)
+    for _ in 0..5 * Int(fifth) {
+      author_id = if is_own { "di" } else { "dino" }
+      report = rows.Report { author_id, posted_at: now, basis: :heard, condition: :blocked }
+      db.reports.insert(("bridge", db.reports.size() + 1), report)
+      if is_own { own_times.push(now) }
+    }
+  }
+
+  var free_at = now
+  while own_times.count(at => free_at - at < 24h) >= 1000 { free_at += 1h }
+  check_room(db.reports, "di", free_at)
+  if free_at == now { return }
+  for too_soon in [now, free_at - 1ms] {
+    expect check_room(db.reports, "di", too_soon) fails e and e.message.ends_with("{free_at}.")
+  }
 }

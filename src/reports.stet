@@ -5,6 +5,7 @@ import server/private_rows { Private }
 import ../share/terms { Condition }
 import ./access
 import ./descent { report_at }
+import ./quota
 import ./rows { Basis, Lead, Note, Report }
 import ./state { State }
 import ./tracing
@@ -110,9 +111,17 @@ fn post(
   condition: Condition,
   note: Note,
 ) -> Int {
+  quota.check_room(db.reports, tx.user_id, tx.now)
   number = db.reports.count_under(place_id) + 1
   report = Report { author_id: tx.user_id, posted_at: tx.now, basis, condition, note }
   db.reports.insert((place_id, number), report)
+  proof quota.one_more_at_most(
+    (old db).reports,
+    db.reports,
+    (place_id, number),
+    tx.user_id,
+    tx.now - 24h,
+  )
   number
 }
 

@@ -1,13 +1,14 @@
 #!/usr/bin/env python3
 """Runs the built server with no settings, and then through a large flood and a restart.
 
-One place has a chain of 1,000 retellings, and 150 others have 40 reports each."""
-import contextlib, json, os, re, subprocess, time, urllib.request, uuid
+One place has a chain of 1,000 retellings, and 150 others have about 40 reports each. Six people post
+those, which takes each of them to the day's limit."""
+import contextlib, json, os, re, subprocess, time, urllib.error, urllib.request, uuid
 from concurrent.futures import ThreadPoolExecutor
 
 URL = os.environ["URL"]
 PASSWORD = "a-long-test-password"
-CHAIN, PLACES, REPORTS_EACH = 1000, 150, 40
+CHAIN, PLACES, REPORTS_EACH, LIMIT = 1000, 150, 40, 1000
 
 
 def eventually(attempt):
@@ -51,14 +52,30 @@ class Client:
         return self.call("reports/post_sighting", place_id=place, condition="blocked", seen_at=now, note="")
 
 
-def sign_in_team():
-    admin, bo = Client(), Client()
-    admin.call("account/sign_in", email="admin@example.com", password=PASSWORD)
-    admin.call("people/invite", name="Bo", email="bo@example.com", role="worker")
-    code = eventually(lambda: re.search(r"/reset#([\w.-]+)", open("server.log").read()))[1]
-    bo.call("reset/set_password", code=code, password=PASSWORD)
-    bo.call("account/sign_in", email="bo@example.com", password=PASSWORD)
-    return admin, bo
+def signed_in(name):
+    client = Client()
+    client.call("account/sign_in", email=f"{name}@example.com", password=PASSWORD)
+    return client
+
+
+def mailed_codes():
+    return re.findall(r"/reset#([\w.-]+)", open("server.log").read())
+
+
+def invited(admin, name):
+    earlier = len(mailed_codes())
+    admin.call("people/invite", name=name, email=f"{name}@example.com", role="worker")
+    Client().call("reset/set_password", code=eventually(lambda: mailed_codes()[earlier:])[0], password=PASSWORD)
+    return signed_in(name)
+
+
+def is_accepted(client, place):
+    try:
+        client.saw(place)
+        return True
+    except urllib.error.HTTPError as refusal:
+        assert "You can post again" in json.load(refusal)["message"]
+        return False
 
 
 def add_place(admin, name):
@@ -69,17 +86,21 @@ with server():
     assert b"Who Saw It Firsthand" in urllib.request.urlopen(f"{URL}/forgot-password").read()
 
 with server(ADMIN_EMAIL="admin@example.com", ADMIN_PASSWORD=PASSWORD, SMTP="log"):
-    team = admin, bo = sign_in_team()
+    admin = signed_in("admin")
+    team = admin, bo = admin, invited(admin, "bo")
+    scouts = [invited(admin, f"scout{n}") for n in range(PLACES * REPORTS_EACH // LIMIT)]
     roads = [add_place(admin, f"Road {n}") for n in range(PLACES)]
-    with ThreadPoolExecutor(4) as pool:
-        list(pool.map(lambda road: [team[n % 2].saw(road) for n in range(REPORTS_EACH)], roads))
+    with ThreadPoolExecutor(8) as pool:
+        for scout in scouts:
+            tries = (roads[n % PLACES] for n in range(LIMIT + 20))
+            assert sum(pool.map(lambda road: is_accepted(scout, road), tries)) == LIMIT
 
     bridge = add_place(admin, "Mill Bridge")
     admin.saw(bridge)
     for source in range(1, CHAIN + 1):
         team[source % 2].call("reports/retell", place_id=bridge, source=source, note="")
 
-    statuses = [row["summary"]["status"] for row in bo.timed("board/list")]
+    statuses = [row["summary"]["status"] for row in bo.timed("board/dated")["rows"]]
     assert statuses == ["confirmed"] * PLACES + ["single_source"]
     assert len(admin.timed("links/possible_sources", place_id=bridge, number=bo.saw(bridge))) == CHAIN + 1
     admin.timed("retractions/retract", place_id=bridge, number=1, reason="")
@@ -88,3 +109,4 @@ with server():
     _, retracted = bo.timed("trail/of_place", place_id=bridge)["stories"]
     assert [relay["mark"]["number"] for relay in retracted["relays"]] == [1] * CHAIN
     assert len(bo.timed("own_reports/corrections")) == CHAIN // 2
+    assert not is_accepted(scouts[0], bridge)

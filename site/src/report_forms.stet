@@ -1,8 +1,10 @@
 // The forms for posting what you saw, and what you were told.
+import calls { CallError }
 import form_state
 import locale
 import widgets/dialog { AlertDialog }
 import widgets/toasts
+import ../../share/over_quota
 import ../../share/terms { Condition }
 import ../../src/places { ListedPlace }
 import ../../src/reports
@@ -27,6 +29,7 @@ pub view SightingDialog(place: ListedPlace, on.close) {
   fn post(condition: Condition, seen_at: Moment, note: Note) {
     meant = if field_text(seen_at) == field_text(@suggested) { @suggested } else { seen_at }
     number = await Server.reports.post_sighting(place.id, condition, meant, note)
+      catch refusal { fail in_local_time(refusal) }
     toasts.show("Your sighting is posted as #{number}.", kind: :success)
     await on.close()
   }
@@ -83,6 +86,7 @@ pub view HeardDialog(place: ListedPlace, tellers: List<Entry>, source: Int?, on.
     } else {
       said = condition else panic("the form requires it")
       number = await Server.reports.post_hearsay(place.id, said, note, lead else "")
+        catch refusal { fail in_local_time(refusal) }
       toasts.show("That's posted as #{number}, for a coordinator to trace.", kind: :success)
     }
 
@@ -132,6 +136,7 @@ pub view HeardDialog(place: ListedPlace, tellers: List<Entry>, source: Int?, on.
 
 fn retell(place_id: Text, source: Int, note: Note) {
   posted = await Server.reports.retell(place_id, source, note)
+    catch refusal { fail in_local_time(refusal) }
   if posted.rests_on_retraction and not posted.has_witness {
     toasts.show(
       "What you were told has been taken back. Don't pass it on.",
@@ -141,6 +146,12 @@ fn retell(place_id: Text, source: Int, note: Note) {
   } else {
     toasts.show("Your retelling is posted as #{posted.number}.", kind: :success)
   }
+}
+
+// This rounds up, so that nobody comes back too soon.
+fn in_local_time(refusal: CallError) -> CallError {
+  room_at = over_quota.room_at(refusal) else return refusal
+  over_quota.refusal(room_at, locale.date_time(room_at.round_down(1s).round_up(1m)))
 }
 
 // Neither is chosen at first, so that nobody posts one by accident.
