@@ -1,4 +1,4 @@
-import test_tabs { open_tab }
+import test_tabs { css, open_tab }
 import server/scenarios { TestClient, anonymous, checkpoint, wait }
 import ./account { mailed_code, signed_in }
 import ./main { play }
@@ -68,4 +68,37 @@ test "an admin can disable another, even the first, but not themselves" with sce
     expect first.send(Server.people.list()) fails e and e.kind is :signed_out
     expect ann.send(Server.people.set_disabled(ann_id, true)) fails e and e.kind is :forbidden
   })
+}
+
+test "nobody is invited under a name that someone else has" with scenarios, test_tabs {
+  play(() => {
+    (admin, since) = (signed_in("admin"), checkpoint())
+    admin.send(Server.people.invite("Ann Lee", "ann@example.com", :worker))
+    anonymous().send(Server.reset.set_password(mailed_code("ann", since), "a-password"))
+    if each(false, true) {
+      admin.send(Server.people.set_disabled(id_of(admin, "ann"), true))
+    }
+
+    office = admin.open_tab("/people")
+    for name in ["ann  lee", "AnnLee"] {
+      invite_by_form(office, name, "other@example.com")
+      expect office.texts(css(".field:has([name=name]) .field-error"))
+        == ["Someone already has that name. Add something that tells them apart."]
+    }
+
+    expect admin.send(Server.people.list()).size == 2
+    expect since.outgoing_calls("MAIL other@example.com").is_empty()
+    for _ in 0..2 {
+      invite_by_form(office, "Ann Lee (boats)", "boats@example.com")
+      expect office.count(css(".field-error, .form-error")) == 0
+      expect office.value("Their name") == "" and admin.send(Server.people.list()).size == 3
+    }
+  })
+}
+
+fn invite_by_form(office: test_tabs.BrowserTab, name: Str, email: Str) {
+  office.type("Their name", name)
+  office.type("Their email", email)
+  office.click("Invite")
+  wait(3s)
 }
