@@ -1,3 +1,4 @@
+import tasks
 import test_tabs { css, open_tab }
 import server/scenarios { TestClient, anonymous, checkpoint, wait }
 import ./account { mailed_code, signed_in }
@@ -101,4 +102,58 @@ fn invite_by_form(office: test_tabs.BrowserTab, name: Str, email: Str) {
   office.type("Their email", email)
   office.click("Invite")
   wait(3s)
+}
+
+table Spelling | text: Str          | person: Int {
+  plain        | "Ann Lee"          | 1
+  run_together | "annlee"           | 1
+  pasted       | "Ann\u{200E}  LEE" | 1
+  boats        | "Ann Lee (boats)"  | 2
+  first_admin  | "ADMIN"            | 3
+}
+
+type Address = ann | amy | ava
+
+// Each step invites an address under a name, or with none cancels its invitation.
+test "an invitation is refused just when another address has its name" (
+  steps: List<(Address, Spelling?)>,
+) with scenarios {
+  play(() => {
+    admin = signed_in("admin")
+    var holders = Map<Address, Int>()
+    for (address, spelling) in steps[..min(steps.size, 10)] {
+      name = spelling else {
+        if holders.swap_remove(address) is not none {
+          admin.send(Server.people.withdraw(id_of(admin, address.name)))
+        }
+
+        continue
+      }
+
+      inviting = Server.people.invite(name.text, "{address.name}@example.com", :worker)
+      if name is :first_admin
+          or holders.any((other, it) => other != address and it == name.person) {
+        expect admin.send(inviting) fails e and e.field == "name"
+      } else {
+        admin.send(inviting)
+        holders[address] = name.person
+      }
+
+      expect admin.send(Server.people.list()).size == 1 + holders.size
+    }
+  })
+}
+
+test "of two people who are invited under one name at once, one gets it" with scenarios {
+  play(() => {
+    team = [signed_in("admin"), invited("cora", :coordinator).0]
+    simulate(only: [], () => {
+      refusals = tasks.map_index(2, i => {
+        team[i].send(Server.people.invite("Ann", "ann{i}@example.com", :worker)) fails e
+          and e.field == "name"
+      })
+
+      expect refusals.sorted() == [false, true]
+    })
+  })
 }
