@@ -27,6 +27,7 @@ Reports:
 
 ## Other rules
 - Only people who are invited may join, since one person with two accounts would be two witnesses. The app can't tell if a coordinator invites the same person twice.
+- An invitation is refused if someone else has its name, compared as places' names are, even if they're disabled or have only been invited. Namesakes that an earlier release let in stay, and can be sent their invitation again. ADMIN_NAME isn't checked.
 - A place that has reports can be renamed to any name that's free. Its reports follow it, and the change isn't recorded.
 - No two places have the same name, whatever its case, spacing and invisible marks, even if one is archived. A pair that an earlier release let in stays until one is renamed.
 - An archived place leaves the board and takes no new reports. Its reports can still be read, retracted and linked.

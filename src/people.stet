@@ -4,6 +4,7 @@
 //
 // Nothing here sets a password or an address, since whoever can do that can sign in as anyone, and
 // read what's private to them. People choose their own passwords, by a link that's mailed to them.
+import calls
 import settings
 import server/backend { After, Staff, Tx }
 import server/config
@@ -12,6 +13,7 @@ import server/password_reset
 import ./account
 import ./account { UserName }
 import ./account_mail
+import ./naming { name_key }
 import ./roles
 import ../share/terms { Role }
 import ./state { database, State }
@@ -69,7 +71,20 @@ Invitation is backend.Change {
     if @role is not :worker { roles.check_at_least(staff.role, :admin) }
     member = password_reset.invite(edit tx, @email, members.as_staff(staff), database)
     members.set_role(edit tx, member.id, roles.rank(@role), members.as_staff(staff), database)
+    check_name_is_free(db, member.id, @name)
     db.names.put(member.id, @name)
+  }
+}
+
+// Who told whom shows only names. A namesake whom an earlier release let in can keep theirs.
+fn check_name_is_free(db: State, id: Str, name: Str) {
+  wanted = name_key(name)
+  if db.names.get(id) is some(own) and name_key(own) == wanted { return }
+  if db.names.all().values().any(other => name_key(other) == wanted) {
+    fail calls.invalid(
+      "Someone already has that name. Add something that tells them apart.",
+      field: "name",
+    )
   }
 }
 

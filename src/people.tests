@@ -157,3 +157,10 @@ test "of two people who are invited under one name at once, one gets it" with sc
     })
   })
 }
+
+test "a namesake from an earlier release can be sent their invitation again" {
+  var db = State {}
+  for id in ["first", "second"] { db.names.put(id, "Ann Lee") }
+  check_name_is_free(db, "second", "Ann Lee")
+  expect check_name_is_free(db, "third", "Ann Lee") fails e and e.field == "name"
+}

@@ -1,9 +1,9 @@
 // The list of places, which coordinators keep.
 import calls { Edit, Seen }
 import fields
-import unicode
 import server/backend { Tx, User }
 import ./access
+import ./naming { name_key }
 import ./rows { Place, PlaceDetails }
 import ./state { State }
 
@@ -64,10 +64,4 @@ fn check_name_is_free(db: State, user: User, id: Str, name: Str) {
       fail calls.invalid("There's already a place with that name.", field: "name")
     }
   }
-}
-
-fn name_key(name: Str) -> Text {
-  unicode.name_key(
-    unicode.split_where(name, c => c.is_space() or unicode.is_default_ignorable(c)).join("")
-  )
 }
