@@ -2,7 +2,7 @@
 
 A flood relief board that traces relayed reports back to their witnesses, so that repetition never passes for confirmation.
 
-Field workers post whether a place is passable, as something they saw or something they were told. The board counts independent witnesses, marks each place as confirmed, single-source, disputed or stale, and shows who told whom. Coordinators keep the list of places, chase rumors, and link reports that share a source. When a witness retracts, everyone who passed their report on is asked to correct it. NOTES.md has the rules.
+Field workers post whether a place is passable, as something they saw or something they were told. The board counts independent witnesses, marks each place as confirmed, single-source, disputed or stale, and shows who told whom. Coordinators keep the list of places, chase rumors, and link reports that share a source. When a witness retracts, everyone who passed their report on is asked to correct it, and a witness whose sighting is linked is told who did that. A screen that loses its signal says so, and grays what it last knew. NOTES.md has the rules.
 
 Each person can post at most 1,000 reports in any 24 hours, over all kinds and places, retracted ones included. Nothing but posting is limited.
 
@@ -21,12 +21,13 @@ The proofs are about calls that don't panic, and take Stet's store at its word.
 **Of every change that the server can make.** Each of these is also checked as a change is saved.
 - Only a report's author can retract it, and a retraction is never undone.
 - A report is posted in its author's own name, about a listed place, and isn't seen in the future. What was posted is never edited or removed.
+- No report is saved that would give its author more than 1,000 in the last 24 hours.
 - A report only comes to rest on one that's about the same place and says the same. A retelling is of someone else's report, and is never linked.
 - No report rests on itself. Starting from an empty board, every report always leads back to the one that began its story.
 - A link never puts a report, or any that rests on it, under a sighting that was made after it was posted.
 - Only coordinators and admins change places, links and other people's names.
 - Each link and unlink is recorded under its maker's name, with its time. The record gains no other lines, and none is changed or removed.
-- A lead is saved under its writer and never changes, and nobody says "I've told them" for someone else.
+- A lead is saved under its writer and never changes, and nobody answers or dismisses a notice for someone else.
 
 These don't say that a fair request is accepted, and rows that another build saved aren't checked again.
 
@@ -36,6 +37,7 @@ These don't say that a fair request is accepted, and rows that another build sav
 - A retraction, a link or an unlink takes effect. An author's first retraction of their report is never refused.
 - A link never raises a place's total of current witnesses, and never makes its "Last seen" newer.
 - A coordinator's link is never refused if the report has no source yet, the two say the same, and it breaks neither rule above about circles and times.
+- "Got it" never changes which retractions anyone is recorded as having passed on. Dismissing a link's notice saves only that dismissal, and answers no correction.
 
 **Of what the server replies** for the board and for a place's screen, whatever reports are saved:
 - The board has every place that isn't archived, and any place's screen is given to anyone who's signed in.
@@ -47,19 +49,21 @@ These don't say that a fair request is accepted, and rows that another build sav
 
 These stop at the reply. Sending it and drawing it are only tested.
 
+**Of notices about something that was taken back.** A notice that the server sends names a witness exactly when its story begins with a sighting that isn't retracted, and then has that sighting's author and time. Which notices it sends is only tested, including that the witness's retraction is still asked about after "Got it".
+
 **Of tracing.** Every walk ends, even on rows that have a circle, where it may fail that request. The marks that it works out name the nearest retraction.
 
-**Of leads.** Only one function can read a private lead, and it gives it only to its writer, coordinators and admins. For any other worker, the replies and refusals for the board, a place's screen, their own reports, their corrections and the list of rumors are the same with a lead as without it. That says nothing of timing, and the other calls are only tested.
+**Of leads.** Only one function can read a private lead, and it gives it only to its writer, coordinators and admins. For any other worker, the replies and refusals for the board, a place's screen, their own reports, their corrections, their notices of links and the list of rumors are the same with a lead as without it. That says nothing of timing, and the other calls are only tested.
 
 ## What's only tested
 
-Everything else. That includes which other requests are accepted, who is asked to pass on a correction, what "My reports" and the list of rumors hold, the order of stories, that no place, story or report is listed twice, the names and indents on a place's screen, that places' names differ, accounts and roles, that visitors see nothing, and all of the page.
+Everything else. That includes which other requests are accepted, who is asked to pass on a correction or is told of a link, when someone over the limit can post again, what "My reports" and the list of rumors hold, the order of stories, that no place, story or report is listed twice, the names and indents on a place's screen, that places' and people's names differ, accounts and roles, that visitors see nothing, and all of the page, including its warning that it's out of touch.
 
-src/histories.tests draws histories in which four people post, link, unlink, retract and pass on corrections, while hours pass, places change and the server restarts. After each step, it compares what each of them is sent with a plain version of the app, in src/model.tests. Other tests cover people acting at once, screens that are out of date, lost replies and crashes. test/large_flood.py runs the built server with 7,000 reports.
+src/histories.tests draws histories in which four people post, link, unlink, retract and answer their notices, while hours pass, places change and the server restarts. After each step, it compares what each of them is sent with a plain version of the app, in src/model.tests. Other tests cover people acting at once, screens that are out of date or have no signal, lost replies and crashes. test/large_flood.py runs the built server with 7,000 reports, and has people race for the last ones that the limit allows.
 
 ## Reading the code
 
-Start with src/rows.stet, which is what's saved. src/verdict.stet counts witnesses, and src/tracing.stet follows who told whom. src/state.stet and src/report_rules.stet hold the rules, and src/access.stet says who may do what. The page is in site/, and share/ has the terms that both sides use.
+Start with src/rows.stet, which is what's saved. src/verdict.stet counts witnesses, and src/tracing.stet follows who told whom. src/state.stet and src/report_rules.stet hold the rules, and src/access.stet says who may do what. The page is in site/, where last_known.stet watches for a lost signal, and share/ has the terms that both sides use.
 
 The claims are written in the terms of src/evidence.stet and src/descent.stet, and their lemmas are in src/proofs/. src/privacy.stet has the proofs about leads. None of those runs.
 
@@ -73,6 +77,6 @@ Stet's pages are experimental, and `stet doc KNOWN.pages` lists their known bugs
 For a hosting service, run `stet release --verify --target x86_64-linux-gnu` and then `stet deploy docker`, which adds a Dockerfile and out/backup. Ship everything in out/, and give it these settings. `stet doc DEPLOY BACKUPS` has the rest.
 - HOST=0.0.0.0 serves other machines, and PORT is 8080 by default. HOSTS lists the names that people call it by, separated by commas, such as notes.example.com or a router's nas.lan or nas.fritz.box. The server refuses any other, apart from an address or a local name such as localhost.
 - STET_BEHIND_PROXY=https says that a proxy in front of it handles TLS. With no proxy, as on a local network, set it to `none`. Passwords and cookies then travel unencrypted.
-- DATA is the folder that it saves in, which has to be on a disk that lasts. After the first start, set DATA_THERE=1, so that it won't start empty if that disk is missing. Back it up with `out/backup --from FOLDER --to NEW_FOLDER`, and never with cp. Do that before upgrading from the first release, which can't read corrections as they're saved now. It didn't save which retraction a worker had passed on, so they're asked once more.
+- DATA is the folder that it saves in, which has to be on a disk that lasts. After the first start, set DATA_THERE=1, so that it won't start empty if that disk is missing. Back it up with `out/backup --from FOLDER --to NEW_FOLDER`, and never with cp. Do that before upgrading from the first release, which can't read corrections as they're saved now. It didn't save which retraction a worker had passed on, so they're asked once more. Once anyone has pressed "Got it" or dismissed a link's notice, a release from before those won't start on the data either.
 - ADMIN_EMAIL and ADMIN_PASSWORD add an admin, whose reports go under ADMIN_NAME. Use an address that's yours, since its mail can reset the password. If no admin can sign in, a new address adds another.
 - SMTP is the mail relay's HOST:PORT, and SMTP_LOGIN is user:password@HOST if it needs a login. MAIL_FROM is the sender's address, and SITE_URL is where a mail's links lead.
