@@ -37,7 +37,7 @@ These don't say that a fair request is accepted, and rows that another build sav
 - A retraction, a link or an unlink takes effect. An author's first retraction of their report is never refused.
 - A link never raises a place's total of current witnesses, and never makes its "Last seen" newer.
 - A coordinator's link is never refused if the report has no source yet, the two say the same, and it breaks neither rule above about circles and times.
-- "Got it" never changes which retractions anyone is recorded as having passed on. Dismissing a link's notice saves only that dismissal, and answers no correction.
+- "Got it" never changes which retractions anyone is recorded as having passed on. Dismissing a link's notice dismisses no other, and answers no correction.
 
 **Of what the server replies** for the board and for a place's screen, whatever reports are saved:
 - The board has every place that isn't archived, and any place's screen is given to anyone who's signed in.

@@ -42,6 +42,17 @@ pub fn board_hides_lead(edit db: State, user: User, now: Now, key: (Text, Int)) 
   is_hidden(edit db, user, key, it => board.list(user, it, now))
 }
 
+pub fn dated_board_hides_lead(
+  edit db: State,
+  user: User,
+  now: Now,
+  key: (Text, Int),
+) -> ProofOnly<Bool> fails nothing {
+  claim result
+
+  is_hidden(edit db, user, key, it => board.dated(user, it, now))
+}
+
 pub fn trail_hides_lead(
   edit db: State,
   user: User,

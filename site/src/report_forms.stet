@@ -28,8 +28,10 @@ pub view SightingDialog(place: ListedPlace, on.close) {
   // it still shows what was suggested, that's what is sent.
   fn post(condition: Condition, seen_at: Moment, note: Note) {
     meant = if field_text(seen_at) == field_text(@suggested) { @suggested } else { seen_at }
-    number = await Server.reports.post_sighting(place.id, condition, meant, note)
-      catch refusal { fail in_local_time(refusal) }
+    number = await Server.reports.post_sighting(place.id, condition, meant, note) catch refusal {
+      fail in_local_time(refusal)
+    }
+
     toasts.show("Your sighting is posted as #{number}.", kind: :success)
     await on.close()
   }
@@ -85,8 +87,10 @@ pub view HeardDialog(place: ListedPlace, tellers: List<Entry>, source: Int?, on.
       await retell(place.id, number, note)
     } else {
       said = condition else panic("the form requires it")
-      number = await Server.reports.post_hearsay(place.id, said, note, lead else "")
-        catch refusal { fail in_local_time(refusal) }
+      number = await Server.reports.post_hearsay(place.id, said, note, lead else "") catch refusal {
+        fail in_local_time(refusal)
+      }
+
       toasts.show("That's posted as #{number}, for a coordinator to trace.", kind: :success)
     }
 
@@ -135,8 +139,10 @@ pub view HeardDialog(place: ListedPlace, tellers: List<Entry>, source: Int?, on.
 }
 
 fn retell(place_id: Text, source: Int, note: Note) {
-  posted = await Server.reports.retell(place_id, source, note)
-    catch refusal { fail in_local_time(refusal) }
+  posted = await Server.reports.retell(place_id, source, note) catch refusal {
+    fail in_local_time(refusal)
+  }
+
   if posted.rests_on_retraction and not posted.has_witness {
     toasts.show(
       "What you were told has been taken back. Don't pass it on.",
