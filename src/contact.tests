@@ -21,16 +21,18 @@ test "a board with no signal says since when, and that it only has what was last
     wait_until(on_tuesday("09:10") + 5s)
     cut_off.set_network(:offline)
 
-    for later in [on_tuesday("09:12") + 5s, on_tuesday("17:10")] {
-      wait_until(later)
+    // A wait of over ten minutes jumps the server's clock, and all of the polls that an open tab
+    // would have made meanwhile then reach it at once. So these hours pass in short waits.
+    wait(2m)
+    while Clock.now() < on_tuesday("17:11") {
       expect warnings(cut_off) == ["Out of touch with the server since Mar 2, 2027, 9:10 AM."]
       expect cut_off.count(css(".lost-contact button")) == 0
       expect cut_off.texts(css(".out-of-touch td :is(.condition, .trust, .last-known)"))
         == ["Passable", "Last known", "Confirmed", "Last known"]
       expect warnings(connected).is_empty() and not connected.is_visible("Last known")
+      wait(min(2m, on_tuesday("17:11") - Clock.now()))
     }
 
-    wait_until(on_tuesday("17:11"))
     cut_off.set_network(:ok)
     expect becomes_true(10s, () => warnings(cut_off).is_empty())
     expect cut_off.texts(css("td .trust")) == ["Stale"] and not cut_off.is_visible("Last known")
@@ -71,7 +73,9 @@ fn check_warning(tab: BrowserTab, screen: Screen, is_due: Bool) {
 }
 
 test "any screen has the warning after two minutes of any trouble, and not in good times" (
-  outages: [(Trouble, u8); 7],
+  screen: Screen,
+  trouble: Trouble,
+  seconds: u8,
 ) {
   set_time_limit(5m)
   play(() => {
@@ -81,21 +85,19 @@ test "any screen has the warning after two minutes of any trouble, and not in go
       heard(admin, bridge, :blocked),
     )
     tab = admin.open_tab("/")
-    for screen in Screen.all {
-      tab.click(screen.link)
-      (trouble, seconds) = outages[Int(screen)]
-      wait(1s * Int(seconds))
-      check_warning(tab, screen, false)
-      begin(trouble, tab)
-      wait(100s)
-      check_warning(tab, screen, false)
-      wait(20s)
-      check_warning(tab, screen, true)
-      wait(1s * Int(seconds))
-      check_warning(tab, screen, true)
-      end(trouble, tab)
-      expect becomes_true(15s, () => warnings(tab).is_empty())
-    }
+    tab.click(screen.link)
+    wait(1s * Int(seconds))
+    check_warning(tab, screen, false)
+    begin(trouble, tab)
+    wait(100s)
+    check_warning(tab, screen, false)
+    wait(20s)
+    check_warning(tab, screen, true)
+    wait(1s * Int(seconds))
+    check_warning(tab, screen, true)
+    end(trouble, tab)
+    expect becomes_true(15s, () => warnings(tab).is_empty())
+    check_warning(tab, screen, false)
   })
 }
 
