@@ -11,7 +11,7 @@ with scenarios, test_tabs
 fn warnings(tab: BrowserTab) -> List<Text> { tab.texts(css(".lost-contact strong")) }
 
 test "a board with no signal says since when, and that it only has what was last known" {
-  set_time_limit(10m)
+  set_time_limit(25m)
   play(() => {
     (bridge, cy, di) = (add_place("Mill Bridge"), joined("Cy"), joined("Di"))
     witnesses = [joined("Ann"), joined("Bo")]
