@@ -11,9 +11,10 @@ Who may see and do what:
 Counting:
 - A witness counts once, however many people relay their report and however often they post.
 - Only a sighting makes a witness, and only while it's neither retracted nor linked to another report.
-- A place is confirmed only if two different people have recently seen the same thing there, and no current witness disagrees.
+- A place is confirmed only if two different people who aren't overtaken have recently seen the same thing there, and no current witness disagrees.
+- No sighting is overtaken on one person's word, however often they post or are repeated.
 - Relaying a sighting never makes it newer. Its age goes by when it was seen.
-- Linking a report never raises the number of witnesses, and never makes a place's "Last seen" newer.
+- Linking a report never raises the sum of current and overtaken witnesses, and never makes a place's "Last seen" newer.
 
 Reports:
 - Nobody posts in someone else's name, and nobody reports seeing something in the future.
@@ -23,6 +24,8 @@ Reports:
 - Only the witness can retract a sighting. Not even an admin can, and it can't be undone.
 - A retraction marks every report that rests on the sighting, including one that's posted or linked at the same moment or later.
 - No notice says that a witness stands by a sighting that they've retracted, and "Got it" never dismisses their retraction.
+- Nobody is told that a place has reopened unless it's Confirmed passable.
+- Answering the notice of a change never answers a correction.
 - Every link and unlink is recorded under its coordinator's name, and that record never changes. It has no other lines.
 
 ## Other rules
@@ -33,7 +36,7 @@ Reports:
 - An archived place leaves the board and takes no new reports. Its reports can still be read, retracted and linked.
 - A sighting that's dated up to 5 minutes ahead, as by a fast clock, is saved as seen now. One that's further ahead, or over 30 days old, is refused.
 - When the clocks go back, a time that's typed by hand and that they showed twice is taken as the earlier.
-- A screen that has had no answer from the server for two minutes, time asleep included, says so, with the date and time of the last one. That can't be dismissed. On the board and a place's screen, every status and condition is then grayed and labeled "Last known". It all clears when fresh answers arrive, and what's being typed is kept.
+- A screen that has had no answer from the server for two minutes, time asleep included, says so, with the date and time of the last one. That can't be dismissed. On the board and a place's screen, every status and condition is then grayed and labeled "Last known". So are the lines about what was seen last or before and who's overtaken, and on any screen the notice of a change. It all clears when fresh answers arrive, and what's being typed is kept.
 - An open screen hears from the server every 15 seconds, or 30 if it's hidden, even if nobody posts. The two minutes count from then, and the time that's shown is by the device's clock.
 - A dialog closes only by its own buttons or Escape, and not by a tap beside it.
 - A report that's over the limit is refused, and what was typed stays. The refusal says when there will be room, in the device's time zone and rounded up to the minute. Reports from before there was a limit count too. Nothing but posting is limited.
@@ -41,11 +44,16 @@ Reports:
 - If the teller isn't on the board, a worker posts hearsay with no source. It has no witness, and a coordinator can link it to one later.
 - A place that nobody has seen is marked "No witness".
 - Coordinators choose how long a sighting counts at each place, from 1 to 48 hours. It starts at 6.
-- A place is disputed for as long as current witnesses disagree. Neither a newer sighting nor a majority settles that, and its screen says what the latest one saw.
+- A place is disputed for as long as current witnesses disagree, whichever side has more. The board and its screen say what was last seen.
+- "Seen", here and below, means in a sighting that's neither retracted nor linked, by its own time, whenever it was posted.
+- A "Passable" is overtaken once two different people have seen the place not passable after it. A "Not passable" is overtaken once two have each seen it passable at least an hour after it. Their sightings go on overtaking it after they look again.
+- A witness whose word is overtaken isn't current, so she neither confirms nor disputes, and her earlier sightings don't come back. She's counted apart until she goes stale, and a link or a retraction may make her current again.
+- Her story is labeled "Overtaken", comes after those that count, and is dimmed in the chart. It names the last two people to have seen the opposite. It isn't marked as retracted, and can be retold.
+- A Confirmed or Single-source place says when the opposite was last seen, if that's within its hours and before "Last seen". The time has its date unless that's today.
 - A witness's word is the sighting that they saw last, or in a tie posted last. If that's retracted or linked, their one before counts again, even if it said the opposite. So a link can turn "Disputed" into "Confirmed".
 - A stale sighting neither confirms nor disputes a current one.
 - If two witnesses saw different things at the same time, "Not passable" is shown as the latest.
-- Untraced hearsay is called a rumor, and is flagged for as long as a sighting at its place would count.
+- Untraced hearsay is called a rumor, and is flagged for as long as a sighting at its place would count. The flag says how many claim each condition, the warning first.
 - Someone who posted a retelling or hearsay can withdraw it. That marks the reports that rest on it, and never changes the count of witnesses.
 - A sighting or hearsay can be linked to one source, and takes its retellings with it. A retelling keeps the source that its author named.
 - On grounds of time, a link is refused only if its source, or a report that the source rests on, was seen after the linked report, or one resting on it, was posted. The time that the linked report gives doesn't matter.
@@ -57,5 +65,9 @@ Reports:
 - But while the story begins with a sighting that isn't retracted, they're asked for no correction. The notice says whose report was withdrawn, names the witness and when they saw it, says that they haven't taken it back, and has the button "Got it". A screen that's out of touch says only that they hadn't.
 - "Got it" doesn't count as having told anyone. If a link or an unlink leaves the story beginning with hearsay, or with the report that was taken back, the worker is asked to correct it.
 - A worker is shown a report's retractions one at a time, nearest first, and either button covers only the one that's shown. They're asked again after another in the same chain, even if they've withdrawn their own report.
+- A report is out of date if its story begins with a sighting that isn't retracted, and either it says "Passable" and the place was last seen not passable, or it says "Not passable" and the place is Confirmed passable.
+- Its author then gets a notice of the change on every screen, even if they're the witness or the place is stale or archived. That's while they posted it less than 24 hours ago, haven't taken it back, and haven't seen the opposite at or after that sighting's time.
+- A person has one such notice for each place. It gives what they reported, who last saw what and when, and the status now. Of several who saw it then, it names the one who posted last. It asks them to tell the people they told, and never suggests that anyone was wrong.
+- Its "I've told them" covers just the reports that it was shown for, and no other kind of notice. That's for good, even if the notice has gone by the time that the press arrives, or the water changes again.
 - Changing a place's hours applies at once to the sightings that it already has.
 - A disabled person's reports stay, and count until they go stale.
