@@ -12,7 +12,7 @@ pub table status_icon(status: Status) -> Drawing {
 }
 
 pub table kind_icon(kind: PlaceKind) -> Drawing {
-  :bridge    => icons.fence
+  :bridge    => icons.bridge
   :road      => icons.route
   :ford      => icons.waves
   :underpass => icons.train_front_tunnel
