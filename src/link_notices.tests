@@ -57,6 +57,10 @@ test "a witness is told of each link of their sighting, until it's dismissed or 
     expect counts(tab) == (1, 0)
     undo_last_link(cora, bridge)
     expect counts(tab) == (0, 0)
+
+    linked(cora, bridge, 3, 4)
+    expect counts(tab) == (1, 0)
+      and tab.is_visible("Cora linked your report #3 to a report by Cora.")
   })
 }
 

@@ -43,7 +43,7 @@ test "everyone who passed on a retracted sighting is asked to correct it" with t
     expect tab.count(css(".correction")) == 0
     take_back(ann, bridge, 1)
     expect becomes_true(5s, () => tab.is_visible("You passed on that Mill Bridge was passable."))
-    expect tab.is_visible("Ann has taken that back")
+    expect tab.is_visible("Ann has taken that back.")
 
     wait(1s)
     tab.click("I've told them about Mill Bridge #3")
@@ -116,9 +116,9 @@ test "a worker isn't taken to have passed on a retraction that they weren't show
     if is_retracted_early { take_back(ann, bridge, 1) }
     tab = cy.open_tab("/")
     (notice, button) = if is_retracted_early {
-      ("Bo has taken that back", "I've told them")
+      ("Bo has taken that back.", "I've told them")
     } else {
-      ("Only Bo's report was withdrawn", "Got it")
+      ("Only Bo's report was withdrawn.", "Got it")
     }
 
     expect tab.is_visible(notice)
@@ -126,7 +126,7 @@ test "a worker isn't taken to have passed on a retraction that they weren't show
     tab.click("{button} about Mill Bridge #3")
     if not is_retracted_early { take_back(ann, bridge, 1) }
     wait(10s)
-    expect tab.is_visible("Ann has taken that back")
+    expect tab.is_visible("Ann has taken that back.")
     tab.click("I've told them about Mill Bridge #3")
     expect becomes_true(10s, () => tab.count(css(".correction")) == 0)
   })
@@ -155,7 +155,7 @@ test "a withdrawn retelling doesn't call off a warning that its witness stands b
     wait(10s)
     for asked in [tab, bo.open_tab("/")] {
       expect asked.texts(css(".correction :is(span, button)")) == [
-        "Ann has taken that back",
+        "Ann has taken that back.",
         "Please tell anyone who heard it from you. See what's known now",
         "I've told them",
       ]
@@ -172,7 +172,7 @@ test "retelling a withdrawn report doesn't call off its witness's warning either
     tab.type("Who told you?", "Bo: Not passable (#2), taken back")
     tab.click("Post")
     expect tab.has_text(css(".toasts"), "Your retelling is posted as #3.")
-    expect tab.is_visible("Only Bo's report was withdrawn")
+    expect tab.is_visible("Only Bo's report was withdrawn.")
   })
 }
 

@@ -5,7 +5,7 @@ import ../../src/link_notices { LinkNotice }
 import ../../src/own_reports { OwnReport, Witness }
 import ../../src/trail { Mark }
 import ./last_known
-import ./wording { with_reason }
+import ./wording { as_sentence }
 
 pub view CorrectionAlert(own: OwnReport) {
   mark = own.mark else return
@@ -21,7 +21,7 @@ view CorrectionRequest(own: OwnReport, mark: Mark) {
   <div class="alert warning correction" role="alert">
     <div>
       <strong>{what_was_passed_on(own)}</strong>
-      <span>{with_reason("{mark.author} has taken that back", mark.reason)}</span>
+      <span>{as_sentence("{mark.author} has taken that back", mark.reason)}</span>
       <span>
         "Please tell anyone who heard it from you. "
         <a href="/board/{own.place_id}">"See what's known now"</a>
@@ -40,7 +40,7 @@ view WithdrawalNotice(own: OwnReport, mark: Mark, witness: Witness) {
   <div class="alert correction" role="alert">
     <div>
       <strong>{what_was_passed_on(own)}</strong>
-      <span>{with_reason("Only {mark.author}'s report was withdrawn", mark.reason)}</span>
+      <span>{as_sentence("Only {mark.author}'s report was withdrawn", mark.reason)}</span>
       <span>
         "{witness.name} saw it on {locale.date_time(witness.seen_at)}, and "
         if last_known.is_out_of_touch {
@@ -71,7 +71,7 @@ pub view LinkAlert(notice: LinkNotice) {
   <div class="alert warning link-notice" role="alert">
     <div>
       <strong>"Your sighting at {notice.place_name} no longer counts."</strong>
-      <span>{with_reason(deed, notice.reason)}</span>
+      <span>{as_sentence(deed, notice.reason)}</span>
       <span>
         "If you did see it yourself, post it again. "
         <a href="/board/{notice.place_id}">"Go to {notice.place_name}"</a>

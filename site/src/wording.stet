@@ -15,3 +15,8 @@ pub fn how_they_know(entry: Entry) -> Text {
 pub fn with_reason(deed: Str, reason: Str) -> Text {
   if reason.is_blank() { deed } else { "{deed}: “{reason}”" }
 }
+
+// For a notice, where other sentences follow. A reason has whatever ending its author gave it.
+pub fn as_sentence(deed: Str, reason: Str) -> Text {
+  if reason.is_blank() { "{deed}." } else { with_reason(deed, reason) }
+}
