@@ -19,6 +19,7 @@ pub data Summary {
   saw_blocked: Int,
   report_count: Int,
   rumor_count: Int,
+  warning_rumor_count: Int,  // Those of the rumors that say "Not passable".
 }
 
 pub data BoardRow { place: ListedPlace, summary: Summary }
@@ -84,5 +85,8 @@ pub fn summarize(reports: Reports, assessed: Verdict) -> Summary {
     saw_blocked: assessed.witness_count(:blocked),
     report_count: reports.size,
     rumor_count: reports.count((_, report) => report.is_rumor_since(assessed.stale_before)),
+    warning_rumor_count: reports.count((_, report) => {
+      report.is_rumor_since(assessed.stale_before) and report.condition is :blocked
+    }),
   }
 }

@@ -53,13 +53,32 @@ test "the board shows each place's condition, status and evidence" with test_tab
     ) == (2, 3, 7)
     expect tab.texts(css("td time"))
       == ["10 minutes ago", "2 hours ago", "1 hour ago", "7 hours ago"]
-    expect tab.texts(css(".answer small")) == ["2 untraced rumors"]
+    expect tab.texts(css(".answer small")) == ["2 untraced rumors claim that it's not passable"]
     expect tab.texts(css(".tile b")) == ["1", "1", "1", "1", "2"]
 
     tab.click(css(".tile.trust-unwitnessed"))
     expect tab.texts(css("td strong")) == ["Elm", "Fir"]
     tab.type("Find a place", "fir")
     expect becomes_true(2s, () => tab.texts(css("td strong")) == ["Fir"])
+  })
+}
+
+test "the rumor flag says what the rumors claim, and they settle nothing" with test_tabs {
+  play(() => {
+    (bridge, ann) = (add_place("Mill Bridge"), joined("Ann"))
+    _ = (saw(ann, bridge, :passable, ago: 1h), saw(joined("Bo"), bridge, :passable, ago: 1h))
+    _ = heard(joined("Ed"), bridge, :passable)
+    tab = ann.open_tab("/")
+    expect tab.texts(css(".rumors")) == ["1 untraced rumor claims that it's passable"]
+
+    for name in ["Cy", "Di"] { _ = heard(joined(name), bridge, :blocked) }
+    wait(3s)
+    expect tab.texts(css("td :is(.condition, .rumors, .trust, .evidence .muted)")) == [
+      "Passable",
+      "2 untraced rumors claim that it's not passable, and 1 that it's passable",
+      "Confirmed",
+      "2 current witnesses, 5 reports",
+    ]
   })
 }
 

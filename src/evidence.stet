@@ -83,6 +83,8 @@ pub spec fn sums_up(summary: Summary, reports: Reports, since: Moment) -> Bool {
     and is_last_seen(reports, summary.last_seen_at, summary.last_seen_as)
     and summary.report_count == reports.size
     and summary.rumor_count == reports.values().count(report => is_rumor(report, since))
+    and summary.warning_rumor_count
+      == reports.values().count(report => is_rumor(report, since) and report.condition is :blocked)
 }
 
 // Whatever the cutoff, `later` has no more witnesses than `earlier`, and wasn't last seen any

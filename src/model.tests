@@ -195,6 +195,7 @@ pub fn ModelPlace.summary(self, now: Moment) -> Summary {
     saw_blocked,
     report_count: @posts.size,
     rumor_count: @rumors(now).size,
+    warning_rumor_count: @rumors(now).count(rumor => rumor.condition is :blocked),
   }
 }
 

@@ -12,6 +12,7 @@
 .place-name { display: flex; align-items: center; gap: .75rem }
 .place-name > :global(svg) { flex: none; width: 1.25rem; height: 1.25rem; color: var(--muted-foreground) }
 .place-name > div, .answer { display: grid }
+.rumors { max-width: 15rem; white-space: normal }
 .standing { display: grid; justify-items: start }
 
 @media (max-width: 56rem) {

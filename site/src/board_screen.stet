@@ -4,7 +4,7 @@ import extra/data_table { column }
 import widgets/relative_time { RelativeTime }
 import ../../share/terms { Status }
 import ../../src/account
-import ../../src/board { BoardRow }
+import ../../src/board { BoardRow, Summary }
 import ./last_known { LastKnown, Watch }
 import ./layout { Shell }
 import ./marks { Answer, Evidence, StatusBadge }
@@ -95,11 +95,7 @@ view BoardCell(row: BoardRow, field: Str) {
       <div class="answer">
         <Answer summary={summary}/>
         <LastKnown/>
-        if summary.rumor_count > 0 {
-          <small class="muted">
-            {summary.rumor_count.with_noun("untraced rumor", "untraced rumors")}
-          </small>
-        }
+        if summary.rumor_count > 0 { <small class="muted rumors">{rumor_flag(summary)}</small> }
       </div>
     }
     "summary.status" => <div class="standing">
@@ -114,4 +110,17 @@ view BoardCell(row: BoardRow, field: Str) {
       }
     }
   }
+}
+
+// The warning comes first, since this may be under "Passable".
+fn rumor_flag(summary: Summary) -> Text {
+  blocked = summary.warning_rumor_count
+  passable = summary.rumor_count - blocked
+  if blocked == 0 { return "{rumors_claim(passable)} that it's passable" }
+  warning = "{rumors_claim(blocked)} that it's not passable"
+  if passable == 0 { warning } else { "{warning}, and {passable.with_commas()} that it's passable" }
+}
+
+fn rumors_claim(count: Int) -> Text {
+  count.with_noun("untraced rumor claims", "untraced rumors claim")
 }
