@@ -32,6 +32,7 @@ pub table Status | label: Str      | meaning: Str {
 // What a story adds to its place's status.
 pub table Standing | label: Str {
   current          | "Counts as one witness"
+  overtaken        | "Overtaken"
   untraced         | "No known witness"
   stale            | "Too old to count"
   superseded       | "Replaced by a later sighting"

@@ -15,8 +15,9 @@ pub data Summary {
   status: Status,
   last_seen_as: Condition?,
   last_seen_at: Moment?,
-  saw_passable: Int,  // These two count only the witnesses who aren't stale.
+  saw_passable: Int,  // These three count only the witnesses who aren't stale, and each just once.
   saw_blocked: Int,
+  overtaken_count: Int,
   report_count: Int,
   rumor_count: Int,
   warning_rumor_count: Int,  // Those of the rumors that say "Not passable".
@@ -83,6 +84,7 @@ pub fn summarize(reports: Reports, assessed: Verdict) -> Summary {
     last_seen_at: sightings.first()?.seen_at,
     saw_passable: assessed.witness_count(:passable),
     saw_blocked: assessed.witness_count(:blocked),
+    overtaken_count: assessed.overtaken_count(),
     report_count: reports.size,
     rumor_count: reports.count((_, report) => report.is_rumor_since(assessed.stale_before)),
     warning_rumor_count: reports.count((_, report) => {

@@ -21,11 +21,27 @@ pub spec fn is_word(reports: Reports, number: Int, report: Report) -> Bool {
   }
 }
 
+// Whether `later` is one of the two sightings that it takes to overtake `report`.
+pub spec fn helps_overtake(later: Report, report: Report) -> Bool {
+  (some(later_at), some(at)) = (firsthand_at(later), firsthand_at(report)) else return false
+  later.condition != report.condition
+    and if report.condition is :passable { later_at > at } else { later_at - at >= 1h }
+}
+
+pub spec fn is_overtaken(reports: Reports, report: Report) -> Bool {
+  any _, a in reports {
+    any _, b in reports {
+      a.author_id != b.author_id and helps_overtake(a, report) and helps_overtake(b, report)
+    }
+  }
+}
+
 pub spec fn standing(reports: Reports, number: Int, report: Report, since: Moment) -> Standing {
   if report.retraction is not none { return :retracted }
   :saw(at) = report.basis else return :untraced
   if not is_word(reports, number, report) { return :superseded }
-  if at >= since { :current } else { :stale }
+  if at < since { return :stale }
+  if is_overtaken(reports, report) { :overtaken } else { :current }
 }
 
 pub spec fn counts_for(reports: Reports, number: Int, since: Moment, condition: Condition) -> Bool {
@@ -36,6 +52,12 @@ pub spec fn counts_for(reports: Reports, number: Int, since: Moment, condition: 
 
 pub spec fn witness_count(reports: Reports, since: Moment, condition: Condition) -> Int {
   reports.keys().count(number => counts_for(reports, number, since, condition))
+}
+
+pub spec fn overtaken_count(reports: Reports, since: Moment) -> Int {
+  reports.keys().count(number => {
+    reports.get(number) is some(report) and standing(reports, number, report, since) is :overtaken
+  })
 }
 
 pub spec fn status(summary: Summary) -> Status {
@@ -79,6 +101,7 @@ pub spec fn sums_up(summary: Summary, reports: Reports, since: Moment) -> Bool {
   opaque
   summary.saw_passable == witness_count(reports, since, :passable)
     and summary.saw_blocked == witness_count(reports, since, :blocked)
+    and summary.overtaken_count == overtaken_count(reports, since)
     and summary.status == status(summary)
     and is_last_seen(reports, summary.last_seen_at, summary.last_seen_as)
     and summary.report_count == reports.size
@@ -87,8 +110,8 @@ pub spec fn sums_up(summary: Summary, reports: Reports, since: Moment) -> Bool {
       == reports.values().count(report => is_rumor(report, since) and report.condition is :blocked)
 }
 
-// Whatever the cutoff, `later` has no more witnesses than `earlier`, and wasn't last seen any
-// later.
+// Whatever the cutoff, `later` has no more witnesses than `earlier`, with those who are overtaken,
+// and wasn't last seen any later.
 pub spec fn is_no_surer(later: Reports, earlier: Reports) -> Bool {
   every since: Moment {
     every was: Summary {
@@ -100,6 +123,7 @@ pub spec fn is_no_surer(later: Reports, earlier: Reports) -> Bool {
 }
 
 pub spec fn gains_nothing(was: Summary, now: Summary) -> Bool {
-  now.saw_passable + now.saw_blocked <= was.saw_passable + was.saw_blocked
+  now.saw_passable + now.saw_blocked + now.overtaken_count
+      <= was.saw_passable + was.saw_blocked + was.overtaken_count
     and if now.last_seen_at is some(at) { was.last_seen_at is some(was_at) and at <= was_at }
 }

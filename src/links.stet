@@ -38,7 +38,7 @@ export mutation link(
   claim if succeeds { descent.source_of(db, place_id, number) == source }
   claim if succeeds { descent.is_sound_link(db, place_id, number, source) }
 
-  // It never adds to the witnesses, or makes "Last seen" newer.
+  // It never adds to the sum of current and overtaken witnesses, or makes "Last seen" newer.
   claim if succeeds {
     evidence.is_no_surer(db.reports_at(place_id), (old db).reports_at(place_id))
   }

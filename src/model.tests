@@ -162,11 +162,25 @@ fn ModelPlace.independent(self) -> List<Post> {
   @posts.filter(post => post.source is none and post.taken_back_for is none)
 }
 
+fn ModelPlace.sightings(self) -> List<Post> { @independent().filter(post => post.basis is :saw(_)) }
+
 // Returns each witness's last word.
 fn ModelPlace.words(self) -> List<Post> {
   Person.all.filter_map(who => {
-    seen = @independent().filter(post => post.author == who and post.basis is :saw(_))
-    seen.max_by(post => (post.time(), post.number))
+    @sightings().filter(post => post.author == who).max_by(post => (post.time(), post.number))
+  })
+}
+
+// Returns the last sighting of each person who has seen the opposite late enough.
+fn ModelPlace.overtakers(self, sighting: Post) -> List<Post> {
+  later = @sightings().filter(post => match (sighting.condition, post.condition) {
+    (:passable, :blocked) => post.time() > sighting.time()
+    (:blocked, :passable) => post.time() >= sighting.time() + 1h
+    else => false
+  })
+
+  Person.all.filter_map(who => {
+    later.filter(post => post.author == who).max_by(post => (post.time(), post.number))
   })
 }
 
@@ -184,8 +198,9 @@ table status_for(passable: Int, blocked: Int, was_ever_seen: Bool) -> Status {
 
 pub fn ModelPlace.summary(self, now: Moment) -> Summary {
   words = @words()
-  saw_passable = words.count(post => @is_fresh(post, now) and post.condition is :passable)
-  saw_blocked = words.count(post => @is_fresh(post, now) and post.condition is :blocked)
+  current = words.filter(post => @standing(post, now) is :current)
+  saw_passable = current.count(post => post.condition is :passable)
+  saw_blocked = current.count(post => post.condition is :blocked)
   last = words.max_by(post => (post.time(), post.condition is :blocked))
   Summary {
     status: status_for(saw_passable, saw_blocked, last is not none),
@@ -193,6 +208,7 @@ pub fn ModelPlace.summary(self, now: Moment) -> Summary {
     last_seen_at: last?.time(),
     saw_passable,
     saw_blocked,
+    overtaken_count: words.count(post => @standing(post, now) is :overtaken),
     report_count: @posts.size,
     rumor_count: @rumors(now).size,
     warning_rumor_count: @rumors(now).count(rumor => rumor.condition is :blocked),
@@ -214,7 +230,7 @@ pub fn ModelPlace.rumors(self, now: Moment) -> List<Rumor> {
 
 pub fn ModelPlace.stories(self, reader: Person, now: Moment) -> List<Story> {
   origins = @posts.filter(post => post.source is none).sorted_by(post => now - post.time())
-  [Standing.current, :untraced, :stale, :superseded, :retracted].flat_map(standing => {
+  [Standing.current, :overtaken, :untraced, :stale, :superseded, :retracted].flat_map(standing => {
     origins.filter(post => @standing(post, now) == standing).map(post => {
       entries = @outline(post, 0, reader)
       Story { standing, origin: entries[0], relays: entries[1..] }
@@ -226,7 +242,8 @@ fn ModelPlace.standing(self, origin: Post, now: Moment) -> Standing {
   if origin.taken_back_for is not none { return :retracted }
   if origin.basis is :heard { return :untraced }
   if not @words().has(origin) { return :superseded }
-  if @is_fresh(origin, now) { :current } else { :stale }
+  if not @is_fresh(origin, now) { return :stale }
+  if @overtakers(origin).size >= 2 { :overtaken } else { :current }
 }
 
 fn ModelPlace.outline(self, post: Post, depth: Int, reader: Person) -> List<Entry> {

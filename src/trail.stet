@@ -147,14 +147,10 @@ fn standing(reports: Reports, origin: Int, assessed: Verdict) -> Standing {
   report = reports[origin]
   if report.retraction is not none { return :retracted }
   if report.basis is :heard { return :untraced }
-  match assessed.sightings.get(report.author_id) {
-    some(latest) if latest.number == origin => if assessed.is_current(latest) {
-      :current
-    } else {
-      :stale
-    }
-    else => :superseded
-  }
+  latest = assessed.sightings.get(report.author_id) else return :superseded
+  if latest.number != origin { return :superseded }
+  if latest.seen_at < assessed.stale_before { return :stale }
+  if latest.overtaken_by is none { :current } else { :overtaken }
 }
 
 fn entry(

@@ -4,10 +4,25 @@ part proofs/verdict
 import ../share/terms { Condition, Status }
 import ./board { Summary }
 import ./evidence { firsthand_at }
+import ./overtaking { LastPairs, Pair }
 import ./rows { Report, Reports }
 
 // One person's latest word on a place. `number` is that of their report.
-pub data Sighting { number: Int, witness_id: Text, condition: Condition, seen_at: Moment }
+pub data Sighting {
+  number: Int,
+  witness_id: Text,
+  condition: Condition,
+  seen_at: Moment,
+  overtaken_by: Pair?,
+}
+
+pub fn Sighting.is_current(self, since: Moment) -> Bool {
+  @seen_at >= since and @overtaken_by is none
+}
+
+fn Sighting.counts_as_overtaken(self, since: Moment) -> Bool {
+  @seen_at >= since and @overtaken_by is not none
+}
 
 pub data Verdict {
   status: Status,
@@ -17,7 +32,8 @@ pub data Verdict {
 
 pub fn assess(reports: Reports, stale_before: Moment) -> Verdict {
   // These say what must never happen, straight from the reports. Nothing is confirmed on one
-  // person's word, and nothing looks current unless someone has seen it recently.
+  // person's word or by one who's overtaken, and nothing looks current unless someone has seen it
+  // recently.
   claim if result.status is :confirmed {
     any _, a in reports {
       any _, b in reports {
@@ -25,6 +41,8 @@ pub fn assess(reports: Reports, stale_before: Moment) -> Verdict {
           and is_firsthand_since(b, stale_before)
           and a.author_id != b.author_id
           and a.condition == b.condition
+          and not evidence.is_overtaken(reports, a)
+          and not evidence.is_overtaken(reports, b)
       }
     }
   }
@@ -53,7 +71,7 @@ pub spec fn Verdict.count_of(self, condition: Condition) -> Int {
 }
 
 spec fn count_since(sightings: Map<Text, Sighting>, since: Moment, condition: Condition) -> Int {
-  sightings.values().count(it => it.seen_at >= since and it.condition == condition)
+  sightings.values().count(it => it.is_current(since) and it.condition == condition)
 }
 
 spec fn fits_counts(status: Status, passable: Int, blocked: Int, ever: Int) -> Bool {
@@ -74,6 +92,7 @@ spec fn are_real(sightings: Map<Text, Sighting>, reports: Reports) -> Bool {
       and sighting.witness_id == witness_id
       and report.condition == sighting.condition
       and firsthand_at(report) == sighting.seen_at
+      and evidence.is_overtaken(reports, report) == (sighting.overtaken_by is not none)
   }
 }
 
@@ -93,6 +112,7 @@ fn latest_sightings(reports: Reports) -> Map<Text, Sighting> {
   claim are_real(result, reports)
   claim every number, report in reports { is_covered(result, number, report) }
 
+  pairs = LastPairs(reports)
   var latest = Map<Text, Sighting>()
   for number, report in reports {
     invariant are_real(latest, reports)
@@ -111,6 +131,7 @@ fn latest_sightings(reports: Reports) -> Map<Text, Sighting> {
       witness_id: report.author_id,
       condition: report.condition,
       seen_at,
+      overtaken_by: pairs.overtaking(report.condition, seen_at),
     }
   }
 
@@ -118,16 +139,16 @@ fn latest_sightings(reports: Reports) -> Map<Text, Sighting> {
 }
 
 fn status_of(sightings: Map<Text, Sighting>, stale_before: Moment) -> Status {
-  spec has_one = any _, a in sightings { a.seen_at >= stale_before }
+  spec has_one = any _, a in sightings { a.is_current(stale_before) }
   spec has_two = any i, a in sightings {
     any j, b in sightings {
-      i != j and a.seen_at >= stale_before and b.seen_at >= stale_before
+      i != j and a.is_current(stale_before) and b.is_current(stale_before)
     }
   }
 
   spec has_conflict = any _, a in sightings {
     any _, b in sightings {
-      a.condition != b.condition and a.seen_at >= stale_before and b.seen_at >= stale_before
+      a.condition != b.condition and a.is_current(stale_before) and b.is_current(stale_before)
     }
   }
 
@@ -141,7 +162,7 @@ fn status_of(sightings: Map<Text, Sighting>, stale_before: Moment) -> Status {
   claim fits_counts(result, passable, blocked, sightings.size)
 
   if sightings.is_empty() { return :unwitnessed }
-  current = sightings.values().filter(it => it.seen_at >= stale_before)
+  current = sightings.values().filter(it => it.is_current(stale_before))
   first = current.first() else return :stale
   if current.any(it => it.condition != first.condition) { return :disputed }
   if current.size > 1 { :confirmed } else { :single_source }
@@ -164,10 +185,14 @@ pub spec fn Verdict.is_newest(self, found: Sighting?) -> Bool {
   }
 }
 
-pub fn Verdict.is_current(self, sighting: Sighting) -> Bool { sighting.seen_at >= @stale_before }
-
 pub fn Verdict.witness_count(self, condition: Condition) -> Int {
   claim result == @count_of(condition)
 
-  @sightings.count((_, it) => @is_current(it) and it.condition == condition)
+  @sightings.count((_, it) => it.is_current(@stale_before) and it.condition == condition)
+}
+
+pub fn Verdict.overtaken_count(self) -> Int {
+  claim result == @sightings.values().count(it => it.counts_as_overtaken(@stale_before))
+
+  @sightings.count((_, it) => it.counts_as_overtaken(@stale_before))
 }

@@ -36,9 +36,19 @@ test "it takes a second person to confirm a sighting" {
 }
 
 test "a majority doesn't settle a dispute, but its witness's second look does" {
-  disputed: List<Report> = [sighting("ann", 7, :passable), sighting("bo", 10), sighting("cy", 10)]
+  disputed: List<Report> = [sighting("ann", 10, :passable), sighting("bo", 10), sighting("cy", 10)]
   expect at_noon(disputed).status is :disputed
   expect at_noon(disputed + [sighting("ann", 11)]).status is :confirmed
+}
+
+test "nobody is overtaken on one person's word, however often it's posted or repeated" (
+  condition: Condition,
+  later: List<(u8, Condition)>,
+  relays: List<u8>,
+) {
+  looks = later.map(((at, seen_as)) => sighting("bo", at % 12, seen_as))
+  echoes = relays.map(who => report("{who}", :retold(2), later.first()?.1 else condition))
+  expect at_noon([sighting("ann", 6, condition)] + looks + echoes).overtaken_count() == 0
 }
 
 test "a stale sighting neither confirms nor disputes" {

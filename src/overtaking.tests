@@ -1,0 +1,109 @@
+import server/scenarios { TestClient }
+import ../share/terms { Status }
+import ./account { joined }
+import ./board { summary_of }
+import ./links { linked, undo_last_link }
+import ./main { on_tuesday, play, wait_until }
+import ./people { invited }
+import ./places { add_place }
+import ./reports { retold, saw_at }
+import ./retractions { marked, take_back }
+
+with scenarios
+
+// Waits until this time on Tuesday, and posts what's seen then.
+pub fn sees(witness: TestClient, place_id: Str, condition: Condition, time_of_day: Str) {
+  at = on_tuesday(time_of_day)
+  if Clock.now() < at { wait_until(at) }
+  _ = saw_at(witness, place_id, condition, at)
+}
+
+// Gives the status, and how many witnesses saw it passable, saw it not passable and are overtaken.
+pub fn tally(reader: TestClient, place_id: Str) -> (Status, Int, Int, Int) {
+  summary = summary_of(reader, place_id)
+  (summary.status, summary.saw_passable, summary.saw_blocked, summary.overtaken_count)
+}
+
+test "it takes a second person to overtake a sighting, which is counted until it's stale" {
+  play(() => {
+    (bridge, ann, bo) = (add_place("Mill Bridge"), joined("Ann"), joined("Bo"))
+    (cy, di) = (joined("Cy"), joined("Di"))
+    sees(ann, bridge, :passable, "08:00")
+    sees(bo, bridge, :blocked, "09:00")
+    sees(bo, bridge, :blocked, "09:05")
+    _ = retold(di, bridge, 3)
+    expect tally(ann, bridge) == (:disputed, 1, 1, 0)
+
+    sees(cy, bridge, :blocked, "09:10")
+    expect tally(ann, bridge) == (:confirmed, 0, 2, 1) and marked(ann, bridge).is_empty()
+    wait_until(on_tuesday("14:01"))
+    expect tally(ann, bridge) == (:confirmed, 0, 2, 0)
+  })
+}
+
+test "reopening takes two people who each saw it an hour later" {
+  play(() => {
+    (bridge, ann, bo, cy) = (add_place("Mill Bridge"), joined("Ann"), joined("Bo"), joined("Cy"))
+    sees(ann, bridge, :blocked, "08:00")
+    sees(bo, bridge, :passable, "08:59")
+    sees(cy, bridge, :passable, "09:00")
+    expect tally(ann, bridge) == (:disputed, 2, 1, 0)
+    sees(bo, bridge, :passable, "09:00")
+    expect tally(ann, bridge) == (:confirmed, 2, 0, 1)
+  })
+}
+
+test "closing takes two people who saw it any later" {
+  play(() => {
+    (bridge, ann, others) = (add_place("Mill Bridge"), joined("Ann"), [joined("Bo"), joined("Cy")])
+    sees(ann, bridge, :passable, "08:00")
+    for other in others { sees(other, bridge, :blocked, "08:00") }
+    expect tally(ann, bridge) == (:disputed, 1, 2, 0)
+    for other in others { sees(other, bridge, :blocked, "08:01") }
+    expect tally(ann, bridge) == (:confirmed, 0, 2, 1)
+  })
+}
+
+test "linking or retracting a sighting undoes its part in overtaking" {
+  play(() => {
+    (bridge, bo, cy) = (add_place("Mill Bridge"), joined("Bo"), joined("Cy"))
+    (early, (cora, _)) = (["Ann", "Di", "Ed"].map(it => joined(it)), invited("Cora", :coordinator))
+    for witness in early { sees(witness, bridge, :passable, "08:00") }
+    sees(bo, bridge, :blocked, "09:00")
+    sees(cy, bridge, :blocked, "09:00")
+    expect tally(cora, bridge) == (:confirmed, 0, 2, 3)
+    linked(cora, bridge, 5, 4)
+    expect tally(cora, bridge) == (:disputed, 3, 1, 0)
+    undo_last_link(cora, bridge)
+    expect tally(cora, bridge) == (:confirmed, 0, 2, 3)
+    take_back(cy, bridge, 5)
+    expect tally(cora, bridge) == (:disputed, 3, 1, 0)
+  })
+}
+
+test "a witness stays overtaken after the others look again, and her earlier word doesn't return" {
+  play(() => {
+    (bridge, ann, bo, cy) = (add_place("Mill Bridge"), joined("Ann"), joined("Bo"), joined("Cy"))
+    sees(ann, bridge, :blocked, "07:00")
+    sees(ann, bridge, :passable, "08:00")
+    sees(bo, bridge, :blocked, "09:00")
+    sees(cy, bridge, :blocked, "09:00")
+    expect tally(ann, bridge) == (:confirmed, 0, 2, 1)
+    sees(bo, bridge, :passable, "10:30")
+    expect tally(ann, bridge) == (:disputed, 1, 1, 1)
+    sees(cy, bridge, :passable, "10:40")
+    expect tally(ann, bridge) == (:confirmed, 2, 0, 1)
+  })
+}
+
+test "a sighting is overtaken by its own time, whenever it was posted" {
+  play(() => {
+    (bridge, ann, others) = (add_place("Mill Bridge"), joined("Ann"), [joined("Bo"), joined("Cy")])
+    for other in others { sees(other, bridge, :blocked, "09:00") }
+    wait_until(on_tuesday("11:00"))
+    (seen_at, expected) =
+      each(("08:00", (Status.confirmed, 0, 2, 1)), ("10:00", (Status.disputed, 1, 2, 0)))
+    sees(ann, bridge, :passable, seen_at)
+    expect tally(ann, bridge) == expected
+  })
+}
