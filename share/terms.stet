@@ -20,6 +20,10 @@ pub table Condition | label: Str {
   passable          | "Passable"
 }
 
+pub fn Condition.opposite(self) -> Condition {
+  if self is :blocked { :passable } else { :blocked }
+}
+
 // These are in the board's order, which begins with what most needs another look.
 pub table Status | label: Str      | meaning: Str {
   disputed       | "Disputed"      | "Witnesses disagree"

@@ -233,7 +233,10 @@ pub fn ModelPlace.stories(self, reader: Person, now: Moment) -> List<Story> {
   [Standing.current, :overtaken, :untraced, :stale, :superseded, :retracted].flat_map(standing => {
     origins.filter(post => @standing(post, now) == standing).map(post => {
       entries = @outline(post, 0, reader)
-      Story { standing, origin: entries[0], relays: entries[1..] }
+      later = @overtakers(post).sorted_by(it => (it.time(), it.number))
+      named = if standing is :overtaken { later[later.size - 2..] } else { [] }
+      overtaken_by = named.map(it => Text(it.author.name))
+      Story { standing, origin: entries[0], relays: entries[1..], overtaken_by }
     })
   })
 }

@@ -1,4 +1,5 @@
-import server/scenarios { TestClient }
+import test_tabs { css }
+import server/scenarios { TestClient, wait }
 import ../share/terms { Status }
 import ./account { joined }
 import ./board { summary_of }
@@ -105,5 +106,44 @@ test "a sighting is overtaken by its own time, whenever it was posted" {
       each(("08:00", (Status.confirmed, 0, 2, 1)), ("10:00", (Status.disputed, 1, 2, 0)))
     sees(ann, bridge, :passable, seen_at)
     expect tally(ann, bridge) == expected
+  })
+}
+
+test "an overtaken story is counted apart, labeled and dimmed, and can still be retold"
+    with test_tabs {
+  play(() => {
+    (bridge, ann, bo) = (add_place("Mill Bridge"), joined("Ann"), joined("Bo"))
+    (cy, di) = (joined("Cy"), joined("Di"))
+    sees(ann, bridge, :passable, "08:00")
+    sees(bo, bridge, :blocked, "09:00")
+    sees(bo, bridge, :blocked, "09:05")
+    sees(cy, bridge, :blocked, "09:10")
+    tab = di.open_tab("/")
+    expect tab.texts(css("td :is(.condition, .trust, .evidence .muted)"))
+      == ["Not passable", "Confirmed", "2 current witnesses, 1 overtaken, 4 reports"]
+
+    tab.click("Mill Bridge")
+    expect tab.is_visible("2 current witnesses, 1 overtaken, 4 reports")
+    expect tab.texts(css(".reasoning")) == ["Cy and Bo each saw this for themselves."]
+    expect tab.texts(css(".story.overtaken :is(.standing, .overtakers, .who, .mark)")) == [
+      "Overtaken",
+      "Bo and Cy each saw it not passable later.",
+      "Ann saw it on Mar 2, 2027, 8:00 AM",
+    ]
+    expect tab.texts(css(".name.dimmed")) == ["#1 Ann"] and tab.count(css(".lane.dimmed")) == 1
+    tab.click("They told me: #1")
+    tab.click("Post")
+    expect tab.has_text(css(".story.overtaken"), "Di heard it from Ann")
+
+    tab.set_network(:offline)
+    wait(2m)
+    expect tab.count(css(".out-of-touch :is(.evidence, .overtakers) .last-known")) == 2
+    tab.set_network(:ok)
+    tab.close()
+
+    wait_until(on_tuesday("14:01"))
+    later = di.open_tab("/board/{bridge}")
+    expect later.is_visible("2 current witnesses, 5 reports")
+    expect later.count(css(".overtaken, .overtakers, .dimmed")) == 0
   })
 }

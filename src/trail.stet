@@ -32,7 +32,12 @@ pub data Entry {
 }
 
 // A report that rests on no other, and all those that rest on it. It has one witness at most.
-pub data Story { standing: Standing, origin: Entry, relays: List<Entry> }
+pub data Story {
+  standing: Standing,
+  origin: Entry,
+  relays: List<Entry>,
+  overtaken_by: List<Text>,  // Two people's names, if its standing is :overtaken.
+}
 
 pub data Trail {
   place: ListedPlace,
@@ -99,6 +104,7 @@ fn stories(
       marks,
       spread,
       standing(reports, origin, assessed),
+      overtakers(db, reports, origin, assessed),
     )
   })
 
@@ -118,6 +124,7 @@ fn story_from(
   marks: Map<Int, Int>,
   spread: [Telling],
   standing: Standing,
+  take overtaken_by: List<Text>,
 ) -> Story {
   proved require descent.are_saved_at(db, place_id, reports)
   proved require tracing.miss_nothing(reports, marks) and tracing.are_handed_down(reports, marks)
@@ -134,7 +141,7 @@ fn story_from(
 
   entries = spread.map(telling => entry(db, user, reports, leads, marks, telling))
   prove [entries[0]] + entries[1..] == entries
-  Story { standing, origin: entries[0], relays: entries[1..] }
+  Story { standing, origin: entries[0], relays: entries[1..], overtaken_by }
 }
 
 fn standing(reports: Reports, origin: Int, assessed: Verdict) -> Standing {
@@ -151,6 +158,12 @@ fn standing(reports: Reports, origin: Int, assessed: Verdict) -> Standing {
   if latest.number != origin { return :superseded }
   if latest.seen_at < assessed.stale_before { return :stale }
   if latest.overtaken_by is none { :current } else { :overtaken }
+}
+
+fn overtakers(db: State, reports: Reports, origin: Int, assessed: Verdict) -> List<Text> {
+  if standing(reports, origin, assessed) is not :overtaken { return [] }
+  pair = assessed.sightings[reports[origin].author_id].overtaken_by else panic("it's overtaken")
+  [pair.earlier, pair.later].map(look => account.name_of(db, reports[look.number].author_id))
 }
 
 fn entry(

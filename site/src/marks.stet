@@ -2,6 +2,7 @@
 import icons { Drawing, Icon }
 import ../../share/terms { Condition, PlaceKind, Status }
 import ../../src/board { Summary }
+import ./last_known { LastKnown }
 
 pub table status_icon(status: Status) -> Drawing {
   :disputed      => icons.split
@@ -67,8 +68,10 @@ pub view Evidence(summary: Summary) {
     </div>
     <small class="muted">
       "{@witnesses.with_noun("current witness", "current witnesses")}, "
+      if summary.overtaken_count > 0 { "{summary.overtaken_count.with_commas()} overtaken, " }
       "{summary.report_count.with_noun("report", "reports")}"
     </small>
+    if summary.overtaken_count > 0 { <LastKnown/> }
   </div>
 }
 

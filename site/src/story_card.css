@@ -6,6 +6,7 @@
 .story:not(.current) > header :global(.condition) { --ink: var(--muted-foreground) }
 .story.untraced { border-style: dashed; border-color: var(--input) }
 .standing { margin-inline-start: auto }
+.overtakers { flex-basis: 100%; display: flex; flex-wrap: wrap; align-items: baseline; gap: 0 .6rem; margin: 0; color: var(--muted-foreground); overflow-wrap: anywhere }
 
 ol { margin: 0; padding: .5rem 1rem; list-style: none }
 li { display: flex; margin: 0; scroll-margin-top: 8rem }

@@ -1,6 +1,7 @@
 // One story: the report that it began with, and each telling of it.
 import avatar { Avatar }
 import icons { Icon }
+import locale
 import widgets/relative_time { RelativeTime }
 import ../../src/links { LinkRecord }
 import ../../src/trail { Entry, Mark, Story, Trail }
@@ -29,6 +30,15 @@ pub view StoryCard(shown: Trail, story: Story, on.intend: Intent) {
       >
         {story.standing.label}
       </span>
+      if story.standing is :overtaken {
+        <p class="overtakers">
+          <span>
+            "{locale.list(story.overtaken_by)} each saw it "
+            "{story.origin.condition.opposite().label.lower_ascii()} later."
+          </span>
+          <LastKnown/>
+        </p>
+      }
     </header>
     <ol>
       for i, entry in @entries {

@@ -3,6 +3,8 @@ figcaption { margin: 0; color: var(--foreground); font-size: inherit; font-weigh
 .lanes { display: grid; grid-template-columns: fit-content(6rem) 1fr; align-items: center; column-gap: .9rem; padding-right: .4rem }
 .name { overflow: hidden; text-overflow: ellipsis; white-space: nowrap }
 .void { color: var(--muted-foreground); text-decoration: line-through }
+.name.dimmed { color: var(--muted-foreground) }
+.lane.dimmed > :is(.dot, .dot.echo, .thread) { opacity: .45 }
 .lane { position: relative; height: 1.9rem }
 .lane > * { position: absolute }
 .band { top: 0; right: 0; bottom: 0; background: var(--band) }

@@ -53,11 +53,12 @@ view Lane(story: Story, scale: Scale) {
   live start = scale.percent(@began_at)
   live repeats = story.relays.map(relay => scale.percent(relay.posted_at))
 
-  <small class="name" class.void={story.standing is :retracted | :superseded}>
+  <small class="name" class.dimmed={story.standing is :overtaken} class.void={story.standing is :retracted | :superseded}>
     "#{@origin.number} {@origin.author}"
   </small>
   <div
     class="lane {if story.standing is :current { @origin.condition.name } else { "unknown" }}"
+    class.dimmed={story.standing is :overtaken}
     role="img"
     aria-label="From {locale.date_time(@began_at)}, with {@repeats.size.with_noun("retelling", "retellings")}"
   >
