@@ -39,6 +39,7 @@ fieldset[name=code] { display: contents }
 .condition { display: inline-flex; align-items: center; gap: .35em; color: var(--ink); font-weight: 600; white-space: nowrap }
 .condition svg { width: 1.1em; height: 1.1em }
 .condition.unknown { font-weight: 500 }
+.trend { display: flex; flex-wrap: wrap; align-items: baseline; gap: 0 .5rem }
 .evidence { display: grid; gap: .25rem }
 .dots { display: flex; flex-wrap: wrap; align-items: center; gap: 3px; max-width: 16rem }
 .dots:empty { display: none }

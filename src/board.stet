@@ -6,15 +6,17 @@ import ./access
 import ./contact
 import ./descent
 import ./evidence
+import ./overtaking
 import ./places { ListedPlace }
 import ./rows { Reports }
 import ./state { State }
-import ./verdict { Verdict }
+import ./verdict { Sighting, Verdict }
 
 pub data Summary {
   status: Status,
   last_seen_as: Condition?,
   last_seen_at: Moment?,
+  opposite_seen_at: Moment?,  // Only a Confirmed or Single-source place has this.
   saw_passable: Int,  // These three count only the witnesses who aren't stale, and each just once.
   saw_blocked: Int,
   overtaken_count: Int,
@@ -82,6 +84,7 @@ pub fn summarize(reports: Reports, assessed: Verdict) -> Summary {
     status: assessed.status,
     last_seen_as: sightings.first()?.condition,
     last_seen_at: sightings.first()?.seen_at,
+    opposite_seen_at: opposite_seen_at(reports, assessed, sightings.first()),
     saw_passable: assessed.witness_count(:passable),
     saw_blocked: assessed.witness_count(:blocked),
     overtaken_count: assessed.overtaken_count(),
@@ -91,4 +94,12 @@ pub fn summarize(reports: Reports, assessed: Verdict) -> Summary {
       report.is_rumor_since(assessed.stale_before) and report.condition is :blocked
     }),
   }
+}
+
+fn opposite_seen_at(reports: Reports, assessed: Verdict, newest: Sighting?) -> Moment? {
+  if assessed.status is not (:confirmed | :single_source) { return none }
+  last = try newest
+  overtaking.last_look(reports, (report, at) => {
+    report.condition != last.condition and assessed.stale_before <= at < last.seen_at
+  })?.seen_at
 }

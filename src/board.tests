@@ -53,7 +53,8 @@ test "the board shows each place's condition, status and evidence" with test_tab
     ) == (2, 3, 7)
     expect tab.texts(css("td time"))
       == ["10 minutes ago", "2 hours ago", "1 hour ago", "7 hours ago"]
-    expect tab.texts(css(".answer small")) == ["2 untraced rumors claim that it's not passable"]
+    expect tab.texts(css(".answer small"))
+      == ["Last seen passable", "2 untraced rumors claim that it's not passable"]
     expect tab.texts(css(".tile b")) == ["1", "1", "1", "1", "2"]
 
     tab.click(css(".tile.trust-unwitnessed"))

@@ -92,6 +92,25 @@ pub spec fn is_last_seen(reports: Reports, seen_at: Moment?, seen_as: Condition?
   is_a_word and is_latest and not hides_warning
 }
 
+// The opposite of "Last seen" was seen at this time, which is earlier but within the place's hours.
+spec fn was_opposite_at(summary: Summary, reports: Reports, since: Moment, at: Moment) -> Bool {
+  last_at = summary.last_seen_at else return false
+  since <= at < last_at and any _, report in reports {
+    firsthand_at(report) == at and summary.last_seen_as != report.condition
+  }
+}
+
+// A Confirmed or Single-source place gives the latest such time, and no other place gives any.
+pub spec fn says_what_it_was(summary: Summary, reports: Reports, since: Moment) -> Bool {
+  if summary.status is not (:confirmed | :single_source) { return summary.opposite_seen_at is none }
+  is_true = if summary.opposite_seen_at is some(at) { was_opposite_at(summary, reports, since, at) }
+  is_true and every at: Moment {
+    if was_opposite_at(summary, reports, since, at) {
+      summary.opposite_seen_at is some(given) and at <= given
+    }
+  }
+}
+
 pub spec fn is_rumor(report: Report, since: Moment) -> Bool {
   if report.retraction is not none or report.linked_to is not none { return false }
   report.basis is :heard and report.posted_at >= since
@@ -104,6 +123,7 @@ pub spec fn sums_up(summary: Summary, reports: Reports, since: Moment) -> Bool {
     and summary.overtaken_count == overtaken_count(reports, since)
     and summary.status == status(summary)
     and is_last_seen(reports, summary.last_seen_at, summary.last_seen_as)
+    and says_what_it_was(summary, reports, since)
     and summary.report_count == reports.size
     and summary.rumor_count == reports.values().count(report => is_rumor(report, since))
     and summary.warning_rumor_count

@@ -202,10 +202,20 @@ pub fn ModelPlace.summary(self, now: Moment) -> Summary {
   saw_passable = current.count(post => post.condition is :passable)
   saw_blocked = current.count(post => post.condition is :blocked)
   last = words.max_by(post => (post.time(), post.condition is :blocked))
+  status = status_for(saw_passable, saw_blocked, last is not none)
+  opposite = @sightings().filter(post => {
+    (status is :confirmed | :single_source)
+      and post.condition != current[0].condition
+      and @is_fresh(post, now)
+      and last is some(it)
+      and post.time() < it.time()
+  })
+
   Summary {
-    status: status_for(saw_passable, saw_blocked, last is not none),
+    status,
     last_seen_as: last?.condition,
     last_seen_at: last?.time(),
+    opposite_seen_at: opposite.map(post => post.time()).max(),
     saw_passable,
     saw_blocked,
     overtaken_count: words.count(post => @standing(post, now) is :overtaken),

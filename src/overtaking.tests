@@ -10,7 +10,7 @@ import ./places { add_place }
 import ./reports { retold, saw_at }
 import ./retractions { marked, take_back }
 
-with scenarios
+with scenarios, test_tabs
 
 // Waits until this time on Tuesday, and posts what's seen then.
 pub fn sees(witness: TestClient, place_id: Str, condition: Condition, time_of_day: Str) {
@@ -25,6 +25,16 @@ pub fn tally(reader: TestClient, place_id: Str) -> (Status, Int, Int, Int) {
   (summary.status, summary.saw_passable, summary.saw_blocked, summary.overtaken_count)
 }
 
+// Gives the line under the condition, which the board and the place's screen have to agree on.
+pub fn trend(reader: TestClient, place_id: Str) -> List<Text> {
+  tab = reader.open_tab("/")
+  on_board = tab.texts(css(".trend"))
+  tab.visit("/board/{place_id}")
+  expect tab.texts(css(".trend")) == on_board
+  tab.close()
+  on_board
+}
+
 test "it takes a second person to overtake a sighting, which is counted until it's stale" {
   play(() => {
     (bridge, ann, bo) = (add_place("Mill Bridge"), joined("Ann"), joined("Bo"))
@@ -34,11 +44,13 @@ test "it takes a second person to overtake a sighting, which is counted until it
     sees(bo, bridge, :blocked, "09:05")
     _ = retold(di, bridge, 3)
     expect tally(ann, bridge) == (:disputed, 1, 1, 0)
+    expect trend(ann, bridge) == ["Last seen not passable"]
 
     sees(cy, bridge, :blocked, "09:10")
     expect tally(ann, bridge) == (:confirmed, 0, 2, 1) and marked(ann, bridge).is_empty()
+    expect trend(ann, bridge) == ["Was passable at 8:00 AM"]
     wait_until(on_tuesday("14:01"))
-    expect tally(ann, bridge) == (:confirmed, 0, 2, 0)
+    expect tally(ann, bridge) == (:confirmed, 0, 2, 0) and trend(ann, bridge).is_empty()
   })
 }
 
@@ -51,6 +63,7 @@ test "reopening takes two people who each saw it an hour later" {
     expect tally(ann, bridge) == (:disputed, 2, 1, 0)
     sees(bo, bridge, :passable, "09:00")
     expect tally(ann, bridge) == (:confirmed, 2, 0, 1)
+    expect trend(ann, bridge) == ["Was not passable at 8:00 AM"]
   })
 }
 
@@ -94,6 +107,7 @@ test "a witness stays overtaken after the others look again, and her earlier wor
     expect tally(ann, bridge) == (:disputed, 1, 1, 1)
     sees(cy, bridge, :passable, "10:40")
     expect tally(ann, bridge) == (:confirmed, 2, 0, 1)
+    expect trend(ann, bridge) == ["Was not passable at 9:00 AM"]
   })
 }
 
@@ -109,8 +123,7 @@ test "a sighting is overtaken by its own time, whenever it was posted" {
   })
 }
 
-test "an overtaken story is counted apart, labeled and dimmed, and can still be retold"
-    with test_tabs {
+test "an overtaken story is counted apart, labeled and dimmed, and can still be retold" {
   play(() => {
     (bridge, ann, bo) = (add_place("Mill Bridge"), joined("Ann"), joined("Bo"))
     (cy, di) = (joined("Cy"), joined("Di"))
@@ -145,5 +158,20 @@ test "an overtaken story is counted apart, labeled and dimmed, and can still be 
     later = di.open_tab("/board/{bridge}")
     expect later.is_visible("2 current witnesses, 5 reports")
     expect later.count(css(".overtaken, .overtakers, .dimmed")) == 0
+  })
+}
+
+test "what a place was is from before it was last seen, and has its date if that isn't today" {
+  play(() => {
+    (bridge, ann) = (add_place("Mill Bridge"), joined("Ann"))
+    wait_until(on_tuesday("01:00"))
+    sees(ann, bridge, :passable, "01:00")
+    sees(ann, bridge, :blocked, "01:00")
+    expect tally(ann, bridge) == (:single_source, 0, 1, 0) and trend(ann, bridge).is_empty()
+    for ago in [2h, 3h] {
+      _ = saw_at(ann, bridge, :passable, on_tuesday("01:00") - ago)
+    }
+
+    expect trend(ann, bridge) == ["Was passable at 11:00 PM on Mar 1"]
   })
 }

@@ -65,10 +65,8 @@ test "a place's screen gives the reason for each status" with test_tabs {
     _ = saw(ann, bridge, :blocked, ago: 1h)
     expect explains(tab, "Ann and Bo each saw this for themselves.")
     _ = saw(cy, bridge, :passable, ago: 90m)
-    expect explains(
-      tab,
-      "Cy found it passable, but Ann and Bo didn't. It was last seen not passable.",
-    )
+    expect explains(tab, "Cy found it passable, but Ann and Bo didn't.")
+    expect tab.texts(css(".verdict .trend")) == ["Last seen not passable"]
   })
 }
 

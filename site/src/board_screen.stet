@@ -7,7 +7,7 @@ import ../../src/account
 import ../../src/board { BoardRow, Summary }
 import ./last_known { LastKnown, Watch }
 import ./layout { Shell }
-import ./marks { Answer, Evidence, StatusBadge }
+import ./marks { Answer, Evidence, StatusBadge, Trend }
 
 view BoardScreen(edit only: Status? = none) at "/" in Shell {
   live shown = await Server.board.dated()
@@ -47,11 +47,11 @@ view BoardScreen(edit only: Status? = none) at "/" in Shell {
         </button>
       }
     </div>
-    <BoardTable rows={@rows.filter(row => @only is none or @only == row.summary.status)}/>
+    <BoardTable rows={@rows.filter(row => @only is none or @only == row.summary.status)} as_of={@shown.as_of}/>
   }
 }
 
-view BoardTable(rows: List<BoardRow>) {
+view BoardTable(rows: List<BoardRow>, as_of: Moment) {
   live columns = [
     column("place.details.name", "Place", cell_class: "wrap", also_shows: ["place.details.area"]),
     column("answer", "Condition", has_data: false),
@@ -73,12 +73,12 @@ view BoardTable(rows: List<BoardRow>) {
     class={if last_known.is_out_of_touch { "board out-of-touch" } else { "board" }}
     empty="No place has that status right now."
   >
-    view cell(row, field) { <BoardCell row={row} field={field}/> }
+    view cell(row, field) { <BoardCell row={row} field={field} as_of={as_of}/> }
   </data_table.Table>
   <data_table.Footer table={@table}/>
 }
 
-view BoardCell(row: BoardRow, field: Str) {
+view BoardCell(row: BoardRow, field: Str, as_of: Moment) {
   (details, summary) = (row.place.details, row.summary)
 
   match field {
@@ -95,6 +95,7 @@ view BoardCell(row: BoardRow, field: Str) {
       <div class="answer">
         <Answer summary={summary}/>
         <LastKnown/>
+        <Trend summary={summary} as_of={as_of}/>
         if summary.rumor_count > 0 { <small class="muted rumors">{rumor_flag(summary)}</small> }
       </div>
     }

@@ -3,6 +3,7 @@ import icons { Drawing, Icon }
 import ../../share/terms { Condition, PlaceKind, Status }
 import ../../src/board { Summary }
 import ./last_known { LastKnown }
+import ./wording { time_of_day }
 
 pub table status_icon(status: Status) -> Drawing {
   :disputed      => icons.split
@@ -48,6 +49,19 @@ pub view Answer(summary: Summary) {
     }
     (_, some(condition)) => <ConditionMark condition={condition}/>
   }
+}
+
+// Goes under the answer, and says which way the water has gone. `as_of` is the time of the summary.
+pub view Trend(summary: Summary, as_of: Moment) {
+  last = summary.last_seen_as else return
+  words = if summary.status is :disputed {
+    "Last seen {last.label.lower_ascii()}"
+  } else {
+    at = summary.opposite_seen_at else return
+    "Was {last.opposite().label.lower_ascii()} at {time_of_day(at, as_of)}"
+  }
+
+  <div class="trend"><small class="muted">{words}</small><LastKnown/></div>
 }
 
 pub view LeadLine(lead: Str) {

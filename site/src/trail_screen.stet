@@ -5,7 +5,7 @@ import ../../share/terms { Condition }
 import ../../src/trail { Trail }
 import ./last_known { LastKnown, Watch }
 import ./linking { LinkHistory }
-import ./marks { Answer, Evidence, StatusBadge }
+import ./marks { Answer, Evidence, StatusBadge, Trend }
 import ./story_card { StoryCard }
 import ./timeline { Timeline }
 import ./trail_dialogs { WithDialogs }
@@ -67,6 +67,7 @@ view VerdictCard(shown: Trail) {
   <section class="card verdict trust-{shown.summary.status.name}" aria-label="What's known">
     <div class="row"><StatusBadge status={shown.summary.status}/><LastKnown/></div>
     <div class="row"><p class="headline"><Answer summary={shown.summary}/></p><LastKnown/></div>
+    <Trend summary={shown.summary} as_of={shown.as_of}/>
     <p class="reasoning">{reasoning(shown)}</p>
     <Evidence summary={shown.summary}/>
     <small class="muted">
@@ -81,11 +82,7 @@ fn reasoning(shown: Trail) -> Text {
   match shown.summary.status {
     :confirmed => "{everyone} each saw this for themselves."
     :single_source => "This rests on {everyone} alone. It takes a second witness to confirm it."
-    :disputed => {
-      latest =
-        (shown.summary.last_seen_as else panic("a dispute has witnesses")).label.lower_ascii()
-      "{locale.list(passable)} found it passable, but {locale.list(blocked)} didn't. It was last seen {latest}."
-    }
+    :disputed => "{locale.list(passable)} found it passable, but {locale.list(blocked)} didn't."
     :stale => "Nobody has seen it lately. Someone needs to go and look."
     :unwitnessed => "No firsthand account stands. Someone needs to go and look."
   }

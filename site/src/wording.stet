@@ -12,6 +12,12 @@ pub fn how_they_know(entry: Entry) -> Text {
   }
 }
 
+// A sighting can count for two days, so this has its date unless that's today.
+pub fn time_of_day(at: Moment, now: Moment) -> Text {
+  if locale.local_date(at) == locale.local_date(now) { return locale.moment_time(at) }
+  "{locale.moment_time(at)} on {locale.moment_date(at, :month_and_day)}"
+}
+
 pub fn with_reason(deed: Str, reason: Str) -> Text {
   if reason.is_blank() { deed } else { "{deed}: “{reason}”" }
 }
