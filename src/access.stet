@@ -4,6 +4,7 @@ import calls
 import server/backend { User }
 import server/private_rows
 import ./descent
+import ./quota
 import ./roles
 import ./rows { Correction, Lead, LinkChange, Place, Report, Reports }
 import ./state { State }
@@ -114,6 +115,14 @@ fn by_number(found: [(Int, Text?)]) -> Map<Int, Text> {
 pub fn places_reported_on(db: State, user: User) -> List<Text> {
   keys = db.reports.all_with_key(it => it.author, user.id).keys()
   Set.of(keys.map(key => key.0)).into_list()
+}
+
+pub fn places_reported_on_after(db: State, user: User, since: Moment) -> List<Text> {
+  Set.of(quota.posted_after(db.reports, user.id, since).map(key => key.0)).into_list().sorted()
+}
+
+pub fn has_told_of_change(db: State, user: User, place_id: Str, number: Int) -> Bool {
+  db.told_of_change.has((user.id, place_id, number))
 }
 
 pub fn correction(db: State, user: User, place_id: Str, number: Int) -> Correction? {

@@ -3,6 +3,7 @@ import server/access_test { Customer }
 import server/scenarios { TestClient, anonymous }
 import server/two_worlds
 import ./account { joined, signed_in }
+import ./change_notices
 import ./link_notices
 import ./links { linked }
 import ./main { play }
@@ -87,7 +88,7 @@ fn set_up_users(name: Str) -> Customer {
 }
 
 // The worker ends up with a sighting, a rumor, a retelling that they have to correct, and the
-// notice of a link.
+// notices of a link and of a change.
 fn post_one_of_each(worker: TestClient, teller: TestClient, place_id: Str) {
   _ = (saw(worker, place_id, :blocked), heard(worker, place_id, :blocked))
   told = saw(teller, place_id, :blocked)
@@ -97,4 +98,7 @@ fn post_one_of_each(worker: TestClient, teller: TestClient, place_id: Str) {
   worker.send(Server.own_reports.note_withdrawal(place_id, told + 2, told))
   for _ in 0..2 { linked(teller, place_id, saw(worker, place_id, :blocked), 2) }
   worker.send(Server.link_notices.dismiss(place_id, 1))
+  worker.send(Server.change_notices.confirm_told(place_id, [1]))
+  _ = retold(worker, place_id, saw(teller, place_id, :passable))
+  _ = saw(teller, place_id, :blocked)
 }

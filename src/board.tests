@@ -2,6 +2,7 @@ import calls { Seen }
 import test_tabs { BrowserTab, css }
 import server/scenarios { anonymous, becomes_true, kill, start, wait }
 import ./account { joined, signed_in }
+import ./change_notices { news }
 import ./main { play }
 import ./people { invited }
 import ./places { add_place }
@@ -66,13 +67,14 @@ test "the board shows each place's condition, status and evidence" with test_tab
 
 test "the rumor flag says what the rumors claim, and they settle nothing" with test_tabs {
   play(() => {
-    (bridge, ann) = (add_place("Mill Bridge"), joined("Ann"))
-    _ = (saw(ann, bridge, :passable, ago: 1h), saw(joined("Bo"), bridge, :passable, ago: 1h))
-    _ = heard(joined("Ed"), bridge, :passable)
+    bridge = add_place("Mill Bridge")
+    [ann, bo, cy, di, ed] = ["Ann", "Bo", "Cy", "Di", "Ed"].map(name => joined(name)) else never
+    _ = (saw(ann, bridge, :passable, ago: 1h), saw(bo, bridge, :passable, ago: 1h))
+    _ = heard(ed, bridge, :passable)
     tab = ann.open_tab("/")
     expect tab.texts(css(".rumors")) == ["1 untraced rumor claims that it's passable"]
 
-    for name in ["Cy", "Di"] { _ = heard(joined(name), bridge, :blocked) }
+    _ = (heard(cy, bridge, :blocked), heard(di, bridge, :blocked))
     wait(3s)
     expect tab.texts(css("td :is(.condition, .rumors, .trust, .evidence .muted)")) == [
       "Passable",
@@ -80,6 +82,7 @@ test "the rumor flag says what the rumors claim, and they settle nothing" with t
       "Confirmed",
       "2 current witnesses, 5 reports",
     ]
+    for worker in [ann, bo, cy, di, ed] { expect news(worker).is_empty() }
   })
 }
 

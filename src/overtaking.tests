@@ -3,6 +3,7 @@ import server/scenarios { TestClient, wait }
 import ../share/terms { Status }
 import ./account { joined }
 import ./board { summary_of }
+import ./change_notices { news }
 import ./links { linked, undo_last_link }
 import ./main { on_tuesday, play, wait_until }
 import ./people { invited }
@@ -41,6 +42,7 @@ test "it takes a second person to overtake a sighting, which is counted until it
     (cy, di) = (joined("Cy"), joined("Di"))
     sees(ann, bridge, :passable, "08:00")
     sees(bo, bridge, :blocked, "09:00")
+    expect news(ann) == ["#1: Bo blocked 09:00, Disputed"]
     sees(bo, bridge, :blocked, "09:05")
     _ = retold(di, bridge, 3)
     expect tally(ann, bridge) == (:disputed, 1, 1, 0)
@@ -60,10 +62,11 @@ test "reopening takes two people who each saw it an hour later" {
     sees(ann, bridge, :blocked, "08:00")
     sees(bo, bridge, :passable, "08:59")
     sees(cy, bridge, :passable, "09:00")
-    expect tally(ann, bridge) == (:disputed, 2, 1, 0)
+    expect tally(ann, bridge) == (:disputed, 2, 1, 0) and news(ann).is_empty()
     sees(bo, bridge, :passable, "09:00")
     expect tally(ann, bridge) == (:confirmed, 2, 0, 1)
     expect trend(ann, bridge) == ["Was not passable at 8:00 AM"]
+    expect news(ann) == ["#1: Bo passable 09:00, Confirmed"]
   })
 }
 
@@ -103,11 +106,13 @@ test "a witness stays overtaken after the others look again, and her earlier wor
     sees(bo, bridge, :blocked, "09:00")
     sees(cy, bridge, :blocked, "09:00")
     expect tally(ann, bridge) == (:confirmed, 0, 2, 1)
+    expect news(ann) == ["#2: Cy blocked 09:00, Confirmed"]
     sees(bo, bridge, :passable, "10:30")
-    expect tally(ann, bridge) == (:disputed, 1, 1, 1)
+    expect tally(ann, bridge) == (:disputed, 1, 1, 1) and news(ann).is_empty()
     sees(cy, bridge, :passable, "10:40")
     expect tally(ann, bridge) == (:confirmed, 2, 0, 1)
     expect trend(ann, bridge) == ["Was not passable at 9:00 AM"]
+    for worker in [ann, bo, cy] { expect news(worker).is_empty() }
   })
 }
 
@@ -120,6 +125,7 @@ test "a sighting is overtaken by its own time, whenever it was posted" {
       each(("08:00", (Status.confirmed, 0, 2, 1)), ("10:00", (Status.disputed, 1, 2, 0)))
     sees(ann, bridge, :passable, seen_at)
     expect tally(ann, bridge) == expected
+    expect news(ann).size == Int(seen_at == "08:00") and others.all(it => news(it).is_empty())
   })
 }
 

@@ -153,7 +153,7 @@ fn owed_at_place(db: State, user: User, place_id: Text) -> List<OwnReport> {
 }
 
 // Walking back from each report instead would be quadratic in a chain's length.
-fn origin_of_each(db: State, place_id: Text, reports: Reports) -> Map<Int, Int> {
+pub fn origin_of_each(db: State, place_id: Text, reports: Reports) -> Map<Int, Int> {
   proved require descent.are_saved_at(db, place_id, reports)
   claim every number, origin in result { descent.begins_with(db, place_id, number, origin) }
 

@@ -3,6 +3,7 @@
 import server/backend { Now, User }
 import ./access
 import ./board
+import ./change_notices
 import ./link_notices
 import ./own_reports
 import ./roles
@@ -92,6 +93,17 @@ pub fn link_notices_hide_lead(edit db: State, user: User, key: (Text, Int)) -> P
   claim result
 
   is_hidden(edit db, user, key, it => link_notices.list(user, it))
+}
+
+pub fn change_notices_hide_lead(
+  edit db: State,
+  user: User,
+  now: Now,
+  key: (Text, Int),
+) -> ProofOnly<Bool> fails nothing {
+  claim result
+
+  is_hidden(edit db, user, key, it => change_notices.list(user, it, now))
 }
 
 pub fn rumors_hide_lead(edit db: State, user: User, now: Now, key: (Text, Int)) -> ProofOnly<Bool>

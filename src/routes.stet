@@ -4,6 +4,7 @@ import server/http
 import ./account
 import ./account_mail
 import ./board
+import ./change_notices
 import ./contact
 import ./link_notices
 import ./links
@@ -28,6 +29,7 @@ pub fn config() -> http.Config {
 pub fn add(edit router: backend.Router) {
   account.add_routes(edit router)
   board.add_routes(edit router)
+  change_notices.add_routes(edit router)
   contact.add_routes(edit router)
   link_notices.add_routes(edit router)
   links.add_routes(edit router)

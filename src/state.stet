@@ -30,6 +30,9 @@ pub type State {
 
   // When a witness dismissed a link's notice. It's by their id, and then the key in `link_changes`.
   pub dismissed_links: store.Table<(Text, Text, Int), Moment> = store.Table(),
+
+  // When a worker said that they'd passed on a change in the water. It's keyed as `corrected` is.
+  pub told_of_change: store.Table<(Text, Text, Int), Moment> = store.Table(),
 }
 
 pub State is store.Tables
@@ -78,7 +81,16 @@ pub State is saved_state.Stored {
   // nothing is saved. Each `proved require` also shows that no mutation can break its rule.
   fn rules(before: State, after: State, edit tx: saved_state.Tx) {
     // A new table won't compile until it's listed here. Give it a rule, or write `name: _`.
-    State { names, places, reports: _, link_changes, leads, corrected, dismissed_links } = after
+    State {
+      names,
+      places,
+      reports: _,
+      link_changes,
+      leads,
+      corrected,
+      dismissed_links,
+      told_of_change,
+    } = after
 
     is_coordinator = tx.role >= roles.rank(:coordinator)
 
@@ -172,5 +184,10 @@ pub State is saved_state.Stored {
       dismissed_links.all_changes(before.dismissed_links, (key, _, _) => key.0 == tx.user_id)
     kept_notices = tx.keeps_rule("nobody dismisses another's notice of a link", only_own_notices)
     proved require kept_notices
+
+    only_own_changes =
+      told_of_change.all_changes(before.told_of_change, (key, _, _) => key.0 == tx.user_id)
+    kept_changes = tx.keeps_rule("nobody answers another's notice of a change", only_own_changes)
+    proved require kept_changes
   }
 }

@@ -214,3 +214,9 @@ test "nobody dismisses another's notice of a link" {
   expect broken_by("cora", coordinator, db => db.dismissed_links.put(("ann", "bridge", 1), now))
     == "nobody dismisses another's notice of a link"
 }
+
+test "nobody answers another's notice of a change" {
+  expect broken_by("ann", db => db.told_of_change.put(("ann", "bridge", 1), now)) is none
+  expect broken_by("cora", coordinator, db => db.told_of_change.put(("ann", "bridge", 1), now))
+    == "nobody answers another's notice of a change"
+}

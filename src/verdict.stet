@@ -168,12 +168,13 @@ fn status_of(sightings: Map<Text, Sighting>, stale_before: Moment) -> Status {
   if current.size > 1 { :confirmed } else { :single_source }
 }
 
-// If two people saw different things at the same time, the warning comes first.
+// If two people saw different things at the same time, the warning comes first. Otherwise a tie
+// goes to the one that was posted last.
 pub fn Verdict.newest_first(self) -> List<Sighting> {
   claim is_permutation(result, @sightings.values())
   claim @is_newest(result.first())
 
-  @sightings.values().sorted_by(it => (it.seen_at, it.condition is :blocked)).reversed()
+  @sightings.values().sorted_by(it => (it.seen_at, it.condition is :blocked, it.number)).reversed()
 }
 
 pub spec fn Verdict.is_newest(self, found: Sighting?) -> Bool {

@@ -47,7 +47,10 @@ view BoardScreen(edit only: Status? = none) at "/" in Shell {
         </button>
       }
     </div>
-    <BoardTable rows={@rows.filter(row => @only is none or @only == row.summary.status)} as_of={@shown.as_of}/>
+    <BoardTable
+      rows={@rows.filter(row => @only is none or @only == row.summary.status)}
+      as_of={@shown.as_of}
+    />
   }
 }
 

@@ -53,7 +53,11 @@ view Lane(story: Story, scale: Scale) {
   live start = scale.percent(@began_at)
   live repeats = story.relays.map(relay => scale.percent(relay.posted_at))
 
-  <small class="name" class.dimmed={story.standing is :overtaken} class.void={story.standing is :retracted | :superseded}>
+  <small
+    class="name"
+    class.dimmed={story.standing is :overtaken}
+    class.void={story.standing is :retracted | :superseded}
+  >
     "#{@origin.number} {@origin.author}"
   </small>
   <div

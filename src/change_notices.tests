@@ -1,0 +1,112 @@
+import tasks
+import server/scenarios { TestClient, kill, start }
+import ./account { joined }
+import ./board { summary_of }
+import ./main { on_tuesday, play, wait_until }
+import ./overtaking { sees }
+import ./places { add_place }
+import ./reports { heard, retold }
+import ./retractions { marked, take_back }
+
+with scenarios
+
+// Gives each notice as its reports, and who last saw what and when, and the status.
+pub fn news(worker: TestClient) -> List<Text> {
+  worker.send(Server.change_notices.list()).notices.map(notice => {
+    summary = notice.summary
+    (seen_as, at) = (summary.last_seen_as else never, summary.last_seen_at else never)
+    numbers = notice.numbers.map(number => "#{number}").join(" ")
+    "{numbers}: {notice.last_witness} {seen_as.name} {"{at}"[11..16]}, {summary.status.label}"
+  })
+}
+
+test "everyone who passed on a sighting is told that it's closed since, until they answer" {
+  play(() => {
+    bridge = add_place("Mill Bridge")
+    (ann, bo, cy, di) = (joined("Ann"), joined("Bo"), joined("Cy"), joined("Di"))
+    sees(ann, bridge, :passable, "08:00")
+    _ = (retold(bo, bridge, 1), retold(cy, bridge, 1), retold(cy, bridge, 2))
+    _ = heard(di, bridge, :passable)
+    sees(ann, bridge, :blocked, "09:00")
+    expect overtaking.tally(ann, bridge) == (:single_source, 0, 1, 0)
+    expect summary_of(ann, bridge).opposite_seen_at == on_tuesday("08:00")
+    expect news(bo) == ["#2: Ann blocked 09:00, Single-source"]
+    expect news(cy) == ["#3 #4: Ann blocked 09:00, Single-source"]
+    expect news(ann).is_empty() and news(di).is_empty()
+
+    bo.send(Server.change_notices.confirm_told(bridge, [2]))
+    kill()
+    start([])
+    expect news(bo).is_empty() and news(cy).size == 1
+    _ = retold(bo, bridge, 1)
+    expect news(bo) == ["#7: Ann blocked 09:00, Single-source"]
+    take_back(ann, bridge, 6)
+    for worker in [ann, bo, cy, di] { expect news(worker).is_empty() }
+  })
+}
+
+test "a reopening is told once it's confirmed, and answering that never answers a correction" {
+  play(() => {
+    (bridge, ann, bo, cy) = (add_place("Mill Bridge"), joined("Ann"), joined("Bo"), joined("Cy"))
+    sees(ann, bridge, :blocked, "08:00")
+    _ = retold(bo, bridge, 1)
+    sees(ann, bridge, :passable, "09:30")
+    expect summary_of(bo, bridge).status is :single_source and news(bo).is_empty()
+    sees(cy, bridge, :passable, "09:40")
+    expect news(bo) == ["#2: Cy passable 09:40, Confirmed"]
+
+    (press, answer) =
+      (each("never", "first", "at once"), Server.change_notices.confirm_told(bridge, [2]))
+    if press == "first" { bo.send(answer) }
+    simulate(only: [], () => {
+      _ = tasks.map_index(2, i => {
+        if i == 0 { take_back(ann, bridge, 1) } else if press == "at once" { bo.send(answer) }
+      })
+
+      expect news(bo).is_empty() and marked(bo, bridge) == [1, 2]
+      expect bo.send(Server.own_reports.corrections()).map(own => (own.number, own.mark?.number))
+        == [(2, some(1))]
+    })
+  })
+}
+
+test "a late report brings a notice at once, which lasts for a day from when it was posted" {
+  play(() => {
+    (bridge, ann, others) = (add_place("Mill Bridge"), joined("Ann"), [joined("Bo"), joined("Cy")])
+    for other in others { sees(other, bridge, :blocked, "09:00") }
+    wait_until(on_tuesday("11:00"))
+    sees(ann, bridge, :passable, "08:00")
+    expect news(ann) == ["#3: Cy blocked 09:00, Confirmed"]
+    wait_until(on_tuesday("10:59") + 24h)
+    expect news(ann) == ["#3: Cy blocked 09:00, Stale"]
+
+    // A newer report at the same place doesn't keep the notice alive.
+    if each(false, true) { _ = heard(ann, bridge, :passable) }
+    wait_until(on_tuesday("11:01") + 24h)
+    expect news(ann).is_empty()
+  })
+}
+
+test "an answer that arrives after its notice has gone still covers its reports for good" {
+  play(() => {
+    (bridge, ann, bo) = (add_place("Mill Bridge"), joined("Ann"), joined("Bo"))
+    sees(ann, bridge, :passable, "08:00")
+    sees(bo, bridge, :blocked, "09:00")
+    take_back(bo, bridge, 2)
+    ann.send(Server.change_notices.confirm_told(bridge, [1]))
+    sees(bo, bridge, :blocked, "09:30")
+    expect news(ann).is_empty()
+  })
+}
+
+test "nobody answers for another's report, and a refused answer covers nothing" {
+  play(() => {
+    (bridge, ann, bo) = (add_place("Mill Bridge"), joined("Ann"), joined("Bo"))
+    sees(ann, bridge, :passable, "08:00")
+    sees(bo, bridge, :blocked, "09:00")
+    expect bo.send(Server.change_notices.confirm_told(bridge, [1])) fails e and e.kind is :forbidden
+    expect ann.send(Server.change_notices.confirm_told(bridge, [1, 3])) fails e
+      and e.kind is :not_found
+    expect news(ann) == ["#1: Bo blocked 09:00, Disputed"]
+  })
+}
