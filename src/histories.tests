@@ -5,13 +5,14 @@ import random { Rng }
 import server/scenarios { TestClient, kill, start, wait }
 import ../share/terms { Condition }
 import ./board
+import ./change_notices
 import ./link_notices
 import ./links { LinkRecord }
 import ./main { play }
 import ./model { Action, ModelPlace, Person }
 import ./own_reports { OwnReport }
 import ./people { invited }
-import ./places { ListedPlace, add_place }
+import ./places { add_place }
 import ./reports
 import ./retractions
 import ./rows { PlaceDetails }
@@ -33,6 +34,7 @@ test "whatever people do, each is shown what the plain model says" (seed: u64) w
     var rng = random.new(seed)
     for step in 0..step_count {
       if rng.chance(0.1) { wait(1h * rng.between(1, 3), jumps: 1) }
+      if rng.chance(0.01) { wait(20h, jumps: 1) }
       if rng.chance(0.02) {
         kill()
         start([])
@@ -54,18 +56,19 @@ test "whatever people do, each is shown what the plain model says" (seed: u64) w
 
 // ## Drawing a step
 
-table Kind     | weight: F64 {
-  see          | 5.0
-  hear         | 2.0
-  retell       | 4.0
-  retract      | 3.0
-  link         | 4.0
-  unlink       | 2.0
-  tell         | 3.0
-  note         | 2.0
-  dismiss      | 1.0
-  set_hours    | 1.0
-  set_archived | 1.0
+table Kind       | weight: F64 {
+  see            | 5.0
+  hear           | 2.0
+  retell         | 4.0
+  retract        | 3.0
+  link           | 4.0
+  unlink         | 2.0
+  tell           | 3.0
+  note           | 2.0
+  dismiss        | 1.0
+  tell_of_change | 2.0
+  set_hours      | 1.0
+  set_archived   | 1.0
 }
 
 // Most steps that are drawn blindly would be refused, so this usually tries for one that won't be.
@@ -103,6 +106,10 @@ fn draw_action(edit rng: Rng, kind: Kind, place: ModelPlace) -> Action {
     } else {
       :dismiss(1 + rng.below(place.links.size))
     }
+    :tell_of_change => {
+      shown = place.change_notice(rng.choice(Person.all) else never, Clock.now())
+      :tell_of_change(shown?.numbers else [number, other])
+    }
     :set_hours => :set_hours(rng.choice([1, 2, 6, 48]) else never)
     :set_archived => :set_archived(not place.is_archived and rng.chance(0.3))
   }
@@ -123,7 +130,7 @@ fn take_step(edit place: ModelPlace, client: TestClient, who: Person, action: Ac
 }
 
 fn send(place: ModelPlace, client: TestClient, action: Action, words: Text) {
-  (id, shown) = (place.id, listed(place))
+  (id, shown) = (place.id, place.listed())
   match action {
     :see(condition, at) => _ = client.send(Server.reports.post_sighting(id, condition, at, words))
     :hear(condition, lead) =>
@@ -139,6 +146,7 @@ fn send(place: ModelPlace, client: TestClient, action: Action, words: Text) {
     :tell(number, cause) => client.send(Server.own_reports.confirm_correction(id, number, cause))
     :note(number, cause) => client.send(Server.own_reports.note_withdrawal(id, number, cause))
     :dismiss(line) => client.send(Server.link_notices.dismiss(id, line))
+    :tell_of_change(numbers) => client.send(Server.change_notices.confirm_told(id, numbers))
     :set_hours(fresh_hours) => {
       change = Edit.of(shown.details, PlaceDetails { ..shown.details, fresh_hours })
       _ = client.send(Server.places.update(id, change))
@@ -146,11 +154,6 @@ fn send(place: ModelPlace, client: TestClient, action: Action, words: Text) {
     :set_archived(is_archived) =>
       client.send(Server.places.set_archived(Seen.of(shown), is_archived))
   }
-}
-
-fn listed(place: ModelPlace) -> ListedPlace {
-  details = PlaceDetails { name: place.name, fresh_hours: place.hours }
-  ListedPlace { id: place.id, details, is_archived: place.is_archived }
 }
 
 // ## Checking what's shown
@@ -161,7 +164,7 @@ fn check_place(place: ModelPlace, client: TestClient, reader: Person) {
     Story { ..story, origin: to_the_second(story.origin), relays: story.relays.map(to_the_second) }
   })
 
-  expect shown.place == listed(place) and shown.may_link == reader.is_coordinator
+  expect shown.place == place.listed() and shown.may_link == reader.is_coordinator
   expect shown.summary == place.summary(Clock.now())
   expect stories == place.stories(reader, Clock.now())
   expect shown.links.map(it => LinkRecord { ..it, at: it.at.round_down(1s) }) == place.links
@@ -174,12 +177,14 @@ fn to_the_second(entry: Entry) -> Entry {
 fn check_lists(world: [ModelPlace], client: TestClient, reader: Person) {
   (open, now) = (world.filter(place => not place.is_archived), Clock.now())
   expect client.send(Server.board.list()).map(row => (row.place, row.summary))
-    == open.map(place => (listed(place), place.summary(now)))
+    == open.map(place => (place.listed(), place.summary(now)))
 
   check_own(client.send(Server.own_reports.list()), world.flat_map(it => it.reports_by(reader)))
   owed = client.send(Server.own_reports.corrections())
   check_own(owed, world.flat_map(it => it.corrections(reader)))
   expect client.send(Server.link_notices.list()) == world.flat_map(it => it.link_notices(reader))
+  expect client.send(Server.change_notices.list()).notices
+    == world.filter_map(it => it.change_notice(reader, now))
 
   if reader.is_coordinator {
     untraced = client.send(Server.rumors.untraced())

@@ -2,10 +2,12 @@
 // from NOTES.md, and uses the server's types but none of its functions.
 import ../share/terms { Condition, Standing, Status }
 import ./board { Summary }
+import ./change_notices { ChangeNotice }
 import ./link_notices { LinkNotice }
 import ./links { LinkRecord }
 import ./own_reports { OwnReport, Witness }
-import ./rows { Basis }
+import ./places { ListedPlace }
+import ./rows { Basis, PlaceDetails }
 import ./rumors { Rumor }
 import ./trail { Entry, Mark, Story }
 
@@ -26,6 +28,7 @@ pub type Action =
   | tell(number: Int, cause: Int)  // "I've told them"
   | note(number: Int, cause: Int)  // "Got it"
   | dismiss(line: Int)             // a link's notice
+  | tell_of_change(numbers: List<Int>)
   | set_hours(hours: Int)
   | set_archived(is_archived: Bool)
 
@@ -42,6 +45,7 @@ pub data Post {
   passed_on: List<Int> = [],
   noted: List<Int> = [],
   notice: LinkNotice? = none,
+  has_told_of_change: Bool = false,
 }
 
 pub data ModelPlace {
@@ -70,6 +74,7 @@ pub fn ModelPlace.allows(self, who: Person, action: Action) -> Bool {
       @post(number).author == who and @retractions_behind(number).any(it => it.number == cause)
     }
     :dismiss(line) => @links.get(line - 1) is some(link) and @post(link.number).author == who
+    :tell_of_change(numbers) => numbers.all(number => @post(number).author == who)
     :set_hours(_) | :set_archived(_) => who.is_coordinator
   }
 }
@@ -117,6 +122,9 @@ pub fn ModelPlace.apply(edit self, who: Person, action: Action, words: Text, now
         if post.notice?.line == line { post.notice = none }
       }
     }
+    :tell_of_change(numbers) => {
+      for number in numbers { @posts[number - 1].has_told_of_change = true }
+    }
     :set_hours(hours) => @hours = hours
     :set_archived(is_archived) => @is_archived = is_archived
   }
@@ -157,6 +165,11 @@ fn Post.time(self) -> Moment {
 
 // ## What they're shown
 
+pub fn ModelPlace.listed(self) -> ListedPlace {
+  details = PlaceDetails { name: @name, fresh_hours: @hours }
+  ListedPlace { id: @id, details, is_archived: @is_archived }
+}
+
 // Returns the reports that rest on no other, and haven't been taken back.
 fn ModelPlace.independent(self) -> List<Post> {
   @posts.filter(post => post.source is none and post.taken_back_for is none)
@@ -196,12 +209,16 @@ table status_for(passable: Int, blocked: Int, was_ever_seen: Bool) -> Status {
   _ | _ | _     => :disputed
 }
 
+fn ModelPlace.last_seen(self) -> Post? {
+  @words().max_by(post => (post.time(), post.condition is :blocked, post.number))
+}
+
 pub fn ModelPlace.summary(self, now: Moment) -> Summary {
   words = @words()
   current = words.filter(post => @standing(post, now) is :current)
   saw_passable = current.count(post => post.condition is :passable)
   saw_blocked = current.count(post => post.condition is :blocked)
-  last = words.max_by(post => (post.time(), post.condition is :blocked))
+  last = @last_seen()
   status = status_for(saw_passable, saw_blocked, last is not none)
   opposite = @sightings().filter(post => {
     (status is :confirmed | :single_source)
@@ -336,4 +353,39 @@ pub fn ModelPlace.link_notices(self, reader: Person) -> List<LinkNotice> {
     .filter(post => post.author == reader)
     .filter_map(post => post.notice)
     .sorted_by(it => it.line)
+}
+
+fn ModelPlace.is_out_of_date(self, post: Post, now: Moment) -> Bool {
+  summary = @summary(now)
+  @witness(post.number) is not none and match post.condition {
+    :passable => summary.last_seen_as is some(:blocked)
+    :blocked => summary.status is :confirmed and summary.saw_passable > 0
+  }
+}
+
+fn ModelPlace.has_seen_opposite(self, post: Post) -> Bool {
+  @sightings().any(it => {
+    it.author == post.author
+      and it.condition != post.condition
+      and it.time() >= @origin(post.number).time()
+  })
+}
+
+pub fn ModelPlace.change_notice(self, reader: Person, now: Moment) -> ChangeNotice? {
+  owed = @posts.filter(post => {
+    post.author == reader
+      and @is_out_of_date(post, now)
+      and now - post.posted_at < 24h
+      and post.taken_back_for is none
+      and not @has_seen_opposite(post)
+      and not post.has_told_of_change
+  })
+
+  ChangeNotice {
+    place: @listed(),
+    reported: (try owed.first()).condition,
+    numbers: owed.map(post => post.number),
+    last_witness: (@last_seen() else never).author.name,
+    summary: @summary(now),
+  }
 }
