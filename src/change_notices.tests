@@ -1,11 +1,13 @@
 import tasks
-import server/scenarios { TestClient, kill, start }
+import test_server
+import test_tabs { BrowserTab, css }
+import server/scenarios { TestClient, becomes_true, kill, start, wait }
 import ./account { joined }
 import ./board { summary_of }
 import ./main { on_tuesday, play, wait_until }
 import ./overtaking { sees }
 import ./places { add_place }
-import ./reports { heard, retold }
+import ./reports { heard, retold, saw }
 import ./retractions { marked, take_back }
 
 with scenarios
@@ -108,5 +110,88 @@ test "nobody answers for another's report, and a refused answer covers nothing" 
     expect ann.send(Server.change_notices.confirm_told(bridge, [1, 3])) fails e
       and e.kind is :not_found
     expect news(ann) == ["#1: Bo blocked 09:00, Disputed"]
+  })
+}
+
+const told_button = "I've told them about the change at Mill Bridge"
+
+fn shown(tab: BrowserTab) -> List<Text> {
+  wait(3s)
+  tab.texts(css(".change-notice :is(strong, span, small)"))
+}
+
+test "the notice is on every screen, and follows the status until it's answered" with test_tabs {
+  play(() => {
+    (bridge, ann, bo, cy) = (add_place("Mill Bridge"), joined("Ann"), joined("Bo"), joined("Cy"))
+    sees(ann, bridge, :passable, "08:00")
+    sees(bo, bridge, :blocked, "09:00")
+    tab = ann.open_tab(each("/", "/board/{bridge}", "/mine", "/account"))
+    expect shown(tab) == [
+      "The water may have changed at Mill Bridge.",
+      "You reported that it was passable. It was last seen not passable, by Bo on Mar 2, 2027, 9:00 AM.",
+      "Now:",
+      "Disputed",
+      "Unclear",
+      "Please tell the people you told. See what's known now",
+    ]
+
+    sees(cy, bridge, :blocked, "09:01")
+    expect shown(tab)[1..5] == [
+      "You reported that it was passable. It was last seen not passable, by Cy on Mar 2, 2027, 9:01 AM.",
+      "Now:",
+      "Confirmed",
+      "Not passable",
+    ]
+    tab.click(told_button)
+    expect shown(tab).is_empty()
+  })
+}
+
+test "a press covers the reports that were shown, and no later one or other place's"
+    with test_tabs {
+  play(() => {
+    (bridge, ford) = (add_place("Mill Bridge"), add_place("Ash Ford"))
+    (ann, bo) = (joined("Ann"), joined("Bo"))
+    for place in [bridge, ford] {
+      _ = (retold(bo, place, saw(ann, place, :passable, ago: 1h)), retold(bo, place, 1))
+      _ = saw(ann, place, :blocked)
+    }
+
+    tab = bo.open_tab("/")
+    expect tab.count(css(".change-notice")) == 2
+    tab.set_network(:late_request(5s), only: "change_notices/confirm_told")
+    tab.click(told_button)
+    _ = retold(bo, bridge, 1)
+    wait(10s)
+    expect bo.send(Server.change_notices.list()).notices.map(it => it.numbers) == [[5], [2, 3]]
+    expect tab.count(css(".change-notice")) == 2
+  })
+}
+
+test "the notice and what the place was are last known, once their answers stop coming"
+    with test_tabs {
+  play(() => {
+    (bridge, ann, others) = (add_place("Mill Bridge"), joined("Ann"), [joined("Bo"), joined("Cy")])
+    sees(ann, bridge, :blocked, "08:00")
+    for other in others { sees(other, bridge, :passable, "09:00") }
+    tab = ann.open_tab(each("/", "/board/{bridge}"))
+    expect shown(tab)[2..5] == ["Now:", "Confirmed", "Passable"]
+      and not tab.is_visible("Last known")
+    if each(true, false) {
+      tab.set_network(:offline)
+    } else {
+      tab.hide()  // It then asks for each answer by itself.
+      tab.set_network(:lost_reply(test_server.every_time), only: "change_notices/list")
+    }
+
+    wait(2m)
+    expect tab.texts(css(".change-notice.out-of-touch .status-now > *"))
+      == ["Last known", "Confirmed", "Passable"]
+    expect tab.texts(css(".out-of-touch .trend small"))
+      == ["Was not passable at 8:00 AM", "Last known"]
+    tab.set_network(:ok)
+    tab.show()
+    expect becomes_true(15s, () => not tab.is_visible("Last known"))
+    expect tab.count(css(".out-of-touch")) == 0
   })
 }

@@ -1,10 +1,12 @@
-// Tells a worker, on every screen, that something they've passed on has been taken back, or that
-// their sighting has been linked.
+// Tells a worker, on every screen, that something they've passed on has been taken back, that
+// their sighting has been linked, or that the water has changed since their report.
 import locale
+import ../../src/change_notices { ChangeNotice }
 import ../../src/link_notices { LinkNotice }
 import ../../src/own_reports { OwnReport, Witness }
 import ../../src/trail { Mark }
-import ./last_known
+import ./last_known { LastKnown }
+import ./marks { Answer, StatusBadge }
 import ./wording { as_sentence }
 
 pub view CorrectionAlert(own: OwnReport) {
@@ -82,6 +84,43 @@ pub view LinkAlert(notice: LinkNotice) {
       on.click={await Server.link_notices.dismiss(notice.place_id, notice.line)}
     >
       "Dismiss"
+    </button>
+  </div>
+}
+
+// The status has its condition beside it, so that "Confirmed" isn't read as being of their report.
+pub view ChangeAlert(notice: ChangeNotice) {
+  (name, summary, is_last_known) =
+    (notice.place.details.name, notice.summary, last_known.is_out_of_touch)
+  (seen_as, seen_at) = (summary.last_seen_as else return, summary.last_seen_at else return)
+
+  <div
+    class="alert change-notice"
+    class.warning={not is_last_known}
+    class.out-of-touch={is_last_known}
+    role="alert"
+  >
+    <div>
+      <strong>"The water may have changed at {name}."</strong>
+      <span>
+        "You reported that it was {notice.reported.label.lower_ascii()}. "
+        "It was last seen {seen_as.label.lower_ascii()}, by {notice.last_witness} on {locale.date_time(seen_at)}."
+      </span>
+      <div class="status-now">
+        if is_last_known { <LastKnown/> } else { <span>"Now:"</span> }
+        <StatusBadge status={summary.status}/>
+        <Answer summary={summary}/>
+      </div>
+      <span>
+        "Please tell the people you told. "
+        <a href="/board/{notice.place.id}">"See what's known now"</a>
+      </span>
+    </div>
+    <button
+      aria-label="I've told them about the change at {name}"
+      on.click={await Server.change_notices.confirm_told(notice.place.id, notice.numbers)}
+    >
+      "I've told them"
     </button>
   </div>
 }

@@ -5,10 +5,10 @@ import router
 import widgets/dialog
 import widgets/toasts
 import ../../src/account
-import ../../src/contact
+import ../../src/change_notices
 import ../../src/link_notices
 import ../../src/own_reports
-import ./corrections { CorrectionAlert, LinkAlert }
+import ./corrections { ChangeAlert, CorrectionAlert, LinkAlert }
 import ./last_known { KeepInTouch, OutOfTouchAlert, Watch }
 import ./sign_in { SignInAgain }
 
@@ -30,12 +30,14 @@ pub view Shell(children: view()) in Layout {
   live is_coordinator = await Server.account.is_coordinator()
   live owed = await Server.own_reports.corrections()
   live links = await Server.link_notices.list()
-  live server_time = await Server.contact.server_time()
+  live changes = await Server.change_notices.list()
 
   task live { await Server.follow_changes() }
 
   <KeepInTouch/>
-  <Watch watched={:shell} as_of={@server_time}/>
+
+  // These notices have a status, so it's their answer that has to keep coming.
+  <Watch watched={:shell} as_of={@changes.as_of}/>
   <div class="shell">
     <header>
       <a class="brand" href="/"><Icon name={icons.eye}/>"Firsthand"</a>
@@ -65,6 +67,9 @@ pub view Shell(children: view()) in Layout {
       for notice in @links key (notice.place_id, notice.line) { <LinkAlert notice={notice}/> }
       for own in @owed key (own.place_id, own.number, own.mark?.number) {
         <CorrectionAlert own={own}/>
+      }
+      for notice in @changes.notices key (notice.place.id, notice.reported) {
+        <ChangeAlert notice={notice}/>
       }
       children()
     </main>
