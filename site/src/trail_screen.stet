@@ -67,8 +67,8 @@ view VerdictCard(shown: Trail) {
   <section class="card verdict trust-{shown.summary.status.name}" aria-label="What's known">
     <div class="row"><StatusBadge status={shown.summary.status}/><LastKnown/></div>
     <div class="row"><p class="headline"><Answer summary={shown.summary}/></p><LastKnown/></div>
-    <Trend summary={shown.summary} as_of={shown.as_of}/>
     <p class="reasoning">{reasoning(shown)}</p>
+    <Trend summary={shown.summary} as_of={shown.as_of}/>
     <Evidence summary={shown.summary}/>
     <small class="muted">
       "A sighting here counts for {shown.place.details.fresh_hours.with_noun("hour", "hours")} from when it was seen."
