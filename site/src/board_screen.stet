@@ -7,7 +7,7 @@ import ../../src/account
 import ../../src/board { BoardRow, Summary }
 import ./last_known { LastKnown, Watch }
 import ./layout { Shell }
-import ./marks { Answer, Evidence, StatusBadge, Trend }
+import ./marks { Answer, Evidence, KindIcon, StatusBadge, Trend }
 
 view BoardScreen(edit only: Status? = none) at "/" in Shell {
   live shown = await Server.board.dated()
@@ -87,7 +87,7 @@ view BoardCell(row: BoardRow, field: Str, as_of: Moment) {
   match field {
     "place.details.name" => {
       <div class="place-name">
-        <Icon name={marks.kind_icon(details.kind)}/>
+        <KindIcon kind={details.kind}/>
         <div>
           <a class="row-link" href="/board/{row.place.id}"><strong>{details.name}</strong></a>
           <small class="muted">{details.area}</small>

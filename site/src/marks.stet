@@ -13,13 +13,31 @@ pub table status_icon(status: Status) -> Drawing {
   :unwitnessed   => icons.eye_off
 }
 
-pub table kind_icon(kind: PlaceKind) -> Drawing {
-  :bridge    => icons.bridge
-  :road      => icons.route
-  :ford      => icons.waves
-  :underpass => icons.train_front_tunnel
-  :path      => icons.footprints
-  :other     => icons.map_pin
+pub view KindIcon(kind: PlaceKind) {
+  match kind {
+    :bridge => <ArchOverWater/>
+    :road => <Icon name={icons.route}/>
+    :ford => <Icon name={icons.waves}/>
+    :underpass => <Icon name={icons.train_front_tunnel}/>
+    :path => <Icon name={icons.footprints}/>
+    :other => <Icon name={icons.map_pin}/>
+  }
+}
+
+// At this size, the posts and cables of icons.bridge look like a fence too.
+view ArchOverWater() {
+  <svg
+    viewBox="0 0 24 24"
+    fill="none"
+    stroke="currentColor"
+    stroke-width="1.75"
+    stroke-linecap="round"
+    stroke-linejoin="round"
+    aria-hidden="true"
+  >
+    <path d="M1 7q11-5 22 0v9h-4a7 7 0 0 0-14 0H1z"/>
+    <path d="M2 21q2.5-2 5 0t5 0t5 0t5 0"/>
+  </svg>
 }
 
 pub view StatusBadge(status: Status) {
