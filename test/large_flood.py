@@ -2,7 +2,8 @@
 """Runs the built server with no settings, and then through a large flood and a restart.
 
 One place has a chain of 1,000 retellings, and 150 others have about 40 reports each. Six people post
-those, which takes each of them to the day's limit."""
+those, which takes each of them to the day's limit. Another spends all of theirs on a ford that then
+closes."""
 import contextlib, json, os, re, subprocess, time, urllib.error, urllib.request, uuid
 from concurrent.futures import ThreadPoolExecutor
 
@@ -47,9 +48,9 @@ class Client:
         print(f"{export}: {(time.monotonic() - start) * 1000:.0f} ms")
         return result
 
-    def saw(self, place):
+    def saw(self, place, condition="blocked"):
         now = time.strftime("%Y-%m-%dT%H:%M:%SZ", time.gmtime())
-        return self.call("reports/post_sighting", place_id=place, condition="blocked", seen_at=now, note="")
+        return self.call("reports/post_sighting", place_id=place, condition=condition, seen_at=now, note="")
 
 
 def signed_in(name):
@@ -105,8 +106,20 @@ with server(ADMIN_EMAIL="admin@example.com", ADMIN_PASSWORD=PASSWORD, SMTP="log"
     assert len(admin.timed("links/possible_sources", place_id=bridge, number=bo.saw(bridge))) == CHAIN + 1
     admin.timed("retractions/retract", place_id=bridge, number=1, reason="")
 
+    ford, crier = add_place(admin, "Ash Ford"), invited(admin, "crier")
+    open_at_first = admin.saw(ford, "passable")
+    for _ in range(LIMIT):
+        crier.call("reports/retell", place_id=ford, source=open_at_first, note="")
+    bo.saw(ford)
+    [notice] = crier.timed("change_notices/list")["notices"]
+    assert len(notice["numbers"]) == LIMIT
+    crier.timed("change_notices/confirm_told", place_id=ford, numbers=notice["numbers"])
+
 with server():
     _, retracted = bo.timed("trail/of_place", place_id=bridge)["stories"]
     assert [relay["mark"]["number"] for relay in retracted["relays"]] == [1] * CHAIN
     assert len(bo.timed("own_reports/corrections")) == CHAIN // 2
     assert not is_accepted(scouts[0], bridge)
+    assert [notice["numbers"] for notice in admin.call("change_notices/list")["notices"]] == [[open_at_first]]
+    for worker in crier, scouts[0]:
+        assert not worker.timed("change_notices/list")["notices"]
