@@ -77,8 +77,10 @@ pub fn summarize(reports: Reports, assessed: Verdict) -> Summary {
 
   sightings = assessed.newest_first()
   proof verdict.newest_is_last_seen(assessed, reports, sightings.first())
+  proof verdict.newest_counts_if_any_does(assessed, reports, sightings.first())
   proof verdict.counts_each_witness_once(assessed, reports, :passable)
   proof verdict.counts_each_witness_once(assessed, reports, :blocked)
+  proof verdict.counts_each_overtaken_once(assessed, reports)
 
   Summary {
     status: assessed.status,

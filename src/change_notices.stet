@@ -69,19 +69,19 @@ fn at_place(db: State, user: User, now: Now, place_id: Text) -> ChangeNotice? {
 
   (place, reports) = (access.place(db, user, place_id), access.reports(db, user, place_id))
   assessed = verdict.assess(reports, place.stale_before(now))
-  last = try assessed.newest_first().first()
+  summary = board.summarize(reports, assessed)
+  reported = (try summary.last_seen_as).opposite()
 
   // One person's word is enough to warn of a closing, but not to tell of a reopening.
-  if last.condition is :passable and assessed.status is not :confirmed { return none }
-  reported = last.condition.opposite()
+  if reported is :blocked and summary.status is not :confirmed { return none }
   numbers = still_to_tell(db, user, now, place_id, reports, reported)
   if numbers.is_empty() { return none }
   ChangeNotice {
     place: places.listed(place_id, place),
     reported,
     numbers,
-    last_witness: account.name_of(db, last.witness_id),
-    summary: board.summarize(reports, assessed),
+    last_witness: account.name_of(db, assessed.newest_first()[0].witness_id),
+    summary,
   }
 }
 

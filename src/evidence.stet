@@ -29,6 +29,7 @@ pub spec fn helps_overtake(later: Report, report: Report) -> Bool {
 }
 
 pub spec fn is_overtaken(reports: Reports, report: Report) -> Bool {
+  opaque
   any _, a in reports {
     any _, b in reports {
       a.author_id != b.author_id and helps_overtake(a, report) and helps_overtake(b, report)
@@ -54,10 +55,12 @@ pub spec fn witness_count(reports: Reports, since: Moment, condition: Condition)
   reports.keys().count(number => counts_for(reports, number, since, condition))
 }
 
+pub spec fn counts_as_overtaken(reports: Reports, number: Int, since: Moment) -> Bool {
+  reports.get(number) is some(report) and standing(reports, number, report, since) is :overtaken
+}
+
 pub spec fn overtaken_count(reports: Reports, since: Moment) -> Int {
-  reports.keys().count(number => {
-    reports.get(number) is some(report) and standing(reports, number, report, since) is :overtaken
-  })
+  reports.keys().count(number => counts_as_overtaken(reports, number, since))
 }
 
 pub spec fn status(summary: Summary) -> Status {
@@ -116,6 +119,17 @@ pub spec fn is_rumor(report: Report, since: Moment) -> Bool {
   report.basis is :heard and report.posted_at >= since
 }
 
+// The board shows "Last seen" as the condition, so it mustn't be the word of someone who's
+// overtaken.
+pub spec fn is_backed(summary: Summary) -> Bool {
+  if summary.saw_passable + summary.saw_blocked == 0 { return summary.overtaken_count == 0 }
+  if summary.last_seen_as is some(:passable) {
+    summary.saw_passable > 0
+  } else {
+    summary.saw_blocked > 0
+  }
+}
+
 pub spec fn sums_up(summary: Summary, reports: Reports, since: Moment) -> Bool {
   opaque
   summary.saw_passable == witness_count(reports, since, :passable)
@@ -123,6 +137,7 @@ pub spec fn sums_up(summary: Summary, reports: Reports, since: Moment) -> Bool {
     and summary.overtaken_count == overtaken_count(reports, since)
     and summary.status == status(summary)
     and is_last_seen(reports, summary.last_seen_at, summary.last_seen_as)
+    and is_backed(summary)
     and says_what_it_was(summary, reports, since)
     and summary.report_count == reports.size
     and summary.rumor_count == reports.values().count(report => is_rumor(report, since))

@@ -41,10 +41,40 @@ pub data Pair { earlier: Look, later: Look }
 pub data LastPairs { blocked: Pair?, passable: Pair? }
 
 pub fn LastPairs.new(reports: Reports) -> LastPairs {
+  claim every _, report in reports {
+    if firsthand_at(report) is some(at) {
+      (result.overtaking(report.condition, at) is not none)
+        == evidence.is_overtaken(reports, report)
+    }
+  }
+
   LastPairs { blocked: last_pair(reports, :blocked), passable: last_pair(reports, :passable) }
 }
 
 fn last_pair(reports: Reports, condition: Condition) -> Pair? {
+  claim if result is some(pair) {
+    reports.get(pair.earlier.number) is some(a)
+      and reports.get(pair.later.number) is some(b)
+      and a.author_id != b.author_id
+      and a.condition == condition
+      and b.condition == condition
+      and firsthand_at(a) == pair.earlier.seen_at
+      and firsthand_at(b) == pair.later.seen_at
+      and pair.earlier.seen_at <= pair.later.seen_at
+  }
+
+  claim every _, a in reports {
+    every _, b in reports {
+      if a.author_id != b.author_id
+          and a.condition == condition
+          and b.condition == condition
+          and firsthand_at(a) is some(a_at)
+          and firsthand_at(b) is some(b_at) {
+        result is some(pair) and min(a_at, b_at) <= pair.earlier.seen_at
+      }
+    }
+  }
+
   later = try last_look(reports, (report, _) => report.condition == condition)
   witness_id = reports[later.number].author_id
   earlier = try last_look(reports, (report, _) => {

@@ -161,6 +161,8 @@ fn standing(reports: Reports, origin: Int, assessed: Verdict) -> Standing {
 }
 
 fn overtakers(db: State, reports: Reports, origin: Int, assessed: Verdict) -> List<Text> {
+  proved require assessed.is_on(reports)
+
   if standing(reports, origin, assessed) is not :overtaken { return [] }
   pair = assessed.sightings[reports[origin].author_id].overtaken_by else panic("it's overtaken")
   [pair.earlier, pair.later].map(look => account.name_of(db, reports[look.number].author_id))

@@ -74,6 +74,10 @@ spec fn count_since(sightings: Map<Text, Sighting>, since: Moment, condition: Co
   sightings.values().count(it => it.is_current(since) and it.condition == condition)
 }
 
+spec fn overtaken_since(sightings: Map<Text, Sighting>, since: Moment) -> Int {
+  sightings.values().count(it => it.counts_as_overtaken(since))
+}
+
 spec fn fits_counts(status: Status, passable: Int, blocked: Int, ever: Int) -> Bool {
   match status {
     :disputed => passable > 0 and blocked > 0
@@ -193,7 +197,7 @@ pub fn Verdict.witness_count(self, condition: Condition) -> Int {
 }
 
 pub fn Verdict.overtaken_count(self) -> Int {
-  claim result == @sightings.values().count(it => it.counts_as_overtaken(@stale_before))
+  claim result == overtaken_since(@sightings, @stale_before)
 
   @sightings.count((_, it) => it.counts_as_overtaken(@stale_before))
 }

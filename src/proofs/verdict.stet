@@ -7,11 +7,14 @@ pub proof fn counts_each_witness_once(assessed: Verdict, reports: Reports, condi
     == evidence.witness_count(reports, assessed.stale_before, condition)
 
   (sightings, since) = (assessed.sightings.values(), assessed.stale_before)
-  counted = sightings.filter(it => it.seen_at >= since and it.condition == condition)
+  counted = sightings.filter(it => it.is_current(since) and it.condition == condition)
   numbers = reports.keys().filter(number => evidence.counts_for(reports, number, since, condition))
   prove counted.all_distinct(it => it.number) by { prove sightings.all_distinct(it => it.number) }
   prove numbers.all_distinct(number => number)
-  prove every it in counted { numbers.has(it.number) } by { lists_each_word(assessed, reports) }
+  prove every it in counted { numbers.has(it.number) } by {
+    has_its_standing(assessed, reports, it)
+  }
+
   prove every number in numbers {
     any it in counted { it.number == number }
   } by {
@@ -23,6 +26,44 @@ pub proof fn counts_each_witness_once(assessed: Verdict, reports: Reports, condi
   }
 
   pairs_off(counted, numbers)
+}
+
+pub proof fn counts_each_overtaken_once(assessed: Verdict, reports: Reports) {
+  require assessed.is_on(reports)
+  claim overtaken_since(assessed.sightings, assessed.stale_before)
+    == evidence.overtaken_count(reports, assessed.stale_before)
+
+  (sightings, since) = (assessed.sightings.values(), assessed.stale_before)
+  counted = sightings.filter(it => it.counts_as_overtaken(since))
+  numbers = reports.keys().filter(number => evidence.counts_as_overtaken(reports, number, since))
+  prove counted.all_distinct(it => it.number) by { prove sightings.all_distinct(it => it.number) }
+  prove numbers.all_distinct(number => number)
+  prove every it in counted { numbers.has(it.number) } by {
+    has_its_standing(assessed, reports, it)
+  }
+
+  prove every number in numbers {
+    any it in counted { it.number == number }
+  } by {
+    lists_each_word(assessed, reports)
+    prove reports.get(number) is some(report)
+      and assessed.sightings.get(report.author_id) is some(kept)
+      and kept.number == number
+      and counted.has(kept)
+  }
+
+  pairs_off(counted, numbers)
+}
+
+proof fn has_its_standing(assessed: Verdict, reports: Reports, sighting: Sighting) {
+  require assessed.is_on(reports) and assessed.sightings.values().has(sighting)
+  claim reports.keys().has(sighting.number)
+  claim evidence.counts_for(reports, sighting.number, assessed.stale_before, sighting.condition)
+    == sighting.is_current(assessed.stale_before)
+  claim evidence.counts_as_overtaken(reports, sighting.number, assessed.stale_before)
+    == sighting.counts_as_overtaken(assessed.stale_before)
+
+  lists_each_word(assessed, reports)
 }
 
 proof fn pairs_off(sightings: [Sighting], numbers: [Int]) {
@@ -53,6 +94,23 @@ pub proof fn newest_is_last_seen(assessed: Verdict, reports: Reports, newest: Si
   lists_each_word(assessed, reports)
 }
 
+// Nothing was seen after the newest sighting, so nothing overtakes it.
+pub proof fn newest_counts_if_any_does(assessed: Verdict, reports: Reports, newest: Sighting?) {
+  require assessed.is_on(reports) and assessed.is_newest(newest)
+  claim (newest is some(it) and assessed.count_of(it.condition) > 0)
+    or (assessed.count_of(:passable) == 0
+      and assessed.count_of(:blocked) == 0
+      and overtaken_since(assessed.sightings, assessed.stale_before) == 0)
+
+  last = newest else return
+  prove every _, report in reports {
+    if firsthand_at(report) is some(at) { at <= last.seen_at }
+  }
+
+  prove reports.get(last.number) is some(report) and not evidence.is_overtaken(reports, report)
+  prove last.overtaken_by is none
+}
+
 // Each firsthand report in `later` is in `earlier` too, just as it was.
 pub spec fn adds_no_sighting(later: Reports, earlier: Reports) -> Bool {
   every number, report in later {
@@ -81,14 +139,18 @@ proof fn has_no_more_witnesses(later: Reports, earlier: Reports, since: Moment) 
   require adds_no_sighting(later, earlier)
   claim evidence.witness_count(later, since, :passable)
       + evidence.witness_count(later, since, :blocked)
+      + evidence.overtaken_count(later, since)
     <= evidence.witness_count(earlier, since, :passable)
       + evidence.witness_count(earlier, since, :blocked)
+      + evidence.overtaken_count(earlier, since)
 
   (now, was) = (assess(later, since), assess(earlier, since))
   counts_each_witness_once(now, later, :passable)
   counts_each_witness_once(now, later, :blocked)
   counts_each_witness_once(was, earlier, :passable)
   counts_each_witness_once(was, earlier, :blocked)
+  counts_each_overtaken_once(now, later)
+  counts_each_overtaken_once(was, earlier)
   prove every witness_id, it in now.sightings {
     was.sightings.get(witness_id) is some(kept) and kept.seen_at >= it.seen_at
   } by {
@@ -103,8 +165,12 @@ proof fn older_words_count_less(now: Map<Text, Sighting>, was: Map<Text, Sightin
     was.get(witness_id) is some(kept) and kept.seen_at >= it.seen_at
   }
 
-  claim count_since(now, since, :passable) + count_since(now, since, :blocked)
-    <= count_since(was, since, :passable) + count_since(was, since, :blocked)
+  claim count_since(now, since, :passable)
+      + count_since(now, since, :blocked)
+      + overtaken_since(now, since)
+    <= count_since(was, since, :passable)
+      + count_since(was, since, :blocked)
+      + overtaken_since(was, since)
 
   left = now.keys().filter(id => now.get(id) is some(it) and it.seen_at >= since)
   counted = was.keys().filter(id => was.get(id) is some(it) and it.seen_at >= since)
@@ -119,8 +185,9 @@ proof fn older_words_count_less(now: Map<Text, Sighting>, was: Map<Text, Sightin
 
 proof fn counts_add_up(sightings: [Sighting], since: Moment) {
   claim sightings.count(it => it.seen_at >= since)
-    == sightings.count(it => it.seen_at >= since and it.condition == :passable)
-      + sightings.count(it => it.seen_at >= since and it.condition == :blocked)
+    == sightings.count(it => it.is_current(since) and it.condition == :passable)
+      + sightings.count(it => it.is_current(since) and it.condition == :blocked)
+      + sightings.count(it => it.counts_as_overtaken(since))
 
   if sightings.size > 0 { counts_add_up(sightings[1..], since) }
 }
