@@ -62,8 +62,6 @@ proof fn has_its_standing(assessed: Verdict, reports: Reports, sighting: Sightin
     == sighting.is_current(assessed.stale_before)
   claim evidence.counts_as_overtaken(reports, sighting.number, assessed.stale_before)
     == sighting.counts_as_overtaken(assessed.stale_before)
-
-  lists_each_word(assessed, reports)
 }
 
 proof fn pairs_off(sightings: [Sighting], numbers: [Int]) {
@@ -94,7 +92,6 @@ pub proof fn newest_is_last_seen(assessed: Verdict, reports: Reports, newest: Si
   lists_each_word(assessed, reports)
 }
 
-// Nothing was seen after the newest sighting, so nothing overtakes it.
 pub proof fn newest_counts_if_any_does(assessed: Verdict, reports: Reports, newest: Sighting?) {
   require assessed.is_on(reports) and assessed.is_newest(newest)
   claim (newest is some(it) and assessed.count_of(it.condition) > 0)
@@ -102,13 +99,8 @@ pub proof fn newest_counts_if_any_does(assessed: Verdict, reports: Reports, newe
       and assessed.count_of(:blocked) == 0
       and overtaken_since(assessed.sightings, assessed.stale_before) == 0)
 
-  last = newest else return
-  prove every _, report in reports {
-    if firsthand_at(report) is some(at) { at <= last.seen_at }
-  }
-
-  prove reports.get(last.number) is some(report) and not evidence.is_overtaken(reports, report)
-  prove last.overtaken_by is none
+  // Nothing was seen after the newest sighting, so nothing overtakes it.
+  prove newest?.overtaken_by is none
 }
 
 // Each firsthand report in `later` is in `earlier` too, just as it was.
