@@ -1,12 +1,15 @@
 # Notes
 
+## Open question
+- The ticket has everyone search "how to reach the teller", but that's private to coordinators and its writer, and even a count of matches would give a number away digit by digit. So a search looks there only for those who may see it, and another worker who has half a phone number has to ask a coordinator. Should it be open to the whole team instead?
+
 ## Rules that always hold
 Who may see and do what:
 - A visitor sees nothing but the forms for signing in.
 - A field worker sees every place and report, posts reports, and takes back their own.
 - A coordinator also keeps the list of places, links and unlinks reports, and invites and disables field workers.
 - An admin also gives out roles.
-- How to reach an outside teller is seen only by coordinators and by the worker who wrote it down.
+- How to reach an outside teller is seen only by coordinators and by the worker who wrote it down. It makes no difference to anyone else's search, not even to the total.
 
 Counting:
 - A witness counts once, however many people relay their report and however often they post.
@@ -28,6 +31,11 @@ Reports:
 - Answering the notice of a change never answers a correction.
 - Every link and unlink is recorded under its coordinator's name, and that record never changes. It has no other lines.
 
+Searching:
+- A result that is retracted, or rests on a report that is, always says so.
+- No report is listed or counted twice.
+- Searching, or opening the folded notices, changes no report and answers no notice.
+
 ## Other rules
 - Only people who are invited may join, since one person with two accounts would be two witnesses. The app can't tell if a coordinator invites the same person twice.
 - An invitation is refused if someone else has its name, compared as places' names are, even if they're disabled or have only been invited. Namesakes that an earlier release let in stay, and can be sent their invitation again. ADMIN_NAME isn't checked.
@@ -36,7 +44,7 @@ Reports:
 - An archived place leaves the board and takes no new reports. Its reports can still be read, retracted and linked.
 - A sighting that's dated up to 5 minutes ahead, as by a fast clock, is saved as seen now. One that's further ahead, or over 30 days old, is refused.
 - When the clocks go back, a time that's typed by hand and that they showed twice is taken as the earlier.
-- A screen that has had no answer from the server for two minutes, time asleep included, says so, with the date and time of the last one. That can't be dismissed. On the board and a place's screen, every status and condition is then grayed and labeled "Last known". So are the lines about what was seen last or before and who's overtaken, and on any screen the notice of a change. It all clears when fresh answers arrive, and what's being typed is kept.
+- A screen that has had no answer from the server for two minutes, time asleep included, says so, with the date and time of the last one. That can't be dismissed. On the board and a place's screen, every status and condition is then grayed and labeled "Last known". So are the lines about what was seen last or before and who's overtaken, the results of a search, and on any screen the notices of a change, folded or not. It all clears when fresh answers arrive, and what's being typed is kept.
 - An open screen hears from the server every 15 seconds, or 30 if it's hidden, even if nobody posts. The two minutes count from then, and the time that's shown is by the device's clock.
 - A dialog closes only by its own buttons or Escape, and not by a tap beside it.
 - A report that's over the limit is refused, and what was typed stays. The refusal says when there will be room, in the device's time zone and rounded up to the minute. Reports from before there was a limit count too. Nothing but posting is limited.
@@ -69,5 +77,11 @@ Reports:
 - Its author then gets a notice of the change on every screen, even if they're the witness or the place is stale or archived. That's while they posted it less than 24 hours ago, haven't taken it back, and haven't seen the opposite at or after that sighting's time.
 - A person has one such notice for each place. It gives what they reported, who last saw what and when, and the status now. Of several who saw it then, it names the one who posted last. It asks them to tell the people they told, and never suggests that anyone was wrong.
 - Its "I've told them" covers just the reports that it was shown for, and no other kind of notice. That's for good, even if the notice has gone by the time that the press arrives, or the water changes again.
+- Three or more notices of a change are folded into one, which names each place and what was last seen there. It opens in place, and stays open from screen to screen until it's folded again or fewer than three are left. Other notices never fold.
+- The board's "Find a place or report" box filters its rows. From three characters on, not counting spaces or invisible marks, it also lists reports below them. The box is there even if no place is on the board.
+- A search looks within a report's details, how to reach its teller, and its own reason for being taken back, each by itself. It compares them as places' names are, so accents and punctuation count, and nothing is a wildcard. It covers reports of any age at every place, retracted or archived or not, whichever tile is pressed.
+- It gives the total of reports and places, and lists the 20 that were posted last, newest first. A result has its place, number, author, condition, how they know, any mark of a retraction, and each text that matched, whole and as typed. It opens its place's screen at that report.
+- Results follow other people's changes. Those for earlier words are never shown for new ones. A search that gets no answer says that it can't search now, never "No reports match", and tries again by itself.
+- On a phone, the page's own messages, such as that it couldn't be brought up to date, stay clear of the bottom bar.
 - Changing a place's hours applies at once to the sightings that it already has.
 - A disabled person's reports stay, and count until they go stale.
