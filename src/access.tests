@@ -13,6 +13,7 @@ import ./reports { heard, retold, saw }
 import ./retractions { take_back }
 import ./rows { PlaceDetails }
 import ./own_reports
+import ./search
 
 // This fails if a user can see or change what's another's, or use what's only for staff. It finds
 // each export by itself. If the app is meant to share
@@ -26,6 +27,7 @@ test "each route keeps users apart" with scenarios {
     :shared("/_calls/board/list"),
     :shared("/_calls/board/dated"),
     :shared("/_calls/trail/of_place"),
+    :shared("/_calls/search/find_reports"),
     :shared_input("POST /_calls/reports/*", "place_id"),
   ])
 }
@@ -59,6 +61,26 @@ test "another worker can't tell whether a rumor has a lead" with scenarios {
     // The test can't make up this call by itself.
     details = PlaceDetails { name: "Mill Bridge" }
     for outsider in [bo, anonymous()] {
+      _ = outsider.post_call(Server.places.update(bridge, Edit.of(details, details)))
+    }
+  })
+}
+
+test "another worker can't try out a lead by searching for it" with scenarios {
+  set_time_limit(5m)
+  two_worlds.run(play, worlds => {
+    (bridge, ann, bo) = (add_place("Mill Bridge"), joined("ann"), joined("bo"))
+    _ = worlds.secretly_either(
+      owner: ann,
+      outsiders: [bo, anonymous()],
+      () => ann.post_call(Server.reports.post_hearsay(bridge, :blocked, "Baker", "Baker, 900123")),
+      () => ann.post_call(Server.reports.post_hearsay(bridge, :blocked, "Baker", "Baker, 900456")),
+    )
+
+    // The test can't make up these calls by itself.
+    details = PlaceDetails { name: "Mill Bridge" }
+    for outsider in [bo, anonymous()] {
+      for typed in ["900123", "baker"] { _ = outsider.post_call(Server.search.find_reports(typed)) }
       _ = outsider.post_call(Server.places.update(bridge, Edit.of(details, details)))
     }
   })

@@ -15,6 +15,7 @@ import ./reports
 import ./reset
 import ./retractions
 import ./rumors
+import ./search
 import ./state { database }
 import ./trail
 
@@ -40,6 +41,7 @@ pub fn add(edit router: backend.Router) {
   reset.add_routes(edit router)
   retractions.add_routes(edit router)
   rumors.add_routes(edit router)
+  search.add_routes(edit router)
   trail.add_routes(edit router)
   backend.add_sign_out(edit router, database)
   router.background(() => account_mail.send_codes(database))
