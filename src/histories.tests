@@ -17,9 +17,13 @@ import ./reports
 import ./retractions
 import ./rows { PlaceDetails }
 import ./rumors { Rumor }
+import ./search { Hit }
 import ./trail { Entry, Story }
 
 const step_count = 60
+
+// Notes and reasons are like "step 12", and leads are like "Call 345".
+const searches: List<Text> = ["STEP", "ep1", "t ep 2", "step 3", "step4", "call", "ll 1"]
 
 test "whatever people do, each is shown what the plain model says" (seed: u64) with scenarios {
   set_time_limit(5m)
@@ -47,6 +51,7 @@ test "whatever people do, each is shown what the plain model says" (seed: u64) w
       for reader in Person.all {
         check_place(world[index], team[Int(reader)], reader)
         check_lists(world, team[Int(reader)], reader)
+        check_search(world, team[Int(reader)], reader, rng.choice(searches) else never)
       }
     }
 
@@ -196,6 +201,15 @@ fn check_lists(world: [ModelPlace], client: TestClient, reader: Person) {
 fn check_own(shown: [OwnReport], expected: [OwnReport]) {
   expect shown.map(it => OwnReport { ..it, posted_at: it.posted_at.round_down(1s) })
     == expected.sorted_by(it => it.posted_at).reversed()
+}
+
+fn check_search(world: [ModelPlace], client: TestClient, reader: Person, typed: Str) {
+  found = client.send(Server.search.find_reports(typed))
+  hits = world.flat_map(it => it.hits(reader, typed)).sorted_by(it => it.posted_at).reversed()
+  expect found.report_count == hits.size
+  expect found.place_count == Set.of(hits.map(it => it.place_id)).size
+  expect found.latest.map(it => Hit { ..it, posted_at: it.posted_at.round_down(1s) })
+    == hits[..min(hits.size, 20)]
 }
 
 fn check_sources(place: ModelPlace, coordinator: TestClient) {

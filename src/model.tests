@@ -9,6 +9,7 @@ import ./own_reports { OwnReport, Witness }
 import ./places { ListedPlace }
 import ./rows { Basis, PlaceDetails }
 import ./rumors { Rumor }
+import ./search { Hit }
 import ./trail { Entry, Mark, Story }
 
 pub table Person | is_coordinator: Bool {
@@ -388,4 +389,31 @@ pub fn ModelPlace.change_notice(self, reader: Person, now: Moment) -> ChangeNoti
     last_witness: (@last_seen() else never).author.name,
     summary: @summary(now),
   }
+}
+
+// The histories only have ASCII.
+fn says(text: Text?, typed: Str) -> Bool {
+  text is some(it) and it.lower_ascii().replace(" ", "").contains(typed.lower_ascii().replace(" ", ""))
+}
+
+// Returns every report here that the reader's search finds.
+pub fn ModelPlace.hits(self, reader: Person, typed: Str) -> List<Hit> {
+  @posts.filter_map(post => {
+    has_note = says(post.note, typed)
+    has_lead = (reader.is_coordinator or reader == post.author) and says(post.lead, typed)
+    if not has_note and not has_lead and not says(post.taken_back_for, typed) { return none }
+    Hit {
+      place_id: @id,
+      place_name: @name,
+      number: post.number,
+      author: post.author.name,
+      posted_at: post.posted_at,
+      basis: post.basis,
+      condition: post.condition,
+      teller: post.source.map(source => Text(@post(source).author.name)),
+      mark: @marks(post.number).first(),
+      note: if has_note { post.note } else { none },
+      lead: if has_lead { post.lead } else { none },
+    }
+  })
 }
