@@ -60,7 +60,7 @@ test "the board shows each place's condition, status and evidence" with test_tab
 
     tab.click(css(".tile.trust-unwitnessed"))
     expect tab.texts(css("td strong")) == ["Elm", "Fir"]
-    tab.type("Find a place", "fir")
+    tab.type("Find a place or report", "fir")
     expect becomes_true(2s, () => tab.texts(css("td strong")) == ["Fir"])
   })
 }

@@ -393,7 +393,8 @@ pub fn ModelPlace.change_notice(self, reader: Person, now: Moment) -> ChangeNoti
 
 // The histories only have ASCII.
 fn says(text: Text?, typed: Str) -> Bool {
-  text is some(it) and it.lower_ascii().replace(" ", "").contains(typed.lower_ascii().replace(" ", ""))
+  text is some(it)
+    and it.lower_ascii().replace(" ", "").contains(typed.lower_ascii().replace(" ", ""))
 }
 
 // Returns every report here that the reader's search finds.

@@ -1,5 +1,6 @@
 import calls { Seen }
 import tasks
+import test_tabs { BrowserTab, css }
 import server/scenarios { TestClient, anonymous, wait }
 import ./account { joined }
 import ./links { linked }
@@ -122,5 +123,135 @@ test "a result is marked by a retraction that doesn't match, even one that races
       expect find(bo, "rail").latest.map(it => (it.number, it.mark?.number))
         == [(4, some(1)), (3, some(1))]
     })
+  })
+}
+
+// ## Through the page
+
+const box = "Find a place or report"
+
+// Returns the lines above the results.
+fn totals(tab: BrowserTab) -> List<Text> { tab.texts(css(".found > p")) }
+
+fn look_for(tab: BrowserTab, typed: Str) -> List<Text> {
+  tab.type(box, typed)
+  wait(1s)
+  totals(tab)
+}
+
+fn titles(tab: BrowserTab) -> List<Text> { tab.texts(css(".hit a")) }
+
+fn results(tab: BrowserTab) -> List<Text> {
+  tab.texts(css(".hit :is(a, .condition, .who, .note, .lead, .mark)"))
+}
+
+test "a remark is found at each place, and a result opens its report" with test_tabs {
+  play(() => {
+    (bridge, ford) = (add_place("Mill Bridge"), add_place("Ash Ford"))
+    saw_that(joined("Ann"), bridge, "School bus turned back")
+    heard_that(joined("Bo"), ford, "the SCHOOLBUS got through")
+    tab = joined("Cy").open_tab("/")
+    for too_short in ["sc", "s c"] {
+      expect look_for(tab, too_short).is_empty() and tab.count(css(".found")) == 0
+    }
+
+    expect look_for(tab, "b*s") == ["No reports match"]
+    expect look_for(tab, "school bus") == ["2 reports at 2 places"]
+    expect results(tab) == [
+      "Ash Ford #1",
+      "Passable",
+      "Bo heard it secondhand",
+      "“the SCHOOLBUS got through”",
+      "Mill Bridge #1",
+      "Not passable",
+      "Ann saw it on Mar 1, 2027, 9:00 AM",
+      "“School bus turned back”",
+    ]
+
+    tab.click("Mill Bridge #1")
+    expect tab.address() == "/board/{bridge}#report-1"
+    expect tab.texts(css("#report-1 .note")) == ["“School bus turned back”"]
+  })
+}
+
+test "a result has each text that matched, as it was typed" with test_tabs {
+  play(() => {
+    (bridge, ford, ann) = (add_place("Mill Bridge"), add_place("Ash Ford"), joined("Ann"))
+    heard_that(ann, bridge, "From the baker", lead: "Baker's shop, 07700 900123")
+    heard_that(joined("Bo"), ford, "", lead: "07700900123")
+    (coras, anns) = (invited("Cora", :coordinator).0.open_tab("/"), ann.open_tab("/"))
+    expect look_for(coras, "900 123") == ["2 reports at 2 places"]
+    expect coras.texts(css(".hit :is(.note, .lead)"))
+      == ["Private lead: 07700900123", "Private lead: Baker's shop, 07700 900123"]
+    expect look_for(anns, "baker") == ["1 report at 1 place"]
+    expect anns.texts(css(".hit :is(a, .note, .lead)"))
+      == ["Mill Bridge #1", "“From the baker”", "Private lead: Baker's shop, 07700 900123"]
+    expect look_for(joined("Cy").open_tab("/"), "900 123") == ["No reports match"]
+  })
+}
+
+test "results keep up as people retract, post and link" with test_tabs {
+  play(() => {
+    (bridge, ann, bo) = (add_place("Mill Bridge"), joined("Ann"), joined("Bo"))
+    saw_that(ann, bridge, "Rail gone")
+    _ = bo.send(Server.reports.retell(bridge, 1, "Ann radioed about the rail"))
+    tab = joined("Cy").open_tab("/")
+    expect look_for(tab, "rail") == ["2 reports at 1 place"] and tab.count(css(".mark")) == 0
+
+    ann.send(Server.retractions.retract(bridge, 1, "Wrong bridge"))
+    wait(3s)
+    expect tab.texts(css(".hit :is(.who, .mark)")) == [
+      "Bo heard it from Ann",
+      "Rests on #1, which Ann took back",
+      "Ann saw it on Mar 1, 2027, 9:00 AM",
+      "Ann took this back: “Wrong bridge”",
+    ]
+
+    saw_that(bo, bridge, "No rail")
+    wait(3s)
+    expect totals(tab) == ["3 reports at 1 place"] and tab.count(css(".mark")) == 2
+    linked(invited("Cora", :coordinator).0, bridge, 3, 2)
+    wait(3s)
+    expect tab.texts(css(".hit:first-child :is(a, .who, .mark)")) == [
+      "Mill Bridge #3",
+      "Bo posted it as seen on Mar 1, 2027, 9:00 AM",
+      "Rests on #1, which Ann took back",
+    ]
+
+    expect look_for(tab, "wrong bridge") == ["1 report at 1 place"]
+    expect tab.texts(css(".hit :is(a, .note, .mark)"))
+      == ["Mill Bridge #1", "Ann took this back: “Wrong bridge”"]
+  })
+}
+
+test "an archived place is searched, even once the board is empty" with test_tabs {
+  play(() => {
+    (bridge, ford) = (add_place("Mill Bridge"), add_place("Ash Ford"))
+    (ann, (cora, _)) = (joined("Ann"), invited("Cora", :coordinator))
+    for _ in 0..20 { saw_that(ann, bridge, "Pump running") }
+    tab = joined("Bo").open_tab("/")
+    expect look_for(tab, "pump") == ["20 reports at 1 place"]
+
+    for ago in [0h, 0h, 0h, 0h, 24h] { saw_that(ann, bridge, "Pump running", ago: ago) }
+    for place in [bridge, ford] {
+      archive(cora, place)
+      wait(3s)
+      expect totals(tab) == ["25 reports at 1 place", "Showing the latest 20"]
+      expect titles(tab) == List.filled_by(20, i => "Mill Bridge #{25 - i}")
+    }
+
+    expect tab.value(box) == "pump" and tab.count(css("table")) == 0
+  })
+}
+
+test "the box still filters places, and a tile filters no reports" with test_tabs {
+  play(() => {
+    (_, ford) = (add_place("Mill Bridge"), add_place("Ash Ford"))
+    saw_that(joined("Ann"), ford, "Water up to the old mill")
+    tab = joined("Bo").open_tab("/")
+    expect look_for(tab, "mill") == ["1 report at 1 place"]
+    expect tab.texts(css("td strong, .hit a")) == ["Mill Bridge", "Ash Ford #1"]
+    tab.click(css(".tile.trust-disputed"))
+    expect tab.texts(css("td strong, .hit a")) == ["Ash Ford #1"]
   })
 }

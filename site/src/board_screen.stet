@@ -2,12 +2,14 @@
 import icons { Icon }
 import extra/data_table { column }
 import widgets/relative_time { RelativeTime }
+import ../../share/searching
 import ../../share/terms { Status }
 import ../../src/account
 import ../../src/board { BoardRow, Summary }
 import ./last_known { LastKnown, Watch }
 import ./layout { Shell }
 import ./marks { Answer, Evidence, KindIcon, StatusBadge, Trend }
+import ./search_results { SearchResults }
 
 view BoardScreen(edit only: Status? = none) at "/" in Shell {
   live shown = await Server.board.dated()
@@ -47,14 +49,16 @@ view BoardScreen(edit only: Status? = none) at "/" in Shell {
         </button>
       }
     </div>
-    <BoardTable
-      rows={@rows.filter(row => @only is none or @only == row.summary.status)}
-      as_of={@shown.as_of}
-    />
   }
+  <BoardTable
+    rows={@rows.filter(row => @only is none or @only == row.summary.status)}
+    has_places={not @rows.is_empty()}
+    as_of={@shown.as_of}
+  />
 }
 
-view BoardTable(rows: List<BoardRow>, as_of: Moment) {
+// With no places the box stays, since archived ones may have reports to find.
+view BoardTable(rows: List<BoardRow>, has_places: Bool, as_of: Moment) {
   live columns = [
     column("place.details.name", "Place", cell_class: "wrap", also_shows: ["place.details.area"]),
     column("answer", "Condition", has_data: false),
@@ -68,17 +72,21 @@ view BoardTable(rows: List<BoardRow>, as_of: Moment) {
     @columns,
     default_sort: "summary.status,place.details.name",
   )
+  live typed = @table.shown_query.search
 
-  <data_table.Search table={@table} label="Find a place"/>
-  <data_table.Table
-    table={@table}
-    label="Conditions"
-    class={if last_known.is_out_of_touch { "board out-of-touch" } else { "board" }}
-    empty="No place has that status right now."
-  >
-    view cell(row, field) { <BoardCell row={row} field={field} as_of={as_of}/> }
-  </data_table.Table>
-  <data_table.Footer table={@table}/>
+  <data_table.Search table={@table} label="Find a place or report"/>
+  if has_places {
+    <data_table.Table
+      table={@table}
+      label="Conditions"
+      class={if last_known.is_out_of_touch { "board out-of-touch" } else { "board" }}
+      empty="No place has that status right now."
+    >
+      view cell(row, field) { <BoardCell row={row} field={field} as_of={as_of}/> }
+    </data_table.Table>
+    <data_table.Footer table={@table}/>
+  }
+  if searching.is_long_enough(@typed) { <SearchResults typed={@typed}/> }
 }
 
 view BoardCell(row: BoardRow, field: Str, as_of: Moment) {

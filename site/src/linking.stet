@@ -54,7 +54,9 @@ view LinkForm(place_id: Text, number: Int, sources: List<Entry>, on.close) {
           <input type="radio" name="source" value="{source.number}" required/>
           <span>
             <span class="source">
-              "#{source.number} " <strong>{source.author}</strong> " {how_they_know(source)}"
+              "#{source.number} "
+              <strong>{source.author}</strong>
+              " {how_they_know(source.basis, source.teller)}"
             </span>
             <small class="muted">{source.note}</small>
             if source.mark is not none {

@@ -4,14 +4,14 @@ import icons { Icon }
 import locale
 import widgets/relative_time { RelativeTime }
 import ../../src/links { LinkRecord }
-import ../../src/trail { Entry, Mark, Story, Trail }
+import ../../src/trail { Entry, Story, Trail }
 import ./last_known { LastKnown }
 import ./linking { UnlinkButton }
 import ./marks { ConditionMark, LeadLine }
 import ./rails { Rail }
 import ./retract_dialog
 import ./trail_dialogs { Intent }
-import ./wording { how_they_know, with_reason }
+import ./wording { how_they_know, mark_text }
 
 pub view StoryCard(shown: Trail, story: Story, on.intend: Intent) {
   live entries: List<Entry> = [story.origin] + story.relays
@@ -88,14 +88,14 @@ fn current_link(shown: Trail, entry: Entry) -> LinkRecord? {
 
 view Words(entry: Entry, link: LinkRecord?) {
   <div class="words" class.marked={entry.mark is not none}>
-    <p class="who"><strong>{entry.author}</strong> " {how_they_know(entry)}"</p>
+    <p class="who"><strong>{entry.author}</strong> " {how_they_know(entry.basis, entry.teller)}"</p>
     if not entry.note.is_blank() { <p class="note">"“{entry.note}”"</p> }
     if entry.lead is some(lead) { <LeadLine lead={lead}/> }
     if link is some(record) {
       <p class="traced"><Icon name={icons.link}/>{linking.describe(record)}</p>
     }
     if entry.mark is some(mark) {
-      <p class="mark"><Icon name={icons.undo_2}/>{mark_text(entry, mark)}</p>
+      <p class="mark"><Icon name={icons.undo_2}/>{mark_text(entry.number, mark)}</p>
     }
     <small class="muted posted">
       "#{entry.number} · posted " <RelativeTime at={entry.posted_at} is_past={true}/>
@@ -119,12 +119,4 @@ view WorkerButtons(shown: Trail, entry: Entry, on.intend: Intent) {
       <Icon name={icons.undo_2}/>{verb}
     </button>
   }
-}
-
-fn mark_text(entry: Entry, mark: Mark) -> Text {
-  if mark.number != entry.number {
-    return "Rests on #{mark.number}, which {mark.author} took back"
-  }
-
-  with_reason("{mark.author} took this back", mark.reason)
 }

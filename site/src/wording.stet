@@ -1,15 +1,25 @@
 // Phrases that several screens use.
 import locale
-import ../../src/trail { Entry }
+import ../../src/rows { Basis }
+import ../../src/trail { Mark }
 
 // This follows the author's name. A linked sighting is only what its author said.
-pub fn how_they_know(entry: Entry) -> Text {
-  match (entry.basis, entry.teller) {
+pub fn how_they_know(basis: Basis, teller: Text?) -> Text {
+  match (basis, teller) {
     (:saw(at), none) => "saw it on {locale.date_time(at)}"
     (:saw(at), some(_)) => "posted it as seen on {locale.date_time(at)}"
-    (:retold(_), some(teller)) => "heard it from {teller}"
+    (:retold(_), some(name)) => "heard it from {name}"
     else => "heard it secondhand"
   }
+}
+
+// `number` is that of the report that has the mark.
+pub fn mark_text(number: Int, mark: Mark) -> Text {
+  if mark.number != number {
+    return "Rests on #{mark.number}, which {mark.author} took back"
+  }
+
+  with_reason("{mark.author} took this back", mark.reason)
 }
 
 // A sighting can count for two days, so this has its date unless that's today.
