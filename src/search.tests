@@ -1,7 +1,8 @@
 import calls { Seen }
 import tasks
+import test_server
 import test_tabs { BrowserTab, css }
-import server/scenarios { TestClient, anonymous, wait }
+import server/scenarios { TestClient, anonymous, becomes_true, kill, start, wait }
 import ./account { joined }
 import ./links { linked }
 import ./main { play }
@@ -253,5 +254,96 @@ test "the box still filters places, and a tile filters no reports" with test_tab
     expect tab.texts(css("td strong, .hit a")) == ["Mill Bridge", "Ash Ford #1"]
     tab.click(css(".tile.trust-disputed"))
     expect tab.texts(css("td strong, .hit a")) == ["Ash Ford #1"]
+  })
+}
+
+// ## With no answer
+
+const cannot_search: List<Text> = ["Can't search reports now. It will try again by itself."]
+
+// Cy has found Ann's retracted report, and Bo's retelling of it.
+fn found_the_rail() -> BrowserTab {
+  (bridge, ann) = (add_place("Mill Bridge"), joined("Ann"))
+  saw_that(ann, bridge, "Rail gone")
+  _ = joined("Bo").send(Server.reports.retell(bridge, 1, "Ann radioed about the rail"))
+  take_back(ann, bridge, 1)
+  tab = joined("Cy").open_tab("/")
+  expect look_for(tab, "rail") == ["2 reports at 1 place"]
+  tab
+}
+
+fn last_known(tab: BrowserTab) -> List<Text> {
+  tab.texts(css(".found.out-of-touch :is(.total > span, .hit a, .last-known)"))
+}
+
+const rail_as_last_known: List<Text> = [
+  "2 reports at 1 place",
+  "Last known",
+  "Mill Bridge #2",
+  "Last known",
+  "Mill Bridge #1",
+  "Last known",
+]
+
+test "with no signal results are last known, and a new search waits for it to return"
+    with test_tabs {
+  play(() => {
+    tab = found_the_rail()
+    wait(3m)
+    expect not tab.is_visible("Last known")
+    tab.set_network(:offline)
+    wait(2m)
+    expect last_known(tab) == rail_as_last_known and tab.count(css(".mark")) == 2
+
+    tab.type(box, "gone")
+    expect titles(tab).is_empty()
+    for pause in [1s, 10s, 5m] {
+      wait(pause)
+      expect totals(tab) == cannot_search and titles(tab).is_empty()
+    }
+
+    tab.set_network(:ok)
+    expect becomes_true(15s, () => totals(tab) == ["1 report at 1 place"])
+    expect titles(tab) == ["Mill Bridge #1"] and not tab.is_visible("Last known")
+  })
+}
+
+table Silence | said_within: Duration {
+  no_signal   | 5s
+  server_down | 5s
+  dead_line   | 35s
+}
+
+test "a search that gets no answer says so before the screen is out of touch" with test_tabs {
+  play(() => {
+    (tab, silence) = (found_the_rail(), Silence.all[each(0..Silence.all.size)])
+    expect look_for(tab, "gonx") == ["No reports match"]
+    match silence {
+      :no_signal => tab.set_network(:offline)
+      :server_down => kill()
+      :dead_line => tab.set_network(:lost_reply(test_server.every_time), only: "/_calls/")
+    }
+
+    tab.type(box, "gone")
+    expect becomes_true(silence.said_within, () => {
+      expect not tab.is_visible("No reports match") and titles(tab).is_empty()
+      totals(tab) == cannot_search
+    })
+
+    if silence is :server_down { start([]) } else { tab.set_network(:ok) }
+    expect becomes_true(35s, () => titles(tab) == ["Mill Bridge #1"])
+  })
+}
+
+test "results are last known when only their own answers are lost, until the box is emptied"
+    with test_tabs {
+  play(() => {
+    tab = found_the_rail()
+    tab.hide()  // It then asks for each answer by itself.
+    tab.set_network(:lost_reply(test_server.every_time), only: "search/find_reports")
+    wait(2m)
+    expect last_known(tab) == rail_as_last_known
+    tab.show()
+    expect look_for(tab, "").is_empty() and not tab.is_visible("Last known")
   })
 }

@@ -7,7 +7,7 @@ const patience = 2m
 
 // Each query is answered separately, and a weak signal may pass a short answer but not a long one.
 // So the screens that show a status watch their own answer, as well as the shell's.
-pub type Watched = shell | board | place
+pub type Watched = shell | board | place | search
 
 // When each that has fallen silent was last heard, by this device's clock.
 var silent_since = Map<Watched, Moment>()

@@ -1,5 +1,6 @@
 .found { display: grid; gap: .35rem }
 .found > * { margin: 0 }
+.out-of-touch :is(.total, .hit, .hit a) { color: var(--muted-foreground) }
 .total, .title { display: flex; flex-wrap: wrap; align-items: center; gap: 0 .6rem }
 
 /* The link covers its whole result. */

@@ -2,18 +2,28 @@
 import icons { Icon }
 import widgets/relative_time { RelativeTime }
 import ../../src/search { Found, Hit }
+import ./last_known { LastKnown, Watch }
 import ./marks { ConditionMark, LeadLine }
 import ./wording { how_they_know, mark_text }
 
+// The answer is none again whenever the words change, so it's never that of earlier ones.
 pub view SearchResults(typed: Text) {
   live answer = Server.search.find_reports(typed)
 
-  <section class="found" aria-label="Reports">
+  <section class="found" class.out-of-touch={last_known.is_out_of_touch} aria-label="Reports">
     <h2>"Reports"</h2>
     <p class="total" role="status">
-      if @answer is some(found) { <span>{total(found)}</span> } else { <span>"Searching…"</span> }
+      if @answer is some(found) {
+        <span>{total(found)}</span>
+        <LastKnown/>
+      } else if @answer.failure is not none or last_known.is_out_of_touch {
+        <span>"Can't search reports now. It will try again by itself."</span>
+      } else {
+        <span>"Searching…"</span>
+      }
     </p>
     if @answer is some(found) {
+      <Watch watched={:search} as_of={found.as_of}/>
       if found.report_count > found.latest.size {
         <p class="muted">"Showing the latest {found.latest.size}"</p>
       }
@@ -37,6 +47,7 @@ view HitRow(hit: Hit) {
           <strong>"{hit.place_name} #{hit.number}"</strong>
         </a>
         <ConditionMark condition={hit.condition}/>
+        <LastKnown/>
       </div>
       <span class="who">"{hit.author} {how_they_know(hit.basis, hit.teller)}"</span>
       if hit.note is some(note) { <span class="note">"“{note}”"</span> }
