@@ -20,6 +20,12 @@ fieldset[name=code] { display: contents }
 .lead svg { flex: none; margin-top: .2em }
 .short-form { max-width: 30rem }
 
+/* Up to this width the nav is a bar along the bottom, 3.5rem high. Stet's own messages go above it, and the screen's end can be scrolled clear of them. */
+@media screen and (max-width: 48rem) {
+  :root:has(.shell) #notices { bottom: calc(4rem + env(safe-area-inset-bottom)) }
+  :root:has(#notices:popover-open) .shell > main { padding-bottom: 6rem }
+}
+
 /* Green and red are kept for whether a place is passable, so that "Confirmed" never reads as "safe". */
 :root {
   --font-size: 15px;

@@ -178,3 +178,22 @@ test "what's typed on a screen that Back brought up with no signal is kept when 
     expect tab.texts(css(".note")) == ["“The east span is down.”"]
   })
 }
+
+test "with no signal, nothing covers a phone's bottom bar or the end of its screen" {
+  play(() => {
+    for name in ["Mill Bridge", "Ash Ford", "Elm Road"] { _ = add_place(name) }
+    tab = signed_in("admin").open_tab("/")
+    tab.set_network(:offline)
+    tab.type("Find a place or report", "ill")
+    wait(2m)
+    expect tab.has_text(css("#notices"), "This page couldn't be brought up to date")
+    for width in [320, 390, 768, 769] {
+      tab.resize(width, 600)
+      tab.scroll_by(css("h1"), 0.0, 5000.0)
+      wait(1s)
+      message = tab.bounding_box(css("#notices"))
+      expect not message.overlaps(tab.bounding_box(css("header nav")))
+      if width <= 768 { expect not message.overlaps(tab.bounding_box(css(".found"))) }
+    }
+  })
+}
