@@ -2,8 +2,9 @@ import tasks
 import test_server
 import test_tabs { BrowserTab, css }
 import server/scenarios { TestClient, becomes_true, kill, start, wait }
-import ./account { joined }
+import ./account { joined, signed_in }
 import ./board { summary_of }
+import ./links { linked }
 import ./main { on_tuesday, play, wait_until }
 import ./overtaking { sees }
 import ./places { add_place }
@@ -193,5 +194,100 @@ test "the notice and what the place was are last known, once their answers stop 
     tab.show()
     expect becomes_true(15s, () => not tab.is_visible("Last known"))
     expect tab.count(css(".out-of-touch")) == 0
+  })
+}
+
+// ## Folding
+
+fn closes_after(witness: TestClient, other: TestClient, name: Str) {
+  place = add_place(name)
+  _ = (saw(witness, place, :passable, ago: 1h), saw(other, place, :blocked))
+}
+
+fn folded(tab: BrowserTab) -> List<Text> {
+  wait(3s)
+  tab.texts(css(".folded-changes :is(strong, span, small)"))
+}
+
+test "three notices fold into one, which opens in place and answers nothing" with test_tabs {
+  play(() => {
+    (ann, bo, elm) = (joined("Ann"), joined("Bo"), add_place("Elm Road"))
+    take_back(bo, elm, retold(ann, elm, saw(bo, elm, :blocked)) - 1)
+    for name in ["Mill Bridge", "Ash Ford", "Low Lane"] { closes_after(ann, bo, name) }
+    (tab, owed) = (ann.open_tab("/"), news(ann))
+    correction = tab.texts(css(".correction :is(strong, span, button)"))
+    expect correction == [
+      "You passed on that Elm Road was not passable.",
+      "Bo has taken that back.",
+      "Please tell anyone who heard it from you. See what's known now",
+      "I've told them",
+    ]
+    expect folded(tab) == [
+      "The water may have changed at 3 places.",
+      "Mill Bridge was last seen not passable.",
+      "Ash Ford was last seen not passable.",
+      "Low Lane was last seen not passable.",
+    ]
+
+    for _ in 0..2 {
+      expect shown(tab).is_empty()
+      tab.click("Show each notice")
+      expect shown(tab).size == 3 * 6
+      tab.click("Fold the notices")
+    }
+
+    tab.click("Show each notice")
+    tab.type("Find a place or report", "bridge")
+    wait(3s)
+    expect tab.texts(css(".change-notice button")) == List.filled(3, Text("I've told them"))
+    expect news(ann) == owed and tab.address() == "/"
+
+    tab.click(told_button)
+    expect folded(tab).is_empty()
+    expect tab.texts(css(".change-notice strong"))
+      == ["The water may have changed at Ash Ford.", "The water may have changed at Low Lane."]
+    expect tab.texts(css(".correction :is(strong, span, button)")) == correction
+  })
+}
+
+test "the folded notice follows the water, stays open while it's answered, and goes gray"
+    with test_tabs {
+  play(() => {
+    (ann, bo, cy) = (joined("Ann"), joined("Bo"), joined("Cy"))
+    for name in ["Mill Bridge", "Ash Ford"] { closes_after(ann, bo, name) }
+    tab = ann.open_tab("/mine")
+    expect folded(tab).is_empty() and tab.count(css(".change-notice")) == 2
+
+    elm = add_place("Elm Road")
+    _ = (saw(ann, elm, :blocked, ago: 2h), saw(bo, elm, :passable), saw(cy, elm, :passable))
+    closes_after(ann, bo, "Low Lane")
+    expect folded(tab).size == 5 and shown(tab).is_empty()
+    tab.click("Show each notice")
+    tab.click(told_button)
+    expect tab.count(css(".change-notice")) == 3
+
+    tab.set_network(:offline)
+    wait(2m)
+    expect tab.count(css(".folded-changes.out-of-touch:not(.warning)")) == 1
+    expect folded(tab) == [
+      "The water may have changed at 3 places.",
+      "Last known",
+      "Ash Ford was last seen not passable.",
+      "Elm Road was last seen passable.",
+      "Low Lane was last seen not passable.",
+    ]
+  })
+}
+
+test "other notices never fold" with test_tabs {
+  play(() => {
+    (bridge, ann, bo, admin) =
+      (add_place("Mill Bridge"), joined("Ann"), joined("Bo"), signed_in("admin"))
+    told = saw(bo, bridge, :blocked)
+    for _ in 0..3 { linked(admin, bridge, saw(ann, bridge, :blocked), told) }
+    take_back(bo, bridge, told)
+    tab = ann.open_tab("/")
+    expect folded(tab).is_empty()
+    expect tab.texts(css(".link-notice")).size == 3 and tab.texts(css(".correction")).size == 3
   })
 }

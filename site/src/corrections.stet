@@ -88,8 +88,47 @@ pub view LinkAlert(notice: LinkNotice) {
   </div>
 }
 
+const fold_from = 3
+
+pub view ChangeAlerts(notices: List<ChangeNotice>) {
+  if notices.size >= fold_from {
+    <FoldedChanges notices={notices}/>
+  } else {
+    <EachChange notices={notices}/>
+  }
+}
+
+// The button stays put when it's opened, so that a second tap can't land on "I've told them".
+view FoldedChanges(notices: List<ChangeNotice>) {
+  var is_open = false
+
+  <div
+    class="alert folded-changes"
+    class.warning={not last_known.is_out_of_touch}
+    class.out-of-touch={last_known.is_out_of_touch}
+    role="alert"
+  >
+    <div>
+      <strong>"The water may have changed at {notices.size} places."</strong>
+      <LastKnown/>
+      for notice in notices key notice.place.id {
+        seen_as = notice.summary.last_seen_as else continue
+        <span>"{notice.place.details.name} was last seen {seen_as.label.lower_ascii()}."</span>
+      }
+    </div>
+    <button aria-expanded={@is_open} on.click={@is_open = not @is_open}>
+      if @is_open { "Fold the notices" } else { "Show each notice" }
+    </button>
+  </div>
+  if @is_open { <EachChange notices={notices}/> }
+}
+
+view EachChange(notices: List<ChangeNotice>) {
+  for notice in notices key (notice.place.id, notice.reported) { <ChangeAlert notice={notice}/> }
+}
+
 // The status has its condition beside it, so that "Confirmed" isn't read as being of their report.
-pub view ChangeAlert(notice: ChangeNotice) {
+view ChangeAlert(notice: ChangeNotice) {
   (name, summary, is_last_known) =
     (notice.place.details.name, notice.summary, last_known.is_out_of_touch)
   (seen_as, seen_at) = (summary.last_seen_as else return, summary.last_seen_at else return)

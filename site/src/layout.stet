@@ -8,7 +8,7 @@ import ../../src/account
 import ../../src/change_notices
 import ../../src/link_notices
 import ../../src/own_reports
-import ./corrections { ChangeAlert, CorrectionAlert, LinkAlert }
+import ./corrections { ChangeAlerts, CorrectionAlert, LinkAlert }
 import ./last_known { KeepInTouch, OutOfTouchAlert, Watch }
 import ./sign_in { SignInAgain }
 
@@ -68,9 +68,7 @@ pub view Shell(children: view()) in Layout {
       for own in @owed key (own.place_id, own.number, own.mark?.number) {
         <CorrectionAlert own={own}/>
       }
-      for notice in @changes.notices key (notice.place.id, notice.reported) {
-        <ChangeAlert notice={notice}/>
-      }
+      <ChangeAlerts notices={@changes.notices}/>
       children()
     </main>
   </div>
