@@ -78,9 +78,9 @@ Searching:
 - A person has one such notice for each place. It gives what they reported, who last saw what and when, and the status now. Of several who saw it then, it names the one who posted last. It asks them to tell the people they told, and never suggests that anyone was wrong.
 - Its "I've told them" covers just the reports that it was shown for, and no other kind of notice. That's for good, even if the notice has gone by the time that the press arrives, or the water changes again.
 - Three or more notices of a change are folded into one, which names each place and what was last seen there. It opens in place, and stays open from screen to screen until it's folded again or fewer than three are left. Other notices never fold.
-- The board's "Find a place or report" box filters its rows. From three characters on, not counting spaces or invisible marks, it also lists reports below them. The box is there even if no place is on the board.
+- The board's "Find a place or report" box filters its rows. From three characters on, not counting spaces or invisible marks, it also lists reports below them. If no row is left, it then says just "No places match". The box is there even if no place is on the board, and empties when the board is left.
 - A search looks within a report's details, how to reach its teller, and its own reason for being taken back, each by itself. It compares them as places' names are, so accents and punctuation count, and nothing is a wildcard. It covers reports of any age at every place, retracted or archived or not, whichever tile is pressed.
-- It gives the total of reports and places, and lists the 20 that were posted last, newest first. A result has its place, number, author, condition, how they know, any mark of a retraction, and each text that matched, whole and as typed. It opens its place's screen at that report.
+- It gives the total of reports and places, and lists the 20 that were posted last, newest first. A result has its place, number, author, condition, how they know, any mark of a retraction, and each text that matched, whole and as typed. Its condition is labeled "Reported", and is neither green nor red. It opens its place's screen at that report.
 - Results follow other people's changes. Those for earlier words are never shown for new ones. A search that gets no answer says that it can't search now, never "No reports match", and tries again by itself.
 - On a phone, the page's own messages, such as that it couldn't be brought up to date, stay clear of the bottom bar.
 - Changing a place's hours applies at once to the sightings that it already has.

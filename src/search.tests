@@ -253,7 +253,8 @@ test "the box still filters places, and a tile filters no reports" with test_tab
     expect look_for(tab, "mill") == ["1 report at 1 place"]
     expect tab.texts(css("td strong, .hit a")) == ["Mill Bridge", "Ash Ford #1"]
     tab.click(css(".tile.trust-disputed"))
-    expect tab.texts(css("td strong, .hit a")) == ["Ash Ford #1"]
+    expect tab.texts(css("td strong, .no-rows, .hit a")) == ["No places match", "Ash Ford #1"]
+    expect look_for(tab, "old mill") == ["1 report at 1 place"] and not tab.is_visible("No results")
   })
 }
 

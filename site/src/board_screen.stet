@@ -73,9 +73,13 @@ view BoardTable(rows: List<BoardRow>, has_places: Bool, as_of: Moment) {
     default_sort: "summary.status,place.details.name",
   )
   live typed = @table.shown_query.search
+  live finds_reports = searching.is_long_enough(@typed)
 
   <data_table.Search table={@table} label="Find a place or report"/>
-  if has_places {
+  if @finds_reports and @table.total == 0 {
+    // The table's own "No results" would fill a phone, and seem to be about the reports too.
+    <p class="muted no-rows">"No places match"</p>
+  } else if has_places {
     <data_table.Table
       table={@table}
       label="Conditions"
@@ -86,7 +90,7 @@ view BoardTable(rows: List<BoardRow>, has_places: Bool, as_of: Moment) {
     </data_table.Table>
     <data_table.Footer table={@table}/>
   }
-  if searching.is_long_enough(@typed) { <SearchResults typed={@typed}/> }
+  if @finds_reports { <SearchResults typed={@typed}/> }
 }
 
 view BoardCell(row: BoardRow, field: Str, as_of: Moment) {

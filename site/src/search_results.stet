@@ -46,7 +46,7 @@ view HitRow(hit: Hit) {
         <a href="/board/{hit.place_id}#report-{hit.number}">
           <strong>"{hit.place_name} #{hit.number}"</strong>
         </a>
-        <ConditionMark condition={hit.condition}/>
+        <span class="said">"Reported" <ConditionMark condition={hit.condition}/></span>
         <LastKnown/>
       </div>
       <span class="who">"{hit.author} {how_they_know(hit.basis, hit.teller)}"</span>
