@@ -103,12 +103,19 @@ pub fn lead(db: State, user: User, place_id: Text, number: Int) -> Text? {
 
 // Returns those of these reports' leads that this user may see, by number.
 pub fn leads(db: State, user: User, place_id: Text, numbers: [Int]) -> Map<Int, Text> {
-  by_number(numbers.map(number => (number, lead(db, user, place_id, number))))
+  by_key(numbers.map(number => (number, lead(db, user, place_id, number))))
 }
 
-fn by_number(found: [(Int, Text?)]) -> Map<Int, Text> {
-  var contacts = Map<Int, Text>()
-  for (number, contact) in found { contacts[number] = contact else continue }
+pub type Leads = Map<(Text, Int), Text>  // by place id and number
+
+// Returns every lead that this user may see.
+pub fn all_leads(db: State, user: User) -> Leads {
+  by_key(db.reports.all().keys().map(key => (key, lead(db, user, key.0, key.1))))
+}
+
+fn by_key<K: Key + Owned + Copy>(found: [(K, Text?)]) -> Map<K, Text> {
+  var contacts = Map<K, Text>()
+  for (key, contact) in found { contacts[key] = contact else continue }
   contacts
 }
 

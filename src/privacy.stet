@@ -8,6 +8,7 @@ import ./link_notices
 import ./own_reports
 import ./roles
 import ./rumors
+import ./search
 import ./state { State }
 import ./trail
 
@@ -111,4 +112,23 @@ pub fn rumors_hide_lead(edit db: State, user: User, now: Now, key: (Text, Int)) 
   claim result
 
   is_hidden(edit db, user, key, it => rumors.untraced(user, it, now))
+}
+
+pub fn search_hides_lead(
+  edit db: State,
+  user: User,
+  now: Now,
+  typed: Text,
+  key: (Text, Int),
+) -> ProofOnly<Bool> fails nothing {
+  claim result
+
+  if may_see(db, user, key) { return proof_only(true) }
+  leads_before = access.all_leads(db, user)
+  with_lead = reply(db, it => search.find_reports(user, it, now, typed))
+  db.leads.remove(key)
+  leads_after = access.all_leads(db, user)
+  prove identical(leads_before, leads_after)  // That's all that a search reads of this table.
+  without_lead = reply(db, it => search.find_reports(user, it, now, typed))
+  proof_only(identical(with_lead, without_lead))
 }

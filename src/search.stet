@@ -2,9 +2,10 @@
 import server/backend { Now, User }
 import ../share/searching
 import ../share/terms { Condition }
-import ./access
+import ./access { Leads }
 import ./account
 import ./contact
+import ./descent
 import ./naming { name_key }
 import ./rows { Basis, Report, Reports }
 import ./state { State }
@@ -31,31 +32,66 @@ pub data Hit {
 pub data Found { report_count: Int, place_count: Int, latest: List<Hit>, as_of: Moment }
 
 export query find_reports(user: User, db: State, now: Now, typed: Text) -> Found {
-  var found = Found { report_count: 0, place_count: 0, latest: [], as_of: contact.as_of(now) }
-  if not searching.is_long_enough(typed) { return found }
+  claim succeeds and is_sound(db, result)
 
-  wanted = name_key(typed)
-  for (place_id, place) in access.places(db, user) {
-    reports = access.reports(db, user, place_id)
-    leads = access.leads(db, user, place_id, reports.keys())
-    numbers = reports.keys().filter(it => is_match(reports[it], leads.get(it), wanted))
-    if numbers.is_empty() { continue }
-    found.report_count += numbers.size
-    found.place_count += 1
-
-    // No others of this place's can be among the latest, so those needn't be traced.
-    for number in first_few(numbers.sorted_by(it => (reports[it].posted_at, it)).reversed()) {
-      found.latest.push(
-        hit(db, place_id, place.details.name, reports, number, leads.get(number), wanted)
-      )
-    }
+  as_of = contact.as_of(now)
+  if not searching.is_long_enough(typed) {
+    return Found { report_count: 0, place_count: 0, latest: [], as_of }
   }
 
-  found.latest = first_few(found.latest.sorted_by(it => (it.posted_at, it.number)).reversed())
-  found
+  find_everywhere(db, user, access.all_leads(db, user), name_key(typed), as_of)
 }
 
-fn first_few<T: Owned + Copy>(items: [T]) -> List<T> { items[..min(items.size, max_listed)] }
+fn find_everywhere(db: State, user: User, leads: Leads, wanted: Str, as_of: Moment) -> Found {
+  claim is_sound(db, result)
+
+  places = access.places(db, user)
+  var report_count = 0, place_count = 0, hits = List<Hit>()
+  for at, (place_id, place) in places {
+    invariant min(hits.size, 20) == min(report_count, 20) and has_no_repeat(hits)
+    invariant every it in hits {
+      is_true_hit(db, it) and any i in 0..at { places[i].0 == it.place_id }
+    }
+
+    (count, latest) = find_at_place(db, user, place_id, place.details.name, leads, wanted)
+    report_count += count
+    if count > 0 { place_count += 1 }
+    hits.extend(latest)
+  }
+
+  latest = last_first(hits.sorted_by(it => (it.posted_at, it.number)))
+  Found { report_count, place_count, latest, as_of }
+}
+
+// Returns how many match, and the latest of them. No others can be listed, so they aren't traced.
+fn find_at_place(
+  db: State,
+  user: User,
+  place_id: Text,
+  place_name: Text,
+  leads: Leads,
+  wanted: Str,
+) -> (Int, List<Hit>) {
+  claim result.1.size == min(result.0, 20) and has_no_repeat(result.1)
+  claim every it in result.1 { it.place_id == place_id and is_true_hit(db, it) }
+
+  reports = access.reports(db, user, place_id)
+  numbers = reports.keys().filter(it => is_match(reports[it], leads.get((place_id, it)), wanted))
+  by_time = numbers.sorted_by(it => (reports[it].posted_at, it))
+  prove numbers.all_distinct(it => it)
+  proof permutation_distinct(numbers, by_time, it => it)
+  latest = last_first(by_time)
+  prove latest.all_distinct(it => it)
+  hits =
+    latest.map(it => hit(db, place_id, place_name, reports, it, leads.get((place_id, it)), wanted))
+  prove every i, it in latest { hits[i].number == it }
+  (numbers.size, hits)
+}
+
+// Returns as many as are listed, from the end.
+fn last_first<T: Owned + Copy>(items: [T]) -> List<T> {
+  items[max(items.size - max_listed, 0)..].reversed()
+}
 
 fn is_match(report: Report, lead: Text?, wanted: Str) -> Bool {
   has_words(report.note, wanted)
@@ -74,8 +110,12 @@ fn hit(
   lead: Text?,
   wanted: Str,
 ) -> Hit {
-  report = reports[number]
-  cause = tracing.lineage(reports, number).first_where(it => reports[it].retraction is not none)
+  proved require descent.are_saved_at(db, place_id, reports)
+  claim result.place_id == place_id and result.number == number and is_true_hit(db, result)
+
+  (report, tellers) = (reports[number], tracing.lineage(reports, number))
+  proof descent.lineage_is_exact(db, place_id, tellers)
+  cause = tellers.first_where(it => reports[it].retraction is not none)
   Hit {
     place_id,
     place_name,
@@ -90,3 +130,22 @@ fn hit(
     lead: if lead is some(text) and has_words(text, wanted) { text } else { none },
   }
 }
+
+// ## The terms of the claims above
+
+spec fn is_sound(db: State, found: Found) -> Bool {
+  found.latest.size == min(found.report_count, 20)
+    and has_no_repeat(found.latest)
+    and every it in found.latest { is_true_hit(db, it) }
+}
+
+// It's a saved report as it was posted, and is marked just if it comes from a retraction.
+spec fn is_true_hit(db: State, shown: Hit) -> Bool {
+  report = descent.report_at(db, shown.place_id, shown.number) else return false
+  shown.basis == report.basis
+    and shown.condition == report.condition
+    and shown.posted_at == report.posted_at
+    and descent.is_true_mark(db, shown.place_id, shown.number, shown.mark?.number)
+}
+
+spec fn has_no_repeat(hits: [Hit]) -> Bool { hits.all_distinct(it => (it.place_id, it.number)) }
