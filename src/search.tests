@@ -175,6 +175,20 @@ test "a remark is found at each place, and a result opens its report" with test_
   })
 }
 
+test "on a phone, a tap on a result brings its report into view" with test_tabs {
+  play(() => {
+    (bridge, ann) = (add_place("Mill Bridge"), joined("Ann"))
+    for note in ["", "", "", "", "School bus", "", "", "", ""] { heard_that(ann, bridge, note) }
+    tab = ann.open_tab("/")
+    tab.resize(390, 800)
+    expect look_for(tab, "bus") == ["1 report at 1 place"]
+    tab.tap(css(".hit"))
+    wait(1s)
+    report = tab.bounding_box(css("#report-5"))
+    expect 50.0 < report.y < 400.0
+  })
+}
+
 test "a result has each text that matched, as it was typed" with test_tabs {
   play(() => {
     (bridge, ford, ann) = (add_place("Mill Bridge"), add_place("Ash Ford"), joined("Ann"))

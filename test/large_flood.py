@@ -3,13 +3,14 @@
 
 One place has a chain of 1,000 retellings, and 150 others have about 40 reports each. Six people post
 those, which takes each of them to the day's limit. Another spends all of theirs on a ford that then
-closes."""
+closes. Every report has the longest details that are allowed, and they're all searched."""
 import contextlib, json, os, re, subprocess, time, urllib.error, urllib.request, uuid
 from concurrent.futures import ThreadPoolExecutor
 
 URL = os.environ["URL"]
 PASSWORD = "a-long-test-password"
 CHAIN, PLACES, REPORTS_EACH, LIMIT = 1000, 150, 40, 1000
+NOTE = "সেতুর উপর জল উঠেছে। School bus".rjust(300, "জ")
 
 
 def eventually(attempt):
@@ -50,7 +51,7 @@ class Client:
 
     def saw(self, place, condition="blocked"):
         now = time.strftime("%Y-%m-%dT%H:%M:%SZ", time.gmtime())
-        return self.call("reports/post_sighting", place_id=place, condition=condition, seen_at=now, note="")
+        return self.call("reports/post_sighting", place_id=place, condition=condition, seen_at=now, note=NOTE)
 
 
 def signed_in(name):
@@ -99,7 +100,7 @@ with server(ADMIN_EMAIL="admin@example.com", ADMIN_PASSWORD=PASSWORD, SMTP="log"
     bridge = add_place(admin, "Mill Bridge")
     admin.saw(bridge)
     for source in range(1, CHAIN + 1):
-        team[source % 2].call("reports/retell", place_id=bridge, source=source, note="")
+        team[source % 2].call("reports/retell", place_id=bridge, source=source, note=NOTE)
 
     statuses = [row["summary"]["status"] for row in bo.timed("board/dated")["rows"]]
     assert statuses == ["confirmed"] * PLACES + ["single_source"]
@@ -109,7 +110,7 @@ with server(ADMIN_EMAIL="admin@example.com", ADMIN_PASSWORD=PASSWORD, SMTP="log"
     ford, crier = add_place(admin, "Ash Ford"), invited(admin, "crier")
     open_at_first = admin.saw(ford, "passable")
     for _ in range(LIMIT):
-        crier.call("reports/retell", place_id=ford, source=open_at_first, note="")
+        crier.call("reports/retell", place_id=ford, source=open_at_first, note=NOTE)
     bo.saw(ford)
     [notice] = crier.timed("change_notices/list")["notices"]
     assert len(notice["numbers"]) == LIMIT
@@ -123,3 +124,13 @@ with server():
     assert [notice["numbers"] for notice in admin.call("change_notices/list")["notices"]] == [[open_at_first]]
     for worker in crier, scouts[0]:
         assert not worker.timed("change_notices/list")["notices"]
+
+    found = bo.timed("search/find_reports", typed="SCHOOLBUS")
+    assert found["report_count"] == PLACES * REPORTS_EACH + (CHAIN + 2) + (LIMIT + 2)
+    assert found["place_count"] == PLACES + 2
+    assert [hit["number"] for hit in found["latest"]] == list(range(LIMIT + 2, LIMIT - 18, -1))
+    bo.call("retractions/retract", place_id=bridge, number=CHAIN, reason="Wrong bridge")
+    assert bo.timed("search/find_reports", typed="wrong bridge")["report_count"] == 1
+    admin.call("reports/retell", place_id=bridge, source=CHAIN - 2, note="At the chain's end")
+    [hit] = bo.timed("search/find_reports", typed="chain's end")["latest"]
+    assert hit["mark"]["number"] == 1
