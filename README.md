@@ -2,9 +2,9 @@
 
 A flood relief board that traces relayed reports back to their witnesses, so that repetition never passes for confirmation.
 
-Field workers post whether a place is passable, as something they saw or something they were told. The board counts independent witnesses, marks each place as confirmed, single-source, disputed or stale, and shows who told whom. Coordinators keep the list of places, chase rumors, and link reports that share a source. When a witness retracts, everyone who passed their report on is asked to correct it, and a witness whose sighting is linked is told who did that. When the water changes, two people's later sightings overtake an earlier one, and whoever reported what it was before is asked to pass on the news. A screen that loses its signal says so, and grays what it last knew. NOTES.md has the rules.
+Field workers post whether a place is passable, as something they saw or something they were told. The board counts independent witnesses, marks each place as confirmed, single-source, disputed or stale, and shows who told whom. Coordinators keep the list of places, chase rumors, and link reports that share a source. When a witness retracts, everyone who passed their report on is asked to correct it, and a witness whose sighting is linked is told who did that. When the water changes, two people's later sightings overtake an earlier one, and whoever reported what it was before is asked to pass on the news. The board's box finds any report by the words that were typed with it. A screen that loses its signal says so, and grays what it last knew. NOTES.md has the rules.
 
-Each person can post at most 1,000 reports in any 24 hours, over all kinds and places, retracted ones included. Nothing but posting is limited. A place's total of reports has no bound, and its screen has all of them, so tens of thousands at one place can make that screen too slow to use.
+Each person can post at most 1,000 reports in any 24 hours, over all kinds and places, retracted ones included. Nothing but posting is limited. A place's total of reports has no bound, and its screen has all of them, so tens of thousands at one place can make that screen too slow to use. A search reads every report, and is run again every 2 seconds while it's on a screen.
 
 ## Starting it
 
@@ -57,23 +57,26 @@ These stop at the reply. Sending it and drawing it are only tested.
 
 **Of notices of a change.** A notice that the server sends has its place's true status, counts and "Last seen". It tells of a closing only if the place was last seen not passable, and of a reopening only if it's Confirmed passable, by two witnesses who aren't overtaken. Who gets one, for which reports and for how long, and whom it names, are only tested.
 
+**Of a search's reply.** Each result is a saved report, with its own kind, times and condition. It's marked exactly when it, or one that it rests on, is retracted, and the mark names such a report. No report is listed twice, and there are as many results as the total says, up to 20. Which reports match, that the totals count each once, which 20 are listed and in what order, and the names and texts in them are only tested. A search is a query, so it can't change a report or answer a notice.
+
 **Of tracing.** Every walk ends, even on rows that have a circle, where it may fail that request. The marks that it works out name the nearest retraction.
 
-**Of leads.** Only one function can read a private lead, and it gives it only to its writer, coordinators and admins. For any other worker, the replies and refusals for the board, a place's screen, their own reports, their corrections, their notices of links and of changes, and the list of rumors are the same with a lead as without it. That says nothing of timing, and the other calls are only tested.
+**Of leads.** Only one function can read a private lead, and it gives it only to its writer, coordinators and admins. For any other worker, the replies and refusals for the board, a place's screen, any search, their own reports, their corrections, their notices of links and of changes, and the list of rumors are the same with a lead as without it. That says nothing of timing, and the other calls are only tested.
 
 ## What's only tested
 
-Everything else. That includes which other requests are accepted, who is asked to pass on a correction or is told of a link or a change, when someone over the limit can post again, what "My reports" and the list of rumors hold, the order of stories, that no place, story or report is listed twice, the names and indents on a place's screen, including who overtook a story, that places' and people's names differ, accounts and roles, that visitors see nothing, and all of the page, including its warning that it's out of touch.
+Everything else. That includes which other requests are accepted, who is asked to pass on a correction or is told of a link or a change, when someone over the limit can post again, what "My reports" and the list of rumors hold, the order of stories, that no place, story or report is listed twice outside a search, the names and indents on a place's screen, including who overtook a story, that places' and people's names differ, accounts and roles, that visitors see nothing, and all of the page, including its warning that it's out of touch, what it says of a search with no answer, and that opening the folded notices answers none.
 
-src/histories.tests draws histories in which four people post, link, unlink, retract and answer their notices, while hours pass, places change and the server restarts. After each step, it compares what each of them is sent with a plain version of the app, in src/model.tests. Other tests cover people acting at once, screens that are out of date or have no signal, lost replies and crashes. test/large_flood.py runs the built server with 8,000 reports, has people race for the last ones that the limit allows, and answers a notice that covers 1,000.
+src/histories.tests draws histories in which four people post, link, unlink, retract and answer their notices, while hours pass, places change and the server restarts. After each step, it compares what each of them is sent, a search included, with a plain version of the app, in src/model.tests. Other tests cover people acting at once, screens that are out of date or have no signal, lost replies and crashes. test/large_flood.py runs the built server with 8,000 reports, has people race for the last ones that the limit allows, answers a notice that covers 1,000, and searches them all.
 
 ## Reading the code
 
-Start with src/rows.stet, which is what's saved. src/verdict.stet counts witnesses, src/overtaking.stet says who's overtaken, and src/tracing.stet follows who told whom. src/state.stet and src/report_rules.stet hold the rules, and src/access.stet says who may do what. The page is in site/, where last_known.stet watches for a lost signal, and share/ has the terms that both sides use.
+Start with src/rows.stet, which is what's saved. src/verdict.stet counts witnesses, src/overtaking.stet says who's overtaken, src/tracing.stet follows who told whom, and src/search.stet finds reports by their words. src/state.stet and src/report_rules.stet hold the rules, and src/access.stet says who may do what. The page is in site/, where last_known.stet watches for a lost signal, and share/ has the terms that both sides use.
 
 The claims are written in the terms of src/evidence.stet and src/descent.stet, and their lemmas are in src/proofs/. src/privacy.stet has the proofs about leads. None of those runs.
 
-The page uses Stet's look, data tables, dialogs, menus, toasts and icons. It leaves three parts that might have fit:
+The page uses Stet's look, data tables, dialogs, menus, toasts and icons. It leaves four parts that might have fit:
+- extra/data_table draws the board, but not a search's results. They're 20 quotations at most, in one fixed order, so they're a list as the rumors are.
 - extra/tree_view folds branches, and shows a row's buttons only under the pointer or the keys. Who told whom has to show every mark and button at once on a phone, so it's a plain list.
 - widgets/combobox is for long lists. A place usually has few tellers, so they're in a plain select.
 - icons.bridge looks like a fence at the board's size, so that one icon is drawn by hand.
