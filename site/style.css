@@ -22,8 +22,8 @@ fieldset[name=code] { display: contents }
 
 /* Up to this width the nav is a bar along the bottom, 3.5rem high. Stet's own messages go above it, and the screen's end can be scrolled clear of them. */
 @media screen and (max-width: 48rem) {
-  :root:has(.shell) #notices { bottom: calc(4rem + env(safe-area-inset-bottom)) }
-  :root:has(#notices:popover-open) .shell > main { padding-bottom: 6rem }
+  #notices { bottom: calc(4rem + env(safe-area-inset-bottom)) }
+  body:has(#notices:popover-open) { padding-bottom: 6rem }
 }
 
 /* Green and red are kept for whether a place is passable, so that "Confirmed" never reads as "safe". */
