@@ -16,56 +16,70 @@ To check a change, run `stet prove --thorough` and then `stet test --thorough --
 
 ## What's proved
 
-The proofs are about calls that don't panic, and take Stet's store at its word.
+The proofs are about the server, and stop at its reply. Sending that, and all of the page, are only tested. They cover calls that don't panic, and take Stet's store at its word.
+
+A report *rests on* the one that it retells or is linked to, and on all that that one rests on. A *story* is a report that rests on no other, with those that rest on it. A *lead* is how to reach a teller outside the team.
 
 **Of every change that the server can make.** Each of these is also checked as a change is saved.
 - Only a report's author can retract it, and a retraction is never undone.
 - A report is posted in its author's own name, about a listed place, and isn't seen in the future. What was posted is never edited or removed.
 - No report is saved that would give its author more than 1,000 in the last 24 hours.
-- A report only comes to rest on one that's about the same place and says the same. A retelling is of someone else's report, and is never linked.
+- A report only comes to rest on one that's about the same place and gives the same condition. A retelling is of someone else's report, and is never linked.
 - No report rests on itself. Starting from an empty board, every report always leads back to the one that began its story.
-- A link never puts a report, or any that rests on it, under a sighting that was made after it was posted.
+- A link never puts a report, or any that rests on it, under something that was seen after that report was posted.
 - Only coordinators and admins change places, links and other people's names.
 - Each link and unlink is recorded under its maker's name, with its time. The record gains no other lines, and none is changed or removed.
 - A lead is saved under its writer and never changes, and nobody answers or dismisses a notice for someone else.
 
 These don't say that a fair request is accepted, and rows that another build saved aren't checked again.
 
-**Of what a request saves,** if it's accepted:
-- A sighting, a retelling or hearsay adds one report of that kind at its place, and changes no other there. A retelling has the source that was named, and the others say what was sent.
+**Of what a request saves,** if it's accepted. That details, reasons and leads are saved as they were typed is only tested.
+- A sighting, a retelling or hearsay adds one report of that kind at its place, and changes no other there. A retelling has the source that was named, and the others have the condition that was sent.
 - A sighting is never saved as newer than the time that was sent.
-- A retraction, a link or an unlink takes effect. An author's first retraction of their report is never refused.
-- A link never raises a place's sum of current and overtaken witnesses, and never makes its "Last seen" newer.
-- A coordinator's link is never refused if the report has no source yet, the two say the same, and it breaks neither rule above about circles and times.
-- "Got it" never changes which retractions anyone is recorded as having passed on. Dismissing a link's notice dismisses no other, and answers no correction.
+- A retraction, a link or an unlink takes effect.
+- A link never adds to a place's witnesses, counting both current and overtaken ones, and never makes its "Last seen" newer.
+- "Got it" is never recorded as having told anyone.
+- Dismissing a link's notice dismisses no other link's, and answers no correction.
 - Answering the notice of a change covers just the reports that were sent, answers no correction, and dismisses no link's notice.
 
-**Of what the server replies** for the board and for a place's screen, whatever reports are saved:
+**Of what's never refused:**
+- An author's first retraction of their report.
+- A coordinator's link, if the report has no source yet, the two give the same condition, and it breaks neither rule above about resting on itself or on something seen later. That the server takes each coordinator for one is only tested.
+
+**Of the board and a place's screen,** whatever reports are saved. Here a sighting is one that's neither retracted nor linked.
 - The board has every place that isn't archived, and any place's screen is given to anyone who's signed in.
-- Each witness counts once, by their latest sighting that's neither retracted nor linked, and only if they saw it within that place's hours. No retelling or rumor adds a witness or makes one newer.
-- Such a witness is counted as overtaken, and not as current, exactly when two different people saw the opposite after her, or at least an hour after a "Not passable". Only sightings that are neither retracted nor linked do that, so one person's word never does, however often it's posted or repeated.
+- Each witness counts once, by their latest sighting, and only if they saw it within that place's hours. No retelling or rumor adds a witness or makes one newer.
+- A witness is overtaken, and so not current, exactly when two different people saw the opposite later. To overtake a "Not passable", each has to have seen it at least an hour later. One person's word never overtakes, however often it's posted or repeated.
 - A place is disputed exactly when current witnesses disagree, confirmed when two or more all agree, single-source when there's one, and stale when it has only older ones.
-- "Last seen" is the latest witness's sighting, and in a tie the warning. If there's any current witness, one of them saw that condition.
-- A Confirmed or Single-source place has the latest time that the opposite was seen, within its hours and before "Last seen", if there is one. No other place has such a time.
-- The counts of reports, of rumors and of the rumors that say "Not passable" are right, and so is each story's standing.
-- Each report that rests on no other begins a story, which has just the reports that rest on it. Each has the kind, times, condition and note that were saved.
-- A report on a place's screen is marked exactly when it, or one that it rests on, is retracted, in whatever order they were posted. The mark names such a report.
+- "Last seen" is the latest witness's sighting, and in a tie "Not passable". If there's any current witness, one of them saw that condition.
+- Only a Confirmed or Single-source place says when it was the opposite. It gives the latest such sighting that's within its hours and before "Last seen", if there is one.
+- The counts of reports, of rumors and of the rumors that say "Not passable" are right. So is each story's label, such as "Overtaken" or "Too old to count".
+- Every story is there, with just its own reports. Each has the kind, times, condition and details that were saved.
+- A report is marked exactly when it, or one that it rests on, is retracted, in whatever order they were posted. The mark has the number of such a report.
 
-These stop at the reply. Sending it and drawing it are only tested.
+**Of notices.** Who gets a notice, for which reports and for how long, is only tested. That includes that a witness's retraction is still asked about after "Got it".
+- A notice that something was taken back says that a witness stands by it exactly when the story begins with a sighting that isn't retracted. It then has that witness's name, and when they saw it. Which retraction it tells of is only tested.
+- A notice of a change has its place's true status, counts and "Last seen". It tells of a closing only if the place was last seen not passable, and of a reopening only if it's Confirmed passable, by two witnesses who aren't overtaken.
 
-**Of notices about something that was taken back.** A notice that the server sends names a witness exactly when its story begins with a sighting that isn't retracted, and then has that sighting's author and time. Which notices it sends is only tested, including that the witness's retraction is still asked about after "Got it".
+**Of a search.** Which reports match, that the totals count each once, which 20 are listed and in what order, and the texts in them are only tested.
+- Each result is a saved report, with its own kind, times and condition.
+- It's marked exactly when it, or one that it rests on, is retracted. The mark has the number of such a report.
+- No report is listed twice, and there are as many results as the total says, up to 20.
+- Searching can't change a report or answer a notice, since a query can't save anything.
 
-**Of notices of a change.** A notice that the server sends has its place's true status, counts and "Last seen". It tells of a closing only if the place was last seen not passable, and of a reopening only if it's Confirmed passable, by two witnesses who aren't overtaken. Who gets one, for which reports and for how long, and whom it names, are only tested.
+**Of tracing.** Following who told whom always ends. If damaged data had a report resting on itself, the request might fail, but it wouldn't hang.
 
-**Of a search's reply.** Each result is a saved report, with its own kind, times and condition. It's marked exactly when it, or one that it rests on, is retracted, and the mark names such a report. No report is listed twice, and there are as many results as the total says, up to 20. Which reports match, that the totals count each once, which 20 are listed and in what order, and the names and texts in them are only tested. A search is a query, so it can't change a report or answer a notice.
-
-**Of tracing.** Every walk ends, even on rows that have a circle, where it may fail that request. The marks that it works out name the nearest retraction.
-
-**Of leads.** Only one function can read a private lead, and it gives it only to its writer, coordinators and admins. For any other worker, the replies and refusals for the board, a place's screen, any search, their own reports, their corrections, their notices of links and of changes, and the list of rumors are the same with a lead as without it. That says nothing of timing, and the other calls are only tested.
+**Of leads.** A saved lead can be read only for its writer, coordinators and admins. It makes no difference to what any other worker is sent for the board, a place's screen, a search, "My reports", their notices or the list of rumors. That posting keeps the lead out of the report itself, which everyone sees, is only tested, and so are the other calls. Nothing is proved about how long a reply takes.
 
 ## What's only tested
 
-Everything else. That includes which other requests are accepted, who is asked to pass on a correction or is told of a link or a change, when someone over the limit can post again, what "My reports" and the list of rumors hold, the order of stories, that no place, story or report is listed twice outside a search, the names and indents on a place's screen, including who overtook a story, that places' and people's names differ, accounts and roles, that visitors see nothing, and all of the page, including its warning that it's out of touch, what it says of a search with no answer, and that opening the folded notices answers none.
+Everything else. That includes:
+- The names in who told whom, in marks, in results and in notices, apart from the witness above. So who's named as a report's author or teller, or as having overtaken a story, is only tested.
+- That a mark that's sent is of the nearest retraction, when there are several.
+- Which other requests are accepted, and when someone over the limit can post again.
+- What "My reports" and the list of rumors hold, the order and indents of stories, and that no place, story or report is listed twice outside a search.
+- That places' and people's names differ, accounts and roles, and that visitors see nothing.
+- All of the page, including its warning that it's out of touch, what it says of a search with no answer, and that opening the folded notices answers none. REVIEWS.md lists the bugs that are known in it.
 
 src/histories.tests draws histories in which four people post, link, unlink, retract and answer their notices, while hours pass, places change and the server restarts. After each step, it compares what each of them is sent, a search included, with a plain version of the app, in src/model.tests. Other tests cover people acting at once, screens that are out of date or have no signal, lost replies and crashes. test/large_flood.py runs the built server with 8,000 reports, has people race for the last ones that the limit allows, answers a notice that covers 1,000, and searches them all.
 
