@@ -53,3 +53,47 @@ I tried each of these. They follow today's rules, or no rule covers them, but ea
 - **A field worker gets a plain "No reports match" for a phone number that someone else wrote down.** Nothing says that those weren't searched. This is NOTES.md's open question.
 - **A coordinator can confirm their own story** by inviting a second address of theirs. Disabling that account leaves the place Confirmed.
 - **When the clocks go back, a typed time can bury a warning.** Ann sees it passable at the first 2:50. At the second 2:10 she posts "Not passable", and types 2:05. The place stays "Passable".
+
+## 2027-01-08, again, at 4f70dc4
+
+The code is the same, so the seven bugs above are still open. I looked where that review didn't, with the built server and Chromium at phone, tablet and desktop sizes. I set a phone's clock wrong by shifting the page's `Date`.
+
+These held:
+- **Accounts:** invitations through a mail relay that refused, hung or was down across a restart, a demotion or a disabling with a screen open, signing out with no signal, and changing user with nine tabs open.
+- **The page:** a double tap on "I've told them", two coordinators editing one place, forms whose lists changed while they were open, six time zones and locales, odd searches, a line of 4 KB a second, and plain HTTP under a local name.
+- **The data:** an upgrade from the first release with a tab open, a second server on the same folder, and that folder replaced while in use or reached through a link.
+- **Load:** with 19,800 reports and 12 tabs searching them, a post took 10 ms at most. "My reports" stayed usable with 990.
+
+I didn't try `stet release` or out/backup.
+
+### Bugs, worst first
+
+**1. A phone whose clock is slow buries its own warning, and is told to pass on "Passable".**
+- Input: Bo and Cy saw Mill Bridge passable at 4:15 and 4:25. Ann's phone is in a zone two hours ahead, and was set by hand to show the local time, so it looks right but is two hours slow. At 4:55 she posts "Not passable" with "Just now". The form shows 4:55.
+- Right: the place is Disputed, since hers is the latest sighting and NOTES.md says that its age goes by when it was seen. Failing that, she's warned about her clock, as she would be if it were fast.
+- Seen: it's saved as seen at 2:55, with no warning, and is "Overtaken" at once. Everyone's board stays "Passable, Confirmed". Ann gets "The water may have changed", with "Confirmed, Passable" and "Please tell the people you told".
+- A slow clock also makes old sightings look new. On a phone that's an hour slow, those from 45 and 50 minutes ago say "seen now", and the board's "Last seen" is "now".
+- A clock that's an hour fast makes a sighting newer. "Just now" is refused, but "1 hour ago" is saved as now. Ann's hour-old "Passable" then comes after Bo's "Not passable" of 30 minutes ago, and the place says "Last seen passable".
+
+**2. On a phone, the page's own messages hide a form's "Post" and "Cancel".**
+- Input: at 360 × 740, open "I saw it", and lose the signal for 20 seconds. Or at 390 × 800 with a good signal, type some details, reload, and open the form again.
+- Right: both buttons can be seen and pressed. The ticket had the first of these messages moved so that it wouldn't cover the bottom bar's buttons.
+- Seen: "This page couldn't be brought up to date" hides both, and the form can't be scrolled clear of it. At 390 × 664 it leaves only their lower edges, and a tap on the middle of "Post" sends nothing. After the reload, the message that quotes the typed text covers them until it's dismissed.
+
+**3. A link that's made on another screen ends the dialog that Cora is answering.**
+- Input: #1 is linked to #3. Cora presses "Unlink" on #1, and before she answers, #3 is linked to #6. Or she's filling in "Link to source" for #4 when #4 is linked from another screen.
+- Right: NOTES.md says that a dialog closes only by its own buttons or Escape, and #1's link hasn't changed. In the second case, she's told that #4 has already been traced.
+- Seen: the question closes, with "This page changed before you could answer", and #1 stays linked. In the second case the form turns into "No other report could be its source. That has to say the same, and can't have been seen after this one was posted", though two reports fit that.
+
+### For the owner to decide
+
+I tried each of these. They follow today's rules, or no rule covers them, but each could hurt someone.
+- **News that the app asked someone to spread is never corrected.** Ann reports Ash Ford not passable. Bo and Cy later confirm it passable, so she's asked to tell people, and presses "I've told them". Both then retract. Ann gets no notice of any kind.
+- **A warning that's posted with no signal isn't sent when the signal returns.** After 45 seconds without one, the page says that it "will keep checking". It then only says "Please try again", which nobody sees on a phone that's back in a pocket.
+- **"If you did see it yourself, post it again" makes an old sighting new.** Bo's "Passable" from five hours ago is linked, and he follows the notice. The form suggests now, and neither it nor the notice gives his first time.
+- **Tracing a warning can clear its flag, though no witness was found.** Bo and Cy each post hearsay that a "Passable" place isn't. Cora links Cy's to Bo's, and Bo withdraws his. Cy never withdrew, but the board's flag and the list of rumors are both empty.
+- **"Cancel" doesn't stop a retraction that's waiting.** On a dead line, Ann pressed "Retract it", and 33 seconds later "Cancel". The dialog closed, and her warning was retracted for good when the line came back. The page did say so.
+- **An invitation that can't be delivered looks like any other.** The relay refused the address, and People just shows "Invited".
+- **Inviting an address that's already invited replaces that person, with no warning.** Fay, a coordinator, became Gus, a field worker.
+- **A new ADMIN_EMAIL adds a namesake if ADMIN_NAME is left as it was.** There are then two Coras, who are two witnesses, and the page can't rename either.
+- **A phone number after an Arabic name is drawn with its groups reversed.** The lead "أحمد 0770 123 4567" reads "4567 123 0770" from the left.
