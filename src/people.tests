@@ -97,6 +97,15 @@ test "nobody is invited under a name that someone else has" with scenarios, test
   })
 }
 
+test "a person's name is taken whichever apostrophe a phone types" with scenarios {
+  play(() => {
+    (cora, _) = invited("Cora", :coordinator)
+    cora.send(Server.people.invite("O'Neil", "neil@example.com", :worker))
+    expect cora.send(Server.people.invite("O’Neil", "other@example.com", :worker)) fails e
+      and e.field == "name"
+  })
+}
+
 fn invite_by_form(office: test_tabs.BrowserTab, name: Str, email: Str) {
   office.type("Their name", name)
   office.type("Their email", email)

@@ -44,6 +44,15 @@ test "a name that's pasted from a message, or run together, is still taken" {
   })
 }
 
+test "a name is taken whichever apostrophe a phone types, but not with none" {
+  play(() => {
+    _ = add_place("St Mary's Bridge")
+    expect add_place("St Mary’s Bridge") fails e
+      and e.message == "There's already a place with that name."
+    _ = add_place("St Marys Bridge")
+  })
+}
+
 test "a name stays taken while its place is archived, even for a renaming" {
   play(() => {
     (admin, _, ford) = (signed_in("admin"), add_place("Mill Bridge"), add_place("Ash Ford"))

@@ -205,6 +205,18 @@ test "a result has each text that matched, as it was typed" with test_tabs {
   })
 }
 
+test "either apostrophe finds the other, and it's shown as it was typed" with test_tabs {
+  play(() => {
+    (bridge, _) = (add_place("St Mary's Bridge"), add_place("St Marys Bridge"))
+    heard_that(joined("Ann"), bridge, "Baker’s shop")
+    tab = joined("Bo").open_tab("/")
+    expect look_for(tab, "baker's") == ["1 report at 1 place"]
+    expect tab.texts(css(".hit .note")) == ["“Baker’s shop”"]
+    expect look_for(tab, "mary’s") == ["No reports match"]
+    expect tab.texts(css("td strong")) == ["St Mary's Bridge"]
+  })
+}
+
 test "results keep up as people retract, post and link" with test_tabs {
   play(() => {
     (bridge, ann, bo) = (add_place("Mill Bridge"), joined("Ann"), joined("Bo"))
