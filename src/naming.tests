@@ -1,13 +1,23 @@
-type Letter = a | a_ring | one
+type Letter = a | a_ring | one | apostrophe | quote | backtick | hyphen
+type Shape = plain | second | third
 type Gap = nothing | space | no_break | soft_hyphen | zero_width | direction | selector
-data Stroke { letter: Letter, is_capital: Bool = false, gap: Gap = :nothing }
+data Stroke { letter: Letter, shape: Shape = :plain, gap: Gap = :nothing }
 
-table letter_text(letter: Letter, is_capital: Bool) -> Str {
-  :a      | true  => "A"
-  :a      | false => "a"
-  :a_ring | true  => "Å"
-  :a_ring | false => "a\u{30A}"
-  :one    | _     => "1"
+// These are the ways that a keyboard may type each letter.
+table letter_text(letter: Letter, shape: Shape) -> Str {
+  :a          | :plain  => "a"
+  :a          | _       => "A"
+  :a_ring     | :plain  => "a\u{30A}"
+  :a_ring     | _       => "Å"
+  :one        | _       => "1"
+  :apostrophe | :plain  => "'"
+  :apostrophe | :second => "‘"
+  :apostrophe | :third  => "’"
+  :quote      | :plain  => "\""
+  :quote      | :second => "“"
+  :quote      | :third  => "”"
+  :backtick   | _       => "`"
+  :hyphen     | _       => "-"
 }
 
 table gap_text(gap: Gap) -> Str {
@@ -21,7 +31,7 @@ table gap_text(gap: Gap) -> Str {
 }
 
 fn key_of(typed: [Stroke]) -> Text {
-  name_key(typed.map(it => "{letter_text(it.letter, it.is_capital)}{gap_text(it.gap)}").join(""))
+  name_key(typed.map(it => "{letter_text(it.letter, it.shape)}{gap_text(it.gap)}").join(""))
 }
 
 test "two names are the same just when they have the same letters" (
@@ -31,4 +41,9 @@ test "two names are the same just when they have the same letters" (
   expect key_of(first) == key_of(first.map(it => Stroke { letter: it.letter }))
   expect (key_of(first) == key_of(second))
     == (first.map(it => it.letter) == second.map(it => it.letter))
+}
+
+test "no letter or mark is taken for another, or left out" {
+  keys = Letter.all.map(letter => key_of([Stroke { letter }])) + [key_of([])]
+  expect Set.of(keys).size == keys.size
 }
