@@ -40,7 +40,7 @@ Searching:
 - Only people who are invited may join, since one person with two accounts would be two witnesses. The app can't tell if a coordinator invites the same person twice.
 - An invitation is refused if someone else has its name, compared as places' names are, even if they're disabled or have only been invited. Namesakes that an earlier release let in stay, and can be sent their invitation again. ADMIN_NAME isn't checked.
 - A place that has reports can be renamed to any name that's free. Its reports follow it, and the change isn't recorded.
-- No two places have the same name, whatever its case, spacing and invisible marks, even if one is archived. A pair that an earlier release let in stays until one is renamed.
+- No two places have the same name, whatever its case, spacing and invisible marks, even if one is archived. The apostrophes ' ‘ ’ are one mark, and the quotes " “ ” are another. A pair that an earlier release let in stays until one is renamed.
 - An archived place leaves the board and takes no new reports. Its reports can still be read, retracted and linked.
 - A sighting that's dated up to 5 minutes ahead, as by a fast clock, is saved as seen now. One that's further ahead, or over 30 days old, is refused.
 - When the clocks go back, a time that's typed by hand and that they showed twice is taken as the earlier.
@@ -79,7 +79,7 @@ Searching:
 - Its "I've told them" covers just the reports that it was shown for, and no other kind of notice. That's for good, even if the notice has gone by the time that the press arrives, or the water changes again.
 - Three or more notices of a change are folded into one, which names each place and what was last seen there. It opens in place, and stays open from screen to screen until it's folded again or fewer than three are left. Other notices never fold.
 - The board's "Find a place or report" box filters its rows. From three characters on, not counting spaces or invisible marks, it also lists reports below them. If no row is left, it then says just "No places match". The box is there even if no place is on the board, and empties when the board is left.
-- A search looks within a report's details, how to reach its teller, and its own reason for being taken back, each by itself. It compares them as places' names are, so accents and punctuation count, and nothing is a wildcard. It covers reports of any age at every place, retracted or archived or not, whichever tile is pressed.
+- A search looks within a report's details, how to reach its teller, and its own reason for being taken back, each by itself. It compares them as places' names are, so the curl of an apostrophe or a quote doesn't count, accents and other punctuation do, and nothing is a wildcard. It covers reports of any age at every place, retracted or archived or not, whichever tile is pressed.
 - It gives the total of reports and places, and lists the 20 that were posted last, newest first. A result has its place, number, author, condition, how they know, any mark of a retraction, and each text that matched, whole and as typed. Its condition is labeled "Reported", and is neither green nor red. It opens its place's screen at that report.
 - Results follow other people's changes. Those for earlier words are never shown for new ones. A search that gets no answer says that it can't search now, never "No reports match", and tries again by itself.
 - On a phone, the page's own messages, such as that it couldn't be brought up to date, stay clear of the bottom bar.

@@ -35,7 +35,7 @@ fn archive(coordinator: TestClient, place_id: Str) {
   coordinator.send(Server.places.set_archived(Seen.of(place), true))
 }
 
-test "case and spacing are ignored, but nothing else is, and nothing is a wildcard" {
+test "case and spacing are ignored, but accents aren't, and nothing is a wildcard" {
   play(() => {
     (bridge, ford, ann) = (add_place("Mill Bridge"), add_place("Ash Ford"), joined("Ann"))
     saw_that(ann, bridge, "School bus turned back")
