@@ -1,8 +1,5 @@
 # Notes
 
-## Open question
-- The ticket has everyone search "how to reach the teller", but that's private to coordinators and its writer, and even a count of matches would give a number away digit by digit. So a search looks there only for those who may see it, and another worker who has half a phone number has to ask a coordinator. Should it be open to the whole team instead?
-
 ## Rules that always hold
 Who may see and do what:
 - A visitor sees nothing but the forms for signing in.
