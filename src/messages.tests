@@ -1,0 +1,74 @@
+// The page's own messages float over the screen, so these check in Chromium what they cover.
+import test_tabs { BrowserTab, css }
+import server/scenarios { TestClient, wait }
+import ./account { joined }
+import ./board { summary_of }
+import ./main { play }
+import ./places { add_place }
+import ./reports { saw }
+import ./retractions { take_back }
+
+with scenarios, test_tabs
+
+const out_of_date = "This page couldn't be brought up to date"
+
+// A tap fails if anything else is over its target.
+test "with no signal, a phone's Post and Cancel can be pressed with nothing dismissed" {
+  set_time_limit(5m)
+  play(() => {
+    (bridge, cy) = (add_place("Mill Bridge"), joined("Cy"))
+    (tab, (width, height)) = (cy.open_tab("/board/{bridge}"), each((360, 740), (390, 664)))
+    tab.resize(width, height)
+    tab.click("I saw it")
+    tab.click("Not passable")
+    tab.set_network(:offline)
+    wait(25s)
+    expect tab.has_text(css("#notices"), out_of_date)
+    button = each("Post", "Cancel")
+    tab.tap(button)
+    tab.set_network(:ok)
+    wait(15s)
+    expect tab.count(css("dialog")) == 0
+    expect summary_of(cy, bridge).report_count == Int(button == "Post")
+  })
+}
+
+test "the bottom bar takes a tap straight after a post" {
+  play(() => {
+    tab = joined("Cy").open_tab("/board/{add_place("Mill Bridge")}")
+    tab.resize(390, 800)
+    tab.click("I saw it")
+    tab.click("Not passable")
+    tab.click("Post")
+    expect tab.has_text(css(".toasts"), "Your sighting is posted as #1.")
+    expect not tab.bounding_box(css(".toast")).overlaps(tab.bounding_box(css("header nav")))
+    tab.tap("My reports")
+    expect tab.address() == "/mine"
+  })
+}
+
+// This leaves a warning that stays until it's dismissed.
+fn retell_as_it_is_retracted(tab: BrowserTab, witness: TestClient, place_id: Str) {
+  number = saw(witness, place_id, :passable)
+  wait(3s)
+  tab.click("They told me: #{number}")
+  take_back(witness, place_id, number)
+  wait(3s)
+  tab.click("Post")
+  expect tab.has_text(css(".toasts"), "Don't pass it on")
+}
+
+test "a warning not to pass it on, the lost signal and the bottom bar can each be read" {
+  play(() => {
+    bridge = add_place("Mill Bridge")
+    tab = joined("Cy").open_tab("/board/{bridge}")
+    tab.resize(390, 800)
+    retell_as_it_is_retracted(tab, joined("Ann"), bridge)
+    tab.set_network(:offline)
+    wait(25s)
+    expect tab.has_text(css("#notices"), out_of_date)
+    [warning, lost, bar] =
+      [".toast", "#notices", "header nav"].map(it => tab.bounding_box(css(it))) else never
+    expect not warning.overlaps(lost) and not warning.overlaps(bar) and not lost.overlaps(bar)
+  })
+}
