@@ -72,3 +72,47 @@ test "a warning not to pass it on, the lost signal and the bottom bar can each b
     expect not warning.overlaps(lost) and not warning.overlaps(bar) and not lost.overlaps(bar)
   })
 }
+
+// Phones, one on its side, the widths where the bar moves to the top, and a desktop.
+const windows: List<(Int, Int)> = [
+  (320, 568), (360, 740), (390, 664), (844, 390), (768, 600), (769, 600), (1280, 800),
+]
+
+test "no message covers another, the bar, a form or the screen's end, in any window" {
+  set_time_limit(10m)
+  play(() => {
+    (bridge, ann, cy) = (add_place("Mill Bridge"), joined("Ann"), joined("Cy"))
+    (warning_count, has_signal) = each((1, true), (0, false), (1, false), (4, false))
+    _ = saw(cy, bridge, :passable)
+    tab = cy.open_tab("/board/{bridge}")
+    for _ in 0..warning_count { retell_as_it_is_retracted(tab, ann, bridge) }
+    if not has_signal {
+      tab.set_network(:offline)
+      wait(25s)
+    }
+
+    for (width, height) in windows {
+      tab.resize(width, height)
+      tab.scroll_by(css("h1"), 0.0, 9000.0)
+      wait(1s)
+      check_clear(tab, Int(warning_count > 0) + Int(not has_signal), "main > :last-child")
+      for opener in ["I saw it", "I heard about it", "Retract #1"] {
+        tab.press_in(opener, "enter")
+        wait(1s)
+        check_clear(tab, Int(warning_count > 0) + Int(not has_signal), "dialog")
+        tab.tap("Cancel")
+      }
+    }
+  })
+}
+
+// There should be `count` stacks of messages, all in the window and clear of what has to be seen.
+fn check_clear(tab: BrowserTab, count: Int, content: Str) {
+  stacks = tab.bounding_boxes(css("#notices, .toasts:has(.toast)"))
+  expect stacks.size == count
+  for i, stack in stacks {
+    expect stack.y >= 0.0 and stack.height >= 40.0
+    others = stacks[..i] + tab.bounding_boxes(css("header nav, {content}"))
+    expect others.filter(other => stack.overlaps(other)).is_empty()
+  }
+}
