@@ -79,6 +79,6 @@ Searching:
 - A search looks within a report's details, how to reach its teller, and its own reason for being taken back, each by itself. It compares them as places' names are, so the curl of an apostrophe or a quote doesn't count, accents and other punctuation do, and nothing is a wildcard. It covers reports of any age at every place, retracted or archived or not, whichever tile is pressed.
 - It gives the total of reports and places, and lists the 20 that were posted last, newest first. A result has its place, number, author, condition, how they know, any mark of a retraction, and each text that matched, whole and as typed. Its condition is labeled "Reported", and is neither green nor red. It opens its place's screen at that report.
 - Results follow other people's changes. Those for earlier words are never shown for new ones. A search that gets no answer says that it can't search now, never "No reports match", and tries again by itself.
-- On a phone, the page's own messages, such as that it couldn't be brought up to date, stay clear of the bottom bar.
+- The page's own messages, such as that a report is posted or that the page couldn't be brought up to date, never cover the bottom bar, a dialog or each other. If there are too many for their room, they scroll. A dialog's buttons stay in sight while the rest of its form scrolls.
 - Changing a place's hours applies at once to the sightings that it already has.
 - A disabled person's reports stay, and count until they go stale.

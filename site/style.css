@@ -20,11 +20,29 @@ fieldset[name=code] { display: contents }
 .lead svg { flex: none; margin-top: .2em }
 .short-form { max-width: 30rem }
 
-/* Up to this width the nav is a bar along the bottom, 3.5rem high. Stet's own messages go above it, and the screen's end can be scrolled clear of them. */
-@media screen and (max-width: 48rem) {
-  #notices { bottom: calc(4rem + env(safe-area-inset-bottom)) }
-  body:has(#notices:popover-open) { padding-bottom: 6rem }
+/* Messages float at the foot of the window. From the bottom up, there's the bar, a band for Stet's notices, a band for toasts, and then any dialog. A band takes room only while it has a message, and scrolls if it has to. */
+:root { --bar-room: 1rem; --band: max(20dvh, 5rem) }
+#notices { bottom: var(--bar-room) }
+.toasts { --toasts-inset: auto 1rem var(--bar-room) auto }
+body:has(#notices:popover-open) .toasts { --toasts-inset: auto 1rem calc(var(--bar-room) + var(--band)) auto }
+#notices, .toasts { max-height: calc(var(--band) - .5rem) !important; overflow-y: auto !important }  /* The toasts set their own. */
+
+/* A dialog stays above the bands, and the screen's end can be scrolled clear of them. */
+@media screen {
+  dialog:has(#notices:popover-open, .toast) { --taken: calc(var(--bar-room) + var(--band)); bottom: var(--taken); max-height: calc(100dvh - var(--taken) - 1rem) }
+  dialog:has(#notices:popover-open):has(.toast) { --taken: calc(var(--bar-room) + 2 * var(--band)) }
+  body:has(#notices:popover-open, .toast) { padding-bottom: var(--band) }
+  body:has(#notices:popover-open):has(.toast) { padding-bottom: calc(2 * var(--band)) }
 }
+
+/* Up to this width the nav is a bar along the bottom, 3.5rem high. */
+@media screen and (max-width: 48rem) {
+  :root { --bar-room: calc(4rem + env(safe-area-inset-bottom)) }
+}
+
+/* A form's buttons stay in sight when its dialog has to scroll. */
+dialog { scroll-padding-bottom: 5rem }
+dialog form > footer { position: sticky; bottom: -1.5rem; margin-block: -.75rem -1.5rem; padding-block: .75rem 1.5rem; background: var(--popover) }
 
 /* Green and red are kept for whether a place is passable, so that "Confirmed" never reads as "safe". */
 :root {
