@@ -1,0 +1,126 @@
+// Scenes in which the devices' clock is wrong. A scene has just one clock, which its tabs go by, so
+// the server is given another that leaves out whatever the first has been set wrong by.
+import test_tabs { BrowserTab, css }
+import server/scenarios { TestClient, move_clock, wait }
+import ./account { joined }
+import ./board { summary_of }
+import ./change_notices { news }
+import ./main { on_tuesday, scene_settings }
+import ./places { add_place }
+import ./reports { saw_at }
+import ./trail
+
+with scenarios, test_tabs, DeviceError = ErrorSoFar {}
+
+port DeviceError {
+  add(by: Duration)
+  total() -> Duration
+}
+
+shared type ErrorSoFar { sum: Duration = 0s }
+
+ErrorSoFar is DeviceError {
+  fn add(edit self, by: Duration) { @sum += by }
+  fn total(self) -> Duration { @sum }
+}
+
+type TrueClock {}
+
+TrueClock is Clock {
+  fn now(self) -> Moment { true_time() }
+  fn monotonic(self) -> MonotonicTime { Clock.monotonic() }
+  fn monotonic_micros(self) -> Int { Clock.monotonic_micros() }
+}
+
+fn true_time() -> Moment { Clock.now() - DeviceError.total() }
+
+fn play(scene: fn()) {
+  scenarios.run(() => {
+    with Clock = TrueClock {} { main.main() }
+  }, settings: scene_settings(), scene)
+}
+
+fn set_device_clock(by: Duration) {
+  DeviceError.add(by)
+  move_clock(by)
+}
+
+// No timer runs while a device sleeps.
+fn sleep_for(time: Duration) { move_clock(time) }
+
+const time_field = "When you saw it"
+
+fn clock_warnings(tab: BrowserTab) -> List<Text> { tab.texts(css(".wrong-clock strong")) }
+
+fn seen_at(reader: TestClient, place_id: Str, number: Int) -> Moment {
+  stories = reader.send(Server.trail.of_place(place_id)).stories
+  :saw(at) = stories.first_where(it => it.origin.number == number)?.origin.basis
+    else panic("it isn't posted")
+
+  at
+}
+
+test "a phone that's two hours slow shows true ages, refuses a typed time, and posts its warning" {
+  play(() => {
+    (bridge, ann, bo, cy) = (add_place("Mill Bridge"), joined("Ann"), joined("Bo"), joined("Cy"))
+    wait(on_tuesday("04:55") - true_time())
+    _ = saw_at(bo, bridge, :passable, on_tuesday("04:15"))
+    _ = saw_at(cy, bridge, :passable, on_tuesday("04:25"))
+    set_device_clock(-2h)
+    tab = ann.open_tab("/board/{bridge}")
+    expect tab.texts(css(".seen")) == ["seen 30 minutes ago", "seen 40 minutes ago"]
+
+    tab.click("I saw it")
+    expect clock_warnings(tab) == ["Your device's clock is wrong."]
+    expect tab.value(time_field) == "2027-03-02T04:55"
+    tab.click("Not passable")
+    tab.type("Details (optional)", "The east span is down.")
+    tab.type(time_field, "2027-03-02T02:50")
+    tab.click("Post")
+    expect tab.texts(css(".field-error"))
+      == ["A typed time can't be used while your device's clock is wrong. Press a button below."]
+    expect tab.value(time_field) == "2027-03-02T02:50"
+    expect tab.value("Details (optional)") == "The east span is down."
+    expect summary_of(ann, bridge).report_count == 2
+
+    tab.click("Just now")
+    tab.click("Post")
+    expect seen_at(ann, bridge, 3) == on_tuesday("04:55")
+    expect tab.texts(css(".verdict :is(.trust, .trend)")) == ["Disputed", "Last seen not passable"]
+    expect news(ann).is_empty()
+  })
+}
+
+test "a phone that's an hour fast doesn't make an old sighting new" {
+  play(() => {
+    (bridge, ann, bo) = (add_place("Mill Bridge"), joined("Ann"), joined("Bo"))
+    wait(on_tuesday("04:55") - true_time())
+    _ = saw_at(bo, bridge, :blocked, on_tuesday("04:25"))
+    set_device_clock(1h)
+    tab = ann.open_tab("/board/{bridge}")
+    tab.click("I saw it")
+    tab.click("Passable")
+    tab.click("1 hour ago")
+    tab.click("Post")
+    expect seen_at(ann, bridge, 2) == on_tuesday("03:55")
+    expect tab.texts(css(".verdict :is(.trust, .trend)")) == ["Disputed", "Last seen not passable"]
+  })
+}
+
+test "a right clock isn't called wrong after a sleep, and its typed time is saved" {
+  play(() => {
+    (bridge, di) = (add_place("Mill Bridge"), joined("Di"))
+    tab = di.open_tab("/board/{bridge}")
+    tab.set_network(:offline)
+    sleep_for(3h)
+    wait(each(0s, 10s))
+    tab.set_network(:ok)
+    tab.click("I saw it")
+    expect clock_warnings(tab).is_empty()
+    tab.click("Passable")
+    tab.type(time_field, "2027-03-01T11:47")
+    tab.click("Post")
+    wait(5s)
+    expect tab.texts(css(".who")) == ["Di saw it on Mar 1, 2027, 11:47 AM"]
+  })
+}
