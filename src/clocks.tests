@@ -124,3 +124,89 @@ test "a right clock isn't called wrong after a sleep, and its typed time is save
     expect tab.texts(css(".who")) == ["Di saw it on Mar 1, 2027, 11:47 AM"]
   })
 }
+
+table Mishap  | sets_clock: Bool | is_jump: Bool {
+  set_back    | true | true
+  set_forward | true | true
+  nudged      | true | true
+  sleep       | false | true
+  pause | false | false
+  no_signal | false | false
+  signal | false | false
+  slow_line | false | false
+}
+
+type Mishaps = List<Mishap> where it.size <= 4
+type HoursWrong = Int where -2 <= it <= 2
+
+// No changes here cancel out. A clock that's set forward, and set back as far while the device
+// sleeps, looks to any page just like two sleeps.
+fn befall(tab: BrowserTab, mishap: Mishap) {
+  match mishap {
+    :set_back => set_device_clock(-2h)
+    :set_forward => set_device_clock(50m)
+    :nudged => set_device_clock(4m)
+    :sleep => sleep_for(3h)
+    :pause => wait(20s)
+    :no_signal => tab.set_network(:offline)
+    :signal => tab.set_network(:ok)
+    :slow_line => tab.set_network(:lost_reply(4), only: "/_calls/", optional: true)
+  }
+}
+
+table Button   | label: Str?  | ago: Duration {
+  suggested    | none         | 0s
+  now          | "Just now"   | 0s
+  quarter_hour | "15 min ago" | 15m
+  half_hour    | "30 min ago" | 30m
+  hour         | "1 hour ago" | 1h
+}
+
+// This is how the page words an age of under a day.
+fn age_text(age: Duration) -> Text {
+  if age < 1m { return "now" }
+  (count, unit) = if age < 1h { (age / 1m, "minute") } else { (age / 1h, "hour") }
+  "{count.with_noun(unit, "{unit}s")} ago"
+}
+
+test "whatever befalls a device, its buttons and its ages go by the server's clock" (
+  hours_wrong: HoursWrong,
+  before_press: Mishaps,
+  button: Button,
+  before_post: Mishaps,
+) {
+  set_time_limit(15m)
+  play(() => {
+    (bridge, ann) = (add_place("Mill Bridge"), joined("Ann"))
+    set_device_clock(1h * hours_wrong)
+    tab = ann.open_tab("/board/{bridge}")
+    for mishap in before_press { befall(tab, mishap) }
+    var meant = true_time() - button.ago
+    tab.click("I saw it")
+    tab.click("Passable")
+    if button.label is some(label) { tab.click(label) }
+    for mishap in before_post { befall(tab, mishap) }
+    tab.set_network(:ok)
+    tab.click("Post")
+    wait(35s)
+
+    // Until the server is asked, a sleep looks just like a clock that's set forward. So with a jump
+    // on each side of the press, there may be no way to tell when it was.
+    if tab.count(css("dialog")) > 0 {
+      expect before_press.any(it => it.is_jump) and before_post.any(it => it.is_jump)
+      expect (before_press + before_post).any(it => it.sets_clock)
+      expect tab.texts(css(".field-error"))
+        == ["Your device's clock has changed. Choose the time again."]
+      meant = true_time()
+      tab.click("Just now")
+      tab.click("Post")
+    }
+
+    saved = seen_at(ann, bridge, 1)
+    expect meant - 2m < saved < meant + 1s
+    ages = [0m, 1m].map(slack => "seen {age_text(true_time() - saved + slack)}")
+    expect ages.has(tab.texts(css(".seen"))[0])
+    tab.click("I saw it")
+    expect clock_warnings(tab).size == Int(DeviceError.total().abs() > 5m)
+  })
+}

@@ -17,6 +17,9 @@ import ./welcome { Welcome }
 // A tap beside a plain Dialog closes it, and loses what was typed there.
 claim never uses dialog.Dialog
 
+// A device's clock can be hours wrong, so no time or age is taken from it.
+claim never uses Clock.now
+
 // The page's settings, which an ordinary app leaves as they are.
 const config = site.Config {}
 
