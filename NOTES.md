@@ -1,5 +1,8 @@
 # Notes
 
+## Open question
+- With no signal, a clock that's set forward before a time button is pressed, and set back by just as much while the device then sleeps, looks to a page exactly like two sleeps. That sighting is saved as newer by the clock's error. The only way to stop it is to refuse every press that falls between two sleeps with no signal, which would often hold up warnings from phones whose clocks are right. So those are accepted. Should they be refused instead?
+
 ## Rules that always hold
 Who may see and do what:
 - A visitor sees nothing but the forms for signing in.
@@ -18,6 +21,7 @@ Counting:
 
 Reports:
 - Nobody posts in someone else's name, and nobody reports seeing something in the future.
+- No wrong clock or slow line makes a sighting seem over two minutes newer than the button that was pressed says.
 - Nobody posts more than 1,000 reports in any 24 hours, over all kinds and places, retracted ones included, even by posting many at once or across a restart.
 - What was posted is never edited or removed, and nor is a place ever removed.
 - A report rests only on another about the same place that says the same thing, and never on itself, however indirectly.
@@ -39,6 +43,9 @@ Searching:
 - A place that has reports can be renamed to any name that's free. Its reports follow it, and the change isn't recorded.
 - No two places have the same name, whatever its case, spacing and invisible marks, even if one is archived. The apostrophes ' ‘ ’ are one mark, and the quotes " “ ” are another. A pair that an earlier release let in stays until one is renamed.
 - An archived place leaves the board and takes no new reports. Its reports can still be read, retracted and linked.
+- The form's suggested time, its four time buttons and every age on a screen go by the server's clock, to within two minutes.
+- While the device's clock is over 5 minutes wrong, the form says so and refuses a time that's typed by hand, keeping what was typed. The buttons still work. Sleeping doesn't make a clock wrong.
+- Until the server answers, a clock that's set forward is taken for a sleep. So if the clock was set while there was no signal, and the device slept or its clock was set both before and after a button was pressed, the form may ask for the time to be chosen again.
 - A sighting that's dated up to 5 minutes ahead, as by a fast clock, is saved as seen now. One that's further ahead, or over 30 days old, is refused.
 - When the clocks go back, a time that's typed by hand and that they showed twice is taken as the earlier.
 - A screen that has had no answer from the server for two minutes, time asleep included, says so, with the date and time of the last one. That can't be dismissed. On the board and a place's screen, every status and condition is then grayed and labeled "Last known". So are the lines about what was seen last or before and who's overtaken, the results of a search, and on any screen the notices of a change, folded or not. It all clears when fresh answers arrive, and what's being typed is kept.

@@ -6,6 +6,8 @@ Field workers post whether a place is passable, as something they saw or somethi
 
 Each person can post at most 1,000 reports in any 24 hours, over all kinds and places, retracted ones included. Nothing but posting is limited. A place's total of reports has no bound, and its screen has all of them, so tens of thousands at one place can make that screen too slow to use. A search reads every report, and is run again every 2 seconds while it's on a screen.
 
+Times and ages go by the server's clock, so keep that right. While a device's own clock is over 5 minutes wrong, its form says so and refuses a time that's typed by hand. The time buttons still work.
+
 ## Starting it
 
     ADMIN_NAME=Cora ADMIN_EMAIL=cora@example.com ADMIN_PASSWORD=… stet run --watch
@@ -89,7 +91,8 @@ Start with src/rows.stet, which is what's saved. src/verdict.stet counts witness
 
 The claims are written in the terms of src/evidence.stet and src/descent.stet, and their lemmas are in src/proofs/. src/privacy.stet has the proofs about leads. None of those runs.
 
-The page uses Stet's look, data tables, dialogs, menus, toasts and icons. It leaves four parts that might have fit:
+The page uses Stet's look, data tables, dialogs, menus, toasts and icons. It leaves five parts that might have fit:
+- widgets/relative_time goes by the device's clock, so site/src/server_clock.stet draws ages itself.
 - extra/data_table draws the board, but not a search's results. They're 20 quotations at most, in one fixed order, so they're a list as the rumors are.
 - extra/tree_view folds branches, and shows a row's buttons only under the pointer or the keys. Who told whom has to show every mark and button at once on a phone, so it's a plain list.
 - widgets/combobox is for long lists. A place usually has few tellers, so they're in a plain select.

@@ -2,9 +2,10 @@
 // the server is given another that leaves out whatever the first has been set wrong by.
 import test_tabs { BrowserTab, css }
 import server/scenarios { TestClient, move_clock, wait }
-import ./account { joined }
+import ./account { joined, signed_in }
 import ./board { summary_of }
 import ./change_notices { news }
+import ./links { linked }
 import ./main { on_tuesday, scene_settings }
 import ./places { add_place }
 import ./reports { saw_at }
@@ -125,15 +126,97 @@ test "a right clock isn't called wrong after a sleep, and its typed time is save
   })
 }
 
+test "a typed time is refused just while the clock is over five minutes wrong, either way" {
+  play(() => {
+    (bridge, ann) = (add_place("Mill Bridge"), joined("Ann"))
+    (tab, sign) = (ann.open_tab("/board/{bridge}"), each(-1, 1))
+    tab.click("I saw it")
+    tab.click("Passable")
+    tab.type(time_field, "2027-03-01T08:30")
+    set_device_clock(5m * sign + 5s * sign)
+    tab.click("Post")
+    wait(3s)
+    expect clock_warnings(tab).size == 1 and summary_of(ann, bridge).report_count == 0
+
+    set_device_clock(-10s * sign)
+    wait(3s)
+    expect clock_warnings(tab).is_empty()
+    tab.click("Post")
+    expect tab.texts(css(".who")) == ["Ann saw it on Mar 1, 2027, 8:30 AM"]
+  })
+}
+
+test "a clock that's put right with no signal isn't taken for a sleep once the signal is back" {
+  play(() => {
+    (bridge, ann) = (add_place("Mill Bridge"), joined("Ann"))
+    set_device_clock(-2h)
+    tab = ann.open_tab("/board/{bridge}")
+    tab.set_network(:offline)
+    set_device_clock(2h)
+    tab.click("I saw it")
+    tab.click("Passable")
+    tab.click("1 hour ago")
+    wait(10m)
+    sleeps_too = each(false, true)
+    if sleeps_too { sleep_for(3h) }
+    tab.set_network(:ok)
+    wait(5s)
+    if not sleeps_too { expect tab.value(time_field) == "2027-03-01T08:00" }
+    tab.click("Post")
+    if sleeps_too {
+      expect tab.is_visible("Your device's clock has changed. Choose the time again.")
+      expect summary_of(ann, bridge).report_count == 0
+    } else {
+      expect tab.texts(css(".who")) == ["Ann saw it on Mar 1, 2027, 8:00 AM"]
+    }
+  })
+}
+
+test "an answer that was held up for hours sets no clock" {
+  play(() => {
+    (bridge, ann) = (add_place("Mill Bridge"), joined("Ann"))
+    tab = ann.open_tab("/board/{bridge}")
+    tab.set_network(:late_reply(1500ms), only: "contact/exact_time")
+    sleep_for(1h)
+    wait(1s)
+    sleep_for(3h)
+    wait(5s)
+    tab.click("I saw it")
+    expect tab.value(time_field) == "2027-03-01T13:00" and clock_warnings(tab).is_empty()
+  })
+}
+
+test "the ages on every screen go by the server's clock, with a signal or without" {
+  play(() => {
+    (bridge, admin) = (add_place("Rail Bridge"), signed_in("admin"))
+    _ = saw_at(admin, bridge, :blocked, true_time())
+    for _ in 0..2 {
+      _ = admin.send(Server.reports.post_hearsay(bridge, :blocked, "Rail gone", ""))
+    }
+
+    linked(admin, bridge, 3, 1)
+    wait(20m + 20s)
+    set_device_clock(each(-2h, 1h))
+    (address, count) = each(("/", 3), ("/board/{bridge}", 5), ("/mine", 3), ("/rumors", 1))
+    tab = admin.open_tab(address)
+    if address == "/" { tab.type("Find a place or report", "rail") }
+    wait(1s)
+    expect tab.texts(css("time")) == List.filled(count, Text("20 minutes ago"))
+    tab.set_network(:offline)
+    wait(1m)
+    expect tab.texts(css("time")) == List.filled(count, Text("21 minutes ago"))
+  })
+}
+
 table Mishap  | sets_clock: Bool | is_jump: Bool {
-  set_back    | true | true
-  set_forward | true | true
-  nudged      | true | true
-  sleep       | false | true
-  pause | false | false
-  no_signal | false | false
-  signal | false | false
-  slow_line | false | false
+  set_back    | true             | true
+  set_forward | true             | true
+  nudged      | true             | true
+  sleep       | false            | true
+  pause       | false            | false
+  no_signal   | false            | false
+  signal      | false            | false
+  slow_line   | false            | false
 }
 
 type Mishaps = List<Mishap> where it.size <= 4

@@ -6,19 +6,26 @@ import widgets/dialog
 import ./layout { Layout }
 import ./account_screen
 import ./board_screen
+import ./last_known
 import ./own_reports_screen
 import ./people_screen
 import ./places_screen
 import ./reset_screens
 import ./rumors_screen
+import ./server_clock
 import ./trail_screen
 import ./welcome { Welcome }
 
 // A tap beside a plain Dialog closes it, and loses what was typed there.
 claim never uses dialog.Dialog
 
-// A device's clock can be hours wrong, so no time or age is taken from it.
-claim never uses Clock.now
+// A device's clock can be hours wrong, so every time and age comes from server_clock.
+claim never uses Clock.now except [
+  server_clock.first_reading,
+  server_clock.take_reading,
+  server_clock.page_age,
+  last_known.Watch,
+]
 
 // The page's settings, which an ordinary app leaves as they are.
 const config = site.Config {}

@@ -1,7 +1,6 @@
 // The first screen has every place, with how far its reports can be trusted.
 import icons { Icon }
 import extra/data_table { column }
-import widgets/relative_time { RelativeTime }
 import ../../share/searching
 import ../../share/terms { Status }
 import ../../src/account
@@ -10,6 +9,7 @@ import ./last_known { LastKnown, Watch }
 import ./layout { Shell }
 import ./marks { Answer, Evidence, KindIcon, StatusBadge, Trend }
 import ./search_results { SearchResults }
+import ./server_clock { Age }
 
 view BoardScreen(edit only: Status? = none) at "/" in Shell {
   live shown = await Server.board.dated()
@@ -120,7 +120,7 @@ view BoardCell(row: BoardRow, field: Str, as_of: Moment) {
     "evidence" => <Evidence summary={summary}/>
     else => {
       if summary.last_seen_at is some(at) {
-        <RelativeTime at={at} is_past={true}/>
+        <Age at={at}/>
       } else {
         <span class="muted">"Never"</span>
       }

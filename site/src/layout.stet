@@ -10,6 +10,7 @@ import ../../src/link_notices
 import ../../src/own_reports
 import ./corrections { ChangeAlerts, CorrectionAlert, LinkAlert }
 import ./last_known { KeepInTouch, OutOfTouchAlert, Watch }
+import ./server_clock { KeepTime }
 import ./sign_in { SignInAgain }
 
 // Goes around every screen, including the sign-in form.
@@ -35,6 +36,7 @@ pub view Shell(children: view()) in Layout {
   task live { await Server.follow_changes() }
 
   <KeepInTouch/>
+  <KeepTime as_of={@changes.as_of}/>
 
   // These notices have a status, so it's their answer that has to keep coming.
   <Watch watched={:shell} as_of={@changes.as_of}/>

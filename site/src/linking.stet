@@ -2,10 +2,10 @@
 import calls
 import icons { Icon }
 import widgets/dialog { AlertDialog }
-import widgets/relative_time { RelativeTime }
 import ../../src/links { LinkRecord }
 import ../../src/trail { Entry }
 import ./layout { Field, FormButtons }
+import ./server_clock { Age }
 import ./wording { how_they_know, with_reason }
 
 pub view LinkDialog(place_id: Text, entry: Entry, others: List<Entry>, on.close) {
@@ -104,7 +104,7 @@ pub view LinkHistory(records: List<LinkRecord>) {
       <li>
         <div>
           <span>{describe(record)}</span>
-          <small><RelativeTime at={record.at} is_past={true}/></small>
+          <small><Age at={record.at}/></small>
         </div>
       </li>
     }

@@ -1,9 +1,9 @@
 // What a worker has posted, and what has become of it.
-import widgets/relative_time { RelativeTime }
 import ../../src/own_reports { OwnReport }
 import ../../src/rows { Basis }
 import ./layout { Shell }
 import ./marks { ConditionMark }
+import ./server_clock { Age }
 
 view OwnReportsScreen() at "/mine" in Shell {
   live posted = await Server.own_reports.list()
@@ -27,7 +27,7 @@ view OwnRow(own: OwnReport) {
       <a href="/board/{own.place_id}#report-{own.number}"><strong>{own.place_name}</strong></a>
       <small>
         "{basis_label(own.basis)} #{own.number} · posted "
-        <RelativeTime at={own.posted_at} is_past={true}/>
+        <Age at={own.posted_at}/>
       </small>
       if own.linked_to is not none or own.mark is not none { <Outcome own={own}/> }
     </div>

@@ -1,6 +1,5 @@
 // The forms for posting what you saw, and what you were told.
 import calls { CallError }
-import form_state
 import locale
 import widgets/dialog { AlertDialog }
 import widgets/toasts
@@ -12,6 +11,7 @@ import ../../src/rows { Note }
 import ../../src/trail { Entry }
 import ./layout { Field, FormButtons }
 import ./marks { ConditionMark }
+import ./server_clock { Reading }
 
 table Shortcut | label: Str   | ago: Duration {
   now          | "Just now"   | 0s
@@ -22,12 +22,18 @@ table Shortcut | label: Str   | ago: Duration {
 
 // This sends a time and not "now", so that a report which is held up on its way gets no newer.
 pub view SightingDialog(place: ListedPlace, on.close) {
-  var suggested = Clock.now().round_down(1m)
+  var pressed = server_clock.latest_reading
+  var ago = 0s
+  var press_count = 0
+  live suggested = @pressed.likely_time().round_down(1m) - @ago
+
+  task suggest_now { @pressed = server_clock.take_reading() }
 
   // When the clocks go back, the field's text fits two moments, and is read as the earlier. So if
   // it still shows what was suggested, that's what is sent.
   fn post(condition: Condition, seen_at: Moment, note: Note) {
-    meant = if field_text(seen_at) == field_text(@suggested) { @suggested } else { seen_at }
+    is_typed = field_text(seen_at) != field_text(@suggested)
+    meant = if is_typed { await typed_time(seen_at) } else { await button_time(@pressed, @ago) }
     number = await Server.reports.post_sighting(place.id, condition, meant, note) catch refusal {
       fail in_local_time(refusal)
     }
@@ -38,13 +44,22 @@ pub view SightingDialog(place: ListedPlace, on.close) {
 
   <AlertDialog aria-label="Post a sighting" on.close={on.close()}>
     // allow(unchecked-edit): It only suggests the time, and replaces nothing.
-    <form id="sighting" on.submit={await post(form)}>
+    <form on.submit={await post(form)}>
       <hgroup>
         <h2>"What did you see at {place.details.name}?"</h2>
         <p>"This is only for what you saw with your own eyes."</p>
       </hgroup>
       <ConditionChoice legend="It was"/>
+      if server_clock.is_device_wrong {
+        <p class="alert warning wrong-clock" role="alert">
+          <strong>"Your device's clock is wrong."</strong>
+          " Use the buttons to say when you saw it. They go by the server's clock."
+        </p>
+      }
+
+      // Each press draws the field afresh, which replaces anything that was typed in it.
       <Field
+        key={@press_count}
         label="When you saw it"
         name="seen_at"
         type="datetime-local"
@@ -57,8 +72,8 @@ pub view SightingDialog(place: ListedPlace, on.close) {
             type="button"
             class="small"
             on.click={
-              @suggested = Clock.now().round_down(1m) - shortcut.ago
-              await form_state.enter("sighting", "seen_at", field_text(@suggested))
+              (@pressed, @ago) = (server_clock.take_reading(), shortcut.ago)
+              @press_count += 1
             }
           >
             {shortcut.label}
@@ -69,6 +84,29 @@ pub view SightingDialog(place: ListedPlace, on.close) {
       <FormButtons accept="Post" on.cancel={on.close()}/>
     </form>
   </AlertDialog>
+}
+
+// Nobody can know which clock a typed time came from, so the two have to agree.
+fn typed_time(typed: Moment) -> Moment {
+  await server_clock.hear_since(server_clock.take_reading())
+  if server_clock.is_device_wrong {
+    fail calls.invalid(
+      "A typed time can't be used while your device's clock is wrong. Press a button below.",
+      field: "seen_at",
+    )
+  }
+
+  typed
+}
+
+fn button_time(pressed: Reading, ago: Duration) -> Moment {
+  await server_clock.hear_since(pressed)
+  at = pressed.time() else fail calls.invalid(
+    "Your device's clock has changed. Choose the time again.",
+    field: "seen_at",
+  )
+
+  at.round_down(1m) - ago
 }
 
 // Writes a time as a datetime-local field holds it, which is in the device's zone.

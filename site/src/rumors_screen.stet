@@ -1,9 +1,9 @@
 // The rumors that coordinators have still to trace, from every place.
 import icons { Icon }
-import widgets/relative_time { RelativeTime }
 import ../../src/rumors { Rumor }
 import ./layout { Shell }
 import ./marks { LeadLine }
+import ./server_clock { Age }
 
 view RumorsScreen() at "/rumors" in Shell {
   live untraced = await Server.rumors.untraced()
@@ -27,7 +27,7 @@ view RumorRow(rumor: Rumor) {
       if rumor.lead is some(lead) { <LeadLine lead={lead}/> }
       <small>
         "#{rumor.number} · posted by {rumor.author} "
-        <RelativeTime at={rumor.posted_at} is_past={true}/>
+        <Age at={rumor.posted_at}/>
       </small>
     </div>
     <a

@@ -1,9 +1,9 @@
 // The reports that have what's typed in the board's box.
 import icons { Icon }
-import widgets/relative_time { RelativeTime }
 import ../../src/search { Found, Hit }
 import ./last_known { LastKnown, Watch }
 import ./marks { ConditionMark, LeadLine }
+import ./server_clock { Age }
 import ./wording { how_they_know, mark_text }
 
 // The answer is none again whenever the words change, so it's never that of earlier ones.
@@ -55,7 +55,7 @@ view HitRow(hit: Hit) {
       if hit.mark is some(mark) {
         <span class="mark"><Icon name={icons.undo_2}/>{mark_text(hit.number, mark)}</span>
       }
-      <small>"Posted " <RelativeTime at={hit.posted_at} is_past={true}/></small>
+      <small>"Posted " <Age at={hit.posted_at}/></small>
     </div>
   </li>
 }

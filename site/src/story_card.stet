@@ -2,7 +2,6 @@
 import avatar { Avatar }
 import icons { Icon }
 import locale
-import widgets/relative_time { RelativeTime }
 import ../../src/links { LinkRecord }
 import ../../src/trail { Entry, Story, Trail }
 import ./last_known { LastKnown }
@@ -10,6 +9,7 @@ import ./linking { UnlinkButton }
 import ./marks { ConditionMark, LeadLine }
 import ./rails { Rail }
 import ./retract_dialog
+import ./server_clock { Age }
 import ./trail_dialogs { Intent }
 import ./wording { how_they_know, mark_text }
 
@@ -22,7 +22,7 @@ pub view StoryCard(shown: Trail, story: Story, on.intend: Intent) {
       <ConditionMark condition={story.origin.condition}/>
       <LastKnown/>
       if story.origin.basis is :saw(at) {
-        <span class="seen">"seen " <RelativeTime at={at} is_past={true}/></span>
+        <span class="seen">"seen " <Age at={at}/></span>
       }
       <span
         class="badge standing"
@@ -98,7 +98,7 @@ view Words(entry: Entry, link: LinkRecord?) {
       <p class="mark"><Icon name={icons.undo_2}/>{mark_text(entry.number, mark)}</p>
     }
     <small class="muted posted">
-      "#{entry.number} · posted " <RelativeTime at={entry.posted_at} is_past={true}/>
+      "#{entry.number} · posted " <Age at={entry.posted_at}/>
     </small>
   </div>
 }
