@@ -160,6 +160,31 @@ test "going back to an earlier screen isn't taken for news from the server" {
   })
 }
 
+test "with no signal, Back shows an old board as last known at once" {
+  play(() => {
+    (bridge, cy, witnesses) =
+      (add_place("Mill Bridge"), joined("Cy"), [joined("Ann"), joined("Bo")])
+    wait_until(on_tuesday("09:00") + 1s)
+    for witness in witnesses { _ = saw(witness, bridge, :passable) }
+    tab = cy.open_tab("/")
+    tab.click("Mill Bridge")
+    wait_until(on_tuesday("09:01"))
+    for witness in witnesses { _ = saw(witness, bridge, :blocked) }
+    wait_until(on_tuesday("09:04"))
+    tab.set_network(:offline)
+    tab.back()
+    expect becomes_true(3s, () => tab.is_visible("Can we get through?"))
+    expect warnings(tab) == ["Out of touch with the server since Mar 2, 2027, 9:00 AM."]
+    expect tab.texts(css(".out-of-touch td :is(.condition, .trust, .last-known)"))
+      == ["Passable", "Last known", "Confirmed", "Last known"]
+
+    tab.set_network(:ok)
+    expect becomes_true(10s, () => warnings(tab).is_empty())
+    expect tab.texts(css("td :is(.condition, .trust, .last-known)"))
+      == ["Not passable", "Confirmed"]
+  })
+}
+
 test "what's typed on a screen that Back brought up with no signal is kept when it returns" {
   play(() => {
     tab = joined("Ann").open_tab("/board/{add_place("Mill Bridge")}")
