@@ -8,7 +8,7 @@ import ./change_notices { news }
 import ./links { linked }
 import ./main { on_tuesday, scene_settings }
 import ./places { add_place }
-import ./reports { saw_at }
+import ./reports { heard, saw_at }
 import ./trail
 
 with scenarios, test_tabs, DeviceError = ErrorSoFar {}
@@ -291,5 +291,43 @@ test "whatever befalls a device, its buttons and its ages go by the server's clo
     expect ages.has(tab.texts(css(".seen"))[0])
     tab.click("I saw it")
     expect clock_warnings(tab).size == Int(DeviceError.total().abs() > 5m)
+  })
+}
+
+type Move = back | forward | befall(Mishap) | linger
+type Moves = List<Move> where it.size <= 8
+
+// Bo posts a rumor with each move, so a screen's count of reports gives away its answer's age.
+test "however a screen is reached, an answer that's over two minutes old is last known" (
+  hours_wrong: HoursWrong,
+  moves: Moves,
+) {
+  set_time_limit(15m)
+  play(() => {
+    (bridge, ann, bo) = (add_place("Mill Bridge"), joined("Ann"), joined("Bo"))
+    set_device_clock(1h * hours_wrong)
+    tab = ann.open_tab("/")
+    tab.click("Mill Bridge")
+    var is_on_board = false, posted_at = List<Moment>()
+    for move in [Move.linger] + moves + [Move.befall(:no_signal), :back, :forward] {
+      _ = heard(bo, bridge, :blocked)
+      posted_at.push(true_time())
+      match move {
+        :back => if not is_on_board { tab.back() }
+        :forward => if is_on_board { tab.forward() }
+        :befall(mishap) => befall(tab, mishap)
+        :linger => wait(125s)
+      }
+
+      if move is :back | :forward { is_on_board = move is :back }
+      for _ in 0..4 {
+        wait(1s)
+        evidence = tab.texts(css(".evidence .muted")).first() else continue
+        count = evidence.words().list()[3].to_int() else never
+        if posted_at.get(count) is some(missed_at) and true_time() - missed_at > 2m {
+          expect tab.count(css(".out-of-touch .trust")) == 1 and tab.is_visible("Last known")
+        }
+      }
+    }
   })
 }

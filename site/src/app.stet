@@ -6,7 +6,6 @@ import widgets/dialog
 import ./layout { Layout }
 import ./account_screen
 import ./board_screen
-import ./last_known
 import ./own_reports_screen
 import ./people_screen
 import ./places_screen
@@ -24,7 +23,6 @@ claim never uses Clock.now except [
   server_clock.first_reading,
   server_clock.take_reading,
   server_clock.page_age,
-  last_known.Watch,
 ]
 
 // The page's settings, which an ordinary app leaves as they are.
