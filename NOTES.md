@@ -28,6 +28,7 @@ Reports:
 - Only the witness can retract a sighting. Not even an admin can, and it can't be undone.
 - A retraction marks every report that rests on the sighting, including one that's posted or linked at the same moment or later.
 - No notice says that a witness stands by a sighting that they've retracted, and "Got it" never dismisses their retraction.
+- A status whose answer is over two minutes old is always "Last known", however its screen was reached.
 - Nobody is told that a place has reopened unless it's Confirmed passable.
 - Answering the notice of a change never answers a correction.
 - Every link and unlink is recorded under its coordinator's name, and that record never changes. It has no other lines.
@@ -49,7 +50,7 @@ Searching:
 - A sighting that's dated up to 5 minutes ahead, as by a fast clock, is saved as seen now. One that's further ahead, or over 30 days old, is refused.
 - When the clocks go back, a time that's typed by hand and that they showed twice is taken as the earlier.
 - A screen that has had no answer from the server for two minutes, time asleep included, says so, with the date and time of the last one. That can't be dismissed. On the board and a place's screen, every status and condition is then grayed and labeled "Last known". So are the lines about what was seen last or before and who's overtaken, the results of a search, and on any screen the notices of a change, folded or not. It all clears when fresh answers arrive, and what's being typed is kept.
-- An open screen hears from the server every 15 seconds, or 30 if it's hidden, even if nobody posts. The two minutes count from then, and the time that's shown is by the device's clock.
+- An open screen hears from the server every 15 seconds, or 30 if it's hidden, even if nobody posts. The two minutes count from the time in that answer, which is the server's, and is the time that's shown. So a screen that Back or Forward brings up with an older answer has the warning at once, until its fresh one comes.
 - A dialog closes only by its own buttons or Escape, and not by a tap beside it.
 - A report that's over the limit is refused, and what was typed stays. The refusal says when there will be room, in the device's time zone and rounded up to the minute. Reports from before there was a limit count too. Nothing but posting is limited.
 - Nobody retells their own report.

@@ -205,6 +205,10 @@ test "the ages on every screen go by the server's clock, with a signal or withou
     tab.set_network(:offline)
     wait(1m)
     expect tab.texts(css("time")) == List.filled(count, Text("21 minutes ago"))
+    expect tab.count(css(".lost-contact")) == 0
+    wait(1m)
+    expect tab.texts(css(".lost-contact strong"))
+      == ["Out of touch with the server since Mar 1, 2027, 9:20 AM."]
   })
 }
 

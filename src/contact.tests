@@ -155,7 +155,7 @@ test "going back to an earlier screen isn't taken for news from the server" {
     wait(2m)
     tab.back()
     wait(5s)
-    expect warnings(tab) == ["Out of touch with the server since Mar 1, 2027, 9:01 AM."]
+    expect warnings(tab) == ["Out of touch with the server since Mar 1, 2027, 9:00 AM."]
     expect tab.texts(css("td .last-known")) == ["Last known", "Last known"]
   })
 }
@@ -182,6 +182,28 @@ test "with no signal, Back shows an old board as last known at once" {
     expect becomes_true(10s, () => warnings(tab).is_empty())
     expect tab.texts(css("td :is(.condition, .trust, .last-known)"))
       == ["Not passable", "Confirmed"]
+  })
+}
+
+test "a place's screen that Back or Forward brings up is last known at once, if it's old" {
+  play(() => {
+    (bridge, ford, ann) = (add_place("Mill Bridge"), add_place("Ash Ford"), joined("Ann"))
+    _ = (saw(ann, ford, :passable, ago: 1h), saw(joined("Bo"), ford, :blocked))
+    tab = ann.open_tab("/board/{bridge}")
+    wait(1m)
+    tab.click("See what's known now")
+    is_back = each(true, false)
+    if not is_back { tab.back() }
+    wait(3m)
+    expect warnings(tab).is_empty()
+    tab.set_network(:offline)
+    if is_back { tab.back() } else { tab.forward() }
+    expect becomes_true(3s, () => tab.title() == if is_back { "Mill Bridge" } else { "Ash Ford" })
+    expect warnings(tab) == ["Out of touch with the server since Mar 1, 2027, 9:01 AM."]
+    expect tab.count(css(".out-of-touch .verdict .trust")) == 1
+
+    tab.set_network(:ok)
+    expect becomes_true(10s, () => warnings(tab).is_empty() and not tab.is_visible("Last known"))
   })
 }
 

@@ -23,10 +23,17 @@ pub live latest_reading: Reading = @reading
 live fix = @fixes.last() else Fix { stretch: 0, offset: 0s, doubt: 0s }
 live is_sure = @fix.stretch == @reading.stretch
 
-// This errs late, so that nothing seems newer than it is. It moves every second.
-pub live now: Moment = @reading.reckoned + @fix.offset + @fix.doubt
+const tick_time = 1s
+
+// This errs late, so that nothing seems newer than it is.
+live now: Moment = @reading.reckoned + @fix.offset + @fix.doubt
 
 pub live is_device_wrong = @fix.stretch > 0 and (@reading.wall - @now).abs() > 5m
+
+// This turns true up to a tick early, and never late.
+pub fn is_as_old_as(at: Moment, age: Duration) -> Bool {
+  not @fixes.is_empty() and @now + tick_time - at >= age
+}
 
 pub fn first_reading() -> Reading {
   wall = Clock.now()
@@ -71,7 +78,7 @@ pub view KeepTime(as_of: Moment) {
     loop {
       _ = take_reading()
       if not @is_sure { ask() }
-      await sleep(1s)
+      await sleep(tick_time)
     }
   }
 }
