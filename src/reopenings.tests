@@ -1,0 +1,104 @@
+import test_tabs { BrowserTab, css }
+import server/scenarios { TestClient, kill, start, wait }
+import ./account { joined }
+import ./change_notices
+import ./main { on_tuesday, play, wait_until }
+import ./overtaking { sees }
+import ./places { add_place }
+import ./reports { saw }
+import ./retractions { take_back }
+
+with scenarios, test_tabs
+
+data Reopened { ford: Text, ann: TestClient, bo: TestClient, cy: TestClient }
+
+// Ann's warning is #1, and Bo's and Cy's sightings since are #2 and #3. It's 11:15.
+fn reopened() -> Reopened {
+  (ford, ann, bo, cy) = (add_place("Ash Ford"), joined("Ann"), joined("Bo"), joined("Cy"))
+  sees(ann, ford, :blocked, "09:00")
+  sees(bo, ford, :passable, "11:00")
+  sees(cy, ford, :passable, "11:10")
+  wait_until(on_tuesday("11:15"))
+  Reopened { ford, ann, bo, cy }
+}
+
+fn passed_on() -> Reopened {
+  scene = reopened()
+  scene.ann.send(Server.change_notices.confirm_told(scene.ford, [1]))
+  scene
+}
+
+const told_button = "I've told them that the reopening of Ash Ford no longer holds"
+
+fn shown(tab: BrowserTab) -> List<Text> {
+  wait(3s)
+  tab.texts(css(".reopening-notice :is(strong, span, small)"))
+}
+
+test "whoever passed on a reopening is told that its witnesses retracted, until they answer" {
+  play(() => {
+    Reopened { ford, ann, bo, cy } = reopened()
+    tab = ann.open_tab(each("/", "/board/{ford}", "/mine", "/account"))
+    tab.click("I've told them about the change at Ash Ford")
+    expect shown(tab).is_empty()
+    take_back(bo, ford, 2)
+    expect shown(tab) == [
+      "The reopening of Ash Ford that you passed on no longer holds.",
+      "It was last seen passable, by Cy on Mar 2, 2027, 11:10 AM.",
+      "Now:",
+      "Disputed",
+      "Unclear",
+      "Please tell the people you told. See what's known now",
+    ]
+
+    take_back(cy, ford, 3)
+    expect shown(tab)[1..] == [
+      "It was last seen not passable, by Ann on Mar 2, 2027, 9:00 AM.",
+      "Now:",
+      "Single-source",
+      "Not passable",
+      "Please tell the people you told. See what's known now",
+    ]
+
+    tab.click(told_button)
+    expect shown(tab).is_empty()
+    kill()
+    start([])
+    tab.reload()
+    expect shown(tab).is_empty() and tab.is_visible("Sign out")
+  })
+}
+
+test "someone who never answered the notice of a reopening gets neither once it's retracted" {
+  play(() => {
+    Reopened { ford, ann, bo, cy } = reopened()
+    tab = ann.open_tab("/")
+    for (witness, number) in [(bo, 2), (cy, 3)] {
+      take_back(witness, ford, number)
+      expect shown(tab).is_empty() and tab.count(css(".change-notice")) == 0
+    }
+  })
+}
+
+table Closing  | at: Str | days_later: Int | is_told: Bool {
+  that_noon    | "12:00" | 0               | true
+  just_in_time | "11:14" | 1               | true
+  too_late     | "11:20" | 1               | false
+}
+
+test "a closing is told for a day after the answer, and going stale isn't" {
+  play(() => {
+    (scene, di, closing) = (passed_on(), joined("Di"), Closing.all[each(0..Closing.all.size)])
+    wait_until(on_tuesday(closing.at) + 24h * closing.days_later)
+    tab = scene.ann.open_tab("/")
+    expect shown(tab).is_empty()
+    expect tab.texts(css("td .trust"))
+      == [if closing is :that_noon { "Confirmed" } else { "Stale" }]
+    _ = saw(di, scene.ford, :blocked)
+    expect shown(tab).is_empty() != closing.is_told
+    if closing is :just_in_time {
+      wait(1m)
+      expect shown(tab).is_empty()
+    }
+  })
+}
