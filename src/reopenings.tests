@@ -1,12 +1,16 @@
+import calls { Seen }
 import test_tabs { BrowserTab, css }
 import server/scenarios { TestClient, kill, start, wait }
-import ./account { joined }
+import ../share/terms { Condition }
+import ./account { joined, signed_in }
 import ./change_notices
+import ./links { linked }
 import ./main { on_tuesday, play, wait_until }
 import ./overtaking { sees }
 import ./places { add_place }
-import ./reports { saw }
+import ./reports { heard, saw }
 import ./retractions { take_back }
+import ./trail
 
 with scenarios, test_tabs
 
@@ -99,6 +103,58 @@ test "a closing is told for a day after the answer, and going stale isn't" {
     if closing is :just_in_time {
       wait(1m)
       expect shown(tab).is_empty()
+    }
+  })
+}
+
+type Witness = ann | bo | cy
+type Number = Int where 1 <= it <= 5
+
+type Event =
+  | sighting(who: Witness, condition: Condition)
+  | retraction(Number)
+  | link(Number)  // to new hearsay
+  | archiving
+  | hours_pass
+
+type Events = List<Event> where it.size <= 6
+
+fn bring_about(scene: Reopened, event: Event) {
+  (ford, admin, team) = (scene.ford, signed_in("admin"), [scene.ann, scene.bo, scene.cy])
+  place = admin.send(Server.trail.of_place(ford))
+  standing =
+    place.stories.map(it => it.origin).filter(it => it.basis is :saw(_) and it.mark is none)
+  match event {
+    :sighting(who, condition) => {
+      if not place.place.is_archived { _ = saw(team[Int(who)], ford, condition) }
+    }
+    :retraction(number) => {
+      entry = standing.first_where(it => it.number == number) else return
+      take_back(signed_in(entry.author), ford, number)
+    }
+    :link(number) => {
+      entry = standing.first_where(it => it.number == number) else return
+      if not place.place.is_archived {
+        linked(admin, ford, number, heard(admin, ford, entry.condition))
+      }
+    }
+    :archiving => admin.send(Server.places.set_archived(Seen.of(place.place), true))
+    :hours_pass => wait(3h, jumps: 1)
+  }
+}
+
+test "whatever happens next, she's left in peace just while the ford's screen bears her out" (
+  events: Events,
+) {
+  set_time_limit(15m)
+  play(() => {
+    scene = passed_on()
+    for event in events {
+      bring_about(scene, event)
+      tab = scene.ann.open_tab("/board/{scene.ford}")
+      is_borne_out = tab.texts(css(".headline"))[0] is "Passable" | "Was passable"
+      expect tab.count(css(".reopening-notice")) == Int(not is_borne_out)
+      tab.close()
     }
   })
 }
