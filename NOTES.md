@@ -30,7 +30,7 @@ Reports:
 - No notice says that a witness stands by a sighting that they've retracted, and "Got it" never dismisses their retraction.
 - A status whose answer is over two minutes old is always "Last known", however its screen was reached.
 - Nobody is told that a place has reopened unless it's Confirmed passable.
-- Answering the notice of a change never answers a correction.
+- Answering one notice never answers another.
 - Every link and unlink is recorded under its coordinator's name, and that record never changes. It has no other lines.
 
 Searching:
@@ -49,7 +49,7 @@ Searching:
 - Until the server answers, a clock that's set forward is taken for a sleep. So if the clock was set while there was no signal, and the device slept or its clock was set both before and after a button was pressed, the form may ask for the time to be chosen again.
 - A sighting that's dated up to 5 minutes ahead, as by a fast clock, is saved as seen now. One that's further ahead, or over 30 days old, is refused.
 - When the clocks go back, a time that's typed by hand and that they showed twice is taken as the earlier.
-- A screen that has had no answer from the server for two minutes, time asleep included, says so, with the date and time of the last one. That can't be dismissed. On the board and a place's screen, every status and condition is then grayed and labeled "Last known". So are the lines about what was seen last or before and who's overtaken, the results of a search, and on any screen the notices of a change, folded or not. It all clears when fresh answers arrive, and what's being typed is kept.
+- A screen that has had no answer from the server for two minutes, time asleep included, says so, with the date and time of the last one. That can't be dismissed. On the board and a place's screen, every status and condition is then grayed and labeled "Last known". So are the lines about what was seen last or before and who's overtaken, the results of a search, and on any screen the notices of a change, folded or not, and of a reopening that no longer holds. It all clears when fresh answers arrive, and what's being typed is kept.
 - An open screen hears from the server every 15 seconds, or 30 if it's hidden, even if nobody posts. The two minutes count from the time in that answer, which is the server's, and is the time that's shown. So a screen that Back or Forward brings up with an older answer has the warning at once, until its fresh one comes.
 - A dialog closes only by its own buttons or Escape, and not by a tap beside it.
 - A report that's over the limit is refused, and what was typed stays. The refusal says when there will be room, in the device's time zone and rounded up to the minute. Reports from before there was a limit count too. Nothing but posting is limited.
@@ -82,6 +82,9 @@ Searching:
 - Its author then gets a notice of the change on every screen, even if they're the witness or the place is stale or archived. That's while they posted it less than 24 hours ago, haven't taken it back, and haven't seen the opposite at or after that sighting's time.
 - A person has one such notice for each place. It gives what they reported, who last saw what and when, and the status now. Of several who saw it then, it names the one who posted last. It asks them to tell the people they told, and never suggests that anyone was wrong.
 - Its "I've told them" covers just the reports that it was shown for, and no other kind of notice. That's for good, even if the notice has gone by the time that the press arrives, or the water changes again.
+- For 24 hours after someone answers the notice of a reopening, they have a notice on every screen whenever that place is Disputed, has no witness, or was last seen not passable. That's for any reason, even their own sighting, and even if the place is archived or they answered under an earlier release. Going stale alone brings none.
+- A person has one such notice for each place. It says that the reopening that they passed on no longer holds, gives who last saw what and when, and the status now, and asks them to tell the people they told. It goes while the place is last seen passable and isn't Disputed.
+- Its "I've told them" ends it for good, for just the reopenings that it was shown for, even if it has gone by the time that the press arrives.
 - Three or more notices of a change are folded into one, which names each place and what was last seen there. It opens in place, and stays open from screen to screen until it's folded again or fewer than three are left. Other notices never fold.
 - The board's "Find a place or report" box filters its rows. From three characters on, not counting spaces or invisible marks, it also lists reports below them. If no row is left, it then says just "No places match". The box is there even if no place is on the board, and empties when the board is left.
 - A search looks within a report's details, how to reach its teller, and its own reason for being taken back, each by itself. It compares them as places' names are, so the curl of an apostrophe or a quote doesn't count, accents and other punctuation do, and nothing is a wildcard. It covers reports of any age at every place, retracted or archived or not, whichever tile is pressed.

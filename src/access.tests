@@ -9,6 +9,7 @@ import ./links { linked }
 import ./main { play }
 import ./people { invited }
 import ./places { add_place }
+import ./reopenings
 import ./reports { heard, retold, saw }
 import ./retractions { take_back }
 import ./rows { PlaceDetails }
@@ -110,7 +111,7 @@ fn set_up_users(name: Str) -> Customer {
 }
 
 // The worker ends up with a sighting, a rumor, a retelling that they have to correct, and the
-// notices of a link and of a change.
+// notices of a link, of a change and of an undone reopening.
 fn post_one_of_each(worker: TestClient, teller: TestClient, place_id: Str) {
   _ = (saw(worker, place_id, :blocked), heard(worker, place_id, :blocked))
   told = saw(teller, place_id, :blocked)
@@ -120,7 +121,8 @@ fn post_one_of_each(worker: TestClient, teller: TestClient, place_id: Str) {
   worker.send(Server.own_reports.note_withdrawal(place_id, told + 2, told))
   for _ in 0..2 { linked(teller, place_id, saw(worker, place_id, :blocked), 2) }
   worker.send(Server.link_notices.dismiss(place_id, 1))
-  worker.send(Server.change_notices.confirm_told(place_id, [1]))
+  worker.send(Server.change_notices.confirm_told(place_id, [1, 2]))
+  worker.send(Server.reopenings.confirm_told(place_id, [1]))
   _ = retold(worker, place_id, saw(teller, place_id, :passable))
   _ = saw(teller, place_id, :blocked)
 }

@@ -1,4 +1,6 @@
 import calls { Seen }
+import tasks
+import test_server
 import test_tabs { BrowserTab, css }
 import server/scenarios { TestClient, kill, start, wait }
 import ../share/terms { Condition }
@@ -8,7 +10,7 @@ import ./links { linked }
 import ./main { on_tuesday, play, wait_until }
 import ./overtaking { sees }
 import ./places { add_place }
-import ./reports { heard, saw }
+import ./reports { heard, retold, saw }
 import ./retractions { take_back }
 import ./trail
 
@@ -70,6 +72,64 @@ test "whoever passed on a reopening is told that its witnesses retracted, until 
     start([])
     tab.reload()
     expect shown(tab).is_empty() and tab.is_visible("Sign out")
+  })
+}
+
+test "the notice follows the place, even to no witness, and answers only itself" {
+  play(() => {
+    Reopened { ford, ann, bo, cy } = passed_on()
+    _ = retold(ann, ford, 2)
+    tab = ann.open_tab("/mine")
+    for (witness, number) in [(bo, 2), (cy, 3), (ann, 1)] { take_back(witness, ford, number) }
+    expect shown(tab)[1..5]
+      == ["No firsthand account of it stands.", "Now:", "No witness", "Unknown"]
+
+    _ = saw(bo, ford, :passable, ago: 1m)
+    expect shown(tab).is_empty()
+    _ = (retold(ann, ford, 5), saw(cy, ford, :blocked))
+    wait(3s)
+    counts = [".correction", ".change-notice", ".reopening-notice"]
+    expect counts.map(it => tab.count(css(it))) == [1, 1, 1]
+    first = each(0..3)
+    tab.click(css("{counts[first]} button"))
+    expect counts.map(it => tab.count(css(it))) == [0, 1, 2].map(it => Int(it != first))
+  })
+}
+
+test "an answer covers just the reopenings that were shown, whatever else happens at once" {
+  play(() => {
+    Reopened { ford, ann, bo, cy } = passed_on()
+    later = retold(ann, ford, heard(bo, ford, :blocked))
+    expect ann.send(Server.reopenings.confirm_told(ford, [1, later])) fails e and e.kind is :invalid
+    expect bo.send(Server.reopenings.confirm_told(ford, [1])) fails e and e.kind is :forbidden
+    simulate(only: [], () => {
+      _ = tasks.map_index(3, i => match i {
+        0 => ann.send(Server.reopenings.confirm_told(ford, [1]))
+        1 => ann.send(Server.change_notices.confirm_told(ford, [later]))
+        else => take_back(cy, ford, 3)
+      })
+
+      expect ann.send(Server.reopenings.undone()).notices.map(it => it.numbers) == [[later]]
+    })
+  })
+}
+
+test "these notices never fold, and are last known once their own answers stop coming" {
+  play(() => {
+    (ann, bo) = (joined("Ann"), joined("Bo"))
+    for name in ["Ash Ford", "Elm Road", "Low Lane"] {
+      place = add_place(name)
+      _ = (saw(ann, place, :blocked, ago: 2h), saw(bo, place, :passable))
+      ann.send(Server.change_notices.confirm_told(place, [1]))
+    }
+
+    tab = ann.open_tab("/mine")
+    expect tab.texts(css(".reopening-notice.warning .trust")) == List.filled(3, Text("Disputed"))
+    tab.hide()  // It then asks for each answer by itself.
+    tab.set_network(:lost_reply(test_server.every_time), only: "reopenings/undone")
+    wait(2m)
+    expect tab.texts(css(".reopening-notice.out-of-touch:not(.warning) .last-known"))
+      == List.filled(3, Text("Last known"))
   })
 }
 

@@ -11,6 +11,7 @@ import ./links
 import ./own_reports
 import ./people
 import ./places
+import ./reopenings
 import ./reports
 import ./reset
 import ./retractions
@@ -37,6 +38,7 @@ pub fn add(edit router: backend.Router) {
   own_reports.add_routes(edit router)
   people.add_routes(edit router)
   places.add_routes(edit router)
+  reopenings.add_routes(edit router)
   reports.add_routes(edit router)
   reset.add_routes(edit router)
   retractions.add_routes(edit router)

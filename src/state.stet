@@ -33,6 +33,9 @@ pub type State {
 
   // When a worker said that they'd passed on a change in the water. It's keyed as `corrected` is.
   pub told_of_change: store.Table<(Text, Text, Int), Moment> = store.Table(),
+
+  // When they said that they'd taken back a reopening. It has the key of their row just above.
+  pub told_of_undoing: store.Table<(Text, Text, Int), Moment> = store.Table(),
 }
 
 pub State is store.Tables
@@ -90,6 +93,7 @@ pub State is saved_state.Stored {
       corrected,
       dismissed_links,
       told_of_change,
+      told_of_undoing,
     } = after
 
     is_coordinator = tx.role >= roles.rank(:coordinator)
@@ -189,5 +193,11 @@ pub State is saved_state.Stored {
       told_of_change.all_changes(before.told_of_change, (key, _, _) => key.0 == tx.user_id)
     kept_changes = tx.keeps_rule("nobody answers another's notice of a change", only_own_changes)
     proved require kept_changes
+
+    only_own_undoings =
+      told_of_undoing.all_changes(before.told_of_undoing, (key, _, _) => key.0 == tx.user_id)
+    kept_undoings =
+      tx.keeps_rule("nobody answers another's notice of an undone reopening", only_own_undoings)
+    proved require kept_undoings
   }
 }

@@ -220,3 +220,9 @@ test "nobody answers another's notice of a change" {
   expect broken_by("cora", coordinator, db => db.told_of_change.put(("ann", "bridge", 1), now))
     == "nobody answers another's notice of a change"
 }
+
+test "nobody answers another's notice of an undone reopening" {
+  expect broken_by("ann", db => db.told_of_undoing.put(("ann", "bridge", 1), now)) is none
+  expect broken_by("cora", coordinator, db => db.told_of_undoing.put(("ann", "bridge", 1), now))
+    == "nobody answers another's notice of an undone reopening"
+}

@@ -1,9 +1,12 @@
 // Tells a worker, on every screen, that something they've passed on has been taken back, that
-// their sighting has been linked, or that the water has changed since their report.
+// their sighting has been linked, that the water has changed since their report, or that a
+// reopening which they passed on no longer holds.
 import locale
+import ../../src/board { Summary }
 import ../../src/change_notices { ChangeNotice }
 import ../../src/link_notices { LinkNotice }
 import ../../src/own_reports { OwnReport, Witness }
+import ../../src/reopenings { UndoneNotice }
 import ../../src/trail { Mark }
 import ./last_known { LastKnown }
 import ./marks { Answer, StatusBadge }
@@ -127,11 +130,8 @@ view EachChange(notices: List<ChangeNotice>) {
   for notice in notices key (notice.place.id, notice.reported) { <ChangeAlert notice={notice}/> }
 }
 
-// The status has its condition beside it, so that "Confirmed" isn't read as being of their report.
 view ChangeAlert(notice: ChangeNotice) {
-  (name, summary, is_last_known) =
-    (notice.place.details.name, notice.summary, last_known.is_out_of_touch)
-  (seen_as, seen_at) = (summary.last_seen_as else return, summary.last_seen_at else return)
+  (name, is_last_known) = (notice.place.details.name, last_known.is_out_of_touch)
 
   <div
     class="alert change-notice"
@@ -143,17 +143,9 @@ view ChangeAlert(notice: ChangeNotice) {
       <strong>"The water may have changed at {name}."</strong>
       <span>
         "You reported that it was {notice.reported.label.lower_ascii()}. "
-        "It was last seen {seen_as.label.lower_ascii()}, by {notice.last_witness} on {locale.date_time(seen_at)}."
+        {last_seen(notice.summary, notice.last_witness)}
       </span>
-      <div class="status-now">
-        if is_last_known { <LastKnown/> } else { <span>"Now:"</span> }
-        <StatusBadge status={summary.status}/>
-        <Answer summary={summary}/>
-      </div>
-      <span>
-        "Please tell the people you told. "
-        <a href="/board/{notice.place.id}">"See what's known now"</a>
-      </span>
+      <NewsToPassOn place_id={notice.place.id} summary={notice.summary}/>
     </div>
     <button
       aria-label="I've told them about the change at {name}"
@@ -162,4 +154,47 @@ view ChangeAlert(notice: ChangeNotice) {
       "I've told them"
     </button>
   </div>
+}
+
+pub view UndoneAlert(notice: UndoneNotice) {
+  (name, is_last_known) = (notice.place.details.name, last_known.is_out_of_touch)
+
+  <div
+    class="alert reopening-notice"
+    class.warning={not is_last_known}
+    class.out-of-touch={is_last_known}
+    role="alert"
+  >
+    <div>
+      <strong>"The reopening of {name} that you passed on no longer holds."</strong>
+      <span>{last_seen(notice.summary, notice.last_witness)}</span>
+      <NewsToPassOn place_id={notice.place.id} summary={notice.summary}/>
+    </div>
+    <button
+      aria-label="I've told them that the reopening of {name} no longer holds"
+      on.click={await Server.reopenings.confirm_told(notice.place.id, notice.numbers)}
+    >
+      "I've told them"
+    </button>
+  </div>
+}
+
+fn last_seen(summary: Summary, witness: Text?) -> Text {
+  (some(seen_as), some(at), some(name)) = (summary.last_seen_as, summary.last_seen_at, witness)
+    else return "No firsthand account of it stands."
+
+  "It was last seen {seen_as.label.lower_ascii()}, by {name} on {locale.date_time(at)}."
+}
+
+// The status has its condition beside it, so that "Confirmed" isn't read as being of their report.
+view NewsToPassOn(place_id: Text, summary: Summary) {
+  <div class="status-now">
+    if last_known.is_out_of_touch { <LastKnown/> } else { <span>"Now:"</span> }
+    <StatusBadge status={summary.status}/>
+    <Answer summary={summary}/>
+  </div>
+  <span>
+    "Please tell the people you told. "
+    <a href="/board/{place_id}">"See what's known now"</a>
+  </span>
 }

@@ -8,7 +8,8 @@ import ../../src/account
 import ../../src/change_notices
 import ../../src/link_notices
 import ../../src/own_reports
-import ./corrections { ChangeAlerts, CorrectionAlert, LinkAlert }
+import ../../src/reopenings
+import ./corrections { ChangeAlerts, CorrectionAlert, LinkAlert, UndoneAlert }
 import ./last_known { KeepInTouch, OutOfTouchAlert, Watch }
 import ./server_clock { KeepTime }
 import ./sign_in { SignInAgain }
@@ -32,14 +33,15 @@ pub view Shell(children: view()) in Layout {
   live owed = await Server.own_reports.corrections()
   live links = await Server.link_notices.list()
   live changes = await Server.change_notices.list()
+  live undone = await Server.reopenings.undone()
 
   task live { await Server.follow_changes() }
 
   <KeepInTouch/>
   <KeepTime as_of={@changes.as_of}/>
 
-  // These notices have a status, so it's their answer that has to keep coming.
-  <Watch watched={:shell} as_of={@changes.as_of}/>
+  // These notices have a status, so it's their answers that have to keep coming.
+  <Watch watched={:shell} as_of={min(@changes.as_of, @undone.as_of)}/>
   <div class="shell">
     <header>
       <a class="brand" href="/"><Icon name={icons.eye}/>"Firsthand"</a>
@@ -70,6 +72,7 @@ pub view Shell(children: view()) in Layout {
       for own in @owed key (own.place_id, own.number, own.mark?.number) {
         <CorrectionAlert own={own}/>
       }
+      for notice in @undone.notices key notice.place.id { <UndoneAlert notice={notice}/> }
       <ChangeAlerts notices={@changes.notices}/>
       children()
     </main>

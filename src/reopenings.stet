@@ -1,0 +1,88 @@
+// Tells whoever passed on that a place had reopened, if that no longer holds. A reopening is known
+// by the "Not passable" report that brought them its notice.
+import calls
+import server/backend { Now, Tx, User }
+import ./access
+import ./account
+import ./board { Summary }
+import ./contact
+import ./places { ListedPlace }
+import ./state { State }
+import ./verdict
+
+// How long after someone passes on a reopening that they're told if it's undone.
+const period = 24h
+
+pub data UndoneNotice {
+  place: ListedPlace,
+  numbers: List<Int>,  // The reopenings that it's shown for.
+  last_witness: Text?,
+  summary: Summary,
+}
+
+pub data Undone { notices: List<UndoneNotice>, as_of: Moment }
+
+export query undone(user: User, db: State, now: Now) -> Undone {
+  claim if succeeds {
+    every notice in result.notices { is_true_notice(db, now, notice) }
+  }
+
+  var passed_on = Map<Text, List<Int>>()
+  for (place_id, number) in access.changes_told_after(db, user, now - period) {
+    if is_reopening(db, user, place_id, number)
+        and not access.has_told_of_undoing(db, user, place_id, number) {
+      passed_on.get_or_insert(place_id, []).push(number)
+    }
+  }
+
+  Undone {
+    notices: passed_on.keys().filter_map(id => at_place(db, user, now, id, passed_on[id])),
+    as_of: contact.as_of(now),
+  }
+}
+
+// "I've told them". `numbers` are those of the notice that was shown. This is accepted even if that
+// has gone since, so that it doesn't come back.
+export mutation confirm_told(
+  user: User,
+  edit db: State,
+  edit tx: Tx,
+  place_id: Text,
+  numbers: List<Int>,
+) {
+  for number in numbers {
+    access.check_own_report(db, user, place_id, number)
+    if not is_reopening(db, user, place_id, number) {
+      fail calls.invalid("You haven't passed on that reopening.")
+    }
+
+    db.told_of_undoing.put((user.id, place_id, number), tx.now)
+  }
+}
+
+fn is_reopening(db: State, user: User, place_id: Str, number: Int) -> Bool {
+  access.has_told_of_change(db, user, place_id, number)
+    and access.report(db, user, place_id, number).condition is :blocked
+}
+
+fn at_place(db: State, user: User, now: Now, place_id: Text, numbers: [Int]) -> UndoneNotice? {
+  claim if succeeds and result is some(notice) { is_true_notice(db, now, notice) }
+
+  (place, reports) = (access.place(db, user, place_id), access.reports(db, user, place_id))
+  assessed = verdict.assess(reports, place.stale_before(now))
+  summary = board.summarize(reports, assessed)
+  if summary.last_seen_as is some(:passable) and summary.status is not :disputed { return none }
+  UndoneNotice {
+    place: places.listed(place_id, place),
+    numbers,
+    last_witness: assessed.newest_first().first().map(it => account.name_of(db, it.witness_id)),
+    summary,
+  }
+}
+
+// A notice has its place's true summary, which gives a reason for it other than going stale.
+spec fn is_true_notice(db: State, now: Moment, notice: UndoneNotice) -> Bool {
+  summary = notice.summary
+  board.is_true_row(db, now, notice.place, summary)
+    and (summary.status is :disputed | :unwitnessed or summary.last_seen_as is some(:blocked))
+}
