@@ -7,6 +7,7 @@ import ./link_notices { LinkNotice }
 import ./links { LinkRecord }
 import ./own_reports { OwnReport, Witness }
 import ./places { ListedPlace }
+import ./reopenings { UndoneNotice }
 import ./rows { Basis, PlaceDetails }
 import ./rumors { Rumor }
 import ./search { Hit }
@@ -30,6 +31,7 @@ pub type Action =
   | note(number: Int, cause: Int)  // "Got it"
   | dismiss(line: Int)             // a link's notice
   | tell_of_change(numbers: List<Int>)
+  | tell_of_undoing(numbers: List<Int>)
   | set_hours(hours: Int)
   | set_archived(is_archived: Bool)
 
@@ -46,7 +48,8 @@ pub data Post {
   passed_on: List<Int> = [],
   noted: List<Int> = [],
   notice: LinkNotice? = none,
-  has_told_of_change: Bool = false,
+  told_of_change_at: Moment? = none,
+  has_told_of_undoing: Bool = false,
 }
 
 pub data ModelPlace {
@@ -76,6 +79,9 @@ pub fn ModelPlace.allows(self, who: Person, action: Action) -> Bool {
     }
     :dismiss(line) => @links.get(line - 1) is some(link) and @post(link.number).author == who
     :tell_of_change(numbers) => numbers.all(number => @post(number).author == who)
+    :tell_of_undoing(numbers) => {
+      numbers.all(number => @post(number).author == who and @post(number).reopening_told_at() is not none)
+    }
     :set_hours(_) | :set_archived(_) => who.is_coordinator
   }
 }
@@ -124,7 +130,10 @@ pub fn ModelPlace.apply(edit self, who: Person, action: Action, words: Text, now
       }
     }
     :tell_of_change(numbers) => {
-      for number in numbers { @posts[number - 1].has_told_of_change = true }
+      for number in numbers { @posts[number - 1].told_of_change_at = now }
+    }
+    :tell_of_undoing(numbers) => {
+      for number in numbers { @posts[number - 1].has_told_of_undoing = true }
     }
     :set_hours(hours) => @hours = hours
     :set_archived(is_archived) => @is_archived = is_archived
@@ -379,7 +388,7 @@ pub fn ModelPlace.change_notice(self, reader: Person, now: Moment) -> ChangeNoti
       and now - post.posted_at < 24h
       and post.taken_back_for is none
       and not @has_seen_opposite(post)
-      and not post.has_told_of_change
+      and post.told_of_change_at is none
   })
 
   ChangeNotice {
@@ -388,6 +397,29 @@ pub fn ModelPlace.change_notice(self, reader: Person, now: Moment) -> ChangeNoti
     numbers: owed.map(post => post.number),
     last_witness: (@last_seen() else never).author.name,
     summary: @summary(now),
+  }
+}
+
+fn Post.reopening_told_at(self) -> Moment? {
+  if @condition is :blocked { @told_of_change_at } else { none }
+}
+
+pub fn ModelPlace.undone_notice(self, reader: Person, now: Moment) -> UndoneNotice? {
+  owed = @posts.filter(post => {
+    post.author == reader
+      and post.reopening_told_at() is some(at)
+      and now - at < 24h
+      and not post.has_told_of_undoing
+  })
+
+  summary = @summary(now)
+  is_undone = summary.status is :disputed | :unwitnessed or summary.last_seen_as is some(:blocked)
+  if owed.is_empty() or not is_undone { return none }
+  UndoneNotice {
+    place: @listed(),
+    numbers: owed.map(post => post.number),
+    last_witness: @last_seen().map(post => Text(post.author.name)),
+    summary,
   }
 }
 

@@ -1,9 +1,10 @@
 #!/usr/bin/env python3
 """Runs the built server with no settings, and then through a large flood and a restart.
 
-One place has a chain of 1,000 retellings, and 150 others have about 40 reports each. Six people post
-those, which takes each of them to the day's limit. Another spends all of theirs on a ford that then
-closes. Every report has the longest details that are allowed, and they're all searched."""
+One place has a chain of 1,000 retellings, and 150 others have about 40 reports each. Six people
+post those, which takes each of them to the day's limit. Another spends all of theirs on a ford that
+then closes, and a third on a lane that reopens and closes again. Every report has the longest
+details that are allowed, and they're all searched."""
 import contextlib, json, os, re, subprocess, time, urllib.error, urllib.request, uuid
 from concurrent.futures import ThreadPoolExecutor
 
@@ -49,8 +50,8 @@ class Client:
         print(f"{export}: {(time.monotonic() - start) * 1000:.0f} ms")
         return result
 
-    def saw(self, place, condition="blocked"):
-        now = time.strftime("%Y-%m-%dT%H:%M:%SZ", time.gmtime())
+    def saw(self, place, condition="blocked", ago=0):
+        now = time.strftime("%Y-%m-%dT%H:%M:%SZ", time.gmtime(time.time() - ago))
         return self.call("reports/post_sighting", place_id=place, condition=condition, seen_at=now, note=NOTE)
 
 
@@ -116,19 +117,35 @@ with server(ADMIN_EMAIL="admin@example.com", ADMIN_PASSWORD=PASSWORD, SMTP="log"
     assert len(notice["numbers"]) == LIMIT
     crier.timed("change_notices/confirm_told", place_id=ford, numbers=notice["numbers"])
 
+    lane, herald = add_place(admin, "Low Lane"), invited(admin, "herald")
+    closed_at_first = admin.saw(lane, ago=7200)
+    for _ in range(LIMIT):
+        herald.call("reports/retell", place_id=lane, source=closed_at_first, note=NOTE)
+    admin.saw(lane, "passable")
+    bo.saw(lane, "passable")
+    [reopening] = herald.call("change_notices/list")["notices"]
+    herald.call("change_notices/confirm_told", place_id=lane, numbers=reopening["numbers"])
+    assert not herald.timed("reopenings/undone")["notices"]
+    assert bo.saw(lane) == LIMIT + 4
+    [undone] = herald.timed("reopenings/undone")["notices"]
+    assert len(undone["numbers"]) == LIMIT and undone["summary"]["status"] == "disputed"
+    herald.timed("reopenings/confirm_told", place_id=lane, numbers=undone["numbers"])
+
 with server():
     _, retracted = bo.timed("trail/of_place", place_id=bridge)["stories"]
     assert [relay["mark"]["number"] for relay in retracted["relays"]] == [1] * CHAIN
     assert len(bo.timed("own_reports/corrections")) == CHAIN // 2
     assert not is_accepted(scouts[0], bridge)
-    assert [notice["numbers"] for notice in admin.call("change_notices/list")["notices"]] == [[open_at_first]]
+    told_to_admin = [notice["numbers"] for notice in admin.call("change_notices/list")["notices"]]
+    assert told_to_admin == [[open_at_first], [LIMIT + 2]]
     for worker in crier, scouts[0]:
         assert not worker.timed("change_notices/list")["notices"]
+    assert not herald.timed("reopenings/undone")["notices"]
 
     found = bo.timed("search/find_reports", typed="SCHOOLBUS")
-    assert found["report_count"] == PLACES * REPORTS_EACH + (CHAIN + 2) + (LIMIT + 2)
-    assert found["place_count"] == PLACES + 2
-    assert [hit["number"] for hit in found["latest"]] == list(range(LIMIT + 2, LIMIT - 18, -1))
+    assert found["report_count"] == PLACES * REPORTS_EACH + (CHAIN + 2) + (LIMIT + 2) + (LIMIT + 4)
+    assert found["place_count"] == PLACES + 3
+    assert [hit["number"] for hit in found["latest"]] == list(range(LIMIT + 4, LIMIT - 16, -1))
     bo.call("retractions/retract", place_id=bridge, number=CHAIN, reason="Wrong bridge")
     assert bo.timed("search/find_reports", typed="wrong bridge")["report_count"] == 1
     admin.call("reports/retell", place_id=bridge, source=CHAIN - 2, note="At the chain's end")
