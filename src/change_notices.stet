@@ -50,6 +50,7 @@ export mutation confirm_told(
 ) {
   claim identical(db.corrected.contents(), (old db).corrected.contents())
   claim identical(db.dismissed_links.contents(), (old db).dismissed_links.contents())
+  claim identical(db.told_of_undoing.contents(), (old db).told_of_undoing.contents())
   claim if succeeds {
     every key: (Text, Text, Int) {
       (db.told_of_change.row(key) is not none)

@@ -80,7 +80,9 @@ pub fn ModelPlace.allows(self, who: Person, action: Action) -> Bool {
     :dismiss(line) => @links.get(line - 1) is some(link) and @post(link.number).author == who
     :tell_of_change(numbers) => numbers.all(number => @post(number).author == who)
     :tell_of_undoing(numbers) => {
-      numbers.all(number => @post(number).author == who and @post(number).reopening_told_at() is not none)
+      numbers.all(
+        number => @post(number).author == who and @post(number).reopening_told_at() is not none
+      )
     }
     :set_hours(_) | :set_archived(_) => who.is_coordinator
   }

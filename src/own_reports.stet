@@ -50,6 +50,8 @@ export mutation confirm_correction(
   number: Int,
   cause: Int,
 ) {
+  claim answers_only(old db, db, (user.id, place_id, number))
+
   var answer = answer_so_far(db, user, tx, place_id, number, cause)
   answer.causes = including(answer.causes, cause)
   db.corrected.put((user.id, place_id, number), answer)
@@ -64,6 +66,7 @@ export mutation note_withdrawal(
   number: Int,
   cause: Int,
 ) {
+  claim answers_only(old db, db, (user.id, place_id, number))
   claim every key: (Text, Text, Int) {
     identical(db.corrected.row(key)?.causes, (old db).corrected.row(key)?.causes)
   }
@@ -198,4 +201,12 @@ spec fn has_true_witness(db: State, own: OwnReport) -> Bool {
       and own.witness?.seen_at == evidence.firsthand_at(first)
       and if own.witness is some(it) { it.name == (db.names.row(first.author_id) else "") }
   }
+}
+
+// Nothing is answered but the corrections of this one report.
+spec fn answers_only(before: State, after: State, key: (Text, Text, Int)) -> Bool {
+  after.corrected.differs_only_at(before.corrected, key)
+    and identical(after.dismissed_links.contents(), before.dismissed_links.contents())
+    and identical(after.told_of_change.contents(), before.told_of_change.contents())
+    and identical(after.told_of_undoing.contents(), before.told_of_undoing.contents())
 }

@@ -6,6 +6,7 @@ import ./board
 import ./change_notices
 import ./link_notices
 import ./own_reports
+import ./reopenings
 import ./roles
 import ./rumors
 import ./search
@@ -105,6 +106,17 @@ pub fn change_notices_hide_lead(
   claim result
 
   is_hidden(edit db, user, key, it => change_notices.list(user, it, now))
+}
+
+pub fn reopenings_hide_lead(
+  edit db: State,
+  user: User,
+  now: Now,
+  key: (Text, Int),
+) -> ProofOnly<Bool> fails nothing {
+  claim result
+
+  is_hidden(edit db, user, key, it => reopenings.undone(user, it, now))
 }
 
 pub fn rumors_hide_lead(edit db: State, user: User, now: Now, key: (Text, Int)) -> ProofOnly<Bool>

@@ -50,6 +50,17 @@ export mutation confirm_told(
   place_id: Text,
   numbers: List<Int>,
 ) {
+  claim identical(db.corrected.contents(), (old db).corrected.contents())
+  claim identical(db.dismissed_links.contents(), (old db).dismissed_links.contents())
+  claim identical(db.told_of_change.contents(), (old db).told_of_change.contents())
+  claim if succeeds {
+    every key: (Text, Text, Int) {
+      (db.told_of_undoing.row(key) is not none)
+        == ((old db).told_of_undoing.row(key) is not none
+          or (key.0 == user.id and key.1 == place_id and numbers.has(key.2)))
+    }
+  }
+
   for number in numbers {
     access.check_own_report(db, user, place_id, number)
     if not is_reopening(db, user, place_id, number) {
