@@ -132,10 +132,8 @@ pub fn has_told_of_change(db: State, user: User, place_id: Str, number: Int) -> 
   db.told_of_change.has((user.id, place_id, number))
 }
 
-// Returns the place and number of each report whose notice of a change they've answered since then.
-pub fn changes_told_after(db: State, user: User, since: Moment) -> List<(Text, Int)> {
-  answers = db.told_of_change.all().under(user.id).to_list()
-  answers.filter(((_, at)) => at > since).map(((key, _)) => (key.1, key.2))
+pub fn changes_told(db: State, user: User) -> List<((Text, Text, Int), Moment)> {
+  db.told_of_change.all().under(user.id).to_list()
 }
 
 pub fn has_told_of_undoing(db: State, user: User, place_id: Str, number: Int) -> Bool {

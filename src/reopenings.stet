@@ -2,6 +2,7 @@
 // by the "Not passable" report that brought them its notice.
 import calls
 import server/backend { Now, Tx, User }
+import ../share/terms { Condition }
 import ./access
 import ./account
 import ./board { Summary }
@@ -27,18 +28,52 @@ export query undone(user: User, db: State, now: Now) -> Undone {
     every notice in result.notices { is_true_notice(db, now, notice) }
   }
 
-  var passed_on = Map<Text, List<Int>>()
-  for (place_id, number) in access.changes_told_after(db, user, now - period) {
-    if is_reopening(db, user, place_id, number)
-        and not access.has_told_of_undoing(db, user, place_id, number) {
-      passed_on.get_or_insert(place_id, []).push(number)
+  claim if succeeds {
+    every key: (Text, Text, Int) {
+      if key.0 == user.id and is_passed_on(db, now, key) {
+        still_holds(db, now, key.1) or any notice in result.notices { notice.place.id == key.1 }
+      }
     }
   }
 
-  Undone {
-    notices: passed_on.keys().filter_map(id => at_place(db, user, now, id, passed_on[id])),
-    as_of: contact.as_of(now),
+  by_place = passed_on_lately(db, user, now)
+  var notices = List<UndoneNotice>()
+  place_ids = by_place.keys()
+  for at, place_id in place_ids {
+    invariant every i in 0..at {
+      still_holds(db, now, place_ids[i])
+        or any notice in notices { notice.place.id == place_ids[i] }
+    }
+
+    notices.push(at_place(db, user, now, place_id, by_place[place_id]) else continue)
   }
+
+  Undone { notices, as_of: contact.as_of(now) }
+}
+
+// Returns the reopenings that they've passed on lately and haven't taken back, by place.
+fn passed_on_lately(db: State, user: User, now: Now) -> Map<Text, List<Int>> {
+  claim if succeeds {
+    every key: (Text, Text, Int) {
+      if key.0 == user.id and is_passed_on(db, now, key) { result.has(key.1) }
+    }
+  }
+
+  var by_place = Map<Text, List<Int>>()
+  answers = access.changes_told(db, user)
+  for done, ((_, place_id, number), at) in answers {
+    invariant every (key, _) in answers[..done] {
+      if is_passed_on(db, now, key) { by_place.has(key.1) }
+    }
+
+    if at > now - period
+        and is_reopening(db, user, place_id, number)
+        and not access.has_told_of_undoing(db, user, place_id, number) {
+      by_place.get_or_insert(place_id, []).push(number)
+    }
+  }
+
+  by_place
 }
 
 // "I've told them". `numbers` are those of the notice that was shown. This is accepted even if that
@@ -77,7 +112,11 @@ fn is_reopening(db: State, user: User, place_id: Str, number: Int) -> Bool {
 }
 
 fn at_place(db: State, user: User, now: Now, place_id: Text, numbers: [Int]) -> UndoneNotice? {
-  claim if succeeds and result is some(notice) { is_true_notice(db, now, notice) }
+  claim if succeeds and result is some(notice) {
+    is_true_notice(db, now, notice) and notice.place.id == place_id
+  }
+
+  claim if succeeds and result is none { still_holds(db, now, place_id) }
 
   (place, reports) = (access.place(db, user, place_id), access.reports(db, user, place_id))
   assessed = verdict.assess(reports, place.stale_before(now))
@@ -96,4 +135,22 @@ spec fn is_true_notice(db: State, now: Moment, notice: UndoneNotice) -> Bool {
   summary = notice.summary
   board.is_true_row(db, now, notice.place, summary)
     and (summary.status is :disputed | :unwitnessed or summary.last_seen_as is some(:blocked))
+}
+
+// They answered the notice of a reopening under a day ago, and haven't taken that back.
+spec fn is_passed_on(db: State, now: Moment, key: (Text, Text, Int)) -> Bool {
+  db.told_of_change.row(key) is some(at)
+    and at > now - 24h
+    and db.reports.row((key.1, key.2))?.condition == Condition.blocked
+    and db.told_of_undoing.row(key) is none
+}
+
+// The place was last seen passable, and no current witness says otherwise.
+spec fn still_holds(db: State, now: Moment, place_id: Text) -> Bool {
+  any place: ListedPlace, summary: Summary {
+    place.id == place_id
+      and board.is_true_row(db, now, place, summary)
+      and summary.last_seen_as is some(:passable)
+      and summary.status is not :disputed
+  }
 }
