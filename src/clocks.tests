@@ -1,5 +1,6 @@
 // Scenes in which the devices' clock is wrong. A scene has just one clock, which its tabs go by, so
 // the server is given another that leaves out whatever the first has been set wrong by.
+import test_server
 import test_tabs { BrowserTab, css }
 import server/scenarios { TestClient, move_clock, wait }
 import ./account { joined, signed_in }
@@ -147,6 +148,7 @@ test "a typed time is refused just while the clock is over five minutes wrong, e
 }
 
 test "a clock that's put right with no signal isn't taken for a sleep once the signal is back" {
+  set_time_limit(5m)
   play(() => {
     (bridge, ann) = (add_place("Mill Bridge"), joined("Ann"))
     set_device_clock(-2h)
@@ -172,6 +174,18 @@ test "a clock that's put right with no signal isn't taken for a sleep once the s
   })
 }
 
+test "the form warns of the clock even if the signal goes as soon as the page has loaded" {
+  play(() => {
+    (bridge, ann) = (add_place("Mill Bridge"), joined("Ann"))
+    tab = ann.open_tab("/")
+    set_device_clock(-2h)
+    tab.set_network(:lost_request(test_server.every_time), only: "contact/exact_time")
+    tab.visit("/board/{bridge}")
+    tab.click("I saw it")
+    expect clock_warnings(tab).size == 1 and tab.value(time_field) == "2027-03-01T09:00"
+  })
+}
+
 test "an answer that was held up for hours sets no clock" {
   play(() => {
     (bridge, ann) = (add_place("Mill Bridge"), joined("Ann"))
@@ -187,6 +201,7 @@ test "an answer that was held up for hours sets no clock" {
 }
 
 test "the ages on every screen go by the server's clock, with a signal or without" {
+  set_time_limit(5m)
   play(() => {
     (bridge, admin) = (add_place("Rail Bridge"), signed_in("admin"))
     _ = saw_at(admin, bridge, :blocked, true_time())

@@ -51,10 +51,12 @@ pub view SightingDialog(place: ListedPlace, on.close) {
       </hgroup>
       <ConditionChoice legend="It was"/>
       if server_clock.is_device_wrong {
-        <p class="alert warning wrong-clock" role="alert">
-          <strong>"Your device's clock is wrong."</strong>
-          " Use the buttons to say when you saw it. They go by the server's clock."
-        </p>
+        <div class="alert warning wrong-clock" role="alert">
+          <span>
+            <strong>"Your device's clock is wrong."</strong>
+            " Use the buttons to say when you saw it. They go by the server's clock."
+          </span>
+        </div>
       }
 
       // Each press draws the field afresh, which replaces anything that was typed in it.

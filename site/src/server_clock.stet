@@ -28,7 +28,7 @@ const tick_time = 1s
 // This errs late, so that nothing seems newer than it is.
 live now: Moment = @reading.reckoned + @fix.offset + @fix.doubt
 
-pub live is_device_wrong = @fix.stretch > 0 and (@reading.wall - @now).abs() > 5m
+pub live is_device_wrong = not @fixes.is_empty() and (@reading.wall - @now).abs() > 5m
 
 // This turns true up to a tick early, and never late.
 pub fn is_as_old_as(at: Moment, age: Duration) -> Bool {
