@@ -2,7 +2,7 @@
 
 A flood relief board that traces relayed reports back to their witnesses, so that repetition never passes for confirmation.
 
-Field workers post whether a place is passable, as something they saw or something they were told. The board counts independent witnesses, marks each place as confirmed, single-source, disputed or stale, and shows who told whom. Coordinators keep the list of places, chase rumors, and link reports that share a source. When a witness retracts, everyone who passed their report on is asked to correct it, and a witness whose sighting is linked is told who did that. When the water changes, two people's later sightings overtake an earlier one, and whoever reported what it was before is asked to pass on the news. The board's box finds any report by the words that were typed with it. A screen that loses its signal says so, and grays what it last knew. NOTES.md has the rules.
+Field workers post whether a place is passable, as something they saw or something they were told. The board counts independent witnesses, marks each place as confirmed, single-source, disputed or stale, and shows who told whom. Coordinators keep the list of places, chase rumors, and link reports that share a source. When a witness retracts, everyone who passed their report on is asked to correct it, and a witness whose sighting is linked is told who did that. When the water changes, two people's later sightings overtake an earlier one, and whoever reported what it was before is asked to pass on the news. If a reopening that they passed on then fails within a day, they're told that too. The board's box finds any report by the words that were typed with it. A screen that loses its signal says so, and grays what it last knew. NOTES.md has the rules.
 
 Each person can post at most 1,000 reports in any 24 hours, over all kinds and places, retracted ones included. Nothing but posting is limited. A place's total of reports has no bound, and its screen has all of them, so tens of thousands at one place can make that screen too slow to use. A search reads every report, and is run again every 2 seconds while it's on a screen.
 
@@ -41,8 +41,8 @@ These don't say that a fair request is accepted, and rows that another build sav
 - A retraction, a link or an unlink takes effect.
 - A link never adds to a place's witnesses, counting both current and overtaken ones, and never makes its "Last seen" newer.
 - "Got it" is never recorded as having told anyone.
-- Dismissing a link's notice dismisses no other link's, and answers no correction.
-- Answering the notice of a change covers just the reports that were sent, answers no correction, and dismisses no link's notice.
+- Answering one kind of notice never answers another kind. The kinds are corrections, links, changes and reopenings that no longer hold.
+- Answering a correction covers no other report's, and dismissing a link's notice dismisses no other link's. Answering either of the other two covers just the reports that were sent. That the page sends those that it showed is only tested.
 
 **Of what's never refused:**
 - An author's first retraction of their report.
@@ -59,9 +59,11 @@ These don't say that a fair request is accepted, and rows that another build sav
 - Every story is there, with just its own reports. Each has the kind, times, condition and details that were saved.
 - A report is marked exactly when it, or one that it rests on, is retracted, in whatever order they were posted. The mark has the number of such a report.
 
-**Of notices.** Who gets a notice, for which reports and for how long, is only tested. That includes that a witness's retraction is still asked about after "Got it".
+**Of notices.** Apart from the last line here, who gets a notice, for which reports and for how long, is only tested. That includes that a witness's retraction is still asked about after "Got it".
 - A notice that something was taken back says that a witness stands by it exactly when the story begins with a sighting that isn't retracted. It then has that witness's name, and when they saw it. Which retraction it tells of is only tested.
 - A notice of a change has its place's true status, counts and "Last seen". It tells of a closing only if the place was last seen not passable, and of a reopening only if it's Confirmed passable, by two witnesses who aren't overtaken.
+- A notice that a reopening no longer holds has its place's true status, counts and "Last seen", and that place is Disputed, has no witness or was last seen not passable.
+- Anyone who answered the notice of a reopening in the last 24 hours, and hasn't answered this one for it, is sent this one unless the place was last seen passable and isn't Disputed. That nobody else is, and which reopenings it's shown for, are only tested.
 
 **Of a search.** Which reports match, that the totals count each once, which 20 are listed and in what order, and the texts in them are only tested.
 - Each result is a saved report, with its own kind, times and condition.
@@ -81,13 +83,13 @@ Everything else. That includes:
 - Which other requests are accepted, and when someone over the limit can post again.
 - What "My reports" and the list of rumors hold, the order and indents of stories, and that no place, story or report is listed twice outside a search.
 - That places' and people's names differ, accounts and roles, and that visitors see nothing.
-- All of the page, including its warning that it's out of touch, what it says of a search with no answer, and that opening the folded notices answers none. REVIEWS.md lists the bugs that are known in it.
+- All of the page, including how it keeps the server's time, what its messages cover, its warning that it's out of touch, what it says of a search with no answer, and that opening the folded notices answers none. REVIEWS.md lists the bugs that are known in it. The compiler does check that only site/src/server_clock.stet reads the device's date and time.
 
-src/histories.tests draws histories in which four people post, link, unlink, retract and answer their notices, while hours pass, places change and the server restarts. After each step, it compares what each of them is sent, a search included, with a plain version of the app, in src/model.tests. Other tests cover people acting at once, screens that are out of date or have no signal, lost replies and crashes. test/large_flood.py runs the built server with 8,000 reports, has people race for the last ones that the limit allows, answers a notice that covers 1,000, and searches them all.
+src/histories.tests draws histories in which four people post, link, unlink, retract and answer their notices, while hours pass, places change and the server restarts. After each step, it compares what each of them is sent, a search included, with a plain version of the app, in src/model.tests. Other tests cover people acting at once, screens that are out of date or have no signal, lost replies and crashes. src/clocks.tests draws devices whose clocks are wrong, or are set while they sleep and lose their signal, and src/messages.tests checks in Chromium what the page's messages cover. test/large_flood.py runs the built server with 8,000 reports, has people race for the last ones that the limit allows, answers notices that cover 1,000, and searches them all.
 
 ## Reading the code
 
-Start with src/rows.stet, which is what's saved. src/verdict.stet counts witnesses, src/overtaking.stet says who's overtaken, src/tracing.stet follows who told whom, and src/search.stet finds reports by their words. src/state.stet and src/report_rules.stet hold the rules, and src/access.stet says who may do what. The page is in site/, where last_known.stet watches for a lost signal, and share/ has the terms that both sides use.
+Start with src/rows.stet, which is what's saved. src/verdict.stet counts witnesses, src/overtaking.stet says who's overtaken, src/tracing.stet follows who told whom, and src/search.stet finds reports by their words. src/state.stet and src/report_rules.stet hold the rules, and src/access.stet says who may do what. The page is in site/, where server_clock.stet keeps the server's time and last_known.stet watches for a lost signal. share/ has the terms that both sides use.
 
 The claims are written in the terms of src/evidence.stet and src/descent.stet, and their lemmas are in src/proofs/. src/privacy.stet has the proofs about leads. None of those runs.
 
@@ -104,6 +106,6 @@ Stet's pages are experimental, and `stet doc KNOWN.pages` lists their known bugs
 For a hosting service, run `stet release --verify --target x86_64-linux-gnu` and then `stet deploy docker`, which adds a Dockerfile and out/backup. Ship everything in out/, and give it these settings. `stet doc DEPLOY BACKUPS` has the rest.
 - HOST=0.0.0.0 serves other machines, and PORT is 8080 by default. HOSTS lists the names that people call it by, separated by commas, such as notes.example.com or a router's nas.lan or nas.fritz.box. The server refuses any other, apart from an address or a local name such as localhost.
 - STET_BEHIND_PROXY=https says that a proxy in front of it handles TLS. With no proxy, as on a local network, set it to `none`. Passwords and cookies then travel unencrypted.
-- DATA is the folder that it saves in, which has to be on a disk that lasts. After the first start, set DATA_THERE=1, so that it won't start empty if that disk is missing. Back it up with `out/backup --from FOLDER --to NEW_FOLDER`, and never with cp. Do that before upgrading from the first release, which can't read corrections as they're saved now. It didn't save which retraction a worker had passed on, so they're asked once more. Once anyone has pressed "Got it" or dismissed a link's notice, a release from before those won't start on the data either. The same goes for answering the notice of a change.
+- DATA is the folder that it saves in, which has to be on a disk that lasts. After the first start, set DATA_THERE=1, so that it won't start empty if that disk is missing. Back it up with `out/backup --from FOLDER --to NEW_FOLDER`, and never with cp. Do that before upgrading from the first release, which can't read corrections as they're saved now. It didn't save which retraction a worker had passed on, so they're asked once more. Once anyone has pressed "Got it" or dismissed a link's notice, a release from before those won't start on the data either. The same goes for answering the notice of a change, or of a reopening that no longer holds.
 - ADMIN_EMAIL and ADMIN_PASSWORD add an admin, whose reports go under ADMIN_NAME. Use an address that's yours, since its mail can reset the password. If no admin can sign in, a new address adds another.
 - SMTP is the mail relay's HOST:PORT, and SMTP_LOGIN is user:password@HOST if it needs a login. MAIL_FROM is the sender's address, and SITE_URL is where a mail's links lead.

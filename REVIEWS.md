@@ -1,5 +1,9 @@
 # Reviews
 
+These have been fixed since. The rest are still open.
+- From the first review: bugs 1 and 5, and the gap about the curly apostrophe. Other punctuation still counts. The owner has also decided that other workers' leads stay out of a search.
+- From the second: bugs 1 and 2, and the gap about news that's never corrected.
+
 ## 2027-01-08, at 14cbb45
 
 I ran the built server, and its page in Chromium at 390 × 800, through a proxy that cut or held the line. I tried Back, dialogs and searches in an outage, odd and long text, 6,000 reports at one place, and 60 places. I also tried a visitor and a worker on calls that aren't theirs, a disabled account, a call repeated across a restart, 59 retellings racing a retraction, and a data file cut short. The server's counts, marks and refusals followed NOTES.md, apart from bug 6. The other bugs are in the page.
