@@ -23,8 +23,8 @@ fieldset[name=code] { display: contents }
 /* Messages float at the foot of the window. From the bottom up, there's the bar, a band for Stet's notices, a band for toasts, and then any dialog. A band takes room only while it has a message, and scrolls if it has to. */
 :root { --bar-room: 1rem; --band: max(20dvh, 5rem) }
 #notices { bottom: var(--bar-room) }
-.toasts { --toasts-inset: auto 1rem var(--bar-room) auto }
-body:has(#notices:popover-open) .toasts { --toasts-inset: auto 1rem calc(var(--bar-room) + var(--band)) auto }
+.toasts { --toasts-inset: auto 1rem calc(var(--bar-room) + var(--notices-room, 0px)) auto }
+body:has(#notices:popover-open) { --notices-room: var(--band) }
 #notices, .toasts { max-height: calc(var(--band) - .5rem) !important; overflow-y: auto !important }  /* The toasts set their own. */
 
 /* A dialog stays above the bands, and the screen's end can be scrolled clear of them. */
