@@ -101,6 +101,17 @@ test "an open board follows new reports, and goes stale while people are still r
   })
 }
 
+test "a place that isn't there, and a status that no place has, each say so" with test_tabs {
+  play(() => {
+    _ = (add_place("Mill Bridge"), add_place("Ash Ford"))
+    tab = joined("Ann").open_tab("/board/nowhere")
+    expect tab.texts(css("main :is(h1, a)")) == ["There's no such place.", "Go to the board"]
+    tab.click("Go to the board")
+    tab.click(css(".tile.trust-confirmed"))
+    expect tab.is_visible("No place has that status right now.")
+  })
+}
+
 test "a place goes stale by its own hours, and leaves the board when it's archived" {
   play(() => {
     admin = signed_in("admin")

@@ -279,6 +279,26 @@ test "the folded notice follows the water, stays open while it's answered, and g
   })
 }
 
+test "unfolded notices stay open from screen to screen, while the board's box empties"
+    with test_tabs {
+  play(() => {
+    (ann, bo) = (joined("Ann"), joined("Bo"))
+    for name in ["Mill Bridge", "Ash Ford", "Elm Road"] { closes_after(ann, bo, name) }
+    tab = ann.open_tab("/")
+    tab.type("Find a place or report", "elm")
+    wait(1s)
+    expect tab.texts(css("td strong")) == ["Elm Road"]
+    tab.click("Show each notice")
+    for (screen, address) in [("My reports", "/mine"), ("Board", "/")] {
+      tab.click(screen)
+      expect tab.address() == address and tab.count(css(".change-notice")) == 3
+    }
+
+    expect tab.value("Find a place or report") == ""
+    expect tab.texts(css("td strong")) == ["Ash Ford", "Elm Road", "Mill Bridge"]
+  })
+}
+
 test "other notices never fold" with test_tabs {
   play(() => {
     (bridge, ann, bo, admin) =

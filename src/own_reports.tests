@@ -53,6 +53,24 @@ test "everyone who passed on a retracted sighting is asked to correct it" with t
   })
 }
 
+test "a correction follows its place's new name" with test_tabs {
+  play(() => {
+    (bridge, ann, bo) = (add_place("Mill Bridge"), joined("Ann"), joined("Bo"))
+    _ = retold(bo, bridge, saw(ann, bridge, :blocked))
+    take_back(ann, bridge, 1)
+    (tab, desk) = (bo.open_tab("/"), signed_in("admin").open_tab("/places"))
+    expect tab.is_visible("You passed on that Mill Bridge was not passable.")
+    desk.click("Edit Mill Bridge")
+    desk.type("Name", "Old Mill Bridge")
+    desk.click("Save")
+    wait(3s)
+    expect tab.texts(css(".correction strong"))
+      == ["You passed on that Old Mill Bridge was not passable."]
+    expect tab.texts(css("td :is(strong, .evidence .muted)"))
+      == ["Old Mill Bridge", "0 current witnesses, 2 reports"]
+  })
+}
+
 test "a correction can't be dismissed in advance, or by someone else" {
   play(() => {
     (bridge, ann, bo) = (add_place("Mill Bridge"), joined("Ann"), joined("Bo"))

@@ -43,6 +43,18 @@ test "an admin invites someone as a coordinator, demotes them, and disables them
   })
 }
 
+test "canceling an invitation takes it off the list, and frees its name" with scenarios, test_tabs {
+  play(() => {
+    office = signed_in("admin").open_tab("/people")
+    invite_by_form(office, "Di", "di@example.com")
+    office.click("Change di@example.com")
+    office.click("Cancel the invitation")
+    expect office.texts(css("li small")) == ["admin@example.com"]
+    invite_by_form(office, "Di", "di2@example.com")
+    expect office.texts(css("li small")) == ["admin@example.com", "di2@example.com"]
+  })
+}
+
 test "coordinators can't give a role, or change their equals or an admin" with scenarios {
   play(() => {
     ((ann, _), _) = (invited("ann", :coordinator), invited("bo", :coordinator))

@@ -70,6 +70,27 @@ test "withdrawing a retelling or a rumor leaves the witness's word alone" {
   })
 }
 
+test "a retelling is withdrawn in its own words, and only a witness is advised to post again"
+    with test_tabs {
+  play(() => {
+    (bridge, ann, bo, cy) = (add_place("Mill Bridge"), joined("Ann"), joined("Bo"), joined("Cy"))
+    _ = retold(cy, bridge, retold(bo, bridge, saw(ann, bridge, :blocked)))
+    advice = "If you were right at the time and things have changed, post a new sighting instead."
+    tab = bo.open_tab("/board/{bridge}")
+    tab.click("Withdraw #2")
+    expect tab.is_visible("Withdraw your report #2?") and not tab.is_visible(advice)
+    tab.type("What was wrong? (optional)", "I misheard")
+    tab.click("Withdraw it")
+    expect tab.texts(css("#report-2 .mark")) == ["Bo took this back: “I misheard”"]
+    expect tab.texts(css("#report-3 .mark")) == ["Rests on #2, which Bo took back"]
+    expect tab.texts(css(".verdict :is(.trust, .headline)")) == ["Single-source", "Not passable"]
+
+    witness_tab = ann.open_tab("/board/{bridge}")
+    witness_tab.click("Retract #1")
+    expect witness_tab.is_visible(advice)
+  })
+}
+
 test "retellings that race a retraction are marked, in whatever order they arrive" {
   play(() => {
     (bridge, ann, bo, cy) = (add_place("Mill Bridge"), joined("ann"), joined("bo"), joined("cy"))

@@ -1,7 +1,9 @@
+import calls
 import test_tabs { BrowserTab, css }
 import server/scenarios { anonymous, becomes_true, wait }
 import ./account { joined }
 import ./main { play }
+import ./people { invited }
 import ./places { add_place }
 import ./reports { heard, retold, saw }
 
@@ -88,5 +90,40 @@ test "the timeline puts a sighting when it was seen, and a retelling when it was
     ] {
       expect tab.attribute(css(dot), "style")?.contains(" {left}%") == true
     }
+  })
+}
+
+test "a busy place has every story, but only the first lanes and dots" with test_tabs {
+  play(() => {
+    (bridge, ann, bo) = (add_place("Mill Bridge"), joined("Ann"), joined("Bo"))
+    for _ in 0..14 {
+      _ = heard(bo, bridge, :blocked)
+      wait(1s)
+    }
+
+    _ = saw(ann, bridge, :blocked)
+    tab = ann.open_tab("/board/{bridge}")
+    expect tab.count(css(".story")) == 15 and tab.count(css(".lane")) == 8
+    expect tab.texts(css(".timeline .name"))
+      == ["#15 Ann", "#14 Bo", "#13 Bo", "#12 Bo", "#11 Bo", "#10 Bo", "#9 Bo", "#8 Bo"]
+    expect tab.is_visible("These are the first 8 of 15 accounts.")
+    expect tab.count(css(".evidence .dot:not(.echo)")) == 1
+    expect tab.count(css(".evidence .dot.echo")) == 12
+    expect tab.texts(css(".evidence small")) == ["+2", "1 current witness, 15 reports"]
+  })
+}
+
+test "an archived place's screen offers only retracting and linking" with test_tabs {
+  play(() => {
+    (bridge, ann, (cora, _)) = (add_place("Mill Bridge"), joined("Ann"), invited("Cora", :admin))
+    _ = (saw(ann, bridge, :blocked), heard(joined("Bo"), bridge, :blocked))
+    cora.send(Server.places.set_archived(calls.Seen.of(cora.send(Server.places.list())[0]), true))
+    (field, desk) = (ann.open_tab("/board/{bridge}"), cora.open_tab("/board/{bridge}"))
+    for tab in [field, desk] {
+      expect tab.is_visible("This place is archived, so it takes no new reports.")
+    }
+
+    expect field.texts(css("main button")) == ["Retract"]
+    expect desk.texts(css("main button")) == ["Link to source", "Link to source"]
   })
 }
