@@ -9,7 +9,6 @@
 .sign-in-again[open] { display: grid; gap: 1rem }
 .sign-in-again > .row { order: -1 }
 .sign-in-again::backdrop { background: var(--background) }
-fieldset[name=code] { display: contents }
 
 .me { display: flex; align-items: center; gap: .5rem; color: inherit; text-decoration: none }
 .field { display: grid; gap: .25rem }
