@@ -17,8 +17,7 @@ import ./own_reports
 import ./search
 
 // This fails if a user can see or change what's another's, or use what's only for staff. It finds
-// each export by itself. If the app is meant to share
-// something, list that here.
+// each export by itself, and lets off only those that are listed here.
 test "each route keeps users apart" with scenarios {
   set_time_limit(5m)
   access_test.run(play, set_up_users, [
@@ -87,7 +86,7 @@ test "another worker can't try out a lead by searching for it" with scenarios {
   })
 }
 
-// List what a lower role may use after `except`, so that a route that's added later is refused too.
+// What a coordinator may use follows `except`, so that a route that's added later is refused too.
 const only_for_admins = """
   /_calls/people/* except /_calls/people/list /_calls/people/invite /_calls/people/withdraw
   /_calls/people/set_disabled

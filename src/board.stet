@@ -32,32 +32,32 @@ pub BoardRow is fields.Fields
 pub data Board { rows: List<BoardRow>, as_of: Moment }
 
 export query dated(user: User, db: State, now: Now) -> Board {
-  claim succeeds and identical(result.rows, list(user, db, now))
-
-  Board { rows: list(user, db, now), as_of: contact.as_of(now) }
-}
-
-// This is exported for tabs that were opened before the board had its time.
-export query list(user: User, db: State, now: Now) -> List<BoardRow> {
-  claim succeeds and every row in result {
+  claim succeeds and every row in result.rows {
     is_true_row(db, now, row.place, row.summary) and not row.place.is_archived
   }
 
   claim succeeds and every id: Text {
     if db.places.row(id)?.is_archived == false {
-      any row in result { row.place.id == id }
+      any row in result.rows { row.place.id == id }
     }
   }
 
-  var board = List<BoardRow>()
+  var listed = List<BoardRow>()
   for (id, place) in access.places(db, user) {
     if place.is_archived { continue }
     reports = access.reports(db, user, id)
     summary = summarize(reports, verdict.assess(reports, place.stale_before(now)))
-    board.push(BoardRow { place: places.listed(id, place), summary })
+    listed.push(BoardRow { place: places.listed(id, place), summary })
   }
 
-  board
+  Board { rows: listed, as_of: contact.as_of(now) }
+}
+
+// Only old tabs call this, if they were opened before the board had its time.
+export query list(user: User, db: State, now: Now) -> List<BoardRow> {
+  claim succeeds and identical(result, dated(user, db, now).rows)
+
+  dated(user, db, now).rows
 }
 
 // The summary is of this place's own reports, and goes by its own hours.

@@ -12,7 +12,7 @@ import ./trail
 with scenarios
 
 pub fn summary_of(worker: scenarios.TestClient, place_id: Str) -> Summary {
-  board = worker.send(Server.board.list())
+  board = worker.send(Server.board.dated()).rows
   copy (board.first_where(row => row.place.id == place_id) else panic("not on the board")).summary
 }
 
@@ -120,7 +120,7 @@ test "a place goes stale by its own hours, and leaves the board when it's archiv
     wait(61m)
     expect summary_of(admin, ford).status is :stale and summary_of(admin, ford).rumor_count == 0
     admin.send(Server.places.set_archived(Seen.of(admin.send(Server.places.list())[0]), true))
-    expect admin.send(Server.board.list()).is_empty()
+    expect admin.send(Server.board.dated()).rows.is_empty()
   })
 }
 
@@ -145,6 +145,6 @@ test "the board lasts through a restart, and a visitor can't read it" {
     kill()
     start([])
     expect summary_of(ann, bridge) == before
-    expect anonymous().send(Server.board.list()) fails e and e.kind is :signed_out
+    expect anonymous().send(Server.board.dated()) fails e and e.kind is :signed_out
   })
 }

@@ -8,5 +8,5 @@ pub fn as_of(now: Moment) -> Moment { now.round_down(15s) }
 // A page sets its time by this. It isn't for following, since every answer differs.
 export query exact_time(_user: User, now: Now) -> Moment { now }
 
-// This is for tabs that were opened before the notices of changes had the time.
+// Only old tabs call this, if they were opened before the notices of changes had the time.
 export query server_time(_user: User, now: Now) -> Moment { as_of(now) }

@@ -188,7 +188,7 @@ fn to_the_second(entry: Entry) -> Entry {
 
 fn check_lists(world: [ModelPlace], client: TestClient, reader: Person) {
   (open, now) = (world.filter(place => not place.is_archived), Clock.now())
-  expect client.send(Server.board.list()).map(row => (row.place, row.summary))
+  expect client.send(Server.board.dated()).rows.map(row => (row.place, row.summary))
     == open.map(place => (place.listed(), place.summary(now)))
 
   check_own(client.send(Server.own_reports.list()), world.flat_map(it => it.reports_by(reader)))

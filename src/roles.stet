@@ -3,7 +3,7 @@
 import calls
 import ../share/terms { Role }
 
-// The gap is for roles that you add later, since a saved rank can't change its meaning.
+// A saved rank can't change its meaning, so the gap leaves room for other roles.
 pub table rank(role: Role) -> Int {
   :worker      => 0
   :coordinator => 1

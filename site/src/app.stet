@@ -25,7 +25,6 @@ claim never uses Clock.now except [
   server_clock.page_age,
 ]
 
-// The page's settings, which an ordinary app leaves as they are.
 const config = site.Config {}
 
 // This takes a screen's place if there's no such address, or if a query that the screen awaits is
