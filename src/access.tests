@@ -2,19 +2,18 @@ import calls { Edit }
 import server/access_test { Customer }
 import server/scenarios { TestClient, anonymous }
 import server/two_worlds
-import ./account { joined, signed_in }
 import ./change_notices
+import ./helpers {
+  add_place, heard, invited, joined, linked, play, retold, saw, signed_in, take_back,
+}
 import ./link_notices
-import ./links { linked }
-import ./main { play }
-import ./people { invited }
-import ./places { add_place }
 import ./reopenings
-import ./reports { heard, retold, saw }
-import ./retractions { take_back }
 import ./rows { PlaceDetails }
 import ./own_reports
 import ./search
+import ./people
+import ./reports
+import ./places
 
 // This fails if a user can see or change what's another's, or use what's only for staff. It finds
 // each export by itself, and lets off only those that are listed here.

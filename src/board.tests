@@ -1,20 +1,13 @@
 import calls { Seen }
 import test_tabs { BrowserTab, css }
 import server/scenarios { anonymous, becomes_true, kill, start, wait }
-import ./account { joined, signed_in }
-import ./change_notices { news }
-import ./main { play }
-import ./people { invited }
-import ./places { add_place }
-import ./reports { heard, retold, saw }
+import ./helpers {
+  add_place, heard, invited, joined, news, play, retold, saw, signed_in, summary_of,
+}
 import ./trail
+import ./people
 
 with scenarios
-
-pub fn summary_of(worker: scenarios.TestClient, place_id: Str) -> Summary {
-  board = worker.send(Server.board.dated()).rows
-  copy (board.first_where(row => row.place.id == place_id) else panic("not on the board")).summary
-}
 
 fn statuses(tab: BrowserTab) -> List<Text> { tab.texts(css("td .trust")) }
 

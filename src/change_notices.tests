@@ -2,26 +2,12 @@ import tasks
 import test_server
 import test_tabs { BrowserTab, css }
 import server/scenarios { TestClient, becomes_true, kill, start, wait }
-import ./account { joined, signed_in }
-import ./board { summary_of }
-import ./links { linked }
-import ./main { on_tuesday, play, wait_until }
-import ./overtaking { sees }
-import ./places { add_place }
-import ./reports { heard, retold, saw }
-import ./retractions { marked, take_back }
+import ./helpers {
+  add_place, heard, joined, linked, marked, news, on_tuesday, play, retold, saw, sees, signed_in,
+  summary_of, take_back, tally, wait_until,
+}
 
 with scenarios
-
-// Gives each notice as its reports, and who last saw what and when, and the status.
-pub fn news(worker: TestClient) -> List<Text> {
-  worker.send(Server.change_notices.list()).notices.map(notice => {
-    summary = notice.summary
-    (seen_as, at) = (summary.last_seen_as else never, summary.last_seen_at else never)
-    numbers = notice.numbers.map(number => "#{number}").join(" ")
-    "{numbers}: {notice.last_witness} {seen_as.name} {"{at}"[11..16]}, {summary.status.label}"
-  })
-}
 
 test "everyone who passed on a sighting is told that it's closed since, until they answer" {
   play(() => {
@@ -31,7 +17,7 @@ test "everyone who passed on a sighting is told that it's closed since, until th
     _ = (retold(bo, bridge, 1), retold(cy, bridge, 1), retold(cy, bridge, 2))
     _ = heard(di, bridge, :passable)
     sees(ann, bridge, :blocked, "09:00")
-    expect overtaking.tally(ann, bridge) == (:single_source, 0, 1, 0)
+    expect tally(ann, bridge) == (:single_source, 0, 1, 0)
     expect summary_of(ann, bridge).opposite_seen_at == on_tuesday("08:00")
     expect news(bo) == ["#2: Ann blocked 09:00, Single-source"]
     expect news(cy) == ["#3 #4: Ann blocked 09:00, Single-source"]

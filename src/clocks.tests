@@ -3,14 +3,12 @@
 import test_server
 import test_tabs { BrowserTab, css }
 import server/scenarios { TestClient, move_clock, wait }
-import ./account { joined, signed_in }
-import ./board { summary_of }
-import ./change_notices { news }
-import ./links { linked }
-import ./main { on_tuesday, scene_settings }
-import ./places { add_place }
-import ./reports { heard, saw_at }
+import ./helpers {
+  add_place, heard, joined, linked, news, on_tuesday, saw_at, scene_settings, signed_in, summary_of,
+}
+import ./main
 import ./trail
+import ./reports
 
 with scenarios, test_tabs, DeviceError = ErrorSoFar {}
 

@@ -1,10 +1,9 @@
 import test_server
 import test_tabs { BrowserTab, css }
 import server/scenarios { becomes_true, kill, move_clock, start, wait }
-import ./account { joined, signed_in }
-import ./main { on_tuesday, play, wait_until }
-import ./places { add_place }
-import ./reports { heard, retold, saw, saw_at }
+import ./helpers {
+  add_place, heard, joined, on_tuesday, play, retold, saw, saw_at, signed_in, wait_until,
+}
 
 with scenarios, test_tabs
 

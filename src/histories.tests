@@ -6,13 +6,11 @@ import server/scenarios { TestClient, kill, start, wait }
 import ../share/terms { Condition }
 import ./board
 import ./change_notices
+import ./helpers { add_place, invited, play }
 import ./link_notices
 import ./links { LinkRecord }
-import ./main { play }
 import ./model { Action, ModelPlace, Person }
 import ./own_reports { OwnReport }
-import ./people { invited }
-import ./places { add_place }
 import ./reopenings
 import ./reports
 import ./retractions
@@ -20,6 +18,7 @@ import ./rows { PlaceDetails }
 import ./rumors { Rumor }
 import ./search { Hit }
 import ./trail { Entry, Story }
+import ./places
 
 const step_count = 60
 

@@ -1,14 +1,11 @@
 import tasks
 import test_tabs { BrowserTab, css }
 import server/scenarios { TestClient, kill, start, wait }
-import ./account { joined }
-import ./board { summary_of }
-import ./links { linked, undo_last_link }
-import ./main { on_tuesday, play, wait_until }
-import ./people { invited }
-import ./places { add_place }
-import ./reports { heard, saw, saw_at }
-import ./retractions { marked, take_back }
+import ./helpers {
+  add_place, heard, invited, joined, linked, marked, on_tuesday, play, saw, saw_at, summary_of,
+  take_back, undo_last_link, wait_until,
+}
+import ./links
 
 with scenarios, test_tabs
 

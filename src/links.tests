@@ -1,29 +1,13 @@
 import tasks
 import test_tabs { css }
-import server/scenarios { TestClient, wait }
-import ./account { joined, signed_in }
-import ./board { summary_of }
-import ./main { on_tuesday, play, wait_until }
+import server/scenarios { wait }
+import ./helpers {
+  add_place, heard, invited, joined, last_link, linked, marked, on_tuesday, play, retold, saw,
+  saw_at, signed_in, summary_of, take_back, wait_until,
+}
 import ./own_reports
-import ./people { invited }
-import ./places { add_place }
-import ./reports { heard, retold, saw, saw_at }
-import ./retractions { marked, take_back }
-import ./trail
 
 with scenarios
-
-pub fn linked(coordinator: TestClient, place_id: Str, number: Int, source: Int) {
-  coordinator.send(Server.links.link(place_id, number, source, ""))
-}
-
-fn last_link(coordinator: TestClient, place_id: Str) -> Seen<LinkRecord> {
-  Seen.of(coordinator.send(Server.trail.of_place(place_id)).links.last() else panic("no links"))
-}
-
-pub fn undo_last_link(coordinator: TestClient, place_id: Str) {
-  coordinator.send(Server.links.unlink(place_id, last_link(coordinator, place_id)))
-}
 
 test "linked sightings count as one witness, with the older time, until they're unlinked" {
   play(() => {

@@ -1,12 +1,7 @@
 // The page's own messages float over the screen, so these check in Chromium what they cover.
 import test_tabs { BrowserTab, css }
 import server/scenarios { TestClient, wait }
-import ./account { joined }
-import ./board { summary_of }
-import ./main { play }
-import ./places { add_place }
-import ./reports { saw }
-import ./retractions { take_back }
+import ./helpers { add_place, joined, play, saw, summary_of, take_back }
 
 with scenarios, test_tabs
 

@@ -1,11 +1,8 @@
 // A tab that was opened before an upgrade goes on making the calls of its own release.
 import server/scenarios { anonymous }
-import ./account { joined }
 import ./board
 import ./contact
-import ./main { on_tuesday, play, wait_until }
-import ./places { add_place }
-import ./reports { heard, saw }
+import ./helpers { add_place, heard, joined, on_tuesday, play, saw, wait_until }
 
 with scenarios
 

@@ -1,33 +1,15 @@
 import test_tabs { css }
 import server/scenarios { TestClient, wait }
 import ../share/terms { Status }
-import ./account { joined }
-import ./board { summary_of }
-import ./change_notices { news }
-import ./links { linked, undo_last_link }
-import ./main { on_tuesday, play, wait_until }
-import ./people { invited }
-import ./places { add_place }
-import ./reports { retold, saw_at }
-import ./retractions { marked, take_back }
+import ./helpers {
+  add_place, invited, joined, linked, marked, news, on_tuesday, play, retold, saw_at, sees,
+  take_back, tally, undo_last_link, wait_until,
+}
 
 with scenarios, test_tabs
 
-// Waits until this time on Tuesday, and posts what's seen then.
-pub fn sees(witness: TestClient, place_id: Str, condition: Condition, time_of_day: Str) {
-  at = on_tuesday(time_of_day)
-  if Clock.now() < at { wait_until(at) }
-  _ = saw_at(witness, place_id, condition, at)
-}
-
-// Gives the status, and how many witnesses saw it passable, saw it not passable and are overtaken.
-pub fn tally(reader: TestClient, place_id: Str) -> (Status, Int, Int, Int) {
-  summary = summary_of(reader, place_id)
-  (summary.status, summary.saw_passable, summary.saw_blocked, summary.overtaken_count)
-}
-
 // Gives the line under the condition, which the board and the place's screen have to agree on.
-pub fn trend(reader: TestClient, place_id: Str) -> List<Text> {
+fn trend(reader: TestClient, place_id: Str) -> List<Text> {
   tab = reader.open_tab("/")
   on_board = tab.texts(css(".trend"))
   tab.visit("/board/{place_id}")

@@ -1,13 +1,12 @@
 import tasks
 import test_tabs { css }
 import server/scenarios { TestClient, becomes_true, wait }
-import ./account { joined, signed_in }
-import ./links { linked, undo_last_link }
-import ./main { on_tuesday, play, wait_until }
-import ./places { add_place }
-import ./reports { heard, retold, saw, saw_at }
-import ./retractions { take_back }
-import ./verdict { hour, numbered, report }
+import ./helpers {
+  add_place, heard, joined, linked, on_tuesday, play, retold, saw, saw_at, signed_in, take_back,
+  undo_last_link, wait_until,
+}
+import ./sample_reports { hour, numbered, report }
+import ./retractions
 
 with scenarios
 

@@ -1,14 +1,8 @@
 import test_tabs { css }
 import server/scenarios { anonymous, wait }
-import ./account { joined, signed_in }
-import ./main { play }
+import ./helpers { add_place, joined, play, signed_in }
 
 with scenarios
-
-// Lists a place whose sightings count for six hours, and returns its id.
-pub fn add_place(name: Str) -> Text {
-  signed_in("admin").send(Server.places.add(PlaceDetails { name }))
-}
 
 test "a coordinator lists a place, and is told of a mistake" with test_tabs {
   play(() => {

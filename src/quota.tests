@@ -1,12 +1,10 @@
 import tasks
 import test_tabs { css }
 import server/scenarios { TestClient, kill, start }
-import ./account { joined, signed_in }
-import ./main { on_tuesday, play, wait_until }
+import ./helpers {
+  add_place, heard, joined, on_tuesday, play, retold, saw, signed_in, take_back, wait_until,
+}
 import ./own_reports
-import ./places { add_place }
-import ./reports { heard, retold, saw }
-import ./retractions { take_back }
 import ./rows
 
 const limit_reached = "You've reached the limit of 1,000 reports in 24 hours."

@@ -4,14 +4,11 @@ import test_server
 import test_tabs { BrowserTab, css }
 import server/scenarios { TestClient, kill, start, wait }
 import ../share/terms { Condition }
-import ./account { joined, signed_in }
 import ./change_notices
-import ./links { linked }
-import ./main { on_tuesday, play, wait_until }
-import ./overtaking { sees }
-import ./places { add_place }
-import ./reports { heard, retold, saw }
-import ./retractions { take_back }
+import ./helpers {
+  add_place, heard, joined, linked, on_tuesday, play, retold, saw, sees, signed_in, take_back,
+  wait_until,
+}
 import ./trail
 
 with scenarios, test_tabs

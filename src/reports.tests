@@ -1,31 +1,14 @@
 import tasks
 import test_tabs { BrowserTab, css, open_blank_tab }
 import time
-import server/scenarios { TestClient, anonymous, kill, start, wait }
-import ./account { joined, sign_in_by_form, signed_in }
-import ./board { summary_of }
-import ./main { play }
-import ./places { add_place }
+import server/scenarios { anonymous, kill, start, wait }
+import ./helpers {
+  add_place, heard, joined, play, retold, saw, sign_in_by_form, signed_in, summary_of,
+}
 import ./trail
+import ./places
 
 with scenarios
-
-// These post a report as the page would, and return its number.
-pub fn saw(witness: TestClient, place_id: Str, condition: Condition, ago: Duration = 0s) -> Int {
-  saw_at(witness, place_id, condition, Clock.now() - ago)
-}
-
-pub fn saw_at(witness: TestClient, place_id: Str, condition: Condition, seen_at: Moment) -> Int {
-  witness.send(Server.reports.post_sighting(place_id, condition, seen_at, ""))
-}
-
-pub fn retold(worker: TestClient, place_id: Str, source: Int) -> Int {
-  worker.send(Server.reports.retell(place_id, source, "")).number
-}
-
-pub fn heard(worker: TestClient, place_id: Str, condition: Condition) -> Int {
-  worker.send(Server.reports.post_hearsay(place_id, condition, "", ""))
-}
 
 test "each place numbers its own reports, even those that are posted at once" {
   play(() => {

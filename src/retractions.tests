@@ -1,25 +1,11 @@
 import tasks
 import test_tabs { css }
-import server/scenarios { TestClient, becomes_true }
-import ./account { joined, signed_in }
-import ./board { summary_of }
-import ./main { play }
-import ./places { add_place }
-import ./reports { heard, retold, saw }
-import ./trail
+import server/scenarios { becomes_true }
+import ./helpers {
+  add_place, heard, joined, marked, play, retold, saw, signed_in, summary_of, take_back,
+}
 
 with scenarios
-
-pub fn take_back(author: TestClient, place_id: Str, number: Int) {
-  author.send(Server.retractions.retract(place_id, number, ""))
-}
-
-// Returns the numbers of the reports that are shown as taken back, or as resting on one that was.
-pub fn marked(reader: TestClient, place_id: Str) -> List<Int> {
-  stories = reader.send(Server.trail.of_place(place_id)).stories
-  entries = stories.flat_map(story => [story.origin] + story.relays)
-  entries.filter(entry => entry.mark is not none).map(entry => entry.number).sorted()
-}
 
 test "a witness retracts a sighting, and each report that rests on it says so" with test_tabs {
   play(() => {

@@ -1,9 +1,6 @@
 import test_tabs { css }
 import server/scenarios { wait }
-import ./account { joined, signed_in }
-import ./main { play }
-import ./places { add_place }
-import ./reports { heard, saw }
+import ./helpers { add_place, heard, joined, play, saw, signed_in }
 
 with scenarios, test_tabs
 

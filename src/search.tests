@@ -3,13 +3,10 @@ import tasks
 import test_server
 import test_tabs { BrowserTab, css }
 import server/scenarios { TestClient, anonymous, becomes_true, kill, start, wait }
-import ./account { joined }
-import ./links { linked }
-import ./main { play }
-import ./people { invited }
-import ./places { add_place }
-import ./reports { retold }
-import ./retractions { take_back }
+import ./helpers { add_place, invited, joined, linked, play, retold, take_back }
+import ./reports
+import ./places
+import ./retractions
 
 with scenarios
 

@@ -1,4 +1,4 @@
-import ./verdict { hour, numbered, report }
+import ./sample_reports { hour, numbered, report }
 
 test "each report is listed under the one that it was told from" {
   reports = numbered([

@@ -1,11 +1,7 @@
 import calls
 import test_tabs { BrowserTab, css }
 import server/scenarios { anonymous, becomes_true, wait }
-import ./account { joined }
-import ./main { play }
-import ./people { invited }
-import ./places { add_place }
-import ./reports { heard, retold, saw }
+import ./helpers { add_place, heard, invited, joined, play, retold, saw }
 
 with scenarios
 
@@ -28,7 +24,7 @@ test "a trail groups reports into stories, and begins with those that count" {
   })
 }
 
-pub fn explains(tab: BrowserTab, reasoning: Str) -> Bool {
+fn explains(tab: BrowserTab, reasoning: Str) -> Bool {
   becomes_true(5s, () => tab.has_text(css(".reasoning"), reasoning))
 }
 
