@@ -7,13 +7,13 @@ import ./helpers {
   add_place, heard, invited, joined, linked, play, retold, saw, signed_in, take_back,
 }
 import ./link_notices
-import ./reopenings
-import ./rows { PlaceDetails }
 import ./own_reports
-import ./search
 import ./people
-import ./reports
 import ./places
+import ./reopenings
+import ./reports
+import ./rows { PlaceDetails }
+import ./search
 
 // This fails if a user can see or change what's another's, or use what's only for staff. It finds
 // each export by itself, and lets off only those that are listed here.

@@ -1,11 +1,10 @@
-import calls { Seen }
 import test_tabs { BrowserTab, css }
 import server/scenarios { anonymous, becomes_true, kill, start, wait }
 import ./helpers {
-  add_place, heard, invited, joined, news, play, retold, saw, signed_in, summary_of,
+  add_place, archive, heard, invited, joined, news, play, retold, saw, signed_in, summary_of,
 }
-import ./trail
 import ./people
+import ./trail
 
 with scenarios
 
@@ -112,7 +111,7 @@ test "a place goes stale by its own hours, and leaves the board when it's archiv
     _ = (saw(admin, ford, :passable), heard(admin, ford, :blocked))
     wait(61m)
     expect summary_of(admin, ford).status is :stale and summary_of(admin, ford).rumor_count == 0
-    admin.send(Server.places.set_archived(Seen.of(admin.send(Server.places.list())[0]), true))
+    archive(admin, ford)
     expect admin.send(Server.board.dated()).rows.is_empty()
   })
 }

@@ -1,10 +1,10 @@
 import tasks
 import test_server
-import test_tabs { BrowserTab, css }
+import test_tabs { css }
 import server/scenarios { TestClient, becomes_true, kill, start, wait }
 import ./helpers {
-  add_place, heard, joined, linked, marked, news, on_tuesday, play, retold, saw, sees, signed_in,
-  summary_of, take_back, tally, wait_until,
+  add_place, heard, joined, linked, marked, news, notice_lines, on_tuesday, play, retold, saw,
+  signed_in, summary_of, take_back, tally, wait_for, wait_until,
 }
 
 with scenarios
@@ -13,10 +13,10 @@ test "everyone who passed on a sighting is told that it's closed since, until th
   play(() => {
     bridge = add_place("Mill Bridge")
     (ann, bo, cy, di) = (joined("Ann"), joined("Bo"), joined("Cy"), joined("Di"))
-    sees(ann, bridge, :passable, "08:00")
+    _ = saw(ann, bridge, :passable, at: wait_for("08:00"))
     _ = (retold(bo, bridge, 1), retold(cy, bridge, 1), retold(cy, bridge, 2))
     _ = heard(di, bridge, :passable)
-    sees(ann, bridge, :blocked, "09:00")
+    _ = saw(ann, bridge, :blocked, at: wait_for("09:00"))
     expect tally(ann, bridge) == (:single_source, 0, 1, 0)
     expect summary_of(ann, bridge).opposite_seen_at == on_tuesday("08:00")
     expect news(bo) == ["#2: Ann blocked 09:00, Single-source"]
@@ -37,11 +37,11 @@ test "everyone who passed on a sighting is told that it's closed since, until th
 test "a reopening is told once it's confirmed, and answering that never answers a correction" {
   play(() => {
     (bridge, ann, bo, cy) = (add_place("Mill Bridge"), joined("Ann"), joined("Bo"), joined("Cy"))
-    sees(ann, bridge, :blocked, "08:00")
+    _ = saw(ann, bridge, :blocked, at: wait_for("08:00"))
     _ = retold(bo, bridge, 1)
-    sees(ann, bridge, :passable, "09:30")
+    _ = saw(ann, bridge, :passable, at: wait_for("09:30"))
     expect summary_of(bo, bridge).status is :single_source and news(bo).is_empty()
-    sees(cy, bridge, :passable, "09:40")
+    _ = saw(cy, bridge, :passable, at: wait_for("09:40"))
     expect news(bo) == ["#2: Cy passable 09:40, Confirmed"]
 
     (press, answer) =
@@ -62,9 +62,9 @@ test "a reopening is told once it's confirmed, and answering that never answers 
 test "a late report brings a notice at once, which lasts for a day from when it was posted" {
   play(() => {
     (bridge, ann, others) = (add_place("Mill Bridge"), joined("Ann"), [joined("Bo"), joined("Cy")])
-    for other in others { sees(other, bridge, :blocked, "09:00") }
+    for other in others { _ = saw(other, bridge, :blocked, at: wait_for("09:00")) }
     wait_until(on_tuesday("11:00"))
-    sees(ann, bridge, :passable, "08:00")
+    _ = saw(ann, bridge, :passable, at: wait_for("08:00"))
     expect news(ann) == ["#3: Cy blocked 09:00, Confirmed"]
     wait_until(on_tuesday("10:59") + 24h)
     expect news(ann) == ["#3: Cy blocked 09:00, Stale"]
@@ -79,11 +79,11 @@ test "a late report brings a notice at once, which lasts for a day from when it 
 test "an answer that arrives after its notice has gone still covers its reports for good" {
   play(() => {
     (bridge, ann, bo) = (add_place("Mill Bridge"), joined("Ann"), joined("Bo"))
-    sees(ann, bridge, :passable, "08:00")
-    sees(bo, bridge, :blocked, "09:00")
+    _ = saw(ann, bridge, :passable, at: wait_for("08:00"))
+    _ = saw(bo, bridge, :blocked, at: wait_for("09:00"))
     take_back(bo, bridge, 2)
     ann.send(Server.change_notices.confirm_told(bridge, [1]))
-    sees(bo, bridge, :blocked, "09:30")
+    _ = saw(bo, bridge, :blocked, at: wait_for("09:30"))
     expect news(ann).is_empty()
   })
 }
@@ -91,8 +91,8 @@ test "an answer that arrives after its notice has gone still covers its reports 
 test "nobody answers for another's report, and a refused answer covers nothing" {
   play(() => {
     (bridge, ann, bo) = (add_place("Mill Bridge"), joined("Ann"), joined("Bo"))
-    sees(ann, bridge, :passable, "08:00")
-    sees(bo, bridge, :blocked, "09:00")
+    _ = saw(ann, bridge, :passable, at: wait_for("08:00"))
+    _ = saw(bo, bridge, :blocked, at: wait_for("09:00"))
     expect bo.send(Server.change_notices.confirm_told(bridge, [1])) fails e and e.kind is :forbidden
     expect ann.send(Server.change_notices.confirm_told(bridge, [1, 3])) fails e
       and e.kind is :not_found
@@ -102,18 +102,13 @@ test "nobody answers for another's report, and a refused answer covers nothing" 
 
 const told_button = "I've told them about the change at Mill Bridge"
 
-fn shown(tab: BrowserTab) -> List<Text> {
-  wait(3s)
-  tab.texts(css(".change-notice :is(strong, span, small)"))
-}
-
 test "the notice is on every screen, and follows the status until it's answered" with test_tabs {
   play(() => {
     (bridge, ann, bo, cy) = (add_place("Mill Bridge"), joined("Ann"), joined("Bo"), joined("Cy"))
-    sees(ann, bridge, :passable, "08:00")
-    sees(bo, bridge, :blocked, "09:00")
+    _ = saw(ann, bridge, :passable, at: wait_for("08:00"))
+    _ = saw(bo, bridge, :blocked, at: wait_for("09:00"))
     tab = ann.open_tab(each("/", "/board/{bridge}", "/mine", "/account"))
-    expect shown(tab) == [
+    expect notice_lines(tab, ".change-notice") == [
       "The water may have changed at Mill Bridge.",
       "You reported that it was passable. It was last seen not passable, by Bo on Mar 2, 2027, 9:00 AM.",
       "Now:",
@@ -122,15 +117,15 @@ test "the notice is on every screen, and follows the status until it's answered"
       "Please tell the people you told. See what's known now",
     ]
 
-    sees(cy, bridge, :blocked, "09:01")
-    expect shown(tab)[1..5] == [
+    _ = saw(cy, bridge, :blocked, at: wait_for("09:01"))
+    expect notice_lines(tab, ".change-notice")[1..5] == [
       "You reported that it was passable. It was last seen not passable, by Cy on Mar 2, 2027, 9:01 AM.",
       "Now:",
       "Confirmed",
       "Not passable",
     ]
     tab.click(told_button)
-    expect shown(tab).is_empty()
+    expect notice_lines(tab, ".change-notice").is_empty()
   })
 }
 
@@ -159,10 +154,10 @@ test "the notice and what the place was are last known, once their answers stop 
     with test_tabs {
   play(() => {
     (bridge, ann, others) = (add_place("Mill Bridge"), joined("Ann"), [joined("Bo"), joined("Cy")])
-    sees(ann, bridge, :blocked, "08:00")
-    for other in others { sees(other, bridge, :passable, "09:00") }
+    _ = saw(ann, bridge, :blocked, at: wait_for("08:00"))
+    for other in others { _ = saw(other, bridge, :passable, at: wait_for("09:00")) }
     tab = ann.open_tab(each("/", "/board/{bridge}"))
-    expect shown(tab)[2..5] == ["Now:", "Confirmed", "Passable"]
+    expect notice_lines(tab, ".change-notice")[2..5] == ["Now:", "Confirmed", "Passable"]
       and not tab.is_visible("Last known")
     if each(true, false) {
       tab.set_network(:offline)
@@ -190,11 +185,6 @@ fn closes_after(witness: TestClient, other: TestClient, name: Str) {
   _ = (saw(witness, place, :passable, ago: 1h), saw(other, place, :blocked))
 }
 
-fn folded(tab: BrowserTab) -> List<Text> {
-  wait(3s)
-  tab.texts(css(".folded-changes :is(strong, span, small)"))
-}
-
 test "three notices fold into one, which opens in place and answers nothing" with test_tabs {
   play(() => {
     (ann, bo, elm) = (joined("Ann"), joined("Bo"), add_place("Elm Road"))
@@ -208,7 +198,7 @@ test "three notices fold into one, which opens in place and answers nothing" wit
       "Please tell anyone who heard it from you. See what's known now",
       "I've told them",
     ]
-    expect folded(tab) == [
+    expect notice_lines(tab, ".folded-changes") == [
       "The water may have changed at 3 places.",
       "Mill Bridge was last seen not passable.",
       "Ash Ford was last seen not passable.",
@@ -216,9 +206,9 @@ test "three notices fold into one, which opens in place and answers nothing" wit
     ]
 
     for _ in 0..2 {
-      expect shown(tab).is_empty()
+      expect notice_lines(tab, ".change-notice").is_empty()
       tab.click("Show each notice")
-      expect shown(tab).size == 3 * 6
+      expect notice_lines(tab, ".change-notice").size == 3 * 6
       tab.click("Fold the notices")
     }
 
@@ -229,7 +219,7 @@ test "three notices fold into one, which opens in place and answers nothing" wit
     expect news(ann) == owed and tab.address() == "/"
 
     tab.click(told_button)
-    expect folded(tab).is_empty()
+    expect notice_lines(tab, ".folded-changes").is_empty()
     expect tab.texts(css(".change-notice strong"))
       == ["The water may have changed at Ash Ford.", "The water may have changed at Low Lane."]
     expect tab.texts(css(".correction :is(strong, span, button)")) == correction
@@ -242,12 +232,13 @@ test "the folded notice follows the water, stays open while it's answered, and g
     (ann, bo, cy) = (joined("Ann"), joined("Bo"), joined("Cy"))
     for name in ["Mill Bridge", "Ash Ford"] { closes_after(ann, bo, name) }
     tab = ann.open_tab("/mine")
-    expect folded(tab).is_empty() and tab.count(css(".change-notice")) == 2
+    expect notice_lines(tab, ".folded-changes").is_empty() and tab.count(css(".change-notice")) == 2
 
     elm = add_place("Elm Road")
     _ = (saw(ann, elm, :blocked, ago: 2h), saw(bo, elm, :passable), saw(cy, elm, :passable))
     closes_after(ann, bo, "Low Lane")
-    expect folded(tab).size == 5 and shown(tab).is_empty()
+    expect notice_lines(tab, ".folded-changes").size == 5
+      and notice_lines(tab, ".change-notice").is_empty()
     tab.click("Show each notice")
     tab.click(told_button)
     expect tab.count(css(".change-notice")) == 3
@@ -255,7 +246,7 @@ test "the folded notice follows the water, stays open while it's answered, and g
     tab.set_network(:offline)
     wait(2m)
     expect tab.count(css(".folded-changes.out-of-touch:not(.warning)")) == 1
-    expect folded(tab) == [
+    expect notice_lines(tab, ".folded-changes") == [
       "The water may have changed at 3 places.",
       "Last known",
       "Ash Ford was last seen not passable.",
@@ -293,7 +284,7 @@ test "other notices never fold" with test_tabs {
     for _ in 0..3 { linked(admin, bridge, saw(ann, bridge, :blocked), told) }
     take_back(bo, bridge, told)
     tab = ann.open_tab("/")
-    expect folded(tab).is_empty()
+    expect notice_lines(tab, ".folded-changes").is_empty()
     expect tab.texts(css(".link-notice")).size == 3 and tab.texts(css(".correction")).size == 3
   })
 }

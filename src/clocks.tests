@@ -4,11 +4,10 @@ import test_server
 import test_tabs { BrowserTab, css }
 import server/scenarios { TestClient, move_clock, wait }
 import ./helpers {
-  add_place, heard, joined, linked, news, on_tuesday, saw_at, scene_settings, signed_in, summary_of,
+  add_place, heard, joined, linked, news, on_tuesday, saw, scene_settings, signed_in, summary_of,
 }
 import ./main
 import ./trail
-import ./reports
 
 with scenarios, test_tabs, DeviceError = ErrorSoFar {}
 
@@ -64,8 +63,8 @@ test "a phone that's two hours slow shows true ages, refuses a typed time, and p
   play(() => {
     (bridge, ann, bo, cy) = (add_place("Mill Bridge"), joined("Ann"), joined("Bo"), joined("Cy"))
     wait(on_tuesday("04:55") - true_time())
-    _ = saw_at(bo, bridge, :passable, on_tuesday("04:15"))
-    _ = saw_at(cy, bridge, :passable, on_tuesday("04:25"))
+    _ = saw(bo, bridge, :passable, at: on_tuesday("04:15"))
+    _ = saw(cy, bridge, :passable, at: on_tuesday("04:25"))
     set_device_clock(-2h)
     tab = ann.open_tab("/board/{bridge}")
     expect tab.texts(css(".seen")) == ["seen 30 minutes ago", "seen 40 minutes ago"]
@@ -95,7 +94,7 @@ test "a phone that's an hour fast doesn't make an old sighting new" {
   play(() => {
     (bridge, ann, bo) = (add_place("Mill Bridge"), joined("Ann"), joined("Bo"))
     wait(on_tuesday("04:55") - true_time())
-    _ = saw_at(bo, bridge, :blocked, on_tuesday("04:25"))
+    _ = saw(bo, bridge, :blocked, at: on_tuesday("04:25"))
     set_device_clock(1h)
     tab = ann.open_tab("/board/{bridge}")
     tab.click("I saw it")
@@ -202,10 +201,8 @@ test "the ages on every screen go by the server's clock, with a signal or withou
   set_time_limit(5m)
   play(() => {
     (bridge, admin) = (add_place("Rail Bridge"), signed_in("admin"))
-    _ = saw_at(admin, bridge, :blocked, true_time())
-    for _ in 0..2 {
-      _ = admin.send(Server.reports.post_hearsay(bridge, :blocked, "Rail gone", ""))
-    }
+    _ = saw(admin, bridge, :blocked, at: true_time())
+    for _ in 0..2 { _ = heard(admin, bridge, :blocked, note: "Rail gone") }
 
     linked(admin, bridge, 3, 1)
     wait(20m + 20s)

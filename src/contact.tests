@@ -1,9 +1,7 @@
 import test_server
 import test_tabs { BrowserTab, css }
 import server/scenarios { becomes_true, kill, move_clock, start, wait }
-import ./helpers {
-  add_place, heard, joined, on_tuesday, play, retold, saw, saw_at, signed_in, wait_until,
-}
+import ./helpers { add_place, heard, joined, on_tuesday, play, retold, saw, signed_in, wait_until }
 
 with scenarios, test_tabs
 
@@ -15,7 +13,7 @@ test "a board with no signal says since when, and that it only has what was last
     (bridge, cy, di) = (add_place("Mill Bridge"), joined("Cy"), joined("Di"))
     witnesses = [joined("Ann"), joined("Bo")]
     wait_until(on_tuesday("09:05"))
-    for witness in witnesses { _ = saw_at(witness, bridge, :passable, on_tuesday("09:00")) }
+    for witness in witnesses { _ = saw(witness, bridge, :passable, at: on_tuesday("09:00")) }
     (cut_off, connected) = (cy.open_tab("/"), di.open_tab("/"))
     wait_until(on_tuesday("09:10") + 5s)
     cut_off.set_network(:offline)

@@ -3,7 +3,7 @@
 // `Server.FILE.NAME(…)` makes the call that the page would. A client's `send` sends it and returns
 // the result, or fails as it would on the page. `post_call` returns the whole reply.
 import calls { Seen }
-import test_tabs { BrowserTab }
+import test_tabs { BrowserTab, css }
 import time
 import server/scenarios {
   Checkpoint, TestClient, anonymous, as_user, becomes_true, checkpoint, last_as_reply, wait,
@@ -43,6 +43,13 @@ pub fn on_tuesday(time_of_day: Str) -> Moment {
 }
 
 pub fn wait_until(moment: Moment) { wait(moment - Clock.now()) }
+
+// Waits for this time on Tuesday, unless it has come already, and returns it.
+pub fn wait_for(time_of_day: Str) -> Moment {
+  moment = on_tuesday(time_of_day)
+  if Clock.now() < moment { wait_until(moment) }
+  moment
+}
 
 // ## People
 
@@ -89,34 +96,44 @@ pub fn add_place(name: Str) -> Text {
   signed_in("admin").send(Server.places.add(PlaceDetails { name }))
 }
 
+pub fn archive(coordinator: TestClient, place_id: Str) {
+  place = coordinator.send(Server.places.list()).first_where(it => it.id == place_id)
+    else panic("not listed")
+
+  coordinator.send(Server.places.set_archived(Seen.of(place), true))
+}
+
 // ## Posting
 // Those that post a report return its number.
 
-pub fn saw(witness: TestClient, place_id: Str, condition: Condition, ago: Duration = 0s) -> Int {
-  saw_at(witness, place_id, condition, Clock.now() - ago)
+// It was seen `ago` before `at`, which is now unless it's given.
+pub fn saw(
+  witness: TestClient,
+  place_id: Str,
+  condition: Condition,
+  at: Moment? = none,
+  ago: Duration = 0s,
+  note: Str = "",
+) -> Int {
+  witness.send(Server.reports.post_sighting(place_id, condition, (at else Clock.now()) - ago, note))
 }
 
-pub fn saw_at(witness: TestClient, place_id: Str, condition: Condition, seen_at: Moment) -> Int {
-  witness.send(Server.reports.post_sighting(place_id, condition, seen_at, ""))
+pub fn retold(worker: TestClient, place_id: Str, source: Int, note: Str = "") -> Int {
+  worker.send(Server.reports.retell(place_id, source, note)).number
 }
 
-// Waits until this time on Tuesday, and posts what's seen then.
-pub fn sees(witness: TestClient, place_id: Str, condition: Condition, time_of_day: Str) {
-  at = on_tuesday(time_of_day)
-  if Clock.now() < at { wait_until(at) }
-  _ = saw_at(witness, place_id, condition, at)
+pub fn heard(
+  worker: TestClient,
+  place_id: Str,
+  condition: Condition,
+  note: Str = "",
+  lead: Str = "",
+) -> Int {
+  worker.send(Server.reports.post_hearsay(place_id, condition, note, lead))
 }
 
-pub fn retold(worker: TestClient, place_id: Str, source: Int) -> Int {
-  worker.send(Server.reports.retell(place_id, source, "")).number
-}
-
-pub fn heard(worker: TestClient, place_id: Str, condition: Condition) -> Int {
-  worker.send(Server.reports.post_hearsay(place_id, condition, "", ""))
-}
-
-pub fn take_back(author: TestClient, place_id: Str, number: Int) {
-  author.send(Server.retractions.retract(place_id, number, ""))
+pub fn take_back(author: TestClient, place_id: Str, number: Int, reason: Str = "") {
+  author.send(Server.retractions.retract(place_id, number, reason))
 }
 
 // ## Linking
@@ -161,4 +178,10 @@ pub fn news(worker: TestClient) -> List<Text> {
     numbers = notice.numbers.map(number => "#{number}").join(" ")
     "{numbers}: {notice.last_witness} {seen_as.name} {"{at}"[11..16]}, {summary.status.label}"
   })
+}
+
+// Gives the page time to catch up, and returns the lines of its notices that match the selector.
+pub fn notice_lines(tab: BrowserTab, selector: Str) -> List<Text> {
+  wait(3s)
+  tab.texts(css("{selector} :is(strong, span, small)"))
 }

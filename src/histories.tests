@@ -11,6 +11,7 @@ import ./link_notices
 import ./links { LinkRecord }
 import ./model { Action, ModelPlace, Person }
 import ./own_reports { OwnReport }
+import ./places
 import ./reopenings
 import ./reports
 import ./retractions
@@ -18,7 +19,6 @@ import ./rows { PlaceDetails }
 import ./rumors { Rumor }
 import ./search { Hit }
 import ./trail { Entry, Story }
-import ./places
 
 const step_count = 60
 

@@ -2,8 +2,8 @@ import tasks
 import test_tabs { BrowserTab, css }
 import server/scenarios { TestClient, kill, start, wait }
 import ./helpers {
-  add_place, heard, invited, joined, linked, marked, on_tuesday, play, saw, saw_at, summary_of,
-  take_back, undo_last_link, wait_until,
+  add_place, heard, invited, joined, linked, marked, on_tuesday, play, saw, summary_of, take_back,
+  undo_last_link, wait_until,
 }
 import ./links
 
@@ -16,8 +16,8 @@ fn silence_ann() -> Team {
   (bridge, ann, others) = (add_place("Mill Bridge"), joined("Ann"), [joined("Bo"), joined("Cy")])
   (cora, _) = invited("Cora", :coordinator)
   wait_until(on_tuesday("09:00"))
-  for other in others { _ = saw_at(other, bridge, :passable, on_tuesday("08:45")) }
-  _ = saw_at(ann, bridge, :blocked, on_tuesday("09:00"))
+  for other in others { _ = saw(other, bridge, :passable, at: on_tuesday("08:45")) }
+  _ = saw(ann, bridge, :blocked, at: on_tuesday("09:00"))
   expect summary_of(ann, bridge).status is :disputed
   wait_until(on_tuesday("09:10"))
   cora.send(Server.links.link(bridge, 3, heard(cora, bridge, :blocked), "Same shopkeeper"))
@@ -71,7 +71,7 @@ test "a link's notice and a correction are dismissed separately, and the witness
     tab.click(button)
     expect counts(tab) == left
 
-    _ = saw_at(ann, bridge, :blocked, on_tuesday("09:00"))
+    _ = saw(ann, bridge, :blocked, at: on_tuesday("09:00"))
     expect summary_of(ann, bridge).status is :disputed and marked(ann, bridge) == [3, 4]
   })
 }

@@ -3,7 +3,7 @@ import test_tabs { css }
 import server/scenarios { wait }
 import ./helpers {
   add_place, heard, invited, joined, last_link, linked, marked, on_tuesday, play, retold, saw,
-  saw_at, signed_in, summary_of, take_back, wait_until,
+  signed_in, summary_of, take_back, wait_until,
 }
 import ./own_reports
 
@@ -68,9 +68,9 @@ test "a repeat that's dated before its witness's sighting is linked, and hears o
     (bridge, ann, bo) = (add_place("Mill Bridge"), joined("Ann"), joined("Bo"))
     (cora, _) = invited("Cora", :coordinator)
     wait_until(on_tuesday("09:05"))
-    _ = saw_at(ann, bridge, :blocked, on_tuesday("09:00"))
+    _ = saw(ann, bridge, :blocked, at: on_tuesday("09:00"))
     wait_until(on_tuesday("09:20"))
-    _ = saw_at(bo, bridge, :blocked, on_tuesday("08:50"))
+    _ = saw(bo, bridge, :blocked, at: on_tuesday("08:50"))
     expect summary_of(cora, bridge).status is :confirmed
 
     desk = cora.open_tab("/board/{bridge}")
@@ -91,16 +91,16 @@ test "a report can come from what was seen as it was posted, but not from anythi
     (bridge, ann, bo) = (add_place("Mill Bridge"), joined("Ann"), joined("Bo"))
     (cora, _) = invited("Cora", :coordinator)
     wait_until(on_tuesday("08:55"))
-    _ = saw_at(bo, bridge, :blocked, on_tuesday("08:50"))
+    _ = saw(bo, bridge, :blocked, at: on_tuesday("08:50"))
     posted_at = bo.send(Server.own_reports.list())[0].posted_at
     wait_until(on_tuesday("09:05"))
     for too_late in [on_tuesday("09:00"), posted_at + 1ms] {
-      source = saw_at(ann, bridge, :blocked, too_late)
+      source = saw(ann, bridge, :blocked, at: too_late)
       expect cora.send(Server.links.possible_sources(bridge, 1)).is_empty()
       expect linked(cora, bridge, 1, source) fails e and e.message.contains("seen after")
     }
 
-    source = saw_at(ann, bridge, :blocked, posted_at)
+    source = saw(ann, bridge, :blocked, at: posted_at)
     expect cora.send(Server.links.possible_sources(bridge, 1)) == [source]
     linked(cora, bridge, 1, source)
   })

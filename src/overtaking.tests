@@ -2,8 +2,8 @@ import test_tabs { css }
 import server/scenarios { TestClient, wait }
 import ../share/terms { Status }
 import ./helpers {
-  add_place, invited, joined, linked, marked, news, on_tuesday, play, retold, saw_at, sees,
-  take_back, tally, undo_last_link, wait_until,
+  add_place, invited, joined, linked, marked, news, on_tuesday, play, retold, saw, take_back, tally,
+  undo_last_link, wait_for, wait_until,
 }
 
 with scenarios, test_tabs
@@ -22,15 +22,15 @@ test "it takes a second person to overtake a sighting, which is counted until it
   play(() => {
     (bridge, ann, bo) = (add_place("Mill Bridge"), joined("Ann"), joined("Bo"))
     (cy, di) = (joined("Cy"), joined("Di"))
-    sees(ann, bridge, :passable, "08:00")
-    sees(bo, bridge, :blocked, "09:00")
+    _ = saw(ann, bridge, :passable, at: wait_for("08:00"))
+    _ = saw(bo, bridge, :blocked, at: wait_for("09:00"))
     expect news(ann) == ["#1: Bo blocked 09:00, Disputed"]
-    sees(bo, bridge, :blocked, "09:05")
+    _ = saw(bo, bridge, :blocked, at: wait_for("09:05"))
     _ = retold(di, bridge, 3)
     expect tally(ann, bridge) == (:disputed, 1, 1, 0)
     expect trend(ann, bridge) == ["Last seen not passable"]
 
-    sees(cy, bridge, :blocked, "09:10")
+    _ = saw(cy, bridge, :blocked, at: wait_for("09:10"))
     expect tally(ann, bridge) == (:confirmed, 0, 2, 1) and marked(ann, bridge).is_empty()
     expect trend(ann, bridge) == ["Was passable at 8:00 AM"]
     wait_until(on_tuesday("14:01"))
@@ -41,11 +41,11 @@ test "it takes a second person to overtake a sighting, which is counted until it
 test "reopening takes two people who each saw it an hour later" {
   play(() => {
     (bridge, ann, bo, cy) = (add_place("Mill Bridge"), joined("Ann"), joined("Bo"), joined("Cy"))
-    sees(ann, bridge, :blocked, "08:00")
-    sees(bo, bridge, :passable, "08:59")
-    sees(cy, bridge, :passable, "09:00")
+    _ = saw(ann, bridge, :blocked, at: wait_for("08:00"))
+    _ = saw(bo, bridge, :passable, at: wait_for("08:59"))
+    _ = saw(cy, bridge, :passable, at: wait_for("09:00"))
     expect tally(ann, bridge) == (:disputed, 2, 1, 0) and news(ann).is_empty()
-    sees(bo, bridge, :passable, "09:00")
+    _ = saw(bo, bridge, :passable, at: wait_for("09:00"))
     expect tally(ann, bridge) == (:confirmed, 2, 0, 1)
     expect trend(ann, bridge) == ["Was not passable at 8:00 AM"]
     expect news(ann) == ["#1: Bo passable 09:00, Confirmed"]
@@ -55,10 +55,10 @@ test "reopening takes two people who each saw it an hour later" {
 test "closing takes two people who saw it any later" {
   play(() => {
     (bridge, ann, others) = (add_place("Mill Bridge"), joined("Ann"), [joined("Bo"), joined("Cy")])
-    sees(ann, bridge, :passable, "08:00")
-    for other in others { sees(other, bridge, :blocked, "08:00") }
+    _ = saw(ann, bridge, :passable, at: wait_for("08:00"))
+    for other in others { _ = saw(other, bridge, :blocked, at: wait_for("08:00")) }
     expect tally(ann, bridge) == (:disputed, 1, 2, 0)
-    for other in others { sees(other, bridge, :blocked, "08:01") }
+    for other in others { _ = saw(other, bridge, :blocked, at: wait_for("08:01")) }
     expect tally(ann, bridge) == (:confirmed, 0, 2, 1)
   })
 }
@@ -67,9 +67,9 @@ test "linking or retracting a sighting undoes its part in overtaking" {
   play(() => {
     (bridge, bo, cy) = (add_place("Mill Bridge"), joined("Bo"), joined("Cy"))
     (early, (cora, _)) = (["Ann", "Di", "Ed"].map(it => joined(it)), invited("Cora", :coordinator))
-    for witness in early { sees(witness, bridge, :passable, "08:00") }
-    sees(bo, bridge, :blocked, "09:00")
-    sees(cy, bridge, :blocked, "09:00")
+    for witness in early { _ = saw(witness, bridge, :passable, at: wait_for("08:00")) }
+    _ = saw(bo, bridge, :blocked, at: wait_for("09:00"))
+    _ = saw(cy, bridge, :blocked, at: wait_for("09:00"))
     expect tally(cora, bridge) == (:confirmed, 0, 2, 3)
     linked(cora, bridge, 5, 4)
     expect tally(cora, bridge) == (:disputed, 3, 1, 0)
@@ -83,15 +83,15 @@ test "linking or retracting a sighting undoes its part in overtaking" {
 test "a witness stays overtaken after the others look again, and her earlier word doesn't return" {
   play(() => {
     (bridge, ann, bo, cy) = (add_place("Mill Bridge"), joined("Ann"), joined("Bo"), joined("Cy"))
-    sees(ann, bridge, :blocked, "07:00")
-    sees(ann, bridge, :passable, "08:00")
-    sees(bo, bridge, :blocked, "09:00")
-    sees(cy, bridge, :blocked, "09:00")
+    _ = saw(ann, bridge, :blocked, at: wait_for("07:00"))
+    _ = saw(ann, bridge, :passable, at: wait_for("08:00"))
+    _ = saw(bo, bridge, :blocked, at: wait_for("09:00"))
+    _ = saw(cy, bridge, :blocked, at: wait_for("09:00"))
     expect tally(ann, bridge) == (:confirmed, 0, 2, 1)
     expect news(ann) == ["#2: Cy blocked 09:00, Confirmed"]
-    sees(bo, bridge, :passable, "10:30")
+    _ = saw(bo, bridge, :passable, at: wait_for("10:30"))
     expect tally(ann, bridge) == (:disputed, 1, 1, 1) and news(ann).is_empty()
-    sees(cy, bridge, :passable, "10:40")
+    _ = saw(cy, bridge, :passable, at: wait_for("10:40"))
     expect tally(ann, bridge) == (:confirmed, 2, 0, 1)
     expect trend(ann, bridge) == ["Was not passable at 9:00 AM"]
     for worker in [ann, bo, cy] { expect news(worker).is_empty() }
@@ -101,11 +101,11 @@ test "a witness stays overtaken after the others look again, and her earlier wor
 test "a sighting is overtaken by its own time, whenever it was posted" {
   play(() => {
     (bridge, ann, others) = (add_place("Mill Bridge"), joined("Ann"), [joined("Bo"), joined("Cy")])
-    for other in others { sees(other, bridge, :blocked, "09:00") }
+    for other in others { _ = saw(other, bridge, :blocked, at: wait_for("09:00")) }
     wait_until(on_tuesday("11:00"))
     (seen_at, expected) =
       each(("08:00", (Status.confirmed, 0, 2, 1)), ("10:00", (Status.disputed, 1, 2, 0)))
-    sees(ann, bridge, :passable, seen_at)
+    _ = saw(ann, bridge, :passable, at: wait_for(seen_at))
     expect tally(ann, bridge) == expected
     expect news(ann).size == Int(seen_at == "08:00") and others.all(it => news(it).is_empty())
   })
@@ -115,10 +115,10 @@ test "an overtaken story is counted apart, labeled and dimmed, and can still be 
   play(() => {
     (bridge, ann, bo) = (add_place("Mill Bridge"), joined("Ann"), joined("Bo"))
     (cy, di) = (joined("Cy"), joined("Di"))
-    sees(ann, bridge, :passable, "08:00")
-    sees(bo, bridge, :blocked, "09:00")
-    sees(bo, bridge, :blocked, "09:05")
-    sees(cy, bridge, :blocked, "09:10")
+    _ = saw(ann, bridge, :passable, at: wait_for("08:00"))
+    _ = saw(bo, bridge, :blocked, at: wait_for("09:00"))
+    _ = saw(bo, bridge, :blocked, at: wait_for("09:05"))
+    _ = saw(cy, bridge, :blocked, at: wait_for("09:10"))
     tab = di.open_tab("/")
     expect tab.texts(css("td :is(.condition, .trust, .evidence .muted)"))
       == ["Not passable", "Confirmed", "2 current witnesses, 1 overtaken, 4 reports"]
@@ -153,11 +153,11 @@ test "what a place was is from before it was last seen, and has its date if that
   play(() => {
     (bridge, ann) = (add_place("Mill Bridge"), joined("Ann"))
     wait_until(on_tuesday("01:00"))
-    sees(ann, bridge, :passable, "01:00")
-    sees(ann, bridge, :blocked, "01:00")
+    _ = saw(ann, bridge, :passable, at: wait_for("01:00"))
+    _ = saw(ann, bridge, :blocked, at: wait_for("01:00"))
     expect tally(ann, bridge) == (:single_source, 0, 1, 0) and trend(ann, bridge).is_empty()
     for ago in [2h, 3h] {
-      _ = saw_at(ann, bridge, :passable, on_tuesday("01:00") - ago)
+      _ = saw(ann, bridge, :passable, at: on_tuesday("01:00"), ago: ago)
     }
 
     expect trend(ann, bridge) == ["Was passable at 11:00 PM on Mar 1"]

@@ -2,11 +2,10 @@ import tasks
 import test_tabs { css }
 import server/scenarios { TestClient, becomes_true, wait }
 import ./helpers {
-  add_place, heard, joined, linked, on_tuesday, play, retold, saw, saw_at, signed_in, take_back,
+  add_place, heard, joined, linked, on_tuesday, play, retold, saw, signed_in, take_back,
   undo_last_link, wait_until,
 }
 import ./sample_reports { hour, numbered, report }
-import ./retractions
 
 with scenarios
 
@@ -153,8 +152,8 @@ test "a withdrawn retelling doesn't call off a warning that its witness stands b
   play(() => {
     (bridge, ann, bo, cy) = (add_place("Mill Bridge"), joined("Ann"), joined("Bo"), joined("Cy"))
     wait_until(on_tuesday("09:05"))
-    _ = retold(cy, bridge, retold(bo, bridge, saw_at(ann, bridge, :blocked, on_tuesday("09:00"))))
-    bo.send(Server.retractions.retract(bridge, 2, "I misheard."))
+    _ = retold(cy, bridge, retold(bo, bridge, saw(ann, bridge, :blocked, at: on_tuesday("09:00"))))
+    take_back(bo, bridge, 2, reason: "I misheard.")
     tab = cy.open_tab("/")
     expect tab.texts(css(".correction :is(strong, span, button)")) == [
       "You passed on that Mill Bridge was not passable.",

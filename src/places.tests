@@ -1,6 +1,6 @@
 import test_tabs { css }
 import server/scenarios { anonymous, wait }
-import ./helpers { add_place, joined, play, signed_in }
+import ./helpers { add_place, archive, joined, play, signed_in }
 
 with scenarios
 
@@ -49,8 +49,8 @@ test "a name is taken whichever apostrophe a phone types, but not with none" {
 
 test "a name stays taken while its place is archived, even for a renaming" {
   play(() => {
-    (admin, _, ford) = (signed_in("admin"), add_place("Mill Bridge"), add_place("Ash Ford"))
-    admin.send(Server.places.set_archived(Seen.of(admin.send(Server.places.list())[0]), true))
+    (admin, bridge, ford) = (signed_in("admin"), add_place("Mill Bridge"), add_place("Ash Ford"))
+    archive(admin, bridge)
     renaming = Edit.of(PlaceDetails { name: "Ash Ford" }, PlaceDetails { name: "mill bridge" })
     taken = "There's already a place with that name."
     expect add_place("Mill Bridge") fails e and e.message == taken

@@ -1,13 +1,12 @@
-import calls { Seen }
 import tasks
 import test_server
-import test_tabs { BrowserTab, css }
+import test_tabs { css }
 import server/scenarios { TestClient, kill, start, wait }
 import ../share/terms { Condition }
 import ./change_notices
 import ./helpers {
-  add_place, heard, joined, linked, on_tuesday, play, retold, saw, sees, signed_in, take_back,
-  wait_until,
+  add_place, archive, heard, joined, linked, notice_lines, on_tuesday, play, retold, saw, signed_in,
+  take_back, wait_for, wait_until,
 }
 import ./trail
 
@@ -18,9 +17,9 @@ data Reopened { ford: Text, ann: TestClient, bo: TestClient, cy: TestClient }
 // Ann's warning is #1, and Bo's and Cy's sightings since are #2 and #3. It's 11:15.
 fn reopened() -> Reopened {
   (ford, ann, bo, cy) = (add_place("Ash Ford"), joined("Ann"), joined("Bo"), joined("Cy"))
-  sees(ann, ford, :blocked, "09:00")
-  sees(bo, ford, :passable, "11:00")
-  sees(cy, ford, :passable, "11:10")
+  _ = saw(ann, ford, :blocked, at: wait_for("09:00"))
+  _ = saw(bo, ford, :passable, at: wait_for("11:00"))
+  _ = saw(cy, ford, :passable, at: wait_for("11:10"))
   wait_until(on_tuesday("11:15"))
   Reopened { ford, ann, bo, cy }
 }
@@ -33,19 +32,14 @@ fn passed_on() -> Reopened {
 
 const told_button = "I've told them that the reopening of Ash Ford no longer holds"
 
-fn shown(tab: BrowserTab) -> List<Text> {
-  wait(3s)
-  tab.texts(css(".reopening-notice :is(strong, span, small)"))
-}
-
 test "whoever passed on a reopening is told that its witnesses retracted, until they answer" {
   play(() => {
     Reopened { ford, ann, bo, cy } = reopened()
     tab = ann.open_tab(each("/", "/board/{ford}", "/mine", "/account"))
     tab.click("I've told them about the change at Ash Ford")
-    expect shown(tab).is_empty()
+    expect notice_lines(tab, ".reopening-notice").is_empty()
     take_back(bo, ford, 2)
-    expect shown(tab) == [
+    expect notice_lines(tab, ".reopening-notice") == [
       "The reopening of Ash Ford that you passed on no longer holds.",
       "It was last seen passable, by Cy on Mar 2, 2027, 11:10 AM.",
       "Now:",
@@ -55,7 +49,7 @@ test "whoever passed on a reopening is told that its witnesses retracted, until 
     ]
 
     take_back(cy, ford, 3)
-    expect shown(tab)[1..] == [
+    expect notice_lines(tab, ".reopening-notice")[1..] == [
       "It was last seen not passable, by Ann on Mar 2, 2027, 9:00 AM.",
       "Now:",
       "Single-source",
@@ -64,11 +58,11 @@ test "whoever passed on a reopening is told that its witnesses retracted, until 
     ]
 
     tab.click(told_button)
-    expect shown(tab).is_empty()
+    expect notice_lines(tab, ".reopening-notice").is_empty()
     kill()
     start([])
     tab.reload()
-    expect shown(tab).is_empty() and tab.is_visible("Sign out")
+    expect notice_lines(tab, ".reopening-notice").is_empty() and tab.is_visible("Sign out")
   })
 }
 
@@ -78,11 +72,11 @@ test "the notice follows the place, even to no witness, and answers only itself"
     _ = retold(ann, ford, 2)
     tab = ann.open_tab("/mine")
     for (witness, number) in [(bo, 2), (cy, 3), (ann, 1)] { take_back(witness, ford, number) }
-    expect shown(tab)[1..5]
+    expect notice_lines(tab, ".reopening-notice")[1..5]
       == ["No firsthand account of it stands.", "Now:", "No witness", "Unknown"]
 
     _ = saw(bo, ford, :passable, ago: 1m)
-    expect shown(tab).is_empty()
+    expect notice_lines(tab, ".reopening-notice").is_empty()
     _ = (retold(ann, ford, 5), saw(cy, ford, :blocked))
     wait(3s)
     counts = [".correction", ".change-notice", ".reopening-notice"]
@@ -136,7 +130,8 @@ test "someone who never answered the notice of a reopening gets neither once it'
     tab = ann.open_tab("/")
     for (witness, number) in [(bo, 2), (cy, 3)] {
       take_back(witness, ford, number)
-      expect shown(tab).is_empty() and tab.count(css(".change-notice")) == 0
+      expect notice_lines(tab, ".reopening-notice").is_empty()
+        and tab.count(css(".change-notice")) == 0
     }
   })
 }
@@ -152,14 +147,14 @@ test "a closing is told for a day after the answer, and going stale isn't" {
     (scene, di, closing) = (passed_on(), joined("Di"), Closing.all[each(0..Closing.all.size)])
     wait_until(on_tuesday(closing.at) + 24h * closing.days_later)
     tab = scene.ann.open_tab("/")
-    expect shown(tab).is_empty()
+    expect notice_lines(tab, ".reopening-notice").is_empty()
     expect tab.texts(css("td .trust"))
       == [if closing is :that_noon { "Confirmed" } else { "Stale" }]
     _ = saw(di, scene.ford, :blocked)
-    expect shown(tab).is_empty() != closing.is_told
+    expect notice_lines(tab, ".reopening-notice").is_empty() != closing.is_told
     if closing is :just_in_time {
       wait(1m)
-      expect shown(tab).is_empty()
+      expect notice_lines(tab, ".reopening-notice").is_empty()
     }
   })
 }
@@ -195,7 +190,7 @@ fn bring_about(scene: Reopened, event: Event) {
         linked(admin, ford, number, heard(admin, ford, entry.condition))
       }
     }
-    :archiving => admin.send(Server.places.set_archived(Seen.of(place.place), true))
+    :archiving => archive(admin, ford)
     :hours_pass => wait(3h, jumps: 1)
   }
 }

@@ -3,10 +3,9 @@ import test_tabs { BrowserTab, css, open_blank_tab }
 import time
 import server/scenarios { anonymous, kill, start, wait }
 import ./helpers {
-  add_place, heard, joined, play, retold, saw, sign_in_by_form, signed_in, summary_of,
+  add_place, archive, heard, joined, play, retold, saw, sign_in_by_form, signed_in, summary_of,
 }
 import ./trail
-import ./places
 
 with scenarios
 
@@ -47,7 +46,7 @@ test "a visitor can't post, and nobody can about a place that's unlisted or arch
     expect saw(anonymous(), bridge, :blocked) fails e and e.kind is :signed_out
     expect saw(ann, "nowhere", :blocked) fails e and e.message == "There's no such place."
 
-    admin.send(Server.places.set_archived(calls.Seen.of(admin.send(Server.places.list())[0]), true))
+    archive(admin, bridge)
     expect saw(ann, bridge, :blocked) fails e and e.message.contains("archived")
     expect heard(ann, bridge, :blocked) fails e and e.message.contains("archived")
     expect retold(ann, bridge, sighting) fails e and e.message.contains("archived")

@@ -1,22 +1,12 @@
-import calls { Seen }
 import tasks
 import test_server
 import test_tabs { BrowserTab, css }
 import server/scenarios { TestClient, anonymous, becomes_true, kill, start, wait }
-import ./helpers { add_place, invited, joined, linked, play, retold, take_back }
-import ./reports
-import ./places
-import ./retractions
+import ./helpers {
+  add_place, archive, heard, invited, joined, linked, play, retold, saw, take_back,
+}
 
 with scenarios
-
-fn saw_that(witness: TestClient, place_id: Str, note: Str, ago: Duration = 0s) {
-  _ = witness.send(Server.reports.post_sighting(place_id, :blocked, Clock.now() - ago, note))
-}
-
-fn heard_that(worker: TestClient, place_id: Str, note: Str, lead: Str = "") {
-  _ = worker.send(Server.reports.post_hearsay(place_id, :passable, note, lead))
-}
 
 fn find(reader: TestClient, typed: Str) -> Found { reader.send(Server.search.find_reports(typed)) }
 
@@ -27,18 +17,13 @@ fn summed_up(reader: TestClient, typed: Str) -> Text {
   "{found.report_count} at {found.place_count}:{listed}"
 }
 
-fn archive(coordinator: TestClient, place_id: Str) {
-  place = coordinator.send(Server.places.list()).first_where(it => it.id == place_id) else never
-  coordinator.send(Server.places.set_archived(Seen.of(place), true))
-}
-
 test "case and spacing are ignored, but accents aren't, and nothing is a wildcard" {
   play(() => {
     (bridge, ford, ann) = (add_place("Mill Bridge"), add_place("Ash Ford"), joined("Ann"))
-    saw_that(ann, bridge, "School bus turned back")
+    _ = saw(ann, bridge, :blocked, note: "School bus turned back")
     wait(1s)
-    heard_that(ann, ford, "the SCHOOLBUS got through")
-    heard_that(ann, ford, "Café on Hauptstraße, 50% under", lead: "Mrs Okafor")
+    _ = heard(ann, ford, :passable, note: "the SCHOOLBUS got through")
+    _ = heard(ann, ford, :passable, note: "Café on Hauptstraße, 50% under", lead: "Mrs Okafor")
     for typed in ["school bus", " S C H ", "sch\u{200B}ool\u{A0}bus"] {
       expect summed_up(ann, typed) == "2 at 2: Ash Ford #1, Mill Bridge #1"
     }
@@ -66,9 +51,9 @@ test "a lead is searched only for its writer and for coordinators" {
     (bridge, ford) = (add_place("Mill Bridge"), add_place("Ash Ford"))
     (ann, bo, cy, (cora, _)) =
       (joined("Ann"), joined("Bo"), joined("Cy"), invited("Cora", :coordinator))
-    heard_that(ann, bridge, "From the baker", lead: "Baker's shop, 07700 900123")
+    _ = heard(ann, bridge, :passable, note: "From the baker", lead: "Baker's shop, 07700 900123")
     wait(1s)
-    heard_that(bo, ford, "", lead: "07700900123")
+    _ = heard(bo, ford, :passable, lead: "07700900123")
     expect summed_up(cora, "900 123") == "2 at 2: Ash Ford #1, Mill Bridge #1"
     expect summed_up(ann, "900 123") == "1 at 1: Mill Bridge #1"
     expect summed_up(bo, "900 123") == "1 at 1: Ash Ford #1"
@@ -82,11 +67,11 @@ test "the latest 20 go by when they were posted, over all places and however old
   play(() => {
     (bridge, ford) = (add_place("Mill Bridge"), add_place("Ash Ford"))
     (ann, (cora, _)) = (joined("Ann"), invited("Cora", :coordinator))
-    saw_that(ann, add_place("Elm Road"), "Pump running")
+    _ = saw(ann, add_place("Elm Road"), :blocked, note: "Pump running")
     for hours in 1..=22 {
       for place in [ford, bridge] {
         wait(1s)
-        saw_that(ann, place, "Pump running", ago: 1h * hours)
+        _ = saw(ann, place, :blocked, ago: 1h * hours, note: "Pump running")
       }
     }
 
@@ -103,13 +88,13 @@ test "a result is marked by a retraction that doesn't match, even one that races
   play(() => {
     (bridge, ann, bo) = (add_place("Mill Bridge"), joined("Ann"), joined("Bo"))
     (cora, _) = invited("Cora", :coordinator)
-    saw_that(ann, bridge, "")
+    _ = saw(ann, bridge, :blocked)
     _ = retold(bo, bridge, 1)
-    saw_that(bo, bridge, "Rail gone")
+    _ = saw(bo, bridge, :blocked, note: "Rail gone")
     simulate(only: [], () => {
       _ = tasks.map_index(4, i => match i {
         0 => take_back(ann, bridge, 1)
-        1 => _ = cora.send(Server.reports.retell(bridge, 2, "Rail gone"))
+        1 => _ = retold(cora, bridge, 2, note: "Rail gone")
         2 => linked(cora, bridge, 3, 2)
         else => {
           found = find(bo, "rail")
@@ -146,8 +131,8 @@ fn results(tab: BrowserTab) -> List<Text> {
 test "a remark is found at each place, and a result opens its report" with test_tabs {
   play(() => {
     (bridge, ford) = (add_place("Mill Bridge"), add_place("Ash Ford"))
-    saw_that(joined("Ann"), bridge, "School bus turned back")
-    heard_that(joined("Bo"), ford, "the SCHOOLBUS got through")
+    _ = saw(joined("Ann"), bridge, :blocked, note: "School bus turned back")
+    _ = heard(joined("Bo"), ford, :passable, note: "the SCHOOLBUS got through")
     tab = joined("Cy").open_tab("/")
     for too_short in ["sc", "s c"] {
       expect look_for(tab, too_short).is_empty() and tab.count(css(".found")) == 0
@@ -175,7 +160,10 @@ test "a remark is found at each place, and a result opens its report" with test_
 test "on a phone, a tap on a result brings its report into view" with test_tabs {
   play(() => {
     (bridge, ann) = (add_place("Mill Bridge"), joined("Ann"))
-    for note in ["", "", "", "", "School bus", "", "", "", ""] { heard_that(ann, bridge, note) }
+    for note in ["", "", "", "", "School bus", "", "", "", ""] {
+      _ = heard(ann, bridge, :passable, note: note)
+    }
+
     tab = ann.open_tab("/")
     tab.resize(390, 800)
     expect look_for(tab, "bus") == ["1 report at 1 place"]
@@ -189,8 +177,8 @@ test "on a phone, a tap on a result brings its report into view" with test_tabs 
 test "a result has each text that matched, as it was typed" with test_tabs {
   play(() => {
     (bridge, ford, ann) = (add_place("Mill Bridge"), add_place("Ash Ford"), joined("Ann"))
-    heard_that(ann, bridge, "From the baker", lead: "Baker's shop, 07700 900123")
-    heard_that(joined("Bo"), ford, "", lead: "07700900123")
+    _ = heard(ann, bridge, :passable, note: "From the baker", lead: "Baker's shop, 07700 900123")
+    _ = heard(joined("Bo"), ford, :passable, lead: "07700900123")
     (coras, anns) = (invited("Cora", :coordinator).0.open_tab("/"), ann.open_tab("/"))
     expect look_for(coras, "900 123") == ["2 reports at 2 places"]
     expect coras.texts(css(".hit :is(.note, .lead)"))
@@ -205,7 +193,7 @@ test "a result has each text that matched, as it was typed" with test_tabs {
 test "either apostrophe finds the other, and it's shown as it was typed" with test_tabs {
   play(() => {
     (bridge, _) = (add_place("St Mary's Bridge"), add_place("St Marys Bridge"))
-    heard_that(joined("Ann"), bridge, "Baker’s shop")
+    _ = heard(joined("Ann"), bridge, :passable, note: "Baker’s shop")
     tab = joined("Bo").open_tab("/")
     expect look_for(tab, "baker's") == ["1 report at 1 place"]
     expect tab.texts(css(".hit .note")) == ["“Baker’s shop”"]
@@ -217,12 +205,12 @@ test "either apostrophe finds the other, and it's shown as it was typed" with te
 test "results keep up as people retract, post and link" with test_tabs {
   play(() => {
     (bridge, ann, bo) = (add_place("Mill Bridge"), joined("Ann"), joined("Bo"))
-    saw_that(ann, bridge, "Rail gone")
-    _ = bo.send(Server.reports.retell(bridge, 1, "Ann radioed about the rail"))
+    _ = saw(ann, bridge, :blocked, note: "Rail gone")
+    _ = retold(bo, bridge, 1, note: "Ann radioed about the rail")
     tab = joined("Cy").open_tab("/")
     expect look_for(tab, "rail") == ["2 reports at 1 place"] and tab.count(css(".mark")) == 0
 
-    ann.send(Server.retractions.retract(bridge, 1, "Wrong bridge"))
+    take_back(ann, bridge, 1, reason: "Wrong bridge")
     wait(3s)
     expect tab.texts(css(".hit :is(.who, .mark)")) == [
       "Bo heard it from Ann",
@@ -231,7 +219,7 @@ test "results keep up as people retract, post and link" with test_tabs {
       "Ann took this back: “Wrong bridge”",
     ]
 
-    saw_that(bo, bridge, "No rail")
+    _ = saw(bo, bridge, :blocked, note: "No rail")
     wait(3s)
     expect totals(tab) == ["3 reports at 1 place"] and tab.count(css(".mark")) == 2
     linked(invited("Cora", :coordinator).0, bridge, 3, 2)
@@ -252,11 +240,14 @@ test "an archived place is searched, even once the board is empty" with test_tab
   play(() => {
     (bridge, ford) = (add_place("Mill Bridge"), add_place("Ash Ford"))
     (ann, (cora, _)) = (joined("Ann"), invited("Cora", :coordinator))
-    for _ in 0..20 { saw_that(ann, bridge, "Pump running") }
+    for _ in 0..20 { _ = saw(ann, bridge, :blocked, note: "Pump running") }
     tab = joined("Bo").open_tab("/")
     expect look_for(tab, "pump") == ["20 reports at 1 place"]
 
-    for ago in [0h, 0h, 0h, 0h, 24h] { saw_that(ann, bridge, "Pump running", ago: ago) }
+    for ago in [0h, 0h, 0h, 0h, 24h] {
+      _ = saw(ann, bridge, :blocked, ago: ago, note: "Pump running")
+    }
+
     for place in [bridge, ford] {
       archive(cora, place)
       wait(3s)
@@ -271,7 +262,7 @@ test "an archived place is searched, even once the board is empty" with test_tab
 test "the box still filters places, and a tile filters no reports" with test_tabs {
   play(() => {
     (_, ford) = (add_place("Mill Bridge"), add_place("Ash Ford"))
-    saw_that(joined("Ann"), ford, "Water up to the old mill")
+    _ = saw(joined("Ann"), ford, :blocked, note: "Water up to the old mill")
     tab = joined("Bo").open_tab("/")
     expect look_for(tab, "mill") == ["1 report at 1 place"]
     expect tab.texts(css("td strong, .hit a")) == ["Mill Bridge", "Ash Ford #1"]
@@ -288,8 +279,8 @@ const cannot_search: List<Text> = ["Can't search reports now. It will try again 
 // Cy has found Ann's retracted report, and Bo's retelling of it.
 fn found_the_rail() -> BrowserTab {
   (bridge, ann) = (add_place("Mill Bridge"), joined("Ann"))
-  saw_that(ann, bridge, "Rail gone")
-  _ = joined("Bo").send(Server.reports.retell(bridge, 1, "Ann radioed about the rail"))
+  _ = saw(ann, bridge, :blocked, note: "Rail gone")
+  _ = retold(joined("Bo"), bridge, 1, note: "Ann radioed about the rail")
   take_back(ann, bridge, 1)
   tab = joined("Cy").open_tab("/")
   expect look_for(tab, "rail") == ["2 reports at 1 place"]

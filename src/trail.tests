@@ -1,7 +1,6 @@
-import calls
 import test_tabs { BrowserTab, css }
 import server/scenarios { anonymous, becomes_true, wait }
-import ./helpers { add_place, heard, invited, joined, play, retold, saw }
+import ./helpers { add_place, archive, heard, invited, joined, play, retold, saw }
 
 with scenarios
 
@@ -113,7 +112,7 @@ test "an archived place's screen offers only retracting and linking" with test_t
   play(() => {
     (bridge, ann, (cora, _)) = (add_place("Mill Bridge"), joined("Ann"), invited("Cora", :admin))
     _ = (saw(ann, bridge, :blocked), heard(joined("Bo"), bridge, :blocked))
-    cora.send(Server.places.set_archived(calls.Seen.of(cora.send(Server.places.list())[0]), true))
+    archive(cora, bridge)
     (field, desk) = (ann.open_tab("/board/{bridge}"), cora.open_tab("/board/{bridge}"))
     for tab in [field, desk] {
       expect tab.is_visible("This place is archived, so it takes no new reports.")
