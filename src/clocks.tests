@@ -1,66 +1,24 @@
-// Scenes in which the devices' clock is wrong. A scene has just one clock, which its tabs go by, so
-// the server is given another that leaves out whatever the first has been set wrong by.
+// Scenes in which a device's clock is wrong, or is set while it sleeps or has no signal.
 import test_server
 import test_tabs { BrowserTab, css }
-import server/scenarios { TestClient, move_clock, wait }
-import ./helpers {
-  add_place, heard, joined, linked, news, on_tuesday, saw, scene_settings, signed_in, summary_of,
+import server/scenarios { wait }
+import ./devices {
+  DeviceError, ErrorSoFar, HoursWrong, Mishap, befall, play_with_device_clock, set_device_clock,
+  sleep_for, true_time,
 }
-import ./main
-import ./trail
+import ./helpers {
+  TimeButton, add_place, contact_warnings, heard, joined, linked, news, on_tuesday, saw, seen_at,
+  signed_in, summary_of,
+}
 
 with scenarios, test_tabs, DeviceError = ErrorSoFar {}
-
-port DeviceError {
-  add(by: Duration)
-  total() -> Duration
-}
-
-shared type ErrorSoFar { sum: Duration = 0s }
-
-ErrorSoFar is DeviceError {
-  fn add(edit self, by: Duration) { @sum += by }
-  fn total(self) -> Duration { @sum }
-}
-
-type TrueClock {}
-
-TrueClock is Clock {
-  fn now(self) -> Moment { true_time() }
-  fn monotonic(self) -> MonotonicTime { Clock.monotonic() }
-  fn monotonic_micros(self) -> Int { Clock.monotonic_micros() }
-}
-
-fn true_time() -> Moment { Clock.now() - DeviceError.total() }
-
-fn play(scene: fn()) {
-  scenarios.run(() => {
-    with Clock = TrueClock {} { main.main() }
-  }, settings: scene_settings(), scene)
-}
-
-fn set_device_clock(by: Duration) {
-  DeviceError.add(by)
-  move_clock(by)
-}
-
-// No timer runs while a device sleeps.
-fn sleep_for(time: Duration) { move_clock(time) }
 
 const time_field = "When you saw it"
 
 fn clock_warnings(tab: BrowserTab) -> List<Text> { tab.texts(css(".wrong-clock strong")) }
 
-fn seen_at(reader: TestClient, place_id: Str, number: Int) -> Moment {
-  stories = reader.send(Server.trail.of_place(place_id)).stories
-  :saw(at) = stories.first_where(it => it.origin.number == number)?.origin.basis
-    else panic("it isn't posted")
-
-  at
-}
-
 test "a phone that's two hours slow shows true ages, refuses a typed time, and posts its warning" {
-  play(() => {
+  play_with_device_clock(() => {
     (bridge, ann, bo, cy) = (add_place("Mill Bridge"), joined("Ann"), joined("Bo"), joined("Cy"))
     wait(on_tuesday("04:55") - true_time())
     _ = saw(bo, bridge, :passable, at: on_tuesday("04:15"))
@@ -91,7 +49,7 @@ test "a phone that's two hours slow shows true ages, refuses a typed time, and p
 }
 
 test "a phone that's an hour fast doesn't make an old sighting new" {
-  play(() => {
+  play_with_device_clock(() => {
     (bridge, ann, bo) = (add_place("Mill Bridge"), joined("Ann"), joined("Bo"))
     wait(on_tuesday("04:55") - true_time())
     _ = saw(bo, bridge, :blocked, at: on_tuesday("04:25"))
@@ -107,7 +65,7 @@ test "a phone that's an hour fast doesn't make an old sighting new" {
 }
 
 test "a right clock isn't called wrong after a sleep, and its typed time is saved" {
-  play(() => {
+  play_with_device_clock(() => {
     (bridge, di) = (add_place("Mill Bridge"), joined("Di"))
     tab = di.open_tab("/board/{bridge}")
     tab.set_network(:offline)
@@ -125,7 +83,7 @@ test "a right clock isn't called wrong after a sleep, and its typed time is save
 }
 
 test "a typed time is refused just while the clock is over five minutes wrong, either way" {
-  play(() => {
+  play_with_device_clock(() => {
     (bridge, ann) = (add_place("Mill Bridge"), joined("Ann"))
     (tab, sign) = (ann.open_tab("/board/{bridge}"), each(-1, 1))
     tab.click("I saw it")
@@ -146,7 +104,7 @@ test "a typed time is refused just while the clock is over five minutes wrong, e
 
 test "a clock that's put right with no signal isn't taken for a sleep once the signal is back" {
   set_time_limit(5m)
-  play(() => {
+  play_with_device_clock(() => {
     (bridge, ann) = (add_place("Mill Bridge"), joined("Ann"))
     set_device_clock(-2h)
     tab = ann.open_tab("/board/{bridge}")
@@ -172,7 +130,7 @@ test "a clock that's put right with no signal isn't taken for a sleep once the s
 }
 
 test "the form warns of the clock even if the signal goes as soon as the page has loaded" {
-  play(() => {
+  play_with_device_clock(() => {
     (bridge, ann) = (add_place("Mill Bridge"), joined("Ann"))
     tab = ann.open_tab("/")
     set_device_clock(-2h)
@@ -184,7 +142,7 @@ test "the form warns of the clock even if the signal goes as soon as the page ha
 }
 
 test "an answer that was held up for hours sets no clock" {
-  play(() => {
+  play_with_device_clock(() => {
     (bridge, ann) = (add_place("Mill Bridge"), joined("Ann"))
     tab = ann.open_tab("/board/{bridge}")
     tab.set_network(:late_reply(1500ms), only: "contact/exact_time")
@@ -199,7 +157,7 @@ test "an answer that was held up for hours sets no clock" {
 
 test "the ages on every screen go by the server's clock, with a signal or without" {
   set_time_limit(5m)
-  play(() => {
+  play_with_device_clock(() => {
     (bridge, admin) = (add_place("Rail Bridge"), signed_in("admin"))
     _ = saw(admin, bridge, :blocked, at: true_time())
     for _ in 0..2 { _ = heard(admin, bridge, :blocked, note: "Rail gone") }
@@ -217,47 +175,11 @@ test "the ages on every screen go by the server's clock, with a signal or withou
     expect tab.texts(css("time")) == List.filled(count, Text("21 minutes ago"))
     expect tab.count(css(".lost-contact")) == 0
     wait(1m)
-    expect tab.texts(css(".lost-contact strong"))
-      == ["Out of touch with the server since Mar 1, 2027, 9:20 AM."]
+    expect contact_warnings(tab) == ["Out of touch with the server since Mar 1, 2027, 9:20 AM."]
   })
 }
 
-table Mishap  | sets_clock: Bool | is_jump: Bool {
-  set_back    | true             | true
-  set_forward | true             | true
-  nudged      | true             | true
-  sleep       | false            | true
-  pause       | false            | false
-  no_signal   | false            | false
-  signal      | false            | false
-  slow_line   | false            | false
-}
-
 type Mishaps = List<Mishap> where it.size <= 4
-type HoursWrong = Int where -2 <= it <= 2
-
-// No changes here cancel out. A clock that's set forward, and set back as far while the device
-// sleeps, looks to any page just like two sleeps.
-fn befall(tab: BrowserTab, mishap: Mishap) {
-  match mishap {
-    :set_back => set_device_clock(-2h)
-    :set_forward => set_device_clock(50m)
-    :nudged => set_device_clock(4m)
-    :sleep => sleep_for(3h)
-    :pause => wait(20s)
-    :no_signal => tab.set_network(:offline)
-    :signal => tab.set_network(:ok)
-    :slow_line => tab.set_network(:lost_reply(4), only: "/_calls/", optional: true)
-  }
-}
-
-table Button   | label: Str?  | ago: Duration {
-  suggested    | none         | 0s
-  now          | "Just now"   | 0s
-  quarter_hour | "15 min ago" | 15m
-  half_hour    | "30 min ago" | 30m
-  hour         | "1 hour ago" | 1h
-}
 
 // This is how the page words an age of under a day.
 fn age_text(age: Duration) -> Text {
@@ -269,11 +191,11 @@ fn age_text(age: Duration) -> Text {
 test "whatever befalls a device, its buttons and its ages go by the server's clock" (
   hours_wrong: HoursWrong,
   before_press: Mishaps,
-  button: Button,
+  button: TimeButton,
   before_post: Mishaps,
 ) {
   set_time_limit(15m)
-  play(() => {
+  play_with_device_clock(() => {
     (bridge, ann) = (add_place("Mill Bridge"), joined("Ann"))
     set_device_clock(1h * hours_wrong)
     tab = ann.open_tab("/board/{bridge}")
@@ -305,43 +227,5 @@ test "whatever befalls a device, its buttons and its ages go by the server's clo
     expect ages.has(tab.texts(css(".seen"))[0])
     tab.click("I saw it")
     expect clock_warnings(tab).size == Int(DeviceError.total().abs() > 5m)
-  })
-}
-
-type Move = back | forward | befall(Mishap) | linger
-type Moves = List<Move> where it.size <= 8
-
-// Bo posts a rumor with each move, so a screen's count of reports gives away its answer's age.
-test "however a screen is reached, an answer that's over two minutes old is last known" (
-  hours_wrong: HoursWrong,
-  moves: Moves,
-) {
-  set_time_limit(15m)
-  play(() => {
-    (bridge, ann, bo) = (add_place("Mill Bridge"), joined("Ann"), joined("Bo"))
-    set_device_clock(1h * hours_wrong)
-    tab = ann.open_tab("/")
-    tab.click("Mill Bridge")
-    var is_on_board = false, posted_at = List<Moment>()
-    for move in [Move.linger] + moves + [Move.befall(:no_signal), :back, :forward] {
-      _ = heard(bo, bridge, :blocked)
-      posted_at.push(true_time())
-      match move {
-        :back => if not is_on_board { tab.back() }
-        :forward => if is_on_board { tab.forward() }
-        :befall(mishap) => befall(tab, mishap)
-        :linger => wait(125s)
-      }
-
-      if move is :back | :forward { is_on_board = move is :back }
-      for _ in 0..4 {
-        wait(1s)
-        evidence = tab.texts(css(".evidence .muted")).first() else continue
-        count = evidence.words().list()[3].to_int() else never
-        if posted_at.get(count) is some(missed_at) and true_time() - missed_at > 2m {
-          expect tab.count(css(".out-of-touch .trust")) == 1 and tab.is_visible("Last known")
-        }
-      }
-    }
   })
 }

@@ -136,6 +136,15 @@ pub fn take_back(author: TestClient, place_id: Str, number: Int, reason: Str = "
   author.send(Server.retractions.retract(place_id, number, reason))
 }
 
+// The ways to give a sighting's time without typing it.
+pub table TimeButton | label: Str?  | ago: Duration {
+  suggested          | none         | 0s
+  now                | "Just now"   | 0s
+  quarter_hour       | "15 min ago" | 15m
+  half_hour          | "30 min ago" | 30m
+  hour               | "1 hour ago" | 1h
+}
+
 // ## Linking
 
 pub fn linked(coordinator: TestClient, place_id: Str, number: Int, source: Int) {
@@ -163,6 +172,15 @@ pub fn tally(reader: TestClient, place_id: Str) -> (Status, Int, Int, Int) {
   (summary.status, summary.saw_passable, summary.saw_blocked, summary.overtaken_count)
 }
 
+// Returns the time that was saved with a sighting.
+pub fn seen_at(reader: TestClient, place_id: Str, number: Int) -> Moment {
+  stories = reader.send(Server.trail.of_place(place_id)).stories
+  :saw(at) = stories.first_where(it => it.origin.number == number)?.origin.basis
+    else panic("it isn't posted")
+
+  at
+}
+
 // Returns the numbers of the reports that are shown as taken back, or as resting on one that was.
 pub fn marked(reader: TestClient, place_id: Str) -> List<Int> {
   stories = reader.send(Server.trail.of_place(place_id)).stories
@@ -185,3 +203,5 @@ pub fn notice_lines(tab: BrowserTab, selector: Str) -> List<Text> {
   wait(3s)
   tab.texts(css("{selector} :is(strong, span, small)"))
 }
+
+pub fn contact_warnings(tab: BrowserTab) -> List<Text> { tab.texts(css(".lost-contact strong")) }

@@ -1,7 +1,7 @@
 // The page's own messages float over the screen, so these check in Chromium what they cover.
 import test_tabs { BrowserTab, css }
 import server/scenarios { TestClient, wait }
-import ./helpers { add_place, joined, play, saw, summary_of, take_back }
+import ./helpers { add_place, joined, play, saw, signed_in, summary_of, take_back }
 
 with scenarios, test_tabs
 
@@ -39,6 +39,25 @@ test "the bottom bar takes a tap straight after a post" {
     expect not tab.bounding_box(css(".toast")).overlaps(tab.bounding_box(css("header nav")))
     tab.tap("My reports")
     expect tab.address() == "/mine"
+  })
+}
+
+test "with no signal, nothing covers a phone's bottom bar or the end of its screen" {
+  play(() => {
+    for name in ["Mill Bridge", "Ash Ford", "Elm Road"] { _ = add_place(name) }
+    tab = signed_in("admin").open_tab("/")
+    tab.set_network(:offline)
+    tab.type("Find a place or report", "ill")
+    wait(2m)
+    expect tab.has_text(css("#notices"), out_of_date)
+    for width in [320, 390, 768, 769] {
+      tab.resize(width, 600)
+      tab.scroll_by(css("h1"), 0.0, 5000.0)
+      wait(1s)
+      message = tab.bounding_box(css("#notices"))
+      expect not message.overlaps(tab.bounding_box(css("header nav")))
+      if width <= 768 { expect not message.overlaps(tab.bounding_box(css(".found"))) }
+    }
   })
 }
 

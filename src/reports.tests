@@ -3,9 +3,9 @@ import test_tabs { BrowserTab, css, open_blank_tab }
 import time
 import server/scenarios { anonymous, kill, start, wait }
 import ./helpers {
-  add_place, archive, heard, joined, play, retold, saw, sign_in_by_form, signed_in, summary_of,
+  TimeButton, add_place, archive, heard, joined, play, retold, saw, seen_at, sign_in_by_form,
+  signed_in, summary_of,
 }
-import ./trail
 
 with scenarios
 
@@ -125,14 +125,6 @@ table Zone  | id: Str               | changes_at: Str {
   forward   | "America/St_Johns"    | "2027-03-14T05:30:00Z"
 }
 
-table Suggestion | button: Str? | ago: Duration {
-  first          | none         | 0s
-  now            | "Just now"   | 0s
-  quarter_hour   | "15 min ago" | 15m
-  half_hour      | "30 min ago" | 30m
-  hour           | "1 hour ago" | 1h
-}
-
 test "a time that the form suggests is saved as that moment, whatever the clocks are doing"
     with test_tabs {
   set_time_limit(5m)
@@ -141,15 +133,13 @@ test "a time that the form suggests is saved as that moment, whatever the clocks
     now = (time.parse(zone.changes_at) else never) + each(-1m, 0m, 20m, 59m, 70m, 119m)
     bridge = add_place("Mill Bridge")
     (tab, ann) = (opened_in(zone.id, now, bridge), signed_in("ann"))
-    for i, suggestion in Suggestion.all {
+    for i, button in TimeButton.all {
       wait(1s)
       tab.click("I saw it")
       tab.click("Passable")
-      if suggestion.button is some(button) { tab.click(button) }
+      if button.label is some(label) { tab.click(label) }
       tab.click("Post")
-      stories = ann.send(Server.trail.of_place(bridge)).stories
-      posted = stories.first_where(it => it.origin.number == i + 1) else panic("it isn't posted")
-      expect posted.origin.basis == :saw(now - suggestion.ago)
+      expect seen_at(ann, bridge, i + 1) == now - button.ago
     }
   })
 }
