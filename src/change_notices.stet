@@ -3,16 +3,14 @@
 import server/backend { Now, Tx, User }
 import ../share/terms { Condition }
 import ./access
-import ./account
 import ./board { Summary }
 import ./contact
-import ./descent
+import ./dossier { Dossier }
 import ./overtaking
 import ./own_reports
 import ./places { ListedPlace }
-import ./rows { Reports }
+import ./situation
 import ./state { State }
-import ./verdict
 
 // How long after it's posted that a report can bring its author a notice.
 const period = 24h
@@ -68,35 +66,28 @@ export mutation confirm_told(
 fn at_place(db: State, user: User, now: Now, place_id: Text) -> ChangeNotice? {
   claim if succeeds and result is some(notice) { is_true_notice(db, now, notice) }
 
-  (place, reports) = (access.place(db, user, place_id), access.reports(db, user, place_id))
-  assessed = verdict.assess(reports, place.stale_before(now))
-  summary = board.summarize(reports, assessed)
+  current = situation.of_place(db, user, now, place_id)
+  summary = current.summary
   reported = (try summary.last_seen_as).opposite()
 
   // One person's word is enough to warn of a closing, but not to tell of a reopening.
   if reported is :blocked and summary.status is not :confirmed { return none }
-  numbers = still_to_tell(db, user, now, place_id, reports, reported)
+  numbers = still_to_tell(db, user, now, current.here, reported)
   if numbers.is_empty() { return none }
   ChangeNotice {
-    place: places.listed(place_id, place),
+    place: current.here.listed_place(),
     reported,
     numbers,
-    last_witness: account.name_of(db, assessed.newest_first()[0].witness_id),
+    last_witness: current.last_witness(db) else panic("somebody saw it last"),
     summary,
   }
 }
 
 // Returns the worker's reports that bring them a notice, given that `reported` is out of date.
-fn still_to_tell(
-  db: State,
-  user: User,
-  now: Now,
-  place_id: Text,
-  reports: Reports,
-  reported: Condition,
-) -> List<Int> {
-  proved require descent.are_saved_at(db, place_id, reports)
+fn still_to_tell(db: State, user: User, now: Now, here: Dossier, reported: Condition) -> List<Int> {
+  proved require here.is_saved_in(db)
 
+  (place_id, reports) = (here.place_id, here.reports)
   unanswered = reports.keys().filter(number => {
     report = reports[number]
     access.is_author(user, report)

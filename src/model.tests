@@ -3,6 +3,7 @@
 import ../share/terms { Condition, Standing, Status }
 import ./board { Summary }
 import ./change_notices { ChangeNotice }
+import ./dossier { Mark }
 import ./link_notices { LinkNotice }
 import ./links { LinkRecord }
 import ./own_reports { OwnReport, Witness }
@@ -11,7 +12,7 @@ import ./reopenings { UndoneNotice }
 import ./rows { Basis, PlaceDetails }
 import ./rumors { Rumor }
 import ./search { Hit }
-import ./trail { Entry, Mark, Story }
+import ./trail { Entry, Story }
 
 pub table Person | is_coordinator: Bool {
   ann            | false

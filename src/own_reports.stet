@@ -5,11 +5,11 @@ import ../share/terms { Condition }
 import ./access
 import ./account
 import ./descent
+import ./dossier { Dossier, Mark }
 import ./evidence
-import ./rows { Basis, Correction, Place, Reports }
+import ./rows { Basis, Correction, Reports }
 import ./state { State }
 import ./tracing { Grapevine }
-import ./trail { Mark }
 
 // Someone whose sighting begins a story, and who hasn't retracted it.
 pub data Witness { name: Text, seen_at: Moment }
@@ -127,10 +127,11 @@ fn newest_first(found: [OwnReport]) -> List<OwnReport> {
 }
 
 fn posted_at_place(db: State, user: User, place_id: Text) -> List<OwnReport> {
-  (place, reports) = (access.place(db, user, place_id), access.reports(db, user, place_id))
+  here = dossier.of_place(db, user, place_id)
+  reports = here.reports
   marks = tracing.retraction_marks(reports)
   own = reports.keys().filter(number => access.is_author(user, reports[number]))
-  own.map(number => listed(db, place_id, place, reports, number, marks.get(number)))
+  own.map(number => listed(db, here, number, marks.get(number)))
 }
 
 fn owed_at_place(db: State, user: User, place_id: Text) -> List<OwnReport> {
@@ -138,7 +139,8 @@ fn owed_at_place(db: State, user: User, place_id: Text) -> List<OwnReport> {
     every own in result { has_true_witness(db, own) }
   }
 
-  (place, reports) = (access.place(db, user, place_id), access.reports(db, user, place_id))
+  here = dossier.of_place(db, user, place_id)
+  reports = here.reports
   marks = tracing.retraction_marks(reports)
   marked = reports.keys().filter(it => marks.has(it) and access.is_author(user, reports[it]))
   if marked.is_empty() { return [] }
@@ -151,7 +153,7 @@ fn owed_at_place(db: State, user: User, place_id: Text) -> List<OwnReport> {
     witness = reports[origin].witnessed_at()
       .map(seen_at => Witness { name: account.name_of(db, reports[origin].author_id), seen_at })
 
-    OwnReport { ..listed(db, place_id, place, reports, number, cause), witness }
+    OwnReport { ..listed(db, here, number, cause), witness }
   })
 }
 
@@ -171,24 +173,17 @@ pub fn origin_of_each(db: State, place_id: Text, reports: Reports) -> Map<Int, I
   found
 }
 
-fn listed(
-  db: State,
-  place_id: Text,
-  place: Place,
-  reports: Reports,
-  number: Int,
-  cause: Int?,
-) -> OwnReport {
-  report = reports[number]
+fn listed(db: State, here: Dossier, number: Int, cause: Int?) -> OwnReport {
+  report = here.reports[number]
   OwnReport {
-    place_id,
-    place_name: place.details.name,
+    place_id: here.place_id,
+    place_name: here.place.details.name,
     number,
     posted_at: report.posted_at,
     basis: report.basis,
     condition: report.condition,
     linked_to: report.linked_to,
-    mark: cause.map(it => trail.mark(db, reports, it)),
+    mark: cause.map(it => here.mark(db, it)),
   }
 }
 

@@ -4,12 +4,11 @@ import calls
 import server/backend { Now, Tx, User }
 import ../share/terms { Condition }
 import ./access
-import ./account
 import ./board { Summary }
 import ./contact
 import ./places { ListedPlace }
+import ./situation
 import ./state { State }
-import ./verdict
 
 // How long after someone passes on a reopening that they're told if it's undone.
 const period = 24h
@@ -118,14 +117,13 @@ fn at_place(db: State, user: User, now: Now, place_id: Text, numbers: [Int]) -> 
 
   claim if succeeds and result is none { still_holds(db, now, place_id) }
 
-  (place, reports) = (access.place(db, user, place_id), access.reports(db, user, place_id))
-  assessed = verdict.assess(reports, place.stale_before(now))
-  summary = board.summarize(reports, assessed)
+  current = situation.of_place(db, user, now, place_id)
+  summary = current.summary
   if summary.last_seen_as is some(:passable) and summary.status is not :disputed { return none }
   UndoneNotice {
-    place: places.listed(place_id, place),
+    place: current.here.listed_place(),
     numbers,
-    last_witness: assessed.newest_first().first().map(it => account.name_of(db, it.witness_id)),
+    last_witness: current.last_witness(db),
     summary,
   }
 }

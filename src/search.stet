@@ -3,14 +3,13 @@ import server/backend { Now, User }
 import ../share/searching
 import ../share/terms { Condition }
 import ./access { Leads }
-import ./account
 import ./contact
 import ./descent
+import ./dossier { Dossier, Mark }
 import ./naming { name_key }
-import ./rows { Basis, Report, Reports }
+import ./rows { Basis }
 import ./state { State }
 import ./tracing
-import ./trail { Mark }
 
 const max_listed = 20
 
@@ -39,10 +38,14 @@ export query find_reports(user: User, db: State, now: Now, typed: Text) -> Found
     return Found { report_count: 0, place_count: 0, latest: [], as_of }
   }
 
-  find_everywhere(db, user, access.all_leads(db, user), name_key(typed), as_of)
+  search = Search { wanted: name_key(typed), leads: access.all_leads(db, user) }
+  search.find_everywhere(db, user, as_of)
 }
 
-fn find_everywhere(db: State, user: User, leads: Leads, wanted: Str, as_of: Moment) -> Found {
+// `leads` has just those that the reader may see.
+data Search { wanted: Text, leads: Leads }
+
+fn Search.find_everywhere(self, db: State, user: User, as_of: Moment) -> Found {
   claim is_sound(db, result)
 
   places = access.places(db, user)
@@ -53,7 +56,8 @@ fn find_everywhere(db: State, user: User, leads: Leads, wanted: Str, as_of: Mome
       is_true_hit(db, it) and any i in 0..at { places[i].0 == it.place_id }
     }
 
-    (count, latest) = find_at_place(db, user, place_id, place.details.name, leads, wanted)
+    here = Dossier { place_id, place, reports: access.reports(db, user, place_id) }
+    (count, latest) = @find_at_place(db, here)
     report_count += count
     if count > 0 { place_count += 1 }
     hits.extend(latest)
@@ -64,26 +68,18 @@ fn find_everywhere(db: State, user: User, leads: Leads, wanted: Str, as_of: Mome
 }
 
 // Returns how many match, and the latest of them. No others can be listed, so they aren't traced.
-fn find_at_place(
-  db: State,
-  user: User,
-  place_id: Text,
-  place_name: Text,
-  leads: Leads,
-  wanted: Str,
-) -> (Int, List<Hit>) {
+fn Search.find_at_place(self, db: State, here: Dossier) -> (Int, List<Hit>) {
+  proved require descent.are_saved_at(db, here.place_id, here.reports)
   claim result.1.size == min(result.0, 20) and has_no_repeat(result.1)
-  claim every it in result.1 { it.place_id == place_id and is_true_hit(db, it) }
+  claim every it in result.1 { it.place_id == here.place_id and is_true_hit(db, it) }
 
-  reports = access.reports(db, user, place_id)
-  numbers = reports.keys().filter(it => is_match(reports[it], leads.get((place_id, it)), wanted))
-  by_time = numbers.sorted_by(it => (reports[it].posted_at, it))
+  numbers = here.reports.keys().filter(it => @is_match(here, it))
+  by_time = numbers.sorted_by(it => (here.reports[it].posted_at, it))
   prove numbers.all_distinct(it => it)
   proof permutation_distinct(numbers, by_time, it => it)
   latest = last_first(by_time)
   prove latest.all_distinct(it => it)
-  hits =
-    latest.map(it => hit(db, place_id, place_name, reports, it, leads.get((place_id, it)), wanted))
+  hits = latest.map(it => @hit(db, here, it))
   prove every i, it in latest { hits[i].number == it }
   (numbers.size, hits)
 }
@@ -93,41 +89,39 @@ fn last_first<T: Owned + Copy>(items: [T]) -> List<T> {
   items[max(items.size - max_listed, 0)..].reversed()
 }
 
-fn is_match(report: Report, lead: Text?, wanted: Str) -> Bool {
-  has_words(report.note, wanted)
-    or (lead is some(text) and has_words(text, wanted))
-    or (report.retraction is some(retraction) and has_words(retraction.reason, wanted))
+fn Search.is_match(self, here: Dossier, number: Int) -> Bool {
+  report = here.reports[number]
+  @is_in(report.note)
+    or @matching_lead(here, number) is not none
+    or (report.retraction is some(retraction) and @is_in(retraction.reason))
 }
 
-fn has_words(text: Str, wanted: Str) -> Bool { name_key(text).contains(wanted) }
+fn Search.is_in(self, text: Str) -> Bool { name_key(text).contains(@wanted) }
 
-fn hit(
-  db: State,
-  place_id: Text,
-  place_name: Text,
-  reports: Reports,
-  number: Int,
-  lead: Text?,
-  wanted: Str,
-) -> Hit {
-  proved require descent.are_saved_at(db, place_id, reports)
-  claim result.place_id == place_id and result.number == number and is_true_hit(db, result)
+fn Search.matching_lead(self, here: Dossier, number: Int) -> Text? {
+  lead = try @leads.get((here.place_id, number))
+  if @is_in(lead) { lead } else { none }
+}
 
-  (report, tellers) = (reports[number], tracing.lineage(reports, number))
-  proof descent.lineage_is_exact(db, place_id, tellers)
-  cause = tellers.first_where(it => reports[it].retraction is not none)
+fn Search.hit(self, db: State, here: Dossier, number: Int) -> Hit {
+  proved require descent.are_saved_at(db, here.place_id, here.reports)
+  claim result.place_id == here.place_id and result.number == number and is_true_hit(db, result)
+
+  (report, tellers) = (here.reports[number], tracing.lineage(here.reports, number))
+  proof descent.lineage_is_exact(db, here.place_id, tellers)
+  cause = tellers.first_where(it => here.reports[it].retraction is not none)
   Hit {
-    place_id,
-    place_name,
+    place_id: here.place_id,
+    place_name: here.place.details.name,
     number,
-    author: account.name_of(db, report.author_id),
+    author: here.author_name(db, number),
     posted_at: report.posted_at,
     basis: report.basis,
     condition: report.condition,
-    teller: report.source().map(source => account.name_of(db, reports[source].author_id)),
-    mark: cause.map(it => trail.mark(db, reports, it)),
-    note: if has_words(report.note, wanted) { report.note } else { none },
-    lead: if lead is some(text) and has_words(text, wanted) { text } else { none },
+    teller: here.teller_name(db, number),
+    mark: cause.map(it => here.mark(db, it)),
+    note: if @is_in(report.note) { report.note } else { none },
+    lead: @matching_lead(here, number),
   }
 }
 

@@ -2,20 +2,18 @@
 import server/backend { Now, User }
 import ../share/terms { Condition, Standing }
 import ./access
-import ./account
 import ./board { Summary }
 import ./contact
 import ./descent
+import ./dossier { Dossier, Mark }
 import ./evidence
 import ./links { LinkRecord }
 import ./places { ListedPlace }
 import ./rows { Basis, Report, Reports }
+import ./situation { Situation }
 import ./state { State }
 import ./tracing { Grapevine, Telling }
 import ./verdict { Verdict }
-
-// The retraction that a report is marked with. `number` is that of the report that was taken back.
-pub data Mark { number: Int, author: Text, reason: Text }
 
 pub data Entry {
   key number: Int,
@@ -64,87 +62,69 @@ export query of_place(user: User, db: State, now: Now, place_id: Text) -> Trail 
 
   claim if succeeds { are_all_told(db, place_id, result.stories) }
 
-  place = access.place(db, user, place_id)
-  reports = access.reports(db, user, place_id)
-  assessed = verdict.assess(reports, place.stale_before(now))
-  leads = access.leads(db, user, place_id, reports.keys())
+  Situation { here, assessed, summary } = take situation.of_place(db, user, now, place_id)
+  leads = access.leads(db, user, place_id, here.reports.keys())
+  marks = tracing.retraction_marks(here.reports)
+  findings = Findings { here, assessed, marks, leads }
   Trail {
-    place: places.listed(place_id, place),
-    summary: board.summarize(reports, assessed),
-    stories: stories(db, user, place_id, reports, leads, assessed),
+    place: findings.here.listed_place(),
+    summary,
+    stories: findings.stories(db, user),
     links: links.history(db, user, place_id),
     may_link: access.is_coordinator(user),
     as_of: contact.as_of(now),
   }
 }
 
-// The stories that count come first, and the newest comes first among equals.
-fn stories(
-  db: State,
-  user: User,
-  place_id: Text,
-  reports: Reports,
-  leads: Map<Int, Text>,
-  assessed: Verdict,
-) -> List<Story> {
-  proved require assessed.is_on(reports) and descent.are_saved_at(db, place_id, reports)
-  claim are_all_told(db, place_id, result)
-  claim every story in result { has_standing(story, reports, assessed.stale_before) }
+// What a place's stories are made from. The maps are by report, and `leads` has just the reader's.
+data Findings { here: Dossier, assessed: Verdict, marks: Map<Int, Int>, leads: Map<Int, Text> }
 
-  (grapevine, marks) = (Grapevine(reports), tracing.retraction_marks(reports))
-  origins = tracing.origins(reports)
-  found = origins.map(origin => {
-    spread = grapevine.spread_from(origin)
-    story_from(
-      db,
-      user,
-      place_id,
-      reports,
-      leads,
-      marks,
-      spread,
-      standing(reports, origin, assessed),
-      overtakers(db, reports, origin, assessed),
-    )
-  })
+spec fn Findings.are_true(self, db: State) -> Bool {
+  @here.is_saved_in(db)
+    and @assessed.is_on(@here.reports)
+    and tracing.miss_nothing(@here.reports, @marks)
+    and tracing.are_handed_down(@here.reports, @marks)
+}
+
+// The stories that count come first, and the newest comes first among equals.
+fn Findings.stories(self, db: State, user: User) -> List<Story> {
+  proved require @are_true(db)
+  claim are_all_told(db, @here.place_id, result)
+  claim every story in result { has_standing(story, @here.reports, @assessed.stale_before) }
+
+  reports = @here.reports
+  (grapevine, origins) = (Grapevine(reports), tracing.origins(reports))
+  found = origins.map(origin => @story_from(db, user, grapevine.spread_from(origin)))
 
   prove every i, origin in origins { found[i].origin.number == origin }
-  prove every story in found { is_whole(db, place_id, story) }
-  prove every story in found { has_standing(story, reports, assessed.stale_before) }
-  prove are_all_told(db, place_id, found)
+  prove every story in found { is_whole(db, @here.place_id, story) }
+  prove every story in found { has_standing(story, reports, @assessed.stale_before) }
+  prove are_all_told(db, @here.place_id, found)
   found.sorted_by(story => (Int(story.standing), -reports[story.origin.number].known_at().ms()))
 }
 
-fn story_from(
-  db: State,
-  user: User,
-  place_id: Text,
-  reports: Reports,
-  leads: Map<Int, Text>,
-  marks: Map<Int, Int>,
-  spread: [Telling],
-  standing: Standing,
-  take overtaken_by: List<Text>,
-) -> Story {
-  proved require descent.are_saved_at(db, place_id, reports)
-  proved require tracing.miss_nothing(reports, marks) and tracing.are_handed_down(reports, marks)
+fn Findings.story_from(self, db: State, user: User, spread: [Telling]) -> Story {
+  proved require @are_true(db)
   proved require spread.first() is some(first)
-    and tracing.is_spread(reports, first.number, spread)
-    and descent.source_of(db, place_id, first.number) is none
-  claim is_whole(db, place_id, result)
-  claim result.origin.number == spread[0].number and result.standing == standing
+    and tracing.is_spread(@here.reports, first.number, spread)
+    and descent.source_of(db, @here.place_id, first.number) is none
+  claim is_whole(db, @here.place_id, result)
+  claim result.origin.number == spread[0].number
+  claim result.standing == standing_of(@here.reports, spread[0].number, @assessed)
 
-  spec origin = spread[0].number
-  proof descent.spread_adds_none(db, place_id, reports, origin, spread)
-  proof descent.spread_misses_none(db, place_id, origin, spread)
-  proof descent.story_has_true_marks(db, place_id, reports, marks, origin, spread)
+  origin = spread[0].number
+  proof descent.spread_adds_none(db, @here.place_id, @here.reports, origin, spread)
+  proof descent.spread_misses_none(db, @here.place_id, origin, spread)
+  proof descent.story_has_true_marks(db, @here.place_id, @here.reports, @marks, origin, spread)
 
-  entries = spread.map(telling => entry(db, user, reports, leads, marks, telling))
+  entries = spread.map(telling => @entry(db, user, telling))
   prove [entries[0]] + entries[1..] == entries
+  standing = standing_of(@here.reports, origin, @assessed)
+  overtaken_by = if standing is :overtaken { @overtakers(db, origin) } else { [] }
   Story { standing, origin: entries[0], relays: entries[1..], overtaken_by }
 }
 
-fn standing(reports: Reports, origin: Int, assessed: Verdict) -> Standing {
+fn standing_of(reports: Reports, origin: Int, assessed: Verdict) -> Standing {
   proved require assessed.is_on(reports)
   claim if reports.get(origin) is some(first) and first.source() is none {
     result == evidence.standing(reports, origin, first, assessed.stale_before)
@@ -160,45 +140,31 @@ fn standing(reports: Reports, origin: Int, assessed: Verdict) -> Standing {
   if latest.overtaken_by is none { :current } else { :overtaken }
 }
 
-fn overtakers(db: State, reports: Reports, origin: Int, assessed: Verdict) -> List<Text> {
-  proved require assessed.is_on(reports)
-
-  if standing(reports, origin, assessed) is not :overtaken { return [] }
-  pair = assessed.sightings[reports[origin].author_id].overtaken_by else panic("it's overtaken")
-  [pair.earlier, pair.later].map(look => account.name_of(db, reports[look.number].author_id))
+fn Findings.overtakers(self, db: State, origin: Int) -> List<Text> {
+  word = @assessed.sightings[@here.reports[origin].author_id]
+  pair = word.overtaken_by else panic("it's overtaken")
+  [pair.earlier, pair.later].map(look => @here.author_name(db, look.number))
 }
 
-fn entry(
-  db: State,
-  user: User,
-  reports: Reports,
-  leads: Map<Int, Text>,
-  marks: Map<Int, Int>,
-  telling: Telling,
-) -> Entry {
-  claim result.number == telling.number and result.mark?.number == marks.get(telling.number)
-  claim is_as_posted(result, reports.get(telling.number))
+fn Findings.entry(self, db: State, user: User, telling: Telling) -> Entry {
+  claim result.number == telling.number and result.mark?.number == @marks.get(telling.number)
+  claim is_as_posted(result, @here.reports.get(telling.number))
 
-  report = reports[telling.number]
+  number = telling.number
+  report = @here.reports[number]
   Entry {
-    number: telling.number,
+    number,
     depth: telling.depth,
-    author: account.name_of(db, report.author_id),
+    author: @here.author_name(db, number),
     is_mine: access.is_author(user, report),
     posted_at: report.posted_at,
     basis: report.basis,
     condition: report.condition,
     note: report.note,
-    teller: report.source().map(source => account.name_of(db, reports[source].author_id)),
-    mark: marks.get(telling.number).map(cause => mark(db, reports, cause)),
-    lead: leads.get(telling.number),
+    teller: @here.teller_name(db, number),
+    mark: @marks.get(number).map(cause => @here.mark(db, cause)),
+    lead: @leads.get(number),
   }
-}
-
-pub fn mark(db: State, reports: Reports, number: Int) -> Mark {
-  report = reports[number]
-  retraction = report.retraction else panic("only a retraction causes a mark")
-  Mark { number, author: account.name_of(db, report.author_id), reason: retraction.reason }
 }
 
 // ## The terms of the claims above

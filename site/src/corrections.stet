@@ -4,10 +4,10 @@
 import locale
 import ../../src/board { Summary }
 import ../../src/change_notices { ChangeNotice }
+import ../../src/dossier { Mark }
 import ../../src/link_notices { LinkNotice }
 import ../../src/own_reports { OwnReport, Witness }
 import ../../src/reopenings { UndoneNotice }
-import ../../src/trail { Mark }
 import ./last_known { LastKnown }
 import ./marks { Answer, StatusBadge }
 import ./wording { as_sentence }

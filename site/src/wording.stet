@@ -1,7 +1,7 @@
 // Phrases that several screens use.
 import locale
+import ../../src/dossier { Mark }
 import ../../src/rows { Basis }
-import ../../src/trail { Mark }
 
 // This follows the author's name. A linked sighting is only what its author said.
 pub fn how_they_know(basis: Basis, teller: Text?) -> Text {
