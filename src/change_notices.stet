@@ -7,10 +7,10 @@ import ./board { Summary }
 import ./contact
 import ./dossier { Dossier }
 import ./overtaking
-import ./own_reports
 import ./places { ListedPlace }
 import ./situation
 import ./state { State }
+import ./tracing
 
 // How long after it's posted that a report can bring its author a notice.
 const period = 24h
@@ -85,8 +85,6 @@ fn at_place(db: State, user: User, now: Now, place_id: Text) -> ChangeNotice? {
 
 // Returns the worker's reports that bring them a notice, given that `reported` is out of date.
 fn still_to_tell(db: State, user: User, now: Now, here: Dossier, reported: Condition) -> List<Int> {
-  proved require here.is_saved_in(db)
-
   (place_id, reports) = (here.place_id, here.reports)
   unanswered = reports.keys().filter(number => {
     report = reports[number]
@@ -98,7 +96,7 @@ fn still_to_tell(db: State, user: User, now: Now, here: Dossier, reported: Condi
   })
 
   if unanswered.is_empty() { return [] }
-  origins = own_reports.origin_of_each(db, place_id, reports)
+  origins = tracing.origin_of_each(reports)
   own_look = overtaking.last_look(reports, (report, _) => {
     access.is_author(user, report) and report.condition != reported
   })

@@ -6,6 +6,7 @@ import ./helpers {
   add_place, heard, joined, linked, marked, news, notice_lines, on_tuesday, play, retold, saw,
   signed_in, summary_of, take_back, tally, wait_for, wait_until,
 }
+import ./own_reports
 
 with scenarios
 
@@ -53,8 +54,8 @@ test "a reopening is told once it's confirmed, and answering that never answers 
       })
 
       expect news(bo).is_empty() and marked(bo, bridge) == [1, 2]
-      expect bo.send(Server.own_reports.corrections()).map(own => (own.number, own.mark?.number))
-        == [(2, some(1))]
+      expect bo.send(Server.own_reports.corrections()).map(it => (it.number, it.cause.number))
+        == [(2, 1)]
     })
   })
 }

@@ -10,7 +10,7 @@ import ./helpers { add_place, invited, play }
 import ./link_notices
 import ./links { LinkRecord }
 import ./model { Action, ModelPlace, Person }
-import ./own_reports { OwnReport }
+import ./own_reports { CorrectionNotice, OwnReport }
 import ./places
 import ./reopenings
 import ./reports
@@ -190,9 +190,13 @@ fn check_lists(world: [ModelPlace], client: TestClient, reader: Person) {
   expect client.send(Server.board.dated()).rows.map(row => (row.place, row.summary))
     == open.map(place => (place.listed(), place.summary(now)))
 
-  check_own(client.send(Server.own_reports.list()), world.flat_map(it => it.reports_by(reader)))
+  own = client.send(Server.own_reports.list())
+  expect own.map(it => OwnReport { ..it, posted_at: it.posted_at.round_down(1s) })
+    == world.flat_map(it => it.reports_by(reader)).sorted_by(it => it.posted_at).reversed()
+
   owed = client.send(Server.own_reports.corrections())
-  check_own(owed, world.flat_map(it => it.corrections(reader)))
+  expect owed.map(it => CorrectionNotice { ..it, posted_at: it.posted_at.round_down(1s) })
+    == world.flat_map(it => it.corrections(reader)).sorted_by(it => it.posted_at).reversed()
   expect client.send(Server.link_notices.list()) == world.flat_map(it => it.link_notices(reader))
   expect client.send(Server.change_notices.list()).notices
     == world.filter_map(it => it.change_notice(reader, now))
@@ -204,11 +208,6 @@ fn check_lists(world: [ModelPlace], client: TestClient, reader: Person) {
     expect untraced.map(it => Rumor { ..it, posted_at: it.posted_at.round_down(1s) })
       == open.flat_map(place => place.rumors(now)).sorted_by(it => now - it.posted_at)
   }
-}
-
-fn check_own(shown: [OwnReport], expected: [OwnReport]) {
-  expect shown.map(it => OwnReport { ..it, posted_at: it.posted_at.round_down(1s) })
-    == expected.sorted_by(it => it.posted_at).reversed()
 }
 
 fn check_search(world: [ModelPlace], client: TestClient, reader: Person, typed: Str) {

@@ -6,7 +6,7 @@ import ./change_notices { ChangeNotice }
 import ./dossier { Mark }
 import ./link_notices { LinkNotice }
 import ./links { LinkRecord }
-import ./own_reports { OwnReport, Witness }
+import ./own_reports { CorrectionNotice, OwnReport, Witness }
 import ./places { ListedPlace }
 import ./reopenings { UndoneNotice }
 import ./rows { Basis, PlaceDetails }
@@ -336,11 +336,17 @@ fn ModelPlace.retractions_behind(self, number: Int) -> List<Mark> {
   @marks(number).filter(mark => mark.number != number)
 }
 
-pub fn ModelPlace.corrections(self, reader: Person) -> List<OwnReport> {
+pub fn ModelPlace.corrections(self, reader: Person) -> List<CorrectionNotice> {
   @reports_by(reader).filter_map(own => {
-    OwnReport {
-      ..own,
-      mark: try @retractions_behind(own.number)
+    CorrectionNotice {
+      place_id: @id,
+      place_name: @name,
+      number: own.number,
+      posted_at: own.posted_at,
+      basis: own.basis,
+      condition: own.condition,
+      linked_to: own.linked_to,
+      cause: try @retractions_behind(own.number)
         .first_where(it => not @has_answered(own.number, it.number)),
       witness: @witness(own.number),
     }

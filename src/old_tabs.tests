@@ -2,7 +2,7 @@
 import server/scenarios { anonymous }
 import ./board
 import ./contact
-import ./helpers { add_place, heard, joined, on_tuesday, play, saw, wait_until }
+import ./helpers { add_place, heard, joined, on_tuesday, play, retold, saw, take_back, wait_until }
 
 with scenarios
 
@@ -22,5 +22,18 @@ test "an old tab's board has the same rows as today's, and a visitor gets none" 
     rows = ann.send(Server.board.list())
     expect rows.size == 2 and rows == ann.send(Server.board.dated()).rows
     expect anonymous().send(Server.board.list()) fails e and e.kind is :signed_out
+  })
+}
+
+// With each call, a page sends a digest of the names that it expects in the answer. These are from
+// a real tab, which would be told to reload if either type lost or changed one.
+test "an old tab is still given its own reports and its corrections" {
+  play(() => {
+    (bridge, ann, bo) = (add_place("Mill Bridge"), joined("Ann"), joined("Bo"))
+    take_back(ann, bridge, retold(bo, bridge, saw(ann, bridge, :blocked)) - 1)
+    names = "42a021.554942.7b3c11.7e9e5c.87c8d1.8c94bd"
+    reply = bo.post("/_calls/own_reports/{each("list", "corrections")}?stet-names={names}", `{}`)
+    expect reply.status() == 200 and reply.contains(`"mark":{"number":1,"author":"Ann"`)
+    expect not reply.contains("witness")
   })
 }

@@ -97,6 +97,22 @@ pub fn Grapevine.spread_from(self, number: Int) -> List<Telling> {
   found
 }
 
+// Returns the report that began each one's story, by number. Walking back from each instead would
+// be quadratic in a chain's length.
+pub fn origin_of_each(reports: Reports) -> Map<Int, Int> {
+  claim every number, origin in result {
+    origins(reports).has(origin) and lists(Grapevine(reports).spread_from(origin), number)
+  }
+
+  grapevine = Grapevine(reports)
+  var found = Map<Int, Int>()
+  for origin in origins(reports) {
+    for telling in grapevine.spread_from(origin) { found[telling.number] = origin }
+  }
+
+  found
+}
+
 // It begins with the report, has each of the rest after its teller, and leaves out no listener.
 pub spec fn is_spread(reports: Reports, number: Int, spread: [Telling]) -> Bool {
   spread.size > 0

@@ -4,48 +4,51 @@
 import locale
 import ../../src/board { Summary }
 import ../../src/change_notices { ChangeNotice }
-import ../../src/dossier { Mark }
 import ../../src/link_notices { LinkNotice }
-import ../../src/own_reports { OwnReport, Witness }
+import ../../src/own_reports { CorrectionNotice, Witness }
 import ../../src/reopenings { UndoneNotice }
 import ./last_known { LastKnown }
 import ./marks { Answer, StatusBadge }
 import ./wording { as_sentence }
 
-pub view CorrectionAlert(own: OwnReport) {
-  mark = own.mark else return
-
-  if own.witness is some(witness) {
-    <WithdrawalNotice own={own} mark={mark} witness={witness}/>
+pub view CorrectionAlert(notice: CorrectionNotice) {
+  if notice.witness is some(witness) {
+    <WithdrawalNotice notice={notice} witness={witness}/>
   } else {
-    <CorrectionRequest own={own} mark={mark}/>
+    <CorrectionRequest notice={notice}/>
   }
 }
 
-view CorrectionRequest(own: OwnReport, mark: Mark) {
+view CorrectionRequest(notice: CorrectionNotice) {
   <div class="alert warning correction" role="alert">
     <div>
-      <strong>{what_was_passed_on(own)}</strong>
-      <span>{as_sentence("{mark.author} has taken that back", mark.reason)}</span>
+      <strong>{what_was_passed_on(notice)}</strong>
+      <span>{as_sentence("{notice.cause.author} has taken that back", notice.cause.reason)}</span>
       <span>
         "Please tell anyone who heard it from you. "
-        <a href="/board/{own.place_id}">"See what's known now"</a>
+        <a href="/board/{notice.place_id}">"See what's known now"</a>
       </span>
     </div>
     <button
-      aria-label="I've told them about {own.place_name} #{own.number}"
-      on.click={await Server.own_reports.confirm_correction(own.place_id, own.number, mark.number)}
+      aria-label="I've told them about {notice.place_name} #{notice.number}"
+      on.click={
+        await Server.own_reports.confirm_correction(
+          notice.place_id, notice.number, notice.cause.number,
+        )
+      }
     >
       "I've told them"
     </button>
   </div>
 }
 
-view WithdrawalNotice(own: OwnReport, mark: Mark, witness: Witness) {
+view WithdrawalNotice(notice: CorrectionNotice, witness: Witness) {
   <div class="alert correction" role="alert">
     <div>
-      <strong>{what_was_passed_on(own)}</strong>
-      <span>{as_sentence("Only {mark.author}'s report was withdrawn", mark.reason)}</span>
+      <strong>{what_was_passed_on(notice)}</strong>
+      <span>
+        {as_sentence("Only {notice.cause.author}'s report was withdrawn", notice.cause.reason)}
+      </span>
       <span>
         "{witness.name} saw it on {locale.date_time(witness.seen_at)}, and "
         if last_known.is_out_of_touch {
@@ -53,20 +56,24 @@ view WithdrawalNotice(own: OwnReport, mark: Mark, witness: Witness) {
         } else {
           "hasn't taken it back. "
         }
-        <a href="/board/{own.place_id}">"See what's known now"</a>
+        <a href="/board/{notice.place_id}">"See what's known now"</a>
       </span>
     </div>
     <button
-      aria-label="Got it about {own.place_name} #{own.number}"
-      on.click={await Server.own_reports.note_withdrawal(own.place_id, own.number, mark.number)}
+      aria-label="Got it about {notice.place_name} #{notice.number}"
+      on.click={
+        await Server.own_reports.note_withdrawal(
+          notice.place_id, notice.number, notice.cause.number,
+        )
+      }
     >
       "Got it"
     </button>
   </div>
 }
 
-fn what_was_passed_on(own: OwnReport) -> Text {
-  "You passed on that {own.place_name} was {own.condition.label.lower_ascii()}."
+fn what_was_passed_on(notice: CorrectionNotice) -> Text {
+  "You passed on that {notice.place_name} was {notice.condition.label.lower_ascii()}."
 }
 
 pub view LinkAlert(notice: LinkNotice) {

@@ -69,8 +69,8 @@ pub view Shell(children: view()) in Layout {
     <main class="flow">
       <OutOfTouchAlert/>
       for notice in @links key (notice.place_id, notice.line) { <LinkAlert notice={notice}/> }
-      for own in @owed key (own.place_id, own.number, own.mark?.number) {
-        <CorrectionAlert own={own}/>
+      for notice in @owed key (notice.place_id, notice.number, notice.cause.number) {
+        <CorrectionAlert notice={notice}/>
       }
       for notice in @undone.notices key notice.place.id { <UndoneAlert notice={notice}/> }
       <ChangeAlerts notices={@changes.notices}/>
