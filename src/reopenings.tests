@@ -37,9 +37,9 @@ test "whoever passed on a reopening is told that its witnesses retracted, until 
     Reopened { ford, ann, bo, cy } = reopened()
     tab = ann.open_tab(each("/", "/board/{ford}", "/mine", "/account"))
     tab.click("I've told them about the change at Ash Ford")
-    expect notice_lines(tab, ".reopening-notice").is_empty()
+    expect notice_lines(tab, ".undone-notice").is_empty()
     take_back(bo, ford, 2)
-    expect notice_lines(tab, ".reopening-notice") == [
+    expect notice_lines(tab, ".undone-notice") == [
       "The reopening of Ash Ford that you passed on no longer holds.",
       "It was last seen passable, by Cy on Mar 2, 2027, 11:10 AM.",
       "Now:",
@@ -49,7 +49,7 @@ test "whoever passed on a reopening is told that its witnesses retracted, until 
     ]
 
     take_back(cy, ford, 3)
-    expect notice_lines(tab, ".reopening-notice")[1..] == [
+    expect notice_lines(tab, ".undone-notice")[1..] == [
       "It was last seen not passable, by Ann on Mar 2, 2027, 9:00 AM.",
       "Now:",
       "Single-source",
@@ -58,11 +58,11 @@ test "whoever passed on a reopening is told that its witnesses retracted, until 
     ]
 
     tab.click(told_button)
-    expect notice_lines(tab, ".reopening-notice").is_empty()
+    expect notice_lines(tab, ".undone-notice").is_empty()
     kill()
     start([])
     tab.reload()
-    expect notice_lines(tab, ".reopening-notice").is_empty() and tab.is_visible("Sign out")
+    expect notice_lines(tab, ".undone-notice").is_empty() and tab.is_visible("Sign out")
   })
 }
 
@@ -72,14 +72,14 @@ test "the notice follows the place, even to no witness, and answers only itself"
     _ = retold(ann, ford, 2)
     tab = ann.open_tab("/mine")
     for (witness, number) in [(bo, 2), (cy, 3), (ann, 1)] { take_back(witness, ford, number) }
-    expect notice_lines(tab, ".reopening-notice")[1..5]
+    expect notice_lines(tab, ".undone-notice")[1..5]
       == ["No firsthand account of it stands.", "Now:", "No witness", "Unknown"]
 
     _ = saw(bo, ford, :passable, ago: 1m)
-    expect notice_lines(tab, ".reopening-notice").is_empty()
+    expect notice_lines(tab, ".undone-notice").is_empty()
     _ = (retold(ann, ford, 5), saw(cy, ford, :blocked))
     wait(3s)
-    counts = [".correction", ".change-notice", ".reopening-notice"]
+    counts = [".correction", ".change-notice", ".undone-notice"]
     expect counts.map(it => tab.count(css(it))) == [1, 1, 1]
     first = each(0..3)
     tab.click(css("{counts[first]} button"))
@@ -115,11 +115,11 @@ test "these notices never fold, and are last known once their own answers stop c
     }
 
     tab = ann.open_tab("/mine")
-    expect tab.texts(css(".reopening-notice.warning .trust")) == List.filled(3, Text("Disputed"))
+    expect tab.texts(css(".undone-notice.warning .trust")) == List.filled(3, Text("Disputed"))
     tab.hide()  // It then asks for each answer by itself.
     tab.set_network(:lost_reply(test_server.every_time), only: "reopenings/undone")
     wait(2m)
-    expect tab.texts(css(".reopening-notice.out-of-touch:not(.warning) .last-known"))
+    expect tab.texts(css(".undone-notice.out-of-touch:not(.warning) .last-known"))
       == List.filled(3, Text("Last known"))
   })
 }
@@ -130,7 +130,7 @@ test "someone who never answered the notice of a reopening gets neither once it'
     tab = ann.open_tab("/")
     for (witness, number) in [(bo, 2), (cy, 3)] {
       take_back(witness, ford, number)
-      expect notice_lines(tab, ".reopening-notice").is_empty()
+      expect notice_lines(tab, ".undone-notice").is_empty()
         and tab.count(css(".change-notice")) == 0
     }
   })
@@ -147,14 +147,14 @@ test "a closing is told for a day after the answer, and going stale isn't" {
     (scene, di, closing) = (passed_on(), joined("Di"), Closing.all[each(0..Closing.all.size)])
     wait_until(on_tuesday(closing.at) + 24h * closing.days_later)
     tab = scene.ann.open_tab("/")
-    expect notice_lines(tab, ".reopening-notice").is_empty()
+    expect notice_lines(tab, ".undone-notice").is_empty()
     expect tab.texts(css("td .trust"))
       == [if closing is :that_noon { "Confirmed" } else { "Stale" }]
     _ = saw(di, scene.ford, :blocked)
-    expect notice_lines(tab, ".reopening-notice").is_empty() != closing.is_told
+    expect notice_lines(tab, ".undone-notice").is_empty() != closing.is_told
     if closing is :just_in_time {
       wait(1m)
-      expect notice_lines(tab, ".reopening-notice").is_empty()
+      expect notice_lines(tab, ".undone-notice").is_empty()
     }
   })
 }
@@ -205,7 +205,7 @@ test "whatever happens next, she's left in peace just while the ford's screen be
       bring_about(scene, event)
       tab = scene.ann.open_tab("/board/{scene.ford}")
       is_borne_out = tab.texts(css(".headline"))[0] is "Passable" | "Was passable"
-      expect tab.count(css(".reopening-notice")) == Int(not is_borne_out)
+      expect tab.count(css(".undone-notice")) == Int(not is_borne_out)
       tab.close()
     }
   })

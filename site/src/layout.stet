@@ -9,8 +9,10 @@ import ../../src/change_notices
 import ../../src/link_notices
 import ../../src/own_reports
 import ../../src/reopenings
-import ./corrections { ChangeAlerts, CorrectionAlert, LinkAlert, UndoneAlert }
 import ./last_known { KeepInTouch, OutOfTouchAlert, Watch }
+import ./notices/correction_alert { CorrectionAlert }
+import ./notices/link_alert { LinkAlert }
+import ./notices/news_alerts { ChangeAlerts, UndoneAlert }
 import ./server_clock { KeepTime }
 import ./sign_in { SignInAgain }
 
