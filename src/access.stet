@@ -3,6 +3,7 @@
 import calls
 import server/backend { User }
 import server/private_rows
+import ./answers { ReportKey }
 import ./descent
 import ./quota
 import ./roles
@@ -132,12 +133,12 @@ pub fn has_told_of_change(db: State, user: User, place_id: Str, number: Int) -> 
   db.told_of_change.has((user.id, place_id, number))
 }
 
-pub fn changes_told(db: State, user: User) -> List<((Text, Text, Int), Moment)> {
+pub fn changes_told(db: State, user: User) -> List<(ReportKey, Moment)> {
   db.told_of_change.all().under(user.id).to_list()
 }
 
-pub fn has_told_of_undoing(db: State, user: User, place_id: Str, number: Int) -> Bool {
-  db.told_of_undoing.has((user.id, place_id, number))
+pub fn has_told_of_undone(db: State, user: User, place_id: Str, number: Int) -> Bool {
+  db.told_of_undone.has((user.id, place_id, number))
 }
 
 pub fn correction(db: State, user: User, place_id: Str, number: Int) -> Correction? {

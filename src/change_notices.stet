@@ -3,6 +3,7 @@
 import server/backend { Now, Tx, User }
 import ../share/terms { Condition }
 import ./access
+import ./answers
 import ./board { Summary }
 import ./contact
 import ./dossier { Dossier }
@@ -48,13 +49,9 @@ export mutation confirm_told(
 ) {
   claim identical(db.corrected.contents(), (old db).corrected.contents())
   claim identical(db.dismissed_links.contents(), (old db).dismissed_links.contents())
-  claim identical(db.told_of_undoing.contents(), (old db).told_of_undoing.contents())
+  claim identical(db.told_of_undone.contents(), (old db).told_of_undone.contents())
   claim if succeeds {
-    every key: (Text, Text, Int) {
-      (db.told_of_change.row(key) is not none)
-        == ((old db).told_of_change.row(key) is not none
-          or (key.0 == user.id and key.1 == place_id and numbers.has(key.2)))
-    }
+    answers.gains_just((old db).told_of_change, db.told_of_change, user.id, place_id, numbers)
   }
 
   for number in numbers {
@@ -85,6 +82,8 @@ fn at_place(db: State, user: User, now: Now, place_id: Text) -> ChangeNotice? {
 
 // Returns the worker's reports that bring them a notice, given that `reported` is out of date.
 fn still_to_tell(db: State, user: User, now: Now, here: Dossier, reported: Condition) -> List<Int> {
+  proved require here.is_saved_in(db)
+
   (place_id, reports) = (here.place_id, here.reports)
   unanswered = reports.keys().filter(number => {
     report = reports[number]
@@ -96,7 +95,7 @@ fn still_to_tell(db: State, user: User, now: Now, here: Dossier, reported: Condi
   })
 
   if unanswered.is_empty() { return [] }
-  origins = tracing.origin_of_each(reports)
+  origins = tracing.origin_of_each(db, here)
   own_look = overtaking.last_look(reports, (report, _) => {
     access.is_author(user, report) and report.condition != reported
   })

@@ -7,6 +7,7 @@ part of own_reports
 
 import calls
 import server/backend { Tx }
+import ./answers { ReportKey }
 import ./descent
 import ./evidence
 import ./rows { Correction }
@@ -51,8 +52,7 @@ fn owed_at_place(db: State, user: User, place_id: Text) -> List<CorrectionNotice
   marked = reports.keys().filter(it => marks.has(it) and access.is_author(user, reports[it]))
   if marked.is_empty() { return [] }
 
-  origins = tracing.origin_of_each(reports)
-  proof descent.origins_are_true(db, place_id, reports)
+  origins = tracing.origin_of_each(db, here)
   marked.filter_map(number => {
     (report, origin) = (reports[number], origins[number])
     done = answered(access.correction(db, user, place_id, number), origin, reports[origin].basis)
@@ -99,7 +99,7 @@ export mutation note_withdrawal(
   cause: Int,
 ) {
   claim answers_only(old db, db, (user.id, place_id, number))
-  claim every key: (Text, Text, Int) {
+  claim every key: ReportKey {
     identical(db.corrected.row(key)?.causes, (old db).corrected.row(key)?.causes)
   }
 
@@ -168,9 +168,9 @@ spec fn has_true_witness(db: State, notice: CorrectionNotice) -> Bool {
 }
 
 // Nothing is answered but the corrections of this one report.
-spec fn answers_only(before: State, after: State, key: (Text, Text, Int)) -> Bool {
+spec fn answers_only(before: State, after: State, key: ReportKey) -> Bool {
   after.corrected.differs_only_at(before.corrected, key)
     and identical(after.dismissed_links.contents(), before.dismissed_links.contents())
     and identical(after.told_of_change.contents(), before.told_of_change.contents())
-    and identical(after.told_of_undoing.contents(), before.told_of_undoing.contents())
+    and identical(after.told_of_undone.contents(), before.told_of_undone.contents())
 }

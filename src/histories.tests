@@ -61,20 +61,20 @@ test "whatever people do, each is shown what the plain model says" (seed: u64) w
 
 // ## Drawing a step
 
-table Kind        | weight: F64 {
-  see             | 5.0
-  hear            | 2.0
-  retell          | 4.0
-  retract         | 3.0
-  link            | 4.0
-  unlink          | 2.0
-  tell            | 3.0
-  note            | 2.0
-  dismiss         | 1.0
-  tell_of_change  | 3.0
-  tell_of_undoing | 1.0
-  set_hours       | 1.0
-  set_archived    | 1.0
+table Kind       | weight: F64 {
+  see            | 5.0
+  hear           | 2.0
+  retell         | 4.0
+  retract        | 3.0
+  link           | 4.0
+  unlink         | 2.0
+  tell           | 3.0
+  note           | 2.0
+  dismiss        | 1.0
+  tell_of_change | 3.0
+  tell_of_undone | 1.0
+  set_hours      | 1.0
+  set_archived   | 1.0
 }
 
 // Most steps that are drawn blindly would be refused, so this usually tries for one that won't be.
@@ -116,9 +116,9 @@ fn draw_action(edit rng: Rng, kind: Kind, place: ModelPlace) -> Action {
       shown = place.change_notice(rng.choice(Person.all) else never, Clock.now())
       :tell_of_change(shown?.numbers else [number, other])
     }
-    :tell_of_undoing => {
+    :tell_of_undone => {
       shown = place.undone_notice(rng.choice(Person.all) else never, Clock.now())
-      :tell_of_undoing(shown?.numbers else [number])
+      :tell_of_undone(shown?.numbers else [number])
     }
     :set_hours => :set_hours(rng.choice([1, 2, 6, 48]) else never)
     :set_archived => :set_archived(not place.is_archived and rng.chance(0.3))
@@ -157,7 +157,7 @@ fn send(place: ModelPlace, client: TestClient, action: Action, words: Text) {
     :note(number, cause) => client.send(Server.own_reports.note_withdrawal(id, number, cause))
     :dismiss(line) => client.send(Server.link_notices.dismiss(id, line))
     :tell_of_change(numbers) => client.send(Server.change_notices.confirm_told(id, numbers))
-    :tell_of_undoing(numbers) => client.send(Server.reopenings.confirm_told(id, numbers))
+    :tell_of_undone(numbers) => client.send(Server.reopenings.confirm_told(id, numbers))
     :set_hours(fresh_hours) => {
       change = Edit.of(shown.details, PlaceDetails { ..shown.details, fresh_hours })
       _ = client.send(Server.places.update(id, change))

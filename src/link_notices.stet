@@ -26,7 +26,7 @@ export mutation dismiss(user: User, edit db: State, edit tx: Tx, place_id: Text,
   claim db.dismissed_links.differs_only_at((old db).dismissed_links, (user.id, place_id, line))
   claim identical(db.corrected.contents(), (old db).corrected.contents())
   claim identical(db.told_of_change.contents(), (old db).told_of_change.contents())
-  claim identical(db.told_of_undoing.contents(), (old db).told_of_undoing.contents())
+  claim identical(db.told_of_undone.contents(), (old db).told_of_undone.contents())
 
   access.check_own_link(db, user, place_id, line)
   db.dismissed_links.put((user.id, place_id, line), tx.now)

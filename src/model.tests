@@ -32,7 +32,7 @@ pub type Action =
   | note(number: Int, cause: Int)  // "Got it"
   | dismiss(line: Int)             // a link's notice
   | tell_of_change(numbers: List<Int>)
-  | tell_of_undoing(numbers: List<Int>)
+  | tell_of_undone(numbers: List<Int>)
   | set_hours(hours: Int)
   | set_archived(is_archived: Bool)
 
@@ -50,7 +50,7 @@ pub data Post {
   noted: List<Int> = [],
   notice: LinkNotice? = none,
   told_of_change_at: Moment? = none,
-  has_told_of_undoing: Bool = false,
+  has_told_of_undone: Bool = false,
 }
 
 pub data ModelPlace {
@@ -80,7 +80,7 @@ pub fn ModelPlace.allows(self, who: Person, action: Action) -> Bool {
     }
     :dismiss(line) => @links.get(line - 1) is some(link) and @post(link.number).author == who
     :tell_of_change(numbers) => numbers.all(number => @post(number).author == who)
-    :tell_of_undoing(numbers) => {
+    :tell_of_undone(numbers) => {
       numbers.all(
         number => @post(number).author == who and @post(number).reopening_told_at() is not none
       )
@@ -135,8 +135,8 @@ pub fn ModelPlace.apply(edit self, who: Person, action: Action, words: Text, now
     :tell_of_change(numbers) => {
       for number in numbers { @posts[number - 1].told_of_change_at = now }
     }
-    :tell_of_undoing(numbers) => {
-      for number in numbers { @posts[number - 1].has_told_of_undoing = true }
+    :tell_of_undone(numbers) => {
+      for number in numbers { @posts[number - 1].has_told_of_undone = true }
     }
     :set_hours(hours) => @hours = hours
     :set_archived(is_archived) => @is_archived = is_archived
@@ -418,7 +418,7 @@ pub fn ModelPlace.undone_notice(self, reader: Person, now: Moment) -> UndoneNoti
     post.author == reader
       and post.reopening_told_at() is some(at)
       and now - at < 24h
-      and not post.has_told_of_undoing
+      and not post.has_told_of_undone
   })
 
   summary = @summary(now)

@@ -1,9 +1,11 @@
-// Tells whoever passed on that a place had reopened, if that no longer holds. A reopening is known
-// by the "Not passable" report that brought them its notice.
+// Tells whoever passed on that a place had reopened, if that reopening is undone. It's known by the
+// "Not passable" report that brought them its notice. The notices are worked out as they're read,
+// and only the answers to them are saved.
 import calls
 import server/backend { Now, Tx, User }
 import ../share/terms { Condition }
 import ./access
+import ./answers { ReportKey }
 import ./board { Summary }
 import ./contact
 import ./places { ListedPlace }
@@ -28,9 +30,10 @@ export query undone(user: User, db: State, now: Now) -> Undone {
   }
 
   claim if succeeds {
-    every key: (Text, Text, Int) {
-      if key.0 == user.id and is_passed_on(db, now, key) {
-        still_holds(db, now, key.1) or any notice in result.notices { notice.place.id == key.1 }
+    every place_id: Text, number: Int {
+      if is_passed_on(db, now, (user.id, place_id, number)) {
+        still_holds(db, now, place_id)
+          or any notice in result.notices { notice.place.id == place_id }
       }
     }
   }
@@ -50,24 +53,25 @@ export query undone(user: User, db: State, now: Now) -> Undone {
   Undone { notices, as_of: contact.as_of(now) }
 }
 
-// Returns the reopenings that they've passed on lately and haven't taken back, by place.
+// Returns the reopenings that they've passed on lately and haven't answered for, by place.
 fn passed_on_lately(db: State, user: User, now: Now) -> Map<Text, List<Int>> {
   claim if succeeds {
-    every key: (Text, Text, Int) {
-      if key.0 == user.id and is_passed_on(db, now, key) { result.has(key.1) }
+    every place_id: Text, number: Int {
+      if is_passed_on(db, now, (user.id, place_id, number)) { result.has(place_id) }
     }
   }
 
   var by_place = Map<Text, List<Int>>()
-  answers = access.changes_told(db, user)
-  for done, ((_, place_id, number), at) in answers {
-    invariant every (key, _) in answers[..done] {
-      if is_passed_on(db, now, key) { by_place.has(key.1) }
+  told = access.changes_told(db, user)
+  for done, ((_, place_id, number), at) in told {
+    invariant every (key, _) in told[..done] {
+      (_, earlier_place_id, _) = key
+      if is_passed_on(db, now, key) { by_place.has(earlier_place_id) }
     }
 
     if at > now - period
         and is_reopening(db, user, place_id, number)
-        and not access.has_told_of_undoing(db, user, place_id, number) {
+        and not access.has_told_of_undone(db, user, place_id, number) {
       by_place.get_or_insert(place_id, []).push(number)
     }
   }
@@ -88,11 +92,7 @@ export mutation confirm_told(
   claim identical(db.dismissed_links.contents(), (old db).dismissed_links.contents())
   claim identical(db.told_of_change.contents(), (old db).told_of_change.contents())
   claim if succeeds {
-    every key: (Text, Text, Int) {
-      (db.told_of_undoing.row(key) is not none)
-        == ((old db).told_of_undoing.row(key) is not none
-          or (key.0 == user.id and key.1 == place_id and numbers.has(key.2)))
-    }
+    answers.gains_just((old db).told_of_undone, db.told_of_undone, user.id, place_id, numbers)
   }
 
   for number in numbers {
@@ -101,7 +101,7 @@ export mutation confirm_told(
       fail calls.invalid("You haven't passed on that reopening.")
     }
 
-    db.told_of_undoing.put((user.id, place_id, number), tx.now)
+    db.told_of_undone.put((user.id, place_id, number), tx.now)
   }
 }
 
@@ -135,12 +135,13 @@ spec fn is_true_notice(db: State, now: Moment, notice: UndoneNotice) -> Bool {
     and (summary.status is :disputed | :unwitnessed or summary.last_seen_as is some(:blocked))
 }
 
-// They answered the notice of a reopening under a day ago, and haven't taken that back.
-spec fn is_passed_on(db: State, now: Moment, key: (Text, Text, Int)) -> Bool {
+// They answered the notice of a reopening under a day ago, and haven't answered this one for it.
+spec fn is_passed_on(db: State, now: Moment, key: ReportKey) -> Bool {
+  (_, place_id, number) = key
   db.told_of_change.row(key) is some(at)
     and at > now - 24h
-    and db.reports.row((key.1, key.2))?.condition == Condition.blocked
-    and db.told_of_undoing.row(key) is none
+    and db.reports.row((place_id, number))?.condition == Condition.blocked
+    and db.told_of_undone.row(key) is none
 }
 
 // The place was last seen passable, and no current witness says otherwise.

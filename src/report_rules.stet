@@ -93,6 +93,10 @@ pub fn are_linked_as_recorded(before: State, after: State, tx: Tx) -> Bool {
   })
 }
 
+pub fn leave_record_fixed(before: State, after: State) -> Bool {
+  after.link_changes.all_old_rows(before.link_changes, _ => false)
+}
+
 // A retelling's source is older than it is, so only a link could close a circle.
 pub fn form_no_circle(before: State, after: State) -> Bool {
   after.reports.all_changes(before.reports, (key, old_report, new_report) => {

@@ -202,27 +202,23 @@ test "a lead stays with the worker who wrote it" {
   expect broken_by("bo", db => db.leads.remove(("bridge", 4))) == rule
 }
 
-test "nobody dismisses another's correction" {
-  told = Correction { at: now, causes: Set.of([1]) }
-  expect broken_by("bo", db => db.corrected.put(("bo", "bridge", 2), told)) is none
-  expect broken_by("ann", db => db.corrected.put(("bo", "bridge", 2), told))
-    == "nobody dismisses another's correction"
+type NoticeKind = correction | link | change | undone
+
+fn save_answer(edit db: State, kind: NoticeKind) {
+  key = ("ann", "bridge", 1)
+  match kind {
+    :correction => db.corrected.put(key, Correction { at: now, causes: Set.of([1]) })
+    :link => db.dismissed_links.put(key, now)
+    :change => db.told_of_change.put(key, now)
+    :undone => db.told_of_undone.put(key, now)
+  }
 }
 
-test "nobody dismisses another's notice of a link" {
-  expect broken_by("ann", db => db.dismissed_links.put(("ann", "bridge", 1), now)) is none
-  expect broken_by("cora", coordinator, db => db.dismissed_links.put(("ann", "bridge", 1), now))
-    == "nobody dismisses another's notice of a link"
-}
-
-test "nobody answers another's notice of a change" {
-  expect broken_by("ann", db => db.told_of_change.put(("ann", "bridge", 1), now)) is none
-  expect broken_by("cora", coordinator, db => db.told_of_change.put(("ann", "bridge", 1), now))
-    == "nobody answers another's notice of a change"
-}
-
-test "nobody answers another's notice of an undone reopening" {
-  expect broken_by("ann", db => db.told_of_undoing.put(("ann", "bridge", 1), now)) is none
-  expect broken_by("cora", coordinator, db => db.told_of_undoing.put(("ann", "bridge", 1), now))
-    == "nobody answers another's notice of an undone reopening"
+test "nobody answers another's notice, of any kind" {
+  rule = "nobody answers another's notice"
+  for kind in NoticeKind.all {
+    expect broken_by("ann", db => save_answer(edit db, kind)) is none
+    expect broken_by("bo", db => save_answer(edit db, kind)) == rule
+    expect broken_by("cora", coordinator, db => save_answer(edit db, kind)) == rule
+  }
 }

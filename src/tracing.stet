@@ -1,6 +1,9 @@
 // Traces each of a place's reports back to the one that it began with. `State.rules` lets no report
 // rest on itself, but these walks would end even if one did.
+import ./descent
+import ./dossier { Dossier }
 import ./rows { Report, Reports }
+import ./state { State }
 
 // `depth` is how many tellings separate a report from its story's first.
 pub data Telling { number: Int, depth: Int }
@@ -98,16 +101,17 @@ pub fn Grapevine.spread_from(self, number: Int) -> List<Telling> {
 }
 
 // Returns the report that began each one's story, by number. Walking back from each instead would
-// be quadratic in a chain's length.
-pub fn origin_of_each(reports: Reports) -> Map<Int, Int> {
-  claim every number, origin in result {
-    origins(reports).has(origin) and lists(Grapevine(reports).spread_from(origin), number)
-  }
+// be quadratic in a chain's length. `db` is only for the claim.
+pub fn origin_of_each(db: State, here: Dossier) -> Map<Int, Int> {
+  proved require descent.are_saved_at(db, here.place_id, here.reports)
+  claim every number, origin in result { descent.begins_with(db, here.place_id, number, origin) }
 
-  grapevine = Grapevine(reports)
+  grapevine = Grapevine(here.reports)
   var found = Map<Int, Int>()
-  for origin in origins(reports) {
-    for telling in grapevine.spread_from(origin) { found[telling.number] = origin }
+  for origin in origins(here.reports) {
+    spread = grapevine.spread_from(origin)
+    proof descent.spread_adds_none(db, here.place_id, here.reports, origin, spread)
+    for telling in spread { found[telling.number] = origin }
   }
 
   found

@@ -214,19 +214,6 @@ pub proof fn spread_adds_none(
   }
 }
 
-pub proof fn origins_are_true(db: State, place_id: Text, reports: Reports) {
-  require are_saved_at(db, place_id, reports)
-  claim every number, origin in tracing.origin_of_each(reports) {
-    begins_with(db, place_id, number, origin)
-  }
-
-  prove every number, origin in tracing.origin_of_each(reports) {
-    begins_with(db, place_id, number, origin)
-  } by {
-    spread_adds_none(db, place_id, reports, origin, tracing.Grapevine(reports).spread_from(origin))
-  }
-}
-
 pub proof fn link_is_sound(
   db: State,
   place_id: Text,
