@@ -1,0 +1,1 @@
+.shortcuts { --gap: .35rem; margin-top: -.4rem }
