@@ -57,6 +57,34 @@ test "the board shows each place's condition, status and evidence" with test_tab
   })
 }
 
+fn post_warning(tab: BrowserTab) {
+  for button in ["I saw it", "Not passable", "Post"] { tab.click(button) }
+}
+
+fn first_row(tab: BrowserTab) -> Text {
+  wait(3s)
+  tab.texts(css("td :is(.condition, .trust, .evidence .muted)")).join(", ")
+}
+
+test "README.md's example goes as it says" with test_tabs {
+  play(() => {
+    (address, admin) = ("/board/{add_place("Mill Bridge")}", signed_in("admin"))
+    (ann, bo) = (joined("Ann").open_tab(address), joined("Bo").open_tab(address))
+    (cora, watching) = (admin.open_tab(address), admin.open_tab("/"))
+    expect first_row(watching) == "Unknown, No witness, 0 current witnesses, 0 reports"
+    post_warning(ann)
+    expect first_row(watching) == "Not passable, Single-source, 1 current witness, 1 report"
+    for button in ["They told me: #1", "Post"] { bo.click(button) }
+    expect first_row(watching) == "Not passable, Single-source, 1 current witness, 2 reports"
+    post_warning(cora)
+    expect first_row(watching) == "Not passable, Confirmed, 2 current witnesses, 3 reports"
+    for button in ["Retract #1", "Retract it"] { ann.click(button) }
+    expect first_row(watching) == "Not passable, Single-source, 1 current witness, 3 reports"
+    expect bo.texts(css("#report-2 .mark")) == ["Rests on #1, which Ann took back"]
+    expect bo.has_text(css(".correction"), "Please tell anyone who heard it from you.")
+  })
+}
+
 test "the rumor flag says what the rumors claim, and they settle nothing" with test_tabs {
   play(() => {
     bridge = add_place("Mill Bridge")
