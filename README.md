@@ -36,7 +36,7 @@ A report *rests on* the one that it retells or is linked to, and on all that tha
 ### What can be saved
 These are proved of every change that the server can make, and are checked again as each is saved. Rows that another build saved aren't checked.
 - A report is posted in its author's own name, about a listed place, and isn't seen in the future. It's never edited or removed.
-- Nobody gets more than 1,000 reports in 24 hours.
+- No report is saved that would give its author more than 1,000 in the last 24 hours.
 - Only a report's author can retract it, and that's never undone.
 - A report only comes to rest on one with the same place and condition. A retelling is of someone else's report, and is never linked.
 - No report rests on itself. Starting from an empty board, each always leads back to the one that began its story.
@@ -76,7 +76,7 @@ There are four kinds, which tell of a correction, a link, a change and an undone
 - A correction says that a witness stands by the story exactly when it begins with a sighting that isn't retracted. It then has that witness's name and time.
 - The last two kinds have their place's true status, counts and "Last seen".
 - A change tells of a closing only if the place was last seen not passable, and of a reopening only if it's Confirmed passable.
-- A reopening is called undone only if the place is Disputed, has no witness or was last seen not passable. Everyone who passed it on in the last 24 hours is then sent that notice, until they answer it.
+- A reopening is called undone only if the place is Disputed, has no witness or was last seen not passable. Everyone who answered the notice of that reopening in the last 24 hours is then sent this one, until they answer it too.
 
 Otherwise it's only tested who gets a notice, for which reports or retraction, and for how long. That includes that a witness's retraction is still asked about after "Got it".
 
